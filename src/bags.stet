@@ -1,0 +1,44 @@
+// Counts of bags, and how one report is shared among several parts without losing any.
+
+pub type Hundredths = Decimal(2)
+pub type Bags = Hundredths where it >= 0
+
+// How much of a report a part should get, compared with the others.
+pub type Weight = Int where 1 <= it <= 1_000_000_001
+
+// Shares the bags in proportion to the weights. What rounding takes from one share is carried to
+// the next, so each is within a hundredth of its exact value.
+pub fn share(reported: Bags, weights: [Weight]) -> List<Bags> {
+  require not weights.is_empty()
+  claim result.size == weights.size
+  claim result.sum(each => each.units) == reported.units
+
+  whole = i128(weights.sum(weight => Int(weight)))
+  var shares = List<Bags>(), carry = i128(0)
+  for at, weight in weights {
+    invariant 0 <= carry < whole
+    invariant shares.sum(each => each.units) * whole + carry
+      == reported.units * weights[..at].sum(each => Int(each))
+
+    due = i128(reported.units) * i128(weight) + carry
+    shares.push(Hundredths.units(Int(due / whole)))
+    carry = due % whole
+  }
+
+  shares
+}
+
+test "a share follows its weight" {
+  expect share(12, [1, 3]) == [3, 9]
+  expect share(1, [5, 5, 5]) == [0.33, 0.33, 0.34]
+  expect share(0, [1, 2]) == [0, 0]
+}
+
+test "each share is within a hundredth" (reported: Bags, first: Weight, rest: List<Weight>) {
+  weights: List<Weight> = [first] + rest
+  whole = i128(weights.sum(weight => Int(weight)))
+  for at, given in share(reported, weights) {
+    error = i128(given.units) * whole - i128(reported.units) * i128(weights[at])
+    expect -whole < error < whole
+  }
+}
