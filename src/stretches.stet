@@ -1,4 +1,5 @@
 // Places on a riverbank, and how overlapping ones are split into parts.
+import json { Json }
 
 // A distance from the start of a bank.
 pub type Metres = Int where it >= 0
@@ -28,6 +29,8 @@ fn read_metres(text: Str) -> Metres? { Metres.of(try text.parse_digits(10)) }
 pub fn Span.length(self) -> Int { @to - @from }
 
 pub data Stretch { bank: Text, span: Span }
+
+pub Stretch is Json
 
 pub Stretch is Shown {
   fn text(self) -> Text { "{@bank} {@span}" }

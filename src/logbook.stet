@@ -1,0 +1,94 @@
+// All that the charity has entered. This is the only thing that's saved: the rest is worked out
+// from it on each run, so a late report or a correction changes every estimate that depends on it.
+import json { Json }
+import time { Date }
+import unicode
+import ./bags { Bags }
+import ./stretches { Span, Stretch }
+
+pub type Name = Text
+  where not it.is_blank() and not it.chars.any(c => c.is_unsafe_to_print()),
+    "must be a line of text"
+
+pub type Length = Int where it >= 1, "must be at least 1 metre"
+pub data Bank { name: Name, length: Length }
+
+pub fn Bank.whole(self) -> Stretch { Stretch { bank: @name, span: Span { from: 0, to: @length } } }
+
+pub type Outcome = finished | unfinished
+pub data Cleanup { number: Int, date: Date, stretch: Stretch, bags: Bags, outcome: Outcome }
+
+pub data Logbook {
+  banks: List<Bank> = [],
+  cleanups: List<Cleanup> = [],
+  last_number: Size = 0,  // Numbers aren't used again, even if an entry is removed.
+}
+
+pub Logbook is Json { is_saved = true }
+
+pub type Refusal =
+  | unknown_bank(Text)
+  | repeated_bank(Text)
+  | past_the_end(Stretch, length: Int)
+  | future_cleanup(Date)
+  | too_many_bags
+
+pub fn Refusal.message(self) -> Text {
+  match self {
+    :unknown_bank(name) => "there's no bank called {name}; add it with: litter bank NAME METRES"
+    :repeated_bank(name) => "two banks are called {name}"
+    :past_the_end(stretch, length) => "{stretch} would be past the end of the bank, at {length} m"
+    :future_cleanup(date) => "a cleanup can't be on {date}, which is in the future"
+    :too_many_bags => "that's more bags than can be counted"
+  }
+}
+
+fn Bank.is_called(self, name: Str) -> Bool { unicode.name_key(@name) == unicode.name_key(name) }
+
+// Finds a bank by a name that someone typed, whatever its case.
+pub fn Logbook.bank(self, name: Str) -> Bank {
+  @banks.first_where(bank => bank.is_called(name)) else fail Refusal.unknown_bank(name)
+}
+
+// Adds a bank, or changes the length of one that's there.
+pub fn Logbook.set_bank(edit self, take bank: Bank) {
+  if @banks.find_where(each => each.is_called(bank.name)) is some(at) {
+    @banks[at].length = bank.length
+  } else {
+    @banks.push(bank)
+  }
+}
+
+fn Logbook.next_number(edit self) -> Int {
+  @last_number += 1
+  @last_number
+}
+
+// Returns the cleanup as it was entered, with its number.
+pub fn Logbook.add_cleanup(edit self, report: Cleanup, today: Date) -> Cleanup {
+  if report.date > today { fail Refusal.future_cleanup(report.date) }
+  cleanup = Cleanup { ..report, number: @next_number() }
+  @cleanups.push(cleanup)
+  cleanup
+}
+
+// Fails unless the entries fit together. It's run on whatever is loaded or saved, so the methods
+// that make changes don't repeat it.
+pub fn Logbook.check(self) {
+  var names = Set<Text>()
+  for bank in @banks {
+    if not names.add(unicode.name_key(bank.name)) { fail Refusal.repeated_bank(bank.name) }
+  }
+
+  var total: Bags = 0
+  for cleanup in @cleanups {
+    @check_stretch(cleanup.stretch)
+    total = total.checked_add(cleanup.bags) else fail Refusal.too_many_bags
+  }
+}
+
+fn Logbook.check_stretch(self, stretch: Stretch) {
+  bank = @banks.first_where(each => each.name == stretch.bank)
+    else fail Refusal.unknown_bank(stretch.bank)
+  if stretch.span.to > bank.length { fail Refusal.past_the_end(stretch, bank.length) }
+}
