@@ -4,7 +4,17 @@ pub type Hundredths = Decimal(2)
 pub type Bags = Hundredths where it >= 0
 
 // How much of a report a part should get, compared with the others.
-pub type Weight = Int where 1 <= it <= 1_000_000_001
+pub type Weight = Int where 1 <= it <= 1_000_000_000
+
+// Turns positive amounts into weights with the same proportions, to nine places.
+pub fn weights_for(amounts: [F64]) -> List<Weight> {
+  claim result.size == amounts.size
+
+  total = amounts.sum()
+  amounts.map(amount => {
+    (amount / total * 1e9).ceil().to_int(1, 1_000_000_000) else panic("each amount is positive")
+  })
+}
 
 // Shares the bags in proportion to the weights. What rounding takes from one share is carried to
 // the next, so each is within a hundredth of its exact value.
@@ -14,11 +24,11 @@ pub fn share(reported: Bags, weights: [Weight]) -> List<Bags> {
   claim result.sum(each => each.units) == reported.units
 
   whole = i128(weights.sum(weight => Int(weight)))
-  var shares = List<Bags>(), carry = i128(0)
+  var shares = List<Bags>(), carry = whole / 2  // Starting at a half rounds to the nearest.
   for at, weight in weights {
     invariant 0 <= carry < whole
     invariant shares.sum(each => each.units) * whole + carry
-      == reported.units * weights[..at].sum(each => Int(each))
+      == reported.units * weights[..at].sum(each => Int(each)) + whole / 2
 
     due = i128(reported.units) * i128(weight) + carry
     shares.push(Hundredths.units(Int(due / whole)))
@@ -30,7 +40,8 @@ pub fn share(reported: Bags, weights: [Weight]) -> List<Bags> {
 
 test "a share follows its weight" {
   expect share(12, [1, 3]) == [3, 9]
-  expect share(1, [5, 5, 5]) == [0.33, 0.33, 0.34]
+  expect share(1, [5, 5, 5]) == [0.33, 0.34, 0.33]
+  expect share(9, weights_for([2.0, 1.0])) == [6, 3]
   expect share(0, [1, 2]) == [0, 0]
 }
 

@@ -9,6 +9,7 @@ import ./logbook { Bank, Cleanup, Length, Logbook, Name, Outcome }
 import ./reports
 import ./storage
 import ./stretches { Span, Stretch }
+import ./survey { Survey }
 
 // Learns how fast each stretch of riverbank refills with litter, and says where to send crews.
 // A stretch is a bank's name and a range of metres along it, as in: north 200-900
@@ -22,6 +23,7 @@ Options is cli.Cli { file as "-f --file FILE", command as "COMMAND" }
 type Command =
   | bank(name: Name, metres: Length)  // add a bank, or change its length
   | cleanup(Report)                   // enter an outing, as in: cleanup north 200-900 12 unfinished
+  | status(Status)                    // show what's known about each part of the bank
   | log                               // list what has been entered
 
 data Report {
@@ -40,6 +42,13 @@ Report is cli.Cli {
   date as "--date DATE"
 }
 
+data Status {
+  bank: Text?,
+  date: Date?,  // the day to show (default: today)
+}
+
+Status is cli.Cli { bank as "BANK", date as "--date DATE" }
+
 fn enter_bank(edit book: Logbook, bank: Bank) -> Text {
   book.set_bank(bank)
   "{bank.name} runs from 0 to {bank.length} m.\n"
@@ -57,6 +66,11 @@ fn enter_cleanup(edit book: Logbook, report: Report, today: Date) -> Text {
   reports.cleanup_entered(book.add_cleanup(entry, today))
 }
 
+fn show_status(book: Logbook, status: Status, today: Date) -> Text {
+  only_bank: Text? = if status.bank is some(name) { book.bank(name).name } else { none }
+  reports.status(Survey.of(book, status.date else today), only_bank)
+}
+
 // Returns what to print.
 fn run(command: Command, path: Path) -> Text {
   today = zone.local(system.time_zone()).to_local(Clock.now()).date
@@ -64,6 +78,7 @@ fn run(command: Command, path: Path) -> Text {
     :bank(name, length) =>
       storage.change(path, (edit book) => enter_bank(edit book, Bank { name, length }))
     :cleanup(report) => storage.change(path, (edit book) => enter_cleanup(edit book, report, today))
+    :status(status) => show_status(storage.load(path), status, today)
     :log => reports.log(storage.load(path))
   }
 }

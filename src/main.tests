@@ -41,6 +41,25 @@ test "cleanups are numbered, and listed by date" with scenarios {
   })
 }
 
+test "the status splits overlapping cleanups, and shows the rest as unknown" with scenarios {
+  with_north_bank(() => {
+    _ = litter("bank south 300")
+    _ = litter("cleanup north 0-600 12 finished --date 2026-04-06")
+    _ = litter("cleanup north 400-1000 6 unfinished --date 2026-05-04")
+    expect litter("status north") == """
+      Stretch          State                     Last cleared  Collected
+      north 0-400      cleared                   2026-04-06         8.00
+      north 400-600    unfinished on 2026-05-04  2026-04-06         6.00
+      north 600-1000   unfinished on 2026-05-04  never              4.00
+      north 1000-2000  unknown
+
+      Collected up to 2026-06-01: 18 bags.
+      """
+    expect litter("status --date 2026-04-05").count("unknown") == 2
+    expect litter("status --file other.json").starts_with("There are no banks yet.")
+  })
+}
+
 test "entries that can't be right are refused" with scenarios {
   with_north_bank(() => {
     _ = litter("cleanup north 0-2000 9 finished")

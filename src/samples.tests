@@ -1,0 +1,56 @@
+// Small logbooks for the tests, with dates counted in days from the start of 2026.
+import time { Date }
+import ./bags { Bags }
+import ./logbook { Bank, Cleanup, Length, Logbook, Outcome }
+import ./stretches { Metres, Span, Stretch }
+
+pub fn day(number: Int) -> Date {
+  Date { year: 2026, month: 1, day: 1 }.plus_days(number) else panic("that's a date")
+}
+
+pub fn north(from: Metres, to: Metres) -> Stretch {
+  Stretch { bank: "north", span: Span { from, to } }
+}
+
+pub fn finished(on: Int, stretch: Stretch, bags: Bags) -> Cleanup {
+  Cleanup { number: 0, date: day(on), stretch, bags, outcome: :finished }
+}
+
+pub fn unfinished(on: Int, stretch: Stretch, bags: Bags) -> Cleanup {
+  Cleanup { ..finished(on, stretch, bags), outcome: :unfinished }
+}
+
+pub fn north_book(length: Length, take cleanups: List<Cleanup>) -> Logbook {
+  Logbook { banks: [Bank { name: "north", length }], cleanups }
+}
+
+// Generated entries use two short banks and a few days, so that they often overlap and tie.
+pub type Side = north | south
+pub type Mark = Int where 0 <= it < 8
+pub type Month = Int where 0 <= it <= 5
+pub type Haul = Int where 0 <= it <= 4000
+pub data Place { side: Side, first: Mark, last: Mark }
+pub data Walk { place: Place, month: Month, hundredths: Haul, outcome: Outcome }
+
+// The distance between marks. Nothing that's generated changes within one step.
+pub const step = 100
+
+pub fn month(number: Int) -> Date { day(number * 28) }
+
+pub fn Place.stretch(self) -> Stretch {
+  span = Span { from: min(@first, @last) * step, to: (max(@first, @last) + 1) * step }
+  Stretch { bank: @side.name, span }
+}
+
+pub fn generated_book(walks: [Walk]) -> Logbook {
+  banks = Side.all.map(side => Bank { name: side.name, length: 8 * step })
+  cleanups = walks.map(walk => Cleanup {
+    number: 0,
+    date: month(walk.month),
+    stretch: walk.place.stretch(),
+    bags: bags.Hundredths.units(walk.hundredths),
+    outcome: walk.outcome,
+  })
+
+  Logbook { banks, cleanups }
+}
