@@ -18,9 +18,30 @@ pub fn Bank.whole(self) -> Stretch { Stretch { bank: @name, span: Span { from: 0
 pub type Outcome = finished | unfinished
 pub data Cleanup { number: Int, date: Date, stretch: Stretch, bags: Bags, outcome: Outcome }
 
+pub type Cause = flooded | closed
+
+// A time when crews have to stay away from a stretch.
+pub data Closure {
+  number: Int,
+  cause: Cause,
+  bank: Text,
+  span: Span?,  // With none it's the whole bank, even if that's made longer afterward.
+  first_day: Date,
+  last_day: Date?,  // With none it lasts until someone ends it.
+}
+
+pub fn Closure.stretch(self) -> Stretch {
+  Stretch { bank: @bank, span: @span else Span { from: 0, to: Int.max_value() } }
+}
+
+pub fn Closure.is_in_force(self, date: Date) -> Bool {
+  @first_day <= date and date <= (@last_day else date)
+}
+
 pub data Logbook {
   banks: List<Bank> = [],
   cleanups: List<Cleanup> = [],
+  closures: List<Closure> = [],
   last_number: Size = 0,  // Numbers aren't used again, even if an entry is removed.
 }
 
@@ -32,6 +53,8 @@ pub type Refusal =
   | past_the_end(Stretch, length: Int)
   | future_cleanup(Date)
   | too_many_bags
+  | ends_before_start(first_day: Date, last_day: Date)
+  | unknown_closure(Int)
 
 pub fn Refusal.message(self) -> Text {
   match self {
@@ -40,6 +63,8 @@ pub fn Refusal.message(self) -> Text {
     :past_the_end(stretch, length) => "{stretch} would be past the end of the bank, at {length} m"
     :future_cleanup(date) => "a cleanup can't be on {date}, which is in the future"
     :too_many_bags => "that's more bags than can be counted"
+    :ends_before_start(first, last) => "it begins on {first}, so its last day can't be {last}"
+    :unknown_closure(number) => "there's no flood or closure with the number {number}"
   }
 }
 
@@ -72,6 +97,20 @@ pub fn Logbook.add_cleanup(edit self, report: Cleanup, today: Date) -> Cleanup {
   cleanup
 }
 
+// Returns the closure as it was entered, with its number.
+pub fn Logbook.add_closure(edit self, report: Closure) -> Closure {
+  closure = Closure { ..report, number: @next_number() }
+  @closures.push(closure)
+  closure
+}
+
+// Sets or corrects a closure's last day. Any other closures of the same stretch stay in force.
+pub fn Logbook.end_closure(edit self, number: Int, last_day: Date) -> Closure {
+  at = @closures.find_where(each => each.number == number) else fail Refusal.unknown_closure(number)
+  @closures[at].last_day = last_day
+  @closures[at]
+}
+
 // Fails unless the entries fit together. It's run on whatever is loaded or saved, so the methods
 // that make changes don't repeat it.
 pub fn Logbook.check(self) {
@@ -82,13 +121,21 @@ pub fn Logbook.check(self) {
 
   var total: Bags = 0
   for cleanup in @cleanups {
-    @check_stretch(cleanup.stretch)
+    @check_place(cleanup.stretch.bank, cleanup.stretch.span)
     total = total.checked_add(cleanup.bags) else fail Refusal.too_many_bags
+  }
+
+  for closure in @closures {
+    @check_place(closure.bank, closure.span)
+    if closure.last_day is some(last_day) and last_day < closure.first_day {
+      fail Refusal.ends_before_start(closure.first_day, last_day)
+    }
   }
 }
 
-fn Logbook.check_stretch(self, stretch: Stretch) {
-  bank = @banks.first_where(each => each.name == stretch.bank)
-    else fail Refusal.unknown_bank(stretch.bank)
-  if stretch.span.to > bank.length { fail Refusal.past_the_end(stretch, bank.length) }
+fn Logbook.check_place(self, name: Str, place: Span?) {
+  bank = @banks.first_where(each => each.name == name) else fail Refusal.unknown_bank(name)
+  if place is some(span) and span.to > bank.length {
+    fail Refusal.past_the_end(Stretch { bank: name, span }, bank.length)
+  }
 }

@@ -5,7 +5,7 @@ import system
 import time { Date }
 import zone
 import ./bags { Bags }
-import ./logbook { Bank, Cleanup, Length, Logbook, Name, Outcome }
+import ./logbook { Bank, Cause, Cleanup, Closure, Length, Logbook, Name, Outcome }
 import ./reports
 import ./storage
 import ./stretches { Span, Stretch }
@@ -23,6 +23,9 @@ Options is cli.Cli { file as "-f --file FILE", command as "COMMAND" }
 type Command =
   | bank(name: Name, metres: Length)  // add a bank, or change its length
   | cleanup(Report)                   // enter an outing, as in: cleanup north 200-900 12 unfinished
+  | flood(Notice)                     // enter a flood, on a stretch or a whole bank
+  | close(Notice)                     // close a stretch or a whole bank to crews
+  | end(entry: Int, End)              // give a flood or a closure its last day
   | status(Status)                    // show what's known about each part of the bank
   | log                               // list what has been entered
 
@@ -41,6 +44,23 @@ Report is cli.Cli {
   outcome as "OUTCOME"
   date as "--date DATE"
 }
+
+data Notice {
+  bank: Text,
+  span: Span?,
+  date: Date?,   // the first day (default: today)
+  until: Date?,  // the last day (default: until it's ended)
+}
+
+Notice is cli.Cli {
+  bank as "BANK", span as "FROM-TO", date as "--date DATE", until as "--until DATE"
+}
+
+data End {
+  until: Date?,  // the last day (default: today)
+}
+
+End is cli.Cli { until as "--until DATE" }
 
 data Status {
   bank: Text?,
@@ -66,6 +86,19 @@ fn enter_cleanup(edit book: Logbook, report: Report, today: Date) -> Text {
   reports.cleanup_entered(book.add_cleanup(entry, today))
 }
 
+fn enter_closure(edit book: Logbook, cause: Cause, notice: Notice, today: Date) -> Text {
+  entry = Closure {
+    number: 0,
+    cause,
+    bank: book.bank(notice.bank).name,
+    span: notice.span,
+    first_day: notice.date else today,
+    last_day: notice.until,
+  }
+
+  reports.closure_entered(book.add_closure(entry))
+}
+
 fn show_status(book: Logbook, status: Status, today: Date) -> Text {
   only_bank: Text? = if status.bank is some(name) { book.bank(name).name } else { none }
   reports.status(Survey.of(book, status.date else today), only_bank)
@@ -78,6 +111,13 @@ fn run(command: Command, path: Path) -> Text {
     :bank(name, length) =>
       storage.change(path, (edit book) => enter_bank(edit book, Bank { name, length }))
     :cleanup(report) => storage.change(path, (edit book) => enter_cleanup(edit book, report, today))
+    :flood(notice) =>
+      storage.change(path, (edit book) => enter_closure(edit book, :flooded, notice, today))
+    :close(notice) =>
+      storage.change(path, (edit book) => enter_closure(edit book, :closed, notice, today))
+    :end(number, end) => storage.change(path, (edit book) => {
+      reports.closure_entered(book.end_closure(number, end.until else today))
+    })
     :status(status) => show_status(storage.load(path), status, today)
     :log => reports.log(storage.load(path))
   }

@@ -45,18 +45,52 @@ test "the status splits overlapping cleanups, and shows the rest as unknown" wit
   with_north_bank(() => {
     _ = litter("bank south 300")
     _ = litter("cleanup north 0-600 12 finished --date 2026-04-06")
+    _ = litter("cleanup north 0-400 8 finished --date 2026-04-20")
     _ = litter("cleanup north 400-1000 6 unfinished --date 2026-05-04")
     expect litter("status north") == """
-      Stretch          State                     Last cleared  Collected
-      north 0-400      cleared                   2026-04-06         8.00
-      north 400-600    unfinished on 2026-05-04  2026-04-06         6.00
-      north 600-1000   unfinished on 2026-05-04  never              4.00
+      Stretch          State                     Last cleared  Refill  Waiting  Collected  Notes
+      north 0-400      cleared                   2026-04-20      10.0     24.0      16.00
+      north 400-600    unfinished on 2026-05-04  2026-04-06         ?    ~13.0       7.01
+      north 600-1000   unfinished on 2026-05-04  never              ?    ~21.0       2.99
       north 1000-2000  unknown
 
-      Collected up to 2026-06-01: 18 bags.
+      Collected up to 2026-06-01: 26 bags.
+      Refill is in bags per km per week. ~ marks a guess, until a part is cleared twice.
       """
     expect litter("status --date 2026-04-05").count("unknown") == 2
     expect litter("status --file other.json").starts_with("There are no banks yet.")
+  })
+}
+
+test "floods and closures are shown while they last" with scenarios {
+  with_north_bank(() => {
+    _ = litter("cleanup north 0-2000 9 finished --date 2026-05-25")
+    expect litter("flood north --date 2026-05-28") == """
+      Entry 2: all of north from 2026-05-28, flooded until further notice.
+      When it's over, run: litter end 2
+      """
+    _ = litter("close north 0-1000 --until 2026-07-31")
+    expect litter("status").count("flooded until further notice (entry 2)") == 2
+    expect litter("end 2") == "Entry 2: all of north from 2026-05-28, flooded until 2026-06-01."
+    expect litter("status --date 2026-06-02").lines()[1..3] == [
+      "north 0-1000     cleared  2026-05-25         ?    ~27.1       4.50  closed until 2026-07-31 (entry 3)",
+      "north 1000-2000  cleared  2026-05-25         ?    ~27.1       4.50  1 flood since the last visit",
+    ]
+    expect litter("log") == """
+      Entry  Date        Stretch       What
+          1  2026-05-25  north 0-2000  9 bags, finished
+          2  2026-05-28  all of north  flooded until 2026-06-01
+          3  2026-06-01  north 0-1000  closed until 2026-07-31
+      """
+    expect_refusal("end 1", "there's no flood or closure with the number 1")
+    expect_refusal(
+      "end 3 --until 2026-05-31",
+      "it begins on 2026-06-01, so its last day can't be 2026-05-31",
+    )
+    expect_refusal(
+      "close north 0-2001",
+      "north 0-2001 would be past the end of the bank, at 2000 m",
+    )
   })
 }
 

@@ -1,7 +1,8 @@
 // The text that commands print.
+import time { Date }
 import unicode
 import ./bags { Bags }
-import ./logbook { Cleanup, Logbook }
+import ./logbook { Cleanup, Closure, Logbook }
 import ./survey { Part, Survey }
 
 fn count_of(count: Bags) -> Text {
@@ -14,11 +15,47 @@ pub fn cleanup_entered(cleanup: Cleanup) -> Text {
   "Entry {cleanup.number}: {cleanup.stretch} on {cleanup.date}, {cleanup_details(cleanup)}.\n"
 }
 
+fn closure_place(closure: Closure) -> Text {
+  if closure.span is none { "all of {closure.bank}" } else { "{closure.stretch()}" }
+}
+
+fn closure_details(closure: Closure) -> Text {
+  end: Text = if closure.last_day is some(date) { "{date}" } else { "further notice" }
+  "{closure.cause.name} until {end}"
+}
+
+pub fn closure_entered(closure: Closure) -> Text {
+  entry = "{closure_place(closure)} from {closure.first_day}, {closure_details(closure)}"
+  var text = "Entry {closure.number}: {entry}.\n"
+  if closure.last_day is none {
+    text.add("When it's over, run: litter end {closure.number}\n")
+  }
+
+  text
+}
+
+data LogEntry { date: Date, number: Int, place: Text, details: Text }
+
 pub fn log(book: Logbook) -> Text {
-  if book.cleanups.is_empty() { return "Nothing has been entered yet.\n" }
+  cleanups = book.cleanups.map(each => LogEntry {
+    date: each.date,
+    number: each.number,
+    place: "{each.stretch}",
+    details: cleanup_details(each),
+  })
+
+  closures = book.closures.map(each => LogEntry {
+    date: each.first_day,
+    number: each.number,
+    place: closure_place(each),
+    details: closure_details(each),
+  })
+
+  entries = (cleanups + closures).sorted_by(entry => (entry.date, entry.number))
+  if entries.is_empty() { return "Nothing has been entered yet.\n" }
   var rows: List<List<Text>> = [["Entry", "Date", "Stretch", "What"]]
-  for cleanup in book.cleanups.sorted_by(each => each.date) {
-    rows.push(["{cleanup.number}", "{cleanup.date}", "{cleanup.stretch}", cleanup_details(cleanup)])
+  for entry in entries {
+    rows.push(["{entry.number}", "{entry.date}", entry.place, entry.details])
   }
 
   unicode.format_table(rows, [:right])
@@ -26,23 +63,42 @@ pub fn log(book: Logbook) -> Text {
 
 const no_banks = "There are no banks yet. Add one with: litter bank NAME METRES\n"
 
-fn status_row(part: Part) -> List<Text> {
+const status_key =
+  "Refill is in bags per km per week. ~ marks a guess, until a part is cleared twice."
+
+fn status_notes(survey: Survey, part: Part) -> Text {
+  closures = survey.closures.filter(closure => closure.stretch().overlaps(part.stretch))
+  if not closures.is_empty() {
+    return closures.map(each => "{closure_details(each)} (entry {each.number})").join(", ")
+  }
+
+  if part.floods.is_empty() or part.condition is :unknown { return "" }
+  "{part.floods.size.with_noun("flood", "floods")} since the last visit"
+}
+
+fn status_row(survey: Survey, part: Part) -> List<Text> {
+  notes = status_notes(survey, part)
   state: Text = match part.condition {
-    :unknown => return ["{part.stretch}", "unknown"]
+    :unknown => return ["{part.stretch}", "unknown", "", "", "", "", notes]
     :cleared(_) => "cleared"
     :unfinished(date, _) => "unfinished on {date}"
   }
 
   last_cleared: Text = if part.condition.last_cleared() is some(date) { "{date}" } else { "never" }
-  ["{part.stretch}", state, last_cleared, "{part.collected}"]
+  rate = part.refill.learned_rate().map(daily => (daily * 1000.0 * 7.0).to_fixed(1))
+  bags = survey.waiting(part) else panic("a part that was visited has an estimate")
+  waiting: Text = if rate is none { "~{bags.to_fixed(1)}" } else { bags.to_fixed(1) }
+  ["{part.stretch}", state, last_cleared, rate else "?", waiting, "{part.collected}", notes]
 }
 
 pub fn status(survey: Survey, only_bank: Text?) -> Text {
   parts = survey.parts.filter(part => only_bank is none or only_bank == part.stretch.bank)
   if parts.is_empty() { return no_banks }
-  var rows: List<List<Text>> = [["Stretch", "State", "Last cleared", "Collected"]]
-  rows.append(parts.map(status_row))
+  var rows: List<List<Text>> = [
+    ["Stretch", "State", "Last cleared", "Refill", "Waiting", "Collected", "Notes"],
+  ]
+  rows.append(parts.map(part => status_row(survey, part)))
   collected = count_of(parts.sum(part => part.collected))
-  table = unicode.format_table(rows, [:left, :left, :left, :right])
-  "{table}\nCollected up to {survey.date}: {collected}.\n"
+  table = unicode.format_table(rows, [:left, :left, :left, :right, :right, :right])
+  "{table}\nCollected up to {survey.date}: {collected}.\n{status_key}\n"
 }

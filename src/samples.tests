@@ -1,7 +1,7 @@
 // Small logbooks for the tests, with dates counted in days from the start of 2026.
 import time { Date }
 import ./bags { Bags }
-import ./logbook { Bank, Cleanup, Length, Logbook, Outcome }
+import ./logbook { Bank, Cleanup, Closure, Length, Logbook, Outcome }
 import ./stretches { Metres, Span, Stretch }
 
 pub fn day(number: Int) -> Date {
@@ -18,6 +18,17 @@ pub fn finished(on: Int, stretch: Stretch, bags: Bags) -> Cleanup {
 
 pub fn unfinished(on: Int, stretch: Stretch, bags: Bags) -> Cleanup {
   Cleanup { ..finished(on, stretch, bags), outcome: :unfinished }
+}
+
+pub fn flood(first: Int, last: Int, stretch: Stretch) -> Closure {
+  Closure {
+    number: 0,
+    cause: :flooded,
+    bank: stretch.bank,
+    span: stretch.span,
+    first_day: day(first),
+    last_day: day(last),
+  }
 }
 
 pub fn north_book(length: Length, take cleanups: List<Cleanup>) -> Logbook {

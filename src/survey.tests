@@ -1,4 +1,4 @@
-import ./samples { Mark, Month, Side, Walk, day, finished, north, north_book, unfinished }
+import ./samples { Mark, Month, Side, Walk, day, finished, flood, north, north_book, unfinished }
 
 test "each part remembers when it was last cleared" {
   book = north_book(1000, [
@@ -50,4 +50,109 @@ test "a metre's condition matches its own history" (
   expect parts[0].condition.last_visit() == visited
   expect parts[0].condition.last_cleared() == cleared
   expect (parts[0].condition is :cleared(_)) == is_finished
+}
+
+// Each part's learned rate in bags a kilometre a week, and the bags that are waiting there.
+fn estimates(book: Logbook, on: Int) -> List<Text> {
+  survey = Survey.of(book, day(on))
+  survey.parts.map(part => {
+    rate = part.refill.learned_rate().map(daily => (daily * 7000.0).to_fixed(1)) else "?"
+    "{rate} {survey.waiting(part).map(bags => bags.to_fixed(1)) else "unknown"}"
+  })
+}
+
+const kilometre: Stretch = north(0, 1000)
+
+// A kilometre that gained 10 bags a week, and was last cleared on day 14.
+fn measured_then(later: [Cleanup]) -> Logbook {
+  var book = north_book(1000, [finished(0, kilometre, 50), finished(14, kilometre, 20)])
+  book.cleanups.extend(later)
+  book
+}
+
+test "a rate is learned from the second clearing, and not from the backlog" {
+  expect estimates(measured_then([]), -1) == ["? unknown"]
+  expect estimates(measured_then([]), 7) == ["? 5.0"]
+  expect estimates(measured_then([]), 14) == ["10.0 0.0"]
+  expect estimates(measured_then([]), 35) == ["10.0 30.0"]
+}
+
+test "a recent measurement counts for more than an old one" {
+  book = north_book(1000, [
+    finished(0, kilometre, 0),
+    finished(180, kilometre, 0),
+    finished(360, kilometre, 270),
+  ])
+
+  expect estimates(book, 360) == ["7.0 0.0"]  // A plain average would be 5.25.
+}
+
+test "an unfinished cleanup leaves litter waiting, and can only raise a rate" {
+  expect estimates(measured_then([unfinished(28, kilometre, 0)]), 28) == ["10.0 20.0"]
+  expect estimates(measured_then([unfinished(28, kilometre, 5)]), 28) == ["10.0 15.0"]
+  expect estimates(measured_then([unfinished(28, kilometre, 60)]), 28) == ["20.0 30.0"]
+  expect estimates(measured_then([unfinished(14, kilometre, 0)]), 14) == ["10.0 1.0"]
+}
+
+test "an unfinished cleanup's bags count once the stretch is finished" {
+  book = measured_then([unfinished(21, kilometre, 6), finished(28, kilometre, 14)])
+  expect estimates(book, 28) == ["10.0 0.0"]
+}
+
+test "a second crew on the first day teaches nothing about the rate" {
+  expect estimates(measured_then([finished(0, kilometre, 9)]), 14) == ["10.0 0.0"]
+}
+
+test "a shared report goes mostly to the part that refills faster" {
+  book = north_book(2000, [
+    finished(0, north(0, 2000), 0),
+    finished(7, north(0, 1000), 30),
+    finished(7, north(1000, 2000), 10),
+    finished(14, north(0, 2000), 40),
+  ])
+
+  expect estimates(book, 21) == ["30.0 30.0", "10.0 10.0"]
+}
+
+test "a part that was found empty can still be learned to refill" {
+  book = north_book(1000, [
+    finished(0, kilometre, 0),
+    finished(7, kilometre, 0),
+    finished(14, kilometre, 20),
+  ])
+
+  expect estimates(book, 14) == ["10.1 0.0"]
+}
+
+test "every estimate is a number, and unfinished bank is never empty" (
+  walks: List<Walk>,
+  on: Date,
+) {
+  survey = Survey.of(samples.generated_book(walks), on)
+  for part in survey.parts {
+    waiting = survey.waiting(part)
+    expect (waiting is none) == (part.condition is :unknown)
+    if waiting is some(count) {
+      expect 0.0 <= count < F64.infinity()
+      if part.condition is :unfinished(_, _) { expect count > 0.0 }
+    }
+  }
+}
+
+test "a flood leaves 30 days' litter, once however often it's reported" {
+  var book = measured_then([])
+  book.closures = [flood(14, 16, north(0, 700)), flood(14, 15, north(350, 700))]
+  expect estimates(book, 21) == ["10.0 18.5", "10.0 18.5", "10.0 3.0"]
+}
+
+test "a flood's litter doesn't raise the ordinary rate, and is gone once it's cleared" {
+  var book = measured_then([finished(19, kilometre, 50)])
+  book.closures = [flood(16, 17, kilometre)]
+  expect estimates(book, 26) == ["10.0 10.0"]
+}
+
+test "a closure leaves no litter of its own" {
+  var book = measured_then([])
+  book.closures = [Closure { ..flood(15, 30, north(0, 400)), cause: :closed }]
+  expect estimates(book, 21) == ["10.0 4.0", "10.0 6.0"]
 }

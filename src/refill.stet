@@ -1,0 +1,103 @@
+// How fast a part of the bank refills, and how much litter is waiting there. Amounts are in bags a
+// metre and rates in bags a metre a day, so they don't depend on where the bank is split.
+
+// The guesses that are used until something has been measured.
+const starting_rate = 5.0 / 1000.0 / 7.0  // 5 bags a kilometre a week
+const starting_backlog = 20.0 / 1000.0    // 20 bags a kilometre
+
+// A measurement counts for half as much once this many more days have been measured.
+const half_life_days = 180.0
+
+// Litter that built up, and how long that took.
+data Buildup { bags: F64 = 0.0, days: F64 = 0.0 }
+
+fn Buildup.plus(self, other: Buildup) -> Buildup {
+  Buildup { bags: @bags + other.bags, days: @days + other.days }
+}
+
+fn Buildup.times(self, factor: F64) -> Buildup {
+  Buildup { bags: @bags * factor, days: @days * factor }
+}
+
+fn Buildup.rate(self) -> F64? {
+  if @days > 0.0 { @bags / @days } else { none }
+}
+
+// Averages over all the banks, which stand in for a part that has no measurements of its own.
+pub type Averages {
+  measured: Buildup = Buildup {},  // Each part counts once for each of its metres.
+  first_visit_bags: F64 = 0.0,
+  first_visit_metres: F64 = 0.0,
+}
+
+pub fn Averages.new() -> Averages { Averages {} }
+
+// A guess at what's waiting where nobody has been.
+pub fn Averages.backlog(self) -> F64 {
+  if @first_visit_metres > 0.0 { @first_visit_bags / @first_visit_metres } else { starting_backlog }
+}
+
+pub fn Averages.add_first_visit(edit self, taken: F64, metres: F64) {
+  @first_visit_bags += taken * metres
+  @first_visit_metres += metres
+}
+
+pub type Refill {
+  // From one finished cleanup to the next, over all such intervals.
+  measured: Buildup = Buildup {},
+  // What unfinished cleanups have found since the last finished one.
+  since_cleared: Buildup? = none,
+  left_behind: F64 = 0.0,  // What the last crew is thought to have left.
+}
+
+pub fn Refill.new() -> Refill { Refill {} }
+
+// The part's own rate. It's none until the part has been cleared on two different days, since
+// nobody knows how long the first cleanup's litter took to arrive.
+pub fn Refill.learned_rate(self) -> F64? { @at_least_as_found(try @measured.rate()) }
+
+// An unfinished cleanup found only some of what had arrived, so it can raise a rate but not lower
+// it.
+fn Refill.at_least_as_found(self, rate: F64) -> F64 {
+  found = @since_cleared else return rate
+  max(rate, @measured.plus(found).rate() else return rate)
+}
+
+// What's waiting `days` after the last visit.
+pub fn Refill.waiting(self, days: F64, averages: Averages) -> F64 {
+  rate = @learned_rate() else @at_least_as_found(averages.measured.rate() else starting_rate)
+  @left_behind + rate * days
+}
+
+// What one cleanup did on one part.
+pub data Visit {
+  metres: F64,
+  days: F64,  // Since the visit before.
+  expected: F64,
+  taken: F64,
+}
+
+pub fn Refill.record_finished(edit self, visit: Visit, edit averages: Averages) {
+  if @since_cleared is some(earlier) {
+    interval = earlier.plus(Buildup { bags: visit.taken, days: visit.days })
+
+    // A second crew on the day of the first clearing finds more of the backlog, and not new litter.
+    if @measured.days + interval.days > 0.0 {
+      @measured = @measured.times((0.5).pow(interval.days / half_life_days)).plus(interval)
+      averages.measured = averages.measured.plus(interval.times(visit.metres))
+    }
+  }
+
+  @since_cleared = Buildup {}
+  @left_behind = 0.0
+}
+
+// The crew saw litter that it couldn't take, however much more than expected it took. So at least
+// half as much again is thought to be left, and never less than `least_left`.
+pub fn Refill.record_unfinished(edit self, visit: Visit, least_left: F64) {
+  if @since_cleared is some(earlier) {
+    @since_cleared = earlier.plus(Buildup { bags: visit.taken, days: visit.days })
+  }
+
+  @left_behind = max(max(visit.expected - visit.taken, visit.taken / 2.0), least_left)
+}
