@@ -1,0 +1,120 @@
+// Finds the best unbroken walk for one crew, over the bank that's still free.
+import ./stretches { Span, Stretch }
+
+// Free bank with its litter spread evenly. Lists of these are in order along each bank.
+pub data Piece {
+  stretch: Stretch,
+  density: F64,  // In bags a metre. On unvisited bank it's a guess, which only sizes the walk.
+  is_visited: Bool,
+}
+
+pub type Reach = Int where it >= 1, "must be at least 1 metre"
+
+// The most that a crew can do in one outing.
+pub data Capacity { bags: F64, metres: Reach }
+
+// What a crew should find along a walk.
+pub data Tally {
+  metres: Int = 0,
+  bags: F64 = 0.0,  // On visited bank alone.
+  load: F64 = 0.0,  // The bags, with the guess for unvisited bank.
+  unvisited_metres: Int = 0,
+}
+
+fn Tally.add(edit self, piece: Piece, metres: Int) {
+  bags = piece.density * F64(metres)
+  @metres += metres
+  @load += bags
+  if piece.is_visited { @bags += bags } else { @unvisited_metres += metres }
+}
+
+// The walk with the most bags wins, and then the shortest. Bags are rounded to thousandths, so that
+// an error in the last place doesn't break a tie.
+fn Tally.is_better(self, other: Tally, capacity: Capacity) -> Bool {
+  mine = (min(@bags, capacity.bags) * 1000.0).round()
+  theirs = (min(other.bags, capacity.bags) * 1000.0).round()
+  mine > theirs or (mine == theirs and @metres < other.metres)
+}
+
+pub data Route { stretch: Stretch, tally: Tally }
+
+type Direction = up | down
+
+// Returns none if no walk would find anything. Litter is even within a piece, so some best walk
+// begins at one end of a piece, and only those are tried.
+pub fn best(pieces: [Piece], capacity: Capacity) -> Route? {
+  var chosen: Route? = none
+  for start in 0..pieces.size {
+    for direction in Direction.all {
+      tally = best_from(pieces, start, direction, capacity)
+      if tally.is_better(chosen?.tally else Tally {}, capacity) {
+        chosen = Route { stretch: walked(pieces[start].stretch, direction, tally.metres), tally }
+      }
+    }
+  }
+
+  chosen
+}
+
+// The stretch that a walk covers, if it enters `first` at one end.
+fn walked(first: Stretch, direction: Direction, metres: Int) -> Stretch {
+  span = match direction {
+    :up => Span { from: first.span.from, to: first.span.from + metres }
+    :down => Span { from: first.span.to - metres, to: first.span.to }
+  }
+
+  Stretch { bank: first.bank, span }
+}
+
+// Walks until the crew is full or the free bank ends, and returns the tally at the best place to
+// stop.
+fn best_from(pieces: [Piece], start: Int, direction: Direction, capacity: Capacity) -> Tally {
+  var tally = Tally {}, chosen = Tally {}, at = start
+  loop {
+    piece = pieces[at]
+    metres = metres_that_fit(piece, tally, capacity)
+    tally.add(piece, metres)
+    if tally.is_better(chosen, capacity) { chosen = tally }
+    is_full = tally.metres == capacity.metres or tally.load >= capacity.bags
+    if is_full or metres < piece.stretch.span.length() { return chosen }
+    at = neighbour(pieces, at, direction) else return chosen
+  }
+}
+
+// A walk stops on the metre that fills the crew's last bag.
+fn metres_that_fit(piece: Piece, tally: Tally, capacity: Capacity) -> Int {
+  most = min(piece.stretch.span.length(), capacity.metres - tally.metres)
+  room = capacity.bags - tally.load
+  if piece.density * F64(most) <= room { return most }
+  (room / piece.density - 1e-6).ceil().to_int_clamped(1, most)
+}
+
+// The next piece, if a crew can walk straight on to it.
+fn neighbour(pieces: [Piece], at: Int, direction: Direction) -> Int? {
+  next = if direction is :up { at + 1 } else { at - 1 }
+  if not (0 <= next < pieces.size) { return none }
+  lower = pieces[min(at, next)].stretch
+  upper = pieces[max(at, next)].stretch
+  if lower.span.to == upper.span.from and lower.bank == upper.bank { next } else { none }
+}
+
+// What's still free once a crew has been given `taken`.
+pub fn without(pieces: [Piece], taken: Stretch) -> List<Piece> {
+  var free = List<Piece>()
+  for piece in pieces {
+    if not piece.stretch.overlaps(taken) {
+      free.push(piece)
+      continue
+    }
+
+    span = piece.stretch.span
+    if span.from < taken.span.from { free.push(piece.cut(span.from, taken.span.from)) }
+    if taken.span.to < span.to { free.push(piece.cut(taken.span.to, span.to)) }
+  }
+
+  free
+}
+
+fn Piece.cut(self, from: Int, to: Int) -> Piece {
+  Piece { ..self, stretch: Stretch { bank: @stretch.bank, span: Span { from, to } } }
+}

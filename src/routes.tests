@@ -1,0 +1,77 @@
+import ./samples { north }
+
+fn piece(from: Int, to: Int, bags: F64) -> Piece {
+  Piece { stretch: north(from, to), density: bags / F64(to - from), is_visited: true }
+}
+
+fn best_stretch(pieces: [Piece], bags: F64, metres: Reach) -> Stretch? {
+  best(pieces, Capacity { bags, metres })?.stretch
+}
+
+test "a walk is cut to the crew's bags, or to its reach" {
+  pieces = [piece(0, 1000, 10.0), piece(1000, 1200, 20.0)]
+  expect best_stretch(pieces, 9.0, 1500) == north(1000, 1090)
+  expect best_stretch(pieces, 99.0, 500) == north(700, 1200)
+}
+
+test "a walk crosses clean bank, but doesn't begin or end on it" {
+  pieces = [
+    piece(0, 10, 0.0),
+    piece(10, 20, 2.0),
+    piece(20, 30, 0.0),
+    piece(30, 40, 2.0),
+    piece(40, 50, 0.0),
+  ]
+  expect best_stretch(pieces, 9.0, 1500) == north(10, 40)
+  expect best_stretch(pieces[..1], 9.0, 1500) is none
+}
+
+test "a walk doesn't cross a gap, or go on to another bank" {
+  south = Piece { ..piece(200, 300, 1.0), stretch: Stretch { ..north(200, 300), bank: "south" } }
+  expect best_stretch([piece(0, 99, 2.0), piece(100, 200, 3.0), south], 9.0, 1500)
+    == north(100, 200)
+}
+
+test "a heap that's too big for the crew is still recommended" {
+  expect best_stretch([piece(0, 2, 500.0)], 3.0, 1500) == north(0, 1)
+}
+
+test "what's on each side of a crew's walk stays free" {
+  free = without([piece(0, 100, 1.0), piece(100, 200, 1.0), piece(200, 300, 1.0)], north(50, 250))
+  expect free.map(each => each.stretch) == [north(0, 50), north(250, 300)]
+}
+
+type Small = Int where 1 <= it <= 6
+data Sample { metres: Small, bags_a_metre: Small?, is_free: Bool }
+
+test "no walk at all finds more" (samples: List<Sample>, bags: Small, reach: Small) {
+  var pieces = List<Piece>(), by_metre = List<Int?>()
+  for sample in samples {
+    density: Int = sample.bags_a_metre else 0
+    from = by_metre.size
+    if sample.is_free {
+      pieces.push(piece(from, from + sample.metres, F64(density * sample.metres)))
+    }
+
+    by_metre.grow_by(sample.metres, if sample.is_free { density } else { none })
+  }
+
+  var most = 0
+  for from in 0..by_metre.size {
+    var found = 0
+    for metre in by_metre[from..].first_items(reach * 2) {
+      found += metre else break
+      most = max(most, min(found, bags * 5))
+    }
+  }
+
+  span = best_stretch(pieces, F64(bags * 5), reach * 2)?.span else {
+    expect most == 0
+    return
+  }
+
+  walk = by_metre[span.from..span.to].map(metre => metre else panic("the walk is on free bank"))
+  expect walk.size <= reach * 2
+  expect min(walk.sum(), bags * 5) == most
+  expect walk.sum() - max(walk[0], walk[walk.size - 1]) < bags * 5
+}
