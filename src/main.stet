@@ -6,7 +6,9 @@ import time { Date }
 import zone
 import ./bags { Bags }
 import ./logbook { Bank, Cause, Cleanup, Closure, Length, Logbook, Name, Outcome }
+import ./plans { Crews, Volunteers }
 import ./reports
+import ./routes { Reach }
 import ./storage
 import ./stretches { Span, Stretch }
 import ./survey { Survey }
@@ -27,6 +29,7 @@ type Command =
   | close(Notice)                     // close a stretch or a whole bank to crews
   | end(entry: Int, End)              // give a flood or a closure its last day
   | status(Status)                    // show what's known about each part of the bank
+  | plan(Request)                     // recommend an outing for each crew, as in: plan 6 4 10
   | log                               // list what has been entered
 
 data Report {
@@ -69,6 +72,23 @@ data Status {
 
 Status is cli.Cli { bank as "BANK", date as "--date DATE" }
 
+type CrewSizes = List<Volunteers> where it.size > 0
+type BagsEach = Bags where it > 0
+
+data Request {
+  sizes: CrewSizes,
+  date: Date?,              // the day of the outings (default: today)
+  bags_each: BagsEach = 3,  // the bags that one volunteer can fill
+  reach: Reach = 1500,      // the metres of bank that one crew can cover
+}
+
+Request is cli.Cli {
+  sizes as "PEOPLE"
+  date as "--date DATE"
+  bags_each as "--bags-each BAGS"
+  reach as "--reach METRES"
+}
+
 fn enter_bank(edit book: Logbook, bank: Bank) -> Text {
   book.set_bank(bank)
   "{bank.name} runs from 0 to {bank.length} m.\n"
@@ -104,6 +124,12 @@ fn show_status(book: Logbook, status: Status, today: Date) -> Text {
   reports.status(Survey.of(book, status.date else today), only_bank)
 }
 
+fn show_plan(book: Logbook, request: Request, today: Date) -> Text {
+  river = Survey.of(book, request.date else today)
+  crews = Crews { sizes: request.sizes, bags_each: F64(request.bags_each), reach: request.reach }
+  reports.plan(river, crews, plans.plan(river, crews))
+}
+
 // Returns what to print.
 fn run(command: Command, path: Path) -> Text {
   today = zone.local(system.time_zone()).to_local(Clock.now()).date
@@ -119,6 +145,7 @@ fn run(command: Command, path: Path) -> Text {
       reports.closure_entered(book.end_closure(number, end.until else today))
     })
     :status(status) => show_status(storage.load(path), status, today)
+    :plan(request) => show_plan(storage.load(path), request, today)
     :log => reports.log(storage.load(path))
   }
 }

@@ -94,6 +94,40 @@ test "floods and closures are shown while they last" with scenarios {
   })
 }
 
+test "a plan sizes each outing to its crew, and keeps off closed bank" with scenarios {
+  with_north_bank(() => {
+    _ = litter("cleanup north 0-2000 50 finished --date 2026-05-04")
+    _ = litter("cleanup north 0-2000 40 finished --date 2026-05-18")
+    _ = litter("close north 0-500")
+    expect litter("plan 2 5") == """
+      Outings for 2026-06-01
+      Crew  People  Stretch           Walk  Bags
+         1       2  north 1250-1550  300 m  about 6
+         2       5  north 500-1250   750 m  about 15
+
+      Stay away from:
+        north 0-500, closed until further notice (entry 3)
+      """
+    expect litter("plan 2 --bags-each 0.5").contains("north 500-550")
+    expect litter("plan 2 --reach 100").contains("north 500-600")
+
+    // The whole bank stays flooded, even when more of it is added.
+    _ = litter("flood north")
+    _ = litter("bank north 3000")
+    expect litter("plan 5") == """
+      Outings for 2026-06-01
+      Crew  People  Stretch  Walk  Bags
+         1       5  none
+
+      There isn't enough litter on open bank for every crew.
+
+      Stay away from:
+        north 0-500, closed until further notice (entry 3)
+        all of north, flooded until further notice (entry 4)
+      """
+  })
+}
+
 test "entries that can't be right are refused" with scenarios {
   with_north_bank(() => {
     _ = litter("cleanup north 0-2000 9 finished")
@@ -125,6 +159,10 @@ test "a mistake in the command line exits with 2" with scenarios {
     "cleanup north 0-5 1.005 finished",
     "cleanup north 0-5 1 finished --date 2026-02-30",
     "bank south 0",
+    "plan",
+    "plan 4 0",
+    "plan 4 --reach 0",
+    "plan 4 --bags-each 0",
     "bank ' ' 100",
   )
 

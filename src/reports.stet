@@ -3,6 +3,8 @@ import time { Date }
 import unicode
 import ./bags { Bags }
 import ./logbook { Cleanup, Closure, Logbook }
+import ./plans { Crews, Plan }
+import ./routes { Tally }
 import ./survey { Part, Survey }
 
 fn count_of(count: Bags) -> Text {
@@ -101,4 +103,40 @@ pub fn status(survey: Survey, only_bank: Text?) -> Text {
   collected = count_of(parts.sum(part => part.collected))
   table = unicode.format_table(rows, [:left, :left, :left, :right, :right, :right])
   "{table}\nCollected up to {survey.date}: {collected}.\n{status_key}\n"
+}
+
+// Unvisited bank is never given a figure, even though the plan had to guess one to size the walk.
+fn expected_bags(tally: Tally) -> Text {
+  if tally.unvisited_metres == tally.metres { return "unknown" }
+  bags = "about {tally.bags.round().to_fixed(0)}"
+  if tally.unvisited_metres == 0 { bags } else { "{bags}, plus {tally.unvisited_metres} m unknown" }
+}
+
+pub fn plan(survey: Survey, crews: Crews, planned: Plan) -> Text {
+  if survey.parts.is_empty() { return no_banks }
+  var rows: List<List<Text>> = [["Crew", "People", "Stretch", "Walk", "Bags"]]
+  for crew, size in crews.sizes {
+    var row: List<Text> = ["{crew + 1}", "{size}"]
+    if planned.outings.first_where(each => each.crew == crew) is some(outing) {
+      tally = outing.route.tally
+      row.append(["{outing.route.stretch}", "{tally.metres} m", expected_bags(tally)])
+    } else {
+      row.push("none")
+    }
+
+    rows.push(row)
+  }
+
+  var text = "Outings for {survey.date}\n"
+  text.add(unicode.format_table(rows, [:right, :right, :left, :right]))
+  if planned.outings.size < crews.sizes.size {
+    text.add("\nThere isn't enough litter on open bank for every crew.\n")
+  }
+
+  if not survey.closures.is_empty() { text.add("\nStay away from:\n") }
+  for closure in survey.closures {
+    text.add("  {closure_place(closure)}, {closure_details(closure)} (entry {closure.number})\n")
+  }
+
+  text
 }

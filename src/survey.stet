@@ -54,7 +54,7 @@ fn Part.days_refilling(self, date: Date) -> F64 {
 
 // The bags a metre that a crew would probably find. For unknown bank, that's a guess from
 // elsewhere.
-fn Part.density(self, date: Date, averages: Averages) -> F64 {
+pub fn Part.density(self, date: Date, averages: Averages) -> F64 {
   if @condition is :unknown { return averages.backlog() }
   @refill.waiting(@days_refilling(date), averages)
 }
