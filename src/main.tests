@@ -101,9 +101,9 @@ test "a plan sizes each outing to its crew, and keeps off closed bank" with scen
     _ = litter("close north 0-500")
     expect litter("plan 2 5") == """
       Outings for 2026-06-01
-      Crew  People  Stretch           Walk  Bags
-         1       2  north 1250-1550  300 m  about 6
-         2       5  north 500-1250   750 m  about 15
+      Crew  People  Stretch           Walk  Bags      Why
+         1       2  north 1250-1550  300 m  about 6   most litter
+         2       5  north 500-1250   750 m  about 15  most litter
 
       Stay away from:
         north 0-500, closed until further notice (entry 3)
@@ -116,7 +116,7 @@ test "a plan sizes each outing to its crew, and keeps off closed bank" with scen
     _ = litter("bank north 3000")
     expect litter("plan 5") == """
       Outings for 2026-06-01
-      Crew  People  Stretch  Walk  Bags
+      Crew  People  Stretch  Walk  Bags  Why
          1       5  none
 
       There isn't enough litter on open bank for every crew.
@@ -125,6 +125,20 @@ test "a plan sizes each outing to its crew, and keeps off closed bank" with scen
         north 0-500, closed until further notice (entry 3)
         all of north, flooded until further notice (entry 4)
       """
+  })
+}
+
+test "a plan includes unvisited bank, with no figure for its bags" with scenarios {
+  with_north_bank(() => {
+    _ = litter("cleanup north 0-1000 20 finished --date 2026-05-04")
+    expect litter("plan 4 2") == """
+      Outings for 2026-06-01
+      Crew  People  Stretch           Walk  Bags      Why
+         1       4  north 0-600      600 m  about 12  most litter
+         2       2  north 1000-1300  300 m  unknown   never visited
+      """
+    expect litter("plan 4").ends_with("If anyone has time, north 1000-1600 is due for a check.")
+    expect litter("plan 20 --reach 2000").contains("about 20 ")
   })
 }
 

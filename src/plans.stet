@@ -1,6 +1,8 @@
 // Gives each of the next crews an outing.
-import ./routes { Capacity, Piece, Reach, Route }
-import ./survey { Survey }
+import time { Date }
+import ./routes { Capacity, Goal, Piece, Reach, Route }
+import ./stretches { Stretch }
+import ./survey { Condition, Survey }
 
 pub type Volunteers = Int where it >= 1, "must be at least 1 volunteer"
 
@@ -16,25 +18,77 @@ fn Crews.capacity(self, crew: Int) -> Capacity {
 
 pub data Outing {
   crew: Int,  // Its position among the crews.
+  goal: Goal,
   route: Route,
 }
 
-// A crew has no outing if there's nothing left that's worth its trip.
-pub data Plan { outings: List<Outing> }
+pub data Plan {
+  outings: List<Outing>,  // A crew has none if there's nothing left that's worth its trip.
+  spare_check: Stretch?,  // If no crew is sent on a check, a place for anyone who has time.
+}
+
+// The largest crew chooses first, and each takes the best of what's left. The smallest go on
+// checks, since they give up the fewest bags by it.
+pub fn plan(survey: Survey, crews: Crews) -> Plan {
+  largest_first = List.filled_by(crews.sizes.size, at => at).sorted_by(at => -crews.sizes[at])
+  collectors = crews.sizes.size - checks_due(crews.sizes.size, survey.days_out)
+  var free = open_pieces(survey), outings = List<Outing>()
+  for rank, crew in largest_first {
+    wanted: Goal = if rank < collectors { :collect } else { :check }
+    (goal, route) = choose(free, crews.capacity(crew), wanted) else continue
+    free = routes.without(free, route.stretch)
+    outings.push(Outing { crew, goal, route })
+  }
+
+  var spare_check: Stretch? = none
+  if largest_first.last() is some(smallest) and not outings.any(each => each.goal is :check) {
+    spare_check = best_check(free, crews.capacity(smallest))?.stretch
+  }
+
+  Plan { outings, spare_check }
+}
+
+// One crew in three goes on a check, and at least one of two. A lone crew goes every third time.
+fn checks_due(crews: Size, days_out: Size) -> Int {
+  match crews {
+    1 => if days_out % 3 == 2 { 1 } else { 0 }
+    2 => 1
+    else => crews / 3
+  }
+}
+
+// A crew that would come back less than a third full goes on a check instead, if that promises
+// more.
+fn choose(free: [Piece], capacity: Capacity, wanted: Goal) -> (Goal, Route)? {
+  fullest = best_collection(free, capacity) else return (:check, try best_check(free, capacity))
+  if wanted is :collect and fullest.tally.bags >= capacity.bags / 3.0 { return (:collect, fullest) }
+  check = best_check(free, capacity) else return (:collect, fullest)
+  is_worthwhile = wanted is :check or check.tally.load > fullest.tally.load
+  if is_worthwhile { (:check, check) } else { (:collect, fullest) }
+}
 
 const bags_worth_a_trip = 0.5
 
-// The largest crew chooses first, and each takes the best of what's left.
-pub fn plan(survey: Survey, crews: Crews) -> Plan {
-  var free = open_pieces(survey), outings = List<Outing>()
-  for crew in List.filled_by(crews.sizes.size, at => at).sorted_by(at => -crews.sizes[at]) {
-    route = routes.best(free, crews.capacity(crew)) else continue
-    if route.tally.bags < bags_worth_a_trip { continue }
-    free = routes.without(free, route.stretch)
-    outings.push(Outing { crew, route })
-  }
+fn best_collection(free: [Piece], capacity: Capacity) -> Route? {
+  route = try routes.best(free, capacity, :collect)
+  if route.tally.bags >= min(bags_worth_a_trip, capacity.bags / 2.0) { route } else { none }
+}
 
-  Plan { outings }
+fn best_check(free: [Piece], capacity: Capacity) -> Route? {
+  route = try routes.best(free, capacity, :check)
+  if route.tally.neglect > 0 { route } else { none }
+}
+
+const lately_days = 90
+
+// Unvisited bank counts as last seen a year ago. Otherwise on a long river, nobody would ever go
+// back to a place that was once found clean.
+const unvisited_days = 365
+
+// The days since anyone looked, or 0 if that was lately.
+fn neglect(condition: Condition, date: Date) -> Int {
+  days = time.days_between(condition.last_visit() else return unvisited_days, date)
+  if days >= lately_days { days } else { 0 }
 }
 
 fn open_pieces(survey: Survey) -> List<Piece> {
@@ -45,6 +99,7 @@ fn open_pieces(survey: Survey) -> List<Piece> {
       stretch: part.stretch,
       density: part.density(survey.date, survey.averages),
       is_visited: part.condition is not :unknown,
+      neglect: neglect(part.condition, survey.date),
     })
   }
 

@@ -1,6 +1,5 @@
 import ./logbook { Cause, Cleanup, Closure, Logbook }
 import ./samples { Month, Place, Walk, day, finished, flood, north, north_book }
-import ./stretches { Stretch }
 
 fn plan_for(book: Logbook, on: Int, take sizes: List<Volunteers>) -> Plan {
   plan(Survey.of(book, day(on)), Crews { sizes, bags_each: 3.0, reach: 1500 })
@@ -38,6 +37,62 @@ test "a flood keeps crews away from its first day to its last" {
   expect stretch.overlaps(north(1000, 2000)) == (on == 13 or on == 16)
 }
 
+// The first kilometre is busy, the second was found clean on day 7, and the third is unvisited.
+fn busy_quiet_and_unvisited(last_busy_day: Int) -> Logbook {
+  north_book(3000, [
+    finished(0, north(0, 2000), 40),
+    finished(7, north(1000, 2000), 0),
+    finished(last_busy_day, north(0, 1000), 900),
+  ])
+}
+
+test "one crew in three goes on a check, and it's among the smallest" {
+  planned = plan_for(busy_quiet_and_unvisited(20), 40, [4, 2, 9, 3, 5, 6])
+  checks = planned.outings.filter(outing => outing.goal is :check)
+  expect checks.map(outing => outing.crew) == [3, 1]
+  expect checks.all(outing => north(2000, 3000).contains(outing.route.stretch))
+  expect planned.spare_check is none
+}
+
+test "a lone crew goes on a check every third time" {
+  expect plan_for(busy_quiet_and_unvisited(7), 40, [4]).outings[0].goal is :check
+  planned = plan_for(busy_quiet_and_unvisited(20), 40, [4])
+  expect planned.outings[0].goal is :collect
+  expect planned.spare_check == north(2000, 2600)
+}
+
+test "a place that was found clean is checked again after 90 days" {
+  var book = busy_quiet_and_unvisited(20)
+  book.banks[0].length = 2000
+  on = each(96, 97)
+  stretch = plan_for(book, on, [4, 2]).stretch_for(1) else panic("there's litter to collect")
+  expect stretch.contains(north(1000, 2000)) == (on == 97)
+}
+
+test "with nothing known, every crew goes somewhere new" {
+  planned = plan_for(north_book(3000, []), 0, [4, 2])
+  expect planned.outings.map(outing => outing.route.stretch) == [north(0, 600), north(600, 900)]
+}
+
+test "if any bank is overdue, a plan includes some" (
+  walks: List<Walk>,
+  month: Month,
+  first: Crew,
+  others: Month,
+) {
+  survey = Survey.of(samples.generated_book(walks), samples.month(month))
+  overdue = survey.parts.filter(part => {
+    (part.condition.last_visit() else day(-999)) <= day(month * 28 - 90)
+  })
+
+  planned =
+    plan(survey, Crews { sizes: List.filled(1 + others, first), bags_each: 3.0, reach: 250 })
+  var recommended = planned.outings.map(outing => outing.route.stretch)
+  if others == 0 and planned.spare_check is some(spare) { recommended.push(spare) }
+  is_included = overdue.any(part => recommended.any(stretch => stretch.overlaps(part.stretch)))
+  expect is_included == not overdue.is_empty()
+}
+
 data Notice { cause: Cause, place: Place, is_whole_bank: Bool, first: Month, months: Month? }
 type Crew = Int where 1 <= it <= 12
 
@@ -60,8 +115,9 @@ test "outings are open, apart, on the bank and within reach" (
   crews = Crews { sizes: sizes.map(size => size), bags_each: 3.0, reach: 250 }
   planned = plan(Survey.of(book, samples.month(month)), crews)
   var walked = Set<(Text, Int)>()
-  for outing in planned.outings {
-    stretch = outing.route.stretch
+  var recommended = planned.outings.map(outing => outing.route.stretch)
+  if planned.spare_check is some(spare) { recommended.push(spare) }
+  for stretch in recommended {
     expect stretch.span.to <= 8 * samples.step and stretch.span.length() <= 250
     for metre in stretch.span.from..stretch.span.to { expect walked.add((stretch.bank, metre)) }
   }

@@ -3,7 +3,7 @@ import time { Date }
 import unicode
 import ./bags { Bags }
 import ./logbook { Cleanup, Closure, Logbook }
-import ./plans { Crews, Plan }
+import ./plans { Crews, Outing, Plan }
 import ./routes { Tally }
 import ./survey { Part, Survey }
 
@@ -112,14 +112,24 @@ fn expected_bags(tally: Tally) -> Text {
   if tally.unvisited_metres == 0 { bags } else { "{bags}, plus {tally.unvisited_metres} m unknown" }
 }
 
+fn reason_for(outing: Outing) -> Text {
+  tally = outing.route.tally
+  match outing.goal {
+    :collect => "most litter"
+    :check if tally.unvisited_metres == tally.metres => "never visited"
+    :check => "not checked lately"
+  }
+}
+
 pub fn plan(survey: Survey, crews: Crews, planned: Plan) -> Text {
   if survey.parts.is_empty() { return no_banks }
-  var rows: List<List<Text>> = [["Crew", "People", "Stretch", "Walk", "Bags"]]
+  var rows: List<List<Text>> = [["Crew", "People", "Stretch", "Walk", "Bags", "Why"]]
   for crew, size in crews.sizes {
     var row: List<Text> = ["{crew + 1}", "{size}"]
     if planned.outings.first_where(each => each.crew == crew) is some(outing) {
       tally = outing.route.tally
       row.append(["{outing.route.stretch}", "{tally.metres} m", expected_bags(tally)])
+      row.push(reason_for(outing))
     } else {
       row.push("none")
     }
@@ -131,6 +141,10 @@ pub fn plan(survey: Survey, crews: Crews, planned: Plan) -> Text {
   text.add(unicode.format_table(rows, [:right, :right, :left, :right]))
   if planned.outings.size < crews.sizes.size {
     text.add("\nThere isn't enough litter on open bank for every crew.\n")
+  }
+
+  if planned.spare_check is some(stretch) {
+    text.add("\nIf anyone has time, {stretch} is due for a check.\n")
   }
 
   if not survey.closures.is_empty() { text.add("\nStay away from:\n") }

@@ -6,6 +6,7 @@ pub data Piece {
   stretch: Stretch,
   density: F64,  // In bags a metre. On unvisited bank it's a guess, which only sizes the walk.
   is_visited: Bool,
+  neglect: Int = 0,  // How badly each metre needs checking. It's 0 if someone has been lately.
 }
 
 pub type Reach = Int where it >= 1, "must be at least 1 metre"
@@ -19,18 +20,23 @@ pub data Tally {
   bags: F64 = 0.0,  // On visited bank alone.
   load: F64 = 0.0,  // The bags, with the guess for unvisited bank.
   unvisited_metres: Int = 0,
+  neglect: i128 = 0,
 }
 
 fn Tally.add(edit self, piece: Piece, metres: Int) {
   bags = piece.density * F64(metres)
   @metres += metres
   @load += bags
+  @neglect += i128(piece.neglect) * i128(metres)
   if piece.is_visited { @bags += bags } else { @unvisited_metres += metres }
 }
 
-// The walk with the most bags wins, and then the shortest. Bags are rounded to thousandths, so that
-// an error in the last place doesn't break a tie.
-fn Tally.is_better(self, other: Tally, capacity: Capacity) -> Bool {
+pub type Goal = collect | check
+
+// The walk with the most bags wins, and then the shortest. A check puts neglect before both. Bags
+// are rounded to thousandths, so that an error in the last place doesn't break a tie.
+fn Tally.is_better(self, other: Tally, capacity: Capacity, goal: Goal) -> Bool {
+  if goal is :check and @neglect != other.neglect { return @neglect > other.neglect }
   mine = (min(@bags, capacity.bags) * 1000.0).round()
   theirs = (min(other.bags, capacity.bags) * 1000.0).round()
   mine > theirs or (mine == theirs and @metres < other.metres)
@@ -42,12 +48,12 @@ type Direction = up | down
 
 // Returns none if no walk would find anything. Litter is even within a piece, so some best walk
 // begins at one end of a piece, and only those are tried.
-pub fn best(pieces: [Piece], capacity: Capacity) -> Route? {
+pub fn best(pieces: [Piece], capacity: Capacity, goal: Goal) -> Route? {
   var chosen: Route? = none
   for start in 0..pieces.size {
     for direction in Direction.all {
-      tally = best_from(pieces, start, direction, capacity)
-      if tally.is_better(chosen?.tally else Tally {}, capacity) {
+      tally = best_from(pieces, start, direction, capacity, goal)
+      if tally.is_better(chosen?.tally else Tally {}, capacity, goal) {
         chosen = Route { stretch: walked(pieces[start].stretch, direction, tally.metres), tally }
       }
     }
@@ -68,13 +74,19 @@ fn walked(first: Stretch, direction: Direction, metres: Int) -> Stretch {
 
 // Walks until the crew is full or the free bank ends, and returns the tally at the best place to
 // stop.
-fn best_from(pieces: [Piece], start: Int, direction: Direction, capacity: Capacity) -> Tally {
+fn best_from(
+  pieces: [Piece],
+  start: Int,
+  direction: Direction,
+  capacity: Capacity,
+  goal: Goal,
+) -> Tally {
   var tally = Tally {}, chosen = Tally {}, at = start
   loop {
     piece = pieces[at]
     metres = metres_that_fit(piece, tally, capacity)
     tally.add(piece, metres)
-    if tally.is_better(chosen, capacity) { chosen = tally }
+    if tally.is_better(chosen, capacity, goal) { chosen = tally }
     is_full = tally.metres == capacity.metres or tally.load >= capacity.bags
     if is_full or metres < piece.stretch.span.length() { return chosen }
     at = neighbour(pieces, at, direction) else return chosen

@@ -5,7 +5,7 @@ fn piece(from: Int, to: Int, bags: F64) -> Piece {
 }
 
 fn best_stretch(pieces: [Piece], bags: F64, metres: Reach) -> Stretch? {
-  best(pieces, Capacity { bags, metres })?.stretch
+  best(pieces, Capacity { bags, metres }, :collect)?.stretch
 }
 
 test "a walk is cut to the crew's bags, or to its reach" {

@@ -92,6 +92,7 @@ pub data Survey {
   date: Date,
   parts: List<Part>,
   closures: List<Closure>,  // Those that are in force on the date.
+  days_out: Size,           // On how many different days there has been a cleanup.
   averages: Averages = Averages.new(),
 }
 
@@ -107,7 +108,8 @@ pub fn Survey.of(book: Logbook, date: Date) -> Survey {
   floods = book.closures.filter(each => each.cause is :flooded and each.first_day <= date)
   closures = book.closures.filter(each => each.is_in_force(date))
   named = cleanups.map(each => each.stretch) + (floods + closures).map(each => each.stretch())
-  var survey = Survey { date, parts: unvisited_parts(book, named), closures }
+  days_out = Set.of(cleanups.map(each => each.date)).size
+  var survey = Survey { date, parts: unvisited_parts(book, named), closures, days_out }
 
   // Nobody cleans a flooded bank, so a cleanup on a flood's first day came before the flood.
   var coming = floods.sorted_by(each => each.first_day).reversed()
