@@ -55,6 +55,8 @@ pub type Refusal =
   | too_many_bags
   | ends_before_start(first_day: Date, last_day: Date)
   | unknown_closure(Int)
+  | unknown_entry(Int)
+  | bank_in_use(Text)
 
 pub fn Refusal.message(self) -> Text {
   match self {
@@ -65,6 +67,8 @@ pub fn Refusal.message(self) -> Text {
     :too_many_bags => "that's more bags than can be counted"
     :ends_before_start(first, last) => "it begins on {first}, so its last day can't be {last}"
     :unknown_closure(number) => "there's no flood or closure with the number {number}"
+    :unknown_entry(number) => "there's no entry with the number {number}"
+    :bank_in_use(name) => "{name} has entries, which would have to be removed first"
   }
 }
 
@@ -82,6 +86,14 @@ pub fn Logbook.set_bank(edit self, take bank: Bank) {
   } else {
     @banks.push(bank)
   }
+}
+
+pub fn Logbook.remove_bank(edit self, name: Str) {
+  stored = @bank(name).name
+  is_in_use =
+    @cleanups.any(each => each.stretch.bank == stored) or @closures.any(each => each.bank == stored)
+  if is_in_use { fail Refusal.bank_in_use(stored) }
+  @banks.retain(bank => bank.name != stored)
 }
 
 fn Logbook.next_number(edit self) -> Int {
@@ -109,6 +121,18 @@ pub fn Logbook.end_closure(edit self, number: Int, last_day: Date) -> Closure {
   at = @closures.find_where(each => each.number == number) else fail Refusal.unknown_closure(number)
   @closures[at].last_day = last_day
   @closures[at]
+}
+
+pub type Entry = cleanup(Cleanup) | closure(Closure)
+
+// Returns the entry that was removed.
+pub fn Logbook.remove(edit self, number: Int) -> Entry {
+  if @cleanups.find_where(each => each.number == number) is some(at) {
+    return :cleanup(@cleanups.remove(at))
+  }
+
+  at = @closures.find_where(each => each.number == number) else fail Refusal.unknown_entry(number)
+  :closure(@closures.remove(at))
 }
 
 // Fails unless the entries fit together. It's run on whatever is loaded or saved, so the methods

@@ -31,6 +31,8 @@ type Command =
   | status(Status)                    // show what's known about each part of the bank
   | plan(Request)                     // recommend an outing for each crew, as in: plan 6 4 10
   | log                               // list what has been entered
+  | remove(entry: Int)                // remove an entry that was a mistake
+  | remove_bank(name: Text)           // remove a bank that has no entries
 
 data Report {
   bank: Text,
@@ -103,7 +105,7 @@ fn enter_cleanup(edit book: Logbook, report: Report, today: Date) -> Text {
     outcome: report.outcome,
   }
 
-  reports.cleanup_entered(book.add_cleanup(entry, today))
+  reports.entered(:cleanup(book.add_cleanup(entry, today)))
 }
 
 fn enter_closure(edit book: Logbook, cause: Cause, notice: Notice, today: Date) -> Text {
@@ -116,7 +118,7 @@ fn enter_closure(edit book: Logbook, cause: Cause, notice: Notice, today: Date) 
     last_day: notice.until,
   }
 
-  reports.closure_entered(book.add_closure(entry))
+  reports.entered(:closure(book.add_closure(entry)))
 }
 
 fn show_status(book: Logbook, status: Status, today: Date) -> Text {
@@ -142,11 +144,16 @@ fn run(command: Command, path: Path) -> Text {
     :close(notice) =>
       storage.change(path, (edit book) => enter_closure(edit book, :closed, notice, today))
     :end(number, end) => storage.change(path, (edit book) => {
-      reports.closure_entered(book.end_closure(number, end.until else today))
+      reports.entered(:closure(book.end_closure(number, end.until else today)))
     })
     :status(status) => show_status(storage.load(path), status, today)
     :plan(request) => show_plan(storage.load(path), request, today)
     :log => reports.log(storage.load(path))
+    :remove(number) => storage.change(path, (edit book) => reports.removed(book.remove(number)))
+    :remove_bank(name) => storage.change(path, (edit book) => {
+      book.remove_bank(name)
+      "Removed {name}.\n"
+    })
   }
 }
 

@@ -142,6 +142,23 @@ test "a plan includes unvisited bank, with no figure for its bags" with scenario
   })
 }
 
+test "removing a mistake undoes all that came of it" with scenarios {
+  with_north_bank(() => {
+    _ = litter("cleanup north 0-1000 20 finished --date 2026-05-04")
+    before = litter("status")
+    _ = litter("bank nroth 900")
+    _ = litter("cleanup north 500-900 200 finished")
+    _ = litter("close nroth")
+    expect_refusal("remove-bank nroth", "nroth has entries, which would have to be removed first")
+    expect litter("remove 2") == "Removed entry 2: north 500-900 on 2026-06-01, 200 bags, finished."
+    expect litter("remove 3").starts_with("Removed entry 3: all of nroth")
+    expect litter("remove-bank nroth") == "Removed nroth."
+    expect litter("status") == before
+    expect litter("close north").starts_with("Entry 4:")
+    expect_refusal("remove 2", "there's no entry with the number 2")
+  })
+}
+
 test "entries that can't be right are refused" with scenarios {
   with_north_bank(() => {
     _ = litter("cleanup north 0-2000 9 finished")

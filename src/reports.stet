@@ -2,7 +2,7 @@
 import time { Date }
 import unicode
 import ./bags { Bags }
-import ./logbook { Cleanup, Closure, Logbook }
+import ./logbook { Cleanup, Closure, Entry, Logbook }
 import ./plans { Crews, Outing, Plan }
 import ./routes { Tally }
 import ./survey { Part, Survey }
@@ -13,10 +13,6 @@ fn count_of(count: Bags) -> Text {
 
 fn cleanup_details(cleanup: Cleanup) -> Text { "{count_of(cleanup.bags)}, {cleanup.outcome.name}" }
 
-pub fn cleanup_entered(cleanup: Cleanup) -> Text {
-  "Entry {cleanup.number}: {cleanup.stretch} on {cleanup.date}, {cleanup_details(cleanup)}.\n"
-}
-
 fn closure_place(closure: Closure) -> Text {
   if closure.span is none { "all of {closure.bank}" } else { "{closure.stretch()}" }
 }
@@ -26,27 +22,39 @@ fn closure_details(closure: Closure) -> Text {
   "{closure.cause.name} until {end}"
 }
 
-pub fn closure_entered(closure: Closure) -> Text {
-  entry = "{closure_place(closure)} from {closure.first_day}, {closure_details(closure)}"
-  var text = "Entry {closure.number}: {entry}.\n"
-  if closure.last_day is none {
+fn summary(entry: Entry) -> Text {
+  match entry {
+    :cleanup(cleanup) =>
+      "{cleanup.number}: {cleanup.stretch} on {cleanup.date}, {cleanup_details(cleanup)}"
+    :closure(closure) => {
+      place = closure_place(closure)
+      "{closure.number}: {place} from {closure.first_day}, {closure_details(closure)}"
+    }
+  }
+}
+
+pub fn entered(entry: Entry) -> Text {
+  var text = "Entry {summary(entry)}.\n"
+  if entry is :closure(closure) and closure.last_day is none {
     text.add("When it's over, run: litter end {closure.number}\n")
   }
 
   text
 }
 
-data LogEntry { date: Date, number: Int, place: Text, details: Text }
+pub fn removed(entry: Entry) -> Text { "Removed entry {summary(entry)}.\n" }
+
+data LogRow { date: Date, number: Int, place: Text, details: Text }
 
 pub fn log(book: Logbook) -> Text {
-  cleanups = book.cleanups.map(each => LogEntry {
+  cleanups = book.cleanups.map(each => LogRow {
     date: each.date,
     number: each.number,
     place: "{each.stretch}",
     details: cleanup_details(each),
   })
 
-  closures = book.closures.map(each => LogEntry {
+  closures = book.closures.map(each => LogRow {
     date: each.first_day,
     number: each.number,
     place: closure_place(each),
