@@ -1,0 +1,79 @@
+// Runs the whole method on a made-up river whose true refill rates are known.
+import random
+import ./bags { Bags, Hundredths }
+import ./logbook { Logbook }
+import ./plans { Crews }
+import ./samples { day, north }
+import ./stretches { Span }
+import ./survey { Survey }
+
+const length = 6000
+
+// In bags a kilometre a week. Two weirs trap most of the litter.
+fn true_rate(metre: Int) -> F64 {
+  if 1200 <= metre < 1600 or 4400 <= metre < 4800 { 30.0 } else { 1.0 }
+}
+
+type River { bags_by_metre: List<F64>, book: Logbook, today: Int = 0 }
+
+fn River.new() -> River {
+  bags_by_metre = List.filled_by(length, metre => true_rate(metre) * 4.0 / 1000.0)
+  River { bags_by_metre, book: samples.north_book(length, []) }
+}
+
+fn River.wait_a_week(edit self) {
+  @today += 7
+  for metre in 0..length { @bags_by_metre[metre] += true_rate(metre) / 1000.0 }
+}
+
+// A crew takes all that it can carry, from along the whole span, and reports. Returns its bags.
+fn River.clean(edit self, span: Span, capacity: F64) -> F64 {
+  found = @bags_by_metre[span.from..span.to].sum()
+  taken = min(found, capacity)
+  for metre in span.from..span.to {
+    @bags_by_metre[metre] *= if taken == found { 0.0 } else { 1.0 - taken / found }
+  }
+
+  reported: Bags = Hundredths.from_float(taken, :half_even) else panic("it's a few bags")
+  var cleanup = samples.finished(@today, north(span.from, span.to), reported)
+  if taken < found { cleanup.outcome = :unfinished }
+  @book.cleanups.push(cleanup)
+  taken
+}
+
+test "overlapping walks reveal where the litter returns" {
+  var river = River.new(), rng = random.new(each(1, 2, 3))
+  for _ in 0..52 {
+    river.wait_a_week()
+    for _ in 0..3 {
+      from = rng.below(15) * 400
+      _ = river.clean(Span { from, to: min(from + (1 + rng.below(3)) * 400, length) }, 999.0)
+    }
+  }
+
+  for part in Survey.of(river.book, day(river.today)).parts {
+    learned = (part.refill.learned_rate() else panic("each part was cleared twice")) * 7000.0
+    expect (learned - true_rate(part.stretch.span.from)).abs() < 4.0
+  }
+}
+
+test "following the plans for a year beats taking the bank in turn" {
+  crews = Crews { sizes: [5, 4], bags_each: 3.0, reach: 400 }
+  var planned = River.new(), planned_bags = 0.0, in_turn = River.new(), in_turn_bags = 0.0
+  for week in 0..52 {
+    planned.wait_a_week()
+    for outing in plans.plan(Survey.of(planned.book, day(planned.today)), crews).outings {
+      planned_bags += planned.clean(outing.route.stretch.span, F64(crews.sizes[outing.crew] * 3))
+    }
+
+    in_turn.wait_a_week()
+    for crew, size in crews.sizes {
+      from = (week * 2 + crew) * 400 % length
+      in_turn_bags += in_turn.clean(Span { from, to: from + 400 }, F64(size * 3))
+    }
+  }
+
+  expect planned_bags > 1.5 * in_turn_bags
+  expect Survey.of(planned.book, day(planned.today)).parts
+    .all(part => part.condition is not :unknown)
+}
