@@ -213,6 +213,11 @@ test "a damaged file is reported, and isn't overwritten" with scenarios {
 table Concurrent | arguments: Str {
   shorten        | "bank north 100"
   cleanup        | "cleanup north 0-500 4 finished"
+  flood          | "flood north"
+  close          | "close north 0-500"
+  end            | "end 1"
+  remove         | "remove 1"
+  remove_bank    | "remove-bank north"
   log            | "log"
 }
 
@@ -220,7 +225,10 @@ test "two commands at once act as if one ran after the other" (
   first: Concurrent,
   second: Concurrent,
 ) with scenarios {
-  with_north_bank(() => check_concurrent(first.arguments, second.arguments))
+  with_north_bank(() => {
+    _ = litter("flood north 0-50")
+    check_concurrent(first.arguments, second.arguments)
+  })
 }
 
 test "whatever fails, an entry is saved whole or not at all" with scenarios {

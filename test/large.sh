@@ -1,0 +1,31 @@
+#!/bin/sh
+# Runs each kind of command on far more than a charity would enter: 10,000 cleanups and 100 floods
+# over 20 years, on 50 km of bank, with walks that hardly ever end in the same place.
+set -eu
+
+awk 'function date(n) { return sprintf("%d-%02d-%02d", 2000 + n / 500, 1 + n % 500 / 42, 1 + n % 28) }
+BEGIN {
+  printf "{\"banks\":[{\"name\":\"north\",\"length\":50000}],\"last_number\":10100,\"cleanups\":["
+  for (n = 0; n < 10000; n++) {
+    from = n * 7919 % 48000
+    printf "%s{\"number\":%d,\"date\":\"%s\",\"bags\":7.25,", n ? "," : "", n + 1, date(n)
+    printf "\"outcome\":\"%s\",", n % 4 ? "finished" : "unfinished"
+    printf "\"stretch\":{\"bank\":\"north\",\"span\":\"%d-%d\"}}", from, from + 200 + n * 31 % 1300
+  }
+  printf "],\"closures\":["
+  for (n = 0; n < 100; n++) {
+    printf "%s{\"number\":%d,\"cause\":\"flooded\",\"bank\":\"north\",", n ? "," : "", 10001 + n
+    printf "\"first_day\":\"%s\",\"last_day\":\"%s\"}", date(n * 100), date(n * 100)
+  }
+  printf "]}"
+}' > litter.json
+
+"$PROGRAM" cleanup north 0-50000 500 unfinished --date 2020-01-01 > /dev/null
+test "$("$PROGRAM" log | wc -l)" -eq 10102
+
+# The column of bags collected adds up to 10,000 times 7.25, and 500 more.
+"$PROGRAM" status --date 2020-02-01 > status
+test "$(awk '/^north/ { sub(/\./, "", $NF); sum += $NF } END { print sum }' status)" -eq 7300000
+
+"$PROGRAM" plan $(seq 1 20) --date 2020-02-01 > plan
+test "$(grep -c 'most litter' plan)" -eq 20
