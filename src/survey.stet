@@ -26,6 +26,10 @@ pub fn Condition.last_visit(self) -> Date? {
 }
 
 fn Condition.after(self, cleanup: Cleanup) -> Condition {
+  claim if cleanup.outcome is :unfinished {
+    result is :unfinished(_, _) and result.last_cleared() == @last_cleared()
+  }
+
   match cleanup.outcome {
     :finished => :cleared(cleanup.date)
     :unfinished => :unfinished(cleanup.date, @last_cleared())
@@ -102,36 +106,127 @@ pub fn Survey.waiting(self, part: Part) -> F64? {
   part.density(@date, @averages) * part.metres()
 }
 
+spec fn total_collected(parts: [Part]) -> Int { parts.sum(part => part.collected.units) }
+spec fn total_reported(cleanups: [Cleanup]) -> Int { cleanups.sum(cleanup => cleanup.bags.units) }
+
+spec fn clears(cleanup: Cleanup, stretch: Stretch, day: Date) -> Bool {
+  cleanup.outcome is :finished and cleanup.date == day and cleanup.stretch.contains(stretch)
+}
+
 // Entries that are dated after `date` play no part.
 pub fn Survey.of(book: Logbook, date: Date) -> Survey {
+  claim result.date == date
+  claim every closure in book.closures {
+    if closure.is_in_force(date) { result.closures.has(closure) }
+  }
+
+  // The parts' bags add up exactly to the bags reported.
+  claim total_collected(result.parts)
+    == total_reported(book.cleanups.filter(each => each.date <= date))
+
+  // A part is unknown unless a cleanup covered all of it.
+  claim every part in result.parts {
+    (part.condition is :unknown) == every cleanup in book.cleanups {
+      not (cleanup.date <= date and cleanup.stretch.contains(part.stretch))
+    }
+  }
+
+  // A part only counts as cleared on a day when a crew finished all of it.
+  claim every part in result.parts {
+    if part.condition.last_cleared() is some(day) {
+      any cleanup in book.cleanups { clears(cleanup, part.stretch, day) }
+    }
+  }
+
+  // A part that's shown as cleared has had no cleanup on a later day, so none that was unfinished.
+  claim every part in result.parts {
+    if part.condition is :cleared(day) {
+      every cleanup in book.cleanups {
+        not (day < cleanup.date <= date and cleanup.stretch.contains(part.stretch))
+      }
+    }
+  }
+
   cleanups = book.cleanups.filter(each => each.date <= date).sorted_by(each => each.date)
   floods = book.closures.filter(each => each.cause is :flooded and each.first_day <= date)
   closures = book.closures.filter(each => each.is_in_force(date))
   named = cleanups.map(each => each.stretch) + (floods + closures).map(each => each.stretch())
   days_out = Set.of(cleanups.map(each => each.date)).size
   var survey = Survey { date, parts: unvisited_parts(book, named), closures, days_out }
-
-  // Nobody cleans a flooded bank, so a cleanup on a flood's first day came before the flood.
-  var coming = floods.sorted_by(each => each.first_day).reversed()
-  for cleanup in cleanups {
-    while coming.last() is some(flood) and flood.first_day < cleanup.date {
-      survey.record_flood(flood)
-      _ = coming.pop()
-    }
-
-    survey.record_cleanup(cleanup)
-  }
-
-  for flood in reverse coming { survey.record_flood(flood) }
+  survey.replay(cleanups, floods)
   survey
 }
 
+// Whether a part's condition is borne out by the cleanups.
+spec fn agrees(condition: Condition, stretch: Stretch, cleanups: [Cleanup]) -> Bool {
+  is_visited = any cleanup in cleanups { cleanup.stretch.contains(stretch) }
+  was_cleared = if condition.last_cleared() is some(day) {
+    any cleanup in cleanups { clears(cleanup, stretch, day) }
+  } else {
+    true
+  }
+
+  is_latest = if condition is :cleared(day) {
+    every cleanup in cleanups {
+      not (day < cleanup.date and cleanup.stretch.contains(stretch))
+    }
+  } else {
+    true
+  }
+
+  (condition is not :unknown) == is_visited and was_cleared and is_latest
+}
+
+fn Survey.replay(edit self, cleanups: [Cleanup], floods: [Closure]) {
+  proved require every part in @parts { part.condition is :unknown }
+  proved require every later in 0..cleanups.size {
+    every earlier in 0..later { cleanups[earlier].date <= cleanups[later].date }
+  }
+
+  claim total_collected(@parts) == total_collected(old @parts) + total_reported(cleanups)
+  claim every part in @parts { agrees(part.condition, part.stretch, cleanups) }
+
+  var coming = floods.sorted_by(each => each.first_day).reversed()
+  for at, cleanup in cleanups {
+    invariant total_collected(@parts)
+      == total_collected(old @parts) + total_reported(cleanups[..at])
+    invariant every part in @parts { agrees(part.condition, part.stretch, cleanups[..at]) }
+
+    // Nobody cleans a flooded bank, so a cleanup on a flood's first day came before the flood.
+    while coming.last() is some(flood) and flood.first_day < cleanup.date {
+      invariant total_collected(@parts)
+        == total_collected(old @parts) + total_reported(cleanups[..at])
+      invariant every part in @parts { agrees(part.condition, part.stretch, cleanups[..at]) }
+
+      @record_flood(flood)
+      _ = coming.pop()
+    }
+
+    @record_cleanup(cleanup)
+  }
+
+  for flood in reverse coming {
+    invariant total_collected(@parts) == total_collected(old @parts) + total_reported(cleanups)
+    invariant every part in @parts { agrees(part.condition, part.stretch, cleanups) }
+
+    @record_flood(flood)
+  }
+}
+
 fn unvisited_parts(book: Logbook, named: [Stretch]) -> List<Part> {
+  claim every part in result { part.condition is :unknown and part.collected == 0 }
+
   book.banks.flat_map(bank => stretches.split(bank.whole(), named)).map(stretch => Part { stretch })
 }
 
 // Reports that begin on the same day are one flood, even if they overlap.
 fn Survey.record_flood(edit self, flood: Closure) {
+  claim total_collected(@parts) == total_collected(old @parts)
+  claim @parts.size == (old @parts).size
+  claim every at, part in @parts {
+    part.stretch == (old @parts)[at].stretch and part.condition == (old @parts)[at].condition
+  }
+
   flooded = flood.stretch()
   for edit part in @parts {
     if flooded.contains(part.stretch) and part.floods.last() != flood.first_day {
@@ -141,16 +236,30 @@ fn Survey.record_flood(edit self, flood: Closure) {
 }
 
 fn Survey.record_cleanup(edit self, cleanup: Cleanup) {
-  var walked = List<Int>()
-  for at, part in @parts {
-    if cleanup.stretch.contains(part.stretch) { walked.push(at) }
+  claim total_collected(@parts) == total_collected(old @parts) + cleanup.bags.units
+  claim @parts.size == (old @parts).size
+  claim every at, part in @parts {
+    was = (old @parts)[at]
+    is_walked = cleanup.stretch.contains(was.stretch)
+    part.stretch == was.stretch
+      and part.condition == if is_walked { was.condition.after(cleanup) } else { was.condition }
   }
+
+  walked = positions_within(@parts, cleanup.stretch)
 
   // All the parts are judged by the averages from before this cleanup.
   averages = copy @averages
   likely = walked.map(at => @parts[at].likely_bags(cleanup.date, averages))
   found_per_likely = F64(cleanup.bags) / likely.sum()
   for index, share in bags.share(cleanup.bags, bags.weights_for(likely)) {
+    invariant @parts.size == (old @parts).size
+    invariant every at, each in @parts {
+      was = (old @parts)[at]
+      each.stretch == was.stretch
+        and each.condition
+          == if walked[..index].has(at) { was.condition.after(cleanup) } else { was.condition }
+    }
+
     edit part = @parts[walked[index]]
     visit = Visit {
       metres: part.metres(),
@@ -162,4 +271,19 @@ fn Survey.record_cleanup(edit self, cleanup: Cleanup) {
 
     part.record_cleanup(cleanup, share, visit, edit @averages)
   }
+}
+
+fn positions_within(parts: [Part], stretch: Stretch) -> List<Int> {
+  claim every at in result { 0 <= at < parts.size }
+  claim every at, part in parts { result.has(at) == stretch.contains(part.stretch) }
+
+  var positions = List<Int>()
+  for at, part in parts {
+    invariant every each in positions { 0 <= each < at }
+    invariant every each in 0..at { positions.has(each) == stretch.contains(parts[each].stretch) }
+
+    if stretch.contains(part.stretch) { positions.push(at) }
+  }
+
+  positions
 }
