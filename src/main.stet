@@ -127,9 +127,9 @@ fn show_status(book: Logbook, status: Status, today: Date) -> Text {
 }
 
 fn show_plan(book: Logbook, request: Request, today: Date) -> Text {
-  river = Survey.of(book, request.date else today)
+  if book.banks.is_empty() { return reports.no_banks }
   crews = Crews { sizes: request.sizes, bags_each: F64(request.bags_each), reach: request.reach }
-  reports.plan(river, crews, plans.plan(river, crews))
+  reports.plan(crews, plans.plan(book, request.date else today, crews))
 }
 
 // Returns what to print.

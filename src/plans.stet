@@ -1,5 +1,6 @@
 // Gives each of the next crews an outing.
 import time { Date }
+import ./logbook { Closure, Logbook }
 import ./routes { Capacity, Goal, Piece, Reach, Route }
 import ./stretches { Stretch }
 import ./survey { Condition, Survey }
@@ -23,17 +24,53 @@ pub data Outing {
 }
 
 pub data Plan {
-  outings: List<Outing>,  // A crew has none if there's nothing left that's worth its trip.
-  spare_check: Stretch?,  // If no crew is sent on a check, a place for anyone who has time.
+  date: Date,
+  outings: List<Outing>,    // A crew has none if there's nothing left that's worth its trip.
+  spare_check: Stretch?,    // If no crew is sent on a check, a place for anyone who has time.
+  closures: List<Closure>,  // Those that it had to keep off.
+}
+
+// This goes by the entries themselves, and shares no helper with the code that it judges.
+spec fn is_open(stretch: Stretch, book: Logbook, date: Date) -> Bool {
+  every closure in book.closures {
+    is_over = closure.last_day is some(last_day) and last_day < date
+    is_beside =
+      closure.span is some(span) and (span.to <= stretch.span.from or stretch.span.to <= span.from)
+    date < closure.first_day or is_over or closure.bank != stretch.bank or is_beside
+  }
+}
+
+spec fn are_apart(outings: [Outing]) -> Bool {
+  every later in 0..outings.size {
+    every earlier in 0..later {
+      not outings[later].route.stretch.overlaps(outings[earlier].route.stretch)
+    }
+  }
 }
 
 // The largest crew chooses first, and each takes the best of what's left. The smallest go on
 // checks, since they give up the fewest bags by it.
-pub fn plan(survey: Survey, crews: Crews) -> Plan {
+pub fn plan(book: Logbook, date: Date, crews: Crews) -> Plan {
+  claim every outing in result.outings { is_open(outing.route.stretch, book, date) }
+  claim if result.spare_check is some(stretch) { is_open(stretch, book, date) }
+  claim every outing in result.outings { outing.route.stretch.span.length() <= crews.reach }
+  claim are_apart(result.outings)
+
+  survey = Survey.of(book, date)
   largest_first = List.filled_by(crews.sizes.size, at => at).sorted_by(at => -crews.sizes[at])
   collectors = crews.sizes.size - checks_due(crews.sizes.size, survey.days_out)
   var free = open_pieces(survey), outings = List<Outing>()
   for rank, crew in largest_first {
+    invariant every closure in survey.closures { routes.avoids(free, closure.stretch()) }
+    invariant every outing in outings {
+      stretch = outing.route.stretch
+      is_open(stretch, book, date)
+        and stretch.span.length() <= crews.reach
+        and routes.avoids(free, stretch)
+    }
+
+    invariant are_apart(outings)
+
     wanted: Goal = if rank < collectors { :collect } else { :check }
     (goal, route) = choose(free, crews.capacity(crew), wanted) else continue
     free = routes.without(free, route.stretch)
@@ -45,7 +82,7 @@ pub fn plan(survey: Survey, crews: Crews) -> Plan {
     spare_check = best_check(free, crews.capacity(smallest))?.stretch
   }
 
-  Plan { outings, spare_check }
+  Plan { date, outings, spare_check, closures: survey.closures }
 }
 
 // One crew in three goes on a check, and at least one of two. A lone crew goes every third time.
@@ -60,6 +97,8 @@ fn checks_due(crews: Size, days_out: Size) -> Int {
 // A crew that would come back less than a third full goes on a check instead, if that promises
 // more.
 fn choose(free: [Piece], capacity: Capacity, wanted: Goal) -> (Goal, Route)? {
+  claim if result is some((_, route)) { routes.is_allowed(route, free, capacity) }
+
   fullest = best_collection(free, capacity) else return (:check, try best_check(free, capacity))
   if wanted is :collect and fullest.tally.bags >= capacity.bags / 3.0 { return (:collect, fullest) }
   check = best_check(free, capacity) else return (:collect, fullest)
@@ -92,6 +131,8 @@ fn neglect(condition: Condition, date: Date) -> Int {
 }
 
 fn open_pieces(survey: Survey) -> List<Piece> {
+  claim every closure in survey.closures { routes.avoids(result, closure.stretch()) }
+
   var pieces = List<Piece>()
   for part in survey.parts {
     if survey.closures.any(closure => closure.stretch().overlaps(part.stretch)) { continue }

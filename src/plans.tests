@@ -1,8 +1,8 @@
-import ./logbook { Cause, Cleanup, Closure, Logbook }
+import ./logbook { Cause }
 import ./samples { Month, Place, Walk, day, finished, flood, north, north_book }
 
 fn plan_for(book: Logbook, on: Int, take sizes: List<Volunteers>) -> Plan {
-  plan(Survey.of(book, day(on)), Crews { sizes, bags_each: 3.0, reach: 1500 })
+  plan(book, day(on), Crews { sizes, bags_each: 3.0, reach: 1500 })
 }
 
 fn Plan.stretch_for(self, crew: Int) -> Stretch? {
@@ -80,13 +80,18 @@ test "if any bank is overdue, a plan includes some" (
   first: Crew,
   others: Month,
 ) {
-  survey = Survey.of(samples.generated_book(walks), samples.month(month))
+  book = samples.generated_book(walks)
+  survey = Survey.of(book, samples.month(month))
   overdue = survey.parts.filter(part => {
     (part.condition.last_visit() else day(-999)) <= day(month * 28 - 90)
   })
 
-  planned =
-    plan(survey, Crews { sizes: List.filled(1 + others, first), bags_each: 3.0, reach: 250 })
+  planned = plan(book, survey.date, Crews {
+    sizes: List.filled(1 + others, first),
+    bags_each: 3.0,
+    reach: 250,
+  })
+
   var recommended = planned.outings.map(outing => outing.route.stretch)
   if others == 0 and planned.spare_check is some(spare) { recommended.push(spare) }
   is_included = overdue.any(part => recommended.any(stretch => stretch.overlaps(part.stretch)))
@@ -113,7 +118,7 @@ test "outings are open, apart, on the bank and within reach" (
   })
 
   crews = Crews { sizes: sizes.map(size => size), bags_each: 3.0, reach: 250 }
-  planned = plan(Survey.of(book, samples.month(month)), crews)
+  planned = plan(book, samples.month(month), crews)
   var walked = Set<(Text, Int)>()
   var recommended = planned.outings.map(outing => outing.route.stretch)
   if planned.spare_check is some(spare) { recommended.push(spare) }

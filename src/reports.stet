@@ -71,7 +71,7 @@ pub fn log(book: Logbook) -> Text {
   unicode.format_table(rows, [:right])
 }
 
-const no_banks = "There are no banks yet. Add one with: litter bank NAME METRES\n"
+pub const no_banks = "There are no banks yet. Add one with: litter bank NAME METRES\n"
 
 const status_key =
   "Refill is in bags per km per week. ~ marks a guess, until a part is cleared twice."
@@ -129,8 +129,7 @@ fn reason_for(outing: Outing) -> Text {
   }
 }
 
-pub fn plan(survey: Survey, crews: Crews, planned: Plan) -> Text {
-  if survey.parts.is_empty() { return no_banks }
+pub fn plan(crews: Crews, planned: Plan) -> Text {
   var rows: List<List<Text>> = [["Crew", "People", "Stretch", "Walk", "Bags", "Why"]]
   for crew, size in crews.sizes {
     var row: List<Text> = ["{crew + 1}", "{size}"]
@@ -145,7 +144,7 @@ pub fn plan(survey: Survey, crews: Crews, planned: Plan) -> Text {
     rows.push(row)
   }
 
-  var text = "Outings for {survey.date}\n"
+  var text = "Outings for {planned.date}\n"
   text.add(unicode.format_table(rows, [:right, :right, :left, :right]))
   if planned.outings.size < crews.sizes.size {
     text.add("\nThere isn't enough litter on open bank for every crew.\n")
@@ -155,8 +154,8 @@ pub fn plan(survey: Survey, crews: Crews, planned: Plan) -> Text {
     text.add("\nIf anyone has time, {stretch} is due for a check.\n")
   }
 
-  if not survey.closures.is_empty() { text.add("\nStay away from:\n") }
-  for closure in survey.closures {
+  if not planned.closures.is_empty() { text.add("\nStay away from:\n") }
+  for closure in planned.closures {
     text.add("  {closure_place(closure)}, {closure_details(closure)} (entry {closure.number})\n")
   }
 

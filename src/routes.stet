@@ -9,6 +9,10 @@ pub data Piece {
   neglect: Int = 0,  // How badly each metre needs checking. It's 0 if someone has been lately.
 }
 
+pub spec fn avoids(pieces: [Piece], other: Stretch) -> Bool {
+  every piece in pieces { not piece.stretch.overlaps(other) }
+}
+
 pub type Reach = Int where it >= 1, "must be at least 1 metre"
 
 // The most that a crew can do in one outing.
@@ -44,14 +48,27 @@ fn Tally.is_better(self, other: Tally, capacity: Capacity, goal: Goal) -> Bool {
 
 pub data Route { stretch: Stretch, tally: Tally }
 
+// Whether a route is within reach, and keeps off whatever the pieces keep off.
+pub spec fn is_allowed(route: Route, pieces: [Piece], capacity: Capacity) -> Bool {
+  route.stretch.span.length() <= capacity.metres and every other: Stretch {
+    if avoids(pieces, other) { not route.stretch.overlaps(other) }
+  }
+}
+
 type Direction = up | down
 
 // Returns none if no walk would find anything. Litter is even within a piece, so some best walk
 // begins at one end of a piece, and only those are tried.
 pub fn best(pieces: [Piece], capacity: Capacity, goal: Goal) -> Route? {
+  claim if result is some(route) { is_allowed(route, pieces, capacity) }
+
   var chosen: Route? = none
   for start in 0..pieces.size {
+    invariant if chosen is some(route) { is_allowed(route, pieces, capacity) }
+
     for direction in Direction.all {
+      invariant if chosen is some(route) { is_allowed(route, pieces, capacity) }
+
       tally = best_from(pieces, start, direction, capacity, goal)
       if tally.is_better(chosen?.tally else Tally {}, capacity, goal) {
         chosen = Route { stretch: walked(pieces[start].stretch, direction, tally.metres), tally }
@@ -72,6 +89,15 @@ fn walked(first: Stretch, direction: Direction, metres: Int) -> Stretch {
   Stretch { bank: first.bank, span }
 }
 
+// Whether that walk would set foot on `other`.
+spec fn meets(first: Stretch, direction: Direction, metres: Int, other: Stretch) -> Bool {
+  from = if direction is :up { first.span.from } else { first.span.to - metres }
+  metres > 0
+    and first.bank == other.bank
+    and from < other.span.to
+    and other.span.from < from + metres
+}
+
 // Walks until the crew is full or the free bank ends, and returns the tally at the best place to
 // stop.
 fn best_from(
@@ -81,8 +107,28 @@ fn best_from(
   capacity: Capacity,
   goal: Goal,
 ) -> Tally {
+  require 0 <= start < pieces.size
+  claim 0 <= result.metres <= capacity.metres
+  claim every other: Stretch {
+    if avoids(pieces, other) {
+      not meets(pieces[start].stretch, direction, result.metres, other)
+    }
+  }
+
+  spec first = pieces[start].stretch
   var tally = Tally {}, chosen = Tally {}, at = start
   loop {
+    invariant 0 <= at < pieces.size and 0 <= chosen.metres <= tally.metres < capacity.metres
+    invariant pieces[at].stretch.bank == first.bank
+    invariant tally.metres == match direction {
+      :up => pieces[at].stretch.span.from - first.span.from
+      :down => first.span.to - pieces[at].stretch.span.to
+    }
+
+    invariant every other: Stretch {
+      if avoids(pieces, other) { not meets(first, direction, tally.metres, other) }
+    }
+
     piece = pieces[at]
     metres = metres_that_fit(piece, tally, capacity)
     tally.add(piece, metres)
@@ -112,8 +158,18 @@ fn neighbour(pieces: [Piece], at: Int, direction: Direction) -> Int? {
 
 // What's still free once a crew has been given `taken`.
 pub fn without(pieces: [Piece], taken: Stretch) -> List<Piece> {
+  claim avoids(result, taken)
+  claim every other: Stretch {
+    if avoids(pieces, other) { avoids(result, other) }
+  }
+
   var free = List<Piece>()
   for piece in pieces {
+    invariant avoids(free, taken)
+    invariant every other: Stretch {
+      if avoids(pieces, other) { avoids(free, other) }
+    }
+
     if not piece.stretch.overlaps(taken) {
       free.push(piece)
       continue

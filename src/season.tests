@@ -62,7 +62,7 @@ test "following the plans for a year beats taking the bank in turn" {
   var planned = River.new(), planned_bags = 0.0, in_turn = River.new(), in_turn_bags = 0.0
   for week in 0..52 {
     planned.wait_a_week()
-    for outing in plans.plan(Survey.of(planned.book, day(planned.today)), crews).outings {
+    for outing in plans.plan(planned.book, day(planned.today), crews).outings {
       planned_bags += planned.clean(outing.route.stretch.span, F64(crews.sizes[outing.crew] * 3))
     }
 
