@@ -57,6 +57,7 @@ pub type Refusal =
   | unknown_closure(Int)
   | unknown_entry(Int)
   | bank_in_use(Text)
+  | misnumbered(Int)
 
 pub fn Refusal.message(self) -> Text {
   match self {
@@ -69,6 +70,7 @@ pub fn Refusal.message(self) -> Text {
     :unknown_closure(number) => "there's no flood or closure with the number {number}"
     :unknown_entry(number) => "there's no entry with the number {number}"
     :bank_in_use(name) => "{name} has entries, which would have to be removed first"
+    :misnumbered(number) => "entry {number} is there twice, or is above last_number"
   }
 }
 
@@ -141,6 +143,11 @@ pub fn Logbook.check(self) {
   var names = Set<Text>()
   for bank in @banks {
     if not names.add(unicode.name_key(bank.name)) { fail Refusal.repeated_bank(bank.name) }
+  }
+
+  var numbers = Set<Int>()
+  for number in @cleanups.map(each => each.number) + @closures.map(each => each.number) {
+    if number > @last_number or not numbers.add(number) { fail Refusal.misnumbered(number) }
   }
 
   var total: Bags = 0

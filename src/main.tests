@@ -210,6 +210,20 @@ test "a damaged file is reported, and isn't overwritten" with scenarios {
   })
 }
 
+test "an edit by hand can't give two entries one number" with scenarios {
+  (was, now) = each((`"number": 2`, `"number": 1`), (`"last_number": 2`, `"last_number": 1`))
+  with_north_bank(() => {
+    _ = litter("cleanup north 0-500 4 finished")
+    _ = litter("close north")
+    write_file(
+      "litter.json",
+      (read_file("litter.json") else panic("it was saved")).replace(was, now),
+    )
+    outcome = run_command("remove 1")
+    expect outcome.exit_code == 1 and outcome.stderr.contains("is there twice, or is above")
+  })
+}
+
 table Concurrent | arguments: Str {
   shorten        | "bank north 100"
   cleanup        | "cleanup north 0-500 4 finished"
