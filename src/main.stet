@@ -4,7 +4,7 @@ import io
 import system
 import time { Date }
 import zone
-import ./bags { Bags }
+import ./bags { Bags, Hundredths }
 import ./logbook { Bank, Cause, Cleanup, Closure, Length, Logbook, Name, Outcome }
 import ./plans { Crews, Volunteers }
 import ./reports
@@ -75,7 +75,7 @@ data Status {
 Status is cli.Cli { bank as "BANK", date as "--date DATE" }
 
 type CrewSizes = List<Volunteers> where it.size > 0
-type BagsEach = Bags where it > 0
+type BagsEach = Hundredths where it > 0
 
 data Request {
   sizes: CrewSizes,
