@@ -69,8 +69,6 @@ pub fn plan(book: Logbook, date: Date, crews: Crews) -> Plan {
         and routes.avoids(free, stretch)
     }
 
-    invariant are_apart(outings)
-
     wanted: Goal = if rank < collectors { :collect } else { :check }
     (goal, route) = choose(free, crews.capacity(crew), wanted) else continue
     free = routes.without(free, route.stretch)

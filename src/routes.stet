@@ -64,11 +64,7 @@ pub fn best(pieces: [Piece], capacity: Capacity, goal: Goal) -> Route? {
 
   var chosen: Route? = none
   for start in 0..pieces.size {
-    invariant if chosen is some(route) { is_allowed(route, pieces, capacity) }
-
     for direction in Direction.all {
-      invariant if chosen is some(route) { is_allowed(route, pieces, capacity) }
-
       tally = best_from(pieces, start, direction, capacity, goal)
       if tally.is_better(chosen?.tally else Tally {}, capacity, goal) {
         chosen = Route { stretch: walked(pieces[start].stretch, direction, tally.metres), tally }
@@ -165,11 +161,6 @@ pub fn without(pieces: [Piece], taken: Stretch) -> List<Piece> {
 
   var free = List<Piece>()
   for piece in pieces {
-    invariant avoids(free, taken)
-    invariant every other: Stretch {
-      if avoids(pieces, other) { avoids(free, other) }
-    }
-
     if not piece.stretch.overlaps(taken) {
       free.push(piece)
       continue

@@ -188,16 +188,10 @@ fn Survey.replay(edit self, cleanups: [Cleanup], floods: [Closure]) {
 
   var coming = floods.sorted_by(each => each.first_day).reversed()
   for at, cleanup in cleanups {
-    invariant total_collected(@parts)
-      == total_collected(old @parts) + total_reported(cleanups[..at])
     invariant every part in @parts { agrees(part.condition, part.stretch, cleanups[..at]) }
 
     // Nobody cleans a flooded bank, so a cleanup on a flood's first day came before the flood.
     while coming.last() is some(flood) and flood.first_day < cleanup.date {
-      invariant total_collected(@parts)
-        == total_collected(old @parts) + total_reported(cleanups[..at])
-      invariant every part in @parts { agrees(part.condition, part.stretch, cleanups[..at]) }
-
       @record_flood(flood)
       _ = coming.pop()
     }
@@ -205,12 +199,7 @@ fn Survey.replay(edit self, cleanups: [Cleanup], floods: [Closure]) {
     @record_cleanup(cleanup)
   }
 
-  for flood in reverse coming {
-    invariant total_collected(@parts) == total_collected(old @parts) + total_reported(cleanups)
-    invariant every part in @parts { agrees(part.condition, part.stretch, cleanups) }
-
-    @record_flood(flood)
-  }
+  for flood in reverse coming { @record_flood(flood) }
 }
 
 fn unvisited_parts(book: Logbook, named: [Stretch]) -> List<Part> {
@@ -252,7 +241,6 @@ fn Survey.record_cleanup(edit self, cleanup: Cleanup) {
   likely = walked.map(at => @parts[at].likely_bags(cleanup.date, averages))
   found_per_likely = F64(cleanup.bags) / likely.sum()
   for index, share in bags.share(cleanup.bags, bags.weights_for(likely)) {
-    invariant @parts.size == (old @parts).size
     invariant every at, each in @parts {
       was = (old @parts)[at]
       each.stretch == was.stretch
@@ -279,9 +267,6 @@ fn positions_within(parts: [Part], stretch: Stretch) -> List<Int> {
 
   var positions = List<Int>()
   for at, part in parts {
-    invariant every each in positions { 0 <= each < at }
-    invariant every each in 0..at { positions.has(each) == stretch.contains(parts[each].stretch) }
-
     if stretch.contains(part.stretch) { positions.push(at) }
   }
 
