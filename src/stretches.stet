@@ -36,11 +36,25 @@ pub Stretch is Shown {
   fn text(self) -> Text { "{@bank} {@span}" }
 }
 
+spec fn Span.holds(self, metre: Int) -> Bool { @from <= metre < @to }
+
 pub fn Stretch.overlaps(self, other: Stretch) -> Bool {
+  claim result
+    == (@bank == other.bank and any metre: Int { @span.holds(metre) and other.span.holds(metre) })
+
+  // If they share any metre, they share this one.
+  spec first = max(@span.from, other.span.from)
+  prove if @span.from < other.span.to and other.span.from < @span.to {
+    @span.holds(first) and other.span.holds(first)
+  }
+
   @span.from < other.span.to and other.span.from < @span.to and @bank == other.bank
 }
 
 pub fn Stretch.contains(self, other: Stretch) -> Bool {
+  claim result
+    == (@bank == other.bank and @span.holds(other.span.from) and @span.holds(other.span.to - 1))
+
   @span.from <= other.span.from and other.span.to <= @span.to and @bank == other.bank
 }
 
