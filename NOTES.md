@@ -16,3 +16,38 @@
 5. Two crews are never sent to the same place, and no outing is too big for its crew.
 6. Places that nobody has checked lately keep turning up in plans.
 7. What we've entered is never lost or half saved.
+
+## Other rules
+### Entries
+- A bank's name is matched whatever its case. Entering it again changes its length, but not to less
+  than its entries need.
+- A range may be given either way round. Bags may have two decimal places, and may be 0.
+- A cleanup can't be in the future, but a flood or a closure can. A cleanup on closed or flooded bank
+  is accepted as a fact, and doesn't reopen it.
+- Entries count in date order, however late they're entered. Cleanups on one day count in the order
+  that they were entered, and before a flood that begins that day.
+- The last day of a flood or a closure is still off limits. Ending one leaves any others in force.
+- A file that's damaged is reported, and never overwritten.
+
+### Estimates
+- Bags are shared in hundredths, in proportion to the litter that each part was expected to hold. A
+  later entry that splits the bank more finely can change earlier shares, but not their total.
+- A rate is the bags taken from one finished cleanup to the next, over the days between. A measurement
+  counts for half as much after 180 more days have been measured. Litter builds up without limit.
+- A part with no rate of its own uses the average of all the banks, or at first 5 bags a km a week.
+- An unfinished cleanup can raise a rate, but not lower it. It's taken to leave the most of: what was
+  expected less what it took, half of what it took, and one bag.
+- Floods that begin on the same day count as one where they overlap.
+
+### Plans
+- An outing is one unbroken stretch, which ends on the metre that should fill the crew's last bag. Of
+  two that promise as many bags, the shorter wins.
+- The largest crew chooses first, so the total for all the crews may not be the best possible.
+- Bank is due for a check 90 days after its last visit. A check covers as many overdue metres as it
+  can, each counted by its days unseen. Unvisited bank counts as 365.
+- One crew in three goes on a check, rounded down, and one of two. They're the smallest. A lone crew
+  goes on every third day out. If no crew goes, the plan names a place for anyone who has time.
+- A crew that would come back less than a third full goes on a check instead, if that promises more.
+  With nothing to check, and under half a bag to collect, it gets no outing.
+- A walk on unvisited bank is sized by what first visits have found, or at first by 20 bags a km.
+  That guess is never shown.
