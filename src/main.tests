@@ -239,6 +239,7 @@ test "two commands at once act as if one ran after the other" (
   first: Concurrent,
   second: Concurrent,
 ) with scenarios {
+  set_time_limit(120s)
   with_north_bank(() => {
     _ = litter("flood north 0-50")
     check_concurrent(first.arguments, second.arguments)
