@@ -58,18 +58,60 @@ pub fn Stretch.contains(self, other: Stretch) -> Bool {
   @span.from <= other.span.from and other.span.to <= @span.to and @bank == other.bank
 }
 
+pub spec fn Stretch.holds(self, bank: Text, metre: Int) -> Bool {
+  @bank == bank and @span.holds(metre)
+}
+
+// Whether a stretch is partly inside `other`, and partly outside it.
+pub spec fn Stretch.straddles(self, other: Stretch) -> Bool {
+  other.overlaps(self) and not other.contains(self)
+}
+
+spec fn is_cut_at(whole: Stretch, other: Stretch, cuts: [Metres]) -> Bool {
+  not other.overlaps(whole)
+    or (cuts.has(other.span.from) and cuts.has(min(other.span.to, whole.span.to)))
+}
+
 // Cuts `whole` at each end of the `others`, so that each part is either inside one of them or clear
 // of it. The parts are in order.
 pub fn split(whole: Stretch, others: [Stretch]) -> List<Stretch> {
+  claim every part in result { whole.contains(part) }
+  claim every metre in whole.span.from..whole.span.to {
+    any part in result { part.holds(whole.bank, metre) }
+  }
+
+  claim every later in 0..result.size {
+    every earlier in 0..later { result[earlier].span.to <= result[later].span.from }
+  }
+
+  claim every part in result {
+    every other in others { not part.straddles(other) }
+  }
+
   var cuts: List<Metres> = [whole.span.to]
-  for other in others {
+  for at, other in others {
+    invariant every done in others[..at] { is_cut_at(whole, done, cuts) }
+
     if other.overlaps(whole) {
       cuts.extend([other.span.from, min(other.span.to, whole.span.to)])
     }
   }
 
   var parts = List<Stretch>(), from = whole.span.from
-  for to in cuts.sorted() {
+  cuts.sort()
+  prove every other in others { is_cut_at(whole, other, cuts) }
+  for at, to in cuts {
+    invariant whole.span.from <= from <= whole.span.to
+    invariant every cut in cuts[..at] { cut <= from }
+    invariant every part in parts { whole.contains(part) and part.span.to <= from }
+    invariant every part in parts {
+      every cut in cuts { not (part.span.from < cut < part.span.to) }
+    }
+
+    invariant every metre in whole.span.from..from {
+      any part in parts { part.holds(whole.bank, metre) }
+    }
+
     if to <= from { continue }
     parts.push(Stretch { bank: whole.bank, span: Span { from, to } })
     from = to
