@@ -47,6 +47,16 @@ pub data Logbook {
 
 pub Logbook is Json { is_saved = true }
 
+pub spec fn are_distinct(banks: [Bank]) -> Bool {
+  every later in 0..banks.size {
+    every earlier in 0..later { banks[earlier].name != banks[later].name }
+  }
+}
+
+pub spec fn Logbook.has_bank_for(self, stretch: Stretch) -> Bool {
+  any bank in @banks { bank.name == stretch.bank and stretch.span.to <= bank.length }
+}
+
 pub type Refusal =
   | unknown_bank(Text)
   | repeated_bank(Text)
@@ -140,8 +150,13 @@ pub fn Logbook.remove(edit self, number: Int) -> Entry {
 // Fails unless the entries fit together. It's run on whatever is loaded or saved, so the methods
 // that make changes don't repeat it.
 pub fn Logbook.check(self) {
+  claim if succeeds { are_distinct(@banks) }
+
   var names = Set<Text>()
-  for bank in @banks {
+  for at, bank in @banks {
+    invariant every done in @banks[..at] { names.has(unicode.name_key(done.name)) }
+    invariant are_distinct(@banks[..at])
+
     if not names.add(unicode.name_key(bank.name)) { fail Refusal.repeated_bank(bank.name) }
   }
 

@@ -1,7 +1,7 @@
 // What's known about each part of the bank on one day, worked out by replaying the logbook.
 import time { Date }
 import ./bags { Bags }
-import ./logbook { Cleanup, Closure, Logbook }
+import ./logbook { Bank, Cleanup, Closure, Logbook }
 import ./refill { Averages, Refill, Visit }
 import ./stretches { Stretch }
 
@@ -113,6 +113,18 @@ spec fn clears(cleanup: Cleanup, stretch: Stretch, day: Date) -> Bool {
   cleanup.outcome is :finished and cleanup.date == day and cleanup.stretch.contains(stretch)
 }
 
+spec fn are_apart(parts: [Part]) -> Bool {
+  every later in 0..parts.size {
+    every earlier in 0..later { not parts[earlier].stretch.overlaps(parts[later].stretch) }
+  }
+}
+
+pub spec fn covers(parts: [Part], bank: Bank) -> Bool {
+  every metre in 0..bank.length {
+    any part in parts { part.stretch.holds(bank.name, metre) }
+  }
+}
+
 // Entries that are dated after `date` play no part.
 pub fn Survey.of(book: Logbook, date: Date) -> Survey {
   claim result.date == date
@@ -120,14 +132,31 @@ pub fn Survey.of(book: Logbook, date: Date) -> Survey {
     if closure.is_in_force(date) { result.closures.has(closure) }
   }
 
+  // Each metre of each bank is in just one part, and no part is anywhere else.
+  claim every bank in book.banks { covers(result.parts, bank) }
+  claim if logbook.are_distinct(book.banks) { are_apart(result.parts) }
+  claim every part in result.parts { book.has_bank_for(part.stretch) }
+
+  // No cleanup so far has walked only some of a part.
+  claim every part in result.parts {
+    every cleanup in book.cleanups {
+      not (cleanup.date <= date and part.stretch.straddles(cleanup.stretch))
+    }
+  }
+
+  // No part is partly closed or flooded, so keeping off those parts gives up no open bank.
+  claim every part in result.parts {
+    every closure in result.closures { not part.stretch.straddles(closure.stretch()) }
+  }
+
   // The parts' bags add up exactly to the bags reported.
   claim total_collected(result.parts)
     == total_reported(book.cleanups.filter(each => each.date <= date))
 
-  // A part is unknown unless a cleanup covered all of it.
+  // A part is unknown exactly when no cleanup has covered any of it.
   claim every part in result.parts {
     (part.condition is :unknown) == every cleanup in book.cleanups {
-      not (cleanup.date <= date and cleanup.stretch.contains(part.stretch))
+      not (cleanup.date <= date and cleanup.stretch.overlaps(part.stretch))
     }
   }
 
@@ -138,11 +167,11 @@ pub fn Survey.of(book: Logbook, date: Date) -> Survey {
     }
   }
 
-  // A part that's shown as cleared has had no cleanup on a later day, so none that was unfinished.
+  // No metre of a cleared part has had a cleanup on a later day, so none that was unfinished.
   claim every part in result.parts {
     if part.condition is :cleared(day) {
       every cleanup in book.cleanups {
-        not (day < cleanup.date <= date and cleanup.stretch.contains(part.stretch))
+        not (day < cleanup.date <= date and cleanup.stretch.overlaps(part.stretch))
       }
     }
   }
@@ -151,9 +180,19 @@ pub fn Survey.of(book: Logbook, date: Date) -> Survey {
   floods = book.closures.filter(each => each.cause is :flooded and each.first_day <= date)
   closures = book.closures.filter(each => each.is_in_force(date))
   named = cleanups.map(each => each.stretch) + (floods + closures).map(each => each.stretch())
+  prove every cleanup in cleanups { named.has(cleanup.stretch) }
+  prove every closure in closures { named.has(closure.stretch()) }
   days_out = Set.of(cleanups.map(each => each.date)).size
   var survey = Survey { date, parts: unvisited_parts(book, named), closures, days_out }
   survey.replay(cleanups, floods)
+  prove every part in survey.parts {
+    every other in named { not part.stretch.straddles(other) }
+  }
+
+  prove every part in survey.parts {
+    every cleanup in cleanups { not part.stretch.straddles(cleanup.stretch) }
+  }
+
   survey
 }
 
@@ -185,6 +224,8 @@ fn Survey.replay(edit self, cleanups: [Cleanup], floods: [Closure]) {
 
   claim total_collected(@parts) == total_collected(old @parts) + total_reported(cleanups)
   claim every part in @parts { agrees(part.condition, part.stretch, cleanups) }
+  claim @parts.size == (old @parts).size
+  claim every at, part in @parts { part.stretch == (old @parts)[at].stretch }
 
   var coming = floods.sorted_by(each => each.first_day).reversed()
   for at, cleanup in cleanups {
@@ -204,8 +245,26 @@ fn Survey.replay(edit self, cleanups: [Cleanup], floods: [Closure]) {
 
 fn unvisited_parts(book: Logbook, named: [Stretch]) -> List<Part> {
   claim every part in result { part.condition is :unknown and part.collected == 0 }
+  claim every bank in book.banks { covers(result, bank) }
+  claim if logbook.are_distinct(book.banks) { are_apart(result) }
+  claim every part in result { book.has_bank_for(part.stretch) }
+  claim every part in result {
+    every other in named { not part.stretch.straddles(other) }
+  }
 
-  book.banks.flat_map(bank => stretches.split(bank.whole(), named)).map(stretch => Part { stretch })
+  var parts = List<Part>()
+  for at, bank in book.banks {
+    invariant every part in parts {
+      any done in book.banks[..at] { done.name == part.stretch.bank }
+    }
+
+    invariant every done in book.banks[..at] { covers(parts, done) }
+    invariant if logbook.are_distinct(book.banks) { are_apart(parts) }
+
+    parts.append(stretches.split(bank.whole(), named).map(stretch => Part { stretch }))
+  }
+
+  parts
 }
 
 // Reports that begin on the same day are one flood, even if they overlap.
