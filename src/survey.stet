@@ -109,6 +109,19 @@ pub fn Survey.waiting(self, part: Part) -> F64? {
 spec fn total_collected(parts: [Part]) -> Int { parts.sum(part => part.collected.units) }
 spec fn total_reported(cleanups: [Cleanup]) -> Int { cleanups.sum(cleanup => cleanup.bags.units) }
 
+spec fn collected_within(parts: [Part], place: Stretch) -> Int {
+  parts.sum(part => if place.contains(part.stretch) { part.collected.units } else { 0 })
+}
+
+spec fn reported_within(cleanups: [Cleanup], place: Stretch) -> Int {
+  cleanups.sum(cleanup => if place.contains(cleanup.stretch) { cleanup.bags.units } else { 0 })
+}
+
+// The bags of the cleanups that walked all of a place.
+spec fn reported_across(cleanups: [Cleanup], place: Stretch) -> Int {
+  cleanups.sum(cleanup => if cleanup.stretch.contains(place) { cleanup.bags.units } else { 0 })
+}
+
 spec fn clears(cleanup: Cleanup, stretch: Stretch, day: Date) -> Bool {
   cleanup.outcome is :finished and cleanup.date == day and cleanup.stretch.contains(stretch)
 }
@@ -152,6 +165,18 @@ pub fn Survey.of(book: Logbook, date: Date) -> Survey {
   // The parts' bags add up exactly to the bags reported.
   claim total_collected(result.parts)
     == total_reported(book.cleanups.filter(each => each.date <= date))
+
+  // Bags stay where they were collected. The parts within any place have all the bags of the
+  // cleanups within it, and no part has more than the cleanups that walked it reported.
+  claim every place: Stretch {
+    collected_within(result.parts, place)
+      >= reported_within(book.cleanups.filter(each => each.date <= date), place)
+  }
+
+  claim every part in result.parts {
+    part.collected.units
+      <= reported_across(book.cleanups.filter(each => each.date <= date), part.stretch)
+  }
 
   // A part is unknown exactly when no cleanup has covered any of it.
   claim every part in result.parts {
@@ -225,11 +250,30 @@ fn Survey.replay(edit self, cleanups: [Cleanup], floods: [Closure]) {
   claim total_collected(@parts) == total_collected(old @parts) + total_reported(cleanups)
   claim every part in @parts { agrees(part.condition, part.stretch, cleanups) }
   claim @parts.size == (old @parts).size
-  claim every at, part in @parts { part.stretch == (old @parts)[at].stretch }
+  claim every at, part in @parts {
+    was = (old @parts)[at]
+    part.stretch == was.stretch
+      and part.collected.units <= was.collected.units + reported_across(cleanups, was.stretch)
+  }
+
+  claim every place: Stretch {
+    collected_within(@parts, place) >= reported_within(cleanups, place)
+  }
 
   var coming = floods.sorted_by(each => each.first_day).reversed()
   for at, cleanup in cleanups {
     invariant every part in @parts { agrees(part.condition, part.stretch, cleanups[..at]) }
+    invariant @parts.size == (old @parts).size
+    invariant every index, part in @parts {
+      was = (old @parts)[index]
+      part.stretch == was.stretch
+        and part.collected.units
+          <= was.collected.units + reported_across(cleanups[..at], was.stretch)
+    }
+
+    invariant every place: Stretch {
+      collected_within(@parts, place) >= reported_within(cleanups[..at], place)
+    }
 
     // Nobody cleans a flooded bank, so a cleanup on a flood's first day came before the flood.
     while coming.last() is some(flood) and flood.first_day < cleanup.date {
@@ -272,7 +316,14 @@ fn Survey.record_flood(edit self, flood: Closure) {
   claim total_collected(@parts) == total_collected(old @parts)
   claim @parts.size == (old @parts).size
   claim every at, part in @parts {
-    part.stretch == (old @parts)[at].stretch and part.condition == (old @parts)[at].condition
+    was = (old @parts)[at]
+    part.stretch == was.stretch
+      and part.condition == was.condition
+      and part.collected == was.collected
+  }
+
+  claim every place: Stretch {
+    collected_within(@parts, place) == collected_within(old @parts, place)
   }
 
   flooded = flood.stretch()
@@ -293,13 +344,41 @@ fn Survey.record_cleanup(edit self, cleanup: Cleanup) {
       and part.condition == if is_walked { was.condition.after(cleanup) } else { was.condition }
   }
 
+  // The bags all go to parts that the crew walked.
+  claim every at, part in @parts {
+    gained = part.collected.units - (old @parts)[at].collected.units
+    if cleanup.stretch.contains(part.stretch) {
+      0 <= gained <= cleanup.bags.units
+    } else {
+      gained == 0
+    }
+  }
+
+  claim every place: Stretch {
+    gained = collected_within(@parts, place) - collected_within(old @parts, place)
+    if place.contains(cleanup.stretch) { gained == cleanup.bags.units } else { gained >= 0 }
+  }
+
   walked = positions_within(@parts, cleanup.stretch)
 
   // All the parts are judged by the averages from before this cleanup.
   averages = copy @averages
   likely = walked.map(at => @parts[at].likely_bags(cleanup.date, averages))
   found_per_likely = F64(cleanup.bags) / likely.sum()
-  for index, share in bags.share(cleanup.bags, bags.weights_for(likely)) {
+  shares = bags.share(cleanup.bags, bags.weights_for(likely))
+  for index, share in shares {
+    spec given = shares[..index].sum(each => each.units)
+
+    invariant every at, each in @parts {
+      gained = each.collected.units - (old @parts)[at].collected.units
+      if walked.has(at) { 0 <= gained <= given } else { gained == 0 }
+    }
+
+    invariant every place: Stretch {
+      gained = collected_within(@parts, place) - collected_within(old @parts, place)
+      if place.contains(cleanup.stretch) { gained == given } else { gained >= 0 }
+    }
+
     invariant every at, each in @parts {
       was = (old @parts)[at]
       each.stretch == was.stretch
