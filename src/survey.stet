@@ -126,6 +126,38 @@ spec fn clears(cleanup: Cleanup, stretch: Stretch, day: Date) -> Bool {
   cleanup.outcome is :finished and cleanup.date == day and cleanup.stretch.contains(stretch)
 }
 
+spec fn Condition.is_as_recent_as(self, cleanup: Cleanup) -> Bool {
+  match self {
+    :unknown => false
+    :cleared(day) => cleanup.date <= day
+    :unfinished(day, last_cleared) => cleanup.date <= day
+      and (cleanup.outcome is :unfinished
+        or (last_cleared is some(cleared) and cleanup.date <= cleared))
+  }
+}
+
+spec fn comes_before(cleanups: [Cleanup], first: Cleanup, second: Cleanup) -> Bool {
+  opaque
+  any later in 0..cleanups.size {
+    cleanups[later] == second and any earlier in 0..later { cleanups[earlier] == first }
+  }
+}
+
+// Whether each crew that left some of a stretch unfinished that day was followed by one that
+// finished all of it.
+spec fn ends_finished(cleanups: [Cleanup], stretch: Stretch, day: Date) -> Bool {
+  opaque
+  every cleanup in cleanups {
+    if cleanup.outcome is :unfinished
+        and cleanup.date == day
+        and cleanup.stretch.overlaps(stretch) {
+      any next in cleanups {
+        clears(next, stretch, day) and comes_before(cleanups, cleanup, next)
+      }
+    }
+  }
+}
+
 spec fn are_apart(parts: [Part]) -> Bool {
   every later in 0..parts.size {
     every earlier in 0..later { not parts[earlier].stretch.overlaps(parts[later].stretch) }
@@ -192,16 +224,23 @@ pub fn Survey.of(book: Logbook, date: Date) -> Survey {
     }
   }
 
-  // No metre of a cleared part has had a cleanup on a later day, so none that was unfinished.
+  // No metre of a part has had a cleanup since its last visit, or a finished one since it was last
+  // cleared.
   claim every part in result.parts {
-    if part.condition is :cleared(day) {
-      every cleanup in book.cleanups {
-        not (day < cleanup.date <= date and cleanup.stretch.overlaps(part.stretch))
+    every cleanup in book.cleanups {
+      if cleanup.date <= date and cleanup.stretch.overlaps(part.stretch) {
+        part.condition.is_as_recent_as(cleanup)
       }
     }
   }
 
-  cleanups = book.cleanups.filter(each => each.date <= date).sorted_by(each => each.date)
+  // After an unfinished cleanup, no metre of it is cleared until a later crew finishes. On the same
+  // day, that's one that was entered later.
+  claim every part in result.parts {
+    if part.condition is :cleared(day) { ends_finished(book.cleanups, part.stretch, day) }
+  }
+
+  cleanups = in_date_order(book.cleanups, date)
   floods = book.closures.filter(each => each.cause is :flooded and each.first_day <= date)
   closures = book.closures.filter(each => each.is_in_force(date))
   named = cleanups.map(each => each.stretch) + (floods + closures).map(each => each.stretch())
@@ -218,7 +257,50 @@ pub fn Survey.of(book: Logbook, date: Date) -> Survey {
     every cleanup in cleanups { not part.stretch.straddles(cleanup.stretch) }
   }
 
+  prove every cleanup in book.cleanups {
+    if cleanup.date <= date { cleanups.has(cleanup) }
+  }
+
+  prove every cleanup in cleanups { cleanup.date <= date and book.cleanups.has(cleanup) }
+  proof days_end_alike(cleanups, book.cleanups, date)
+  prove every part in survey.parts {
+    if part.condition is :cleared(day) {
+      day <= date and ends_finished(cleanups, part.stretch, day)
+    }
+  }
+
   survey
+}
+
+// Whether `ordered` has just the cleanups up to the last day, with each day's in the same order.
+spec fn keeps_days(ordered: [Cleanup], cleanups: [Cleanup], last_day: Date) -> Bool {
+  opaque
+  has_all = every each in cleanups { each.date > last_day or ordered.has(each) }
+  has_no_others = every each in ordered { each.date <= last_day and cleanups.has(each) }
+  has_all and has_no_others and every first in ordered {
+    every second in ordered {
+      if first.date == second.date and comes_before(ordered, first, second) {
+        comes_before(cleanups, first, second)
+      }
+    }
+  }
+}
+
+fn in_date_order(cleanups: [Cleanup], last_day: Date) -> List<Cleanup> {
+  claim keeps_days(result, cleanups, last_day)
+
+  cleanups.filter(each => each.date <= last_day).sorted_by(each => each.date)
+}
+
+proof fn days_end_alike(ordered: [Cleanup], cleanups: [Cleanup], last_day: Date) {
+  require keeps_days(ordered, cleanups, last_day)
+  claim every stretch: Stretch {
+    every day: Date {
+      if day <= last_day and ends_finished(ordered, stretch, day) {
+        ends_finished(cleanups, stretch, day)
+      }
+    }
+  }
 }
 
 // Whether a part's condition is borne out by the cleanups.
@@ -230,12 +312,8 @@ spec fn agrees(condition: Condition, stretch: Stretch, cleanups: [Cleanup]) -> B
     true
   }
 
-  is_latest = if condition is :cleared(day) {
-    every cleanup in cleanups {
-      not (day < cleanup.date and cleanup.stretch.contains(stretch))
-    }
-  } else {
-    true
+  is_latest = every cleanup in cleanups {
+    if cleanup.stretch.contains(stretch) { condition.is_as_recent_as(cleanup) }
   }
 
   (condition is not :unknown) == is_visited and was_cleared and is_latest
@@ -243,12 +321,20 @@ spec fn agrees(condition: Condition, stretch: Stretch, cleanups: [Cleanup]) -> B
 
 fn Survey.replay(edit self, cleanups: [Cleanup], floods: [Closure]) {
   proved require every part in @parts { part.condition is :unknown }
+  proved require every part in @parts {
+    every cleanup in cleanups { not part.stretch.straddles(cleanup.stretch) }
+  }
+
   proved require every later in 0..cleanups.size {
     every earlier in 0..later { cleanups[earlier].date <= cleanups[later].date }
   }
 
   claim total_collected(@parts) == total_collected(old @parts) + total_reported(cleanups)
   claim every part in @parts { agrees(part.condition, part.stretch, cleanups) }
+  claim every part in @parts {
+    if part.condition is :cleared(day) { ends_finished(cleanups, part.stretch, day) }
+  }
+
   claim @parts.size == (old @parts).size
   claim every at, part in @parts {
     was = (old @parts)[at]
@@ -263,6 +349,10 @@ fn Survey.replay(edit self, cleanups: [Cleanup], floods: [Closure]) {
   var coming = floods.sorted_by(each => each.first_day).reversed()
   for at, cleanup in cleanups {
     invariant every part in @parts { agrees(part.condition, part.stretch, cleanups[..at]) }
+    invariant every part in @parts {
+      if part.condition is :cleared(day) { ends_finished(cleanups[..at], part.stretch, day) }
+    }
+
     invariant @parts.size == (old @parts).size
     invariant every index, part in @parts {
       was = (old @parts)[index]
