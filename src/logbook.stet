@@ -93,6 +93,14 @@ pub fn Logbook.bank(self, name: Str) -> Bank {
 
 // Adds a bank, or changes the length of one that's there.
 pub fn Logbook.set_bank(edit self, take bank: Bank) {
+  spec was = old self
+  claim self == Logbook { ..was, banks: @banks }
+  claim if was.banks.find_where(each => each.is_called(bank.name)) is some(at) {
+    @banks == was.banks.with_item_at(at, Bank { name: was.banks[at].name, length: bank.length })
+  } else {
+    @banks == was.banks + [bank]
+  }
+
   if @banks.find_where(each => each.is_called(bank.name)) is some(at) {
     @banks[at].length = bank.length
   } else {
@@ -101,6 +109,23 @@ pub fn Logbook.set_bank(edit self, take bank: Bank) {
 }
 
 pub fn Logbook.remove_bank(edit self, name: Str) {
+  spec was = old self
+  claim self == Logbook { ..was, banks: @banks }
+  claim if fails {
+    @banks == was.banks
+  } else {
+    any gone in was.banks {
+      gone.is_called(name) and @banks == was.banks.filter(bank => bank.name != gone.name)
+    }
+  }
+
+  // No entry loses its bank.
+  claim every bank in was.banks {
+    @banks.has(bank)
+      or (@cleanups.all(each => each.stretch.bank != bank.name)
+        and @closures.all(each => each.bank != bank.name))
+  }
+
   stored = @bank(name).name
   is_in_use =
     @cleanups.any(each => each.stretch.bank == stored) or @closures.any(each => each.bank == stored)
@@ -115,6 +140,16 @@ fn Logbook.next_number(edit self) -> Int {
 
 // Returns the cleanup as it was entered, with its number.
 pub fn Logbook.add_cleanup(edit self, report: Cleanup, today: Date) -> Cleanup {
+  spec was = old self
+  claim fails == (report.date > today)
+  claim if fails { self == was }
+  claim if succeeds { result == Cleanup { ..report, number: @last_number } }
+  claim if succeeds {
+    @cleanups == was.cleanups + [result] and @last_number == was.last_number + 1
+  }
+
+  claim self == Logbook { ..was, cleanups: @cleanups, last_number: @last_number }
+
   if report.date > today { fail Refusal.future_cleanup(report.date) }
   cleanup = Cleanup { ..report, number: @next_number() }
   @cleanups.push(cleanup)
@@ -123,6 +158,11 @@ pub fn Logbook.add_cleanup(edit self, report: Cleanup, today: Date) -> Cleanup {
 
 // Returns the closure as it was entered, with its number.
 pub fn Logbook.add_closure(edit self, report: Closure) -> Closure {
+  spec was = old self
+  claim result == Closure { ..report, number: @last_number }
+  claim @closures == was.closures + [result] and @last_number == was.last_number + 1
+  claim self == Logbook { ..was, closures: @closures, last_number: @last_number }
+
   closure = Closure { ..report, number: @next_number() }
   @closures.push(closure)
   closure
@@ -130,6 +170,19 @@ pub fn Logbook.add_closure(edit self, report: Closure) -> Closure {
 
 // Sets or corrects a closure's last day. Any other closures of the same stretch stay in force.
 pub fn Logbook.end_closure(edit self, number: Int, last_day: Date) -> Closure {
+  spec was = old self
+  claim succeeds == was.closures.any(each => each.number == number)
+  claim if fails {
+    self == was
+  } else {
+    result.number == number and any at, closure in was.closures {
+      result == Closure { ..closure, last_day }
+        and @closures == was.closures.with_item_at(at, result)
+    }
+  }
+
+  claim self == Logbook { ..was, closures: @closures }
+
   at = @closures.find_where(each => each.number == number) else fail Refusal.unknown_closure(number)
   @closures[at].last_day = last_day
   @closures[at]
@@ -137,8 +190,29 @@ pub fn Logbook.end_closure(edit self, number: Int, last_day: Date) -> Closure {
 
 pub type Entry = cleanup(Cleanup) | closure(Closure)
 
+spec fn is_without<T: Exact + Equal>(now: [T], was: [T], gone: T) -> Bool {
+  any at, item in was { item == gone and now == was.without(at) }
+}
+
 // Returns the entry that was removed.
 pub fn Logbook.remove(edit self, number: Int) -> Entry {
+  spec was = old self
+  claim succeeds
+    == (was.cleanups.any(each => each.number == number)
+      or was.closures.any(each => each.number == number))
+  claim if fails { self == was }
+  claim if succeeds and result is :cleanup(gone) {
+    gone.number == number
+      and self == Logbook { ..was, cleanups: @cleanups }
+      and is_without(@cleanups, was.cleanups, gone)
+  }
+
+  claim if succeeds and result is :closure(gone) {
+    gone.number == number
+      and self == Logbook { ..was, closures: @closures }
+      and is_without(@closures, was.closures, gone)
+  }
+
   if @cleanups.find_where(each => each.number == number) is some(at) {
     return :cleanup(@cleanups.remove(at))
   }
