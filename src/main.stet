@@ -13,6 +13,9 @@ import ./storage
 import ./stretches { Span, Stretch }
 import ./survey { Survey }
 
+// So no command can get round the lock, or the check of what's saved.
+claim never uses files except [files.read, storage.change]
+
 // Learns how fast each stretch of riverbank refills with litter, and says where to send crews.
 // A stretch is a bank's name and a range of metres along it, as in: north 200-900
 data Options {
@@ -134,6 +137,11 @@ fn show_plan(book: Logbook, request: Request, today: Date) -> Text {
 
 // Returns what to print.
 fn run(command: Command, path: Path) -> Text {
+  // A command is saved in one go, and one that only shows something saves nothing.
+  claim storage.change.calls.size <= 1
+  claim if command is :status(_) | :plan(_) | :log { storage.change never called }
+  claim if succeeds and not (command is :status(_) | :plan(_) | :log) { io.update returned _ }
+
   today = zone.local(system.time_zone()).to_local(Clock.now()).date
   match command {
     :bank(name, length) =>

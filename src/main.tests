@@ -1,7 +1,9 @@
 // These tests run the real main on a simulated machine.
+import json
 import time
 import server/scenarios { CommandResult, check_all_or_nothing, check_concurrent, move_clock }
 import server/scenarios { read_file, run_command, write_file }
+import ./samples { Haul, Mark, Month, Place, Side, Walk }
 
 // Runs a command that has to succeed, and returns what it printed, less the last line break.
 fn litter(arguments: Str) -> Text {
@@ -246,6 +248,127 @@ test "two commands at once act as if one ran after the other" (
   })
 }
 
-test "whatever fails, an entry is saved whole or not at all" with scenarios {
-  with_north_bank(() => check_all_or_nothing("cleanup north 0-500 4 finished", reads: ["log"]))
+test "whatever fails, a change is saved whole or not at all" with scenarios {
+  set_time_limit(120s)
+  arguments = each(
+    "cleanup north 0-500 4 finished",
+    "flood north",
+    "close north 0-500",
+    "end 1",
+    "remove 1",
+    "bank north 100",
+    "remove-bank south",
+  )
+
+  with_north_bank(() => {
+    _ = litter("bank south 300")
+    _ = litter("flood north 0-50")
+    check_all_or_nothing(arguments, reads: ["log", "status"])
+  })
+}
+
+test "whatever fails, the first save leaves a whole file or none" with scenarios {
+  scenarios.run(main, autostart: false, () => check_all_or_nothing("bank north 9", reads: [
+    "status",
+  ]))
+}
+
+type Action =
+  | bank(Side, Mark)
+  | cleanup(Walk)
+  | notice(samples.Notice)
+  | end(Mark, Month)
+  | remove(Mark)
+  | remove_bank(Side)
+
+type Actions = List<Action> where it.size <= 24
+
+fn Action.arguments(self) -> Text {
+  match self {
+    :bank(side, mark) => "bank {side.name} {(mark + 1) * samples.step}"
+    :cleanup(walk) => {
+      cleanup = walk.cleanup()
+      "cleanup {cleanup.stretch} {cleanup.bags} {cleanup.outcome.name} --date {cleanup.date}"
+    }
+    :notice(notice) => {
+      closure = notice.closure()
+      var text: Text = if closure.cause is :flooded { "flood" } else { "close" }
+      text.add(" {closure.bank}")
+      if closure.span is some(span) { text.add(" {span}") }
+      if closure.last_day is some(last_day) { text.add(" --until {last_day}") }
+      "{text} --date {closure.first_day}"
+    }
+    :end(number, month) => "end {number} --until {samples.month(month)}"
+    :remove(number) => "remove {number}"
+    :remove_bank(side) => "remove-bank {side.name}"
+  }
+}
+
+// What the logbook should be after an action, or none if that should be refused. This calls none of
+// Logbook's methods.
+fn Action.applied_to(self, take book: Logbook) -> Logbook? {
+  next = book.last_number + 1
+  match self {
+    :bank(side, mark) => {
+      bank = Bank { name: side.name, length: (mark + 1) * samples.step }
+      if book.banks.find_where(each => each.name == side.name) is some(at) {
+        book.banks[at] = bank
+      } else {
+        book.banks.push(bank)
+      }
+    }
+    :cleanup(walk) => {
+      book.cleanups.push(Cleanup { ..walk.cleanup(), number: next })
+      book.last_number = next
+    }
+    :notice(notice) => {
+      book.closures.push(Closure { ..notice.closure(), number: next })
+      book.last_number = next
+    }
+    :end(number, month) => {
+      at = try book.closures.find_where(each => each.number == number)
+      if samples.month(month) < book.closures[at].first_day { return none }
+      book.closures[at].last_day = samples.month(month)
+    }
+    :remove(number) => if book.cleanups.find_where(each => each.number == number) is some(at) {
+      _ = book.cleanups.remove(at)
+    } else {
+      _ = book.closures.remove(try book.closures.find_where(each => each.number == number))
+    }
+    :remove_bank(side) =>
+      _ = book.banks.remove(try book.banks.find_where(each => each.name == side.name))
+  }
+
+  lengths = Map.of(book.banks, bank => (Text(bank.name), Int(bank.length)))
+  for cleanup in book.cleanups {
+    if cleanup.stretch.span.to > try lengths.get(cleanup.stretch.bank) { return none }
+  }
+
+  for closure in book.closures {
+    if (closure.span?.to else 0) > try lengths.get(closure.bank) { return none }
+  }
+
+  book
+}
+
+test "each command saves its own change, and nothing else" (actions: Actions) with scenarios {
+  set_time_limit(120s)
+  with_north_bank(() => {
+    _ = litter("bank south 800")
+    var model = Logbook {
+      banks: [Bank { name: "north", length: 2000 }, Bank { name: "south", length: 800 }],
+    }
+
+    for action in actions {
+      changed = action.applied_to(model)
+      expect run_command(action.arguments()).exit_code == if changed is none { 1 } else { 0 }
+      if changed is some(book) { model = book }
+      expect json.decode_saved<Logbook>(read_file("litter.json") else panic("it was saved"))
+        == model
+    }
+
+    listed = litter("log").lines().filter_map(line => line.trim().cut(' ').0.to_int())
+    entered = model.cleanups.map(each => each.number) + model.closures.map(each => each.number)
+    expect listed.sorted() == entered.sorted()
+  })
 }

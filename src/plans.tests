@@ -1,5 +1,4 @@
-import ./logbook { Cause }
-import ./samples { Month, Place, Walk, day, finished, flood, north, north_book }
+import ./samples { Month, Notice, Walk, day, finished, flood, north, north_book }
 
 fn plan_for(book: Logbook, on: Int, take sizes: List<Volunteers>) -> Plan {
   plan(book, day(on), Crews { sizes, bags_each: 3.0, reach: 1500 })
@@ -98,7 +97,6 @@ test "if any bank is overdue, a plan includes some" (
   expect is_included == not overdue.is_empty()
 }
 
-data Notice { cause: Cause, place: Place, is_whole_bank: Bool, first: Month, months: Month? }
 type Crew = Int where 1 <= it <= 12
 
 test "outings are open, apart, on the bank and within reach" (
@@ -107,16 +105,7 @@ test "outings are open, apart, on the bank and within reach" (
   month: Month,
   sizes: [Crew; 4],
 ) {
-  var book = samples.generated_book(walks)
-  book.closures = notices.map(notice => Closure {
-    number: 0,
-    cause: notice.cause,
-    bank: notice.place.side.name,
-    span: if notice.is_whole_bank { none } else { notice.place.stretch().span },
-    first_day: samples.month(notice.first),
-    last_day: notice.months.map(count => samples.month(notice.first + count)),
-  })
-
+  book = samples.generated_book(walks, notices)
   crews = Crews { sizes: sizes.map(size => size), bags_each: 3.0, reach: 250 }
   planned = plan(book, samples.month(month), crews)
   var walked = Set<(Text, Int)>()

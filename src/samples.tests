@@ -1,7 +1,7 @@
 // Small logbooks for the tests, with dates counted in days from the start of 2026.
 import time { Date }
 import ./bags { Bags }
-import ./logbook { Bank, Cleanup, Closure, Length, Logbook, Outcome }
+import ./logbook { Bank, Cause, Cleanup, Closure, Length, Logbook, Outcome }
 import ./stretches { Metres, Span, Stretch }
 
 pub fn day(number: Int) -> Date {
@@ -42,6 +42,7 @@ pub type Month = Int where 0 <= it <= 5
 pub type Haul = Int where 0 <= it <= 4000
 pub data Place { side: Side, first: Mark, last: Mark }
 pub data Walk { place: Place, month: Month, hundredths: Haul, outcome: Outcome }
+pub data Notice { cause: Cause, place: Place, is_whole_bank: Bool, first: Month, months: Month? }
 
 // The distance between marks. Nothing that's generated changes within one step.
 pub const step = 100
@@ -53,15 +54,31 @@ pub fn Place.stretch(self) -> Stretch {
   Stretch { bank: @side.name, span }
 }
 
-pub fn generated_book(walks: [Walk]) -> Logbook {
-  banks = Side.all.map(side => Bank { name: side.name, length: 8 * step })
-  cleanups = walks.map(walk => Cleanup {
+pub fn Walk.cleanup(self) -> Cleanup {
+  Cleanup {
     number: 0,
-    date: month(walk.month),
-    stretch: walk.place.stretch(),
-    bags: bags.Hundredths.units(walk.hundredths),
-    outcome: walk.outcome,
-  })
+    date: month(@month),
+    stretch: @place.stretch(),
+    bags: bags.Hundredths.units(@hundredths),
+    outcome: @outcome,
+  }
+}
 
-  Logbook { banks, cleanups }
+pub fn Notice.closure(self) -> Closure {
+  Closure {
+    number: 0,
+    cause: @cause,
+    bank: @place.side.name,
+    span: if @is_whole_bank { none } else { @place.stretch().span },
+    first_day: month(@first),
+    last_day: @months.map(count => month(@first + count)),
+  }
+}
+
+pub fn generated_book(walks: [Walk], notices: [Notice] = []) -> Logbook {
+  Logbook {
+    banks: Side.all.map(side => Bank { name: side.name, length: 8 * step }),
+    cleanups: walks.map(walk => walk.cleanup()),
+    closures: notices.map(notice => notice.closure()),
+  }
 }
