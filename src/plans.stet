@@ -48,13 +48,41 @@ spec fn are_apart(outings: [Outing]) -> Bool {
   }
 }
 
+// Whether the load that's expected on an outing is what its own crew can fill, give or take one
+// metre of the walk.
+spec fn fits_crew(outing: Outing, crews: Crews, survey: Survey) -> Bool {
+  size = crews.sizes.get(outing.crew) else return false
+  capacity = Capacity { bags: F64(size) * crews.bags_each, metres: crews.reach }
+  has_amounts = routes.is_amount(capacity.bags)
+    and every part in survey.parts { routes.is_amount(part.density(survey.date, survey.averages)) }
+  not has_amounts or any part in survey.parts {
+    outing.route.stretch.overlaps(part.stretch)
+      and routes.fits(outing.route.tally.load, capacity, part.density(survey.date, survey.averages))
+  }
+}
+
+// Whether a piece is all or some of a part, and says the same of it.
+spec fn is_surveyed(piece: Piece, survey: Survey) -> Bool {
+  any part in survey.parts {
+    part.stretch.contains(piece.stretch)
+      and identical(piece.density, part.density(survey.date, survey.averages))
+      and piece.is_visited == (part.condition is not :unknown)
+      and piece.neglect == neglect(part.condition, survey.date)
+  }
+}
+
 // The largest crew chooses first, and each takes the best of what's left. The smallest go on
 // checks, since they give up the fewest bags by it.
 pub fn plan(book: Logbook, date: Date, crews: Crews) -> Plan {
   claim every outing in result.outings { is_open(outing.route.stretch, book, date) }
   claim if result.spare_check is some(stretch) { is_open(stretch, book, date) }
   claim every outing in result.outings { outing.route.stretch.span.length() <= crews.reach }
+  claim every outing in result.outings { fits_crew(outing, crews, Survey.of(book, date)) }
   claim are_apart(result.outings)
+  claim if result.spare_check is some(stretch) {
+    stretch.span.length() <= crews.reach
+      and every outing in result.outings { not stretch.overlaps(outing.route.stretch) }
+  }
 
   survey = Survey.of(book, date)
   largest_first = List.filled_by(crews.sizes.size, at => at).sorted_by(at => -crews.sizes[at])
@@ -68,6 +96,9 @@ pub fn plan(book: Logbook, date: Date, crews: Crews) -> Plan {
         and stretch.span.length() <= crews.reach
         and routes.avoids(free, stretch)
     }
+
+    invariant every piece in free { is_surveyed(piece, survey) }
+    invariant every outing in outings { fits_crew(outing, crews, survey) }
 
     wanted: Goal = if rank < collectors { :collect } else { :check }
     (goal, route) = choose(free, crews.capacity(crew), wanted) else continue
@@ -96,6 +127,7 @@ fn checks_due(crews: Size, days_out: Size) -> Int {
 // more.
 fn choose(free: [Piece], capacity: Capacity, wanted: Goal) -> (Goal, Route)? {
   claim if result is some((_, route)) { routes.is_allowed(route, free, capacity) }
+  claim if result is some((_, route)) { routes.is_sized(route, free, capacity) }
 
   fullest = best_collection(free, capacity) else return (:check, try best_check(free, capacity))
   if wanted is :collect and fullest.tally.bags >= capacity.bags / 3.0 { return (:collect, fullest) }
@@ -130,6 +162,7 @@ fn neglect(condition: Condition, date: Date) -> Int {
 
 fn open_pieces(survey: Survey) -> List<Piece> {
   claim every closure in survey.closures { routes.avoids(result, closure.stretch()) }
+  claim every piece in result { is_surveyed(piece, survey) }
 
   var pieces = List<Piece>()
   for part in survey.parts {

@@ -1,4 +1,4 @@
-import ./samples { Month, Notice, Walk, day, finished, flood, north, north_book }
+import ./samples { Month, Notice, Notices, Walk, day, finished, flood, north, north_book }
 
 fn plan_for(book: Logbook, on: Int, take sizes: List<Volunteers>) -> Plan {
   plan(book, day(on), Crews { sizes, bags_each: 3.0, reach: 1500 })
@@ -123,4 +123,77 @@ test "outings are open, apart, on the bank and within reach" (
       bank == notice.place.side.name and (notice.is_whole_bank or span.from <= metre < span.to)
     })
   }
+}
+
+type Sizes = List<Crew> where 1 <= it.size <= 6
+type Hundredths = Int where 1 <= it <= 500
+type ShortReach = Int where 1 <= it <= 900
+
+// A generated request for a plan.
+data Trial {
+  walks: List<Walk>,
+  notices: Notices,
+  month: Month,
+  sizes: Sizes,
+  hundredths_each: Hundredths,
+  reach: ShortReach,
+}
+
+fn Trial.book(self) -> Logbook { samples.generated_book(@walks, @notices) }
+fn Trial.survey(self) -> Survey { Survey.of(@book(), samples.month(@month)) }
+fn Trial.bags_for(self, size: Int) -> F64 { F64(size * @hundredths_each) / 100.0 }
+
+fn Trial.plan(self) -> Plan {
+  crews = Crews { sizes: @sizes.map(size => size), bags_each: @bags_for(1), reach: @reach }
+  plan(@book(), samples.month(@month), crews)
+}
+
+data Metre { bags: F64, is_visited: Bool }
+
+fn metres_of(stretch: Stretch, survey: Survey) -> List<Metre> {
+  var metres = List<Metre>()
+  for part in survey.parts {
+    if not part.stretch.overlaps(stretch) { continue }
+    count =
+      min(part.stretch.span.to, stretch.span.to) - max(part.stretch.span.from, stretch.span.from)
+    metres.grow_by(count, Metre {
+      bags: part.density(survey.date, survey.averages),
+      is_visited: part.condition is not :unknown,
+    })
+  }
+
+  metres
+}
+
+// Whichever end the crew stops at, it wasn't full before that last metre.
+fn expect_to_fit(metres: [Metre], bags: F64) {
+  expect min(metres[1..].sum(each => each.bags), metres[..metres.size - 1].sum(each => each.bags))
+    < bags
+}
+
+test "each outing fits its own crew's bags, and is tallied truly" (trial: Trial) {
+  survey = trial.survey()
+  planned = trial.plan()
+  for outing in planned.outings {
+    metres = metres_of(outing.route.stretch, survey)
+    expect_to_fit(metres, trial.bags_for(trial.sizes[outing.crew]))
+    tally = outing.route.tally
+    expect tally.metres == metres.size and metres.size == outing.route.stretch.span.length()
+    expect tally.unvisited_metres == metres.count(each => not each.is_visited)
+    expect (tally.load - metres.sum(each => each.bags)).abs() < 1e-6
+    expect (tally.bags - metres.filter(each => each.is_visited).sum(each => each.bags)).abs() < 1e-6
+    expect planned.outings.count(each => each.crew == outing.crew) == 1
+  }
+
+  if planned.spare_check is some(spare) {
+    for size in trial.sizes {
+      expect_to_fit(metres_of(spare, survey), trial.bags_for(size))
+    }
+  }
+}
+
+test "a walk on unvisited bank is sized by what first visits found" {
+  // The first visit found 60 bags a kilometre. The second plays no part.
+  book = north_book(3000, [finished(0, north(0, 500), 30), finished(7, north(0, 500), 1)])
+  expect plan_for(book, 7, [4]).stretch_for(0) == north(500, 700)
 }

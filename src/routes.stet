@@ -55,12 +55,32 @@ pub spec fn is_allowed(route: Route, pieces: [Piece], capacity: Capacity) -> Boo
   }
 }
 
+// Rounding is only proved harmless for numbers that aren't negative or absurdly large.
+pub spec fn is_amount(bags: F64) -> Bool { 0.0 <= bags <= 1e30 }
+
+// Whether a load is over the crew's bags by no more than one metre's litter, and a millionth for
+// rounding.
+pub spec fn fits(load: F64, capacity: Capacity, one_metre: F64) -> Bool {
+  load <= (capacity.bags + one_metre) * 1.000001 + 0.000001
+}
+
+pub spec fn is_sized(route: Route, pieces: [Piece], capacity: Capacity) -> Bool {
+  not has_amounts(pieces, capacity) or any piece in pieces {
+    route.stretch.overlaps(piece.stretch) and fits(route.tally.load, capacity, piece.density)
+  }
+}
+
+spec fn has_amounts(pieces: [Piece], capacity: Capacity) -> Bool {
+  is_amount(capacity.bags) and every piece in pieces { is_amount(piece.density) }
+}
+
 type Direction = up | down
 
 // Returns none if no walk would find anything. Litter is even within a piece, so some best walk
 // begins at one end of a piece, and only those are tried.
 pub fn best(pieces: [Piece], capacity: Capacity, goal: Goal) -> Route? {
   claim if result is some(route) { is_allowed(route, pieces, capacity) }
+  claim if result is some(route) { is_sized(route, pieces, capacity) }
 
   var chosen: Route? = none
   for start in 0..pieces.size {
@@ -111,6 +131,13 @@ fn best_from(
     }
   }
 
+  claim if result.metres > 0 and has_amounts(pieces, capacity) {
+    any piece in pieces {
+      meets(pieces[start].stretch, direction, result.metres, piece.stretch)
+        and fits(result.load, capacity, piece.density)
+    }
+  }
+
   spec first = pieces[start].stretch
   var tally = Tally {}, chosen = Tally {}, at = start
   loop {
@@ -125,6 +152,14 @@ fn best_from(
       if avoids(pieces, other) { not meets(first, direction, tally.metres, other) }
     }
 
+    invariant if has_amounts(pieces, capacity) { 0.0 <= tally.load <= capacity.bags }
+    invariant if chosen.metres > 0 and has_amounts(pieces, capacity) {
+      any each in pieces {
+        meets(first, direction, chosen.metres, each.stretch)
+          and fits(chosen.load, capacity, each.density)
+      }
+    }
+
     piece = pieces[at]
     metres = metres_that_fit(piece, tally, capacity)
     tally.add(piece, metres)
@@ -137,6 +172,15 @@ fn best_from(
 
 // A walk stops on the metre that fills the crew's last bag.
 fn metres_that_fit(piece: Piece, tally: Tally, capacity: Capacity) -> Int {
+  proved require 0 <= tally.metres < capacity.metres
+  claim 1 <= result <= min(piece.stretch.span.length(), capacity.metres - tally.metres)
+  claim if is_amount(piece.density)
+      and is_amount(capacity.bags)
+      and 0.0 <= tally.load <= capacity.bags {
+    load = tally.load + piece.density * F64(result)
+    load >= 0.0 and fits(load, capacity, piece.density)
+  }
+
   most = min(piece.stretch.span.length(), capacity.metres - tally.metres)
   room = capacity.bags - tally.load
   if piece.density * F64(most) <= room { return most }
@@ -152,11 +196,19 @@ fn neighbour(pieces: [Piece], at: Int, direction: Direction) -> Int? {
   if lower.span.to == upper.span.from and lower.bank == upper.bank { next } else { none }
 }
 
+spec fn Piece.is_cut_from(self, whole: Piece) -> Bool {
+  whole.stretch.contains(@stretch) and identical(self, Piece { ..whole, stretch: @stretch })
+}
+
 // What's still free once a crew has been given `taken`.
 pub fn without(pieces: [Piece], taken: Stretch) -> List<Piece> {
   claim avoids(result, taken)
   claim every other: Stretch {
     if avoids(pieces, other) { avoids(result, other) }
+  }
+
+  claim every piece in result {
+    any whole in pieces { piece.is_cut_from(whole) }
   }
 
   var free = List<Piece>()

@@ -44,6 +44,9 @@ pub data Place { side: Side, first: Mark, last: Mark }
 pub data Walk { place: Place, month: Month, hundredths: Haul, outcome: Outcome }
 pub data Notice { cause: Cause, place: Place, is_whole_bank: Bool, first: Month, months: Month? }
 
+// With more than a few, there would seldom be any open bank to plan for.
+pub type Notices = List<Notice> where it.size <= 4
+
 // The distance between marks. Nothing that's generated changes within one step.
 pub const step = 100
 
