@@ -3,7 +3,7 @@ import time { Date }
 import ./logbook { Closure, Logbook }
 import ./routes { Capacity, Goal, Piece, Reach, Route }
 import ./stretches { Stretch }
-import ./survey { Condition, Survey }
+import ./survey { Condition, Part, Survey }
 
 pub type Volunteers = Int where it >= 1, "must be at least 1 volunteer"
 
@@ -61,6 +61,18 @@ spec fn fits_crew(outing: Outing, crews: Crews, survey: Survey) -> Bool {
   }
 }
 
+// The 90 is from NOTES.md, and is repeated here so that a slip in lately_days is caught.
+spec fn is_overdue(part: Part, date: Date) -> Bool {
+  last_visit = part.condition.last_visit() else return true
+  time.days_between(last_visit, date) >= 90
+}
+
+spec fn meets_overdue(stretch: Stretch, survey: Survey) -> Bool {
+  any part in survey.parts {
+    is_overdue(part, survey.date) and stretch.overlaps(part.stretch)
+  }
+}
+
 // Whether a piece is all or some of a part, and says the same of it.
 spec fn is_surveyed(piece: Piece, survey: Survey) -> Bool {
   any part in survey.parts {
@@ -84,10 +96,25 @@ pub fn plan(book: Logbook, date: Date, crews: Crews) -> Plan {
       and every outing in result.outings { not stretch.overlaps(outing.route.stretch) }
   }
 
+  // While any open bank is overdue, a crew is sent to some. If a lone crew isn't, some is named for
+  // anyone who has time.
+  spec known = Survey.of(book, date)
+  claim if crews.sizes.size > 0
+      and any part in known.parts { is_overdue(part, date) and is_open(part.stretch, book, date) } {
+    is_named =
+      crews.sizes.size == 1 and result.spare_check is some(spare) and meets_overdue(spare, known)
+    is_named or any outing in result.outings { meets_overdue(outing.route.stretch, known) }
+  }
+
   survey = Survey.of(book, date)
   largest_first = List.filled_by(crews.sizes.size, at => at).sorted_by(at => -crews.sizes[at])
   collectors = crews.sizes.size - checks_due(crews.sizes.size, survey.days_out)
   var free = open_pieces(survey), outings = List<Outing>()
+  spec is_due = routes.has_neglect(free)
+  prove every part in survey.parts {
+    if is_overdue(part, date) and is_open(part.stretch, book, date) { is_due }
+  }
+
   for rank, crew in largest_first {
     invariant every closure in survey.closures { routes.avoids(free, closure.stretch()) }
     invariant every outing in outings {
@@ -99,9 +126,18 @@ pub fn plan(book: Logbook, date: Date, crews: Crews) -> Plan {
 
     invariant every piece in free { is_surveyed(piece, survey) }
     invariant every outing in outings { fits_crew(outing, crews, survey) }
+    invariant if is_due {
+      (rank <= collectors and routes.has_neglect(free))
+        or any outing in outings { meets_overdue(outing.route.stretch, survey) }
+    }
+
+    invariant every outing in outings {
+      if outing.goal is :check { meets_overdue(outing.route.stretch, survey) }
+    }
 
     wanted: Goal = if rank < collectors { :collect } else { :check }
     (goal, route) = choose(free, crews.capacity(crew), wanted) else continue
+    prove if routes.meets_neglect(route.stretch, free) { meets_overdue(route.stretch, survey) }
     free = routes.without(free, route.stretch)
     outings.push(Outing { crew, goal, route })
   }
@@ -128,6 +164,11 @@ fn checks_due(crews: Size, days_out: Size) -> Int {
 fn choose(free: [Piece], capacity: Capacity, wanted: Goal) -> (Goal, Route)? {
   claim if result is some((_, route)) { routes.is_allowed(route, free, capacity) }
   claim if result is some((_, route)) { routes.is_sized(route, free, capacity) }
+  claim if routes.has_neglect(free) {
+    result is some((goal, _)) and (wanted is :collect or goal is :check)
+  }
+
+  claim if result is some((:check, route)) { routes.meets_neglect(route.stretch, free) }
 
   fullest = best_collection(free, capacity) else return (:check, try best_check(free, capacity))
   if wanted is :collect and fullest.tally.bags >= capacity.bags / 3.0 { return (:collect, fullest) }
@@ -155,7 +196,7 @@ const lately_days = 90
 const unvisited_days = 365
 
 // The days since anyone looked, or 0 if that was lately.
-fn neglect(condition: Condition, date: Date) -> Int {
+fn neglect(condition: Condition, date: Date) -> Size {
   days = time.days_between(condition.last_visit() else return unvisited_days, date)
   if days >= lately_days { days } else { 0 }
 }
@@ -163,6 +204,10 @@ fn neglect(condition: Condition, date: Date) -> Int {
 fn open_pieces(survey: Survey) -> List<Piece> {
   claim every closure in survey.closures { routes.avoids(result, closure.stretch()) }
   claim every piece in result { is_surveyed(piece, survey) }
+  claim every part in survey.parts {
+    is_closed = any closure in survey.closures { closure.stretch().overlaps(part.stretch) }
+    if is_overdue(part, survey.date) and not is_closed { routes.has_neglect(result) }
+  }
 
   var pieces = List<Piece>()
   for part in survey.parts {

@@ -6,7 +6,7 @@ pub data Piece {
   stretch: Stretch,
   density: F64,  // In bags a metre. On unvisited bank it's a guess, which only sizes the walk.
   is_visited: Bool,
-  neglect: Int = 0,  // How badly each metre needs checking. It's 0 if someone has been lately.
+  neglect: Size = 0,  // How badly each metre needs checking. It's 0 if someone has been lately.
 }
 
 pub spec fn avoids(pieces: [Piece], other: Stretch) -> Bool {
@@ -74,6 +74,14 @@ spec fn has_amounts(pieces: [Piece], capacity: Capacity) -> Bool {
   is_amount(capacity.bags) and every piece in pieces { is_amount(piece.density) }
 }
 
+pub spec fn has_neglect(pieces: [Piece]) -> Bool {
+  any piece in pieces { piece.neglect > 0 }
+}
+
+pub spec fn meets_neglect(stretch: Stretch, pieces: [Piece]) -> Bool {
+  any piece in pieces { piece.neglect > 0 and stretch.overlaps(piece.stretch) }
+}
+
 type Direction = up | down
 
 // Returns none if no walk would find anything. Litter is even within a piece, so some best walk
@@ -81,9 +89,20 @@ type Direction = up | down
 pub fn best(pieces: [Piece], capacity: Capacity, goal: Goal) -> Route? {
   claim if result is some(route) { is_allowed(route, pieces, capacity) }
   claim if result is some(route) { is_sized(route, pieces, capacity) }
+  claim if goal is :check and has_neglect(pieces) {
+    result is some(route) and route.tally.neglect > 0
+  }
+
+  claim if result is some(route) and route.tally.neglect > 0 {
+    meets_neglect(route.stretch, pieces)
+  }
 
   var chosen: Route? = none
   for start in 0..pieces.size {
+    invariant if goal is :check and has_neglect(pieces[..start]) {
+      chosen is some(route) and route.tally.neglect > 0
+    }
+
     for direction in Direction.all {
       tally = best_from(pieces, start, direction, capacity, goal)
       if tally.is_better(chosen?.tally else Tally {}, capacity, goal) {
@@ -138,6 +157,13 @@ fn best_from(
     }
   }
 
+  claim if goal is :check and pieces[start].neglect > 0 { result.neglect > 0 }
+  claim if result.neglect > 0 {
+    any piece in pieces {
+      piece.neglect > 0 and meets(pieces[start].stretch, direction, result.metres, piece.stretch)
+    }
+  }
+
   spec first = pieces[start].stretch
   var tally = Tally {}, chosen = Tally {}, at = start
   loop {
@@ -157,6 +183,20 @@ fn best_from(
       any each in pieces {
         meets(first, direction, chosen.metres, each.stretch)
           and fits(chosen.load, capacity, each.density)
+      }
+    }
+
+    invariant tally.neglect >= 0
+    invariant if goal is :check and pieces[start].neglect > 0 { at == start or chosen.neglect > 0 }
+    invariant if tally.neglect > 0 {
+      any each in pieces {
+        each.neglect > 0 and meets(first, direction, tally.metres, each.stretch)
+      }
+    }
+
+    invariant if chosen.neglect > 0 {
+      any each in pieces {
+        each.neglect > 0 and meets(first, direction, chosen.metres, each.stretch)
       }
     }
 
@@ -209,6 +249,10 @@ pub fn without(pieces: [Piece], taken: Stretch) -> List<Piece> {
 
   claim every piece in result {
     any whole in pieces { piece.is_cut_from(whole) }
+  }
+
+  claim every piece in pieces {
+    piece.stretch.overlaps(taken) or any kept in result { identical(kept, piece) }
   }
 
   var free = List<Piece>()

@@ -177,6 +177,10 @@ pub fn Survey.of(book: Logbook, date: Date) -> Survey {
     if closure.is_in_force(date) { result.closures.has(closure) }
   }
 
+  claim every closure in result.closures {
+    book.closures.has(closure) and closure.is_in_force(date)
+  }
+
   // Each metre of each bank is in just one part, and no part is anywhere else.
   claim every bank in book.banks { covers(result.parts, bank) }
   claim if logbook.are_distinct(book.banks) { are_apart(result.parts) }
