@@ -73,6 +73,25 @@ spec fn meets_overdue(stretch: Stretch, survey: Survey) -> Bool {
   }
 }
 
+spec fn is_given_out(outings: [Outing], bank: Text, metre: Int) -> Bool {
+  any outing in outings { outing.route.stretch.holds(bank, metre) }
+}
+
+spec fn has_outing(outings: [Outing], crew: Int) -> Bool {
+  any outing in outings { outing.crew == crew }
+}
+
+// Whether each metre of a stretch is in an outing, or is still free and marked for a check.
+spec fn is_accounted_for(stretch: Stretch, outings: [Outing], free: [Piece]) -> Bool {
+  every metre: Int {
+    if stretch.holds(stretch.bank, metre) {
+      is_given_out(outings, stretch.bank, metre) or any piece in free {
+        piece.neglect > 0 and piece.stretch.holds(stretch.bank, metre)
+      }
+    }
+  }
+}
+
 // Whether a piece is all or some of a part, and says the same of it.
 spec fn is_surveyed(piece: Piece, survey: Survey) -> Bool {
   any part in survey.parts {
@@ -106,8 +125,20 @@ pub fn plan(book: Logbook, date: Date, crews: Crews) -> Plan {
     is_named or any outing in result.outings { meets_overdue(outing.route.stretch, known) }
   }
 
+  // No crew stays at home while a metre of open, overdue bank has nobody going to it.
+  claim every part in known.parts {
+    every metre: Int {
+      is_missed = part.stretch.holds(part.stretch.bank, metre)
+        and not is_given_out(result.outings, part.stretch.bank, metre)
+      if is_missed and is_overdue(part, date) and is_open(part.stretch, book, date) {
+        every crew in 0..crews.sizes.size { has_outing(result.outings, crew) }
+      }
+    }
+  }
+
   survey = Survey.of(book, date)
   largest_first = List.filled_by(crews.sizes.size, at => at).sorted_by(at => -crews.sizes[at])
+  prove every crew in 0..crews.sizes.size { largest_first.has(crew) }
   collectors = crews.sizes.size - checks_due(crews.sizes.size, survey.days_out)
   var free = open_pieces(survey), outings = List<Outing>()
   spec is_due = routes.has_neglect(free)
@@ -135,11 +166,25 @@ pub fn plan(book: Logbook, date: Date, crews: Crews) -> Plan {
       if outing.goal is :check { meets_overdue(outing.route.stretch, survey) }
     }
 
+    invariant every part in survey.parts {
+      if is_overdue(part, date) and is_open(part.stretch, book, date) {
+        is_accounted_for(part.stretch, outings, free)
+      }
+    }
+
+    invariant if routes.has_neglect(free) {
+      every done in largest_first[..rank] { has_outing(outings, done) }
+    }
+
     wanted: Goal = if rank < collectors { :collect } else { :check }
     (goal, route) = choose(free, crews.capacity(crew), wanted) else continue
     prove if routes.meets_neglect(route.stretch, free) { meets_overdue(route.stretch, survey) }
     free = routes.without(free, route.stretch)
     outings.push(Outing { crew, goal, route })
+  }
+
+  prove if routes.has_neglect(free) {
+    every crew in 0..crews.sizes.size { largest_first.has(crew) and has_outing(outings, crew) }
   }
 
   var spare_check: Stretch? = none
@@ -181,7 +226,8 @@ const bags_worth_a_trip = 0.5
 
 fn best_collection(free: [Piece], capacity: Capacity) -> Route? {
   route = try routes.best(free, capacity, :collect)
-  if route.tally.bags >= min(bags_worth_a_trip, capacity.bags / 2.0) { route } else { none }
+  enough = min(bags_worth_a_trip, capacity.bags / 2.0)
+  if routes.thousandths(route.tally.bags) >= routes.thousandths(enough) { route } else { none }
 }
 
 fn best_check(free: [Piece], capacity: Capacity) -> Route? {
@@ -206,7 +252,9 @@ fn open_pieces(survey: Survey) -> List<Piece> {
   claim every piece in result { is_surveyed(piece, survey) }
   claim every part in survey.parts {
     is_closed = any closure in survey.closures { closure.stretch().overlaps(part.stretch) }
-    if is_overdue(part, survey.date) and not is_closed { routes.has_neglect(result) }
+    if is_overdue(part, survey.date) and not is_closed {
+      any piece in result { piece.stretch == part.stretch and piece.neglect > 0 }
+    }
   }
 
   var pieces = List<Piece>()

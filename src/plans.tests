@@ -1,4 +1,4 @@
-import ./samples { Month, Notice, Notices, Walk, day, finished, flood, north, north_book }
+import ./samples { Month, Notice, Notices, Side, Walk, day, finished, flood, north, north_book }
 
 fn plan_for(book: Logbook, on: Int, take sizes: List<Volunteers>) -> Plan {
   plan(book, day(on), Crews { sizes, bags_each: 3.0, reach: 1500 })
@@ -148,7 +148,7 @@ fn Trial.plan(self) -> Plan {
   plan(@book(), samples.month(@month), crews)
 }
 
-data Metre { bags: F64, is_visited: Bool }
+data Metre { bags: F64, is_visited: Bool, is_overdue: Bool }
 
 fn metres_of(stretch: Stretch, survey: Survey) -> List<Metre> {
   var metres = List<Metre>()
@@ -159,6 +159,7 @@ fn metres_of(stretch: Stretch, survey: Survey) -> List<Metre> {
     metres.grow_by(count, Metre {
       bags: part.density(survey.date, survey.averages),
       is_visited: part.condition is not :unknown,
+      is_overdue: time.days_between(part.condition.last_visit() else day(-999), survey.date) >= 90,
     })
   }
 
@@ -192,8 +193,100 @@ test "each outing fits its own crew's bags, and is tallied truly" (trial: Trial)
   }
 }
 
+test "a crew that's exactly full at the end of a part stops there" {
+  book = north_book(800, [samples.unfinished(0, north(0, 100), 0.23)])
+  flooded = Logbook { ..book, closures: [flood(0, 0, north(300, 800))] }
+  crews = Crews { sizes: [2], bags_each: 0.23, reach: 201 }
+  expect plan(flooded, day(28), crews).spare_check == north(100, 300)
+}
+
 test "a walk on unvisited bank is sized by what first visits found" {
   // The first visit found 60 bags a kilometre. The second plays no part.
   book = north_book(3000, [finished(0, north(0, 500), 30), finished(7, north(0, 500), 1)])
   expect plan_for(book, 7, [4]).stretch_for(0) == north(500, 700)
+}
+
+// Each metre of the generated banks, or none once it's closed or given to a crew.
+data FreeBank { by_side: Map<Text, List<Metre?>> = Map() }
+
+fn Trial.open_bank(self) -> FreeBank {
+  var free = FreeBank {}
+  for side in Side.all {
+    free.by_side[side.name] = metres_of(side.whole(), @survey()).map(metre => some(metre))
+  }
+
+  for notice in @notices {
+    if notice.is_in_force(@month) { free.remove(notice.stretch()) }
+  }
+
+  free
+}
+
+fn FreeBank.remove(edit self, stretch: Stretch) {
+  edit metres = @by_side.get(stretch.bank) else panic("it's a generated bank")
+  for at in stretch.span.from..stretch.span.to { metres[at] = none }
+}
+
+fn FreeBank.has_overdue(self) -> Bool {
+  @by_side.any((_, metres) => metres.any(metre => metre?.is_overdue == true))
+}
+
+// The most bags that are known to be on any walk that fits a crew, wherever it begins.
+fn FreeBank.most_bags(self, capacity: F64, reach: Int) -> F64 {
+  var most = 0.0
+  for _, metres in @by_side {
+    var walk = Deque<Metre>(), load = 0.0, bags = 0.0
+    for next in metres {
+      if next is some(metre) {
+        walk.push_back(metre)
+        load += metre.bags
+        if metre.is_visited { bags += metre.bags }
+      }
+
+      while next is none or walk.size > reach or load > capacity {
+        behind = walk.pop_front() else break
+        load -= behind.bags
+        if behind.is_visited { bags -= behind.bags }
+      }
+
+      most = max(most, bags)
+    }
+  }
+
+  most
+}
+
+test "each crew in turn gets an outing, just when what's left is worth its trip" (trial: Trial) {
+  planned = trial.plan()
+  var free = trial.open_bank()
+  for crew in List.filled_by(trial.sizes.size, at => at).sorted_by(at => -trial.sizes[at]) {
+    capacity = trial.bags_for(trial.sizes[crew])
+    enough = min(0.5, capacity / 2.0)
+    most = free.most_bags(capacity, trial.reach)
+    outing = planned.outings.first_where(each => each.crew == crew) else {
+      expect not free.has_overdue() and most < enough - 1e-9
+      continue
+    }
+
+    // Plans compare bags in thousandths.
+    match outing.goal {
+      :collect => expect outing.route.tally.bags > max(most, enough) - 0.001
+      :check =>
+        expect metres_of(outing.route.stretch, trial.survey()).any(metre => metre.is_overdue)
+    }
+
+    free.remove(outing.route.stretch)
+  }
+}
+
+test "exactly half a bag is worth a trip" {
+  // An unfinished cleanup that took nothing leaves one bag, and the crew can reach half of it.
+  half = each(1..=120)
+  whole = north(0, 2 * half)
+  book = north_book(2 * half, [finished(0, whole, 0), samples.unfinished(0, whole, 0)])
+  expect plan(book, day(0), Crews { sizes: [1], bags_each: 3.0, reach: half }).outings.size == 1
+  if half > 1 {
+    expect plan(book, day(0), Crews { sizes: [1], bags_each: 3.0, reach: half - 1 }).outings
+      .is_empty()
+  }
 }

@@ -37,12 +37,14 @@ fn Tally.add(edit self, piece: Piece, metres: Int) {
 
 pub type Goal = collect | check
 
-// The walk with the most bags wins, and then the shortest. A check puts neglect before both. Bags
-// are rounded to thousandths, so that an error in the last place doesn't break a tie.
+// Bags are compared in thousandths, so that an error in the last place decides nothing.
+pub fn thousandths(bags: F64) -> F64 { (bags * 1000.0).round() }
+
+// The walk with the most bags wins, and then the shortest. A check puts neglect before both.
 fn Tally.is_better(self, other: Tally, capacity: Capacity, goal: Goal) -> Bool {
   if goal is :check and @neglect != other.neglect { return @neglect > other.neglect }
-  mine = (min(@bags, capacity.bags) * 1000.0).round()
-  theirs = (min(other.bags, capacity.bags) * 1000.0).round()
+  mine = thousandths(min(@bags, capacity.bags))
+  theirs = thousandths(min(other.bags, capacity.bags))
   mine > theirs or (mine == theirs and @metres < other.metres)
 }
 
@@ -204,7 +206,9 @@ fn best_from(
     metres = metres_that_fit(piece, tally, capacity)
     tally.add(piece, metres)
     if tally.is_better(chosen, capacity, goal) { chosen = tally }
-    is_full = tally.metres == capacity.metres or tally.load >= capacity.bags
+
+    // A load that exactly fills the bags can round to just under, which mustn't add a metre.
+    is_full = tally.metres == capacity.metres or capacity.bags - tally.load <= 1e-9
     if is_full or metres < piece.stretch.span.length() { return chosen }
     at = neighbour(pieces, at, direction) else return chosen
   }
@@ -253,6 +257,18 @@ pub fn without(pieces: [Piece], taken: Stretch) -> List<Piece> {
 
   claim every piece in pieces {
     piece.stretch.overlaps(taken) or any kept in result { identical(kept, piece) }
+  }
+
+  // Nothing else is given up.
+  claim every piece in pieces {
+    every metre: Int {
+      if piece.stretch.holds(piece.stretch.bank, metre)
+          and not taken.holds(piece.stretch.bank, metre) {
+        any kept in result {
+          kept.is_cut_from(piece) and kept.stretch.holds(piece.stretch.bank, metre)
+        }
+      }
+    }
   }
 
   var free = List<Piece>()

@@ -85,3 +85,13 @@ pub fn generated_book(walks: [Walk], notices: [Notice] = []) -> Logbook {
     closures: notices.map(notice => notice.closure()),
   }
 }
+
+pub fn Notice.is_in_force(self, in_month: Int) -> Bool {
+  @first <= in_month <= @first + (@months else 99)
+}
+
+pub fn Notice.stretch(self) -> Stretch {
+  if @is_whole_bank { @place.side.whole() } else { @place.stretch() }
+}
+
+pub fn Side.whole(self) -> Stretch { Place { side: self, first: 0, last: 7 }.stretch() }
