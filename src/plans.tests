@@ -73,16 +73,19 @@ test "with nothing known, every crew goes somewhere new" {
   expect planned.outings.map(outing => outing.route.stretch) == [north(0, 600), north(600, 900)]
 }
 
-test "if any bank is overdue, a plan includes some" (
+test "if any open bank is overdue, a plan includes some" (
   walks: List<Walk>,
+  notices: Notices,
   month: Month,
   first: Crew,
   others: Month,
 ) {
-  book = samples.generated_book(walks)
+  book = samples.generated_book(walks, notices)
   survey = Survey.of(book, samples.month(month))
   overdue = survey.parts.filter(part => {
-    (part.condition.last_visit() else day(-999)) <= day(month * 28 - 90)
+    is_closed =
+      notices.any(each => each.is_in_force(month) and each.stretch().overlaps(part.stretch))
+    not is_closed and (part.condition.last_visit() else day(-999)) <= day(month * 28 - 90)
   })
 
   planned = plan(book, survey.date, Crews {

@@ -1,4 +1,6 @@
-import ./samples { Mark, Month, Side, Walk, day, finished, flood, north, north_book, unfinished }
+import ./samples {
+  Mark, Month, Notice, Side, Walk, day, finished, flood, north, north_book, unfinished,
+}
 
 test "each part remembers when it was last cleared" {
   book = north_book(1000, [
@@ -15,8 +17,13 @@ test "each part remembers when it was last cleared" {
   ]
 }
 
-test "the parts' bags add up to those reported" (walks: List<Walk>, month: Month, side: Side) {
-  survey = Survey.of(samples.generated_book(walks), samples.month(month))
+test "the parts' bags add up to those reported" (
+  walks: List<Walk>,
+  notices: List<Notice>,
+  month: Month,
+  side: Side,
+) {
+  survey = Survey.of(samples.generated_book(walks, notices), samples.month(month))
   parts = survey.parts.filter(part => part.stretch.bank == side.name)
   reports = walks.filter(walk => walk.month <= month and walk.place.side == side)
   expect parts.sum(part => part.collected.units) == reports.sum(walk => Int(walk.hundredths))
@@ -24,6 +31,7 @@ test "the parts' bags add up to those reported" (walks: List<Walk>, month: Month
 
 test "a metre's condition matches its own history" (
   walks: List<Walk>,
+  notices: List<Notice>,
   month: Month,
   side: Side,
   mark: Mark,
@@ -40,7 +48,7 @@ test "a metre's condition matches its own history" (
     }
   }
 
-  survey = Survey.of(samples.generated_book(walks), samples.month(month))
+  survey = Survey.of(samples.generated_book(walks, notices), samples.month(month))
   metre = mark * samples.step
   parts = survey.parts.filter(part => {
     part.stretch.bank == side.name and part.stretch.span.from <= metre < part.stretch.span.to
@@ -126,9 +134,10 @@ test "a part that was found empty can still be learned to refill" {
 
 test "every estimate is a number, and unfinished bank is never empty" (
   walks: List<Walk>,
+  notices: List<Notice>,
   on: Date,
 ) {
-  survey = Survey.of(samples.generated_book(walks), on)
+  survey = Survey.of(samples.generated_book(walks, notices), on)
   for part in survey.parts {
     waiting = survey.waiting(part)
     expect (waiting is none) == (part.condition is :unknown)

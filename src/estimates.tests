@@ -1,0 +1,163 @@
+// Compares the estimates with a plain model of the rules in NOTES.md. The model never splits the
+// bank: it has a cell for each 100 m, and counts a cell's floods afresh whenever it needs them.
+import ./samples { Month, Notice, Place, Side, Walk }
+import ./stretches { Stretch }
+import ./survey { Survey }
+
+// Amounts are in bags on the whole cell, and rates in bags a day.
+const starting_backlog = 2.0
+const starting_rate = 0.5 / 7.0
+const trace_rate = 0.01 / 7.0
+
+data Cell {
+  stretch: Stretch,
+  flood_months: Set<Int>,
+  last_visit: Int? = none,  // As a month.
+  was_cleared: Bool = false,
+  measured_bags: F64 = 0.0,
+  measured_days: F64 = 0.0,
+  bags_since_cleared: F64 = 0.0,
+  days_since_cleared: F64 = 0.0,
+  left: F64 = 0.0,
+  collected: F64 = 0.0,
+  visits: Int = 0,
+}
+
+// The days' litter that has arrived since the last visit. A flood on that day came after it.
+fn Cell.days(self, month: Int, floods_before: Int) -> F64 {
+  last_visit = @last_visit else return 0.0
+  floods = @flood_months.count(each => last_visit <= each < floods_before)
+  F64(28 * (month - last_visit) + 30 * floods)
+}
+
+fn Cell.rate(self, average: F64) -> F64 {
+  usual = if @measured_days > 0.0 { @measured_bags / @measured_days } else { average }
+  days = @measured_days + @days_since_cleared
+  if days > 0.0 { max(usual, (@measured_bags + @bags_since_cleared) / days) } else { usual }
+}
+
+data Model {
+  cells: List<Cell> = [],
+  measured_bags: F64 = 0.0,
+  measured_days: F64 = 0.0,
+  first_hauls: List<F64> = [],
+}
+
+fn Model.new(notices: [Notice]) -> Model {
+  var model = Model {}
+  for side in Side.all {
+    for mark in 0..8 {
+      stretch = Place { side, first: mark, last: mark }.stretch()
+      floods = notices.filter(each => each.cause is :flooded and each.stretch().contains(stretch))
+      model.cells.push(Cell { stretch, flood_months: Set.of(floods.map(each => Int(each.first))) })
+    }
+  }
+
+  model
+}
+
+fn Model.average_rate(self) -> F64 {
+  if @measured_days > 0.0 { @measured_bags / @measured_days } else { starting_rate }
+}
+
+fn Model.expected(self, cell: Cell, days: F64) -> F64 {
+  if cell.last_visit is not none { return cell.left + cell.rate(@average_rate()) * days }
+  if @first_hauls.is_empty() { return starting_backlog }
+  @first_hauls.sum() / F64(@first_hauls.size)
+}
+
+fn Model.weight(self, cell: Cell, month: Int) -> F64 {
+  days = cell.days(month, floods_before: month)
+  @expected(cell, days) + trace_rate * (days + 1.0)
+}
+
+fn Model.record(edit self, walk: Walk) {
+  before = copy self
+  walked = before.cells.filter(cell => walk.place.stretch().contains(cell.stretch))
+  bags_per_weight =
+    F64(walk.hundredths) / 100.0 / walked.sum(cell => before.weight(cell, walk.month))
+  for edit cell in @cells {
+    if not walk.place.stretch().contains(cell.stretch) { continue }
+    days = cell.days(walk.month, floods_before: walk.month)
+    taken = before.weight(cell, walk.month) * bags_per_weight
+    cell.left = max(max(before.expected(cell, days) - taken, taken / 2.0), 1.0 / F64(walked.size))
+    if cell.last_visit is none { @first_hauls.push(taken) }
+    cell.last_visit = walk.month
+    cell.collected += taken
+    cell.visits += 1
+    if cell.was_cleared {
+      cell.bags_since_cleared += taken
+      cell.days_since_cleared += days
+    }
+
+    if walk.outcome is :unfinished { continue }
+    if cell.measured_days + cell.days_since_cleared > 0.0 {
+      kept = (0.5).pow(cell.days_since_cleared / 180.0)
+      cell.measured_bags = cell.measured_bags * kept + cell.bags_since_cleared
+      cell.measured_days = cell.measured_days * kept + cell.days_since_cleared
+      @measured_bags += cell.bags_since_cleared
+      @measured_days += cell.days_since_cleared
+    }
+
+    cell = Cell {
+      ..cell,
+      was_cleared: true,
+      bags_since_cleared: 0.0,
+      days_since_cleared: 0.0,
+      left: 0.0,
+    }
+  }
+}
+
+fn expect_near(actual: F64?, expected: F64?) {
+  expect (actual is none) == (expected is none)
+  if actual is some(first) and expected is some(second) { expect (first - second).abs() < 1e-6 }
+}
+
+test "the estimates match a plain model, through floods and closures" (
+  walks: List<Walk>,
+  notices: List<Notice>,
+  month: Month,
+) {
+  var model = Model.new(notices)
+  for earlier in 0..=month {
+    for walk in walks {
+      if walk.month == earlier { model.record(walk) }
+    }
+  }
+
+  survey = Survey.of(samples.generated_book(walks, notices), samples.month(month))
+  for cell in model.cells {
+    part = survey.parts.first_where(each => each.stretch.contains(cell.stretch))
+      else panic("nothing that's generated ends inside a cell")
+    cells = part.metres() / 100.0
+    waiting = model.expected(cell, cell.days(month, floods_before: month + 1)) * cells
+    expect_near(survey.waiting(part), if cell.visits > 0 { waiting } else { none })
+    rate = cell.rate(model.average_rate()) / 100.0
+    expect_near(part.refill.learned_rate(), if cell.measured_days > 0.0 { rate } else { none })
+
+    // Each share is rounded to a hundredth.
+    expect (F64(part.collected) - cell.collected * cells).abs() <= 0.010001 * F64(cell.visits)
+  }
+}
+
+// Unlike the model, this doesn't depend on how the estimates are worked out.
+test "a new flood never leaves bank looking cleaner" (
+  walks: List<Walk>,
+  notices: List<Notice>,
+  month: Month,
+  place: Place,
+) {
+  notice = Notice { cause: :closed, place, is_whole_bank: false, first: month, months: none }
+  var book = samples.generated_book(walks, notices + [notice])
+  closed = Survey.of(book, samples.month(month))
+  book.closures[notices.size].cause = :flooded
+  flooded = Survey.of(book, samples.month(month))
+  expect flooded.parts.size == closed.parts.size
+  for at, part in flooded.parts {
+    dry = closed.parts[at]
+    expect (part.stretch, part.condition, part.collected)
+      == (dry.stretch, dry.condition, dry.collected)
+    expect (flooded.waiting(part) else 0.0) >= (closed.waiting(dry) else 0.0)
+  }
+}
