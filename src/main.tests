@@ -144,6 +144,22 @@ test "a plan includes unvisited bank, with no figure for its bags" with scenario
   })
 }
 
+test "a walk that's partly unvisited only gets a figure for the rest" with scenarios {
+  with_north_bank(() => {
+    _ = litter("cleanup north 0-1000 20 finished --date 2026-05-04")
+    expect litter("plan 50 --reach 2000 --date 2026-08-03") == """
+      Outings for 2026-08-03
+      Crew  People  Stretch         Walk  Bags      Why
+         1      50  north 0-1000  1000 m  about 65  most litter
+
+      If anyone has time, north 1000-2000 is due for a check.
+      """
+    expect litter("plan 70 --reach 2000 --date 2026-08-03")
+      .ends_with("north 0-2000  2000 m  about 65, plus 1000 m unknown  not checked lately")
+    expect litter("plan 4 --file other.json").starts_with("There are no banks yet.")
+  })
+}
+
 test "removing a mistake undoes all that came of it" with scenarios {
   with_north_bank(() => {
     _ = litter("cleanup north 0-1000 20 finished --date 2026-05-04")

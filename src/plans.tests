@@ -1,4 +1,5 @@
-import ./samples { Month, Notice, Notices, Side, Walk, day, finished, flood, north, north_book }
+import ./samples { Crew, Month, Notice, Notices, ShortReach, Side, Sizes, Walk }
+import ./samples { day, finished, flood, north, north_book }
 
 fn plan_for(book: Logbook, on: Int, take sizes: List<Volunteers>) -> Plan {
   plan(book, day(on), Crews { sizes, bags_each: 3.0, reach: 1500 })
@@ -100,8 +101,6 @@ test "if any open bank is overdue, a plan includes some" (
   expect is_included == not overdue.is_empty()
 }
 
-type Crew = Int where 1 <= it <= 12
-
 test "outings are open, apart, on the bank and within reach" (
   walks: List<Walk>,
   notices: List<Notice>,
@@ -128,9 +127,7 @@ test "outings are open, apart, on the bank and within reach" (
   }
 }
 
-type Sizes = List<Crew> where 1 <= it.size <= 6
 type Hundredths = Int where 1 <= it <= 500
-type ShortReach = Int where 1 <= it <= 900
 
 // A generated request for a plan.
 data Trial {

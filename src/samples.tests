@@ -47,6 +47,10 @@ pub data Notice { cause: Cause, place: Place, is_whole_bank: Bool, first: Month,
 // With more than a few, there would seldom be any open bank to plan for.
 pub type Notices = List<Notice> where it.size <= 4
 
+pub type Crew = Int where 1 <= it <= 12
+pub type Sizes = List<Crew> where 1 <= it.size <= 6
+pub type ShortReach = Int where 1 <= it <= 900
+
 // The distance between marks. Nothing that's generated changes within one step.
 pub const step = 100
 

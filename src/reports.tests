@@ -1,0 +1,183 @@
+// Reads the real main's output for generated logbooks, and judges it by the entries alone.
+import json
+import server/scenarios { run_command, write_file }
+import ./main as program
+import ./samples { Month, Notices, Side, Walk }
+import ./stretches { Span, Stretch }
+
+data Scene { walks: List<Walk>, notices: Notices, month: Month }
+
+// What a command prints on the scene's date.
+fn Scene.output(self, command: Str) -> Text {
+  var book = samples.generated_book([])
+  for walk in @walks { _ = book.add_cleanup(walk.cleanup(), samples.month(5)) }
+  for notice in @notices { _ = book.add_closure(notice.closure()) }
+  write_file("litter.json", json.encode(book))
+  outcome = run_command("{command} --date {samples.month(@month)}")
+  expect outcome.stderr == "" and outcome.exit_code == 0
+  outcome.stdout
+}
+
+// The walks so far that touched a stretch, in the order that they count.
+fn Scene.walks_on(self, stretch: Stretch) -> List<Walk> {
+  @walks
+    .filter(walk => walk.month <= @month and walk.place.stretch().overlaps(stretch))
+    .sorted_by(walk => walk.month)
+}
+
+fn Scene.notices_on(self, stretch: Stretch) -> List<samples.Notice> {
+  @notices.filter(notice => notice.is_in_force(@month) and notice.stretch().overlaps(stretch))
+}
+
+// The cells of a table's row, without those that are empty.
+fn cells_of(line: Str) -> List<Text> {
+  line.split_text("  ").filter(cell => not cell.is_blank()).map(cell => "{cell.trim()}")
+}
+
+fn read_stretch(cell: Str) -> Stretch {
+  (bank, some(span)) = cell.cut(' ') else panic("a stretch is a bank and a span")
+  Stretch { bank, span: Span.read(span) else panic("that's a span") }
+}
+
+fn read_figure(text: Str) -> F64 { text.to_float() else panic("that's a number") }
+
+fn read_hundredths(text: Str) -> Int {
+  (read_figure(text) * 100.0).round().to_int() else panic("it's a few bags")
+}
+
+// Checks one row of a status, and returns the hundredths of a bag that it shows as collected.
+fn Scene.check_status_row(self, cells: [Text]) -> Int {
+  stretch = read_stretch(cells[0])
+  notes = cells[cells.size - 1]
+  for cause in logbook.Cause.all {
+    expect notes.count("{cause.name} until")
+      == @notices_on(stretch).count(each => each.cause == cause)
+  }
+
+  walks = @walks_on(stretch)
+  last = walks.last() else {
+    expect cells[1] == "unknown"
+      and cells.size == if @notices_on(stretch).is_empty() { 2 } else { 3 }
+    return 0
+  }
+
+  expect walks.all(walk => walk.place.stretch().contains(stretch))
+  state: Text = if last.outcome is :finished {
+    "cleared"
+  } else {
+    "unfinished on {samples.month(last.month)}"
+  }
+
+  cleared =
+    walks.last_where(walk => walk.outcome is :finished).map(walk => "{samples.month(walk.month)}")
+  expect cells[1] == state and cells[2] == (cleared else "never")
+
+  // It's a guess until the part has been cleared on two different days.
+  is_guess =
+    Set.of(walks.filter(walk => walk.outcome is :finished).map(walk => walk.month)).size < 2
+  expect (cells[3] == "?") == is_guess and cells[4].starts_with("~") == is_guess
+  expect 0.0 <= read_figure(cells[4].trim_prefix("~")) < F64.infinity()
+
+  collected = read_hundredths(cells[5])
+  expect collected <= walks.sum(walk => Int(walk.hundredths))
+  collected
+}
+
+test "a printed status keeps the rules" (scene: Scene, only: Side?) with scenarios {
+  scenarios.run(program.main, autostart: false, () => {
+    sides = Side.all.filter(side => only is none or only == side)
+    lines = scene.output("status {only?.name else ""}").lines().map(line => "{line}")
+    rows = lines[1..lines.size - 3].map(line => cells_of(line))
+
+    // Each metre is in one row.
+    shown = rows.map(cells => read_stretch(cells[0]))
+    expect shown.sum(stretch => stretch.span.length()) == sides.size * 8 * samples.step
+    for side in sides {
+      for mark in 0..8 {
+        expect shown.any(
+          stretch => stretch.contains(samples.Place { side, first: mark, last: mark }.stretch())
+        )
+      }
+    }
+
+    reported =
+      sides.flat_map(side => scene.walks_on(side.whole())).sum(walk => Int(walk.hundredths))
+    expect rows.sum(cells => scene.check_status_row(cells)) == reported
+    ["Collected", "up", "to", _, total, _] =
+      lines[lines.size - 2].words().list() else panic("that's the total's line")
+    expect read_hundredths(total) == reported
+  })
+}
+
+fn Scene.unvisited_metres(self, stretch: Stretch) -> Int {
+  walks = @walks_on(stretch).map(walk => walk.place.stretch().span)
+  var count = 0
+  for metre in stretch.span.from..stretch.span.to {
+    if not walks.any(span => span.from <= metre < span.to) { count += 1 }
+  }
+
+  count
+}
+
+// Only the visited metres of an outing count toward its figure.
+fn Scene.check_figure(self, stretch: Stretch, cell: Str) {
+  unvisited = @unvisited_metres(stretch)
+  if unvisited == stretch.span.length() {
+    expect cell == "unknown"
+    return
+  }
+
+  (figure, rest) = cell.trim_prefix("about ").cut(',')
+  if unvisited == 0 { expect rest is none } else { expect rest == " plus {unvisited} m unknown" }
+  known = Survey.of(samples.generated_book(@walks, @notices), samples.month(@month))
+  waiting = known.parts.filter(part => part.stretch.overlaps(stretch)).sum(part => {
+    metres =
+      min(part.stretch.span.to, stretch.span.to) - max(part.stretch.span.from, stretch.span.from)
+    (known.waiting(part) else 0.0) * F64(metres) / part.metres()
+  })
+
+  expect (read_figure(figure) - waiting).abs() < 0.500001
+}
+
+test "a printed plan keeps the rules" (
+  scene: Scene,
+  sizes: samples.Sizes,
+  reach: samples.ShortReach,
+) with scenarios {
+  scenarios.run(program.main, autostart: false, () => {
+    output = scene.output("plan {sizes.map(size => "{size}").join(" ")} --reach {reach}")
+    var recommended = List<Stretch>()
+    for crew, size in sizes {
+      cells = cells_of(output.lines()[2 + crew])
+      expect cells[0] == "{crew + 1}" and cells[1] == "{size}"
+      if cells[2] == "none" { continue }
+      stretch = read_stretch(cells[2])
+      expect cells[3] == "{stretch.span.length()} m"
+      scene.check_figure(stretch, cells[4])
+      expect (cells[5] == "never visited") == scene.walks_on(stretch).is_empty()
+      recommended.push(stretch)
+    }
+
+    // Each crew is shown the outing that was planned for it.
+    crews = Crews { sizes: sizes.map(size => size), bags_each: 3.0, reach }
+    planned = plans.plan(
+      samples.generated_book(scene.walks, scene.notices),
+      samples.month(scene.month),
+      crews,
+    )
+    expect recommended
+      == planned.outings.sorted_by(each => each.crew).map(each => each.route.stretch)
+    expect output.contains("There isn't enough litter") == (recommended.size < sizes.size)
+
+    spare = output.cut_text("If anyone has time, ").1
+      .map(rest => read_stretch(rest.cut_text(" is due").0))
+    expect spare == planned.spare_check
+    if spare is some(stretch) { recommended.push(stretch) }
+    for at, stretch in recommended {
+      expect scene.notices_on(stretch).is_empty() and stretch.span.length() <= reach
+      expect not recommended[..at].any(other => other.overlaps(stretch))
+    }
+
+    expect output.count("(entry ") == scene.notices.count(each => each.is_in_force(scene.month))
+  })
+}
