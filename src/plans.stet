@@ -92,6 +92,12 @@ spec fn is_accounted_for(stretch: Stretch, outings: [Outing], free: [Piece]) -> 
   }
 }
 
+spec fn admits_unknown(route: Route, survey: Survey) -> Bool {
+  route.tally.unvisited_metres == route.tally.metres or any part in survey.parts {
+    part.condition is not :unknown and route.stretch.overlaps(part.stretch)
+  }
+}
+
 // Whether a piece is all or some of a part, and says the same of it.
 spec fn is_surveyed(piece: Piece, survey: Survey) -> Bool {
   any part in survey.parts {
@@ -136,6 +142,9 @@ pub fn plan(book: Logbook, date: Date, crews: Crews) -> Plan {
     }
   }
 
+  // An outing that's all on unknown bank is tallied as that, so it's printed with no figure.
+  claim every outing in result.outings { admits_unknown(outing.route, known) }
+
   survey = Survey.of(book, date)
   largest_first = List.filled_by(crews.sizes.size, at => at).sorted_by(at => -crews.sizes[at])
   prove every crew in 0..crews.sizes.size { largest_first.has(crew) }
@@ -176,6 +185,8 @@ pub fn plan(book: Logbook, date: Date, crews: Crews) -> Plan {
       every done in largest_first[..rank] { has_outing(outings, done) }
     }
 
+    invariant every outing in outings { admits_unknown(outing.route, survey) }
+
     wanted: Goal = if rank < collectors { :collect } else { :check }
     (goal, route) = choose(free, crews.capacity(crew), wanted) else continue
     prove if routes.meets_neglect(route.stretch, free) { meets_overdue(route.stretch, survey) }
@@ -209,6 +220,7 @@ fn checks_due(crews: Size, days_out: Size) -> Int {
 fn choose(free: [Piece], capacity: Capacity, wanted: Goal) -> (Goal, Route)? {
   claim if result is some((_, route)) { routes.is_allowed(route, free, capacity) }
   claim if result is some((_, route)) { routes.is_sized(route, free, capacity) }
+  claim if result is some((_, route)) { routes.admits_unknown(route, free) }
   claim if routes.has_neglect(free) {
     result is some((goal, _)) and (wanted is :collect or goal is :check)
   }

@@ -87,6 +87,13 @@ fn status_notes(survey: Survey, part: Part) -> Text {
 }
 
 fn status_row(survey: Survey, part: Part) -> List<Text> {
+  claim result.size == 7
+  claim if part.condition is :unknown {
+    result[1] == "unknown" and every cell in result[2..6] { cell == "" }
+  }
+
+  claim (result[1] == "cleared") == (part.condition is :cleared(_))
+
   notes = status_notes(survey, part)
   state: Text = match part.condition {
     :unknown => return ["{part.stretch}", "unknown", "", "", "", "", notes]
@@ -115,6 +122,8 @@ pub fn status(survey: Survey, only_bank: Text?) -> Text {
 
 // Unvisited bank is never given a figure, even though the plan had to guess one to size the walk.
 fn expected_bags(tally: Tally) -> Text {
+  claim (result == "unknown") == (tally.unvisited_metres == tally.metres)
+
   if tally.unvisited_metres == tally.metres { return "unknown" }
   bags = "about {tally.bags.round().to_fixed(0)}"
   if tally.unvisited_metres == 0 { bags } else { "{bags}, plus {tally.unvisited_metres} m unknown" }

@@ -84,6 +84,12 @@ pub spec fn meets_neglect(stretch: Stretch, pieces: [Piece]) -> Bool {
   any piece in pieces { piece.neglect > 0 and stretch.overlaps(piece.stretch) }
 }
 
+// Whether a route that's all on unvisited bank is tallied as that.
+pub spec fn admits_unknown(route: Route, pieces: [Piece]) -> Bool {
+  route.tally.unvisited_metres == route.tally.metres
+    or any piece in pieces { piece.is_visited and route.stretch.overlaps(piece.stretch) }
+}
+
 type Direction = up | down
 
 // Returns none if no walk would find anything. Litter is even within a piece, so some best walk
@@ -91,6 +97,7 @@ type Direction = up | down
 pub fn best(pieces: [Piece], capacity: Capacity, goal: Goal) -> Route? {
   claim if result is some(route) { is_allowed(route, pieces, capacity) }
   claim if result is some(route) { is_sized(route, pieces, capacity) }
+  claim if result is some(route) { admits_unknown(route, pieces) }
   claim if goal is :check and has_neglect(pieces) {
     result is some(route) and route.tally.neglect > 0
   }
@@ -166,6 +173,12 @@ fn best_from(
     }
   }
 
+  claim if result.unvisited_metres != result.metres {
+    any piece in pieces {
+      piece.is_visited and meets(pieces[start].stretch, direction, result.metres, piece.stretch)
+    }
+  }
+
   spec first = pieces[start].stretch
   var tally = Tally {}, chosen = Tally {}, at = start
   loop {
@@ -199,6 +212,18 @@ fn best_from(
     invariant if chosen.neglect > 0 {
       any each in pieces {
         each.neglect > 0 and meets(first, direction, chosen.metres, each.stretch)
+      }
+    }
+
+    invariant if tally.unvisited_metres != tally.metres {
+      any each in pieces {
+        each.is_visited and meets(first, direction, tally.metres, each.stretch)
+      }
+    }
+
+    invariant if chosen.unvisited_metres != chosen.metres {
+      any each in pieces {
+        each.is_visited and meets(first, direction, chosen.metres, each.stretch)
       }
     }
 
