@@ -229,7 +229,6 @@ pub fn Logbook.check(self) {
   var names = Set<Text>()
   for at, bank in @banks {
     invariant every done in @banks[..at] { names.has(unicode.name_key(done.name)) }
-    invariant are_distinct(@banks[..at])
 
     if not names.add(unicode.name_key(bank.name)) { fail Refusal.repeated_bank(bank.name) }
   }

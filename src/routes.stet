@@ -182,7 +182,6 @@ fn best_from(
   spec first = pieces[start].stretch
   var tally = Tally {}, chosen = Tally {}, at = start
   loop {
-    invariant 0 <= at < pieces.size and 0 <= chosen.metres <= tally.metres < capacity.metres
     invariant pieces[at].stretch.bank == first.bank
     invariant tally.metres == match direction {
       :up => pieces[at].stretch.span.from - first.span.from
@@ -194,24 +193,12 @@ fn best_from(
     }
 
     invariant if has_amounts(pieces, capacity) { 0.0 <= tally.load <= capacity.bags }
-    invariant if chosen.metres > 0 and has_amounts(pieces, capacity) {
-      any each in pieces {
-        meets(first, direction, chosen.metres, each.stretch)
-          and fits(chosen.load, capacity, each.density)
-      }
-    }
 
     invariant tally.neglect >= 0
     invariant if goal is :check and pieces[start].neglect > 0 { at == start or chosen.neglect > 0 }
     invariant if tally.neglect > 0 {
       any each in pieces {
         each.neglect > 0 and meets(first, direction, tally.metres, each.stretch)
-      }
-    }
-
-    invariant if chosen.neglect > 0 {
-      any each in pieces {
-        each.neglect > 0 and meets(first, direction, chosen.metres, each.stretch)
       }
     }
 

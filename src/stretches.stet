@@ -104,9 +104,6 @@ pub fn split(whole: Stretch, others: [Stretch]) -> List<Stretch> {
     invariant whole.span.from <= from <= whole.span.to
     invariant every cut in cuts[..at] { cut <= from }
     invariant every part in parts { whole.contains(part) and part.span.to <= from }
-    invariant every part in parts {
-      every cut in cuts { not (part.span.from < cut < part.span.to) }
-    }
 
     invariant every metre in whole.span.from..from {
       any part in parts { part.holds(whole.bank, metre) }

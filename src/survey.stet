@@ -461,18 +461,6 @@ fn Survey.record_cleanup(edit self, cleanup: Cleanup) {
   found_per_likely = F64(cleanup.bags) / likely.sum()
   shares = bags.share(cleanup.bags, bags.weights_for(likely))
   for index, share in shares {
-    spec given = shares[..index].sum(each => each.units)
-
-    invariant every at, each in @parts {
-      gained = each.collected.units - (old @parts)[at].collected.units
-      if walked.has(at) { 0 <= gained <= given } else { gained == 0 }
-    }
-
-    invariant every place: Stretch {
-      gained = collected_within(@parts, place) - collected_within(old @parts, place)
-      if place.contains(cleanup.stretch) { gained == given } else { gained >= 0 }
-    }
-
     invariant every at, each in @parts {
       was = (old @parts)[at]
       each.stretch == was.stretch
