@@ -1,4 +1,6 @@
 // Gives each of the next crews an outing.
+part plan_rules
+
 import time { Date }
 import ./logbook { Closure, Logbook }
 import ./routes { Capacity, Goal, Piece, Reach, Route }
@@ -30,91 +32,14 @@ pub data Plan {
   closures: List<Closure>,  // Those that it had to keep off.
 }
 
-// This goes by the entries themselves, and shares no helper with the code that it judges.
-spec fn is_open(stretch: Stretch, book: Logbook, date: Date) -> Bool {
-  every closure in book.closures {
-    is_over = closure.last_day is some(last_day) and last_day < date
-    is_beside =
-      closure.span is some(span) and (span.to <= stretch.span.from or stretch.span.to <= span.from)
-    date < closure.first_day or is_over or closure.bank != stretch.bank or is_beside
-  }
-}
-
-spec fn are_apart(outings: [Outing]) -> Bool {
-  every later in 0..outings.size {
-    every earlier in 0..later {
-      not outings[later].route.stretch.overlaps(outings[earlier].route.stretch)
-    }
-  }
-}
-
-// Whether the load that's expected on an outing is what its own crew can fill, give or take one
-// metre of the walk.
-spec fn fits_crew(outing: Outing, crews: Crews, survey: Survey) -> Bool {
-  size = crews.sizes.get(outing.crew) else return false
-  capacity = Capacity { bags: F64(size) * crews.bags_each, metres: crews.reach }
-  has_amounts = routes.is_amount(capacity.bags)
-    and every part in survey.parts { routes.is_amount(part.density(survey.date, survey.averages)) }
-  not has_amounts or any part in survey.parts {
-    outing.route.stretch.overlaps(part.stretch)
-      and routes.fits(outing.route.tally.load, capacity, part.density(survey.date, survey.averages))
-  }
-}
-
-// The 90 is from NOTES.md, and is repeated here so that a slip in lately_days is caught.
-spec fn is_overdue(part: Part, date: Date) -> Bool {
-  last_visit = part.condition.last_visit() else return true
-  time.days_between(last_visit, date) >= 90
-}
-
-spec fn meets_overdue(stretch: Stretch, survey: Survey) -> Bool {
-  any part in survey.parts {
-    is_overdue(part, survey.date) and stretch.overlaps(part.stretch)
-  }
-}
-
-spec fn is_given_out(outings: [Outing], bank: Text, metre: Int) -> Bool {
-  any outing in outings { outing.route.stretch.holds(bank, metre) }
-}
-
-spec fn has_outing(outings: [Outing], crew: Int) -> Bool {
-  any outing in outings { outing.crew == crew }
-}
-
-// Whether each metre of a stretch is in an outing, or is still free and marked for a check.
-spec fn is_accounted_for(stretch: Stretch, outings: [Outing], free: [Piece]) -> Bool {
-  every metre: Int {
-    if stretch.holds(stretch.bank, metre) {
-      is_given_out(outings, stretch.bank, metre) or any piece in free {
-        piece.neglect > 0 and piece.stretch.holds(stretch.bank, metre)
-      }
-    }
-  }
-}
-
-spec fn admits_unknown(route: Route, survey: Survey) -> Bool {
-  route.tally.unvisited_metres == route.tally.metres or any part in survey.parts {
-    part.condition is not :unknown and route.stretch.overlaps(part.stretch)
-  }
-}
-
-// Whether a piece is all or some of a part, and says the same of it.
-spec fn is_surveyed(piece: Piece, survey: Survey) -> Bool {
-  any part in survey.parts {
-    part.stretch.contains(piece.stretch)
-      and identical(piece.density, part.density(survey.date, survey.averages))
-      and piece.is_visited == (part.condition is not :unknown)
-      and piece.neglect == neglect(part.condition, survey.date)
-  }
-}
-
 // The largest crew chooses first, and each takes the best of what's left. The smallest go on
 // checks, since they give up the fewest bags by it.
 pub fn plan(book: Logbook, date: Date, crews: Crews) -> Plan {
+  spec known = Survey.of(book, date)
   claim every outing in result.outings { is_open(outing.route.stretch, book, date) }
   claim if result.spare_check is some(stretch) { is_open(stretch, book, date) }
   claim every outing in result.outings { outing.route.stretch.span.length() <= crews.reach }
-  claim every outing in result.outings { fits_crew(outing, crews, Survey.of(book, date)) }
+  claim every outing in result.outings { fits_crew(outing, crews, known) }
   claim are_apart(result.outings)
   claim if result.spare_check is some(stretch) {
     stretch.span.length() <= crews.reach
@@ -123,7 +48,6 @@ pub fn plan(book: Logbook, date: Date, crews: Crews) -> Plan {
 
   // While any open bank is overdue, a crew is sent to some. If a lone crew isn't, some is named for
   // anyone who has time.
-  spec known = Survey.of(book, date)
   claim if crews.sizes.size > 0
       and any part in known.parts { is_overdue(part, date) and is_open(part.stretch, book, date) } {
     is_named =
