@@ -242,6 +242,25 @@ test "an edit by hand can't give two entries one number" with scenarios {
   })
 }
 
+test "an edit by hand can't put an entry off its bank" with scenarios {
+  (was, now) = each(
+    (`"bank": "north"`, `"bank": "North"`),
+    (`"bank": "south"`, `"bank": "South"`),
+    ("0-500", "0-2001"),
+  )
+  with_north_bank(() => {
+    _ = litter("bank south 300")
+    _ = litter("cleanup north 0-500 4 finished")
+    _ = litter("close south")
+    write_file(
+      "litter.json",
+      (read_file("litter.json") else panic("it was saved")).replace(was, now),
+    )
+    outcome = run_command(each("status", "plan 4"))
+    expect outcome.exit_code == 1 and outcome.stdout == "" and outcome.stderr.contains("is damaged")
+  })
+}
+
 table Concurrent | arguments: Str {
   shorten        | "bank north 100"
   cleanup        | "cleanup north 0-500 4 finished"

@@ -1,5 +1,6 @@
 import ./samples { Crew, Month, Notice, Notices, ShortReach, Side, Sizes, Walk }
 import ./samples { day, finished, flood, north, north_book }
+import ./bags
 
 fn plan_for(book: Logbook, on: Int, take sizes: List<Volunteers>) -> Plan {
   plan(book, day(on), Crews { sizes, bags_each: 3.0, reach: 1500 })
@@ -67,6 +68,20 @@ test "a place that was found clean is checked again after 90 days" {
   on = each(96, 97)
   stretch = plan_for(book, on, [4, 2]).stretch_for(1) else panic("there's litter to collect")
   expect stretch.contains(north(1000, 2000)) == (on == 97)
+}
+
+test "bank that's been unseen for over a year is checked before unvisited bank" {
+  book = north_book(3000, [finished(0, north(0, 1500), 0), finished(7, north(0, 1500), 0)])
+  expect plan_for(book, 7 + 364, [4]).stretch_for(0) == north(1500, 3000)
+  expect plan_for(book, 7 + 366, [4]).stretch_for(0) == north(0, 1500)
+}
+
+test "a crew with little to collect only goes on a check if that promises more" {
+  // Two bags are waiting, and the unvisited half is expected to have what the first visit found.
+  first_haul: bags.Bags = each(1, 3)
+  book = north_book(800, [finished(0, north(0, 400), first_haul)])
+  planned = plan(book, day(7), Crews { sizes: [4], bags_each: 3.0, reach: 400 })
+  expect (planned.outings[0].goal is :check) == (first_haul == 3)
 }
 
 test "with nothing known, every crew goes somewhere new" {

@@ -77,3 +77,21 @@ test "following the plans for a year beats taking the bank in turn" {
   expect Survey.of(planned.book, day(planned.today)).parts
     .all(part => part.condition is not :unknown)
 }
+
+test "bank that's always found clean keeps turning up, though one weir could fill every crew" {
+  crews = Crews { sizes: List.filled(each(1, 2, 3), 1), bags_each: 3.0, reach: 1500 }
+  quiet = north(400, length)
+  var book =
+    samples.north_book(length, [samples.finished(-7, quiet, 0), samples.finished(0, quiet, 0)])
+  weir = north(0, 400)
+  for week in 0..156 {
+    book.cleanups.push(samples.unfinished(week * 7, weir, 50))
+    for outing in plans.plan(book, day(week * 7), crews).outings {
+      book.cleanups.push(samples.finished(week * 7, outing.route.stretch, 0))
+    }
+
+    // No metre goes unseen for half a year.
+    expect Survey.of(book, day(week * 7)).parts
+      .all(part => (part.condition.last_visit() else day(0)) > day(week * 7 - 182))
+  }
+}
