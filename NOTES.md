@@ -7,6 +7,9 @@
   much litter as 30 ordinary days. That figure is a guess, and isn't learned.
 - **How much can a crew do?** The spec's reports don't include the crew's size, so this can't be
   learned. A plan assumes 3 bags a volunteer and 1,500 m a crew, and has options for both.
+- **What if one metre holds more than a crew can take?** Rule 5 says that no outing is too big, but a
+  walk is whole metres. Here its last metre may overfill the crew, so a heap of 100 bags can go to
+  one volunteer, with that figure shown. Otherwise no plan would ever mention it.
 
 ## Rules that must always hold
 1. The bags shared among stretches add up exactly to the bags that we reported.
@@ -48,6 +51,7 @@
 - One crew in three goes on a check, rounded down, and one of two. They're the smallest. A lone crew
   goes on every third day out. If no crew goes, the plan names a place for anyone who has time.
 - A crew that would come back less than a third full goes on a check instead, if that promises more.
-  With nothing to check, and under half a bag to collect, it gets no outing.
+  With nothing to check, and under half a bag to collect, it gets no outing. For a crew that can't
+  fill one bag, half of what it can fill is enough. Bags are compared to the nearest thousandth.
 - A walk on unvisited bank is sized by what first visits have found, or at first by 20 bags a km.
   That guess is never shown.

@@ -54,24 +54,58 @@ It exits with 1 if an entry is refused or the file can't be used, 2 for a mistak
 line, and 3 if the output couldn't be written. NOTES.md has the rules behind the estimates and plans.
 
 ## What's proved
-These hold for any entries and any date, whenever the command gives an answer.
-- The shares of each cleanup add up exactly to its bags, and the parts' totals add up exactly to all
-  the bags reported by that date.
-- A part is only ever "last cleared" on a day when a crew finished all of it, and it isn't "cleared"
-  if an unfinished cleanup covered it on a later day.
-- A part is unknown unless a cleanup has covered all of it.
+These hold for any entries and any date, whenever the command gives an answer. Each says where its
+proof stops, if that's short of what you see.
+
+**The bank** (`Survey.of` in src/survey.stet)
+- Each metre of each bank is in just one part, and no cleanup has walked only some of a part.
+- The shares of each cleanup add up exactly to its bags, and only go to parts that it walked. The
+  parts' totals add up exactly to all the bags reported by that date. Which of those parts gets how
+  much is only tested.
+- A part's "last cleared" is the latest day on which a crew finished it. After an unfinished cleanup,
+  no metre of that is "cleared" until a later crew finishes, even if both came on one day.
+- A part is unknown exactly when no cleanup has covered any of it.
+
+**Plans** (`plan` in src/plans.stet)
 - No recommended stretch has a metre that's closed or flooded on the plan's date.
-- No two crews' outings overlap, and none is longer than the reach.
+- No two recommended stretches overlap, and none is longer than the reach.
+- The bags that a plan expects on an outing, with its guess for unvisited bank, are at most what that
+  crew can fill plus the litter on one metre of the walk. That allows a millionth for rounding, and
+  supposes that the estimates and the crew's bags are from 0 to 10^30. That the plan adds up the
+  estimates along the walk correctly is only tested.
+- If any open bank is unvisited, or unseen for 90 days, a crew is sent to some of it. With a lone
+  crew, the plan may name some for anyone who has time instead.
+- Every crew gets an outing, unless all of that bank has been given out. That a crew gets one when
+  there's only litter to go for is tested, against a search of every walk.
+
+**Entries** (src/logbook.stet and src/main.stet)
+- Adding, ending or removing an entry changes just that entry. Adding, resizing or removing a bank
+  changes no entry and no other bank, and a bank that has entries can't be removed. That's proved of
+  the logbook in memory. Matching a typed name, and the way from the command line to the file, are
+  only tested.
+- A command saves at most once, and one that makes a change only succeeds once that's saved. `status`,
+  `plan` and `log` save nothing.
+
+**Printing** (src/reports.stet)
+- An unknown part's row in a status says "unknown" and has no figures, and only a cleared part's row
+  says "cleared". An outing that's all on unknown bank has "unknown" for its bags. Putting those
+  cells in the printed tables is only tested.
 
 ## What's only tested
-- That the parts cover each metre once, and that bags go to the parts that were likely to hold them.
-- The refill rates and the bags waiting, including that an unfinished stretch always has some. They're
-  estimates, tested on worked examples and on a simulated river, and not yet on a real one.
-- That crews get outings at all, that an outing fits its crew's bags and is the best that's left, and
-  that a plan includes bank that's due for a check.
-- Reading the command line, and printing the answers.
-- That an entry is saved whole or not at all after a crash or a power cut, and that runs at the same
-  time take turns.
+- The refill rates, the bags waiting and the size of each share, including that an unfinished stretch
+  always has some waiting. They're compared with a plain model on generated cleanups, floods and
+  closures, and tried on a simulated river, but not yet on a real one.
+- That a collecting walk is the best that's left, which crews go on checks and where, and that the
+  place for anyone who has time fits the crew's bags.
+- Reading the command line, and the rest of the printing. What `status` and `plan` print for generated
+  logbooks is read back and checked against the entries, so that a partly unvisited walk, say, only
+  has a figure for its visited metres.
+- That each command saves its own change and nothing else, over generated runs of commands.
+- That each kind of change is saved whole or not at all after a crash or a power cut, and that runs at
+  the same time take turns.
 
-That the entries fit their banks is checked each time the file is read or saved. With 10,000 cleanups
-on 50 km of bank, a plan for 20 crews takes about 1.5 seconds.
+## What's checked as it runs
+Each time the file is read or saved, it's checked that the entries fit their banks, and that no two
+banks share a name, or entries a number. It isn't proved that the command never crashes.
+
+With 10,000 cleanups on 50 km of bank, a plan for 20 crews takes about 1.5 seconds.
