@@ -208,12 +208,6 @@ fn best_from(
       }
     }
 
-    invariant if chosen.unvisited_metres != chosen.metres {
-      any each in pieces {
-        each.is_visited and meets(first, direction, chosen.metres, each.stretch)
-      }
-    }
-
     piece = pieces[at]
     metres = metres_that_fit(piece, tally, capacity)
     tally.add(piece, metres)

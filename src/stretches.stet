@@ -103,6 +103,8 @@ pub fn split(whole: Stretch, others: [Stretch]) -> List<Stretch> {
   for at, to in cuts {
     invariant whole.span.from <= from <= whole.span.to
     invariant every cut in cuts[..at] { cut <= from }
+
+    // The parts so far cover all of `whole` up to `from`, and nothing else.
     invariant every part in parts { whole.contains(part) and part.span.to <= from }
 
     invariant every metre in whole.span.from..from {
