@@ -162,7 +162,7 @@ pub fn Survey.of(book: Logbook, date: Date) -> Survey {
   // A part only counts as cleared on a day when a crew finished all of it.
   claim every part in result.parts {
     if part.condition.last_cleared() is some(day) {
-      any cleanup in book.cleanups { clears(cleanup, part.stretch, day) }
+      day <= date and any cleanup in book.cleanups { clears(cleanup, part.stretch, day) }
     }
   }
 
