@@ -102,6 +102,11 @@ test "an unfinished cleanup leaves litter waiting, and can only raise a rate" {
   expect estimates(measured_then([unfinished(14, kilometre, 0)]), 14) == ["10.0 1.0"]
 }
 
+test "a second unfinished cleanup keeps the rate that the first one raised" {
+  book = measured_then([unfinished(28, kilometre, 60), unfinished(56, kilometre, 2)])
+  expect estimates(book, 63) == ["20.0 128.0"]
+}
+
 test "an unfinished cleanup's bags count once the stretch is finished" {
   book = measured_then([unfinished(21, kilometre, 6), finished(28, kilometre, 14)])
   expect estimates(book, 28) == ["10.0 0.0"]
