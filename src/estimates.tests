@@ -1,8 +1,9 @@
 // Compares the estimates with a plain model of the rules in NOTES.md. The model never splits the
 // bank: it has a cell for each 100 m, and counts a cell's floods afresh whenever it needs them.
-import ./samples { Month, Notice, Place, Side, Walk }
+import ./logbook { Logbook }
+import ./samples { Haul, Month, Notice, Place, Side, Walk }
 import ./stretches { Stretch }
-import ./survey { Survey }
+import ./survey { Part, Survey }
 
 // Amounts are in bags on the whole cell, and rates in bags a day.
 const starting_backlog = 2.0
@@ -128,8 +129,7 @@ test "the estimates match a plain model, through floods and closures" (
 
   survey = Survey.of(samples.generated_book(walks, notices), samples.month(month))
   for cell in model.cells {
-    part = survey.parts.first_where(each => each.stretch.contains(cell.stretch))
-      else panic("nothing that's generated ends inside a cell")
+    part = part_at(survey, cell.stretch)
     cells = part.metres() / 100.0
     waiting = model.expected(cell, cell.days(month, floods_before: month + 1)) * cells
     expect_near(survey.waiting(part), if cell.visits > 0 { waiting } else { none })
@@ -159,5 +159,32 @@ test "a new flood never leaves bank looking cleaner" (
     expect (part.stretch, part.condition, part.collected)
       == (dry.stretch, dry.condition, dry.collected)
     expect (flooded.waiting(part) else 0.0) >= (closed.waiting(dry) else 0.0)
+  }
+}
+
+fn part_at(survey: Survey, cell: Stretch) -> Part {
+  survey.parts.first_where(each => each.stretch.contains(cell))
+    else panic("nothing that's generated ends inside a cell")
+}
+
+// The bags that a metre is thought to gain in a month, once all the generated entries are past.
+fn monthly_gain(book: Logbook, cell: Stretch) -> F64 {
+  survey = Survey.of(book, samples.month(5))
+  part = part_at(survey, cell)
+  part.density(samples.month(6), survey.averages) - part.density(survey.date, survey.averages)
+}
+
+test "a crew that doesn't finish never makes bank seem to refill more slowly" (
+  walks: List<Walk>,
+  notices: List<Notice>,
+  place: Place,
+  hundredths: Haul,
+) {
+  last = Walk { place, month: 5, hundredths, outcome: :unfinished }
+  without = samples.generated_book(walks, notices)
+  with_last = samples.generated_book(walks + [last], notices)
+  for mark in 0..8 {
+    cell = Place { side: place.side, first: mark, last: mark }.stretch()
+    expect monthly_gain(with_last, cell) > monthly_gain(without, cell) - 1e-9
   }
 }
