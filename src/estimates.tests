@@ -19,6 +19,7 @@ data Cell {
   measured_days: F64 = 0.0,
   bags_since_cleared: F64 = 0.0,
   days_since_cleared: F64 = 0.0,
+  unfinished_rates: List<F64> = [],  // What each crew since the last clearing has shown.
   left: F64 = 0.0,
   collected: F64 = 0.0,
   visits: Int = 0,
@@ -33,8 +34,7 @@ fn Cell.days(self, month: Int, floods_before: Int) -> F64 {
 
 fn Cell.rate(self, average: F64) -> F64 {
   usual = if @measured_days > 0.0 { @measured_bags / @measured_days } else { average }
-  days = @measured_days + @days_since_cleared
-  if days > 0.0 { max(usual, (@measured_bags + @bags_since_cleared) / days) } else { usual }
+  max(usual, @unfinished_rates.max() else usual)
 }
 
 data Model {
@@ -91,8 +91,14 @@ fn Model.record(edit self, walk: Walk) {
       cell.days_since_cleared += days
     }
 
-    if walk.outcome is :unfinished { continue }
-    if cell.measured_days + cell.days_since_cleared > 0.0 {
+    all_days = cell.measured_days + cell.days_since_cleared
+    if walk.outcome is :unfinished {
+      all_bags = cell.measured_bags + cell.bags_since_cleared
+      if all_days > 0.0 { cell.unfinished_rates.push(all_bags / all_days) }
+      continue
+    }
+
+    if all_days > 0.0 {
       kept = (0.5).pow(cell.days_since_cleared / 180.0)
       cell.measured_bags = cell.measured_bags * kept + cell.bags_since_cleared
       cell.measured_days = cell.measured_days * kept + cell.days_since_cleared
@@ -105,6 +111,7 @@ fn Model.record(edit self, walk: Walk) {
       was_cleared: true,
       bags_since_cleared: 0.0,
       days_since_cleared: 0.0,
+      unfinished_rates: [],
       left: 0.0,
     }
   }

@@ -47,6 +47,9 @@ pub type Refill {
   measured: Buildup = Buildup {},
   // What unfinished cleanups have found since the last finished one.
   since_cleared: Buildup? = none,
+  // The highest rate that any of those has shown. Each found only some of what had arrived, so it
+  // can raise a rate but not lower it.
+  least_rate: F64 = 0.0,
   left_behind: F64 = 0.0,  // What the last crew is thought to have left.
 }
 
@@ -54,18 +57,11 @@ pub fn Refill.new() -> Refill { Refill {} }
 
 // The part's own rate. It's none until the part has been cleared on two different days, since
 // nobody knows how long the first cleanup's litter took to arrive.
-pub fn Refill.learned_rate(self) -> F64? { @at_least_as_found(try @measured.rate()) }
-
-// An unfinished cleanup found only some of what had arrived, so it can raise a rate but not lower
-// it.
-fn Refill.at_least_as_found(self, rate: F64) -> F64 {
-  found = @since_cleared else return rate
-  max(rate, @measured.plus(found).rate() else return rate)
-}
+pub fn Refill.learned_rate(self) -> F64? { max(try @measured.rate(), @least_rate) }
 
 // What's waiting `days` after the last visit.
 pub fn Refill.waiting(self, days: F64, averages: Averages) -> F64 {
-  rate = @learned_rate() else @at_least_as_found(averages.measured.rate() else starting_rate)
+  rate = @learned_rate() else max(averages.measured.rate() else starting_rate, @least_rate)
   @left_behind + rate * days
 }
 
@@ -89,6 +85,7 @@ pub fn Refill.record_finished(edit self, visit: Visit, edit averages: Averages) 
   }
 
   @since_cleared = Buildup {}
+  @least_rate = 0.0
   @left_behind = 0.0
 }
 
@@ -96,7 +93,9 @@ pub fn Refill.record_finished(edit self, visit: Visit, edit averages: Averages) 
 // half as much again is thought to be left, and never less than `least_left`.
 pub fn Refill.record_unfinished(edit self, visit: Visit, least_left: F64) {
   if @since_cleared is some(earlier) {
-    @since_cleared = earlier.plus(Buildup { bags: visit.taken, days: visit.days })
+    found = earlier.plus(Buildup { bags: visit.taken, days: visit.days })
+    if @measured.plus(found).rate() is some(rate) { @least_rate = max(@least_rate, rate) }
+    @since_cleared = found
   }
 
   @left_behind = max(max(visit.expected - visit.taken, visit.taken / 2.0), least_left)
