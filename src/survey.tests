@@ -114,6 +114,7 @@ test "an unfinished cleanup's bags count once the stretch is finished" {
 
 test "a second crew on the first day teaches nothing about the rate" {
   expect estimates(measured_then([finished(0, kilometre, 9)]), 14) == ["10.0 0.0"]
+  expect estimates(measured_then([unfinished(0, kilometre, 30)]), 14) == ["10.0 0.0"]
 }
 
 test "a shared report goes mostly to the part that refills faster" {
