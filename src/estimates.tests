@@ -195,3 +195,23 @@ test "a crew that doesn't finish never makes bank seem to refill more slowly" (
     expect monthly_gain(with_last, cell) > monthly_gain(without, cell) - 1e-9
   }
 }
+
+// Nobody knows how long that litter took to arrive.
+test "no bags up to the day of the first clearing count toward a rate" (
+  history: List<Walk>,
+  notices: List<Notice>,
+  place: Place,
+) {
+  walks = history.map(walk => Walk { ..walk, place })
+  first_cleared = walks.filter(walk => walk.outcome is :finished).map(walk => walk.month).min()
+  emptied = walks.map(walk => Walk {
+    ..walk,
+    hundredths: if walk.month <= (first_cleared else 5) { 0 } else { walk.hundredths },
+  })
+
+  cell = Place { ..place, last: place.first }.stretch()
+  expect_near(
+    monthly_gain(samples.generated_book(walks, notices), cell),
+    monthly_gain(samples.generated_book(emptied, notices), cell),
+  )
+}
