@@ -14,7 +14,7 @@ data Cell {
   stretch: Stretch,
   flood_months: Set<Int>,
   last_visit: Int? = none,  // As a month.
-  was_cleared: Bool = false,
+  first_cleared: Int? = none,
   measured_bags: F64 = 0.0,
   measured_days: F64 = 0.0,
   bags_since_cleared: F64 = 0.0,
@@ -86,7 +86,7 @@ fn Model.record(edit self, walk: Walk) {
     cell.last_visit = walk.month
     cell.collected += taken
     cell.visits += 1
-    if cell.was_cleared {
+    if cell.first_cleared is some(first) and first < walk.month {
       cell.bags_since_cleared += taken
       cell.days_since_cleared += days
     }
@@ -108,7 +108,7 @@ fn Model.record(edit self, walk: Walk) {
 
     cell = Cell {
       ..cell,
-      was_cleared: true,
+      first_cleared: cell.first_cleared else walk.month,
       bags_since_cleared: 0.0,
       days_since_cleared: 0.0,
       unfinished_rates: [],
@@ -198,11 +198,13 @@ test "a crew that doesn't finish never makes bank seem to refill more slowly" (
 
 // Nobody knows how long that litter took to arrive.
 test "no bags up to the day of the first clearing count toward a rate" (
-  history: List<Walk>,
-  notices: List<Notice>,
+  drawn_walks: List<Walk>,
+  drawn_notices: List<Notice>,
   place: Place,
 ) {
-  walks = history.map(walk => Walk { ..walk, place })
+  // The place is kept in one part, since what a crew leaves behind does affect later shares.
+  walks = drawn_walks.map(walk => Walk { ..walk, place })
+  notices = drawn_notices.map(notice => Notice { ..notice, place })
   first_cleared = walks.filter(walk => walk.outcome is :finished).map(walk => walk.month).min()
   emptied = walks.map(walk => Walk {
     ..walk,

@@ -73,15 +73,17 @@ pub data Visit {
   taken: F64,
 }
 
-pub fn Refill.record_finished(edit self, visit: Visit, edit averages: Averages) {
-  if @since_cleared is some(earlier) {
-    interval = earlier.plus(Buildup { bags: visit.taken, days: visit.days })
+// What has been found since the last finished cleanup, with this visit. It's none until the day
+// after the first clearing, since a second crew on that day finds more of the backlog.
+fn Refill.new_litter(self, visit: Visit) -> Buildup? {
+  found = (try @since_cleared).plus(Buildup { bags: visit.taken, days: visit.days })
+  if @measured.days + found.days > 0.0 { found } else { none }
+}
 
-    // A second crew on the day of the first clearing finds more of the backlog, and not new litter.
-    if @measured.days + interval.days > 0.0 {
-      @measured = @measured.times((0.5).pow(interval.days / half_life_days)).plus(interval)
-      averages.measured = averages.measured.plus(interval.times(visit.metres))
-    }
+pub fn Refill.record_finished(edit self, visit: Visit, edit averages: Averages) {
+  if @new_litter(visit) is some(interval) {
+    @measured = @measured.times((0.5).pow(interval.days / half_life_days)).plus(interval)
+    averages.measured = averages.measured.plus(interval.times(visit.metres))
   }
 
   @since_cleared = Buildup {}
@@ -92,8 +94,7 @@ pub fn Refill.record_finished(edit self, visit: Visit, edit averages: Averages) 
 // The crew saw litter that it couldn't take, however much more than expected it took. So at least
 // half as much again is thought to be left, and never less than `least_left`.
 pub fn Refill.record_unfinished(edit self, visit: Visit, least_left: F64) {
-  if @since_cleared is some(earlier) {
-    found = earlier.plus(Buildup { bags: visit.taken, days: visit.days })
+  if @new_litter(visit) is some(found) {
     if @measured.plus(found).rate() is some(rate) { @least_rate = max(@least_rate, rate) }
     @since_cleared = found
   }
