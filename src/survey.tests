@@ -128,6 +128,12 @@ test "a shared report goes mostly to the part that refills faster" {
   expect estimates(book, 21) == ["30.0 30.0", "10.0 10.0"]
 }
 
+test "one empty first visit doesn't make all unvisited bank count as clean" {
+  book = north_book(2000, [finished(0, north(0, 100), 0), finished(7, north(0, 2000), 40)])
+  expect Survey.of(book, day(7)).parts.map(part => "{part.collected}") == ["2.00", "38.00"]
+  expect estimates(book, 14) == ["20.0 2.0", "? 38.0"]
+}
+
 test "a part that was found empty can still be learned to refill" {
   book = north_book(1000, [
     finished(0, kilometre, 0),
