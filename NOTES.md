@@ -35,6 +35,8 @@
 ### Estimates
 - Bags are shared in hundredths, in proportion to the litter that each part was expected to hold. A
   later entry that splits the bank more finely can change earlier shares, but not their total.
+- When a report is shared, unvisited bank is expected to hold what first visits have found. That's at
+  least the average rate's litter for the longest that any part of the walk had been refilling.
 - A rate is the bags taken from one finished cleanup to the next, over the days between. A measurement
   counts for half as much after 180 more days have been measured. Litter builds up without limit.
 - A part with no rate of its own uses the average of all the banks, or at first 5 bags a km a week.

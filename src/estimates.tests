@@ -63,12 +63,24 @@ fn Model.average_rate(self) -> F64 {
 
 fn Model.expected(self, cell: Cell, days: F64) -> F64 {
   if cell.last_visit is not none { return cell.left + cell.rate(@average_rate()) * days }
-  if @first_hauls.is_empty() { return starting_backlog }
-  @first_hauls.sum() / F64(@first_hauls.size)
+  backlog = if @first_hauls.is_empty() {
+    starting_backlog
+  } else {
+    @first_hauls.sum() / F64(@first_hauls.size)
+  }
+
+  max(backlog, @average_rate() * days)
 }
 
-fn Model.weight(self, cell: Cell, month: Int) -> F64 {
-  days = cell.days(month, floods_before: month)
+// An unvisited cell has had as long as any other on the walk.
+fn Cell.days_on_walk(self, walked: [Cell], month: Int) -> F64 {
+  if @last_visit is not none { return @days(month, floods_before: month) }
+  walked.map(each => each.days(month, floods_before: month)).max()
+    else panic("this cell was walked")
+}
+
+fn Model.weight(self, cell: Cell, walked: [Cell], month: Int) -> F64 {
+  days = cell.days_on_walk(walked, month)
   @expected(cell, days) + trace_rate * (days + 1.0)
 }
 
@@ -76,11 +88,11 @@ fn Model.record(edit self, walk: Walk) {
   before = copy self
   walked = before.cells.filter(cell => walk.place.stretch().contains(cell.stretch))
   bags_per_weight =
-    F64(walk.hundredths) / 100.0 / walked.sum(cell => before.weight(cell, walk.month))
+    F64(walk.hundredths) / 100.0 / walked.sum(cell => before.weight(cell, walked, walk.month))
   for edit cell in @cells {
     if not walk.place.stretch().contains(cell.stretch) { continue }
-    days = cell.days(walk.month, floods_before: walk.month)
-    taken = before.weight(cell, walk.month) * bags_per_weight
+    days = cell.days_on_walk(walked, walk.month)
+    taken = before.weight(cell, walked, walk.month) * bags_per_weight
     cell.left = max(max(before.expected(cell, days) - taken, taken / 2.0), 1.0 / F64(walked.size))
     if cell.last_visit is none { @first_hauls.push(taken) }
     cell.last_visit = walk.month

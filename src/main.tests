@@ -52,8 +52,8 @@ test "the status splits overlapping cleanups, and shows the rest as unknown" wit
     expect litter("status north") == """
       Stretch          State                     Last cleared  Refill  Waiting  Collected  Notes
       north 0-400      cleared                   2026-04-20      10.0     24.0      16.00
-      north 400-600    unfinished on 2026-05-04  2026-04-06         ?    ~13.0       7.01
-      north 600-1000   unfinished on 2026-05-04  never              ?    ~21.0       2.99
+      north 400-600    unfinished on 2026-05-04  2026-04-06         ?    ~14.0       6.00
+      north 600-1000   unfinished on 2026-05-04  never              ?    ~28.0       4.00
       north 1000-2000  unknown
 
       Collected up to 2026-06-01: 26 bags.

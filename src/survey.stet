@@ -65,14 +65,22 @@ pub fn Part.density(self, date: Date, averages: Averages) -> F64 {
   @refill.waiting(@days_refilling(date), averages)
 }
 
+// The same, on a walk where some part has had `most_days` to refill. Unknown bank has had at least
+// as long, however little the first visits elsewhere have found.
+fn Part.density_on_walk(self, date: Date, most_days: F64, averages: Averages) -> F64 {
+  if @condition is not :unknown { return @density(date, averages) }
+  max(averages.backlog(), @refill.waiting(most_days, averages))
+}
+
 // Every part is taken to gain at least this many bags a metre a day when a report is shared.
 // Otherwise one that was once found empty would never get a share again, and its rate would stay
 // at 0.
 const trace_rate = 0.1 / 1000.0 / 7.0
 
 // How much of a report belongs to this part, compared with the others that were walked.
-fn Part.likely_bags(self, date: Date, averages: Averages) -> F64 {
-  (@density(date, averages) + trace_rate * (@days_refilling(date) + 1.0)) * @metres()
+fn Part.likely_bags(self, date: Date, most_days: F64, averages: Averages) -> F64 {
+  days = if @condition is :unknown { most_days } else { @days_refilling(date) }
+  (@density_on_walk(date, most_days, averages) + trace_rate * (days + 1.0)) * @metres()
 }
 
 fn Part.record_cleanup(
@@ -354,7 +362,9 @@ fn Survey.record_cleanup(edit self, cleanup: Cleanup) {
 
   // All the parts are judged by the averages from before this cleanup.
   averages = copy @averages
-  likely = walked.map(at => @parts[at].likely_bags(cleanup.date, averages))
+  most_days = walked.map(at => @parts[at].days_refilling(cleanup.date)).max()
+    else panic("each cleanup is on a bank")
+  likely = walked.map(at => @parts[at].likely_bags(cleanup.date, most_days, averages))
   found_per_likely = F64(cleanup.bags) / likely.sum()
   shares = bags.share(cleanup.bags, bags.weights_for(likely))
   for index, share in shares {
@@ -369,7 +379,7 @@ fn Survey.record_cleanup(edit self, cleanup: Cleanup) {
     visit = Visit {
       metres: part.metres(),
       days: part.days_refilling(cleanup.date),
-      expected: part.density(cleanup.date, averages),
+      expected: part.density_on_walk(cleanup.date, most_days, averages),
       // This is the share before it's rounded, since a hundredth of a bag is a lot on a short part.
       taken: likely[index] * found_per_likely / part.metres(),
     }
