@@ -84,6 +84,12 @@ test "a crew with little to collect only goes on a check if that promises more" 
   expect (planned.outings[0].goal is :check) == (first_haul == 3)
 }
 
+test "a crew that would come back exactly a third full still collects" {
+  // An unfinished cleanup that took nothing leaves one bag.
+  book = north_book(1000, [finished(0, north(0, 49), 1), samples.unfinished(0, north(0, 49), 0)])
+  expect plan_for(book, 0, [1]).stretch_for(0) == north(0, 49)
+}
+
 test "with nothing known, every crew goes somewhere new" {
   planned = plan_for(north_book(3000, []), 0, [4, 2])
   expect planned.outings.map(outing => outing.route.stretch) == [north(0, 600), north(600, 900)]
