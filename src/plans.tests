@@ -311,3 +311,24 @@ test "exactly half a bag is worth a trip" {
       .is_empty()
   }
 }
+
+type ShortLength = Int where 1 <= it <= 300
+type FewBags = Int where 1 <= it <= 4
+
+// Whole bags often tie, so this tries each comparison at its limit.
+test "a crew's goal depends on the bags, and not on how many metres they lie on" (
+  length: ShortLength,
+  on_unvisited: FewBags,
+  left_behind: FewBags,
+  size: FewBags,
+) {
+  // The unvisited half is expected to have what the first visit found.
+  half = north(0, length)
+  book = north_book(2 * length, [
+    finished(0, half, bags.Hundredths.units(100 * on_unvisited)),
+    samples.unfinished(0, half, bags.Hundredths.units(200 * left_behind)),
+  ])
+
+  planned = plan(book, day(0), Crews { sizes: [size], bags_each: 3.0, reach: length })
+  expect (planned.outings[0].goal is :check) == (left_behind < size and left_behind < on_unvisited)
+}
