@@ -3,7 +3,7 @@ part plan_rules
 
 import time { Date }
 import ./logbook { Closure, Logbook }
-import ./routes { Capacity, Goal, Piece, Reach, Route }
+import ./routes { Capacity, Goal, Piece, Reach, Route, thousandths }
 import ./stretches { Stretch }
 import ./survey { Condition, Part, Survey }
 
@@ -152,9 +152,11 @@ fn choose(free: [Piece], capacity: Capacity, wanted: Goal) -> (Goal, Route)? {
   claim if result is some((:check, route)) { routes.meets_neglect(route.stretch, free) }
 
   fullest = best_collection(free, capacity) else return (:check, try best_check(free, capacity))
-  if wanted is :collect and fullest.tally.bags >= capacity.bags / 3.0 { return (:collect, fullest) }
+  is_a_third_full = thousandths(fullest.tally.bags) >= thousandths(capacity.bags / 3.0)
+  if wanted is :collect and is_a_third_full { return (:collect, fullest) }
   check = best_check(free, capacity) else return (:collect, fullest)
-  is_worthwhile = wanted is :check or check.tally.load > fullest.tally.load
+  is_worthwhile =
+    wanted is :check or thousandths(check.tally.load) > thousandths(fullest.tally.load)
   if is_worthwhile { (:check, check) } else { (:collect, fullest) }
 }
 
@@ -163,7 +165,7 @@ const bags_worth_a_trip = 0.5
 fn best_collection(free: [Piece], capacity: Capacity) -> Route? {
   route = try routes.best(free, capacity, :collect)
   enough = min(bags_worth_a_trip, capacity.bags / 2.0)
-  if routes.thousandths(route.tally.bags) >= routes.thousandths(enough) { route } else { none }
+  if thousandths(route.tally.bags) >= thousandths(enough) { route } else { none }
 }
 
 fn best_check(free: [Piece], capacity: Capacity) -> Route? {
