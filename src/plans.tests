@@ -76,6 +76,17 @@ test "bank that's been unseen for over a year is checked before unvisited bank" 
   expect plan_for(book, 7 + 366, [4]).stretch_for(0) == north(0, 1500)
 }
 
+test "a check that can fill its crew on the way does" {
+  // On day 107 it's all overdue, and only the second half has litter, at 100 bags a kilometre.
+  book = north_book(6000, [
+    finished(0, north(0, 6000), 0),
+    finished(7, north(0, 3000), 0),
+    finished(7, north(3000, 6000), 21),
+  ])
+
+  expect plan_for(book, 107, [4]).stretch_for(0) == north(1620, 3120)
+}
+
 test "a crew with little to collect only goes on a check if that promises more" {
   // Two bags are waiting, and the unvisited half is expected to have what the first visit found.
   first_haul: bags.Bags = each(1, 3)
