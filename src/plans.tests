@@ -180,7 +180,9 @@ fn Trial.plan(self) -> Plan {
   plan(@book(), samples.month(@month), crews)
 }
 
-data Metre { bags: F64, is_visited: Bool, is_overdue: Bool }
+data Metre { bags: F64, is_visited: Bool, days_unseen: Int }
+
+fn Metre.is_overdue(self) -> Bool { @days_unseen >= 90 }
 
 fn metres_of(stretch: Stretch, survey: Survey) -> List<Metre> {
   var metres = List<Metre>()
@@ -191,7 +193,8 @@ fn metres_of(stretch: Stretch, survey: Survey) -> List<Metre> {
     metres.grow_by(count, Metre {
       bags: part.density(survey.date, survey.averages),
       is_visited: part.condition is not :unknown,
-      is_overdue: time.days_between(part.condition.last_visit() else day(-999), survey.date) >= 90,
+      days_unseen: part.condition.last_visit().map(seen => time.days_between(seen, survey.date))
+        else 365,
     })
   }
 
@@ -260,41 +263,60 @@ fn FreeBank.remove(edit self, stretch: Stretch) {
 }
 
 fn FreeBank.has_overdue(self) -> Bool {
-  @by_side.any((_, metres) => metres.any(metre => metre?.is_overdue == true))
+  @by_side.any((_, metres) => metres.any(metre => metre?.is_overdue() == true))
 }
 
-// The most bags that are known to be on any walk that fits a crew, wherever it begins.
-fn FreeBank.most_bags(self, capacity: F64, reach: Int) -> F64 {
-  var most = 0.0
+// What a walk is worth as a check: its overdue metres, each by its days unseen, and then its bags.
+data Worth { days_unseen: Int = 0, bags: F64 = 0.0 }
+
+fn Worth.add(edit self, metre: Metre, times: Int) {
+  if metre.is_overdue() { @days_unseen += times * metre.days_unseen }
+  if metre.is_visited { @bags += F64(times) * metre.bags }
+}
+
+// The longest walk that fits a crew, for each metre where one could end.
+fn FreeBank.walks(self, capacity: F64, reach: Int) -> List<Worth> {
+  var walks = List<Worth>()
   for _, metres in @by_side {
-    var walk = Deque<Metre>(), load = 0.0, bags = 0.0
+    var walk = Deque<Metre>(), load = 0.0, worth = Worth {}
     for next in metres {
       if next is some(metre) {
         walk.push_back(metre)
         load += metre.bags
-        if metre.is_visited { bags += metre.bags }
+        worth.add(metre, 1)
       }
 
       while next is none or walk.size > reach or load > capacity {
         behind = walk.pop_front() else break
         load -= behind.bags
-        if behind.is_visited { bags -= behind.bags }
+        worth.add(behind, -1)
       }
 
-      most = max(most, bags)
+      walks.push(worth)
     }
   }
 
-  most
+  walks
 }
 
-test "each crew in turn gets an outing, just when what's left is worth its trip" (trial: Trial) {
+fn expect_best_check(metres: [Metre], others: [Worth]) {
+  var worth = Worth {}
+  for metre in metres { worth.add(metre, 1) }
+  expect worth.days_unseen > 0
+  for other in others {
+    expect other.days_unseen <= worth.days_unseen
+    if other.days_unseen == worth.days_unseen { expect other.bags < worth.bags + 0.001 }
+  }
+}
+
+test "each crew in turn gets the best walk that's left, if that's worth its trip" (trial: Trial) {
   planned = trial.plan()
   var free = trial.open_bank()
   for crew in List.filled_by(trial.sizes.size, at => at).sorted_by(at => -trial.sizes[at]) {
     capacity = trial.bags_for(trial.sizes[crew])
     enough = min(0.5, capacity / 2.0)
-    most = free.most_bags(capacity, trial.reach)
+    walks = free.walks(capacity, trial.reach)
+    most = walks.map(walk => walk.bags).max() else panic("there's one for each metre")
     outing = planned.outings.first_where(each => each.crew == crew) else {
       expect not free.has_overdue() and most < enough - 1e-9
       continue
@@ -303,8 +325,7 @@ test "each crew in turn gets an outing, just when what's left is worth its trip"
     // Plans compare bags in thousandths.
     match outing.goal {
       :collect => expect outing.route.tally.bags > max(most, enough) - 0.001
-      :check =>
-        expect metres_of(outing.route.stretch, trial.survey()).any(metre => metre.is_overdue)
+      :check => expect_best_check(metres_of(outing.route.stretch, trial.survey()), walks)
     }
 
     free.remove(outing.route.stretch)

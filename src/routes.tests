@@ -75,3 +75,46 @@ test "no walk at all finds more" (samples: List<Sample>, bags: Small, reach: Sma
   expect min(walk.sum(), bags * 5) == most
   expect walk.sum() - max(walk[0], walk[walk.size - 1]) < bags * 5
 }
+
+// What a walk is worth as a check: its neglect, and then the bags that it's known to fill.
+fn worth(metres: [Piece], bags: F64) -> (Int, F64) {
+  known = metres.filter(metre => metre.is_visited).sum(metre => metre.density)
+  (metres.sum(metre => Int(metre.neglect)), min(known, bags))
+}
+
+data Overdue { metres: Small, bags_a_metre: Small?, neglect: Small?, is_visited: Bool }
+
+test "no walk at all is a better check" (
+  samples: List<Overdue>,
+  closed: Small,
+  bags: Small,
+  reach: Small,
+) {
+  var pieces = List<Piece>(), by_metre = List<Piece?>()
+  for at, sample in samples {
+    next = Piece {
+      stretch: north(by_metre.size, by_metre.size + sample.metres * 2),
+      density: F64(sample.bags_a_metre else 0),
+      is_visited: sample.is_visited,
+      neglect: sample.neglect else 0,
+    }
+
+    if at != closed { pieces.push(next) }
+    by_metre.grow_by(sample.metres * 2, if at != closed { next } else { none })
+  }
+
+  capacity = Capacity { bags: F64(bags * 5), metres: reach * 2 }
+  var chosen = List<Piece>()
+  if best(pieces, capacity, :check)?.stretch.span is some(span) {
+    chosen = by_metre[span.from..span.to].map(metre => metre else panic("the walk is on free bank"))
+  }
+
+  for from in 0..by_metre.size {
+    var walk = List<Piece>()
+    for metre in by_metre[from..].first_items(capacity.metres) {
+      walk.push(metre else break)
+      if walk.sum(each => each.density) > capacity.bags { break }
+      expect worth(walk, capacity.bags) <= worth(chosen, capacity.bags)
+    }
+  }
+}
