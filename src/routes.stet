@@ -93,19 +93,19 @@ pub spec fn admits_unknown(route: Route, pieces: [Piece]) -> Bool {
 type Direction = up | down
 
 // Returns none if no walk would find anything. Litter is even within a piece, so some best walk
-// begins at one end of a piece, and only those are tried.
-pub fn best(pieces: [Piece], capacity: Capacity, goal: Goal) -> Route? {
-  claim if result is some(route) { is_allowed(route, pieces, capacity) }
-  claim if result is some(route) { is_sized(route, pieces, capacity) }
-  claim if result is some(route) { admits_unknown(route, pieces) }
-  claim if goal is :check and has_neglect(pieces) {
+// either begins at one end of a piece, or uses up both the crew's reach and its bags. Only a check
+// gains by that, since a crew that's collecting could fill its bags in fewer metres.
+pub fn best(free: [Piece], capacity: Capacity, goal: Goal) -> Route? {
+  claim if result is some(route) { is_allowed(route, free, capacity) }
+  claim if result is some(route) { is_sized(route, free, capacity) }
+  claim if result is some(route) { admits_unknown(route, free) }
+  claim if goal is :check and has_neglect(free) {
     result is some(route) and route.tally.neglect > 0
   }
 
-  claim if result is some(route) and route.tally.neglect > 0 {
-    meets_neglect(route.stretch, pieces)
-  }
+  claim if result is some(route) and route.tally.neglect > 0 { meets_neglect(route.stretch, free) }
 
+  pieces = if goal is :check { cut_at_ends(free, full_walks(free, capacity)) } else { copy free }
   var chosen: Route? = none
   for start in 0..pieces.size {
     invariant if goal is :check and has_neglect(pieces[..start]) {
@@ -121,6 +121,57 @@ pub fn best(pieces: [Piece], capacity: Capacity, goal: Goal) -> Route? {
   }
 
   chosen
+}
+
+// The walks of the crew's whole reach that are within a metre of just filling its bags. It slides
+// one along the bank, in steps over which neither end leaves its piece.
+fn full_walks(pieces: [Piece], capacity: Capacity) -> List<Stretch> {
+  var walks = List<Stretch>(), rear = 0, from = 0, load = 0.0
+  for at, front in pieces {
+    span = front.stretch.span
+    if neighbour(pieces, at, :down) is none {
+      rear = at
+      from = span.from
+      load = 0.0
+    }
+
+    var to = from + min(span.to - from, capacity.metres)
+    load += front.density * F64(to - span.from)
+    while to < span.to {
+      step = min(span.to - to, pieces[rear].stretch.span.to - from)
+      gain = front.density - pieces[rear].density
+      until_full = (capacity.bags - load) / gain  // With no gain, this isn't in any range.
+      if 0.0 <= until_full <= F64(step) {
+        for rounded in [until_full.floor(), until_full.ceil()] {
+          shift = rounded.to_int_clamped(0, step)
+          walks.push(Stretch { ..front.stretch, span: Span { from: from + shift, to: to + shift } })
+        }
+      }
+
+      load += gain * F64(step)
+      from += step
+      to += step
+      if from == pieces[rear].stretch.span.to { rear += 1 }
+    }
+  }
+
+  walks
+}
+
+// The same bank, with a piece ending wherever one of the walks does.
+fn cut_at_ends(pieces: [Piece], walks: [Stretch]) -> List<Piece> {
+  claim every piece in result {
+    any whole in pieces { piece.is_cut_from(whole) }
+  }
+
+  claim if has_neglect(pieces) { has_neglect(result) }
+
+  var cut = List<Piece>()
+  for piece in pieces {
+    cut.append(stretches.split(piece.stretch, walks).map(stretch => Piece { ..piece, stretch }))
+  }
+
+  cut
 }
 
 // The stretch that a walk covers, if it enters `first` at one end.
