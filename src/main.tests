@@ -96,6 +96,14 @@ test "floods and closures are shown while they last" with scenarios {
   })
 }
 
+test "ending a flood that's already over doesn't bring it back" with scenarios {
+  with_north_bank(() => {
+    entry = litter("flood north --date 2026-01-01 --until 2026-01-03")
+    expect litter("end 1") == entry
+    expect not litter("plan 4").contains("flooded")
+  })
+}
+
 test "a plan sizes each outing to its crew, and keeps off closed bank" with scenarios {
   with_north_bank(() => {
     _ = litter("cleanup north 0-2000 50 finished --date 2026-05-04")
