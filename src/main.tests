@@ -104,6 +104,21 @@ test "ending a flood that's already over doesn't bring it back" with scenarios {
   })
 }
 
+test "ending an entry only lifts it from tomorrow on" (notice: samples.Notice) with scenarios {
+  with_north_bank(() => {
+    _ = litter("bank south 800")
+    _ = litter(Action.notice(notice).arguments())
+    today = Date { year: 2026, month: 6, day: 1 }
+    _ = litter("end 1")
+    saved = json.decode_saved<Logbook>(read_file("litter.json") else panic("it was saved"))
+    for number in 0..365 {
+      date = samples.day(number)
+      expect saved.closures[0].is_in_force(date)
+        == (notice.closure().is_in_force(date) and date <= today)
+    }
+  })
+}
+
 test "a plan sizes each outing to its crew, and keeps off closed bank" with scenarios {
   with_north_bank(() => {
     _ = litter("cleanup north 0-2000 50 finished --date 2026-05-04")
