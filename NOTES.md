@@ -30,6 +30,7 @@
 - Entries count in date order, however late they're entered. Cleanups on one day count in the order
   that they were entered, and before a flood that begins that day.
 - The last day of a flood or a closure is still off limits. Ending one leaves any others in force.
+  One that's already over keeps its last day, unless `--until` gives another.
 - A file that's damaged is reported, and never overwritten.
 
 ### Estimates

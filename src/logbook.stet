@@ -168,15 +168,17 @@ pub fn Logbook.add_closure(edit self, report: Closure) -> Closure {
   closure
 }
 
-// Sets or corrects a closure's last day. Any other closures of the same stretch stay in force.
-pub fn Logbook.end_closure(edit self, number: Int, last_day: Date) -> Closure {
+// Sets or corrects a closure's last day. With no `until` that's today, unless it's already over.
+// Any other closures of the same stretch stay in force.
+pub fn Logbook.end_closure(edit self, number: Int, until: Date?, today: Date) -> Closure {
   spec was = old self
   claim succeeds == was.closures.any(each => each.number == number)
   claim if fails {
     self == was
   } else {
     result.number == number and any at, closure in was.closures {
-      result == Closure { ..closure, last_day }
+      is_kept = until is none and closure.last_day is some(day) and day < today
+      result == (if is_kept { closure } else { Closure { ..closure, last_day: until else today } })
         and @closures == was.closures.with_item_at(at, result)
     }
   }
@@ -184,7 +186,7 @@ pub fn Logbook.end_closure(edit self, number: Int, last_day: Date) -> Closure {
   claim self == Logbook { ..was, closures: @closures }
 
   at = @closures.find_where(each => each.number == number) else fail Refusal.unknown_closure(number)
-  @closures[at].last_day = last_day
+  @closures[at].last_day = until else min(@closures[at].last_day else today, today)
   @closures[at]
 }
 

@@ -65,7 +65,7 @@ Notice is cli.Cli {
 }
 
 data End {
-  until: Date?,  // the last day (default: today)
+  until: Date?,  // the last day (default: today, unless it's already over)
 }
 
 End is cli.Cli { until as "--until DATE" }
@@ -152,7 +152,7 @@ fn run(command: Command, path: Path) -> Text {
     :close(notice) =>
       storage.change(path, (edit book) => enter_closure(edit book, :closed, notice, today))
     :end(number, end) => storage.change(path, (edit book) => {
-      reports.entered(:closure(book.end_closure(number, end.until else today)))
+      reports.entered(:closure(book.end_closure(number, end.until, today)))
     })
     :status(status) => show_status(storage.load(path), status, today)
     :plan(request) => show_plan(storage.load(path), request, today)
