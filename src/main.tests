@@ -265,6 +265,16 @@ test "an edit by hand can't give two entries one number" with scenarios {
   })
 }
 
+test "a file with no number left for an entry is reported" with scenarios {
+  with_north_bank(() => {
+    write_file("litter.json", `{"banks":[{"name":"a","length":5}],"last_number":72057594037927936}`)
+    expect_refusal(
+      "close a",
+      "litter.json is damaged, and was left as it is: last_number is too large",
+    )
+  })
+}
+
 test "an edit by hand can't put an entry off its bank" with scenarios {
   (was, now) = each(
     (`"bank": "north"`, `"bank": "North"`),
