@@ -294,6 +294,38 @@ test "an edit by hand can't put an entry off its bank" with scenarios {
   })
 }
 
+test "every command answers, however large the numbers in the file" (
+  span: Span,
+  bags: Bags,
+  outcome: Outcome,
+  date: Date,
+  last_number: Size,
+  reach: Reach,
+) with scenarios {
+  cleanup = Cleanup {
+    number: last_number,
+    date,
+    stretch: Stretch { bank: "north", span },
+    bags,
+    outcome,
+  }
+
+  book = Logbook { ..samples.north_book(span.to, [cleanup]), last_number }
+  with_north_bank(() => {
+    for (arguments, new_entries) in [
+      ("log", 0),
+      ("status --date 9999-12-31", 0),
+      ("plan {reach} 1 --reach {reach} --date 9999-12-31", 0),
+      ("cleanup north {span} 0 finished", 1),
+      ("flood north", 1),
+    ] {
+      write_file("litter.json", json.encode(book))
+      has_numbers_left = last_number + new_entries < (1 << 56)
+      expect run_command(arguments).exit_code == if has_numbers_left { 0 } else { 1 }
+    }
+  })
+}
+
 table Concurrent | arguments: Str {
   shorten        | "bank north 100"
   cleanup        | "cleanup north 0-500 4 finished"
