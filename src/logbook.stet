@@ -68,6 +68,7 @@ pub type Refusal =
   | unknown_entry(Int)
   | bank_in_use(Text)
   | misnumbered(Int)
+  | out_of_numbers
 
 pub fn Refusal.message(self) -> Text {
   match self {
@@ -81,6 +82,7 @@ pub fn Refusal.message(self) -> Text {
     :unknown_entry(number) => "there's no entry with the number {number}"
     :bank_in_use(name) => "{name} has entries, which would have to be removed first"
     :misnumbered(number) => "entry {number} is there twice, or is above last_number"
+    :out_of_numbers => "last_number is too large"
   }
 }
 
@@ -235,6 +237,7 @@ pub fn Logbook.check(self) {
     if not names.add(unicode.name_key(bank.name)) { fail Refusal.repeated_bank(bank.name) }
   }
 
+  if Size.of(@last_number + 1) is none { fail Refusal.out_of_numbers }
   var numbers = Set<Int>()
   for number in @cleanups.map(each => each.number) + @closures.map(each => each.number) {
     if number > @last_number or not numbers.add(number) { fail Refusal.misnumbered(number) }
