@@ -32,10 +32,13 @@ spec fn fits_crew(outing: Outing, crews: Crews, survey: Survey) -> Bool {
   }
 }
 
-// The 90 is from NOTES.md, and is repeated here so that a slip in lately_days is caught.
+// The 90 is from NOTES.md. This doesn't use lately_days or last_visit, so a slip in those is
+// caught.
 spec fn is_overdue(part: Part, date: Date) -> Bool {
-  last_visit = part.condition.last_visit() else return true
-  time.days_between(last_visit, date) >= 90
+  match part.condition {
+    :unknown => true
+    :cleared(day) | :unfinished(day, _) => time.days_between(day, date) >= 90
+  }
 }
 
 spec fn meets_overdue(stretch: Stretch, survey: Survey) -> Bool {

@@ -174,6 +174,14 @@ pub fn Survey.of(book: Logbook, date: Date) -> Survey {
     }
   }
 
+  // It only counts as left unfinished on a day when a crew did that. So no part can miss its check
+  // by seeming to have been visited later than it was.
+  claim every part in result.parts {
+    if part.condition is :unfinished(day, _) {
+      day <= date and any cleanup in book.cleanups { leaves_unfinished(cleanup, part.stretch, day) }
+    }
+  }
+
   // No metre of a part has had a cleanup since its last visit, or a finished one since it was last
   // cleared.
   claim every part in result.parts {

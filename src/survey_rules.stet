@@ -21,6 +21,10 @@ spec fn clears(cleanup: Cleanup, stretch: Stretch, day: Date) -> Bool {
   cleanup.outcome is :finished and cleanup.date == day and cleanup.stretch.contains(stretch)
 }
 
+spec fn leaves_unfinished(cleanup: Cleanup, stretch: Stretch, day: Date) -> Bool {
+  cleanup.outcome is :unfinished and cleanup.date == day and cleanup.stretch.contains(stretch)
+}
+
 spec fn Condition.is_as_recent_as(self, cleanup: Cleanup) -> Bool {
   match self {
     :unknown => false
@@ -99,9 +103,15 @@ spec fn agrees(condition: Condition, stretch: Stretch, cleanups: [Cleanup]) -> B
     true
   }
 
+  was_left = if condition is :unfinished(day, _) {
+    any cleanup in cleanups { leaves_unfinished(cleanup, stretch, day) }
+  } else {
+    true
+  }
+
   is_latest = every cleanup in cleanups {
     if cleanup.stretch.contains(stretch) { condition.is_as_recent_as(cleanup) }
   }
 
-  (condition is not :unknown) == is_visited and was_cleared and is_latest
+  (condition is not :unknown) == is_visited and was_cleared and was_left and is_latest
 }
