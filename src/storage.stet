@@ -13,6 +13,10 @@ pub fn load(path: Path) -> Logbook {
 // Every command that saves goes through here, and takes turns with any other run. Nothing is saved
 // if `apply` fails or leaves entries that don't fit together. Returns what `apply` did.
 pub fn change<E>(path: Path, apply: pure fn(edit Logbook) -> Text fails E) -> Text {
+  // The file is read and replaced in one locked step, and isn't touched in any other way.
+  claim io.update.calls.size <= 1
+  claim never uses files except [io.update]
+
   var summary = ""
   io.update(path, contents => {
     var book = if contents is some(saved) { decode(saved) } else { Logbook {} }
