@@ -4,12 +4,26 @@
 - **How is a place named?** The spec doesn't say. Here a bank has a name and a length, and a stretch
   is a range of metres along it. The two sides of a river are two banks.
 - **What does a flood do?** Here it keeps crews away until someone enters its last day, and leaves as
-  much litter as 30 ordinary days. That figure is a guess, and isn't learned.
+  much litter as 30 ordinary days. That figure is a guess, and isn't learned. On bank whose rate is 0,
+  a flood leaves nothing. It could instead leave a fixed amount, or make the bank due for a check.
 - **How much can a crew do?** The spec's reports don't include the crew's size, so this can't be
   learned. A plan assumes 3 bags a volunteer and 1,500 m a crew, and has options for both.
 - **What if one metre holds more than a crew can take?** Rule 5 says that no outing is too big, but a
   walk is whole metres. Here its last metre may overfill the crew, so a heap of 100 bags can go to
   one volunteer, with that figure shown. Otherwise no plan would ever mention it.
+- **Must every place be checked in the end?** The spec only asks for some in each plan. Here a check
+  favours long stretches, and unvisited bank never grows more urgent. So beside 24 km of clean bank,
+  an unvisited 300 m got no check in five years of weekly plans. Going to the longest unseen first
+  would reach everywhere, but would cover fewer metres.
+- **Is a scrap of bank worth a check?** Here it is. If one metre is all that's overdue, a crew of ten
+  may get just that metre while litter waits elsewhere. It could go to anyone who has time instead.
+- **How far should one first visit be trusted?** Here the average of first visits stands for all
+  unvisited bank. If the only one took 20 bags from 20 m at a weir, crews of four get checks of 12 m,
+  and an unfinished first visit elsewhere seems to leave hundreds of bags. The guess could be blended
+  with the starting 20 bags a km until more bank has been seen.
+- **When is a lone crew's turn to check?** Here it goes by the days that have any cleanup. If there are
+  always three of those between plans, its turn comes every time or never. Remembering which outings
+  were checks would mend that.
 
 ## Rules that must always hold
 1. The bags shared among stretches add up exactly to the bags that we reported.
@@ -40,6 +54,7 @@
   least the average rate's litter for the longest that any part of the walk had been refilling.
 - A rate is the bags taken from one finished cleanup to the next, over the days between. A measurement
   counts for half as much after 180 more days have been measured. Litter builds up without limit.
+  Bags taken up to the day of a part's first clearing don't count toward its rate.
 - A part with no rate of its own uses the average of all the banks, or at first 5 bags a km a week.
 - An unfinished cleanup can raise a rate, but not lower it. It's taken to leave the most of: what was
   expected less what it took, half of what it took, and one bag.
@@ -50,7 +65,7 @@
   two that promise as many bags, the shorter wins.
 - The largest crew chooses first, so the total for all the crews may not be the best possible.
 - Bank is due for a check 90 days after its last visit. A check covers as many overdue metres as it
-  can, each counted by its days unseen. Unvisited bank counts as 365.
+  can, each counted by its days unseen. Unvisited bank counts as 365. If two tie, the most bags wins.
 - One crew in three goes on a check, rounded down, and one of two. They're the smallest. A lone crew
   goes on every third day out. If no crew goes, the plan names a place for anyone who has time.
 - A crew that would come back less than a third full goes on a check instead, if that promises more.

@@ -24,8 +24,8 @@ See what's known, and then plan for crews of 8, 5 and 3 people:
     $ litter status north --date 2026-12-12
     Stretch          State                     Last cleared  Refill  Waiting  Collected  Notes
     north 0-600      cleared                   2026-11-07       3.0     16.7      21.00  1 flood since the last visit
-    north 600-900    unfinished on 2026-11-21  2026-10-17       5.1     13.7      14.20  1 flood since the last visit
-    north 900-1500   unfinished on 2026-11-21  2026-10-17         ?     ~9.5      18.80
+    north 600-900    unfinished on 2026-11-21  2026-10-17       5.0     13.6      14.16  1 flood since the last visit
+    north 900-1500   unfinished on 2026-11-21  2026-10-17         ?     ~9.4      18.84
     north 1500-3000  unknown
 
     Collected up to 2026-12-12: 54 bags.
@@ -34,7 +34,7 @@ See what's known, and then plan for crews of 8, 5 and 3 people:
     $ litter plan 8 5 3 --date 2026-12-12
     Outings for 2026-12-12
     Crew  People  Stretch           Walk  Bags      Why
-       1       8  north 229-900    671 m  about 24  most litter
+       1       8  north 226-900    674 m  about 24  most litter
        2       5  north 900-1500   600 m  about 9   most litter
        3       3  north 1500-1951  451 m  unknown   never visited
 
@@ -64,6 +64,7 @@ proof stops, if that's short of what you see.
   much is only tested.
 - A part's "last cleared" is the latest day on which a crew finished it. After an unfinished cleanup,
   no metre of that is "cleared" until a later crew finishes, even if both came on one day.
+- A part's last visit is the latest day on which a crew was there.
 - A part is unknown exactly when no cleanup has covered any of it.
 
 **Plans** (`plan` in src/plans.stet)
@@ -93,10 +94,10 @@ proof stops, if that's short of what you see.
 
 ## What's only tested
 - The refill rates, the bags waiting and the size of each share, including that an unfinished stretch
-  always has some waiting. They're compared with a plain model on generated cleanups, floods and
-  closures, and tried on a simulated river, but not yet on a real one.
-- That a collecting walk is the best that's left, which crews go on checks and where, and that the
-  place for anyone who has time fits the crew's bags.
+  always has some waiting, though a short part's may print as 0.0. They're compared with a plain model
+  on generated cleanups, floods and closures, and tried on a simulated river, but not yet on a real one.
+- That each walk stays on its bank and is the best that's left, whether it's to collect or to check,
+  which crews go on checks, and that the place for anyone who has time fits the crew's bags.
 - Reading the command line, and the rest of the printing. What `status` and `plan` print for generated
   logbooks is read back and checked against the entries, so that a partly unvisited walk, say, only
   has a figure for its visited metres.
@@ -108,4 +109,4 @@ proof stops, if that's short of what you see.
 Each time the file is read or saved, it's checked that the entries fit their banks, and that no two
 banks share a name, or entries a number. It isn't proved that the command never crashes.
 
-With 10,000 cleanups on 50 km of bank, a plan for 20 crews takes about 1.5 seconds.
+With 10,000 cleanups on 50 km of bank, a plan for 20 crews takes about 2 seconds.
