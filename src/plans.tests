@@ -292,7 +292,9 @@ fn FreeBank.walks(self, capacity: F64, reach: Int) -> List<Worth> {
         worth.add(behind, -1)
       }
 
-      walks.push(worth)
+      // A crew stops on the metre that fills it, so a full walk can't be clean at both ends.
+      has_clean_ends = walk.first()?.bags == 0.0 and walk.last()?.bags == 0.0
+      if load < capacity - 1e-9 or not has_clean_ends { walks.push(worth) }
     }
   }
 

@@ -36,6 +36,15 @@ test "a heap that's too big for the crew is still recommended" {
   expect best_stretch([piece(0, 2, 500.0)], 3.0, 1500) == north(0, 1)
 }
 
+test "a check ends once its crew is full, even with clean bank ahead" {
+  pieces = [
+    Piece { ..piece(0, 2, 0.0), neglect: 1 },
+    piece(2, 6, 20.0),
+    Piece { ..piece(6, 8, 0.0), neglect: 1 },
+  ]
+  expect best(pieces, Capacity { bags: 20.0, metres: 8 }, :check)?.stretch == north(0, 6)
+}
+
 test "what's on each side of a crew's walk stays free" {
   free = without([piece(0, 100, 1.0), piece(100, 200, 1.0), piece(200, 300, 1.0)], north(50, 250))
   expect free.map(each => each.stretch) == [north(0, 50), north(250, 300)]
@@ -113,8 +122,12 @@ test "no walk at all is a better check" (
     var walk = List<Piece>()
     for metre in by_metre[from..].first_items(capacity.metres) {
       walk.push(metre else break)
-      if walk.sum(each => each.density) > capacity.bags { break }
-      expect worth(walk, capacity.bags) <= worth(chosen, capacity.bags)
+      load = walk.sum(each => each.density)
+      if load <= capacity.bags {
+        expect worth(walk, capacity.bags) <= worth(chosen, capacity.bags)
+      }
+
+      if load >= capacity.bags { break }
     }
   }
 }
