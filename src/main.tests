@@ -29,6 +29,14 @@ fn with_north_bank(scene: fn()) {
   })
 }
 
+// Runs a test once these commands have made the logbook. The simulated clock is in March 2027.
+fn with_entries(commands: [Str], scene: fn()) {
+  scenarios.run(main, autostart: false, () => {
+    for command in commands { _ = litter(command) }
+    scene()
+  })
+}
+
 test "cleanups are numbered, and listed by date" with scenarios {
   with_north_bank(() => {
     expect litter("log") == "Nothing has been entered yet."
@@ -180,6 +188,65 @@ test "a walk that's partly unvisited only gets a figure for the rest" with scena
     expect litter("plan 70 --reach 2000 --date 2026-08-03")
       .ends_with("north 0-2000  2000 m  about 65, plus 1000 m unknown  not checked lately")
     expect litter("plan 4 --file other.json").starts_with("There are no banks yet.")
+  })
+}
+
+const clean_north_and_unvisited_south: [Str] = [
+  "bank north 6000",
+  "bank south 300",
+  "cleanup north 0-6000 0 finished --date 2025-12-01",
+  "cleanup north 0-6000 0 finished --date 2026-09-01",
+]
+
+test "a short unvisited bank is checked once the logbook is over a year old" with scenarios {
+  with_entries(clean_north_and_unvisited_south, () => {
+    expect litter("plan 4 4 --date 2026-12-12") == """
+      Outings for 2026-12-12
+      Crew  People  Stretch         Walk  Bags     Why
+         1       4  south 0-300    300 m  unknown  never visited
+         2       4  north 0-1500  1500 m  about 0  not checked lately
+      """
+    expect litter("plan 4 --date 2026-12-01").contains("north 0-1500")
+    expect litter("plan 4 --date 2026-12-02").contains("south 0-300")
+  })
+}
+
+test "a check takes in the bank that's been unseen longest, and all else it can" with scenarios {
+  entries = [
+    "bank north 6000",
+    "bank south 1500",
+    "cleanup north 0-6000 0 finished --date 2025-06-01",
+    "cleanup south 0-1500 0 finished --date 2025-06-01",
+    "cleanup north 0-6000 0 finished --date 2025-10-01",
+    "cleanup south 0-1500 0 finished --date 2026-03-01",
+    "cleanup north 0-5900 0 finished --date 2026-09-01",
+  ]
+
+  with_entries(entries, () => {
+    expect litter("plan 4 4 --date 2026-12-12") == """
+      Outings for 2026-12-12
+      Crew  People  Stretch            Walk  Bags     Why
+         1       4  north 4500-6000  1500 m  about 0  not checked lately
+         2       4  south 0-1500     1500 m  about 0  not checked lately
+      """
+  })
+}
+
+test "anyone who has time is sent to the open bank that's been unseen longest" with scenarios {
+  with_entries(clean_north_and_unvisited_south, () => {
+    _ = litter("bank weir 100")
+    _ = litter("cleanup weir 0-100 20 unfinished --date 2026-12-12")
+    _ = litter("close south 0-100 --date 2026-12-01")
+    expect litter("plan 4 --date 2026-12-12") == """
+      Outings for 2026-12-12
+      Crew  People  Stretch      Walk  Bags      Why
+         1       4  weir 0-100  100 m  about 10  most litter
+
+      If anyone has time, south 100-300 is due for a check.
+
+      Stay away from:
+        south 0-100, closed until further notice (entry 4)
+      """
   })
 }
 
