@@ -51,6 +51,34 @@ spec fn is_given_out(outings: [Outing], bank: Text, metre: Int) -> Bool {
   any outing in outings { outing.route.stretch.holds(bank, metre) }
 }
 
+// Unvisited bank has been unseen for a year, and since every cleanup anywhere.
+spec fn is_unseen_for(part: Part, days: Int, book: Logbook, date: Date) -> Bool {
+  match part.condition {
+    :unknown => days <= 365
+      or any cleanup in book.cleanups { time.days_between(cleanup.date, date) >= days }
+    :cleared(day) | :unfinished(day, _) => time.days_between(day, date) >= days
+  }
+}
+
+// Whether a check has some bank that's been unseen for as long as any that's over a year unseen,
+// open and not given out.
+spec fn passes_none_over(check: Stretch, earlier: [Outing], survey: Survey, book: Logbook) -> Bool {
+  every part in survey.parts {
+    every metre: Int {
+      every days: Int {
+        is_free = part.stretch.holds(part.stretch.bank, metre)
+          and is_open(part.stretch, book, survey.date)
+          and not is_given_out(earlier, part.stretch.bank, metre)
+        if is_free and days > 365 and is_unseen_for(part, days, book, survey.date) {
+          any checked in survey.parts {
+            check.overlaps(checked.stretch) and is_unseen_for(checked, days, book, survey.date)
+          }
+        }
+      }
+    }
+  }
+}
+
 spec fn has_outing(outings: [Outing], crew: Int) -> Bool {
   any outing in outings { outing.crew == crew }
 }

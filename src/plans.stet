@@ -55,6 +55,18 @@ pub fn plan(book: Logbook, date: Date, crews: Crews) -> Plan {
     is_named or any outing in result.outings { meets_overdue(outing.route.stretch, known) }
   }
 
+  // No open bank is passed over for ever. Once any is over a year unseen, no check can go just to
+  // bank that's been seen since, unless a crew that chose earlier has it.
+  claim every at, outing in result.outings {
+    if outing.goal is :check {
+      passes_none_over(outing.route.stretch, result.outings[..at], known, book)
+    }
+  }
+
+  claim if result.spare_check is some(spare) {
+    passes_none_over(spare, result.outings, known, book)
+  }
+
   // No crew stays at home while a metre of open, overdue bank has nobody going to it.
   claim every part in known.parts {
     every metre: Int {

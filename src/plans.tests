@@ -166,25 +166,33 @@ data Trial {
   walks: List<Walk>,
   notices: Notices,
   month: Month,
+  is_a_year_on: Bool,  // Then some bank has been unseen for more than 365 days, and some for fewer.
   sizes: Sizes,
   hundredths_each: Hundredths,
   reach: ShortReach,
 }
 
 fn Trial.book(self) -> Logbook { samples.generated_book(@walks, @notices) }
-fn Trial.survey(self) -> Survey { Survey.of(@book(), samples.month(@month)) }
+
+fn Trial.plan_month(self) -> Int {
+  if @is_a_year_on { @month + 12 } else { @month }
+}
+
+fn Trial.survey(self) -> Survey { Survey.of(@book(), samples.month(@plan_month())) }
 fn Trial.bags_for(self, size: Int) -> F64 { F64(size * @hundredths_each) / 100.0 }
 
 fn Trial.plan(self) -> Plan {
   crews = Crews { sizes: @sizes.map(size => size), bags_each: @bags_for(1), reach: @reach }
-  plan(@book(), samples.month(@month), crews)
+  plan(@book(), samples.month(@plan_month()), crews)
 }
 
 data Metre { bags: F64, is_visited: Bool, days_unseen: Int }
 
 fn Metre.is_overdue(self) -> Bool { @days_unseen >= 90 }
 
-fn metres_of(stretch: Stretch, survey: Survey) -> List<Metre> {
+fn Trial.metres_of(self, stretch: Stretch) -> List<Metre> {
+  survey = @survey()
+  days_of_records = @walks.map(walk => (@plan_month() - walk.month) * 28).max() else 0
   var metres = List<Metre>()
   for part in survey.parts {
     if not part.stretch.overlaps(stretch) { continue }
@@ -194,7 +202,7 @@ fn metres_of(stretch: Stretch, survey: Survey) -> List<Metre> {
       bags: part.density(survey.date, survey.averages),
       is_visited: part.condition is not :unknown,
       days_unseen: part.condition.last_visit().map(seen => time.days_between(seen, survey.date))
-        else 365,
+        else max(365, days_of_records),
     })
   }
 
@@ -208,10 +216,9 @@ fn expect_to_fit(metres: [Metre], bags: F64) {
 }
 
 test "each outing fits its own crew's bags, and is tallied truly" (trial: Trial) {
-  survey = trial.survey()
   planned = trial.plan()
   for outing in planned.outings {
-    metres = metres_of(outing.route.stretch, survey)
+    metres = trial.metres_of(outing.route.stretch)
     expect_to_fit(metres, trial.bags_for(trial.sizes[outing.crew]))
     tally = outing.route.tally
     expect tally.metres == metres.size and metres.size == outing.route.stretch.span.length()
@@ -222,9 +229,7 @@ test "each outing fits its own crew's bags, and is tallied truly" (trial: Trial)
   }
 
   if planned.spare_check is some(spare) {
-    for size in trial.sizes {
-      expect_to_fit(metres_of(spare, survey), trial.bags_for(size))
-    }
+    for size in trial.sizes { expect_to_fit(trial.metres_of(spare), trial.bags_for(size)) }
   }
 }
 
@@ -247,11 +252,11 @@ data FreeBank { by_side: Map<Text, List<Metre?>> = Map() }
 fn Trial.open_bank(self) -> FreeBank {
   var free = FreeBank {}
   for side in Side.all {
-    free.by_side[side.name] = metres_of(side.whole(), @survey()).map(metre => some(metre))
+    free.by_side[side.name] = @metres_of(side.whole()).map(metre => some(metre))
   }
 
   for notice in @notices {
-    if notice.is_in_force(@month) { free.remove(notice.stretch()) }
+    if notice.is_in_force(@plan_month()) { free.remove(notice.stretch()) }
   }
 
   free
@@ -274,23 +279,28 @@ fn Worth.add(edit self, metre: Metre, times: Int) {
   if metre.is_visited { @bags += F64(times) * metre.bags }
 }
 
-// The longest walk that fits a crew, for each metre where one could end.
-fn FreeBank.walks(self, capacity: F64, reach: Int) -> List<Worth> {
+// The longest walk that fits a crew, for each metre where one could end. Those with no metre that's
+// been unseen for `least_days` are left out.
+fn FreeBank.walks(self, capacity: F64, reach: Int, least_days: Int = 0) -> List<Worth> {
   var walks = List<Worth>()
   for _, metres in @by_side {
-    var walk = Deque<Metre>(), load = 0.0, worth = Worth {}
+    var walk = Deque<Metre>(), load = 0.0, worth = Worth {}, old_metres = 0
     for next in metres {
       if next is some(metre) {
         walk.push_back(metre)
         load += metre.bags
         worth.add(metre, 1)
+        if metre.days_unseen >= least_days { old_metres += 1 }
       }
 
       while next is none or walk.size > reach or load > capacity {
         behind = walk.pop_front() else break
         load -= behind.bags
         worth.add(behind, -1)
+        if behind.days_unseen >= least_days { old_metres -= 1 }
       }
+
+      if least_days > 0 and old_metres == 0 { continue }
 
       // A crew stops on the metre that fills it, so a full walk can't be clean at both ends.
       has_clean_ends = walk.first()?.bags == 0.0 and walk.last()?.bags == 0.0
@@ -301,11 +311,16 @@ fn FreeBank.walks(self, capacity: F64, reach: Int) -> List<Worth> {
   walks
 }
 
-fn expect_best_check(metres: [Metre], others: [Worth]) {
+fn FreeBank.expect_best_check(self, metres: [Metre], capacity: F64, reach: Int) {
+  // Once any free bank is over a year unseen, a check has to include some of the longest unseen.
+  longest = @by_side.values().flat_map(side => side.map(metre => metre?.days_unseen else 0)).max()
+  least_days = if longest is some(days) and days > 365 { days } else { 0 }
+  expect metres.any(metre => metre.days_unseen >= least_days)
+
   var worth = Worth {}
   for metre in metres { worth.add(metre, 1) }
   expect worth.days_unseen > 0
-  for other in others {
+  for other in @walks(capacity, reach, least_days) {
     expect other.days_unseen <= worth.days_unseen
     if other.days_unseen == worth.days_unseen { expect other.bags < worth.bags + 0.001 }
   }
@@ -327,10 +342,15 @@ test "each crew in turn gets the best walk that's left, if that's worth its trip
     // Plans compare bags in thousandths.
     match outing.goal {
       :collect => expect outing.route.tally.bags > max(most, enough) - 0.001
-      :check => expect_best_check(metres_of(outing.route.stretch, trial.survey()), walks)
+      :check => free.expect_best_check(trial.metres_of(outing.route.stretch), capacity, trial.reach)
     }
 
     free.remove(outing.route.stretch)
+  }
+
+  if planned.spare_check is some(spare) {
+    smallest = trial.sizes.min() else panic("there's a crew")
+    free.expect_best_check(trial.metres_of(spare), trial.bags_for(smallest), trial.reach)
   }
 }
 

@@ -1,7 +1,7 @@
 // Runs the whole method on a made-up river whose true refill rates are known.
 import random
 import ./bags { Bags, Hundredths }
-import ./logbook { Logbook }
+import ./logbook { Bank, Logbook }
 import ./plans { Crews }
 import ./samples { day, north }
 import ./stretches { Span }
@@ -93,5 +93,43 @@ test "bank that's always found clean keeps turning up, though one weir could fil
     // No metre goes unseen for half a year.
     expect Survey.of(book, day(week * 7)).parts
       .all(part => (part.condition.last_visit() else day(0)) > day(week * 7 - 182))
+  }
+}
+
+type Kilometres = Int where 1 <= it <= 9
+type ScrapLength = Int where 1 <= it <= 300
+data Scrap { length: ScrapLength, is_visited: Bool }
+type Scraps = List<Scrap> where it.size <= 3
+type CrewCount = Int where 1 <= it <= 3
+
+test "if we carry out the checks, no bank is passed over, however short it is" (
+  kilometres: Kilometres,
+  scraps: Scraps,
+  crew_count: CrewCount,
+) {
+  crews = Crews { sizes: List.filled(crew_count, 4), bags_each: 3.0, reach: 1500 }
+  river = north(0, kilometres * 1000)
+  var book = samples.north_book(river.span.to, [samples.finished(-7, river, 0)])
+  book.banks.push(Bank { name: "weir", length: 400 })
+  weir = book.banks[1].whole()
+  for at, scrap in scraps {
+    bank = Bank { name: "scrap {at}", length: scrap.length }
+    book.banks.push(bank)
+    if scrap.is_visited {
+      book.cleanups.extend([-7, 0].map(on => samples.finished(on, bank.whole(), 0)))
+    }
+  }
+
+  // The weir can always fill the crews. The rest is found clean, and could be walked in 9 checks.
+  for today in 0..3 * 365 by 28 {
+    book.cleanups.push(samples.unfinished(today, weir, 50))
+    planned = plans.plan(book, day(today), crews)
+    var checks = planned.outings.filter(each => each.goal is :check).map(each => each.route.stretch)
+    if planned.spare_check is some(spare) { checks.push(spare) }
+    for stretch in checks { book.cleanups.push(samples.finished(today, stretch, 0)) }
+  }
+
+  for part in Survey.of(book, day(3 * 365)).parts {
+    expect part.condition.last_visit() is some(seen) and seen > day(365)
   }
 }
