@@ -11,10 +11,6 @@
 - **What if one metre holds more than a crew can take?** Rule 5 says that no outing is too big, but a
   walk is whole metres. Here its last metre may overfill the crew, so a heap of 100 bags can go to
   one volunteer, with that figure shown. Otherwise no plan would ever mention it.
-- **Must every place be checked in the end?** The spec only asks for some in each plan. Here a check
-  favours long stretches, and unvisited bank never grows more urgent. So beside 24 km of clean bank,
-  an unvisited 300 m got no check in five years of weekly plans. Going to the longest unseen first
-  would reach everywhere, but would cover fewer metres.
 - **Is a scrap of bank worth a check?** Here it is. If one metre is all that's overdue, a crew of ten
   may get just that metre while litter waits elsewhere. It could go to anyone who has time instead.
 - **How far should one first visit be trusted?** Here the average of first visits stands for all
@@ -31,7 +27,8 @@
 3. Bank that nobody has visited is shown as unknown.
 4. No crew is sent to a stretch that's closed or flooded that day.
 5. Two crews are never sent to the same place, and no outing is too big for its crew.
-6. Places that nobody has checked lately keep turning up in plans.
+6. Places that nobody has checked lately keep turning up in plans. If we carry out the checks that
+   plans give us, no open bank is passed over for ever.
 7. What we've entered is never lost or half saved.
 
 ## Other rules
@@ -65,7 +62,10 @@
   two that promise as many bags, the shorter wins.
 - The largest crew chooses first, so the total for all the crews may not be the best possible.
 - Bank is due for a check 90 days after its last visit. A check covers as many overdue metres as it
-  can, each counted by its days unseen. Unvisited bank counts as 365. If two tie, the most bags wins.
+  can, each counted by its days unseen. If two tie, the most bags wins. Unvisited bank counts as
+  unseen for 365 days, or since the earliest cleanup on any bank if that's longer.
+- When open bank that no earlier-choosing crew has taken is more than 365 days unseen, a check must
+  include at least one metre of whichever has gone longest. So must the place for anyone who has time.
 - One crew in three goes on a check, rounded down, and one of two. They're the smallest. A lone crew
   goes on every third day out. If no crew goes, the plan names a place for anyone who has time.
 - A crew that would come back less than a third full goes on a check instead, if that promises more.

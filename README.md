@@ -76,6 +76,9 @@ proof stops, if that's short of what you see.
   estimates along the walk correctly is only tested.
 - If any open bank is unvisited, or unseen for 90 days, a crew is sent to some of it. With a lone
   crew, the plan may name some for anyone who has time instead.
+- Once open bank is over a year unseen, each check includes some of the longest unseen that no crew
+  that chose earlier has taken, and so does the place for anyone who has time. That every metre's
+  turn then comes is only tested, on generated rivers.
 - Every crew gets an outing, unless all of that bank has been given out. That a crew gets one when
   there's only litter to go for is tested, against a search of every walk.
 

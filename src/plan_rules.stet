@@ -79,16 +79,48 @@ spec fn passes_none_over(check: Stretch, earlier: [Outing], survey: Survey, book
   }
 }
 
+spec fn meets_longest_unseen(check: Stretch, free: [Piece]) -> Bool {
+  every piece in free {
+    if piece.neglect > 365 { routes.meets_at_least(check, free, piece.neglect) }
+  }
+}
+
+proof fn longest_passes_none_over(
+  check: Stretch,
+  earlier: [Outing],
+  free: [Piece],
+  survey: Survey,
+  book: Logbook,
+) {
+  require meets_longest_unseen(check, free)
+  require every piece in free { is_surveyed(piece, survey) }
+  require every part in survey.parts {
+    if is_overdue(part, survey.date) and is_open(part.stretch, book, survey.date) {
+      is_accounted_for(part.stretch, neglect(part.condition, survey), earlier, free)
+    }
+  }
+
+  require if survey.first_day_out is some(day) {
+    any cleanup in book.cleanups { cleanup.date == day }
+  }
+
+  require every cleanup in book.cleanups {
+    if cleanup.date <= survey.date { survey.first_day_out is some(day) and day <= cleanup.date }
+  }
+
+  claim passes_none_over(check, earlier, survey, book)
+}
+
 spec fn has_outing(outings: [Outing], crew: Int) -> Bool {
   any outing in outings { outing.crew == crew }
 }
 
 // Whether each metre of a stretch is in an outing, or is still free and marked for a check.
-spec fn is_accounted_for(stretch: Stretch, outings: [Outing], free: [Piece]) -> Bool {
+spec fn is_accounted_for(stretch: Stretch, days: Int, outings: [Outing], free: [Piece]) -> Bool {
   every metre: Int {
     if stretch.holds(stretch.bank, metre) {
       is_given_out(outings, stretch.bank, metre) or any piece in free {
-        piece.neglect > 0 and piece.stretch.holds(stretch.bank, metre)
+        piece.neglect > 0 and piece.neglect == days and piece.stretch.holds(stretch.bank, metre)
       }
     }
   }
@@ -106,6 +138,6 @@ spec fn is_surveyed(piece: Piece, survey: Survey) -> Bool {
     part.stretch.contains(piece.stretch)
       and identical(piece.density, part.density(survey.date, survey.averages))
       and piece.is_visited == (part.condition is not :unknown)
-      and piece.neglect == neglect(part.condition, survey.date)
+      and piece.neglect == neglect(part.condition, survey)
   }
 }

@@ -111,9 +111,15 @@ pub fn plan(book: Logbook, date: Date, crews: Crews) -> Plan {
       if outing.goal is :check { meets_overdue(outing.route.stretch, survey) }
     }
 
+    invariant every at, outing in outings {
+      if outing.goal is :check {
+        passes_none_over(outing.route.stretch, outings[..at], survey, book)
+      }
+    }
+
     invariant every part in survey.parts {
       if is_overdue(part, date) and is_open(part.stretch, book, date) {
-        is_accounted_for(part.stretch, outings, free)
+        is_accounted_for(part.stretch, neglect(part.condition, survey), outings, free)
       }
     }
 
@@ -126,6 +132,10 @@ pub fn plan(book: Logbook, date: Date, crews: Crews) -> Plan {
     wanted: Goal = if rank < collectors { :collect } else { :check }
     (goal, route) = choose(free, crews.capacity(crew), wanted) else continue
     prove if routes.meets_neglect(route.stretch, free) { meets_overdue(route.stretch, survey) }
+    if goal is :check {
+      proof longest_passes_none_over(route.stretch, outings, free, survey, book)
+    }
+
     free = routes.without(free, route.stretch)
     outings.push(Outing { crew, goal, route })
   }
@@ -137,6 +147,9 @@ pub fn plan(book: Logbook, date: Date, crews: Crews) -> Plan {
   var spare_check: Stretch? = none
   if largest_first.last() is some(smallest) and not outings.any(each => each.goal is :check) {
     spare_check = best_check(free, crews.capacity(smallest))?.stretch
+    if spare_check is some(spare) {
+      proof longest_passes_none_over(spare, outings, free, survey, book)
+    }
   }
 
   Plan { date, outings, spare_check, closures: survey.closures }
@@ -162,6 +175,7 @@ fn choose(free: [Piece], capacity: Capacity, wanted: Goal) -> (Goal, Route)? {
   }
 
   claim if result is some((:check, route)) { routes.meets_neglect(route.stretch, free) }
+  claim if result is some((:check, route)) { meets_longest_unseen(route.stretch, free) }
 
   fullest = best_collection(free, capacity) else return (:check, try best_check(free, capacity))
   is_a_third_full = thousandths(fullest.tally.bags) >= thousandths(capacity.bags / 3.0)
@@ -180,20 +194,40 @@ fn best_collection(free: [Piece], capacity: Capacity) -> Route? {
   if thousandths(route.tally.bags) >= thousandths(enough) { route } else { none }
 }
 
+// A long walk outweighs a short one, however long that has waited. So once any bank is over a year
+// unseen, a check has to include some of the longest unseen.
 fn best_check(free: [Piece], capacity: Capacity) -> Route? {
+  claim (result is not none) == routes.has_neglect(free)
+  claim if result is some(route) {
+    routes.is_allowed(route, free, capacity)
+      and routes.is_sized(route, free, capacity)
+      and routes.admits_unknown(route, free)
+  }
+
+  claim if result is some(route) {
+    routes.meets_neglect(route.stretch, free) and meets_longest_unseen(route.stretch, free)
+  }
+
   route = try routes.best(free, capacity, :check)
-  if route.tally.neglect > 0 { route } else { none }
+  if route.tally.neglect <= 0 { return none }
+  longest = try free.map(piece => piece.neglect).max()
+  if longest <= year_days or route.tally.worst_neglect >= longest { return route }
+  routes.best(free, capacity, :check, least_neglect: longest)
 }
 
 const lately_days = 90
+const year_days = 365
 
-// Unvisited bank counts as last seen a year ago. Otherwise on a long river, nobody would ever go
-// back to a place that was once found clean.
-const unvisited_days = 365
+// The days since anyone looked, or 0 if that was lately. Unvisited bank counts as a year, or as old
+// as the records if that's more. If it always came first, nobody on a long river would ever go back
+// to a place that was once found clean.
+fn neglect(condition: Condition, survey: Survey) -> Size {
+  last_visit = condition.last_visit() else {
+    days_of_records = time.days_between(survey.first_day_out else survey.date, survey.date)
+    return max(year_days, days_of_records)
+  }
 
-// The days since anyone looked, or 0 if that was lately.
-fn neglect(condition: Condition, date: Date) -> Size {
-  days = time.days_between(condition.last_visit() else return unvisited_days, date)
+  days = time.days_between(last_visit, survey.date)
   if days >= lately_days { days } else { 0 }
 }
 
@@ -203,7 +237,11 @@ fn open_pieces(survey: Survey) -> List<Piece> {
   claim every part in survey.parts {
     is_closed = any closure in survey.closures { closure.stretch().overlaps(part.stretch) }
     if is_overdue(part, survey.date) and not is_closed {
-      any piece in result { piece.stretch == part.stretch and piece.neglect > 0 }
+      any piece in result {
+        piece.stretch == part.stretch
+          and piece.neglect > 0
+          and piece.neglect == neglect(part.condition, survey)
+      }
     }
   }
 
@@ -214,7 +252,7 @@ fn open_pieces(survey: Survey) -> List<Piece> {
       stretch: part.stretch,
       density: part.density(survey.date, survey.averages),
       is_visited: part.condition is not :unknown,
-      neglect: neglect(part.condition, survey.date),
+      neglect: neglect(part.condition, survey),
     })
   }
 

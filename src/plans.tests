@@ -70,10 +70,10 @@ test "a place that was found clean is checked again after 90 days" {
   expect stretch.contains(north(1000, 2000)) == (on == 97)
 }
 
-test "bank that's been unseen for over a year is checked before unvisited bank" {
+test "unvisited bank is checked before bank that's been seen since the first cleanup" {
   book = north_book(3000, [finished(0, north(0, 1500), 0), finished(7, north(0, 1500), 0)])
   expect plan_for(book, 7 + 364, [4]).stretch_for(0) == north(1500, 3000)
-  expect plan_for(book, 7 + 366, [4]).stretch_for(0) == north(0, 1500)
+  expect plan_for(book, 7 + 366, [4]).stretch_for(0) == north(1500, 3000)
 }
 
 test "a check that can fill its crew on the way does" {

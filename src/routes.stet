@@ -25,6 +25,7 @@ pub data Tally {
   load: F64 = 0.0,  // The bags, with the guess for unvisited bank.
   unvisited_metres: Int = 0,
   neglect: i128 = 0,
+  worst_neglect: Size = 0,  // That of any one metre.
 }
 
 fn Tally.add(edit self, piece: Piece, metres: Int) {
@@ -32,6 +33,7 @@ fn Tally.add(edit self, piece: Piece, metres: Int) {
   @metres += metres
   @load += bags
   @neglect += i128(piece.neglect) * i128(metres)
+  @worst_neglect = max(@worst_neglect, piece.neglect)
   if piece.is_visited { @bags += bags } else { @unvisited_metres += metres }
 }
 
@@ -84,6 +86,14 @@ pub spec fn meets_neglect(stretch: Stretch, pieces: [Piece]) -> Bool {
   any piece in pieces { piece.neglect > 0 and stretch.overlaps(piece.stretch) }
 }
 
+spec fn has_at_least(pieces: [Piece], least: Int) -> Bool {
+  any piece in pieces { piece.neglect > 0 and piece.neglect >= least }
+}
+
+pub spec fn meets_at_least(stretch: Stretch, pieces: [Piece], least: Int) -> Bool {
+  any piece in pieces { piece.neglect >= least and stretch.overlaps(piece.stretch) }
+}
+
 // Whether a route that's all on unvisited bank is tallied as that.
 pub spec fn admits_unknown(route: Route, pieces: [Piece]) -> Bool {
   route.tally.unvisited_metres == route.tally.metres
@@ -95,25 +105,38 @@ type Direction = up | down
 // Returns none if no walk would find anything. Litter is even within a piece, so some best walk
 // either begins at one end of a piece, or uses up both the crew's reach and its bags. Only a check
 // gains by that, since a crew that's collecting could fill its bags in fewer metres.
-pub fn best(free: [Piece], capacity: Capacity, goal: Goal) -> Route? {
+//
+// A check can be made to include a metre with at least `least_neglect`. Then the best may also be a
+// walk that only just does.
+pub fn best(free: [Piece], capacity: Capacity, goal: Goal, least_neglect: Size = 0) -> Route? {
   claim if result is some(route) { is_allowed(route, free, capacity) }
   claim if result is some(route) { is_sized(route, free, capacity) }
   claim if result is some(route) { admits_unknown(route, free) }
-  claim if goal is :check and has_neglect(free) {
+  claim if goal is :check and has_at_least(free, least_neglect) {
     result is some(route) and route.tally.neglect > 0
   }
 
   claim if result is some(route) and route.tally.neglect > 0 { meets_neglect(route.stretch, free) }
+  claim if result is some(route) {
+    route.tally.worst_neglect >= least_neglect
+      and meets_at_least(route.stretch, free, route.tally.worst_neglect)
+  }
 
-  pieces = if goal is :check { cut_at_ends(free, full_walks(free, capacity)) } else { copy free }
+  pieces = match goal {
+    :collect => copy free
+    :check =>
+      cut_at_ends(free, full_walks(free, capacity) + edge_walks(free, capacity, least_neglect))
+  }
+
   var chosen: Route? = none
   for start in 0..pieces.size {
-    invariant if goal is :check and has_neglect(pieces[..start]) {
+    invariant if goal is :check and has_at_least(pieces[..start], least_neglect) {
       chosen is some(route) and route.tally.neglect > 0
     }
 
     for direction in Direction.all {
       tally = best_from(pieces, start, direction, capacity, goal)
+      if tally.worst_neglect < least_neglect { continue }
       if tally.is_better(chosen?.tally else Tally {}, capacity, goal) {
         chosen = Route { stretch: walked(pieces[start].stretch, direction, tally.metres), tally }
       }
@@ -158,13 +181,38 @@ fn full_walks(pieces: [Piece], capacity: Capacity) -> List<Stretch> {
   walks
 }
 
+// The checks that have `least_neglect` on just the metre at one end. Each is a walk that leads away
+// from such a metre, moved back on to it.
+fn edge_walks(pieces: [Piece], capacity: Capacity, least_neglect: Size) -> List<Stretch> {
+  var walks = List<Stretch>()
+  for at, piece in pieces {
+    if piece.neglect < least_neglect { continue }
+    for direction in Direction.all {
+      next = neighbour(pieces, at, direction) else continue
+      if pieces[next].neglect >= least_neglect { continue }
+      metres = best_from(pieces, next, direction, capacity, :check).metres
+      if metres == 0 { continue }
+      span = walked(pieces[next].stretch, direction, metres).span
+      back = if direction is :up { -1 } else { 1 }
+      walks.push(Stretch {
+        ..piece.stretch,
+        span: Span { from: span.from + back, to: span.to + back },
+      })
+    }
+  }
+
+  walks
+}
+
 // The same bank, with a piece ending wherever one of the walks does.
 fn cut_at_ends(pieces: [Piece], walks: [Stretch]) -> List<Piece> {
   claim every piece in result {
     any whole in pieces { piece.is_cut_from(whole) }
   }
 
-  claim if has_neglect(pieces) { has_neglect(result) }
+  claim every whole in pieces {
+    any piece in result { piece.neglect == whole.neglect }
+  }
 
   var cut = List<Piece>()
   for piece in pieces {
@@ -217,7 +265,17 @@ fn best_from(
     }
   }
 
-  claim if goal is :check and pieces[start].neglect > 0 { result.neglect > 0 }
+  claim if goal is :check and pieces[start].neglect > 0 {
+    result.neglect > 0 and result.worst_neglect >= pieces[start].neglect
+  }
+
+  claim if result.metres > 0 {
+    any piece in pieces {
+      piece.neglect >= result.worst_neglect
+        and meets(pieces[start].stretch, direction, result.metres, piece.stretch)
+    }
+  }
+
   claim if result.neglect > 0 {
     any piece in pieces {
       piece.neglect > 0 and meets(pieces[start].stretch, direction, result.metres, piece.stretch)
@@ -247,6 +305,14 @@ fn best_from(
 
     invariant tally.neglect >= 0
     invariant if goal is :check and pieces[start].neglect > 0 { at == start or chosen.neglect > 0 }
+    invariant at == start or tally.worst_neglect >= pieces[start].neglect
+    invariant if chosen.neglect > 0 { chosen.worst_neglect >= pieces[start].neglect }
+    invariant if tally.worst_neglect > 0 {
+      any each in pieces {
+        each.neglect >= tally.worst_neglect and meets(first, direction, tally.metres, each.stretch)
+      }
+    }
+
     invariant if tally.neglect > 0 {
       any each in pieces {
         each.neglect > 0 and meets(first, direction, tally.metres, each.stretch)

@@ -45,6 +45,15 @@ test "a check ends once its crew is full, even with clean bank ahead" {
   expect best(pieces, Capacity { bags: 20.0, metres: 8 }, :check)?.stretch == north(0, 6)
 }
 
+test "a check that has to reach a heap ends on it, from whichever side" {
+  heap = Piece { ..piece(100, 110, 900.0), neglect: 400 }
+  beside = Piece { ..piece(0, 100, 0.0), neglect: 100 }
+  capacity = Capacity { bags: 3.0, metres: 50 }
+  expect best([beside, heap], capacity, :check, least_neglect: 400)?.stretch == north(51, 101)
+  expect best([heap, beside.cut(110, 210)], capacity, :check, least_neglect: 400)?.stretch
+    == north(109, 159)
+}
+
 test "what's on each side of a crew's walk stays free" {
   free = without([piece(0, 100, 1.0), piece(100, 200, 1.0), piece(200, 300, 1.0)], north(50, 250))
   expect free.map(each => each.stretch) == [north(0, 50), north(250, 300)]
@@ -98,6 +107,7 @@ test "no walk at all is a better check" (
   closed: Small,
   bags: Small,
   reach: Small,
+  must_have: Small?,
 ) {
   var pieces = List<Piece>(), by_metre = List<Piece?>()
   for at, sample in samples {
@@ -113,9 +123,11 @@ test "no walk at all is a better check" (
   }
 
   capacity = Capacity { bags: F64(bags * 5), metres: reach * 2 }
+  least_neglect = must_have else 0
   var chosen = List<Piece>()
-  if best(pieces, capacity, :check)?.stretch.span is some(span) {
+  if best(pieces, capacity, :check, least_neglect)?.stretch.span is some(span) {
     chosen = by_metre[span.from..span.to].map(metre => metre else panic("the walk is on free bank"))
+    expect chosen.any(metre => metre.neglect >= least_neglect)
   }
 
   for from in 0..by_metre.size {
@@ -123,7 +135,7 @@ test "no walk at all is a better check" (
     for metre in by_metre[from..].first_items(capacity.metres) {
       walk.push(metre else break)
       load = walk.sum(each => each.density)
-      if load <= capacity.bags {
+      if load <= capacity.bags and walk.any(each => each.neglect >= least_neglect) {
         expect worth(walk, capacity.bags) <= worth(chosen, capacity.bags)
       }
 

@@ -107,6 +107,7 @@ pub data Survey {
   parts: List<Part>,
   closures: List<Closure>,  // Those that are in force on the date.
   days_out: Size,           // On how many different days there has been a cleanup.
+  first_day_out: Date?,     // The earliest of those.
   averages: Averages = Averages.new(),
 }
 
@@ -125,6 +126,15 @@ pub fn Survey.of(book: Logbook, date: Date) -> Survey {
 
   claim every closure in result.closures {
     book.closures.has(closure) and closure.is_in_force(date)
+  }
+
+  // The first day out is that of the earliest cleanup so far.
+  claim if result.first_day_out is some(day) {
+    any cleanup in book.cleanups { cleanup.date == day }
+  }
+
+  claim every cleanup in book.cleanups {
+    if cleanup.date <= date { result.first_day_out is some(day) and day <= cleanup.date }
   }
 
   // Each metre of each bank is in just one part, and no part is anywhere else.
@@ -205,7 +215,15 @@ pub fn Survey.of(book: Logbook, date: Date) -> Survey {
   prove every cleanup in cleanups { named.has(cleanup.stretch) }
   prove every closure in closures { named.has(closure.stretch()) }
   days_out = Set.of(cleanups.map(each => each.date)).size
-  var survey = Survey { date, parts: unvisited_parts(book, named), closures, days_out }
+  first_day_out = cleanups.first()?.date
+  var survey = Survey {
+    date,
+    parts: unvisited_parts(book, named),
+    closures,
+    days_out,
+    first_day_out,
+  }
+
   survey.replay(cleanups, floods)
   prove every part in survey.parts {
     every other in named { not part.stretch.straddles(other) }
