@@ -250,6 +250,34 @@ test "anyone who has time is sent to the open bank that's been unseen longest" w
   })
 }
 
+const heap_at_a_weir: [Str] = ["bank weir 20", "cleanup weir 0-20 30 finished --date 2026-12-01"]
+
+test "a heap on one first visit doesn't shrink every check to a few metres" with scenarios {
+  with_entries(["bank north 5000"] + heap_at_a_weir, () => {
+    expect litter("plan 2 8 4 --date 2027-01-05") == """
+      Outings for 2027-01-05
+      Crew  People  Stretch         Walk  Bags     Why
+         1       2  north 735-858  123 m  unknown  never visited
+         2       8  north 0-490    490 m  unknown  never visited
+         3       4  north 490-735  245 m  unknown  never visited
+      """
+  })
+}
+
+test "a heap on one first visit doesn't make the next seem to leave hundreds" with scenarios {
+  with_entries(["bank north 1000"] + heap_at_a_weir, () => {
+    _ = litter("cleanup north 0-1000 6 unfinished --date 2026-12-02")
+    expect litter("status --date 2026-12-02") == """
+      Stretch       State                     Last cleared  Refill  Waiting  Collected  Notes
+      north 0-1000  unfinished on 2026-12-02  never              ?    ~43.0       6.00
+      weir 0-20     cleared                   2026-12-01         ?     ~0.0      30.00
+
+      Collected up to 2026-12-02: 36 bags.
+      Refill is in bags per km per week. ~ marks a guess, until a part is cleared twice.
+      """
+  })
+}
+
 test "removing a mistake undoes all that came of it" with scenarios {
   with_north_bank(() => {
     _ = litter("cleanup north 0-1000 20 finished --date 2026-05-04")
