@@ -1,9 +1,10 @@
 // Compares the estimates with a plain model of the rules in NOTES.md. The model never splits the
 // bank: it has a cell for each 100 m, and counts a cell's floods afresh whenever it needs them.
-import ./logbook { Logbook }
+import ./logbook { Bank, Cleanup, Logbook, Outcome }
 import ./samples { Haul, Month, Notice, Place, Side, Walk }
 import ./stretches { Stretch }
 import ./survey { Part, Survey }
+import ./bags
 
 // Amounts are in bags on the whole cell, and rates in bags a day.
 const starting_backlog = 2.0
@@ -254,4 +255,36 @@ test "unvisited bank gets no less of a report than bank that was cleared once" (
   if on_unvisited.min() is some(least) and on_cleared.max() is some(most) {
     expect least > most - 0.02
   }
+}
+
+type FewMetres = Int where 1 <= it <= 100
+
+// The bags that are expected on a kilometre that nobody has visited.
+fn unvisited_kilometre(book: Logbook) -> F64 {
+  survey = Survey.of(book, samples.month(5))
+  Part { stretch: samples.north(0, 1000) }.density(survey.date, survey.averages) * 1000.0
+}
+
+test "a short first visit says little about the rest of the river" (
+  walks: List<Walk>,
+  length: FewMetres,
+  hundredths: Haul,
+  outcome: Outcome,
+) {
+  var book = samples.generated_book(walks)
+  before = unvisited_kilometre(book)
+  weir = Bank { name: "weir", length }
+  book.banks.push(weir)
+  book.cleanups.push(Cleanup {
+    number: 0,
+    date: samples.month(5),
+    stretch: weir.whole(),
+    bags: bags.Hundredths.units(hundredths),
+    outcome,
+  })
+
+  // A heap adds no more than itself to a kilometre, and a clean spot takes off only its share.
+  after = unvisited_kilometre(book)
+  expect after <= before + F64(hundredths) / 100.0 + 1e-9
+  expect after >= before * F64(1000 - length) / 1000.0
 }
