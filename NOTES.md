@@ -13,10 +13,6 @@
   one volunteer, with that figure shown. Otherwise no plan would ever mention it.
 - **Is a scrap of bank worth a check?** Here it is. If one metre is all that's overdue, a crew of ten
   may get just that metre while litter waits elsewhere. It could go to anyone who has time instead.
-- **How far should one first visit be trusted?** Here the average of first visits stands for all
-  unvisited bank. If the only one took 20 bags from 20 m at a weir, crews of four get checks of 12 m,
-  and an unfinished first visit elsewhere seems to leave hundreds of bags. The guess could be blended
-  with the starting 20 bags a km until more bank has been seen.
 - **When is a lone crew's turn to check?** Here it goes by the days that have any cleanup. If there are
   always three of those between plans, its turn comes every time or never. Remembering which outings
   were checks would mend that.
@@ -47,8 +43,9 @@
 ### Estimates
 - Bags are shared in hundredths, in proportion to the litter that each part was expected to hold. A
   later entry that splits the bank more finely can change earlier shares, but not their total.
-- When a report is shared, unvisited bank is expected to hold what first visits have found. That's at
-  least the average rate's litter for the longest that any part of the walk had been refilling.
+- Unvisited bank is expected to hold (20 + the bags from first visits) / (1,000 + their metres) bags a
+  metre. When a report is shared, it's taken to hold at least the average rate's litter for the longest
+  that any part of the walk had been refilling.
 - A rate is the bags taken from one finished cleanup to the next, over the days between. A measurement
   counts for half as much after 180 more days have been measured. Litter builds up without limit.
   Bags taken up to the day of a part's first clearing don't count toward its rate.
@@ -71,5 +68,4 @@
 - A crew that would come back less than a third full goes on a check instead, if that promises more.
   With nothing to check, and under half a bag to collect, it gets no outing. For a crew that can't
   fill one bag, half of what it can fill is enough. Bags are compared to the nearest thousandth.
-- A walk on unvisited bank is sized by what first visits have found, or at first by 20 bags a km.
-  That guess is never shown.
+- A walk on unvisited bank is sized by what that's expected to hold. That guess is never shown.

@@ -53,6 +53,11 @@ A plan assumes that a volunteer fills 3 bags and that a crew can cover 1,500 m. 
 It exits with 1 if an entry is refused or the file can't be used, 2 for a mistake in the command
 line, and 3 if the output couldn't be written. NOTES.md has the rules behind the estimates and plans.
 
+## Limits
+- What unvisited bank holds is only a guess. It's the average of all first visits, along with a made-up
+  one that found 20 bags on a kilometre. It sizes walks on unvisited bank, and sways the shares and
+  estimates of the first cleanup there.
+
 ## What's proved
 These hold for any entries and any date, whenever the command gives an answer. Each says where its
 proof stops, if that's short of what you see.

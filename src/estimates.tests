@@ -7,7 +7,6 @@ import ./survey { Part, Survey }
 import ./bags
 
 // Amounts are in bags on the whole cell, and rates in bags a day.
-const starting_backlog = 2.0
 const starting_rate = 0.5 / 7.0
 const trace_rate = 0.01 / 7.0
 
@@ -64,13 +63,8 @@ fn Model.average_rate(self) -> F64 {
 
 fn Model.expected(self, cell: Cell, days: F64) -> F64 {
   if cell.last_visit is not none { return cell.left + cell.rate(@average_rate()) * days }
-  backlog = if @first_hauls.is_empty() {
-    starting_backlog
-  } else {
-    @first_hauls.sum() / F64(@first_hauls.size)
-  }
-
-  max(backlog, @average_rate() * days)
+  bags_a_metre = (20.0 + @first_hauls.sum()) / (1000.0 + 100.0 * F64(@first_hauls.size))
+  max(100.0 * bags_a_metre, @average_rate() * days)
 }
 
 // An unvisited cell has had as long as any other on the walk.

@@ -1,6 +1,7 @@
 import ./samples { Crew, Month, Notice, Notices, ShortReach, Side, Sizes, Walk }
 import ./samples { day, finished, flood, north, north_book }
 import ./bags
+import ./logbook { Bank }
 
 fn plan_for(book: Logbook, on: Int, take sizes: List<Volunteers>) -> Plan {
   plan(book, day(on), Crews { sizes, bags_each: 3.0, reach: 1500 })
@@ -87,10 +88,23 @@ test "a check that can fill its crew on the way does" {
   expect plan_for(book, 107, [4]).stretch_for(0) == north(1620, 3120)
 }
 
+// Adds a long, flooded bank whose one visit offsets the starting guess. Unvisited bank is then
+// expected to hold as much a metre as the book's first cleanup found.
+fn trusting_first_visit(take book: Logbook) -> Logbook {
+  first = copy book.cleanups[0]
+  far = Bank { name: "far", length: first.stretch.span.length() * 10_000 - 1000 }
+  book.cleanups.push(
+    finished(0, far.whole(), bags.Hundredths.units(first.bags.units * 10_000 - 2000))
+  )
+  book.closures.push(flood(0, 999, far.whole()))
+  book.banks.push(far)
+  book
+}
+
 test "a crew with little to collect only goes on a check if that promises more" {
   // Two bags are waiting, and the unvisited half is expected to have what the first visit found.
   first_haul: bags.Bags = each(1, 3)
-  book = north_book(800, [finished(0, north(0, 400), first_haul)])
+  book = trusting_first_visit(north_book(800, [finished(0, north(0, 400), first_haul)]))
   planned = plan(book, day(7), Crews { sizes: [4], bags_each: 3.0, reach: 400 })
   expect (planned.outings[0].goal is :check) == (first_haul == 3)
 }
@@ -237,13 +251,13 @@ test "a crew that's exactly full at the end of a part stops there" {
   book = north_book(800, [samples.unfinished(0, north(0, 100), 0.23)])
   flooded = Logbook { ..book, closures: [flood(0, 0, north(300, 800))] }
   crews = Crews { sizes: [2], bags_each: 0.23, reach: 201 }
-  expect plan(flooded, day(28), crews).spare_check == north(100, 300)
+  expect plan(trusting_first_visit(flooded), day(28), crews).spare_check == north(100, 300)
 }
 
 test "a walk on unvisited bank is sized by what first visits found" {
-  // The first visit found 60 bags a kilometre. The second plays no part.
+  // With the starting guess, that's 50 bags on 1,500 m. The second visit plays no part.
   book = north_book(3000, [finished(0, north(0, 500), 30), finished(7, north(0, 500), 1)])
-  expect plan_for(book, 7, [4]).stretch_for(0) == north(500, 700)
+  expect plan_for(book, 7, [4]).stretch_for(0) == north(500, 860)
 }
 
 // Each metre of the generated banks, or none once it's closed or given to a crew.
@@ -383,6 +397,7 @@ test "a crew's goal depends on the bags, and not on how many metres they lie on"
     samples.unfinished(0, half, bags.Hundredths.units(200 * left_behind)),
   ])
 
-  planned = plan(book, day(0), Crews { sizes: [size], bags_each: 3.0, reach: length })
+  crews = Crews { sizes: [size], bags_each: 3.0, reach: length }
+  planned = plan(trusting_first_visit(book), day(0), crews)
   expect (planned.outings[0].goal is :check) == (left_behind < size and left_behind < on_unvisited)
 }

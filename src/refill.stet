@@ -1,9 +1,8 @@
 // How fast a part of the bank refills, and how much litter is waiting there. Amounts are in bags a
 // metre and rates in bags a metre a day, so they don't depend on where the bank is split.
 
-// The guesses that are used until something has been measured.
+// The guess that's used until a rate has been measured.
 const starting_rate = 5.0 / 1000.0 / 7.0  // 5 bags a kilometre a week
-const starting_backlog = 20.0 / 1000.0    // 20 bags a kilometre
 
 // A measurement counts for half as much once this many more days have been measured.
 const half_life_days = 180.0
@@ -26,16 +25,15 @@ fn Buildup.rate(self) -> F64? {
 // Averages over all the banks, which stand in for a part that has no measurements of its own.
 pub type Averages {
   measured: Buildup = Buildup {},  // Each part counts once for each of its metres.
-  first_visit_bags: F64 = 0.0,
-  first_visit_metres: F64 = 0.0,
+  // These begin with a guess of 20 bags on a kilometre, so a few metres can't decide the average.
+  first_visit_bags: F64 = 20.0,
+  first_visit_metres: F64 = 1000.0,
 }
 
 pub fn Averages.new() -> Averages { Averages {} }
 
 // A guess at what's waiting where nobody has been.
-pub fn Averages.backlog(self) -> F64 {
-  if @first_visit_metres > 0.0 { @first_visit_bags / @first_visit_metres } else { starting_backlog }
-}
+pub fn Averages.backlog(self) -> F64 { @first_visit_bags / @first_visit_metres }
 
 pub fn Averages.add_first_visit(edit self, taken: F64, metres: F64) {
   @first_visit_bags += taken * metres
