@@ -278,6 +278,23 @@ test "a heap on one first visit doesn't make the next seem to leave hundreds" wi
   })
 }
 
+test "the hint for ending a flood names the file that it's in" with scenarios {
+  entries = [
+    "bank north 500 --file 'river wye.json'",
+    "bank north 500 -f Wye_2-a.json",
+    "bank north 500",
+  ]
+  with_entries(entries, () => {
+    expect litter("flood north --date 2026-12-01 --file 'river wye.json'") == """
+      Entry 1: all of north from 2026-12-01, flooded until further notice.
+      When it's over, run: litter end 1 --file 'river wye.json'
+      """
+    expect litter("close north -f ./Wye_2-a.json").ends_with(" end 1 --file ./Wye_2-a.json")
+    expect litter("close north --file litter.json").ends_with(" end 1 --file litter.json")
+    expect litter("close north").ends_with(" end 2")
+  })
+}
+
 test "removing a mistake undoes all that came of it" with scenarios {
   with_north_bank(() => {
     _ = litter("cleanup north 0-1000 20 finished --date 2026-05-04")
