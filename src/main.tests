@@ -1,5 +1,6 @@
 // These tests run the real main on a simulated machine.
 import json
+import shlex
 import time
 import server/scenarios { CommandResult, check_all_or_nothing, check_concurrent, move_clock }
 import server/scenarios { read_file, run_command, write_file }
@@ -292,6 +293,33 @@ test "the hint for ending a flood names the file that it's in" with scenarios {
     expect litter("close north -f ./Wye_2-a.json").ends_with(" end 1 --file ./Wye_2-a.json")
     expect litter("close north --file litter.json").ends_with(" end 1 --file litter.json")
     expect litter("close north").ends_with(" end 2")
+  })
+}
+
+// The first five need no quotes. A shell or the command line might take the rest to mean something.
+const name_characters: [Str] = [
+  "w", "7", ".", "_", "-", "=", " ", "'", "\"", "\\", "$", "*", ";", "#", "~", "@", "é", "\n",
+]
+
+type NameCharacter = Int where 0 <= it < 18
+type NameStart = List<NameCharacter> where it.size <= 4
+
+test "running the hint ends that closure, and no other" (start: NameStart, cause: logbook.Cause)
+    with scenarios {
+  with_entries(["bank north 500", "close north"], () => {
+    name = "{start.map(at => name_characters[at]).join("")}wye.json"
+    option = shlex.quote("--file={name}")
+    usual = read_file("litter.json")
+    _ = litter("bank north 500 {option}")
+    entered = litter("{if cause is :flooded { "flood" } else { "close" }} north {option}")
+    hint = entered.cut_text("run: litter ").1 else panic("it has no last day")
+    _ = litter(hint)
+    expect read_file("litter.json") == usual
+    expect not litter("log {option}").contains("further notice")
+
+    // A real shell does more to a bare word than this one does.
+    is_plain = start.all(at => at <= 4)
+    expect hint.ends_with(if is_plain { name } else { "wye.json'" })
   })
 }
 
