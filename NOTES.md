@@ -38,6 +38,9 @@
   that they were entered, and before a flood that begins that day.
 - The last day of a flood or a closure is still off limits. Ending one leaves any others in force.
   One that's already over keeps its last day, unless `--until` gives another.
+- If a file was named, the hint for ending a flood or a closure ends with `--file` and that name. A name
+  with anything but ASCII letters, digits and `/._-` is in single quotes, and one that begins with a
+  dash follows `--file=`. A name that isn't UTF-8 isn't shown exactly, and has to be typed again.
 - A file that's damaged is reported, and never overwritten.
 
 ### Estimates

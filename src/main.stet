@@ -5,7 +5,7 @@ import system
 import time { Date }
 import zone
 import ./bags { Bags, Hundredths }
-import ./logbook { Bank, Cause, Cleanup, Closure, Length, Logbook, Name, Outcome }
+import ./logbook { Bank, Cause, Cleanup, Closure, Entry, Length, Logbook, Name, Outcome }
 import ./plans { Crews, Volunteers }
 import ./reports
 import ./routes { Reach }
@@ -99,7 +99,7 @@ fn enter_bank(edit book: Logbook, bank: Bank) -> Text {
   "{bank.name} runs from 0 to {bank.length} m.\n"
 }
 
-fn enter_cleanup(edit book: Logbook, report: Report, today: Date) -> Text {
+fn enter_cleanup(edit book: Logbook, report: Report, today: Date) -> Entry {
   entry = Cleanup {
     number: 0,
     date: report.date else today,
@@ -108,10 +108,10 @@ fn enter_cleanup(edit book: Logbook, report: Report, today: Date) -> Text {
     outcome: report.outcome,
   }
 
-  reports.entered(:cleanup(book.add_cleanup(entry, today)))
+  :cleanup(book.add_cleanup(entry, today))
 }
 
-fn enter_closure(edit book: Logbook, cause: Cause, notice: Notice, today: Date) -> Text {
+fn enter_closure(edit book: Logbook, cause: Cause, notice: Notice, today: Date) -> Entry {
   entry = Closure {
     number: 0,
     cause,
@@ -121,7 +121,7 @@ fn enter_closure(edit book: Logbook, cause: Cause, notice: Notice, today: Date) 
     last_day: notice.until,
   }
 
-  reports.entered(:closure(book.add_closure(entry)))
+  :closure(book.add_closure(entry))
 }
 
 fn show_status(book: Logbook, status: Status, today: Date) -> Text {
@@ -135,8 +135,8 @@ fn show_plan(book: Logbook, request: Request, today: Date) -> Text {
   reports.plan(crews, plans.plan(book, request.date else today, crews))
 }
 
-// Returns what to print.
-fn run(command: Command, path: Path) -> Text {
+// Returns what to print. `file` is the name that was given for the path, if any.
+fn run(command: Command, path: Path, file: Text?) -> Text {
   // A command is saved in one go, and one that only shows something saves nothing.
   claim storage.change.calls.size <= 1
   claim if command is :status(_) | :plan(_) | :log { storage.change never called }
@@ -146,13 +146,17 @@ fn run(command: Command, path: Path) -> Text {
   match command {
     :bank(name, length) =>
       storage.change(path, (edit book) => enter_bank(edit book, Bank { name, length }))
-    :cleanup(report) => storage.change(path, (edit book) => enter_cleanup(edit book, report, today))
-    :flood(notice) =>
-      storage.change(path, (edit book) => enter_closure(edit book, :flooded, notice, today))
-    :close(notice) =>
-      storage.change(path, (edit book) => enter_closure(edit book, :closed, notice, today))
+    :cleanup(report) => storage.change(path, (edit book) => {
+      reports.entered(enter_cleanup(edit book, report, today), file)
+    })
+    :flood(notice) => storage.change(path, (edit book) => {
+      reports.entered(enter_closure(edit book, :flooded, notice, today), file)
+    })
+    :close(notice) => storage.change(path, (edit book) => {
+      reports.entered(enter_closure(edit book, :closed, notice, today), file)
+    })
     :end(number, end) => storage.change(path, (edit book) => {
-      reports.entered(:closure(book.end_closure(number, end.until, today)))
+      reports.entered(:closure(book.end_closure(number, end.until, today)), file)
     })
     :status(status) => show_status(storage.load(path), status, today)
     :plan(request) => show_plan(storage.load(path), request, today)
@@ -168,7 +172,7 @@ fn run(command: Command, path: Path) -> Text {
 fn main() -> u8 {
   options = cli.read<Options>("litter") catch e { return cli.report(e) }
   path: Path = options.file?.path() else "litter.json"
-  output = run(options.command, path) catch failure {
+  output = run(options.command, path, options.file?.text()) catch failure {
     message: Text = match failure {
       logbook.Refusal(refusal) => refusal.message()
       storage.Damaged(damaged) => "{path} is damaged, and was left as it is: {damaged.reason}"

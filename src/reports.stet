@@ -33,10 +33,22 @@ fn summary(entry: Entry) -> Text {
   }
 }
 
-pub fn entered(entry: Entry) -> Text {
+// The option that names this file again, as it would be typed in a shell.
+fn file_option(name: Str) -> Text {
+  is_plain = name.chars.all(c => c is 'a'..='z' | 'A'..='Z' | '0'..='9' | '/' | '.' | '_' | '-')
+  word: Text = if is_plain { name } else { "'{name.replace("'", `'\''`)}'" }
+
+  // As a separate word, a name that begins with a dash would be refused.
+  if name.starts_with("-") { "--file={word}" } else { "--file {word}" }
+}
+
+// `file` is the name that was given on the command line, if any.
+pub fn entered(entry: Entry, file: Text?) -> Text {
   var text = "Entry {summary(entry)}.\n"
   if entry is :closure(closure) and closure.last_day is none {
-    text.add("When it's over, run: litter end {closure.number}\n")
+    text.add("When it's over, run: litter end {closure.number}")
+    if file is some(name) { text.add(" {file_option(name)}") }
+    text.add("\n")
   }
 
   text
