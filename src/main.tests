@@ -323,6 +323,33 @@ test "running the hint ends that closure, and no other" (start: NameStart, cause
   })
 }
 
+const heaps: [Str] = [
+  "bank north 1000",
+  "cleanup north 0-1000 2 finished --date 2026-12-01",
+  "cleanup north 500-501 200 unfinished --date 2026-12-20",
+  "cleanup north 600-601 7.98 unfinished --date 2026-12-20",
+  "cleanup north 700-701 8 unfinished --date 2026-12-20",
+  "close north 0-100 --date 2026-12-10",
+]
+
+test "a plan says which crews can't take all the litter that they're sent to" with scenarios {
+  with_entries(heaps, () => {
+    expect litter("plan 1 1 1 --date 2026-12-20") == """
+      Outings for 2026-12-20
+      Crew  People  Stretch        Walk  Bags       Why
+         1       1  north 500-501   1 m  about 100  most litter
+         2       1  north 600-601   1 m  about 4    most litter
+         3       1  north 700-701   1 m  about 4    most litter
+
+      Crew 1 can't take all the litter on north 500-501.
+      Crew 3 can't take all the litter on north 700-701.
+
+      Stay away from:
+        north 0-100, closed until further notice (entry 5)
+      """
+  })
+}
+
 test "removing a mistake undoes all that came of it" with scenarios {
   with_north_bank(() => {
     _ = litter("cleanup north 0-1000 20 finished --date 2026-05-04")
