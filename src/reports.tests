@@ -1,18 +1,35 @@
 // Reads the real main's output for generated logbooks, and judges it by the entries alone.
 import json
 import server/scenarios { run_command, write_file }
+import ./logbook { Cleanup, Logbook }
 import ./main as program
 import ./samples { Month, Notices, Side, Walk }
 import ./stretches { Span, Stretch }
 
 data Scene { walks: List<Walk>, notices: Notices, month: Month }
 
-// What a command prints on the scene's date.
-fn Scene.output(self, command: Str) -> Text {
+// A walk that's shrunk to a metre for each 100, so that it makes a heap, or cuts a very short part.
+data Spot { walk: Walk }
+type Spots = List<Spot> where it.size <= 6
+
+fn Spot.cleanup(self) -> Cleanup {
+  var cleanup = @walk.cleanup()
+  span = cleanup.stretch.span
+  cleanup.stretch.span = Span { from: span.from / samples.step, to: span.to / samples.step }
+  cleanup
+}
+
+fn Scene.book(self, spots: [Spot] = []) -> Logbook {
   var book = samples.generated_book([])
   for walk in @walks { _ = book.add_cleanup(walk.cleanup(), samples.month(5)) }
+  for spot in spots { _ = book.add_cleanup(spot.cleanup(), samples.month(5)) }
   for notice in @notices { _ = book.add_closure(notice.closure()) }
-  write_file("litter.json", json.encode(book))
+  book
+}
+
+// What a command prints on the scene's date.
+fn Scene.output(self, command: Str, spots: [Spot] = []) -> Text {
+  write_file("litter.json", json.encode(@book(spots)))
   outcome = run_command("{command} --date {samples.month(@month)}")
   expect outcome.stderr == "" and outcome.exit_code == 0
   outcome.stdout
@@ -119,6 +136,14 @@ fn Scene.unvisited_metres(self, stretch: Stretch) -> Int {
   count
 }
 
+fn waiting_on_visited(stretch: Stretch, known: Survey) -> F64 {
+  known.parts.filter(part => part.stretch.overlaps(stretch)).sum(part => {
+    metres =
+      min(part.stretch.span.to, stretch.span.to) - max(part.stretch.span.from, stretch.span.from)
+    (known.waiting(part) else 0.0) * F64(metres) / part.metres()
+  })
+}
+
 // Only the visited metres of an outing count toward its figure.
 fn Scene.check_figure(self, stretch: Stretch, cell: Str) {
   unvisited = @unvisited_metres(stretch)
@@ -129,13 +154,7 @@ fn Scene.check_figure(self, stretch: Stretch, cell: Str) {
 
   (figure, rest) = cell.trim_prefix("about ").cut(',')
   if unvisited == 0 { expect rest is none } else { expect rest == " plus {unvisited} m unknown" }
-  known = Survey.of(samples.generated_book(@walks, @notices), samples.month(@month))
-  waiting = known.parts.filter(part => part.stretch.overlaps(stretch)).sum(part => {
-    metres =
-      min(part.stretch.span.to, stretch.span.to) - max(part.stretch.span.from, stretch.span.from)
-    (known.waiting(part) else 0.0) * F64(metres) / part.metres()
-  })
-
+  waiting = waiting_on_visited(stretch, Survey.of(@book(), samples.month(@month)))
   expect (read_figure(figure) - waiting).abs() < 0.500001
 }
 
@@ -179,5 +198,42 @@ test "a printed plan keeps the rules" (
     }
 
     expect output.count("(entry ") == scene.notices.count(each => each.is_in_force(scene.month))
+  })
+}
+
+type Quarters = Int where 1 <= it <= 12
+
+test "we're told of each crew that's sent to a bag more than it can fill, and of no other" (
+  scene: Scene,
+  spots: Spots,
+  sizes: samples.Sizes,
+  quarters_each: Quarters,
+) with scenarios {
+  scenarios.run(program.main, autostart: false, () => {
+    bags_each = F64(quarters_each) / 4.0
+    output =
+      scene.output("plan {sizes.map(size => "{size}").join(" ")} --bags-each {bags_each}", spots)
+    known = Survey.of(scene.book(spots), samples.month(scene.month))
+    var warnings = List<Text>()
+    for crew, size in sizes {
+      cell = cells_of(output.lines()[2 + crew])[2]
+      if cell == "none" { continue }
+      excess = waiting_on_visited(read_stretch(cell), known) - F64(size) * bags_each
+      warning = "Crew {crew + 1} can't take all the litter on {cell}."
+
+      // Plans compare bags in thousandths.
+      if output.contains(warning) {
+        expect excess > 0.999
+        warnings.push(warning)
+      } else {
+        expect excess < 1.0 - 1e-9
+      }
+    }
+
+    // They're the first paragraph after the table.
+    expect output.count("can't take") == warnings.size
+    if not warnings.is_empty() {
+      expect output.trim_end().split_text("\n\n").get(1) == warnings.join("\n")
+    }
   })
 }
