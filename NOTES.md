@@ -8,9 +8,6 @@
   a flood leaves nothing. It could instead leave a fixed amount, or make the bank due for a check.
 - **How much can a crew do?** The spec's reports don't include the crew's size, so this can't be
   learned. A plan assumes 3 bags a volunteer and 1,500 m a crew, and has options for both.
-- **What if one metre holds more than a crew can take?** Rule 5 says that no outing is too big, but a
-  walk is whole metres. Here its last metre may overfill the crew, so a heap of 100 bags can go to
-  one volunteer, with that figure shown. Otherwise no plan would ever mention it.
 - **Is a scrap of bank worth a check?** Here it is. If one metre is all that's overdue, a crew of ten
   may get just that metre while litter waits elsewhere. It could go to anyone who has time instead.
 - **When is a lone crew's turn to check?** Here it goes by the days that have any cleanup. If there are
@@ -22,7 +19,9 @@
 2. An unfinished cleanup never resets a stretch to clean.
 3. Bank that nobody has visited is shown as unknown.
 4. No crew is sent to a stretch that's closed or flooded that day.
-5. Two crews are never sent to the same place, and no outing is too big for its crew.
+5. Two crews are never sent to the same place, and only a walk's last metre may overfill its crew. When
+   the bags expected on an outing's visited bank are at least one more than its crew can fill, the plan
+   says so.
 6. Places that nobody has checked lately keep turning up in plans. If we carry out the checks that
    plans give us, no open bank is passed over for ever.
 7. What we've entered is never lost or half saved.
@@ -60,6 +59,8 @@
 ### Plans
 - An outing is one unbroken stretch, which ends on the metre that should fill the crew's last bag. Of
   two that promise as many bags, the shorter wins.
+- A heap on one metre is still recommended. The warnings that crews can't take it all name each whole
+  outing, and come in crew order, straight under the table and before any other note.
 - The largest crew chooses first, so the total for all the crews may not be the best possible.
 - Bank is due for a check 90 days after its last visit. A check covers as many overdue metres as it
   can, each counted by its days unseen. If two tie, the most bags wins. Unvisited bank counts as

@@ -41,6 +41,9 @@ See what's known, and then plan for crews of 8, 5 and 3 people:
     Stay away from:
       south 0-400, closed until further notice (entry 6)
 
+If a crew is expected to find a bag or more beyond what it can fill, as at a heap, a line under the
+table says so.
+
 A plan assumes that a volunteer fills 3 bags and that a crew can cover 1,500 m. `--bags-each` and
 `--reach` change those. A flood or a closure with no range covers the whole bank, and one with no
 `--until` lasts until you end it.
@@ -106,6 +109,8 @@ proof stops, if that's short of what you see.
   on generated cleanups, floods and closures, and tried on a simulated river, but not yet on a real one.
 - That each walk stays on its bank and is the best that's left, whether it's to collect or to check,
   which crews go on checks, and that the place for anyone who has time fits the crew's bags.
+- That a plan warns of each crew that's expected to find a bag more than it can fill, and of no other.
+- That running the hint for a flood or a closure ends that one, in the file that was named.
 - Reading the command line, and the rest of the printing. What `status` and `plan` print for generated
   logbooks is read back and checked against the entries, so that a partly unvisited walk, say, only
   has a figure for its visited metres.

@@ -25,6 +25,12 @@ pub data Outing {
   route: Route,
 }
 
+// Whether the crew should find at least a bag more than it can fill, on the bank that's been
+// visited.
+pub fn Outing.overfills(self, crews: Crews) -> Bool {
+  thousandths(@route.tally.bags - crews.capacity(@crew).bags) >= thousandths(1.0)
+}
+
 pub data Plan {
   date: Date,
   outings: List<Outing>,    // A crew has none if there's nothing left that's worth its trip.

@@ -167,6 +167,12 @@ pub fn plan(crews: Crews, planned: Plan) -> Text {
 
   var text = "Outings for {planned.date}\n"
   text.add(unicode.format_table(rows, [:right, :right, :left, :right]))
+  overfull = planned.outings.filter(each => each.overfills(crews)).sorted_by(each => each.crew)
+  if not overfull.is_empty() { text.add("\n") }
+  for outing in overfull {
+    text.add("Crew {outing.crew + 1} can't take all the litter on {outing.route.stretch}.\n")
+  }
+
   if planned.outings.size < crews.sizes.size {
     text.add("\nThere isn't enough litter on open bank for every crew.\n")
   }
