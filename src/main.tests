@@ -350,6 +350,24 @@ test "a plan says which crews can't take all the litter that they're sent to" wi
   })
 }
 
+test "a short unfinished part doesn't look clean" with scenarios {
+  entries = [
+    "bank north 1000",
+    "cleanup north 0-1000 2 unfinished --date 2026-12-01",
+    "close north 0-2 --date 2026-12-01",
+  ]
+  with_entries(entries, () => {
+    expect litter("status --date 2026-12-01") == """
+      Stretch       State                     Last cleared  Refill  Waiting  Collected  Notes
+      north 0-2     unfinished on 2026-12-01  never              ?     ~0.1       0.00  closed until further notice (entry 2)
+      north 2-1000  unfinished on 2026-12-01  never              ?    ~18.0       2.00
+
+      Collected up to 2026-12-01: 2 bags.
+      Refill is in bags per km per week. ~ marks a guess, until a part is cleared twice.
+      """
+  })
+}
+
 test "removing a mistake undoes all that came of it" with scenarios {
   with_north_bank(() => {
     _ = litter("cleanup north 0-1000 20 finished --date 2026-05-04")
