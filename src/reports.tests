@@ -126,6 +126,27 @@ test "a printed status keeps the rules" (scene: Scene, only: Side?) with scenari
   })
 }
 
+test "no unfinished part looks clean, and the rest show their estimates" (
+  scene: Scene,
+  spots: Spots,
+) with scenarios {
+  scenarios.run(program.main, autostart: false, () => {
+    output = scene.output("status", spots)
+    known = Survey.of(scene.book(spots), samples.month(scene.month))
+    for at, part in known.parts {
+      waiting = known.waiting(part) else continue
+      cells = cells_of(output.lines()[1 + at])
+      expect cells[4].starts_with("~") == (cells[3] == "?")
+      shown = read_figure(cells[4].trim_prefix("~"))
+      if cells[1].starts_with("unfinished") and waiting < 0.1 {
+        expect shown == 0.1
+      } else {
+        expect (shown - waiting).abs() < 0.050001
+      }
+    }
+  })
+}
+
 fn Scene.unvisited_metres(self, stretch: Stretch) -> Int {
   walks = @walks_on(stretch).map(walk => walk.place.stretch().span)
   var count = 0
