@@ -16,7 +16,7 @@
 
 ## Rules that must always hold
 1. The bags shared among stretches add up exactly to the bags that we reported.
-2. An unfinished cleanup never resets a stretch to clean.
+2. An unfinished cleanup never resets a stretch to clean, and an unfinished stretch never looks clean.
 3. Bank that nobody has visited is shown as unknown.
 4. No crew is sent to a stretch that's closed or flooded that day.
 5. Two crews are never sent to the same place, and only a walk's last metre may overfill its crew. When
@@ -54,6 +54,7 @@
 - A part with no rate of its own uses the average of all the banks, or at first 5 bags a km a week.
 - An unfinished cleanup can raise a rate, but not lower it. It's taken to leave the most of: what was
   expected less what it took, half of what it took, and one bag.
+- A status shows at least 0.1 waiting on an unfinished part. Plans and shares use the estimate itself.
 - Floods that begin on the same day count as one where they overlap.
 
 ### Plans

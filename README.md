@@ -105,7 +105,7 @@ proof stops, if that's short of what you see.
 
 ## What's only tested
 - The refill rates, the bags waiting and the size of each share, including that an unfinished stretch
-  always has some waiting, though a short part's may print as 0.0. They're compared with a plain model
+  always has some waiting, and shows at least 0.1 in a status. They're compared with a plain model
   on generated cleanups, floods and closures, and tried on a simulated river, but not yet on a real one.
 - That each walk stays on its bank and is the best that's left, whether it's to collect or to check,
   which crews go on checks, and that the place for anyone who has time fits the crew's bags.

@@ -115,7 +115,10 @@ fn status_row(survey: Survey, part: Part) -> List<Text> {
 
   last_cleared: Text = if part.condition.last_cleared() is some(date) { "{date}" } else { "never" }
   rate = part.refill.learned_rate().map(daily => (daily * 1000.0 * 7.0).to_fixed(1))
-  bags = survey.waiting(part) else panic("a part that was visited has an estimate")
+  estimate = survey.waiting(part) else panic("a part that was visited has an estimate")
+
+  // A short part's share of what a crew left could round to 0.0, and look clean.
+  bags = if part.condition is :unfinished(_, _) { max(estimate, 0.1) } else { estimate }
   waiting: Text = if rate is none { "~{bags.to_fixed(1)}" } else { bags.to_fixed(1) }
   ["{part.stretch}", state, last_cleared, rate else "?", waiting, "{part.collected}", notes]
 }
