@@ -1,18 +1,10 @@
 # Notes
 
 ## Open questions about the spec
-- **How is a place named?** The spec doesn't say. Here a bank has a name and a length, and a stretch
-  is a range of metres along it. The two sides of a river are two banks.
-- **What does a flood do?** Here it keeps crews away until someone enters its last day, and leaves as
-  much litter as 30 ordinary days. That figure is a guess, and isn't learned. On bank whose rate is 0,
-  a flood leaves nothing. It could instead leave a fixed amount, or make the bank due for a check.
-- **How much can a crew do?** The spec's reports don't include the crew's size, so this can't be
-  learned. A plan assumes 3 bags a volunteer and 1,500 m a crew, and has options for both.
-- **Is a scrap of bank worth a check?** Here it is. If one metre is all that's overdue, a crew of ten
-  may get just that metre while litter waits elsewhere. It could go to anyone who has time instead.
-- **When is a lone crew's turn to check?** Here it goes by the days that have any cleanup. If there are
-  always three of those between plans, its turn comes every time or never. Remembering which outings
-  were checks would mend that.
+- **Should the advice to add a bank name the file too?** Only the hint for ending a flood or a closure
+  does. "litter bank NAME METRES" has to be filled in by hand, and without `--file` it goes to litter.json.
+- **May a plan say "about 0" for unfinished bank?** It does if a walk should find under half a bag,
+  since the least figure of 0.1 was only asked of a status.
 
 ## Rules that must always hold
 1. The bags shared among stretches add up exactly to the bags that we reported.
@@ -28,6 +20,8 @@
 
 ## Other rules
 ### Entries
+- A bank has a name and a length, and a stretch is a range of metres along it. The two sides of a
+  river are two banks.
 - A bank's name is matched whatever its case. Entering it again changes its length, but not to less
   than its entries need.
 - A range may be given either way round. Bags may have two decimal places, and may be 0.
@@ -55,9 +49,12 @@
 - An unfinished cleanup can raise a rate, but not lower it. It's taken to leave the most of: what was
   expected less what it took, half of what it took, and one bag.
 - A status shows at least 0.1 waiting on an unfinished part. Plans and shares use the estimate itself.
+- A flood keeps crews away until its last day, and leaves as much litter as 30 ordinary days. That
+  figure isn't learned. On bank whose rate is 0, a flood leaves nothing.
 - Floods that begin on the same day count as one where they overlap.
 
 ### Plans
+- A volunteer fills 3 bags and a crew covers 1,500 m, unless options say otherwise. Neither is learned.
 - An outing is one unbroken stretch, which ends on the metre that should fill the crew's last bag. Of
   two that promise as many bags, the shorter wins.
 - A heap on one metre is still recommended. The warnings that crews can't take it all name each whole
@@ -68,8 +65,10 @@
   unseen for 365 days, or since the earliest cleanup on any bank if that's longer.
 - When open bank that no earlier-choosing crew has taken is more than 365 days unseen, a check must
   include at least one metre of whichever has gone longest. So must the place for anyone who has time.
+- Any overdue bank is worth a check, even if it's one metre and litter is waiting elsewhere.
 - One crew in three goes on a check, rounded down, and one of two. They're the smallest. A lone crew
-  goes on every third day out. If no crew goes, the plan names a place for anyone who has time.
+  goes on every third day out, counting the days that have any cleanup. If no crew goes, the plan names
+  a place for anyone who has time.
 - A crew that would come back less than a third full goes on a check instead, if that promises more.
   With nothing to check, and under half a bag to collect, it gets no outing. For a crew that can't
   fill one bag, half of what it can fill is enough. Bags are compared to the nearest thousandth.

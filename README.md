@@ -60,6 +60,14 @@ line, and 3 if the output couldn't be written. NOTES.md has the rules behind the
 - What unvisited bank holds is only a guess. It's the average of all first visits, along with a made-up
   one that found 20 bags on a kilometre. It sizes walks on unvisited bank, and sways the shares and
   estimates of the first cleanup there.
+- A flood is guessed to leave as much litter as 30 ordinary days, whatever its size. That isn't learned,
+  and on bank whose rate is 0 it comes to nothing.
+- A scrap of bank may get a check. If one metre is all that's overdue, a crew of ten may get just that
+  metre while litter waits elsewhere.
+- A lone crew checks on every third day out, counting the days that have any cleanup. If there are
+  always three of those between plans, its turn comes every time or never. When it doesn't go, the
+  check is left to anyone who has time.
+- The largest crew chooses first, so the total for all the crews may not be the best possible.
 
 ## What's proved
 These hold for any entries and any date, whenever the command gives an answer. Each says where its
