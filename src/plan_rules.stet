@@ -115,7 +115,8 @@ spec fn has_outing(outings: [Outing], crew: Int) -> Bool {
   any outing in outings { outing.crew == crew }
 }
 
-// Whether each metre of a stretch is in an outing, or is still free and marked for a check.
+// Whether each metre of a stretch is in an outing, or is still free and marked as that many days
+// unseen.
 spec fn is_accounted_for(stretch: Stretch, days: Int, outings: [Outing], free: [Piece]) -> Bool {
   every metre: Int {
     if stretch.holds(stretch.bank, metre) {

@@ -113,10 +113,7 @@ pub fn plan(book: Logbook, date: Date, crews: Crews) -> Plan {
         or any outing in outings { meets_overdue(outing.route.stretch, survey) }
     }
 
-    invariant every outing in outings {
-      if outing.goal is :check { meets_overdue(outing.route.stretch, survey) }
-    }
-
+    // A check is judged by what was free when its crew chose, so later crews can't spoil it.
     invariant every at, outing in outings {
       if outing.goal is :check {
         passes_none_over(outing.route.stretch, outings[..at], survey, book)
@@ -132,8 +129,6 @@ pub fn plan(book: Logbook, date: Date, crews: Crews) -> Plan {
     invariant if routes.has_neglect(free) {
       every done in largest_first[..rank] { has_outing(outings, done) }
     }
-
-    invariant every outing in outings { admits_unknown(outing.route, survey) }
 
     wanted: Goal = if rank < collectors { :collect } else { :check }
     (goal, route) = choose(free, crews.capacity(crew), wanted) else continue
