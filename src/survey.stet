@@ -209,6 +209,9 @@ pub fn Survey.of(book: Logbook, date: Date) -> Survey {
   }
 
   cleanups = in_date_order(book.cleanups, date)
+
+  // Sorting doesn't change the total. This step saves the prover a long search.
+  prove total_reported(cleanups) == total_reported(book.cleanups.filter(each => each.date <= date))
   floods = book.closures.filter(each => each.cause is :flooded and each.first_day <= date)
   closures = book.closures.filter(each => each.is_in_force(date))
   named = cleanups.map(each => each.stretch) + (floods + closures).map(each => each.stretch())
