@@ -1,10 +1,7 @@
 # Notes
 
 ## Open questions about the spec
-- **Should the advice to add a bank name the file too?** Only the hint for ending a flood or a closure
-  does. "litter bank NAME METRES" has to be filled in by hand, and without `--file` it goes to litter.json.
-- **May a plan say "about 0" for unfinished bank?** It does if a walk should find under half a bag,
-  since the least figure of 0.1 was only asked of a status.
+None.
 
 ## Rules that must always hold
 1. The bags shared among stretches add up exactly to the bags that we reported.
@@ -15,8 +12,11 @@
    the bags expected on an outing's visited bank are at least one more than its crew can fill, the plan
    says so.
 6. Places that nobody has checked lately keep turning up in plans. If we carry out the checks that
-   plans give us, no open bank is passed over for ever.
+   plans give us, open bank is only passed over for ever where plans say there's no way in.
 7. What we've entered is never lost or half saved.
+8. On a bank with gates, everyone can get from their gate to all of their stretch, within the carry and
+   without crossing closed or flooded bank.
+9. Adding, moving or removing a gate never changes an entry.
 
 ## Other rules
 ### Entries
@@ -34,7 +34,20 @@
 - If a file was named, the hint for ending a flood or a closure ends with `--file` and that name. A name
   with anything but ASCII letters, digits and `/._-` is in single quotes, and one that begins with a
   dash follows `--file=`. A name that isn't UTF-8 isn't shown exactly, and has to be typed again.
+- The advice to add a bank doesn't name the file.
 - A file that's damaged is reported, and never overwritten.
+
+### Gates
+- A gate is at a metre from 0 to its bank's length, and has no entry number.
+- Its name is one line, begins with a letter of any alphabet and has no `-`. Any other is a mistake in
+  the command line, in a range and in `remove-gate` too.
+- Names belong to their bank, and match whatever their case. Entering one again moves that gate. It's
+  always shown in its first spelling.
+- These are refused, naming the gate: an unknown gate, one past the bank's end or on another's metre,
+  shortening a bank past one, and removing a bank that has one. If an entry is in the way too, it's the
+  gate that's named.
+- Either end of a range may be a gate on that bank. The entry is kept and shown in metres. Ends that turn
+  out the same are refused, while the same number twice is a mistake in the command line.
 
 ### Estimates
 - Bags are shared in hundredths, in proportion to the litter that each part was expected to hold. A
@@ -73,3 +86,19 @@
   With nothing to check, and under half a bag to collect, it gets no outing. For a crew that can't
   fill one bag, half of what it can fill is enough. Bags are compared to the nearest thousandth.
 - A walk on unvisited bank is sized by what that's expected to hold. That guess is never shown.
+- An outing with any unfinished bank says at least "about 1". Choices and warnings use the estimate itself.
+
+### Plans with gates
+- A gate serves a stretch of its bank when both ends are within the carry, and nothing in the stretch, or
+  between it and the gate, is closed or flooded that day. The carry is 750 m unless `--carry` says
+  otherwise. A gate at a closure's edge serves the open side.
+- Crews may walk past each other, and walking in doesn't use up reach.
+- On a bank with gates, one gate serves the whole of each outing, and of the place for anyone who has
+  time. A bank with no gates can be entered anywhere, but one whose gates are all cut off can't be entered.
+- Bank that no gate serves is left out of every choice, including which has been unseen longest.
+- Once any gate exists, the table ends with a column "Gate", which is blank on a bank with no gates. Of
+  the gates that serve a stretch, a plan names the one with the shortest carry from the farther end, and
+  on a tie the one at the lower metre.
+- "No way in to" lists all the open bank that no gate serves, on banks with gates. Neighbours are joined,
+  in bank order and then by metre. It follows every other note but "Stay away from". When it appears, the
+  note for a crew with no outing is "There isn't enough litter that crews can get to."
