@@ -368,6 +368,29 @@ test "a short unfinished part doesn't look clean" with scenarios {
   })
 }
 
+test "a short outing on unfinished bank doesn't look clean" with scenarios {
+  entries = [
+    "bank north 1000",
+    "cleanup north 0-1000 0 finished --date 2026-01-01",
+    "cleanup north 0-1000 0 finished --date 2026-02-01",
+    "cleanup north 10-1000 0 unfinished --date 2026-02-01",
+  ]
+
+  with_entries(entries, () => {
+    expect litter("plan 4 4 --reach 10 --date 2026-12-01") == """
+      Outings for 2026-12-01
+      Crew  People  Stretch      Walk  Bags     Why
+         1       4  north 10-20  10 m  about 1  not checked lately
+         2       4  north 20-30  10 m  about 1  not checked lately
+      """
+
+    // The figure doesn't make it worth a trip, and isn't given to the clean bank beside it.
+    expect litter("plan 4 --reach 10 --date 2026-02-02").contains("none")
+    _ = litter("close north 10-1000 --date 2026-12-01")
+    expect litter("plan 4 --date 2026-12-01").contains("north 0-10  10 m  about 0")
+  })
+}
+
 test "removing a mistake undoes all that came of it" with scenarios {
   with_north_bank(() => {
     _ = litter("cleanup north 0-1000 20 finished --date 2026-05-04")

@@ -23,6 +23,7 @@ pub data Outing {
   crew: Int,  // Its position among the crews.
   goal: Goal,
   route: Route,
+  has_unfinished: Bool,  // Whether the last crew on any of it left litter behind.
 }
 
 // Whether the crew should find at least a bag more than it can fill, on the bank that's been
@@ -138,7 +139,11 @@ pub fn plan(book: Logbook, date: Date, crews: Crews) -> Plan {
     }
 
     free = routes.without(free, route.stretch)
-    outings.push(Outing { crew, goal, route })
+    has_unfinished = survey.parts.any(part => {
+      part.condition is :unfinished(_, _) and part.stretch.overlaps(route.stretch)
+    })
+
+    outings.push(Outing { crew, goal, route, has_unfinished })
   }
 
   prove if routes.has_neglect(free) {

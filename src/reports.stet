@@ -136,11 +136,14 @@ pub fn status(survey: Survey, only_bank: Text?) -> Text {
 }
 
 // Unvisited bank is never given a figure, even though the plan had to guess one to size the walk.
-fn expected_bags(tally: Tally) -> Text {
+fn expected_bags(tally: Tally, has_unfinished: Bool) -> Text {
   claim (result == "unknown") == (tally.unvisited_metres == tally.metres)
 
   if tally.unvisited_metres == tally.metres { return "unknown" }
-  bags = "about {tally.bags.round().to_fixed(0)}"
+
+  // A short walk's share of what a crew left could round to 0, and look clean.
+  figure = if has_unfinished { max(tally.bags, 1.0) } else { tally.bags }
+  bags = "about {figure.round().to_fixed(0)}"
   if tally.unvisited_metres == 0 { bags } else { "{bags}, plus {tally.unvisited_metres} m unknown" }
 }
 
@@ -159,8 +162,8 @@ pub fn plan(crews: Crews, planned: Plan) -> Text {
     var row: List<Text> = ["{crew + 1}", "{size}"]
     if planned.outings.first_where(each => each.crew == crew) is some(outing) {
       tally = outing.route.tally
-      row.append(["{outing.route.stretch}", "{tally.metres} m", expected_bags(tally)])
-      row.push(reason_for(outing))
+      bags = expected_bags(tally, outing.has_unfinished)
+      row.append(["{outing.route.stretch}", "{tally.metres} m", bags, reason_for(outing)])
     } else {
       row.push("none")
     }

@@ -157,6 +157,15 @@ fn Scene.unvisited_metres(self, stretch: Stretch) -> Int {
   count
 }
 
+fn Scene.has_unfinished(self, stretch: Stretch) -> Bool {
+  for from in stretch.span.from..stretch.span.to {
+    metre = Stretch { ..stretch, span: Span { from, to: from + 1 } }
+    if @walks_on(metre).last()?.outcome == :unfinished { return true }
+  }
+
+  false
+}
+
 fn waiting_on_visited(stretch: Stretch, known: Survey) -> F64 {
   known.parts.filter(part => part.stretch.overlaps(stretch)).sum(part => {
     metres =
@@ -176,7 +185,11 @@ fn Scene.check_figure(self, stretch: Stretch, cell: Str) {
   (figure, rest) = cell.trim_prefix("about ").cut(',')
   if unvisited == 0 { expect rest is none } else { expect rest == " plus {unvisited} m unknown" }
   waiting = waiting_on_visited(stretch, Survey.of(@book(), samples.month(@month)))
-  expect (read_figure(figure) - waiting).abs() < 0.500001
+  if waiting < 1.0 and @has_unfinished(stretch) {
+    expect figure == "1"
+  } else {
+    expect (read_figure(figure) - waiting).abs() < 0.500001
+  }
 }
 
 test "a printed plan keeps the rules" (
