@@ -4,7 +4,7 @@ import json { Json }
 import time { Date }
 import unicode
 import ./bags { Bags }
-import ./stretches { Span, Stretch }
+import ./stretches { Metres, Span, Stretch }
 
 pub type Name = Text
   where not it.is_blank() and not it.chars.any(c => c.is_unsafe_to_print()),
@@ -38,11 +38,24 @@ pub fn Closure.is_in_force(self, date: Date) -> Bool {
   @first_day <= date and date <= (@last_day else date)
 }
 
+// These rules tell a name from a number in a range, such as 1500-Weir.
+pub type GateName = Text
+  where is_gate_name(it), "must be one line that begins with a letter and has no -"
+
+fn is_gate_name(name: Str) -> Bool {
+  first = name.chars.first() else return false
+  unicode.is_letter(first) and not name.chars.any(c => c == '-' or c.is_unsafe_to_print())
+}
+
+// A bridge, a stile or another way on to a bank.
+pub data Gate { bank: Text, metre: Metres, name: GateName }
+
 pub data Logbook {
   banks: List<Bank> = [],
   cleanups: List<Cleanup> = [],
   closures: List<Closure> = [],
   last_number: Size = 0,  // Numbers aren't used again, even if an entry is removed.
+  gates: List<Gate> = [],
 }
 
 pub Logbook is Json { is_saved = true }
@@ -69,6 +82,11 @@ pub type Refusal =
   | bank_in_use(Text)
   | misnumbered(Int)
   | out_of_numbers
+  | unknown_gate(bank: Text, name: Text)
+  | repeated_gate(Gate)
+  | gate_past_the_end(Gate, length: Int)
+  | gates_together(Gate, Gate)
+  | bank_has_gate(Gate)
 
 pub fn Refusal.message(self) -> Text {
   match self {
@@ -83,6 +101,14 @@ pub fn Refusal.message(self) -> Text {
     :bank_in_use(name) => "{name} has entries, which would have to be removed first"
     :misnumbered(number) => "entry {number} is there twice, or is above last_number"
     :out_of_numbers => "last_number is too large"
+    :unknown_gate(bank, name) => "there's no gate called {name} on {bank}"
+    :repeated_gate(gate) => "two gates on {gate.bank} are called {gate.name}"
+    :gate_past_the_end(gate, length) =>
+      "{gate.name} would be past the end of {gate.bank}, at {length} m"
+    :gates_together(first, second) =>
+      "{first.name} and {second.name} can't both be at {first.bank} {first.metre}"
+    :bank_has_gate(gate) =>
+      "{gate.bank} has the gate {gate.name}, which would have to be removed first"
   }
 }
 
@@ -121,18 +147,66 @@ pub fn Logbook.remove_bank(edit self, name: Str) {
     }
   }
 
-  // No entry loses its bank.
+  // No entry or gate loses its bank.
   claim every bank in was.banks {
     @banks.has(bank)
       or (@cleanups.all(each => each.stretch.bank != bank.name)
-        and @closures.all(each => each.bank != bank.name))
+        and @closures.all(each => each.bank != bank.name)
+        and @gates.all(each => each.bank != bank.name))
   }
 
   stored = @bank(name).name
+  if @gates.first_where(each => each.bank == stored) is some(gate) {
+    fail Refusal.bank_has_gate(gate)
+  }
+
   is_in_use =
     @cleanups.any(each => each.stretch.bank == stored) or @closures.any(each => each.bank == stored)
   if is_in_use { fail Refusal.bank_in_use(stored) }
   @banks.retain(bank => bank.name != stored)
+}
+
+fn Gate.is_called(self, bank: Str, name: Str) -> Bool {
+  @bank == bank and unicode.name_key(@name) == unicode.name_key(name)
+}
+
+// Finds a gate's position by a name that someone typed, whatever its case.
+fn Logbook.find_gate(self, bank: Str, name: Str) -> Int {
+  @gates.find_where(gate => gate.is_called(bank, name)) else fail Refusal.unknown_gate(bank, name)
+}
+
+// Adds a gate, or moves one that's there. Returns it as it's kept.
+pub fn Logbook.set_gate(edit self, gate: Gate) -> Gate {
+  spec was = old self
+  claim self == Logbook { ..was, gates: @gates }
+  claim if was.gates.find_where(each => each.is_called(gate.bank, gate.name)) is some(at) {
+    result == Gate { ..gate, name: was.gates[at].name }
+      and @gates == was.gates.with_item_at(at, result)
+  } else {
+    result == gate and @gates == was.gates + [gate]
+  }
+
+  if @gates.find_where(each => each.is_called(gate.bank, gate.name)) is some(at) {
+    @gates[at].metre = gate.metre
+    return @gates[at]
+  }
+
+  @gates.push(gate)
+  gate
+}
+
+// Returns the gate that was removed.
+pub fn Logbook.remove_gate(edit self, bank: Str, name: Str) -> Gate {
+  spec was = old self
+  claim self == Logbook { ..was, gates: @gates }
+  claim succeeds == was.gates.any(gate => gate.is_called(bank, name))
+  claim if fails {
+    @gates == was.gates
+  } else {
+    result.is_called(bank, name) and is_without(@gates, was.gates, result)
+  }
+
+  @gates.remove(@find_gate(bank, name))
 }
 
 fn Logbook.next_number(edit self) -> Int {
@@ -225,8 +299,8 @@ pub fn Logbook.remove(edit self, number: Int) -> Entry {
   :closure(@closures.remove(at))
 }
 
-// Fails unless the entries fit together. It's run on whatever is loaded or saved, so the methods
-// that make changes don't repeat it.
+// Fails unless the entries and gates fit together. It's run on whatever is loaded or saved, so the
+// methods that make changes don't repeat it.
 pub fn Logbook.check(self) {
   claim if succeeds { are_distinct(@banks) }
 
@@ -237,6 +311,7 @@ pub fn Logbook.check(self) {
     if not names.add(unicode.name_key(bank.name)) { fail Refusal.repeated_bank(bank.name) }
   }
 
+  @check_gates()
   if Size.of(@last_number + 1) is none { fail Refusal.out_of_numbers }
   var numbers = Set<Int>()
   for number in @cleanups.map(each => each.number) + @closures.map(each => each.number) {
@@ -257,9 +332,26 @@ pub fn Logbook.check(self) {
   }
 }
 
-fn Logbook.check_place(self, name: Str, place: Span?) {
-  bank = @banks.first_where(each => each.name == name) else fail Refusal.unknown_bank(name)
-  if place is some(span) and span.to > bank.length {
-    fail Refusal.past_the_end(Stretch { bank: name, span }, bank.length)
+fn Logbook.check_gates(self) {
+  var names = Set<(Text, Text)>(), places = Map<(Text, Int), Gate>()
+  for gate in @gates {
+    length = @length_of(gate.bank)
+    if gate.metre > length { fail Refusal.gate_past_the_end(gate, length) }
+    if not names.add((gate.bank, unicode.name_key(gate.name))) { fail Refusal.repeated_gate(gate) }
+    place: (Text, Int) = (gate.bank, gate.metre)
+    if places.get(place) is some(other) { fail Refusal.gates_together(other, gate) }
+    places[place] = gate
   }
+}
+
+fn Logbook.check_place(self, name: Str, place: Span?) {
+  length = @length_of(name)
+  if place is some(span) and span.to > length {
+    fail Refusal.past_the_end(Stretch { bank: name, span }, length)
+  }
+}
+
+// The name has to be spelled as its bank's is.
+fn Logbook.length_of(self, name: Str) -> Length {
+  @banks.first_where(each => each.name == name)?.length else fail Refusal.unknown_bank(name)
 }

@@ -5,12 +5,14 @@ import system
 import time { Date }
 import zone
 import ./bags { Bags, Hundredths }
-import ./logbook { Bank, Cause, Cleanup, Closure, Entry, Length, Logbook, Name, Outcome }
+import ./logbook {
+  Bank, Cause, Cleanup, Closure, Entry, Gate, GateName, Length, Logbook, Name, Outcome,
+}
 import ./plans { Crews, Volunteers }
 import ./reports
 import ./routes { Reach }
 import ./storage
-import ./stretches { Span, Stretch }
+import ./stretches { Metres, Span, Stretch }
 import ./survey { Survey }
 
 // So no command can get round the lock, or the check of what's saved.
@@ -27,15 +29,18 @@ Options is cli.Cli { file as "-f --file FILE", command as "COMMAND" }
 
 type Command =
   | bank(name: Name, metres: Length)  // add a bank, or change its length
-  | cleanup(Report)                   // enter an outing, as in: cleanup north 200-900 12 unfinished
-  | flood(Notice)                     // enter a flood, on a stretch or a whole bank
-  | close(Notice)                     // close a stretch or a whole bank to crews
-  | end(entry: Int, End)              // give a flood or a closure its last day
-  | status(Status)                    // show what's known about each part of the bank
-  | plan(Request)                     // recommend an outing for each crew, as in: plan 6 4 10
-  | log                               // list what has been entered
-  | remove(entry: Int)                // remove an entry that was a mistake
-  | remove_bank(name: Text)           // remove a bank that has no entries
+  | cleanup(Report)  // enter an outing, as in: cleanup north 200-900 12 unfinished
+  | flood(Notice)  // enter a flood, on a stretch or a whole bank
+  | close(Notice)  // close a stretch or a whole bank to crews
+  | end(entry: Int, End)  // give a flood or a closure its last day
+  | status(Status)  // show what's known about each part of the bank
+  | plan(Request)  // recommend an outing for each crew, as in: plan 6 4 10
+  | log  // list what has been entered
+  | remove(entry: Int)  // remove an entry that was a mistake
+  | remove_bank(name: Text)  // remove a bank that has no entries or gates
+  | gate(bank: Text, metre: Metres, name: GateName)  // add a way on to a bank, or move it
+  | gates  // list the gates
+  | remove_gate(bank: Text, name: GateName)  // remove a gate
 
 data Report {
   bank: Text,
@@ -99,6 +104,10 @@ fn enter_bank(edit book: Logbook, bank: Bank) -> Text {
   "{bank.name} runs from 0 to {bank.length} m.\n"
 }
 
+fn enter_gate(edit book: Logbook, gate: Gate) -> Gate {
+  book.set_gate(Gate { ..gate, bank: book.bank(gate.bank).name })
+}
+
 fn enter_cleanup(edit book: Logbook, report: Report, today: Date) -> Entry {
   entry = Cleanup {
     number: 0,
@@ -139,8 +148,10 @@ fn show_plan(book: Logbook, request: Request, today: Date) -> Text {
 fn run(command: Command, path: Path, file: Text?) -> Text {
   // A command is saved in one go, and one that only shows something saves nothing.
   claim storage.change.calls.size <= 1
-  claim if command is :status(_) | :plan(_) | :log { storage.change never called }
-  claim if succeeds and not (command is :status(_) | :plan(_) | :log) { io.update returned _ }
+  claim if command is :status(_) | :plan(_) | :log | :gates { storage.change never called }
+  claim if succeeds and not (command is :status(_) | :plan(_) | :log | :gates) {
+    io.update returned _
+  }
 
   today = zone.local(system.time_zone()).to_local(Clock.now()).date
   match command {
@@ -165,6 +176,14 @@ fn run(command: Command, path: Path, file: Text?) -> Text {
     :remove_bank(name) => storage.change(path, (edit book) => {
       book.remove_bank(name)
       "Removed {name}.\n"
+    })
+    :gate(bank, metre, name) => storage.change(path, (edit book) => {
+      reports.gate_line(enter_gate(edit book, Gate { bank, metre, name }))
+    })
+    :gates => reports.gates(storage.load(path))
+    :remove_gate(bank, name) => storage.change(path, (edit book) => {
+      gate = book.remove_gate(book.bank(bank).name, name)
+      "Removed {gate.name}.\n"
     })
   }
 }

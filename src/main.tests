@@ -391,6 +391,79 @@ test "a short outing on unfinished bank doesn't look clean" with scenarios {
   })
 }
 
+const four_gates = `{"banks": [{"name": "south", "length": 1200}, {"name": "north", "length": 3000}], "cleanups": [], "closures": [], "last_number": 0, "gates": [{"bank": "north", "metre": 2000, "name": "Mill Bridge"}, {"bank": "north", "metre": 1500, "name": "Weir"}, {"bank": "south", "metre": 1200, "name": "Mill Bridge"}, {"bank": "north", "metre": 0, "name": "Ford"}]}`
+
+test "gates are moved and removed by name, and listed by bank and metre" with scenarios {
+  with_entries([], () => {
+    expect litter("gates") == "There are no gates yet."
+    write_file("litter.json", four_gates)
+    expect litter("gate NORTH 1200 'mill bridge'") == "Mill Bridge is at north 1200."
+    expect litter("gates") == """
+      Mill Bridge is at south 1200.
+      Ford is at north 0.
+      Mill Bridge is at north 1200.
+      Weir is at north 1500.
+      """
+    expect litter("remove-gate North 'MILL BRIDGE'") == "Removed Mill Bridge."
+    expect litter("gate south 0 'Écluse 2'") == "Écluse 2 is at south 0."
+    expect litter("gate south 0 'écluse 2'") == "Écluse 2 is at south 0."
+    expect litter("gates") == """
+      Écluse 2 is at south 0.
+      Mill Bridge is at south 1200.
+      Ford is at north 0.
+      Weir is at north 1500.
+      """
+    expect litter("log") == "Nothing has been entered yet."
+  })
+}
+
+test "records from before there were gates still open" with scenarios {
+  with_entries([], () => {
+    write_file(
+      "litter.json",
+      `{"banks":[{"name":"north","length":9}],"cleanups":[],"closures":[],"last_number":0}`,
+    )
+    expect litter("gates") == "There are no gates yet."
+    expect litter("gate north 9 Weir") == "Weir is at north 9."
+  })
+}
+
+test "a refusal names the gate, even if an entry is in the way too" with scenarios {
+  with_north_bank(() => {
+    _ = litter("gate north 1500 Weir")
+    if each(false, true) { _ = litter("cleanup north 0-2000 9 finished") }
+    expect_refusal("remove-gate north Ford", "there's no gate called Ford on north")
+    expect_refusal("gate north 2001 Ford", "Ford would be past the end of north, at 2000 m")
+    expect_refusal("gate north 1500 Ford", "Weir and Ford can't both be at north 1500")
+    expect_refusal("bank north 1499", "Weir would be past the end of north, at 1499 m")
+    expect_refusal(
+      "remove-bank north",
+      "north has the gate Weir, which would have to be removed first",
+    )
+    expect_refusal(
+      "gate south 0 Ford",
+      "there's no bank called south; add it with: litter bank NAME METRES",
+    )
+  })
+}
+
+test "an edit by hand can't leave a gate that would be refused" with scenarios {
+  (was, now) = each(
+    ("Weir", "FORD"),
+    ("Weir", "We-ir"),
+    ("1500", "2000"),
+    ("1500", "3001"),
+    ("1500", "-1"),
+    (`"bank": "south"`, `"bank": "South"`),
+  )
+
+  with_entries([], () => {
+    write_file("litter.json", four_gates.replace(was, now))
+    outcome = run_command("gates")
+    expect outcome.exit_code == 1 and outcome.stdout == "" and outcome.stderr.contains("is damaged")
+  })
+}
+
 test "removing a mistake undoes all that came of it" with scenarios {
   with_north_bank(() => {
     _ = litter("cleanup north 0-1000 20 finished --date 2026-05-04")
@@ -444,6 +517,13 @@ test "a mistake in the command line exits with 2" with scenarios {
     "plan 4 --reach 0",
     "plan 4 --bags-each 0",
     "bank ' ' 100",
+    "gate north -1 Weir",
+    "gate north 5 ''",
+    "gate north 5 ' Weir'",
+    "gate north 5 2nd",
+    "gate north 5 Hay-on-Wye",
+    "gate north 5 'Mill\nBridge'",
+    "remove-gate north 2nd",
   )
 
   with_north_bank(() => { expect run_command(arguments).exit_code == 2 })
@@ -542,6 +622,7 @@ table Concurrent | arguments: Str {
   end            | "end 1"
   remove         | "remove 1"
   remove_bank    | "remove-bank north"
+  gate           | "gate north 500 Weir"
   log            | "log"
 }
 
@@ -575,11 +656,21 @@ test "whatever fails, a change is saved whole or not at all" with scenarios {
   })
 }
 
+test "whatever fails, a change to the gates is saved whole or not at all" with scenarios {
+  set_time_limit(120s)
+  arguments = each("gate north 0 Ford", "gate north 0 Weir", "remove-gate north Weir")
+  with_entries(["bank north 900", "flood north 0-50", "gate north 50 Weir"], () => {
+    check_all_or_nothing(arguments, reads: ["log", "gates"])
+  })
+}
+
 test "whatever fails, the first save leaves a whole file or none" with scenarios {
   scenarios.run(main, autostart: false, () => check_all_or_nothing("bank north 9", reads: [
     "status",
   ]))
 }
+
+type Landmark = ford | weir
 
 type Action =
   | bank(Side, Mark)
@@ -588,6 +679,8 @@ type Action =
   | end(Mark, Month)
   | remove(Mark)
   | remove_bank(Side)
+  | gate(Side, Mark, Landmark)
+  | remove_gate(Side, Landmark)
 
 type Actions = List<Action> where it.size <= 24
 
@@ -609,7 +702,13 @@ fn Action.arguments(self) -> Text {
     :end(number, month) => "end {number} --until {samples.month(month)}"
     :remove(number) => "remove {number}"
     :remove_bank(side) => "remove-bank {side.name}"
+    :gate(side, mark, landmark) => "gate {side.name} {mark * samples.step} {landmark.name}"
+    :remove_gate(side, landmark) => "remove-gate {side.name} {landmark.name}"
   }
+}
+
+fn Landmark.position(self, side: Side, book: Logbook) -> Int? {
+  book.gates.find_where(gate => gate.bank == side.name and gate.name == @name)
 }
 
 // What the logbook should be after an action, or none if that should be refused. This calls none of
@@ -645,6 +744,15 @@ fn Action.applied_to(self, take book: Logbook) -> Logbook? {
     }
     :remove_bank(side) =>
       _ = book.banks.remove(try book.banks.find_where(each => each.name == side.name))
+    :gate(side, mark, landmark) => {
+      gate = Gate { bank: side.name, metre: mark * samples.step, name: landmark.name }
+      if landmark.position(side, book) is some(at) {
+        book.gates[at] = gate
+      } else {
+        book.gates.push(gate)
+      }
+    }
+    :remove_gate(side, landmark) => _ = book.gates.remove(try landmark.position(side, book))
   }
 
   lengths = Map.of(book.banks, bank => (Text(bank.name), Int(bank.length)))
@@ -654,6 +762,13 @@ fn Action.applied_to(self, take book: Logbook) -> Logbook? {
 
   for closure in book.closures {
     if (closure.span?.to else 0) > try lengths.get(closure.bank) { return none }
+  }
+
+  for gate in book.gates {
+    if gate.metre > try lengths.get(gate.bank) { return none }
+    if book.gates.count(each => each.bank == gate.bank and each.metre == gate.metre) > 1 {
+      return none
+    }
   }
 
   book

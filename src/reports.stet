@@ -2,7 +2,7 @@
 import time { Date }
 import unicode
 import ./bags { Bags }
-import ./logbook { Cleanup, Closure, Entry, Logbook }
+import ./logbook { Cleanup, Closure, Entry, Gate, Logbook }
 import ./plans { Crews, Outing, Plan }
 import ./routes { Tally }
 import ./survey { Part, Survey }
@@ -55,6 +55,15 @@ pub fn entered(entry: Entry, file: Text?) -> Text {
 }
 
 pub fn removed(entry: Entry) -> Text { "Removed entry {summary(entry)}.\n" }
+
+pub fn gate_line(gate: Gate) -> Text { "{gate.name} is at {gate.bank} {gate.metre}.\n" }
+
+pub fn gates(book: Logbook) -> Text {
+  if book.gates.is_empty() { return "There are no gates yet.\n" }
+  by_metre = book.gates.sorted_by(gate => gate.metre)
+  in_order = book.banks.flat_map(bank => by_metre.filter(gate => gate.bank == bank.name))
+  in_order.map(gate => gate_line(gate)).join("")
+}
 
 data LogRow { date: Date, number: Int, place: Text, details: Text }
 
