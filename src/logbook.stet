@@ -87,6 +87,7 @@ pub type Refusal =
   | gate_past_the_end(Gate, length: Int)
   | gates_together(Gate, Gate)
   | bank_has_gate(Gate)
+  | same_ends(range: Text, metre: Int)
 
 pub fn Refusal.message(self) -> Text {
   match self {
@@ -109,6 +110,7 @@ pub fn Refusal.message(self) -> Text {
       "{first.name} and {second.name} can't both be at {first.bank} {first.metre}"
     :bank_has_gate(gate) =>
       "{gate.bank} has the gate {gate.name}, which would have to be removed first"
+    :same_ends(range, metre) => "both ends of {range} are at {metre} m"
   }
 }
 
@@ -174,6 +176,8 @@ fn Gate.is_called(self, bank: Str, name: Str) -> Bool {
 fn Logbook.find_gate(self, bank: Str, name: Str) -> Int {
   @gates.find_where(gate => gate.is_called(bank, name)) else fail Refusal.unknown_gate(bank, name)
 }
+
+pub fn Logbook.gate(self, bank: Str, name: Str) -> Gate { @gates[@find_gate(bank, name)] }
 
 // Adds a gate, or moves one that's there. Returns it as it's kept.
 pub fn Logbook.set_gate(edit self, gate: Gate) -> Gate {

@@ -9,10 +9,11 @@ import ./logbook {
   Bank, Cause, Cleanup, Closure, Entry, Gate, GateName, Length, Logbook, Name, Outcome,
 }
 import ./plans { Crews, Volunteers }
+import ./ranges { Range }
 import ./reports
 import ./routes { Reach }
 import ./storage
-import ./stretches { Metres, Span, Stretch }
+import ./stretches { Metres, Stretch }
 import ./survey { Survey }
 
 // So no command can get round the lock, or the check of what's saved.
@@ -20,6 +21,7 @@ claim never uses files except [files.read, storage.change]
 
 // Learns how fast each stretch of riverbank refills with litter, and says where to send crews.
 // A stretch is a bank's name and a range of metres along it, as in: north 200-900
+// Either end of a range may be a gate, as in: north 200-Weir
 data Options {
   file: cli.File?,  // where the records are kept (default: litter.json)
   command: Command,
@@ -44,7 +46,7 @@ type Command =
 
 data Report {
   bank: Text,
-  span: Span,
+  range: Range,
   bags: Bags,
   outcome: Outcome,
   date: Date?,  // the day of the outing (default: today)
@@ -52,7 +54,7 @@ data Report {
 
 Report is cli.Cli {
   bank as "BANK"
-  span as "FROM-TO"
+  range as "FROM-TO"
   bags as "BAGS"
   outcome as "OUTCOME"
   date as "--date DATE"
@@ -60,13 +62,13 @@ Report is cli.Cli {
 
 data Notice {
   bank: Text,
-  span: Span?,
+  range: Range?,
   date: Date?,   // the first day (default: today)
   until: Date?,  // the last day (default: until it's ended)
 }
 
 Notice is cli.Cli {
-  bank as "BANK", span as "FROM-TO", date as "--date DATE", until as "--until DATE"
+  bank as "BANK", range as "FROM-TO", date as "--date DATE", until as "--until DATE"
 }
 
 data End {
@@ -109,10 +111,11 @@ fn enter_gate(edit book: Logbook, gate: Gate) -> Gate {
 }
 
 fn enter_cleanup(edit book: Logbook, report: Report, today: Date) -> Entry {
+  bank = book.bank(report.bank).name
   entry = Cleanup {
     number: 0,
     date: report.date else today,
-    stretch: Stretch { bank: book.bank(report.bank).name, span: report.span },
+    stretch: Stretch { bank, span: report.range.span_on(bank, book) },
     bags: report.bags,
     outcome: report.outcome,
   }
@@ -121,11 +124,12 @@ fn enter_cleanup(edit book: Logbook, report: Report, today: Date) -> Entry {
 }
 
 fn enter_closure(edit book: Logbook, cause: Cause, notice: Notice, today: Date) -> Entry {
+  bank = book.bank(notice.bank).name
   entry = Closure {
     number: 0,
     cause,
-    bank: book.bank(notice.bank).name,
-    span: notice.span,
+    bank,
+    span: notice.range?.span_on(bank, book),
     first_day: notice.date else today,
     last_day: notice.until,
   }

@@ -5,6 +5,7 @@ import time
 import server/scenarios { CommandResult, check_all_or_nothing, check_concurrent, move_clock }
 import server/scenarios { read_file, run_command, write_file }
 import ./samples { Haul, Mark, Month, Place, Side, Walk }
+import ./stretches { Span }
 
 // Runs a command that has to succeed, and returns what it printed, less the last line break.
 fn litter(arguments: Str) -> Text {
@@ -414,6 +415,25 @@ test "gates are moved and removed by name, and listed by bank and metre" with sc
       Weir is at north 1500.
       """
     expect litter("log") == "Nothing has been entered yet."
+  })
+}
+
+test "a range may end at a gate, and is kept in metres" with scenarios {
+  with_entries([], () => {
+    write_file("litter.json", four_gates)
+    _ = litter("gate NORTH 1200 'mill bridge'")
+    expect litter("cleanup north 'weir-Mill Bridge' 6 finished --date 2026-12-12")
+      == "Entry 1: north 1200-1500 on 2026-12-12, 6 bags, finished."
+    expect litter("flood NORTH 2000-Weir").starts_with("Entry 2: north 1500-2000 from")
+    expect litter("close south 'Mill Bridge-9'").starts_with("Entry 3: south 9-1200 from")
+    expect_refusal("cleanup south 0-Weir 1 finished", "there's no gate called Weir on south")
+    expect_refusal("flood north 1500-Weir", "both ends of 1500-Weir are at 1500 m")
+    expect_refusal("close north Ford-Ford", "both ends of Ford-Ford are at 0 m")
+
+    before = litter("log")
+    _ = litter("gate north 100 Weir")
+    _ = litter("remove-gate north 'Mill Bridge'")
+    expect litter("log") == before
   })
 }
 

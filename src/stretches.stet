@@ -24,7 +24,7 @@ pub Span is FromText {
   }
 }
 
-fn read_metres(text: Str) -> Metres? { Metres.of(try text.parse_digits(10)) }
+pub fn read_metres(text: Str) -> Metres? { Metres.of(try text.parse_digits(10)) }
 
 pub fn Span.length(self) -> Int { @to - @from }
 
