@@ -1,7 +1,7 @@
 // Small logbooks for the tests, with dates counted in days from the start of 2026.
 import time { Date }
 import ./bags { Bags }
-import ./logbook { Bank, Cause, Cleanup, Closure, Length, Logbook, Outcome }
+import ./logbook { Bank, Cause, Cleanup, Closure, Gate, Length, Logbook, Outcome }
 import ./stretches { Metres, Span, Stretch }
 
 pub fn day(number: Int) -> Date {
@@ -47,6 +47,10 @@ pub data Notice { cause: Cause, place: Place, is_whole_bank: Bool, first: Month,
 // With more than a few, there would seldom be any open bank to plan for.
 pub type Notices = List<Notice> where it.size <= 4
 
+pub type Post = Int where 0 <= it <= 8  // A mark, or the far end of a bank.
+pub data Stile { side: Side, post: Post }
+pub type Stiles = List<Stile> where it.size <= 6
+
 pub type Crew = Int where 1 <= it <= 12
 pub type Sizes = List<Crew> where 1 <= it.size <= 6
 pub type ShortReach = Int where 1 <= it <= 900
@@ -82,11 +86,16 @@ pub fn Notice.closure(self) -> Closure {
   }
 }
 
-pub fn generated_book(walks: [Walk], notices: [Notice] = []) -> Logbook {
+fn Stile.gate(self) -> Gate {
+  Gate { bank: @side.name, metre: @post * step, name: "Stile {@post}" }
+}
+
+pub fn generated_book(walks: [Walk], notices: [Notice] = [], stiles: [Stile] = []) -> Logbook {
   Logbook {
     banks: Side.all.map(side => Bank { name: side.name, length: 8 * step }),
     cleanups: walks.map(walk => walk.cleanup()),
     closures: notices.map(notice => notice.closure()),
+    gates: Set.of(stiles).map(stile => stile.gate()),
   }
 }
 
@@ -99,3 +108,54 @@ pub fn Notice.stretch(self) -> Stretch {
 }
 
 pub fn Side.whole(self) -> Stretch { Place { side: self, first: 0, last: 7 }.stretch() }
+
+pub type PlanMonth = Int where 0 <= it <= 17
+
+// A slow model of what the gates serve, which goes by the words in NOTES.md.
+pub data Ways { notices: Notices, stiles: Stiles, month: PlanMonth, carry: ShortReach }
+
+fn Ways.is_closed(self, bank: Str, from: Metres, to: Metres) -> Bool {
+  stretch = Stretch { bank, span: Span { from, to } }
+  @notices.any(notice => notice.is_in_force(@month) and notice.stretch().overlaps(stretch))
+}
+
+fn Ways.serves(self, stile: Stile, stretch: Stretch) -> Bool {
+  metre = stile.post * step
+  span = stretch.span
+  stile.side.name == stretch.bank
+    and [span.from, span.to].all(end => (end - metre).abs() <= @carry)
+    and not @is_closed(stretch.bank, min(span.from, metre), max(span.to, metre))
+}
+
+pub fn Ways.can_enter(self, stretch: Stretch) -> Bool {
+  @stiles.all(stile => stile.side.name != stretch.bank)
+    or @stiles.any(stile => @serves(stile, stretch))
+}
+
+pub fn Ways.gate_for(self, stretch: Stretch) -> Gate? {
+  @stiles
+    .filter(stile => @serves(stile, stretch))
+    .map(stile => stile.gate())
+    .sorted_by(gate => gate.metre)
+    .sorted_by(
+      gate => max((stretch.span.from - gate.metre).abs(), (stretch.span.to - gate.metre).abs())
+    )
+    .first()
+}
+
+pub fn Ways.no_way_in(self) -> List<Stretch> {
+  var listed = List<Stretch>()
+  for side in Side.all {
+    for from in 0..8 * step {
+      metre = Stretch { bank: side.name, span: Span { from, to: from + 1 } }
+      if @is_closed(side.name, from, from + 1) or @can_enter(metre) { continue }
+      if listed.last() is some(last) and last.bank == side.name and last.span.to == from {
+        listed[listed.size - 1].span.to += 1
+      } else {
+        listed.push(metre)
+      }
+    }
+  }
+
+  listed
+}

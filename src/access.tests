@@ -1,0 +1,40 @@
+import ./samples { Month, Notices, Place, Side, Stiles, day, flood, north, north_book }
+
+type Steps = Int where 1 <= it <= 9
+
+fn weir_access(metre: Size, carry: Carry) -> Access {
+  var book = north_book(3000, [])
+  book.gates = [Gate { bank: "north", metre, name: "Weir" }]
+  book.closures = [flood(0, 0, north(1000, 1100)), flood(0, 0, north(1100, 1200))]
+  Access.of(book, day(0), carry)
+}
+
+test "a gate at a closure's edge serves the open side, and one within it serves nothing" {
+  expect weir_access(1000, 750).no_way_in == [north(0, 250), north(1200, 3000)]
+  expect weir_access(1200, 750).no_way_in == [north(0, 1000), north(1950, 3000)]
+  expect weir_access(each(1001, 1100, 1199), 750).no_way_in == [north(0, 1000), north(1200, 3000)]
+}
+
+test "the longest carry still stops at a flood" {
+  expect weir_access(3000, Int.max_value()).no_way_in == [north(0, 1000)]
+}
+
+test "a stretch's gate is the nearest that serves it" (
+  notices: Notices,
+  stiles: Stiles,
+  month: Month,
+  steps: Steps,
+  place: Place,
+) {
+  ways = samples.Ways { notices, stiles, month, carry: steps * samples.step }
+  book = samples.generated_book([], notices, stiles)
+  expect Access.of(book, samples.month(month), ways.carry).gate_for(place.stretch())
+    == ways.gate_for(place.stretch())
+}
+
+test "there's no way in to just the open metres that no gate serves, joined and in order" (
+  ways: samples.Ways,
+) {
+  book = samples.generated_book([], ways.notices, ways.stiles)
+  expect Access.of(book, samples.month(ways.month), ways.carry).no_way_in == ways.no_way_in()
+}
