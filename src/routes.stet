@@ -7,6 +7,7 @@ pub data Piece {
   density: F64,  // In bags a metre. On unvisited bank it's a guess, which only sizes the walk.
   is_visited: Bool,
   neglect: Size = 0,  // How badly each metre needs checking. It's 0 if someone has been lately.
+  bounds: Span = Span { from: 0, to: Int.max_value() },  // For any walk that begins on this piece.
 }
 
 pub spec fn avoids(pieces: [Piece], other: Stretch) -> Bool {
@@ -102,6 +103,16 @@ pub spec fn admits_unknown(route: Route, pieces: [Piece]) -> Bool {
 
 type Direction = up | down
 
+// The crew's reach is cut short, so that a walk that enters this piece at one end stays in bounds.
+fn Piece.limit(self, capacity: Capacity, direction: Direction) -> Capacity {
+  room = match direction {
+    :up => @bounds.to - @stretch.span.from
+    :down => @stretch.span.to - @bounds.from
+  }
+
+  Capacity { ..capacity, metres: min(capacity.metres, room) }
+}
+
 // Returns none if no walk would find anything. Litter is even within a piece, so some best walk
 // either begins at one end of a piece, or uses up both the crew's reach and its bags. Only a check
 // gains by that, since a crew that's collecting could fill its bags in fewer metres.
@@ -135,7 +146,7 @@ pub fn best(free: [Piece], capacity: Capacity, goal: Goal, least_neglect: Size =
     }
 
     for direction in Direction.all {
-      tally = best_from(pieces, start, direction, capacity, goal)
+      tally = best_from(pieces, start, direction, pieces[start].limit(capacity, direction), goal)
       if tally.worst_neglect < least_neglect { continue }
       if tally.is_better(chosen?.tally else Tally {}, capacity, goal) {
         chosen = Route { stretch: walked(pieces[start].stretch, direction, tally.metres), tally }
@@ -204,8 +215,8 @@ fn edge_walks(pieces: [Piece], capacity: Capacity, least_neglect: Size) -> List<
   walks
 }
 
-// The same bank, with a piece ending wherever one of the walks does.
-fn cut_at_ends(pieces: [Piece], walks: [Stretch]) -> List<Piece> {
+// The same bank, with a piece ending wherever one of the others does.
+fn cut_at_ends(pieces: [Piece], others: [Stretch]) -> List<Piece> {
   claim every piece in result {
     any whole in pieces { piece.is_cut_from(whole) }
   }
@@ -216,7 +227,7 @@ fn cut_at_ends(pieces: [Piece], walks: [Stretch]) -> List<Piece> {
 
   var cut = List<Piece>()
   for piece in pieces {
-    cut.append(stretches.split(piece.stretch, walks).map(stretch => Piece { ..piece, stretch }))
+    cut.append(stretches.split(piece.stretch, others).map(stretch => Piece { ..piece, stretch }))
   }
 
   cut
@@ -365,6 +376,27 @@ fn neighbour(pieces: [Piece], at: Int, direction: Direction) -> Int? {
 
 spec fn Piece.is_cut_from(self, whole: Piece) -> Bool {
   whole.stretch.contains(@stretch) and identical(self, Piece { ..whole, stretch: @stretch })
+}
+
+// The bank that's in the zones, with bounds that keep each walk inside one zone. A walk goes one
+// way, so it's in the zone that runs farthest that way from its first piece. So one search covers
+// all the zones, however much they overlap.
+pub fn within(pieces: [Piece], zones: [Stretch]) -> List<Piece> {
+  var kept = List<Piece>()
+  for piece in cut_at_ends(pieces, zones) {
+    bounds = bounds_of(piece.stretch, zones) else continue
+    kept.push(Piece { ..piece, bounds })
+  }
+
+  kept
+}
+
+// All that's covered by the zones that contain a stretch, if any do.
+fn bounds_of(stretch: Stretch, zones: [Stretch]) -> Span? {
+  around = zones.filter(zone => zone.contains(stretch))
+  lowest = try around.min_by(zone => zone.span.from)
+  highest = try around.max_by(zone => zone.span.to)
+  Span { from: lowest.span.from, to: highest.span.to }
 }
 
 // What's still free once a crew has been given `taken`.

@@ -59,10 +59,37 @@ test "what's on each side of a crew's walk stays free" {
   expect free.map(each => each.stretch) == [north(0, 50), north(250, 300)]
 }
 
+test "a walk stays in one zone, even where the next touches or overlaps it" {
+  pieces = [piece(0, 1000, 10.0)]
+  start = each(200, 300)
+  zoned = within(pieces, [north(0, 300), north(start, 700)])
+  expect best_stretch(zoned, 99.0, 1500) == north(start, 700)
+  expect best_stretch(without(zoned, north(400, 700)), 99.0, 1500) == north(0, 300)
+}
+
 type Small = Int where 1 <= it <= 6
 data Sample { metres: Small, bags_a_metre: Small?, is_free: Bool }
 
-test "no walk at all finds more" (samples: List<Sample>, bags: Small, reach: Small) {
+type Start = Int where 0 <= it <= 30
+data Zone { from: Start, half_length: Small }
+
+// With no zones, a walk can go anywhere.
+fn zone_stretches(zones: [Zone]) -> List<Stretch> {
+  if zones.is_empty() { return [north(0, Int.max_value())] }
+  zones.map(zone => north(zone.from, zone.from + zone.half_length * 2))
+}
+
+fn is_in_one(zones: [Stretch], from: Int, to: Int) -> Bool {
+  zones.any(zone => zone.contains(north(from, to)))
+}
+
+test "no walk at all finds more" (
+  samples: List<Sample>,
+  bags: Small,
+  reach: Small,
+  generated: List<Zone>,
+) {
+  zones = zone_stretches(if each(false, true) { generated } else { [] })
   var pieces = List<Piece>(), by_metre = List<Int?>()
   for sample in samples {
     density: Int = sample.bags_a_metre else 0
@@ -77,19 +104,20 @@ test "no walk at all finds more" (samples: List<Sample>, bags: Small, reach: Sma
   var most = 0
   for from in 0..by_metre.size {
     var found = 0
-    for metre in by_metre[from..].first_items(reach * 2) {
+    for at, metre in by_metre[from..].first_items(reach * 2) {
+      if not is_in_one(zones, from, from + at + 1) { break }
       found += metre else break
       most = max(most, min(found, bags * 5))
     }
   }
 
-  span = best_stretch(pieces, F64(bags * 5), reach * 2)?.span else {
+  span = best_stretch(within(pieces, zones), F64(bags * 5), reach * 2)?.span else {
     expect most == 0
     return
   }
 
   walk = by_metre[span.from..span.to].map(metre => metre else panic("the walk is on free bank"))
-  expect walk.size <= reach * 2
+  expect walk.size <= reach * 2 and is_in_one(zones, span.from, span.to)
   expect min(walk.sum(), bags * 5) == most
   expect walk.sum() - max(walk[0], walk[walk.size - 1]) < bags * 5
 }
@@ -108,7 +136,9 @@ test "no walk at all is a better check" (
   bags: Small,
   reach: Small,
   must_have: Small?,
+  generated: List<Zone>,
 ) {
+  zones = zone_stretches(if each(false, true) { generated } else { [] })
   var pieces = List<Piece>(), by_metre = List<Piece?>()
   for at, sample in samples {
     next = Piece {
@@ -125,8 +155,9 @@ test "no walk at all is a better check" (
   capacity = Capacity { bags: F64(bags * 5), metres: reach * 2 }
   least_neglect = must_have else 0
   var chosen = List<Piece>()
-  if best(pieces, capacity, :check, least_neglect)?.stretch.span is some(span) {
+  if best(within(pieces, zones), capacity, :check, least_neglect)?.stretch.span is some(span) {
     chosen = by_metre[span.from..span.to].map(metre => metre else panic("the walk is on free bank"))
+    expect is_in_one(zones, span.from, span.to)
     expect chosen.any(metre => metre.neglect >= least_neglect)
   }
 
@@ -134,6 +165,7 @@ test "no walk at all is a better check" (
     var walk = List<Piece>()
     for metre in by_metre[from..].first_items(capacity.metres) {
       walk.push(metre else break)
+      if not is_in_one(zones, from, from + walk.size) { break }
       load = walk.sum(each => each.density)
       if load <= capacity.bags and walk.any(each => each.neglect >= least_neglect) {
         expect worth(walk, capacity.bags) <= worth(chosen, capacity.bags)
