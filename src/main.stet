@@ -4,6 +4,7 @@ import io
 import system
 import time { Date }
 import zone
+import ./access { Carry }
 import ./bags { Bags, Hundredths }
 import ./logbook {
   Bank, Cause, Cleanup, Closure, Entry, Gate, GateName, Length, Logbook, Name, Outcome,
@@ -89,9 +90,10 @@ type BagsEach = Hundredths where it > 0
 
 data Request {
   sizes: CrewSizes,
-  date: Date?,              // the day of the outings (default: today)
-  bags_each: BagsEach = 3,  // the bags that one volunteer can fill
-  reach: Reach = 1500,      // the metres of bank that one crew can cover
+  date: Date?,                       // the day of the outings (default: today)
+  bags_each: BagsEach = 3,           // the bags that one volunteer can fill
+  reach: Reach = 1500,               // the metres of bank that one crew can cover
+  carry: Carry = plans.usual_carry,  // the farthest that a crew may be from its gate
 }
 
 Request is cli.Cli {
@@ -99,6 +101,7 @@ Request is cli.Cli {
   date as "--date DATE"
   bags_each as "--bags-each BAGS"
   reach as "--reach METRES"
+  carry as "--carry METRES"
 }
 
 fn enter_bank(edit book: Logbook, bank: Bank) -> Text {
@@ -144,8 +147,18 @@ fn show_status(book: Logbook, status: Status, today: Date) -> Text {
 
 fn show_plan(book: Logbook, request: Request, today: Date) -> Text {
   if book.banks.is_empty() { return reports.no_banks }
-  crews = Crews { sizes: request.sizes, bags_each: F64(request.bags_each), reach: request.reach }
-  reports.plan(crews, plans.plan(book, request.date else today, crews))
+  crews = Crews {
+    sizes: request.sizes,
+    bags_each: F64(request.bags_each),
+    reach: request.reach,
+    carry: request.carry,
+  }
+
+  reports.plan(
+    crews,
+    plans.plan(book, request.date else today, crews),
+    has_gates: not book.gates.is_empty(),
+  )
 }
 
 // Returns what to print. `file` is the name that was given for the path, if any.

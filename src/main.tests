@@ -484,6 +484,23 @@ test "an edit by hand can't leave a gate that would be refused" with scenarios {
   })
 }
 
+test "a plan names each crew's gate, and keeps within the carry" with scenarios {
+  with_entries(["bank north 1500", "bank south 100"], () => {
+    before = litter("status")
+    _ = litter("gate north 0 Ford")
+    _ = litter("gate north 1500 Weir")
+    expect litter("plan 9 9 9 --date 2026-12-12") == """
+      Outings for 2026-12-12
+      Crew  People  Stretch          Walk  Bags     Why            Gate
+         1       9  north 0-750     750 m  unknown  never visited  Ford
+         2       9  north 750-1500  750 m  unknown  never visited  Weir
+         3       9  south 0-100     100 m  unknown  never visited
+      """
+    expect litter("plan 9 --carry 751").contains("north 0-751")
+    expect litter("status") == before
+  })
+}
+
 test "removing a mistake undoes all that came of it" with scenarios {
   with_north_bank(() => {
     _ = litter("cleanup north 0-1000 20 finished --date 2026-05-04")
@@ -535,6 +552,7 @@ test "a mistake in the command line exits with 2" with scenarios {
     "plan",
     "plan 4 0",
     "plan 4 --reach 0",
+    "plan 4 --carry 0",
     "plan 4 --bags-each 0",
     "bank ' ' 100",
     "gate north -1 Weir",

@@ -2,17 +2,21 @@
 part plan_rules
 
 import time { Date }
-import ./logbook { Closure, Logbook }
+import ./access { Access, Carry }
+import ./logbook { Closure, Gate, Logbook }
 import ./routes { Capacity, Goal, Piece, Reach, Route, thousandths }
 import ./stretches { Stretch }
 import ./survey { Condition, Part, Survey }
 
 pub type Volunteers = Int where it >= 1, "must be at least 1 volunteer"
 
+pub const usual_carry = 750
+
 pub data Crews {
   sizes: List<Volunteers>,
   bags_each: F64,  // What one volunteer can fill.
   reach: Reach,
+  carry: Carry = usual_carry,
 }
 
 fn Crews.capacity(self, crew: Int) -> Capacity {
@@ -23,6 +27,7 @@ pub data Outing {
   crew: Int,  // Its position among the crews.
   goal: Goal,
   route: Route,
+  gate: Gate?,           // It's none on a bank with no gates.
   has_unfinished: Bool,  // Whether the last crew on any of it left litter behind.
 }
 
@@ -36,6 +41,7 @@ pub data Plan {
   date: Date,
   outings: List<Outing>,    // A crew has none if there's nothing left that's worth its trip.
   spare_check: Stretch?,    // If no crew is sent on a check, a place for anyone who has time.
+  spare_gate: Gate?,        // The way in to that.
   closures: List<Closure>,  // Those that it had to keep off.
 }
 
@@ -92,7 +98,9 @@ pub fn plan(book: Logbook, date: Date, crews: Crews) -> Plan {
   largest_first = List.filled_by(crews.sizes.size, at => at).sorted_by(at => -crews.sizes[at])
   prove every crew in 0..crews.sizes.size { largest_first.has(crew) }
   collectors = crews.sizes.size - checks_due(crews.sizes.size, survey.days_out)
-  var free = open_pieces(survey), outings = List<Outing>()
+  ways = Access.of(book, date, crews.carry)
+  var free = routes.within(open_pieces(survey), ways.entrances.map(each => each.served))
+  var outings = List<Outing>()
   spec is_due = routes.has_neglect(free)
   prove every part in survey.parts {
     if is_overdue(part, date) and is_open(part.stretch, book, date) { is_due }
@@ -143,22 +151,23 @@ pub fn plan(book: Logbook, date: Date, crews: Crews) -> Plan {
       part.condition is :unfinished(_, _) and part.stretch.overlaps(route.stretch)
     })
 
-    outings.push(Outing { crew, goal, route, has_unfinished })
+    outings.push(Outing { crew, goal, route, gate: ways.gate_for(route.stretch), has_unfinished })
   }
 
   prove if routes.has_neglect(free) {
     every crew in 0..crews.sizes.size { largest_first.has(crew) and has_outing(outings, crew) }
   }
 
-  var spare_check: Stretch? = none
+  var spare_check: Stretch? = none, spare_gate: Gate? = none
   if largest_first.last() is some(smallest) and not outings.any(each => each.goal is :check) {
     spare_check = best_check(free, crews.capacity(smallest))?.stretch
     if spare_check is some(spare) {
+      spare_gate = ways.gate_for(spare)
       proof longest_passes_none_over(spare, outings, free, survey, book)
     }
   }
 
-  Plan { date, outings, spare_check, closures: survey.closures }
+  Plan { date, outings, spare_check, spare_gate, closures: survey.closures }
 }
 
 // One crew in three goes on a check, and at least one of two. A lone crew goes every third time.

@@ -1,7 +1,8 @@
-import ./samples { Crew, Month, Notice, Notices, ShortReach, Side, Sizes, Walk }
+import ./samples { Crew, Month, Notice, Notices, ShortReach, Side, Sizes, Stiles, Walk, Ways }
 import ./samples { day, finished, flood, north, north_book }
 import ./bags
 import ./logbook { Bank }
+import ./stretches { Span }
 
 fn plan_for(book: Logbook, on: Int, take sizes: List<Volunteers>) -> Plan {
   plan(book, day(on), Crews { sizes, bags_each: 3.0, reach: 1500 })
@@ -184,9 +185,13 @@ data Trial {
   sizes: Sizes,
   hundredths_each: Hundredths,
   reach: ShortReach,
+  stiles: Stiles,
+  carry: ShortReach,
 }
 
-fn Trial.book(self) -> Logbook { samples.generated_book(@walks, @notices) }
+fn Trial.without_gates(self) -> Trial { Trial { ..self, stiles: [] } }
+
+fn Trial.book(self) -> Logbook { samples.generated_book(@walks, @notices, @stiles) }
 
 fn Trial.plan_month(self) -> Int {
   if @is_a_year_on { @month + 12 } else { @month }
@@ -196,7 +201,13 @@ fn Trial.survey(self) -> Survey { Survey.of(@book(), samples.month(@plan_month()
 fn Trial.bags_for(self, size: Int) -> F64 { F64(size * @hundredths_each) / 100.0 }
 
 fn Trial.plan(self) -> Plan {
-  crews = Crews { sizes: @sizes.map(size => size), bags_each: @bags_for(1), reach: @reach }
+  crews = Crews {
+    sizes: @sizes.map(size => size),
+    bags_each: @bags_for(1),
+    reach: @reach,
+    carry: @carry,
+  }
+
   plan(@book(), samples.month(@plan_month()), crews)
 }
 
@@ -229,7 +240,8 @@ fn expect_to_fit(metres: [Metre], bags: F64) {
     < bags
 }
 
-test "each outing fits its own crew's bags, and is tallied truly" (trial: Trial) {
+test "each outing fits its own crew's bags, and is tallied truly" (generated: Trial) {
+  trial = each(generated.without_gates(), generated)
   planned = trial.plan()
   for outing in planned.outings {
     metres = trial.metres_of(outing.route.stretch)
@@ -260,11 +272,14 @@ test "a walk on unvisited bank is sized by what first visits found" {
   expect plan_for(book, 7, [4]).stretch_for(0) == north(500, 860)
 }
 
-// Each metre of the generated banks, or none once it's closed or given to a crew.
-data FreeBank { by_side: Map<Text, List<Metre?>> = Map() }
+// Each metre of the generated banks, or none if it's closed, has no way in or is given to a crew.
+data FreeBank { ways: Ways, by_side: Map<Text, List<Metre?>> = Map() }
 
 fn Trial.open_bank(self) -> FreeBank {
-  var free = FreeBank {}
+  var free = FreeBank {
+    ways: Ways { notices: @notices, stiles: @stiles, month: @plan_month(), carry: @carry },
+  }
+
   for side in Side.all {
     free.by_side[side.name] = @metres_of(side.whole()).map(metre => some(metre))
   }
@@ -273,6 +288,7 @@ fn Trial.open_bank(self) -> FreeBank {
     if notice.is_in_force(@plan_month()) { free.remove(notice.stretch()) }
   }
 
+  for stretch in free.ways.no_way_in() { free.remove(stretch) }
   free
 }
 
@@ -293,13 +309,13 @@ fn Worth.add(edit self, metre: Metre, times: Int) {
   if metre.is_visited { @bags += F64(times) * metre.bags }
 }
 
-// The longest walk that fits a crew, for each metre where one could end. Those with no metre that's
-// been unseen for `least_days` are left out.
+// The longest walk that fits a crew and has a way in, for each metre where one could end. Those
+// with no metre that's been unseen for `least_days` are left out.
 fn FreeBank.walks(self, capacity: F64, reach: Int, least_days: Int = 0) -> List<Worth> {
   var walks = List<Worth>()
-  for _, metres in @by_side {
+  for bank, metres in @by_side {
     var walk = Deque<Metre>(), load = 0.0, worth = Worth {}, old_metres = 0
-    for next in metres {
+    for at, next in metres {
       if next is some(metre) {
         walk.push_back(metre)
         load += metre.bags
@@ -307,7 +323,10 @@ fn FreeBank.walks(self, capacity: F64, reach: Int, least_days: Int = 0) -> List<
         if metre.days_unseen >= least_days { old_metres += 1 }
       }
 
-      while next is none or walk.size > reach or load > capacity {
+      while not walk.is_empty() {
+        stretch = Stretch { bank, span: Span { from: at + 1 - walk.size, to: at + 1 } }
+        is_too_much = next is none or walk.size > reach or load > capacity
+        if not is_too_much and @ways.can_enter(stretch) { break }
         behind = walk.pop_front() else break
         load -= behind.bags
         worth.add(behind, -1)
@@ -340,7 +359,10 @@ fn FreeBank.expect_best_check(self, metres: [Metre], capacity: F64, reach: Int) 
   }
 }
 
-test "each crew in turn gets the best walk that's left, if that's worth its trip" (trial: Trial) {
+test "each crew in turn gets the best walk that's left, if that's worth its trip" (
+  generated: Trial,
+) {
+  trial = each(generated.without_gates(), generated)
   planned = trial.plan()
   var free = trial.open_bank()
   for crew in List.filled_by(trial.sizes.size, at => at).sorted_by(at => -trial.sizes[at]) {
@@ -359,10 +381,13 @@ test "each crew in turn gets the best walk that's left, if that's worth its trip
       :check => free.expect_best_check(trial.metres_of(outing.route.stretch), capacity, trial.reach)
     }
 
+    expect free.ways.can_enter(outing.route.stretch)
+    expect outing.gate == free.ways.gate_for(outing.route.stretch)
     free.remove(outing.route.stretch)
   }
 
   if planned.spare_check is some(spare) {
+    expect free.ways.can_enter(spare) and planned.spare_gate == free.ways.gate_for(spare)
     smallest = trial.sizes.min() else panic("there's a crew")
     free.expect_best_check(trial.metres_of(spare), trial.bags_for(smallest), trial.reach)
   }

@@ -165,14 +165,16 @@ fn reason_for(outing: Outing) -> Text {
   }
 }
 
-pub fn plan(crews: Crews, planned: Plan) -> Text {
+pub fn plan(crews: Crews, planned: Plan, has_gates: Bool) -> Text {
   var rows: List<List<Text>> = [["Crew", "People", "Stretch", "Walk", "Bags", "Why"]]
+  if has_gates { rows[0].push("Gate") }
   for crew, size in crews.sizes {
     var row: List<Text> = ["{crew + 1}", "{size}"]
     if planned.outings.first_where(each => each.crew == crew) is some(outing) {
       tally = outing.route.tally
       bags = expected_bags(tally, outing.has_unfinished)
       row.append(["{outing.route.stretch}", "{tally.metres} m", bags, reason_for(outing)])
+      if outing.gate is some(gate) { row.push(gate.name) }
     } else {
       row.push("none")
     }
@@ -193,7 +195,9 @@ pub fn plan(crews: Crews, planned: Plan) -> Text {
   }
 
   if planned.spare_check is some(stretch) {
-    text.add("\nIf anyone has time, {stretch} is due for a check.\n")
+    text.add("\nIf anyone has time, {stretch} is due for a check")
+    if planned.spare_gate is some(gate) { text.add(", from {gate.name}") }
+    text.add(".\n")
   }
 
   if not planned.closures.is_empty() { text.add("\nStay away from:\n") }
