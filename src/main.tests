@@ -501,6 +501,116 @@ test "a plan names each crew's gate, and keeps within the carry" with scenarios 
   })
 }
 
+test "a crew stays at home if there's no way in to the litter that's left" with scenarios {
+  entries = [
+    "bank north 1000",
+    "cleanup north 0-1000 20 finished --date 2026-10-03",
+    "cleanup north 0-1000 20 finished --date 2026-11-07",
+    "gate north 100 Ford",
+    "gate north 450 'Mill Bridge'",
+  ]
+
+  with_entries(entries, () => {
+    expect litter("plan 4 6 2 --date 2026-12-12 --carry 200") == """
+      Outings for 2026-12-12
+      Crew  People  Stretch         Walk  Bags     Why          Gate
+         1       4  north 0-250    250 m  about 5  most litter  Ford
+         2       6  north 250-650  400 m  about 8  most litter  Mill Bridge
+         3       2  none
+
+      There isn't enough litter that crews can get to.
+
+      No way in to:
+        north 650-1000
+      """
+  })
+}
+
+test "nobody has to cross a flood or a closure to get from their gate" with scenarios {
+  entries = [
+    "bank north 3000",
+    "cleanup north 0-3000 0 finished --date 2026-10-03",
+    "cleanup north 0-1400 0 finished --date 2026-11-07",
+    "cleanup north 1400-1600 8 finished --date 2026-11-07",
+    "cleanup north 1600-2800 0 finished --date 2026-11-07",
+    "cleanup north 2800-3000 30 finished --date 2026-11-07",
+    "cleanup north 1150-1250 8 unfinished --date 2026-12-12",
+    "flood north 1250-1350 --date 2026-12-10",
+    "close north 2200-2300 --date 2026-12-01 --until 2026-12-12",
+    "gate north 1200 'Mill Bridge'",
+    "gate north 2200 Weir",
+    "gate north 700 Ford",
+  ]
+
+  with_entries(entries, () => {
+    expect litter("plan 5 3 --date 2026-12-12") == """
+      Outings for 2026-12-12
+      Crew  People  Stretch           Walk  Bags     Why          Gate
+         1       5  north 1450-1600  150 m  about 6  most litter  Weir
+         2       3  north 1150-1250  100 m  about 4  most litter  Mill Bridge
+
+      No way in to:
+        north 1350-1450
+        north 2300-3000
+
+      Stay away from:
+        north 1250-1350, flooded until further notice (entry 7)
+        north 2200-2300, closed until 2026-12-12 (entry 8)
+      """
+  })
+}
+
+test "bank with no way in doesn't count as the longest unseen" with scenarios {
+  entries = [
+    "bank north 1000",
+    "bank south 300",
+    "cleanup north 0-1000 0 finished --date 2025-06-01",
+    "cleanup north 0-800 0 finished --date 2025-08-01",
+    "cleanup north 740-800 0 unfinished --date 2025-10-01",
+    "cleanup south 0-300 0 finished --date 2026-03-01",
+    "cleanup north 0-740 0 finished --date 2026-12-01",
+    "gate north 0 Ford",
+  ]
+
+  with_entries(entries, () => {
+    expect litter("plan 4 3 --date 2026-12-12") == """
+      Outings for 2026-12-12
+      Crew  People  Stretch         Walk  Bags     Why                 Gate
+         1       4  north 740-750   10 m  about 1  not checked lately  Ford
+         2       3  south 0-300    300 m  about 0  not checked lately
+
+      No way in to:
+        north 750-1000
+      """
+  })
+}
+
+test "of two gates with the same carry, the lower is named" with scenarios {
+  entries = [
+    "bank north 600",
+    "bank south 1200",
+    "cleanup north 0-600 0 finished --date 2026-12-12",
+    "cleanup north 200-400 20 unfinished --date 2026-12-12",
+    "gate north 500 Weir",
+    "gate north 100 'Mill Bridge'",
+    "gate north 0 'Car Park'",
+    "gate south 0 Ford",
+  ]
+
+  with_entries(entries, () => {
+    expect litter("plan 4 --date 2026-12-12 --carry 400") == """
+      Outings for 2026-12-12
+      Crew  People  Stretch         Walk  Bags      Why          Gate
+         1       4  north 200-400  200 m  about 10  most litter  Mill Bridge
+
+      If anyone has time, south 0-400 is due for a check, from Ford.
+
+      No way in to:
+        south 400-1200
+      """
+  })
+}
+
 test "removing a mistake undoes all that came of it" with scenarios {
   with_north_bank(() => {
     _ = litter("cleanup north 0-1000 20 finished --date 2026-05-04")
@@ -649,6 +759,19 @@ test "every command answers, however large the numbers in the file" (
       has_numbers_left = last_number + new_entries < (1 << 56)
       expect run_command(arguments).exit_code == if has_numbers_left { 0 } else { 1 }
     }
+  })
+}
+
+test "a plan answers, however large a gate's metre and the carry" (
+  span: Span,
+  carry: Carry,
+  reach: Reach,
+) with scenarios {
+  with_entries([], () => {
+    _ = litter("bank north {span.to}")
+    _ = litter("gate north {span.from} Ford")
+    _ = litter("gate north {span.to} Weir")
+    expect litter("plan {reach} 1 --reach {reach} --carry {carry}").contains("never visited")
   })
 }
 

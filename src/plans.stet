@@ -39,10 +39,11 @@ pub fn Outing.overfills(self, crews: Crews) -> Bool {
 
 pub data Plan {
   date: Date,
-  outings: List<Outing>,    // A crew has none if there's nothing left that's worth its trip.
-  spare_check: Stretch?,    // If no crew is sent on a check, a place for anyone who has time.
-  spare_gate: Gate?,        // The way in to that.
-  closures: List<Closure>,  // Those that it had to keep off.
+  outings: List<Outing>,     // A crew has none if there's nothing left that's worth its trip.
+  spare_check: Stretch?,     // If no crew is sent on a check, a place for anyone who has time.
+  spare_gate: Gate?,         // The way in to that.
+  no_way_in: List<Stretch>,  // The open bank that no gate serves.
+  closures: List<Closure>,   // Those that it had to keep off.
 }
 
 // The largest crew chooses first, and each takes the best of what's left. The smallest go on
@@ -167,7 +168,14 @@ pub fn plan(book: Logbook, date: Date, crews: Crews) -> Plan {
     }
   }
 
-  Plan { date, outings, spare_check, spare_gate, closures: survey.closures }
+  Plan {
+    date,
+    outings,
+    spare_check,
+    spare_gate,
+    no_way_in: ways.no_way_in,
+    closures: survey.closures,
+  }
 }
 
 // One crew in three goes on a check, and at least one of two. A lone crew goes every third time.

@@ -191,7 +191,13 @@ pub fn plan(crews: Crews, planned: Plan, has_gates: Bool) -> Text {
   }
 
   if planned.outings.size < crews.sizes.size {
-    text.add("\nThere isn't enough litter on open bank for every crew.\n")
+    text.add(
+      if planned.no_way_in.is_empty() {
+        "\nThere isn't enough litter on open bank for every crew.\n"
+      } else {
+        "\nThere isn't enough litter that crews can get to.\n"
+      }
+    )
   }
 
   if planned.spare_check is some(stretch) {
@@ -199,6 +205,9 @@ pub fn plan(crews: Crews, planned: Plan, has_gates: Bool) -> Text {
     if planned.spare_gate is some(gate) { text.add(", from {gate.name}") }
     text.add(".\n")
   }
+
+  if not planned.no_way_in.is_empty() { text.add("\nNo way in to:\n") }
+  for stretch in planned.no_way_in { text.add("  {stretch}\n") }
 
   if not planned.closures.is_empty() { text.add("\nStay away from:\n") }
   for closure in planned.closures {

@@ -3,10 +3,10 @@ import json
 import server/scenarios { run_command, write_file }
 import ./logbook { Cleanup, Logbook }
 import ./main as program
-import ./samples { Month, Notices, Side, Walk }
+import ./samples { Month, Notices, Side, Stiles, Walk, Ways }
 import ./stretches { Span, Stretch }
 
-data Scene { walks: List<Walk>, notices: Notices, month: Month }
+data Scene { walks: List<Walk>, notices: Notices, stiles: Stiles, month: Month }
 
 // A walk that's shrunk to a metre for each 100, so that it makes a heap, or cuts a very short part.
 data Spot { walk: Walk }
@@ -20,7 +20,7 @@ fn Spot.cleanup(self) -> Cleanup {
 }
 
 fn Scene.book(self, spots: [Spot] = []) -> Logbook {
-  var book = samples.generated_book([])
+  var book = samples.generated_book([], [], @stiles)
   for walk in @walks { _ = book.add_cleanup(walk.cleanup(), samples.month(5)) }
   for spot in spots { _ = book.add_cleanup(spot.cleanup(), samples.month(5)) }
   for notice in @notices { _ = book.add_closure(notice.closure()) }
@@ -193,12 +193,17 @@ fn Scene.check_figure(self, stretch: Stretch, cell: Str) {
 }
 
 test "a printed plan keeps the rules" (
-  scene: Scene,
+  generated: Scene,
   sizes: samples.Sizes,
   reach: samples.ShortReach,
+  carry: samples.ShortReach,
 ) with scenarios {
+  scene = each(Scene { ..generated, stiles: [] }, generated)
+  ways = Ways { notices: scene.notices, stiles: scene.stiles, month: scene.month, carry }
   scenarios.run(program.main, autostart: false, () => {
-    output = scene.output("plan {sizes.map(size => "{size}").join(" ")} --reach {reach}")
+    output =
+      scene.output("plan {sizes.map(size => "{size}").join(" ")} --reach {reach} --carry {carry}")
+    expect output.lines()[1].ends_with(if scene.stiles.is_empty() { "Why" } else { "Gate" })
     var recommended = List<Stretch>()
     for crew, size in sizes {
       cells = cells_of(output.lines()[2 + crew])
@@ -208,13 +213,14 @@ test "a printed plan keeps the rules" (
       expect cells[3] == "{stretch.span.length()} m"
       scene.check_figure(stretch, cells[4])
       expect (cells[5] == "never visited") == scene.walks_on(stretch).is_empty()
+      expect cells[6..].join("") == (ways.gate_for(stretch)?.name else "")
       recommended.push(stretch)
     }
 
     // Each crew is shown the outing that was planned for it.
-    crews = Crews { sizes: sizes.map(size => size), bags_each: 3.0, reach }
+    crews = Crews { sizes: sizes.map(size => size), bags_each: 3.0, reach, carry }
     planned = plans.plan(
-      samples.generated_book(scene.walks, scene.notices),
+      samples.generated_book(scene.walks, scene.notices, scene.stiles),
       samples.month(scene.month),
       crews,
     )
@@ -225,12 +231,22 @@ test "a printed plan keeps the rules" (
     spare = output.cut_text("If anyone has time, ").1
       .map(rest => read_stretch(rest.cut_text(" is due").0))
     expect spare == planned.spare_check
-    if spare is some(stretch) { recommended.push(stretch) }
+    if spare is some(stretch) {
+      from = ways.gate_for(stretch).map(gate => ", from {gate.name}") else ""
+      expect output.contains("is due for a check{from}.\n")
+      recommended.push(stretch)
+    }
+
     for at, stretch in recommended {
       expect scene.notices_on(stretch).is_empty() and stretch.span.length() <= reach
+      expect ways.can_enter(stretch)
       expect not recommended[..at].any(other => other.overlaps(stretch))
     }
 
+    listed = (output.cut_text("\n\nNo way in to:\n").1 else "").cut_text("\n\n").0.lines()
+    expect listed.map(line => read_stretch(line.trim())) == ways.no_way_in()
+    expect output.contains("that crews can get to")
+      == (output.contains("  none\n") and not listed.is_empty())
     expect output.count("(entry ") == scene.notices.count(each => each.is_in_force(scene.month))
   })
 }
