@@ -1,7 +1,7 @@
 // Runs the whole method on a made-up river whose true refill rates are known.
 import random
 import ./bags { Bags, Hundredths }
-import ./logbook { Bank, Logbook }
+import ./logbook { Bank, Gate, Logbook }
 import ./plans { Crews }
 import ./samples { day, north }
 import ./stretches { Span }
@@ -101,13 +101,18 @@ type ScrapLength = Int where 1 <= it <= 300
 data Scrap { length: ScrapLength, is_visited: Bool }
 type Scraps = List<Scrap> where it.size <= 3
 type CrewCount = Int where 1 <= it <= 3
+type Tenth = Int where 0 <= it <= 10
+type GatePlaces = List<Tenth> where it.size <= 4
+type ShortCarry = Int where 1 <= it <= 750
 
 test "if we carry out the checks, no bank is passed over, however short it is" (
   kilometres: Kilometres,
   scraps: Scraps,
   crew_count: CrewCount,
+  gate_places: GatePlaces,
+  carry: ShortCarry,
 ) {
-  crews = Crews { sizes: List.filled(crew_count, 4), bags_each: 3.0, reach: 1500 }
+  crews = Crews { sizes: List.filled(crew_count, 4), bags_each: 3.0, reach: 1500, carry }
   river = north(0, kilometres * 1000)
   var book = samples.north_book(river.span.to, [samples.finished(-7, river, 0)])
   book.banks.push(Bank { name: "weir", length: 400 })
@@ -120,6 +125,12 @@ test "if we carry out the checks, no bank is passed over, however short it is" (
     }
   }
 
+  has_gates = each(false, true)
+  if has_gates {
+    book.gates = Set.of(gate_places)
+      .map(tenth => Gate { bank: "north", metre: tenth * kilometres * 100, name: "Stile {tenth}" })
+  }
+
   // The weir can always fill the crews. The rest is found clean, and could be walked in 9 checks.
   for today in 0..3 * 365 by 28 {
     book.cleanups.push(samples.unfinished(today, weir, 50))
@@ -129,7 +140,11 @@ test "if we carry out the checks, no bank is passed over, however short it is" (
     for stretch in checks { book.cleanups.push(samples.finished(today, stretch, 0)) }
   }
 
+  // The only exception is bank that plans say there's no way in to.
+  no_way_in = plans.plan(book, day(3 * 365), crews).no_way_in
+  expect has_gates or no_way_in.is_empty()
   for part in Survey.of(book, day(3 * 365)).parts {
+    if no_way_in.any(stretch => stretch.contains(part.stretch)) { continue }
     expect part.condition.last_visit() is some(seen) and seen > day(365)
   }
 }

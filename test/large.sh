@@ -1,6 +1,7 @@
 #!/bin/sh
 # Runs each kind of command on far more than a charity would enter: 10,000 cleanups and 100 floods
-# over 20 years, on 50 km of bank, with walks that hardly ever end in the same place.
+# over 20 years, on 50 km of bank, with walks that hardly ever end in the same place. Then it adds
+# 100 gates.
 set -eu
 
 awk 'function date(n) { return sprintf("%d-%02d-%02d", 2000 + n / 500, 1 + n % 500 / 42, 1 + n % 28) }
@@ -29,3 +30,15 @@ test "$(awk '/^north/ { sub(/\./, "", $NF); sum += $NF } END { print sum }' stat
 
 "$PROGRAM" plan $(seq 1 20) --date 2020-02-01 > plan
 test "$(grep -c 'most litter' plan)" -eq 20
+
+gates=$(seq 0 99 | awk '{
+  printf "%s{\"bank\":\"north\",\"metre\":%d,\"name\":\"Stile %d\"}", $1 ? "," : "", 250 + $1 * 500, $1
+}')
+sed "s/\"gates\": \[\]/\"gates\": [$gates]/" litter.json > gated.json
+test "$("$PROGRAM" gates --file gated.json | wc -l)" -eq 100
+
+# With the longer carry, every gate serves half of the bank or more.
+for carry in 750 25000; do
+  "$PROGRAM" plan $(seq 1 20) --date 2020-02-01 --carry $carry --file gated.json > plan
+  test "$(grep -c 'most litter  *Stile' plan)" -eq 20
+done
