@@ -1,4 +1,6 @@
 // Where crews can get on to the bank on one day, and how far they can go from there.
+part access_rules
+
 import time { Date }
 import ./logbook { Bank, Gate, Logbook }
 import ./stretches { Span, Stretch }
@@ -15,24 +17,42 @@ pub data Access {
 }
 
 pub fn Access.of(book: Logbook, date: Date, carry: Carry) -> Access {
+  claim result.matches(book, date, carry)
+  claim result.covers(book, date)
+  claim lists_unserved(result.no_way_in, book, date, carry)
+
   closed = book.closures.filter(each => each.is_in_force(date)).map(each => each.stretch())
+  prove every stretch: Stretch { is_open(stretch, book, date) == is_clear_of(stretch, closed) }
   var entrances = List<Entrance>()
-  for gate in book.gates {
+  for at, gate in book.gates {
+    invariant every entrance in entrances { entrance.matches(book, date, carry) }
+    invariant every done in book.gates[..at] { has_entrance(entrances, done, book, date, carry) }
+
     served = served_by(gate, closed, carry) else continue
     entrances.push(Entrance { gate, served })
   }
 
-  for bank in book.banks {
+  for at, bank in book.banks {
+    invariant every done in book.banks[..at] { is_gated_or_entered(done, entrances, book) }
+
     if book.gates.any(gate => gate.bank == bank.name) { continue }
     entrances.push(Entrance { gate: none, served: bank.whole() })
   }
 
-  no_way_in = outside(book.banks, closed + entrances.map(each => each.served))
-  Access { entrances, no_way_in }
+  ways = Access { entrances, no_way_in: unserved(book.banks, closed, entrances) }
+  proof unserved_is_listed(ways, closed, book, date, carry)
+  ways
 }
 
 // It runs each way to the carry or the first closed metre, and may go past the end of the bank.
 fn served_by(gate: Gate, closed: [Stretch], carry: Carry) -> Stretch? {
+  claim every stretch: Stretch {
+    (result is some(served) and served.contains(stretch))
+      == (gate.bank == stretch.bank
+        and to_farther_end(gate, stretch) <= carry
+        and is_clear_of(with_walk_in(stretch, gate), closed))
+  }
+
   var from = max(gate.metre - carry, 0)
   var to = gate.metre + min(carry, Int.max_value() - gate.metre)  // No bank is longer than that.
   for stretch in closed {
@@ -44,9 +64,12 @@ fn served_by(gate: Gate, closed: [Stretch], carry: Carry) -> Stretch? {
   if from < to { Stretch { bank: gate.bank, span: Span { from, to } } } else { none }
 }
 
-// The bank that none of the others covers. Each cut has one of them beside it, so no two results
-// are neighbours.
-fn outside(banks: [Bank], others: [Stretch]) -> List<Stretch> {
+// Each cut has closed or served bank on one side, so no two of these are neighbours.
+fn unserved(banks: [Bank], closed: [Stretch], entrances: [Entrance]) -> List<Stretch> {
+  claim are_gaps(result, banks, closed, entrances)
+
+  others = closed + entrances.map(each => each.served)
+  prove every entrance in entrances { others.has(entrance.served) }
   var gaps = List<Stretch>()
   for bank in banks {
     parts = stretches.split(bank.whole(), others)
@@ -58,6 +81,16 @@ fn outside(banks: [Bank], others: [Stretch]) -> List<Stretch> {
 
 // Of the gates that serve a stretch, the one with the shortest carry, and then the lowest.
 pub fn Access.gate_for(self, stretch: Stretch) -> Gate? {
+  claim if result is some(gate) {
+    any entrance in @entrances { entrance.gate == gate and entrance.served.contains(stretch) }
+  }
+
+  claim every entrance in @entrances {
+    if entrance.gate is some(other) and entrance.served.contains(stretch) {
+      result is some(gate) and is_as_near(gate, other, stretch)
+    }
+  }
+
   @entrances
     .filter(entrance => entrance.served.contains(stretch))
     .filter_map(entrance => entrance.gate)

@@ -1,16 +1,6 @@
 // The terms that the claims about a plan use. None of this is in the built program.
 part of plans
 
-// This goes by the entries themselves, and shares no helper with the code that it judges.
-spec fn is_open(stretch: Stretch, book: Logbook, date: Date) -> Bool {
-  every closure in book.closures {
-    is_over = closure.last_day is some(last_day) and last_day < date
-    is_beside =
-      closure.span is some(span) and (span.to <= stretch.span.from or stretch.span.to <= span.from)
-    date < closure.first_day or is_over or closure.bank != stretch.bank or is_beside
-  }
-}
-
 spec fn are_apart(outings: [Outing]) -> Bool {
   every later in 0..outings.size {
     every earlier in 0..later {
@@ -41,6 +31,16 @@ spec fn is_overdue(part: Part, date: Date) -> Bool {
   }
 }
 
+// Whether any open metre with a way in is overdue.
+spec fn has_overdue(survey: Survey, book: Logbook, no_way_in: [Stretch]) -> Bool {
+  any part in survey.parts {
+    is_overdue(part, survey.date) and is_open(part.stretch, book, survey.date) and any metre: Int {
+      part.stretch.holds(part.stretch.bank, metre)
+        and not is_listed(no_way_in, part.stretch.bank, metre)
+    }
+  }
+}
+
 spec fn meets_overdue(stretch: Stretch, survey: Survey) -> Bool {
   any part in survey.parts {
     is_overdue(part, survey.date) and stretch.overlaps(part.stretch)
@@ -61,15 +61,22 @@ spec fn is_unseen_for(part: Part, days: Int, book: Logbook, date: Date) -> Bool 
 }
 
 // Whether a check has some bank that's been unseen for as long as any that's over a year unseen,
-// open and not given out.
-spec fn passes_none_over(check: Stretch, earlier: [Outing], survey: Survey, book: Logbook) -> Bool {
+// open and not given out, and has a way in.
+spec fn passes_none_over(
+  check: Stretch,
+  earlier: [Outing],
+  survey: Survey,
+  book: Logbook,
+  no_way_in: [Stretch],
+) -> Bool {
   every part in survey.parts {
     every metre: Int {
       every days: Int {
-        is_free = part.stretch.holds(part.stretch.bank, metre)
+        is_left = part.stretch.holds(part.stretch.bank, metre)
           and is_open(part.stretch, book, survey.date)
+          and not is_listed(no_way_in, part.stretch.bank, metre)
           and not is_given_out(earlier, part.stretch.bank, metre)
-        if is_free and days > 365 and is_unseen_for(part, days, book, survey.date) {
+        if is_left and days > 365 and is_unseen_for(part, days, book, survey.date) {
           any checked in survey.parts {
             check.overlaps(checked.stretch) and is_unseen_for(checked, days, book, survey.date)
           }
@@ -91,12 +98,13 @@ proof fn longest_passes_none_over(
   free: [Piece],
   survey: Survey,
   book: Logbook,
+  no_way_in: [Stretch],
 ) {
   require meets_longest_unseen(check, free)
   require every piece in free { is_surveyed(piece, survey) }
   require every part in survey.parts {
     if is_overdue(part, survey.date) and is_open(part.stretch, book, survey.date) {
-      is_accounted_for(part.stretch, neglect(part.condition, survey), earlier, free)
+      is_accounted_for(part.stretch, neglect(part.condition, survey), earlier, free, no_way_in)
     }
   }
 
@@ -108,21 +116,42 @@ proof fn longest_passes_none_over(
     if cleanup.date <= survey.date { survey.first_day_out is some(day) and day <= cleanup.date }
   }
 
-  claim passes_none_over(check, earlier, survey, book)
+  claim passes_none_over(check, earlier, survey, book, no_way_in)
 }
 
 spec fn has_outing(outings: [Outing], crew: Int) -> Bool {
   any outing in outings { outing.crew == crew }
 }
 
-// Whether each metre of a stretch is in an outing, or is still free and marked as that many days
-// unseen.
-spec fn is_accounted_for(stretch: Stretch, days: Int, outings: [Outing], free: [Piece]) -> Bool {
+// Whether each metre of a stretch has no way in, is in an outing, or is still free and marked as
+// that many days unseen.
+spec fn is_accounted_for(
+  stretch: Stretch,
+  days: Int,
+  outings: [Outing],
+  free: [Piece],
+  no_way_in: [Stretch],
+) -> Bool {
   every metre: Int {
     if stretch.holds(stretch.bank, metre) {
-      is_given_out(outings, stretch.bank, metre) or any piece in free {
-        piece.neglect > 0 and piece.neglect == days and piece.stretch.holds(stretch.bank, metre)
-      }
+      is_listed(no_way_in, stretch.bank, metre)
+        or is_given_out(outings, stretch.bank, metre)
+        or is_free(free, stretch.bank, metre, days)
+    }
+  }
+}
+
+spec fn is_free(free: [Piece], bank: Text, metre: Int, days_unseen: Int) -> Bool {
+  any piece in free {
+    piece.neglect > 0 and piece.neglect == days_unseen and piece.stretch.holds(bank, metre)
+  }
+}
+
+// Whether one entrance serves all of each walk that these pieces allow.
+spec fn are_served(pieces: [Piece], ways: Access) -> Bool {
+  every walk: Stretch {
+    if routes.is_in_bounds(walk, pieces) {
+      any entrance in ways.entrances { entrance.served.contains(walk) }
     }
   }
 }

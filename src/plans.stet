@@ -2,7 +2,7 @@
 part plan_rules
 
 import time { Date }
-import ./access { Access, Carry }
+import ./access { Access, Carry, is_listed, is_open, is_way_in }
 import ./logbook { Closure, Gate, Logbook }
 import ./routes { Capacity, Goal, Piece, Reach, Route, thousandths }
 import ./stretches { Stretch }
@@ -60,10 +60,21 @@ pub fn plan(book: Logbook, date: Date, crews: Crews) -> Plan {
       and every outing in result.outings { not stretch.overlaps(outing.route.stretch) }
   }
 
+  // On a bank with gates, everyone is given the nearest that serves all of their stretch.
+  claim every outing in result.outings {
+    is_way_in(outing.gate, outing.route.stretch, book, date, crews.carry)
+  }
+
+  claim if result.spare_check is some(stretch) {
+    is_way_in(result.spare_gate, stretch, book, date, crews.carry)
+  }
+
+  // The claims below leave out the bank that's listed, so this says exactly what that is.
+  claim access.lists_unserved(result.no_way_in, book, date, crews.carry)
+
   // While any open bank is overdue, a crew is sent to some. If a lone crew isn't, some is named for
   // anyone who has time.
-  claim if crews.sizes.size > 0
-      and any part in known.parts { is_overdue(part, date) and is_open(part.stretch, book, date) } {
+  claim if crews.sizes.size > 0 and has_overdue(known, book, result.no_way_in) {
     is_named =
       crews.sizes.size == 1 and result.spare_check is some(spare) and meets_overdue(spare, known)
     is_named or any outing in result.outings { meets_overdue(outing.route.stretch, known) }
@@ -73,18 +84,19 @@ pub fn plan(book: Logbook, date: Date, crews: Crews) -> Plan {
   // bank that's been seen since, unless a crew that chose earlier has it.
   claim every at, outing in result.outings {
     if outing.goal is :check {
-      passes_none_over(outing.route.stretch, result.outings[..at], known, book)
+      passes_none_over(outing.route.stretch, result.outings[..at], known, book, result.no_way_in)
     }
   }
 
   claim if result.spare_check is some(spare) {
-    passes_none_over(spare, result.outings, known, book)
+    passes_none_over(spare, result.outings, known, book, result.no_way_in)
   }
 
   // No crew stays at home while a metre of open, overdue bank has nobody going to it.
   claim every part in known.parts {
     every metre: Int {
       is_missed = part.stretch.holds(part.stretch.bank, metre)
+        and not is_listed(result.no_way_in, part.stretch.bank, metre)
         and not is_given_out(result.outings, part.stretch.bank, metre)
       if is_missed and is_overdue(part, date) and is_open(part.stretch, book, date) {
         every crew in 0..crews.sizes.size { has_outing(result.outings, crew) }
@@ -100,12 +112,15 @@ pub fn plan(book: Logbook, date: Date, crews: Crews) -> Plan {
   prove every crew in 0..crews.sizes.size { largest_first.has(crew) }
   collectors = crews.sizes.size - checks_due(crews.sizes.size, survey.days_out)
   ways = Access.of(book, date, crews.carry)
-  var free = routes.within(open_pieces(survey), ways.entrances.map(each => each.served))
-  var outings = List<Outing>()
+  var free = served_pieces(survey, ways), outings = List<Outing>()
   spec is_due = routes.has_neglect(free)
   prove every part in survey.parts {
-    if is_overdue(part, date) and is_open(part.stretch, book, date) { is_due }
+    if is_overdue(part, date) and is_open(part.stretch, book, date) {
+      is_accounted_for(part.stretch, neglect(part.condition, survey), outings, free, ways.no_way_in)
+    }
   }
+
+  prove if has_overdue(survey, book, ways.no_way_in) { is_due }
 
   for rank, crew in largest_first {
     invariant every closure in survey.closures { routes.avoids(free, closure.stretch()) }
@@ -114,6 +129,11 @@ pub fn plan(book: Logbook, date: Date, crews: Crews) -> Plan {
       is_open(stretch, book, date)
         and stretch.span.length() <= crews.reach
         and routes.avoids(free, stretch)
+    }
+
+    invariant are_served(free, ways)
+    invariant every outing in outings {
+      is_way_in(outing.gate, outing.route.stretch, book, date, crews.carry)
     }
 
     invariant every piece in free { is_surveyed(piece, survey) }
@@ -126,13 +146,19 @@ pub fn plan(book: Logbook, date: Date, crews: Crews) -> Plan {
     // A check is judged by what was free when its crew chose, so later crews can't spoil it.
     invariant every at, outing in outings {
       if outing.goal is :check {
-        passes_none_over(outing.route.stretch, outings[..at], survey, book)
+        passes_none_over(outing.route.stretch, outings[..at], survey, book, ways.no_way_in)
       }
     }
 
     invariant every part in survey.parts {
       if is_overdue(part, date) and is_open(part.stretch, book, date) {
-        is_accounted_for(part.stretch, neglect(part.condition, survey), outings, free)
+        is_accounted_for(
+          part.stretch,
+          neglect(part.condition, survey),
+          outings,
+          free,
+          ways.no_way_in,
+        )
       }
     }
 
@@ -144,7 +170,7 @@ pub fn plan(book: Logbook, date: Date, crews: Crews) -> Plan {
     (goal, route) = choose(free, crews.capacity(crew), wanted) else continue
     prove if routes.meets_neglect(route.stretch, free) { meets_overdue(route.stretch, survey) }
     if goal is :check {
-      proof longest_passes_none_over(route.stretch, outings, free, survey, book)
+      proof longest_passes_none_over(route.stretch, outings, free, survey, book, ways.no_way_in)
     }
 
     free = routes.without(free, route.stretch)
@@ -164,7 +190,7 @@ pub fn plan(book: Logbook, date: Date, crews: Crews) -> Plan {
     spare_check = best_check(free, crews.capacity(smallest))?.stretch
     if spare_check is some(spare) {
       spare_gate = ways.gate_for(spare)
-      proof longest_passes_none_over(spare, outings, free, survey, book)
+      proof longest_passes_none_over(spare, outings, free, survey, book, ways.no_way_in)
     }
   }
 
@@ -191,6 +217,7 @@ fn checks_due(crews: Size, days_out: Size) -> Int {
 // more.
 fn choose(free: [Piece], capacity: Capacity, wanted: Goal) -> (Goal, Route)? {
   claim if result is some((_, route)) { routes.is_allowed(route, free, capacity) }
+  claim if result is some((_, route)) { routes.is_in_bounds(route.stretch, free) }
   claim if result is some((_, route)) { routes.is_sized(route, free, capacity) }
   claim if result is some((_, route)) { routes.admits_unknown(route, free) }
   claim if routes.has_neglect(free) {
@@ -223,6 +250,7 @@ fn best_check(free: [Piece], capacity: Capacity) -> Route? {
   claim (result is not none) == routes.has_neglect(free)
   claim if result is some(route) {
     routes.is_allowed(route, free, capacity)
+      and routes.is_in_bounds(route.stretch, free)
       and routes.is_sized(route, free, capacity)
       and routes.admits_unknown(route, free)
   }
@@ -252,6 +280,25 @@ fn neglect(condition: Condition, survey: Survey) -> Size {
 
   days = time.days_between(last_visit, survey.date)
   if days >= lately_days { days } else { 0 }
+}
+
+// The open bank that crews can get to.
+fn served_pieces(survey: Survey, ways: Access) -> List<Piece> {
+  claim every closure in survey.closures { routes.avoids(result, closure.stretch()) }
+  claim every piece in result { is_surveyed(piece, survey) }
+  claim are_served(result, ways)
+  claim every part in survey.parts {
+    every metre: Int {
+      bank = part.stretch.bank
+      is_closed = any closure in survey.closures { closure.stretch().overlaps(part.stretch) }
+      is_served = part.stretch.holds(bank, metre) and access.is_entered(ways.entrances, bank, metre)
+      if is_overdue(part, survey.date) and is_served and not is_closed {
+        is_free(result, bank, metre, neglect(part.condition, survey))
+      }
+    }
+  }
+
+  routes.within(open_pieces(survey), ways.entrances.map(each => each.served))
 }
 
 fn open_pieces(survey: Survey) -> List<Piece> {

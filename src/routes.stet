@@ -60,6 +60,16 @@ pub spec fn is_allowed(route: Route, pieces: [Piece], capacity: Capacity) -> Boo
   }
 }
 
+// Whether a walk could begin on this piece, at either end of the walk, and stay in bounds.
+spec fn Piece.allows(self, walk: Stretch) -> Bool {
+  (@stretch.holds(walk.bank, walk.span.from) and walk.span.to <= @bounds.to)
+    or (@stretch.holds(walk.bank, walk.span.to - 1) and @bounds.from <= walk.span.from)
+}
+
+pub spec fn is_in_bounds(walk: Stretch, pieces: [Piece]) -> Bool {
+  any piece in pieces { piece.allows(walk) }
+}
+
 // Rounding is only proved harmless for numbers that aren't negative or absurdly large.
 pub spec fn is_amount(bags: F64) -> Bool { 0.0 <= bags <= 1e30 }
 
@@ -121,6 +131,7 @@ fn Piece.limit(self, capacity: Capacity, direction: Direction) -> Capacity {
 // walk that only just does.
 pub fn best(free: [Piece], capacity: Capacity, goal: Goal, least_neglect: Size = 0) -> Route? {
   claim if result is some(route) { is_allowed(route, free, capacity) }
+  claim if result is some(route) { is_in_bounds(route.stretch, free) }
   claim if result is some(route) { is_sized(route, free, capacity) }
   claim if result is some(route) { admits_unknown(route, free) }
   claim if goal is :check and has_at_least(free, least_neglect) {
@@ -149,7 +160,10 @@ pub fn best(free: [Piece], capacity: Capacity, goal: Goal, least_neglect: Size =
       tally = best_from(pieces, start, direction, pieces[start].limit(capacity, direction), goal)
       if tally.worst_neglect < least_neglect { continue }
       if tally.is_better(chosen?.tally else Tally {}, capacity, goal) {
-        chosen = Route { stretch: walked(pieces[start].stretch, direction, tally.metres), tally }
+        route = Route { stretch: walked(pieces[start].stretch, direction, tally.metres), tally }
+        prove is_sized(route, pieces, capacity)
+        prove is_sized(route, free, capacity)
+        chosen = route
       }
     }
   }
@@ -223,6 +237,20 @@ fn cut_at_ends(pieces: [Piece], others: [Stretch]) -> List<Piece> {
 
   claim every whole in pieces {
     any piece in result { piece.neglect == whole.neglect }
+  }
+
+  claim every piece in result {
+    every other in others { not piece.stretch.straddles(other) }
+  }
+
+  claim every whole in pieces {
+    every metre: Int {
+      if whole.stretch.holds(whole.stretch.bank, metre) {
+        any piece in result {
+          piece.is_cut_from(whole) and piece.stretch.holds(whole.stretch.bank, metre)
+        }
+      }
+    }
   }
 
   var cut = List<Piece>()
@@ -378,12 +406,43 @@ spec fn Piece.is_cut_from(self, whole: Piece) -> Bool {
   whole.stretch.contains(@stretch) and identical(self, Piece { ..whole, stretch: @stretch })
 }
 
+// The same, whatever their bounds.
+spec fn Piece.is_some_of(self, whole: Piece) -> Bool {
+  @is_cut_from(Piece { ..whole, bounds: @bounds })
+}
+
 // The bank that's in the zones, with bounds that keep each walk inside one zone. A walk goes one
 // way, so it's in the zone that runs farthest that way from its first piece. So one search covers
 // all the zones, however much they overlap.
 pub fn within(pieces: [Piece], zones: [Stretch]) -> List<Piece> {
+  claim every walk: Stretch {
+    if is_in_bounds(walk, result) {
+      any zone in zones { zone.contains(walk) }
+    }
+  }
+
+  claim every piece in result {
+    any whole in pieces { piece.is_some_of(whole) }
+  }
+
+  // Nothing that's in a zone is given up.
+  claim every whole in pieces {
+    every metre: Int {
+      bank = whole.stretch.bank
+      if whole.stretch.holds(bank, metre) and any zone in zones { zone.holds(bank, metre) } {
+        any piece in result { piece.is_some_of(whole) and piece.stretch.holds(bank, metre) }
+      }
+    }
+  }
+
+  cut = cut_at_ends(pieces, zones)
   var kept = List<Piece>()
-  for piece in cut_at_ends(pieces, zones) {
+  for at, piece in cut {
+    invariant every done in cut[..at] {
+      is_outside = every zone in zones { not zone.overlaps(done.stretch) }
+      is_outside or any each in kept { identical(each, Piece { ..done, bounds: each.bounds }) }
+    }
+
     bounds = bounds_of(piece.stretch, zones) else continue
     kept.push(Piece { ..piece, bounds })
   }
@@ -393,6 +452,15 @@ pub fn within(pieces: [Piece], zones: [Stretch]) -> List<Piece> {
 
 // All that's covered by the zones that contain a stretch, if any do.
 fn bounds_of(stretch: Stretch, zones: [Stretch]) -> Span? {
+  claim (result is not none) == any zone in zones { zone.contains(stretch) }
+  claim if result is some(span) {
+    any zone in zones { zone.contains(stretch) and zone.span.from == span.from }
+  }
+
+  claim if result is some(span) {
+    any zone in zones { zone.contains(stretch) and zone.span.to == span.to }
+  }
+
   around = zones.filter(zone => zone.contains(stretch))
   lowest = try around.min_by(zone => zone.span.from)
   highest = try around.max_by(zone => zone.span.to)
@@ -402,6 +470,10 @@ fn bounds_of(stretch: Stretch, zones: [Stretch]) -> Span? {
 // What's still free once a crew has been given `taken`.
 pub fn without(pieces: [Piece], taken: Stretch) -> List<Piece> {
   claim avoids(result, taken)
+  claim every walk: Stretch {
+    if is_in_bounds(walk, result) { is_in_bounds(walk, pieces) }
+  }
+
   claim every other: Stretch {
     if avoids(pieces, other) { avoids(result, other) }
   }
