@@ -393,6 +393,14 @@ test "each crew in turn gets the best walk that's left, if that's worth its trip
   }
 }
 
+test "gates that each serve all of their bank change no choice" (generated: Trial) {
+  trial = Trial { ..generated, notices: [], carry: 8 * samples.step }
+  gated = trial.plan()
+  ungated = trial.without_gates().plan()
+  expect gated.spare_check == ungated.spare_check
+  for crew in 0..trial.sizes.size { expect gated.stretch_for(crew) == ungated.stretch_for(crew) }
+}
+
 test "exactly half a bag is worth a trip" {
   // An unfinished cleanup that took nothing leaves one bag, and the crew can reach half of it.
   half = each(1..=120)
