@@ -95,6 +95,8 @@ None.
 - Crews may walk past each other, and walking in doesn't use up reach.
 - On a bank with gates, one gate serves the whole of each outing, and of the place for anyone who has
   time. A bank with no gates can be entered anywhere, but one whose gates are all cut off can't be entered.
+- A walk may begin wherever a gate's carry ends, so a new gate can change which of two equally good
+  walks is chosen.
 - Bank that no gate serves is left out of every choice, including which has been unseen longest.
 - Once any gate exists, the table ends with a column "Gate", which is blank on a bank with no gates. Of
   the gates that serve a stretch, a plan names the one with the shortest carry from the farther end, and

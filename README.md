@@ -56,6 +56,34 @@ A plan assumes that a volunteer fills 3 bags and that a crew can cover 1,500 m. 
 It exits with 1 if an entry is refused or the file can't be used, 2 for a mistake in the command
 line, and 3 if the output couldn't be written. NOTES.md has the rules behind the estimates and plans.
 
+## Gates
+Name the bridges, stiles and other ways on to a bank, and plans send each crew in by one.
+
+    litter gate north 400 "Mill Bridge"
+    litter gate north 1500 Weir
+
+    $ litter plan 8 5 3 --date 2026-12-12
+    Outings for 2026-12-12
+    Crew  People  Stretch           Walk  Bags      Why            Gate
+       1       8  north 226-900    674 m  about 24  most litter    Mill Bridge
+       2       5  north 900-1500   600 m  about 9   most litter    Weir
+       3       3  north 1500-1951  451 m  unknown   never visited  Weir
+
+    No way in to:
+      north 2250-3000
+
+    Stay away from:
+      south 0-400, closed until further notice (entry 6)
+
+All of an outing is within 750 m of its gate, with nothing closed or flooded in between. `--carry`
+changes the 750. A bank with no gates can be entered anywhere. A gate's name begins with a letter and
+has no `-`, and can stand for either end of a range.
+
+    litter close north "Mill Bridge-Weir"  # kept as north 400-1500
+    litter gate north 1450 weir            # moves the gate, and no entry
+    litter gates                           # lists them
+    litter remove-gate north Weir
+
 ## Limits
 - What unvisited bank holds is only a guess. It's the average of all first visits, along with a made-up
   one that found 20 bags on a kilometre. It sizes walks on unvisited bank, and sways the shares and
@@ -68,6 +96,9 @@ line, and 3 if the output couldn't be written. NOTES.md has the rules behind the
   always three of those between plans, its turn comes every time or never. When it doesn't go, the
   check is left to anyone who has time.
 - The largest crew chooses first, so the total for all the crews may not be the best possible.
+- Once a bank has a gate, whatever its gates don't serve gets no crew and no check. Each plan lists it.
+- Records from before there were gates still open. Once they've been saved again, an older `litter`
+  can't read them.
 
 ## What's proved
 These hold for any entries and any date, whenever the command gives an answer. Each says where its
@@ -85,6 +116,12 @@ proof stops, if that's short of what you see.
 
 **Plans** (`plan` in src/plans.stet)
 - No recommended stretch has a metre that's closed or flooded on the plan's date.
+- On a bank with gates, each recommended stretch is given a gate of that bank. Both ends are within the
+  carry of it, and nothing in between is closed or flooded. No other such gate has a shorter carry from
+  the farther end, or the same at a lower metre. On a bank with no gates, none is given.
+- A metre of bank is listed as having no way in exactly when it's open, and its bank has gates but none
+  serves it. That the list is joined up, in order and ends where the bank does is only tested. "Open
+  bank" below leaves out what's listed.
 - No two recommended stretches overlap, and none is longer than the reach.
 - The bags that a plan expects on an outing, with its guess for unvisited bank, are at most what that
   crew can fill plus the litter on one metre of the walk. That allows a millionth for rounding, and
@@ -100,11 +137,11 @@ proof stops, if that's short of what you see.
 
 **Entries** (src/logbook.stet and src/main.stet)
 - Adding, ending or removing an entry changes just that entry. Adding, resizing or removing a bank
-  changes no entry and no other bank, and a bank that has entries can't be removed. That's proved of
-  the logbook in memory. Matching a typed name, and the way from the command line to the file, are
-  only tested.
+  changes no entry and no other bank, and a bank that has entries or gates can't be removed. Adding,
+  moving or removing a gate changes just that gate, and no entry. That's proved of the logbook in
+  memory. Matching a typed name, and the way from the command line to the file, are only tested.
 - A command saves at most once, and one that makes a change only succeeds once that's saved. `status`,
-  `plan` and `log` save nothing.
+  `plan`, `log` and `gates` save nothing.
 
 **Printing** (src/reports.stet)
 - An unknown part's row in a status says "unknown" and has no figures, and only a cleared part's row
@@ -117,6 +154,8 @@ proof stops, if that's short of what you see.
   on generated cleanups, floods and closures, and tried on a simulated river, but not yet on a real one.
 - That each walk stays on its bank and is the best that's left, whether it's to collect or to check,
   which crews go on checks, and that the place for anyone who has time fits the crew's bags.
+- That an outing with unfinished bank says at least "about 1".
+- That a gate in a range stands for its metre, and that a plan prints its gates and what has no way in.
 - That a plan warns of each crew that's expected to find a bag more than it can fill, and of no other.
 - That running the hint for a flood or a closure ends that one, in the file that was named.
 - Reading the command line, and the rest of the printing. What `status` and `plan` print for generated
@@ -127,7 +166,9 @@ proof stops, if that's short of what you see.
   the same time take turns.
 
 ## What's checked as it runs
-Each time the file is read or saved, it's checked that the entries fit their banks, and that no two
-banks share a name, or entries a number. It isn't proved that the command never crashes.
+Each time the file is read or saved, it's checked that the entries and gates fit their banks, that no
+two banks share a name, or entries a number, and that no two gates on a bank share a name or a metre.
+It isn't proved that the command never crashes.
 
-With 10,000 cleanups on 50 km of bank, a plan for 20 crews takes about 2 seconds.
+With 10,000 cleanups on 50 km of bank, a plan for 20 crews takes about 2 seconds, with 100 gates
+or with none.
