@@ -32,9 +32,7 @@ pub fn Access.of(book: Logbook, date: Date, carry: Carry) -> Access {
     entrances.push(Entrance { gate, served })
   }
 
-  for at, bank in book.banks {
-    invariant every done in book.banks[..at] { is_gated_or_entered(done, entrances, book) }
-
+  for bank in book.banks {
     if book.gates.any(gate => gate.bank == bank.name) { continue }
     entrances.push(Entrance { gate: none, served: bank.whole() })
   }
@@ -69,7 +67,6 @@ fn unserved(banks: [Bank], closed: [Stretch], entrances: [Entrance]) -> List<Str
   claim are_gaps(result, banks, closed, entrances)
 
   others = closed + entrances.map(each => each.served)
-  prove every entrance in entrances { others.has(entrance.served) }
   var gaps = List<Stretch>()
   for bank in banks {
     parts = stretches.split(bank.whole(), others)

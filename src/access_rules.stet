@@ -1,7 +1,7 @@
-// The terms that the claims about gates use. They go by the logbook itself, and share no helper
-// with the code that they judge. None of this is in the built program.
+// The terms that the claims about gates use. None of this is in the built program.
 part of access
 
+// This goes by the entries themselves, and shares no helper with the code that it judges.
 pub spec fn is_open(stretch: Stretch, book: Logbook, date: Date) -> Bool {
   every closure in book.closures {
     is_over = closure.last_day is some(last_day) and last_day < date
