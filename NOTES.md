@@ -1,7 +1,11 @@
 # Notes
 
 ## Open questions about the spec
-None.
+- **Should `--fold` fold a scrap that its long row would misdescribe?** The ticket folds every open scrap,
+  but that would show unfinished bank as "cleared" (rule 2) and unvisited bank as visited (rule 3). Those
+  rules win, so such a scrap goes to the long row below if that suits it, and otherwise keeps its row.
+- **May a visited scrap fold into an unknown row?** It doesn't. Its totals would give figures, such as 0.0
+  waiting, to bank that nobody has seen (rule 3), and without them its bags would be missing (rule 1).
 
 ## Rules that must always hold
 1. The bags shared among stretches add up exactly to the bags that we reported.
@@ -17,6 +21,8 @@ None.
 8. On a bank with gates, everyone can get from their gate to all of their stretch, within the carry and
    without crossing closed or flooded bank.
 9. Adding, moving or removing a gate never changes an entry.
+10. Each metre of the banks that a status shows is in exactly one row, in the same order, folded or not.
+11. Folding only changes what a status prints, and never a plan or our records.
 
 ## Other rules
 ### Entries
@@ -65,6 +71,18 @@ None.
 - A flood keeps crews away until its last day, and leaves as much litter as 30 ordinary days. That
   figure isn't learned. On bank whose rate is 0, a flood leaves nothing.
 - Floods that begin on the same day count as one where they overlap.
+
+### Folding a status
+- With `--fold METRES`, a scrap is a row that's shorter than that before any folding, and the others are
+  long rows. METRES is a whole number, at least 1. Anything else is a mistake in the command line.
+- A scrap folds into the nearest long row above it, or failing that the nearest below. With neither, it
+  stays as it is. Scraps never fold into each other.
+- An unfinished scrap only folds into an unfinished row, an unknown one into an unknown row, and a cleared
+  one into a cleared or an unfinished row.
+- Nothing folds into another bank. A row that's closed or flooded that day stays as it is. Nothing folds
+  past a row that stays, or past a scrap that goes the other way.
+- A folded row's Stretch, Waiting and Collected cover the long row and its scraps. The rest, including any
+  `~`, is the long row's. Waiting is added up first, and then rounded, or raised to an unfinished row's 0.1.
 
 ### Plans
 - A volunteer fills 3 bags and a crew covers 1,500 m, unless options say otherwise. Neither is learned.
