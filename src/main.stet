@@ -80,10 +80,13 @@ End is cli.Cli { until as "--until DATE" }
 
 data Status {
   bank: Text?,
-  date: Date?,  // the day to show (default: today)
+  date: Date?,       // the day to show (default: today)
+  fold: Length = 1,  // fold rows that are shorter than this into their neighbours
 }
 
-Status is cli.Cli { bank as "BANK", date as "--date DATE" }
+Status is cli.Cli {
+  bank as "BANK", date as "--date DATE", fold as "--fold METRES"
+}
 
 type CrewSizes = List<Volunteers> where it.size > 0
 type BagsEach = Hundredths where it > 0
@@ -142,7 +145,7 @@ fn enter_closure(edit book: Logbook, cause: Cause, notice: Notice, today: Date) 
 
 fn show_status(book: Logbook, status: Status, today: Date) -> Text {
   only_bank: Text? = if status.bank is some(name) { book.bank(name).name } else { none }
-  reports.status(Survey.of(book, status.date else today), only_bank)
+  reports.status(Survey.of(book, status.date else today), only_bank, status.fold)
 }
 
 fn show_plan(book: Logbook, request: Request, today: Date) -> Text {

@@ -2,9 +2,11 @@
 import time { Date }
 import unicode
 import ./bags { Bags }
-import ./logbook { Cleanup, Closure, Entry, Gate, Logbook }
+import ./folds
+import ./logbook { Cleanup, Closure, Entry, Gate, Length, Logbook }
 import ./plans { Crews, Outing, Plan }
 import ./routes { Tally }
+import ./stretches { Span, Stretch }
 import ./survey { Part, Survey }
 
 fn count_of(count: Bags) -> Text {
@@ -107,7 +109,8 @@ fn status_notes(survey: Survey, part: Part) -> Text {
   "{part.floods.size.with_noun("flood", "floods")} since the last visit"
 }
 
-fn status_row(survey: Survey, part: Part) -> List<Text> {
+// The row runs over all that's `covered`, which is `part` and any scraps that fold into it.
+fn status_row(survey: Survey, part: Part, covered: [Part]) -> List<Text> {
   claim result.size == 7
   claim if part.condition is :unknown {
     result[1] == "unknown" and every cell in result[2..6] { cell == "" }
@@ -115,30 +118,37 @@ fn status_row(survey: Survey, part: Part) -> List<Text> {
 
   claim (result[1] == "cleared") == (part.condition is :cleared(_))
 
+  span = Span { from: covered[0].stretch.span.from, to: covered[covered.size - 1].stretch.span.to }
+  stretch = Stretch { bank: part.stretch.bank, span }
   notes = status_notes(survey, part)
   state: Text = match part.condition {
-    :unknown => return ["{part.stretch}", "unknown", "", "", "", "", notes]
+    :unknown => return ["{stretch}", "unknown", "", "", "", "", notes]
     :cleared(_) => "cleared"
     :unfinished(date, _) => "unfinished on {date}"
   }
 
   last_cleared: Text = if part.condition.last_cleared() is some(date) { "{date}" } else { "never" }
   rate = part.refill.learned_rate().map(daily => (daily * 1000.0 * 7.0).to_fixed(1))
-  estimate = survey.waiting(part) else panic("a part that was visited has an estimate")
+  estimate =
+    covered.sum(each => survey.waiting(each) else panic("a part that was visited has an estimate"))
 
   // A short part's share of what a crew left could round to 0.0, and look clean.
   bags = if part.condition is :unfinished(_, _) { max(estimate, 0.1) } else { estimate }
   waiting: Text = if rate is none { "~{bags.to_fixed(1)}" } else { bags.to_fixed(1) }
-  ["{part.stretch}", state, last_cleared, rate else "?", waiting, "{part.collected}", notes]
+  collected = covered.sum(each => each.collected)
+  ["{stretch}", state, last_cleared, rate else "?", waiting, "{collected}", notes]
 }
 
-pub fn status(survey: Survey, only_bank: Text?) -> Text {
+pub fn status(survey: Survey, only_bank: Text?, fold: Length) -> Text {
   parts = survey.parts.filter(part => only_bank is none or only_bank == part.stretch.bank)
   if parts.is_empty() { return no_banks }
   var rows: List<List<Text>> = [
     ["Stretch", "State", "Last cleared", "Refill", "Waiting", "Collected", "Notes"],
   ]
-  rows.append(parts.map(part => status_row(survey, part)))
+  for row in folds.rows(parts, survey.closures, fold) {
+    rows.push(status_row(survey, parts[row.lead], parts[row.first..row.end]))
+  }
+
   collected = count_of(parts.sum(part => part.collected))
   table = unicode.format_table(rows, [:left, :left, :left, :right, :right, :right])
   "{table}\nCollected up to {survey.date}: {collected}.\n{status_key}\n"
