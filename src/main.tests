@@ -941,6 +941,7 @@ test "every command answers, however large the numbers in the file" (
     for (arguments, new_entries) in [
       ("log", 0),
       ("status --date 9999-12-31", 0),
+      ("status --fold {reach} --date 9999-12-31", 0),
       ("plan {reach} 1 --reach {reach} --date 9999-12-31", 0),
       ("cleanup north {span} 0 finished", 1),
       ("flood north", 1),

@@ -25,8 +25,14 @@ BEGIN {
 test "$("$PROGRAM" log | wc -l)" -eq 10102
 
 # The column of bags collected adds up to 10,000 times 7.25, and 500 more.
-"$PROGRAM" status --date 2020-02-01 > status
-test "$(awk '/^north/ { sub(/\./, "", $NF); sum += $NF } END { print sum }' status)" -eq 7300000
+for fold in "" "--fold 10" "--fold 200" "--fold 50000"; do
+  "$PROGRAM" status --date 2020-02-01 $fold > status
+  test "$(awk '/^north/ { sub(/\./, "", $NF); sum += $NF } END { print sum }' status)" -eq 7300000
+done
+
+# All of the bank is open and unfinished, so no scrap is left.
+"$PROGRAM" status --date 2020-02-01 --fold 10 > status
+test "$(awk -F '[ -]' '/^north/ && $3 - $2 < 10' status | wc -l)" -eq 0
 
 "$PROGRAM" plan $(seq 1 20) --date 2020-02-01 > plan
 test "$(grep -c 'most litter' plan)" -eq 20
