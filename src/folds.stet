@@ -23,10 +23,53 @@ fn can_fold(scrap: Part, long: Part, closures: [Closure], shortest: Length) -> B
     })
 }
 
+// Whether the rows take the first `count` parts in order, each just once.
+spec fn tile(folded: [Row], count: Int) -> Bool {
+  (every row in folded { row.first <= row.lead < row.end <= count })
+    and (every at in 1..folded.size { folded[at].first == folded[at - 1].end })
+    and if folded.is_empty() {
+      count == 0
+    } else {
+      folded[0].first == 0 and folded[folded.size - 1].end == count
+    }
+}
+
+// Whether a row in this condition leaves unfinished and unvisited bank plain to see.
+pub spec fn hides_nothing(shown: Condition, covered: [Part]) -> Bool {
+  every part in covered {
+    (part.condition is :unknown) == (shown is :unknown)
+      and if part.condition is :unfinished(_, _) { shown is :unfinished(_, _) }
+  }
+}
+
+// Whether a row is one part, or else a long one with scraps of its own bank, all of them open.
+spec fn is_allowed(row: Row, parts: [Part], closures: [Closure], shortest: Int) -> Bool {
+  row.end == row.first + 1 or every at in row.first..row.end {
+    stretch = parts[at].stretch
+    (stretch.span.to - stretch.span.from >= shortest) == (at == row.lead)
+      and stretch.bank == parts[row.lead].stretch.bank
+      and every closure in closures { not closure.stretch().overlaps(stretch) }
+  }
+}
+
 // A part that's under `shortest` is a scrap. The `closures` are those in force.
 pub fn rows(parts: [Part], closures: [Closure], shortest: Length) -> List<Row> {
+  claim tile(result, parts.size)
+  claim every row in result {
+    hides_nothing(parts[row.lead].condition, parts[row.first..row.end])
+  }
+
+  claim every row in result { is_allowed(row, parts, closures, shortest) }
+
   var folded = List<Row>()
   for at, part in parts {
+    invariant tile(folded, at)
+    invariant every row in folded {
+      hides_nothing(parts[row.lead].condition, parts[row.first..row.end])
+    }
+
+    invariant every row in folded { is_allowed(row, parts, closures, shortest) }
+
     if folded.last() is some(above) and can_fold(part, parts[above.lead], closures, shortest) {
       folded[folded.size - 1].end = at + 1
       continue
@@ -35,6 +78,14 @@ pub fn rows(parts: [Part], closures: [Closure], shortest: Length) -> List<Row> {
     // Scraps that couldn't fold upward still have rows of their own, which a long row takes over.
     var first = at
     while folded.last() is some(above) and can_fold(parts[above.lead], part, closures, shortest) {
+      invariant first <= at and tile(folded, first)
+      invariant every row in folded {
+        hides_nothing(parts[row.lead].condition, parts[row.first..row.end])
+      }
+
+      invariant every row in folded { is_allowed(row, parts, closures, shortest) }
+      invariant every scrap in parts[first..at] { can_fold(scrap, part, closures, shortest) }
+
       first = above.first
       _ = folded.pop()
     }

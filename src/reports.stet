@@ -111,12 +111,17 @@ fn status_notes(survey: Survey, part: Part) -> Text {
 
 // The row runs over all that's `covered`, which is `part` and any scraps that fold into it.
 fn status_row(survey: Survey, part: Part, covered: [Part]) -> List<Text> {
+  proved require folds.hides_nothing(part.condition, covered)
   claim result.size == 7
   claim if part.condition is :unknown {
     result[1] == "unknown" and every cell in result[2..6] { cell == "" }
   }
 
   claim (result[1] == "cleared") == (part.condition is :cleared(_))
+  claim every each in covered {
+    (result[1] == "unknown") == (each.condition is :unknown)
+      and if result[1] == "cleared" { each.condition is :cleared(_) }
+  }
 
   span = Span { from: covered[0].stretch.span.from, to: covered[covered.size - 1].stretch.span.to }
   stretch = Stretch { bank: part.stretch.bank, span }
