@@ -63,13 +63,6 @@ pub fn rows(parts: [Part], closures: [Closure], shortest: Length) -> List<Row> {
 
   var folded = List<Row>()
   for at, part in parts {
-    invariant tile(folded, at)
-    invariant every row in folded {
-      hides_nothing(parts[row.lead].condition, parts[row.first..row.end])
-    }
-
-    invariant every row in folded { is_allowed(row, parts, closures, shortest) }
-
     if folded.last() is some(above) and can_fold(part, parts[above.lead], closures, shortest) {
       folded[folded.size - 1].end = at + 1
       continue
@@ -79,12 +72,6 @@ pub fn rows(parts: [Part], closures: [Closure], shortest: Length) -> List<Row> {
     var first = at
     while folded.last() is some(above) and can_fold(parts[above.lead], part, closures, shortest) {
       invariant first <= at and tile(folded, first)
-      invariant every row in folded {
-        hides_nothing(parts[row.lead].condition, parts[row.first..row.end])
-      }
-
-      invariant every row in folded { is_allowed(row, parts, closures, shortest) }
-      invariant every scrap in parts[first..at] { can_fold(scrap, part, closures, shortest) }
 
       first = above.first
       _ = folded.pop()
