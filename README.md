@@ -56,6 +56,20 @@ A plan assumes that a volunteer fills 3 bags and that a crew can cover 1,500 m. 
 It exits with 1 if an entry is refused or the file can't be used, 2 for a mistake in the command
 line, and 3 if the output couldn't be written. NOTES.md has the rules behind the estimates and plans.
 
+## A shorter status
+Where two walks ended a few steps apart, a status has a row for just those metres. `--fold` folds each
+row that's shorter than you say into the nearest long row above it, or failing that, below it. With
+`litter status --fold 10`, the first two of these become the third:
+
+    north 0-597      cleared  2026-11-07       4.0     11.9      23.88
+    north 597-600    cleared  2026-11-21       3.4      0.0       0.13
+
+    north 0-600      cleared  2026-11-07       4.0     12.0      24.01
+
+Waiting and Collected are totals, and the other columns are the long row's. Some short rows may remain,
+since nothing folds across banks, or into or past a closed or flooded row. Nor is unfinished bank ever
+folded into a cleared row, or visited and unvisited bank into one. Plans and records aren't affected.
+
 ## Gates
 Name the bridges, stiles and other ways on to a bank, and plans send each crew in by one.
 
@@ -143,10 +157,16 @@ proof stops, if that's short of what you see.
 - A command saves at most once, and one that makes a change only succeeds once that's saved. `status`,
   `plan`, `log` and `gates` save nothing.
 
+**Folding** (`rows` in src/folds.stet)
+- Each part that a status shows is in just one row, in the same order. That a row's printed Stretch
+  covers just its parts, and that its totals are theirs, is only tested.
+- A folded row is one long part and scraps from the same bank, none of them closed or flooded. That
+  every scrap that can fold does, and into the right row, is only tested, against a plain model.
+
 **Printing** (src/reports.stet)
-- An unknown part's row in a status says "unknown" and has no figures, and only a cleared part's row
-  says "cleared". An outing that's all on unknown bank has "unknown" for its bags. Putting those
-  cells in the printed tables is only tested.
+- An unknown part's row in a status says "unknown" and has no figures, and a row only says "cleared" if
+  all its parts are, folded or not. An outing that's all on unknown bank has "unknown" for its bags.
+  Putting those cells in the printed tables is only tested.
 
 ## What's only tested
 - The refill rates, the bags waiting and the size of each share, including that an unfinished stretch
