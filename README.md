@@ -115,14 +115,14 @@ has no `-`, and can stand for either end of a range.
   can't read them.
 
 ## What's proved
-These hold for any entries and any date, whenever the command gives an answer. Each says where its
-proof stops, if that's short of what you see.
+These hold for any entries and any date, whenever the command gives an answer. They're proved of what
+the program works out. Reading what you type, matching names and printing the answer are only tested,
+apart from the two rules under "Printing". No proof says that an estimate of litter is a good one.
 
-**The bank** (`Survey.of` in src/survey.stet)
+**The bank** (`Survey.of` in src/survey.stet), counting the cleanups up to the date that's asked for
 - Each metre of each bank is in just one part, and no cleanup has walked only some of a part.
 - The shares of each cleanup add up exactly to its bags, and only go to parts that it walked. The
-  parts' totals add up exactly to all the bags reported by that date. Which of those parts gets how
-  much is only tested.
+  parts' totals add up exactly to all the bags reported. Which part gets how much is only tested.
 - A part's "last cleared" is the latest day on which a crew finished it. After an unfinished cleanup,
   no metre of that is "cleared" until a later crew finishes, even if both came on one day.
 - A part's last visit is the latest day on which a crew was there.
@@ -130,50 +130,56 @@ proof stops, if that's short of what you see.
 
 **Plans** (`plan` in src/plans.stet)
 - No recommended stretch has a metre that's closed or flooded on the plan's date.
-- On a bank with gates, each recommended stretch is given a gate of that bank. Both ends are within the
-  carry of it, and nothing in between is closed or flooded. No other such gate has a shorter carry from
-  the farther end, or the same at a lower metre. On a bank with no gates, none is given.
-- A metre of bank is listed as having no way in exactly when it's open, and its bank has gates but none
-  serves it. That the list is joined up, in order and ends where the bank does is only tested. "Open
-  bank" below leaves out what's listed.
 - No two recommended stretches overlap, and none is longer than the reach.
-- The bags that a plan expects on an outing, with its guess for unvisited bank, are at most what that
-  crew can fill plus the litter on one metre of the walk. That allows a millionth for rounding, and
-  supposes that the estimates and the crew's bags are from 0 to 10^30. That the plan adds up the
-  estimates along the walk correctly is only tested.
-- If any open bank is unvisited, or unseen for 90 days, a crew is sent to some of it. With a lone
-  crew, the plan may name some for anyone who has time instead.
-- Once open bank is over a year unseen, each check includes some of the longest unseen that no crew
-  that chose earlier has taken, and so does the place for anyone who has time. That every metre's
-  turn then comes is only tested, on generated rivers.
-- Every crew gets an outing, unless all of that bank has been given out. That a crew gets one when
-  there's only litter to go for is tested, against a search of every walk.
+- On a bank with gates, each recommended stretch is given a gate that serves it: both ends are within the
+  carry, and nothing on the way is closed or flooded. Of those gates, it's the nearest to the farther
+  end, and on a tie the one at the lower metre. On a bank with no gates, none is given.
+- A metre of bank is listed as having no way in exactly when it's open, and its bank has gates but none
+  serves it. That the list is joined up, in order and ends where the bank does is only tested.
+- A plan's own count of the litter on an outing is at most what the crew can fill, plus what's on one
+  metre of the walk. That count includes the guess for unvisited bank, so it isn't always the figure
+  under "Bags". That either is added up correctly is only tested. The proof allows a millionth for
+  rounding, and supposes that amounts are from 0 to 10^30 bags.
+
+**Checks** (also `plan`), on bank that's open and has a way in. It's overdue if nobody has ever visited
+it, or nobody has for 90 days.
+- If any bank is overdue, a crew is sent to some of it. With a lone crew, the plan may name some for
+  anyone who has time instead.
+- No crew is left without an outing while some overdue bank has nobody going to it. That a crew gets one
+  when there's only litter to go for is only tested.
+- Once bank has gone unseen for over a year, each check includes some of whichever has waited longest,
+  leaving out what earlier-choosing crews have taken. So does the place for anyone who has time. Unvisited
+  bank has waited a year, or since the earliest cleanup if that's longer. That crews take their turns at
+  checks, and that every metre's turn comes, is only tested.
 
 **Entries** (src/logbook.stet and src/main.stet)
-- Adding, ending or removing an entry changes just that entry. Adding, resizing or removing a bank
-  changes no entry and no other bank, and a bank that has entries or gates can't be removed. Adding,
-  moving or removing a gate changes just that gate, and no entry. That's proved of the logbook in
-  memory. Matching a typed name, and the way from the command line to the file, are only tested.
-- A command saves at most once, and one that makes a change only succeeds once that's saved. `status`,
-  `plan`, `log` and `gates` save nothing.
+- Adding, ending or removing an entry changes just that entry.
+- Adding, resizing or removing a bank changes no entry and no other bank. A bank that has entries or
+  gates can't be removed.
+- Adding, moving or removing a gate changes just that gate, and no entry.
+- `status`, `plan`, `log` and `gates` save nothing. Any other command saves at most once, and only
+  succeeds if that save did. The three rules above are proved of the records in memory. That the file
+  then holds the same is only tested.
 
 **Folding** (`rows` in src/folds.stet)
-- Each part that a status shows is in just one row, in the same order. That a row's printed Stretch
-  covers just its parts, and that its totals are theirs, is only tested.
+- Folding puts each part in just one row, in the same order. That a status prints every row, with the
+  right Stretch and totals, is only tested.
 - A folded row is one long part and scraps from the same bank, none of them closed or flooded. That
-  every scrap that can fold does, and into the right row, is only tested, against a plain model.
+  every scrap that can fold does, and into the right row, is only tested.
 
-**Printing** (src/reports.stet)
-- An unknown part's row in a status says "unknown" and has no figures, and a row only says "cleared" if
-  all its parts are, folded or not. An outing that's all on unknown bank has "unknown" for its bags.
-  Putting those cells in the printed tables is only tested.
+**Printing** (src/reports.stet), as far as the words in each cell. Laying out the tables is only tested.
+- In a status, folded or not, an unknown part's row says "unknown" and has no figures. A row only says
+  "cleared" if all its parts are.
+- In a plan, an outing that's all on unknown bank has "unknown" for its bags.
 
 ## What's only tested
 - The refill rates, the bags waiting and the size of each share, including that an unfinished stretch
   always has some waiting, and shows at least 0.1 in a status. They're compared with a plain model
   on generated cleanups, floods and closures, and tried on a simulated river, but not yet on a real one.
-- That each walk stays on its bank and is the best that's left, whether it's to collect or to check,
-  which crews go on checks, and that the place for anyone who has time fits the crew's bags.
+- That each walk stays on its bank, which crews go on checks, and that the place for anyone who has time
+  fits the crew's bags.
+- That each walk is the best that's left, whether it's to collect or to check. It can miss the best by
+  what's on one metre (see REVIEWS.md).
 - That an outing with unfinished bank says at least "about 1".
 - That a gate in a range stands for its metre, and that a plan prints its gates and what has no way in.
 - That a plan warns of each crew that's expected to find a bag more than it can fill, and of no other.
