@@ -74,3 +74,73 @@ Each of these is as README.md, NOTES.md or a ticket says, and each was seen.
   alphabets or with stray spaces, time zones, and ending closures early, late and before they begin.
 - **Size:** 10,000 cleanups on 50 km, with and without 100 gates. Plans for 20 crews took under 3 seconds,
   even with a reach of 10 km, and a folded status under 0.3.
+
+## 2027-01-08, second review, at f825298
+One new bug. The program hasn't changed since the review above, so its two bugs stand.
+
+### Bug 3. A walk that goes a few steps farther makes a lasting heap that isn't there
+Two crews work the same stretch on one day, and one of them stops 3 m farther on:
+
+    litter bank north 1500
+    litter cleanup north 0-1500 36 finished --date 2026-01-03
+    litter cleanup north 0-1000 12 finished --date 2026-01-31
+    litter cleanup north 0-1003 12 finished --date 2026-01-31
+    litter plan 3 3 3 --date 2026-02-28
+
+- **It did:** sent crew 1 to north 1000-1010 for "about 9" bags. That day's status gives north 1000-1003 a
+  refill of 722.8 with no `~`, and 8.74 bags collected, while 0-1000 has a refill of 3.8. Walking the whole
+  bank doesn't wear it off. After `cleanup north 0-1500 36 finished` on the 28th of each month from February
+  to November, those 3 m have 659.2 and 93.28 of the 420 bags, and on 2026-12-28 crew 1 gets a walk of 28 m.
+- **It should:** give about what it does if the two reports are entered the other way round, or both say
+  0-1000. Then crew 1 gets 188 or 189 m, and 0-1000 has a refill of 6.0. The other way round, the 3 m have
+  a refill of 3.0, and 0.49 bags by November. Nothing that was reported says that they differ from the rest.
+
+It also happens with one crew a day, where a walk runs a little past bank that was once found empty:
+
+    litter bank north 1500
+    litter cleanup north 0-1500 30 finished --date 2026-01-03
+    litter cleanup north 0-1000 0 finished --date 2026-01-10
+    litter cleanup north 1000-1500 12 finished --date 2026-01-10
+    litter cleanup north 0-1020 24 finished --date 2026-02-07
+    litter plan 3 3 3 --date 2026-03-07
+
+- **It did:** put about 20 of the 24 bags on the last 20 m, whose refill is 206.1 beside its neighbour's
+  24.0. Crews 1 and 2 get 11 m and 18 m, and 0-1000 has 3.5 waiting.
+- **It should:** give about what it does if the last walk is 0-1000, which is 47 m for each crew, and 19.6
+  waiting on 0-1000.
+
+**Why it's a bug:** both follow NOTES.md's rule that bags are shared "in proportion to the litter that each
+part was expected to hold", so that rule is at fault too. But SPEC.md asks the program to learn where litter
+returns, and here a few steps, or the order of typing, decide that. The owner says that walks do end a few
+steps apart (TICKET.md), and NOTES.md allows for a second crew on one day. It isn't bug 1 again: the wrong
+rate is the part's own, and it stays once all of the bank has been cleared many times.
+
+### For the owner to decide
+Each of these was seen. The first four are as NOTES.md says, or leaves open.
+- **One day can set the refill for the whole river,** as a few metres do in bug 1. Clear 0-1500 and 1500-3000
+  of 15 bags each on 2026-10-03, and take 5 more from 0-1500 the next day. On 2026-12-12 they have 345.0 and
+  ~350.0 waiting, and 8 people get 103 m. With those 5 bags on the first day, it's ~75.0 each and 480 m.
+- **Correcting an entry can make unfinished bank look clean.** One crew finishes, and a second leaves the
+  same stretch unfinished that day. Remove the first entry and enter it again with the right bags, and the
+  stretch shows "cleared", with no warning.
+- **One flood that's reported on three days counts as three,** even while the first is still in force.
+  Waiting went from 26.4 to 69.3.
+- **The same cleanup entered twice is taken without a word.** It doubled a refill, from 5.0 to 10.0.
+- **A mistyped `--file` looks like empty records.** `status` and `plan` say "There are no banks yet" and exit
+  with 0, even if the folder doesn't exist. So does `status -f 10`, a likely slip for `--fold 10`.
+
+### What was tried
+The first review compared the program with its rules, so this one mostly asked whether the rules give good
+answers over time.
+- **Following the plans** through the built program on 32 made-up rivers, for two to five years, with uneven
+  weeks, whole bags, and walks that ended up to 5 m from where they were meant to. No false heap arose there.
+  On rivers with weirs, up to 41 of 312 outings found under a fifth of what was promised.
+- **Checks that might creep** into unvisited bank a metre at a time, on 54 more rivers. Four checks took just
+  one metre of it, but all of it was visited within five years.
+- **2,000 random logbooks,** half of them with extreme lengths, bags and dates together, and with extreme
+  crews, reach and carry. None crashed. Entering different days in another order, or adding an entry and
+  removing it, changed no figure or outing.
+- **Input and saving:** malformed dates and ranges, repeated options, odd values of TZ, a save that runs out
+  of room, a file's permissions, and full or closed output. Nothing was lost.
+- **Size:** 10,000 cleanups with hardly any litter, 2,000 floods, 200 banks, and all of the bank overdue. The
+  slowest plan for 20 crews took about 5 seconds.
