@@ -280,6 +280,51 @@ test "a heap on one first visit doesn't make the next seem to leave hundreds" wi
   })
 }
 
+test "a heap that returns on 20 m doesn't set the guess for the whole river" with scenarios {
+  entries = [
+    "bank north 3000",
+    "cleanup north 0-1500 15 finished --date 2026-10-03",
+    "cleanup north 2000-2020 10 finished --date 2026-10-03",
+    "cleanup north 2000-2020 6 finished --date 2026-10-10",
+  ]
+
+  with_entries(entries, () => {
+    expect litter("status --date 2026-11-07") == """
+      Stretch          State    Last cleared  Refill  Waiting  Collected  Notes
+      north 0-1500     cleared  2026-10-03         ?    ~48.5      15.00
+      north 1500-2000  unknown
+      north 2000-2020  cleared  2026-10-10     300.0     24.0      16.00
+      north 2020-3000  unknown
+
+      Collected up to 2026-11-07: 31 bags.
+      Refill is in bags per km per week. ~ marks a guess, until a part is cleared twice.
+      """
+  })
+}
+
+test "an empty overlap of 3 m doesn't make every bank look clean" with scenarios {
+  entries = [
+    "bank north 3000",
+    "bank south 1200",
+    "cleanup south 0-1200 24 finished --date 2026-10-03",
+    "cleanup north 0-1500 30 finished --date 2026-10-03",
+    "cleanup north 1497-3000 0 finished --date 2026-10-10",
+  ]
+
+  with_entries(entries, () => {
+    expect litter("status --date 2026-12-12") == """
+      Stretch          State    Last cleared  Refill  Waiting  Collected  Notes
+      north 0-1497     cleared  2026-10-03         ?    ~74.8      29.94
+      north 1497-1500  cleared  2026-10-10       0.0      0.0       0.06
+      north 1500-3000  cleared  2026-10-10         ?    ~67.4       0.00
+      south 0-1200     cleared  2026-10-03         ?    ~60.0      24.00
+
+      Collected up to 2026-12-12: 54 bags.
+      Refill is in bags per km per week. ~ marks a guess, until a part is cleared twice.
+      """
+  })
+}
+
 test "the hint for ending a flood names the file that it's in" with scenarios {
   entries = [
     "bank north 500 --file 'river wye.json'",
