@@ -282,3 +282,33 @@ test "a short first visit says little about the rest of the river" (
   expect after <= before + F64(hundredths) / 100.0 + 1e-9
   expect after >= before * F64(1000 - length) / 1000.0
 }
+
+type Gap = Int where 1 <= it <= 140
+
+// The bags that a kilometre with no rate of its own is expected to gain in 28 days.
+fn kilometre_gain(book: Logbook) -> F64 {
+  survey = Survey.of(book, samples.month(5))
+  part = Part { stretch: samples.north(0, 1000), condition: :cleared(survey.date) }
+  part.density(samples.month(6), survey.averages) * 1000.0
+}
+
+test "a rate that's measured on a few metres says little about the rest of the river" (
+  walks: List<Walk>,
+  length: FewMetres,
+  gap: Gap,
+  hundredths: Haul,
+) {
+  var book = samples.generated_book(walks)
+  before = kilometre_gain(book)
+  weir = Bank { name: "weir", length }
+  book.banks.push(weir)
+  haul = bags.Hundredths.units(hundredths)
+  book.cleanups.push(samples.finished(140 - gap, weir.whole(), 0))
+  book.cleanups.push(samples.finished(140, weir.whole(), haul))
+
+  // A heap adds no more than itself to a kilometre's four weeks, and a clean spot takes off only
+  // its share of them.
+  after = kilometre_gain(book)
+  expect after <= before + F64(haul) + 1e-9
+  expect after >= before * F64(28_000 - length * gap) / 28_000.0
+}
