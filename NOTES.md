@@ -64,7 +64,8 @@
 - A rate is the bags taken from one finished cleanup to the next, over the days between. A measurement
   counts for half as much after 180 more days have been measured. Litter builds up without limit.
   Bags taken up to the day of a part's first clearing don't count toward its rate.
-- A part with no rate of its own uses the average of all the banks, or at first 5 bags a km a week.
+- A part with no rate of its own uses the average of all the banks. Wherever that's used, it includes one
+  made-up measurement of 20 bags on 1,000 m in 28 days, so at first it's 5 bags a km a week.
 - An unfinished cleanup can raise a rate, but not lower it. It's taken to leave the most of: what was
   expected less what it took, half of what it took, and one bag.
 - A status shows at least 0.1 waiting on an unfinished part. Plans and shares use the estimate itself.

@@ -7,7 +7,6 @@ import ./survey { Part, Survey }
 import ./bags
 
 // Amounts are in bags on the whole cell, and rates in bags a day.
-const starting_rate = 0.5 / 7.0
 const trace_rate = 0.01 / 7.0
 
 data Cell {
@@ -57,9 +56,8 @@ fn Model.new(notices: [Notice]) -> Model {
   model
 }
 
-fn Model.average_rate(self) -> F64 {
-  if @measured_days > 0.0 { @measured_bags / @measured_days } else { starting_rate }
-}
+// This includes a made-up measurement of 20 bags on ten cells in 28 days.
+fn Model.average_rate(self) -> F64 { (20.0 + @measured_bags) / (10.0 * 28.0 + @measured_days) }
 
 fn Model.expected(self, cell: Cell, days: F64) -> F64 {
   if cell.last_visit is not none { return cell.left + cell.rate(@average_rate()) * days }

@@ -62,8 +62,8 @@ test "the status splits overlapping cleanups, and shows the rest as unknown" wit
     expect litter("status north") == """
       Stretch          State                     Last cleared  Refill  Waiting  Collected  Notes
       north 0-400      cleared                   2026-04-20      10.0     24.0      16.00
-      north 400-600    unfinished on 2026-05-04  2026-04-06         ?    ~14.0       6.00
-      north 600-1000   unfinished on 2026-05-04  never              ?    ~28.0       4.00
+      north 400-600    unfinished on 2026-05-04  2026-04-06         ?     ~7.3       6.00
+      north 600-1000   unfinished on 2026-05-04  never              ?    ~14.7       4.00
       north 1000-2000  unknown
 
       Collected up to 2026-06-01: 26 bags.
@@ -621,12 +621,15 @@ test "bank with no way in doesn't count as the longest unseen" with scenarios {
     expect litter("plan 4 3 --date 2026-12-12") == """
       Outings for 2026-12-12
       Crew  People  Stretch         Walk  Bags     Why                 Gate
-         1       4  north 740-750   10 m  about 1  not checked lately  Ford
-         2       3  south 0-300    300 m  about 0  not checked lately
+         1       4  south 0-300    300 m  about 4  most litter
+         2       3  north 740-750   10 m  about 1  not checked lately  Ford
 
       No way in to:
         north 750-1000
       """
+
+    // A lone crew's check goes there too, though it could have had all of south.
+    expect litter("plan 4 --date 2026-12-12").contains("north 740-750")
   })
 }
 
@@ -702,9 +705,9 @@ test "scraps are judged before any folding, and fold down if there's no long row
   with_entries(entries, () => {
     expect litter("status --date 2026-12-12 --fold 50") == """
       Stretch         State    Last cleared  Refill  Waiting  Collected  Notes
-      north 0-479     cleared  2026-10-10         ?    ~51.0      15.50
-      north 479-529   cleared  2026-10-31         ?     ~3.8       4.00
-      north 529-1000  cleared  2026-11-07         ?    ~29.4      10.00
+      north 0-479     cleared  2026-10-10         ?    ~22.2      15.50
+      north 479-529   cleared  2026-10-31         ?     ~1.6       4.00
+      north 529-1000  cleared  2026-11-07         ?    ~12.3      10.00
 
       Collected up to 2026-12-12: 29.5 bags.
       Refill is in bags per km per week. ~ marks a guess, until a part is cleared twice.

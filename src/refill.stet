@@ -1,9 +1,6 @@
 // How fast a part of the bank refills, and how much litter is waiting there. Amounts are in bags a
 // metre and rates in bags a metre a day, so they don't depend on where the bank is split.
 
-// The guess that's used until a rate has been measured.
-const starting_rate = 5.0 / 1000.0 / 7.0  // 5 bags a kilometre a week
-
 // A measurement counts for half as much once this many more days have been measured.
 const half_life_days = 180.0
 
@@ -23,14 +20,17 @@ fn Buildup.rate(self) -> F64? {
 }
 
 // Averages over all the banks, which stand in for a part that has no measurements of its own.
+// Each begins with a made-up find of 20 bags on a kilometre, so a few metres can't decide it.
 pub type Averages {
-  measured: Buildup = Buildup {},  // Each part counts once for each of its metres.
-  // These begin with a guess of 20 bags on a kilometre, so a few metres can't decide the average.
+  // Each part counts once for each of its metres. The made-up bags took 28 days to arrive.
+  measured: Buildup = Buildup { bags: 20.0, days: 28.0 * 1000.0 },
   first_visit_bags: F64 = 20.0,
   first_visit_metres: F64 = 1000.0,
 }
 
 pub fn Averages.new() -> Averages { Averages {} }
+
+fn Averages.rate(self) -> F64 { @measured.bags / @measured.days }
 
 // A guess at what's waiting where nobody has been.
 pub fn Averages.backlog(self) -> F64 { @first_visit_bags / @first_visit_metres }
@@ -59,7 +59,7 @@ pub fn Refill.learned_rate(self) -> F64? { max(try @measured.rate(), @least_rate
 
 // What's waiting `days` after the last visit.
 pub fn Refill.waiting(self, days: F64, averages: Averages) -> F64 {
-  rate = @learned_rate() else max(averages.measured.rate() else starting_rate, @least_rate)
+  rate = @learned_rate() else max(averages.rate(), @least_rate)
   @left_behind + rate * days
 }
 

@@ -131,13 +131,13 @@ test "a shared report goes mostly to the part that refills faster" {
 test "one empty first visit doesn't make all unvisited bank count as clean" {
   book = north_book(2000, [finished(0, north(0, 100), 0), finished(7, north(0, 2000), 40)])
   expect Survey.of(book, day(7)).parts.map(part => "{part.collected}") == ["0.58", "39.42"]
-  expect estimates(book, 14) == ["5.8 0.6", "? 11.0"]
+  expect estimates(book, 14) == ["5.8 0.6", "? 9.5"]
 }
 
 test "after a long empty first visit, unvisited bank still counts as having refilled" {
   book = north_book(10000, [finished(0, north(0, 9000), 0), finished(7, north(0, 10000), 40)])
   expect Survey.of(book, day(7)).parts.map(part => "{part.collected}") == ["36.00", "4.00"]
-  expect estimates(book, 14) == ["4.0 36.0", "? 4.0"]
+  expect estimates(book, 14) == ["4.0 36.0", "? 4.3"]
 }
 
 test "a part that was found empty can still be learned to refill" {
