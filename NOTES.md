@@ -23,6 +23,8 @@
 9. Adding, moving or removing a gate never changes an entry.
 10. Each metre of the banks that a status shows is in exactly one row, in the same order, folded or not.
 11. Folding only changes what a status prints, and never a plan or our records.
+12. When a report has a surplus, no part of its walk gets less, before rounding, than it was expected to
+    hold.
 
 ## Other rules
 ### Entries
@@ -56,8 +58,12 @@
   out the same are refused, while the same number twice is a mistake in the command line.
 
 ### Estimates
-- Bags are shared in hundredths, in proportion to the litter that each part was expected to hold. A
-  later entry that splits the bank more finely can change earlier shares, but not their total.
+- A report has a surplus if it has more bags than its whole walk was expected to hold, by over a
+  billionth. Each part then gets what it was expected to hold, plus some of the surplus. For that, each
+  metre counts as 30 plus the calendar days since its last visit, or as 395 if it's unvisited.
+- Any other report is shared in proportion to the litter that each part was expected to hold.
+- Shares are rounded once, to hundredths. A later entry that splits the bank more finely can change
+  earlier shares, but not their total.
 - Unvisited bank is expected to hold (20 + the bags from first visits) / (1,000 + their metres) bags a
   metre. When a report is shared, it's taken to hold at least the average rate's litter for the longest
   that any part of the walk had been refilling.

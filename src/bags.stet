@@ -4,10 +4,10 @@ pub type Hundredths = Decimal(2)
 pub type Bags = Hundredths where it >= 0
 
 // How much of a report a part should get, compared with the others.
-pub type Weight = Int where 1 <= it <= 1_000_000_000
+type Weight = Int where 1 <= it <= 1_000_000_000
 
 // Turns positive amounts into weights with the same proportions, to nine places.
-pub fn weights_for(amounts: [F64]) -> List<Weight> {
+fn weights_for(amounts: [F64]) -> List<Weight> {
   claim result.size == amounts.size
 
   total = amounts.sum()
@@ -18,7 +18,7 @@ pub fn weights_for(amounts: [F64]) -> List<Weight> {
 
 // Shares the bags in proportion to the weights. What rounding takes from one share is carried to
 // the next, so each is within a hundredth of its exact value.
-pub fn share(reported: Bags, weights: [Weight]) -> List<Bags> {
+fn share(reported: Bags, weights: [Weight]) -> List<Bags> {
   require not weights.is_empty()
   claim result.size == weights.size
   claim result.sum(each => each.units) == reported.units
@@ -38,11 +38,50 @@ pub fn share(reported: Bags, weights: [Weight]) -> List<Bags> {
   shares
 }
 
+// One part of a walk, as it was thought to be before the crew reported.
+pub data Portion {
+  expected: F64,        // The bags that it was expected to hold.
+  weight: F64,          // How much it counts for in a report with no surplus.
+  surplus_weight: F64,  // How much it counts for in a surplus.
+}
+
+// Whether a report has more bags than its whole walk was expected to hold. The billionth keeps a
+// report of just what was expected from going either way, as floats happen to round.
+fn has_surplus(reported: Bags, portions: [Portion]) -> Bool {
+  F64(reported) > portions.sum(each => each.expected) * (1.0 + 1e-9)
+}
+
+// Returns each part's share of a report, both before and after rounding. A surplus shows that what
+// was expected is wrong, so that doesn't decide where the surplus goes.
+pub fn share_report(reported: Bags, portions: [Portion]) -> (List<F64>, List<Bags>) {
+  require not portions.is_empty()
+  claim result.0.size == portions.size and result.1.size == portions.size
+  claim result.1.sum(each => each.units) == reported.units
+
+  if not has_surplus(reported, portions) {
+    weights = portions.map(each => each.weight)
+    bags_per_weight = F64(reported) / weights.sum()
+    return (weights.map(weight => weight * bags_per_weight), share(reported, weights_for(weights)))
+  }
+
+  surplus = F64(reported) - portions.sum(each => each.expected)
+  surplus_per_weight = surplus / portions.sum(each => each.surplus_weight)
+  exact = portions.map(each => each.expected + each.surplus_weight * surplus_per_weight)
+  (exact, share(reported, weights_for(exact)))
+}
+
 test "a share follows its weight" {
   expect share(12, [1, 3]) == [3, 9]
   expect share(1, [5, 5, 5]) == [0.33, 0.34, 0.33]
   expect share(9, weights_for([2.0, 1.0])) == [6, 3]
   expect share(0, [1, 2]) == [0, 0]
+}
+
+test "a report of just what was expected has no surplus, however the floats round" {
+  // As floats, 0.7 + 0.1 is under 0.8.
+  portions = [0.7, 0.1].map(expected => Portion { expected, weight: 1.0, surplus_weight: 1.0 })
+  expect share_report(0.8, portions).1 == [0.4, 0.4]
+  expect share_report(0.82, portions).1 == [0.71, 0.11]
 }
 
 test "each share is within a hundredth" (reported: Bags, first: Weight, rest: List<Weight>) {

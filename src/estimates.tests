@@ -77,15 +77,31 @@ fn Model.weight(self, cell: Cell, walked: [Cell], month: Int) -> F64 {
   @expected(cell, days) + trace_rate * (days + 1.0)
 }
 
+fn Cell.surplus_weight(self, month: Int) -> F64 {
+  last_visit = @last_visit else return 395.0
+  F64(30 + 28 * (month - last_visit))
+}
+
+fn Model.share(self, cell: Cell, walked: [Cell], walk: Walk) -> F64 {
+  month = walk.month
+  reported = F64(walk.hundredths) / 100.0
+  surplus = reported - walked.sum(each => @expected(each, each.days_on_walk(walked, month)))
+  if surplus <= 1e-9 * reported {
+    whole = walked.sum(each => @weight(each, walked, month))
+    return reported * @weight(cell, walked, month) / whole
+  }
+
+  @expected(cell, cell.days_on_walk(walked, month))
+    + surplus * cell.surplus_weight(month) / walked.sum(each => each.surplus_weight(month))
+}
+
 fn Model.record(edit self, walk: Walk) {
   before = copy self
   walked = before.cells.filter(cell => walk.place.stretch().contains(cell.stretch))
-  bags_per_weight =
-    F64(walk.hundredths) / 100.0 / walked.sum(cell => before.weight(cell, walked, walk.month))
   for edit cell in @cells {
     if not walk.place.stretch().contains(cell.stretch) { continue }
     days = cell.days_on_walk(walked, walk.month)
-    taken = before.weight(cell, walked, walk.month) * bags_per_weight
+    taken = before.share(cell, walked, walk)
     cell.left = max(max(before.expected(cell, days) - taken, taken / 2.0), 1.0 / F64(walked.size))
     if cell.last_visit is none { @first_hauls.push(taken) }
     cell.last_visit = walk.month

@@ -43,7 +43,8 @@ fn River.clean(edit self, span: Span, capacity: F64) -> F64 {
 
 test "overlapping walks reveal where the litter returns" {
   var river = River.new(), rng = random.new(each(1, 2, 3))
-  for _ in 0..52 {
+  years = each(1, 3)
+  for _ in 0..52 * years {
     river.wait_a_week()
     for _ in 0..3 {
       from = rng.below(15) * 400
@@ -53,7 +54,11 @@ test "overlapping walks reveal where the litter returns" {
 
   for part in Survey.of(river.book, day(river.today)).parts {
     learned = (part.refill.learned_rate() else panic("each part was cleared twice")) * 7000.0
-    expect (learned - true_rate(part.stretch.span.from)).abs() < 4.0
+    metre = part.stretch.span.from
+
+    // A surplus is spread along its walk, so at first a weir's neighbours get some of its litter.
+    is_near_weir = [metre - 400, metre, metre + 400].any(each => true_rate(each) > 1.0)
+    expect (learned - true_rate(metre)).abs() < if years == 1 and is_near_weir { 9.0 } else { 4.0 }
   }
 }
 

@@ -2,7 +2,7 @@
 part survey_rules
 
 import time { Date }
-import ./bags { Bags }
+import ./bags { Bags, Portion }
 import ./logbook { Bank, Cleanup, Closure, Logbook }
 import ./refill { Averages, Refill, Visit }
 import ./stretches { Stretch }
@@ -72,15 +72,26 @@ fn Part.density_on_walk(self, date: Date, most_days: F64, averages: Averages) ->
   max(averages.backlog(), @refill.waiting(most_days, averages))
 }
 
-// Every part is taken to gain at least this many bags a metre a day when a report is shared.
-// Otherwise one that was once found empty would never get a share again, and its rate would stay
-// at 0.
+// Every part is taken to gain at least this many bags a metre a day when a report with no surplus
+// is shared. Otherwise one that was once found empty would get none of it.
 const trace_rate = 0.1 / 1000.0 / 7.0
 
+// How much each metre counts for in a surplus. Floods add nothing, and unvisited bank counts as a
+// year unseen. The 30 days give a share even to bank that was cleared that morning.
+fn Part.surplus_days(self, date: Date) -> F64 {
+  unseen = @condition.last_visit().map(day => time.days_between(day, date)) else 365
+  F64(30 + unseen)
+}
+
 // How much of a report belongs to this part, compared with the others that were walked.
-fn Part.likely_bags(self, date: Date, most_days: F64, averages: Averages) -> F64 {
+fn Part.portion(self, date: Date, most_days: F64, averages: Averages) -> Portion {
   days = if @condition is :unknown { most_days } else { @days_refilling(date) }
-  (@density_on_walk(date, most_days, averages) + trace_rate * (days + 1.0)) * @metres()
+  density = @density_on_walk(date, most_days, averages)
+  Portion {
+    expected: density * @metres(),
+    weight: (density + trace_rate * (days + 1.0)) * @metres(),
+    surplus_weight: @surplus_days(date) * @metres(),
+  }
 }
 
 fn Part.record_cleanup(
@@ -393,9 +404,8 @@ fn Survey.record_cleanup(edit self, cleanup: Cleanup) {
   averages = copy @averages
   most_days = walked.map(at => @parts[at].days_refilling(cleanup.date)).max()
     else panic("each cleanup is on a bank")
-  likely = walked.map(at => @parts[at].likely_bags(cleanup.date, most_days, averages))
-  found_per_likely = F64(cleanup.bags) / likely.sum()
-  shares = bags.share(cleanup.bags, bags.weights_for(likely))
+  portions = walked.map(at => @parts[at].portion(cleanup.date, most_days, averages))
+  (exact, shares) = bags.share_report(cleanup.bags, portions)
   for index, share in shares {
     invariant every at, each in @parts {
       was = (old @parts)[at]
@@ -410,7 +420,7 @@ fn Survey.record_cleanup(edit self, cleanup: Cleanup) {
       days: part.days_refilling(cleanup.date),
       expected: part.density_on_walk(cleanup.date, most_days, averages),
       // This is the share before it's rounded, since a hundredth of a bag is a lot on a short part.
-      taken: likely[index] * found_per_likely / part.metres(),
+      taken: exact[index] / part.metres(),
     }
 
     part.record_cleanup(cleanup, share, visit, edit @averages)

@@ -130,8 +130,8 @@ test "a shared report goes mostly to the part that refills faster" {
 
 test "one empty first visit doesn't make all unvisited bank count as clean" {
   book = north_book(2000, [finished(0, north(0, 100), 0), finished(7, north(0, 2000), 40)])
-  expect Survey.of(book, day(7)).parts.map(part => "{part.collected}") == ["0.58", "39.42"]
-  expect estimates(book, 14) == ["5.8 0.6", "? 9.5"]
+  expect Survey.of(book, day(7)).parts.map(part => "{part.collected}") == ["0.52", "39.48"]
+  expect estimates(book, 14) == ["5.2 0.5", "? 9.5"]
 }
 
 test "after a long empty first visit, unvisited bank still counts as having refilled" {
