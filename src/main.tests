@@ -391,6 +391,30 @@ test "a surplus is shared by calendar days, and most goes to unvisited bank" wit
   })
 }
 
+test "a second visit a day or two later doesn't set a part's rate" with scenarios {
+  entries = [
+    "bank north 3000",
+    "bank south 700",
+    "cleanup north 0-1500 15 finished --date 2026-10-03",
+    "cleanup north 1500-3000 15 finished --date 2026-10-03",
+    "cleanup south 0-700 14 finished --date 2026-10-03",
+    "cleanup north 0-1500 5 finished --date 2026-10-04",
+    "cleanup south 0-700 8 unfinished --date 2026-10-05",
+  ]
+
+  with_entries(entries, () => {
+    expect litter("status --date 2026-12-12") == """
+      Stretch          State                     Last cleared  Refill  Waiting  Collected  Notes
+      north 0-1500     cleared                   2026-10-04       7.6    112.7      20.00
+      north 1500-3000  cleared                   2026-10-03         ?    ~89.0      15.00
+      south 0-700      unfinished on 2026-10-05  2026-10-03         ?   ~106.0      22.00
+
+      Collected up to 2026-12-12: 57 bags.
+      Refill is in bags per km per week. ~ marks a guess, until a part is cleared twice.
+      """
+  })
+}
+
 test "the hint for ending a flood names the file that it's in" with scenarios {
   entries = [
     "bank north 500 --file 'river wye.json'",
