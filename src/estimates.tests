@@ -326,3 +326,23 @@ test "a rate that's measured on a few metres says little about the rest of the r
   expect after <= before + F64(haul) + 1e-9
   expect after >= before * F64(28_000 - length * gap) / 28_000.0
 }
+
+type DayOfWeek = Int where 0 <= it <= 6
+data Revisit { day: DayOfWeek, hundredths: Haul, outcome: Outcome }
+
+test "visits within a week of the first clearing make bank seem neither a heap nor spotless" (
+  revisits: List<Revisit>,
+) {
+  kilometre = samples.north(0, 1000)
+  var book = samples.north_book(1000, [samples.finished(0, kilometre, 15)])
+  for revisit in revisits {
+    cleanup = samples.finished(revisit.day, kilometre, bags.Hundredths.units(revisit.hundredths))
+    book.cleanups.push(Cleanup { ..cleanup, outcome: revisit.outcome })
+  }
+
+  // A week brings no more than those crews found and an ordinary week's 5 bags. Nobody has watched
+  // the seventh day, so it brings at least an ordinary day's.
+  weekly = monthly_gain(book, kilometre) * 1000.0 / 4.0
+  expect weekly < revisits.sum(each => F64(each.hundredths) / 100.0) + 5.0 + 1e-9
+  expect weekly > 5.0 / 7.0 - 1e-9
+}
