@@ -1,6 +1,8 @@
 # Notes
 
 ## Open questions about the spec
+- **Which days make up a rate's "7 days in all"?** We take the days that its bags are divided by. So a
+  flood counts as 30, and an older measurement for slightly less: 3 days and then 4 come to 6.95.
 - **Should `--fold` fold a scrap that its long row would misdescribe?** The ticket folds every open scrap,
   but that would show unfinished bank as "cleared" (rule 2) and unvisited bank as visited (rule 3). Those
   rules win, so such a scrap goes to the long row below if that suits it, and otherwise keeps its row.
@@ -70,6 +72,8 @@
 - A rate is the bags taken from one finished cleanup to the next, over the days between. A measurement
   counts for half as much after 180 more days have been measured. Litter builds up without limit.
   Bags taken up to the day of a part's first clearing don't count toward its rate.
+- When a part's own rate, or the rate that an unfinished cleanup shows, rests on fewer than 7 days in all,
+  the missing days count at 5 bags a km a week. They're never added to the measurements or the average.
 - A part with no rate of its own uses the average of all the banks. Wherever that's used, it includes one
   made-up measurement of 20 bags on 1,000 m in 28 days, so at first it's 5 bags a km a week.
 - An unfinished cleanup can raise a rate, but not lower it. It's taken to leave the most of: what was

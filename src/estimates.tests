@@ -7,10 +7,12 @@ import ./survey { Part, Survey }
 import ./bags
 
 // Amounts are in bags on the whole cell, and rates in bags a day.
+const ordinary_rate = 0.5 / 7.0
 const trace_rate = 0.01 / 7.0
 
 data Cell {
   stretch: Stretch,
+  month_days: Int,
   flood_months: Set<Int>,
   last_visit: Int? = none,  // As a month.
   first_cleared: Int? = none,
@@ -28,11 +30,15 @@ data Cell {
 fn Cell.days(self, month: Int, floods_before: Int) -> F64 {
   last_visit = @last_visit else return 0.0
   floods = @flood_months.count(each => last_visit <= each < floods_before)
-  F64(28 * (month - last_visit) + 30 * floods)
+  F64(@month_days * (month - last_visit) + 30 * floods)
+}
+
+fn own_rate(found: F64, days: F64) -> F64 {
+  if days < 7.0 { (found + (7.0 - days) * ordinary_rate) / 7.0 } else { found / days }
 }
 
 fn Cell.rate(self, average: F64) -> F64 {
-  usual = if @measured_days > 0.0 { @measured_bags / @measured_days } else { average }
+  usual = if @measured_days > 0.0 { own_rate(@measured_bags, @measured_days) } else { average }
   max(usual, @unfinished_rates.max() else usual)
 }
 
@@ -43,13 +49,14 @@ data Model {
   first_hauls: List<F64> = [],
 }
 
-fn Model.new(notices: [Notice]) -> Model {
+fn Model.new(notices: [Notice], month_days: Int) -> Model {
   var model = Model {}
   for side in Side.all {
     for mark in 0..8 {
       stretch = Place { side, first: mark, last: mark }.stretch()
       floods = notices.filter(each => each.cause is :flooded and each.stretch().contains(stretch))
-      model.cells.push(Cell { stretch, flood_months: Set.of(floods.map(each => Int(each.first))) })
+      flood_months = Set.of(floods.map(each => Int(each.first)))
+      model.cells.push(Cell { stretch, month_days, flood_months })
     }
   }
 
@@ -79,7 +86,7 @@ fn Model.weight(self, cell: Cell, walked: [Cell], month: Int) -> F64 {
 
 fn Cell.surplus_weight(self, month: Int) -> F64 {
   last_visit = @last_visit else return 395.0
-  F64(30 + 28 * (month - last_visit))
+  F64(30 + @month_days * (month - last_visit))
 }
 
 fn Model.share(self, cell: Cell, walked: [Cell], walk: Walk) -> F64 {
@@ -115,7 +122,7 @@ fn Model.record(edit self, walk: Walk) {
     all_days = cell.measured_days + cell.days_since_cleared
     if walk.outcome is :unfinished {
       all_bags = cell.measured_bags + cell.bags_since_cleared
-      if all_days > 0.0 { cell.unfinished_rates.push(all_bags / all_days) }
+      if all_days > 0.0 { cell.unfinished_rates.push(own_rate(all_bags, all_days)) }
       continue
     }
 
@@ -148,14 +155,16 @@ test "the estimates match a plain model, through floods and closures" (
   notices: List<Notice>,
   month: Month,
 ) {
-  var model = Model.new(notices)
+  month_days = each(1, 3, 28)
+  var model = Model.new(notices, month_days)
   for earlier in 0..=month {
     for walk in walks {
       if walk.month == earlier { model.record(walk) }
     }
   }
 
-  survey = Survey.of(samples.generated_book(walks, notices), samples.month(month))
+  book = samples.generated_book(walks, notices, month_days: month_days)
+  survey = Survey.of(book, samples.month(month, month_days))
   for cell in model.cells {
     part = part_at(survey, cell.stretch)
     cells = part.metres() / 100.0

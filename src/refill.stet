@@ -1,6 +1,10 @@
 // How fast a part of the bank refills, and how much litter is waiting there. Amounts are in bags a
 // metre and rates in bags a metre a day, so they don't depend on where the bank is split.
 
+// A part's rate rests on at least this many days. Any that are missing count at the ordinary rate.
+const least_days = 7.0
+const ordinary_rate = 5.0 / 1000.0 / 7.0  // 5 bags a kilometre a week
+
 // A measurement counts for half as much once this many more days have been measured.
 const half_life_days = 180.0
 
@@ -15,8 +19,11 @@ fn Buildup.times(self, factor: F64) -> Buildup {
   Buildup { bags: @bags * factor, days: @days * factor }
 }
 
+// The rate that this shows on one part.
 fn Buildup.rate(self) -> F64? {
-  if @days > 0.0 { @bags / @days } else { none }
+  if @days <= 0.0 { return none }
+  missing_days = max(least_days - @days, 0.0)
+  (@bags + ordinary_rate * missing_days) / (@days + missing_days)
 }
 
 // Averages over all the banks, which stand in for a part that has no measurements of its own.

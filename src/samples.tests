@@ -58,31 +58,32 @@ pub type ShortReach = Int where 1 <= it <= 900
 // The distance between marks. Nothing that's generated changes within one step.
 pub const step = 100
 
-pub fn month(number: Int) -> Date { day(number * 28) }
+// A test can shorten the months, to bring the entries within days of each other.
+pub fn month(number: Int, month_days: Int = 28) -> Date { day(number * month_days) }
 
 pub fn Place.stretch(self) -> Stretch {
   span = Span { from: min(@first, @last) * step, to: (max(@first, @last) + 1) * step }
   Stretch { bank: @side.name, span }
 }
 
-pub fn Walk.cleanup(self) -> Cleanup {
+pub fn Walk.cleanup(self, month_days: Int = 28) -> Cleanup {
   Cleanup {
     number: 0,
-    date: month(@month),
+    date: month(@month, month_days),
     stretch: @place.stretch(),
     bags: bags.Hundredths.units(@hundredths),
     outcome: @outcome,
   }
 }
 
-pub fn Notice.closure(self) -> Closure {
+pub fn Notice.closure(self, month_days: Int = 28) -> Closure {
   Closure {
     number: 0,
     cause: @cause,
     bank: @place.side.name,
     span: if @is_whole_bank { none } else { @place.stretch().span },
-    first_day: month(@first),
-    last_day: @months.map(count => month(@first + count)),
+    first_day: month(@first, month_days),
+    last_day: @months.map(count => month(@first + count, month_days)),
   }
 }
 
@@ -90,11 +91,16 @@ fn Stile.gate(self) -> Gate {
   Gate { bank: @side.name, metre: @post * step, name: "Stile {@post}" }
 }
 
-pub fn generated_book(walks: [Walk], notices: [Notice] = [], stiles: [Stile] = []) -> Logbook {
+pub fn generated_book(
+  walks: [Walk],
+  notices: [Notice] = [],
+  stiles: [Stile] = [],
+  month_days: Int = 28,
+) -> Logbook {
   Logbook {
     banks: Side.all.map(side => Bank { name: side.name, length: 8 * step }),
-    cleanups: walks.map(walk => walk.cleanup()),
-    closures: notices.map(notice => notice.closure()),
+    cleanups: walks.map(walk => walk.cleanup(month_days)),
+    closures: notices.map(notice => notice.closure(month_days)),
     gates: Set.of(stiles).map(stile => stile.gate()),
   }
 }

@@ -95,6 +95,13 @@ test "a recent measurement counts for more than an old one" {
   expect estimates(book, 360) == ["7.0 0.0"]  // A plain average would be 5.25.
 }
 
+test "the days that a rate is short of a week are made up, and never kept" {
+  var book = north_book(1000, [finished(0, kilometre, 50), finished(1, kilometre, 14)])
+  expect estimates(book, 1) == ["18.3 0.0"]  // 14 bags, and six days at 5 a week.
+  book.cleanups.push(finished(15, kilometre, 196))
+  expect estimates(book, 15) == ["98.0 0.0"]
+}
+
 test "an unfinished cleanup leaves litter waiting, and can only raise a rate" {
   expect estimates(measured_then([unfinished(28, kilometre, 0)]), 28) == ["10.0 20.0"]
   expect estimates(measured_then([unfinished(28, kilometre, 5)]), 28) == ["10.0 15.0"]
