@@ -415,6 +415,34 @@ test "a second visit a day or two later doesn't set a part's rate" with scenario
   })
 }
 
+test "a flood that's reported on three days counts once, and a closure isn't a flood"
+    with scenarios {
+  entries = [
+    "bank north 1400",
+    "bank south 700",
+    "cleanup north 0-1400 10 finished --date 2026-10-03",
+    "cleanup south 0-700 7 finished --date 2026-10-03",
+    "flood north 0-700 --date 2026-10-10 --until 2026-10-12",
+    "flood north 0-700 --date 2026-10-11 --until 2026-10-12",
+    "flood north --date 2026-10-13 --until 2026-10-13",
+    "close south --date 2026-10-05 --until 2026-10-10",
+    "flood south --date 2026-10-10 --until 2026-10-10",
+    "flood south --date 2026-10-12 --until 2026-10-12",
+  ]
+
+  with_entries(entries, () => {
+    expect litter("status --date 2026-10-24") == """
+      Stretch         State    Last cleared  Refill  Waiting  Collected  Notes
+      north 0-700     cleared  2026-10-03         ?    ~25.5       5.00  1 flood since the last visit
+      north 700-1400  cleared  2026-10-03         ?    ~25.5       5.00  1 flood since the last visit
+      south 0-700     cleared  2026-10-03         ?    ~40.5       7.00  2 floods since the last visit
+
+      Collected up to 2026-10-24: 17 bags.
+      Refill is in bags per km per week. ~ marks a guess, until a part is cleared twice.
+      """
+  })
+}
+
 test "the hint for ending a flood names the file that it's in" with scenarios {
   entries = [
     "bank north 500 --file 'river wye.json'",
