@@ -1,7 +1,7 @@
 // Compares the estimates with a plain model of the rules in NOTES.md. The model never splits the
 // bank: it has a cell for each 100 m, and counts a cell's floods afresh whenever it needs them.
 import ./logbook { Bank, Cleanup, Logbook, Outcome }
-import ./samples { Haul, Month, Notice, Place, Side, Walk }
+import ./samples { Haul, Mark, Month, Notice, Place, Side, Walk }
 import ./stretches { Stretch }
 import ./survey { Part, Survey }
 import ./bags
@@ -202,6 +202,49 @@ test "a new flood never leaves bank looking cleaner" (
 fn part_at(survey: Survey, cell: Stretch) -> Part {
   survey.parts.first_where(each => each.stretch.contains(cell))
     else panic("nothing that's generated ends inside a cell")
+}
+
+// Another report of a flood, on those of its cells and days that are in these ranges.
+data Echo { first_mark: Mark, last_mark: Mark, first_day: Month, last_day: Month }
+
+fn Echo.of(self, flood: Notice) -> Notice {
+  low = min(flood.place.first, flood.place.last)
+  high = max(flood.place.first, flood.place.last)
+  end = flood.first + (flood.months else 5)
+  first = @first_day.clamp(flood.first, end)
+  Notice {
+    cause: :flooded,
+    place: Place {
+      ..flood.place,
+      first: @first_mark.clamp(low, high),
+      last: @last_mark.clamp(low, high),
+    },
+    is_whole_bank: false,
+    first,
+    months: @last_day.clamp(first, end) - first,
+  }
+}
+
+test "reporting a flood again, on bank and days that it already covers, adds no litter" (
+  walks: List<Walk>,
+  others: samples.Notices,
+  drawn: Notice,
+  echoes: List<Echo>,
+) {
+  flood = Notice { ..drawn, cause: :flooded }
+  reports: List<Notice> = others + [flood]
+  repeats = echoes.map(echo => echo.of(flood))
+  month_days = each(1, 28)
+  date = samples.month(5, month_days)
+  once = Survey.of(samples.generated_book(walks, reports, month_days: month_days), date)
+  for notices in [reports + repeats, repeats + reports] {
+    again = Survey.of(samples.generated_book(walks, notices, month_days: month_days), date)
+    for part in again.parts {
+      was = part_at(once, part.stretch)
+      expect part.floods == was.floods
+      expect_near(part.density(date, again.averages), was.density(date, once.averages))
+    }
+  }
 }
 
 // The bags that a metre is thought to gain in a month, once all the generated entries are past.
