@@ -27,6 +27,7 @@
 11. Folding only changes what a status prints, and never a plan or our records.
 12. When a report has a surplus, no part of its walk gets less, before rounding, than it was expected to
     hold.
+13. Reporting a flood again, on bank and days that it already covers, adds no litter.
 
 ## Other rules
 ### Entries
@@ -81,7 +82,9 @@
 - A status shows at least 0.1 waiting on an unfinished part. Plans and shares use the estimate itself.
 - A flood keeps crews away until its last day, and leaves as much litter as 30 ordinary days. That
   figure isn't learned. On bank whose rate is 0, a flood leaves nothing.
-- Floods that begin on the same day count as one where they overlap.
+- A flood only leaves litter, and counts in "floods since the last visit", on metres that weren't already
+  flooded on the day before it began. A closure isn't a flood. Floods that begin on the same day count as
+  one where they overlap.
 
 ### Folding a status
 - With `--fold METRES`, a scrap is a row that's shorter than that before any folding, and the others are

@@ -55,7 +55,12 @@ fn Model.new(notices: [Notice], month_days: Int) -> Model {
     for mark in 0..8 {
       stretch = Place { side, first: mark, last: mark }.stretch()
       floods = notices.filter(each => each.cause is :flooded and each.stretch().contains(stretch))
-      flood_months = Set.of(floods.map(each => Int(each.first)))
+      fresh = floods.filter(flood => {
+        day_before = samples.day(flood.first * month_days - 1)
+        not floods.any(each => each.closure(month_days).is_in_force(day_before))
+      })
+
+      flood_months = Set.of(fresh.map(each => Int(each.first)))
       model.cells.push(Cell { stretch, month_days, flood_months })
     }
   }

@@ -105,8 +105,8 @@ fn status_notes(survey: Survey, part: Part) -> Text {
     return closures.map(each => "{closure_details(each)} (entry {each.number})").join(", ")
   }
 
-  if part.floods.is_empty() or part.condition is :unknown { return "" }
-  "{part.floods.size.with_noun("flood", "floods")} since the last visit"
+  if part.floods == 0 or part.condition is :unknown { return "" }
+  "{part.floods.with_noun("flood", "floods")} since the last visit"
 }
 
 // The row runs over all that's `covered`, which is `part` and any scraps that fold into it.

@@ -44,7 +44,8 @@ pub data Part {
   condition: Condition = :unknown,
   collected: Bags = 0,  // Its shares of all the cleanups so far.
   refill: Refill = Refill.new(),
-  floods: List<Date> = [],  // The first days of those since the last visit.
+  floods: Size = 0,             // How many have begun since the last visit.
+  flooded_until: Date? = none,  // The last day of the floods that have begun so far.
 }
 
 pub fn Part.metres(self) -> F64 { F64(@stretch.span.length()) }
@@ -55,7 +56,7 @@ const flood_days = 30
 // How many days' litter has arrived since the last visit.
 fn Part.days_refilling(self, date: Date) -> F64 {
   last_visit = @condition.last_visit() else return 0.0
-  F64(time.days_between(last_visit, date) + flood_days * @floods.size)
+  F64(time.days_between(last_visit, date) + flood_days * @floods)
 }
 
 // The bags a metre that a crew would probably find. For unknown bank, that's a guess from
@@ -110,7 +111,18 @@ fn Part.record_cleanup(
 
   @condition = @condition.after(cleanup)
   @collected += share
-  @floods.clear()
+  @floods = 0
+}
+
+// Reports come in order of their first days. One that begins while the part is flooded, or on the
+// next day, is more of the same flood.
+fn Part.record_flood(edit self, first_day: Date, last_day: Date) {
+  if @flooded_until is some(until) and time.days_between(until, first_day) <= 1 {
+    @flooded_until = max(until, last_day)
+  } else {
+    @flooded_until = last_day
+    @floods += 1
+  }
 }
 
 pub data Survey {
@@ -350,7 +362,6 @@ fn unvisited_parts(book: Logbook, named: [Stretch]) -> List<Part> {
   parts
 }
 
-// Reports that begin on the same day are one flood, even if they overlap.
 fn Survey.record_flood(edit self, flood: Closure) {
   claim total_collected(@parts) == total_collected(old @parts)
   claim @parts.size == (old @parts).size
@@ -366,10 +377,9 @@ fn Survey.record_flood(edit self, flood: Closure) {
   }
 
   flooded = flood.stretch()
+  last_day = flood.last_day else @date
   for edit part in @parts {
-    if flooded.contains(part.stretch) and part.floods.last() != flood.first_day {
-      part.floods.push(flood.first_day)
-    }
+    if flooded.contains(part.stretch) { part.record_flood(flood.first_day, last_day) }
   }
 }
 
