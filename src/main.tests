@@ -967,6 +967,26 @@ test "--fold needs a whole number, at least 1" with scenarios {
   })
 }
 
+test "a cleanup says which of that day's entries it counts as later than" with scenarios {
+  entries = [
+    "bank north 2000",
+    "bank south 1000",
+    "cleanup north 999-1500 1 finished --date 2026-10-03",
+    "cleanup north 0-1000 5 unfinished --date 2026-10-03",
+    "cleanup north 1000-2000 7 unfinished --date 2026-10-03",
+    "cleanup south 0-1000 4 unfinished --date 2026-10-03",
+    "cleanup north 0-1000 3 unfinished --date 2026-10-02",
+  ]
+
+  with_entries(entries, () => {
+    expect litter("cleanup north 0-1000 12 finished --date 2026-10-03") == """
+      Entry 6: north 0-1000 on 2026-10-03, 12 bags, finished.
+      It counts as later than entry 1: north 999-1500 on 2026-10-03, 1 bag, finished.
+      It counts as later than entry 2: north 0-1000 on 2026-10-03, 5 bags, unfinished.
+      """
+  })
+}
+
 test "removing a mistake undoes all that came of it" with scenarios {
   with_north_bank(() => {
     _ = litter("cleanup north 0-1000 20 finished --date 2026-05-04")
