@@ -40,6 +40,8 @@
   is accepted as a fact, and doesn't reopen it.
 - Entries count in date order, however late they're entered. Cleanups on one day count in the order
   that they were entered, and before a flood that begins that day.
+- After its usual line, `cleanup` prints "It counts as later than entry …" for each cleanup already entered
+  for that day that shares a metre with it, in entry order.
 - The last day of a flood or a closure is still off limits. Ending one leaves any others in force.
   One that's already over keeps its last day, unless `--until` gives another.
 - If a file was named, the hint for ending a flood or a closure ends with `--file` and that name. A name

@@ -56,6 +56,21 @@ A plan assumes that a volunteer fills 3 bags and that a crew can cover 1,500 m. 
 It exits with 1 if an entry is refused or the file can't be used, 2 for a mistake in the command
 line, and 3 if the output couldn't be written. NOTES.md has the rules behind the estimates and plans.
 
+## Two cleanups on one day
+Cleanups on one day count in the order that you enter them, so the last one says whether the bank was
+left finished. If a new one shares any bank with others on its day, `cleanup` lists them. Here entry 1
+was removed, and is entered again with the right bags:
+
+    $ litter cleanup north 0-1000 12 finished --date 2026-10-03
+    Entry 3: north 0-1000 on 2026-10-03, 12 bags, finished.
+    It counts as later than entry 2: north 0-1000 on 2026-10-03, 5 bags, unfinished.
+
+If entry 2's crew really came later, the stretch now wrongly shows as cleared. To put the order right,
+remove each cleanup that really came later, and enter them again in the order that they happened:
+
+    litter remove 2
+    litter cleanup north 0-1000 5 unfinished --date 2026-10-03
+
 ## A shorter status
 Where two walks ended a few steps apart, a status has a row for just those metres. `--fold` folds each
 row that's shorter than you say into the nearest long row above it, or failing that, below it. With

@@ -236,6 +236,16 @@ pub fn Logbook.add_cleanup(edit self, report: Cleanup, today: Date) -> Cleanup {
   cleanup
 }
 
+// The cleanups on the same day and some of the same metres that were entered before this one, and
+// so count as earlier visits.
+pub fn Logbook.earlier_that_day(self, cleanup: Cleanup) -> List<Cleanup> {
+  @cleanups.filter(each => {
+    each.number < cleanup.number
+      and each.date == cleanup.date
+      and each.stretch.overlaps(cleanup.stretch)
+  })
+}
+
 // Returns the closure as it was entered, with its number.
 pub fn Logbook.add_closure(edit self, report: Closure) -> Closure {
   spec was = old self

@@ -116,7 +116,7 @@ fn enter_gate(edit book: Logbook, gate: Gate) -> Gate {
   book.set_gate(Gate { ..gate, bank: book.bank(gate.bank).name })
 }
 
-fn enter_cleanup(edit book: Logbook, report: Report, today: Date) -> Entry {
+fn enter_cleanup(edit book: Logbook, report: Report, today: Date) -> Cleanup {
   bank = book.bank(report.bank).name
   entry = Cleanup {
     number: 0,
@@ -126,7 +126,7 @@ fn enter_cleanup(edit book: Logbook, report: Report, today: Date) -> Entry {
     outcome: report.outcome,
   }
 
-  :cleanup(book.add_cleanup(entry, today))
+  book.add_cleanup(entry, today)
 }
 
 fn enter_closure(edit book: Logbook, cause: Cause, notice: Notice, today: Date) -> Entry {
@@ -178,7 +178,9 @@ fn run(command: Command, path: Path, file: Text?) -> Text {
     :bank(name, length) =>
       storage.change(path, (edit book) => enter_bank(edit book, Bank { name, length }))
     :cleanup(report) => storage.change(path, (edit book) => {
-      reports.entered(enter_cleanup(edit book, report, today), file)
+      cleanup = enter_cleanup(edit book, report, today)
+      reports.entered(:cleanup(cleanup), file)
+        + reports.counts_later_than(book.earlier_that_day(cleanup))
     })
     :flood(notice) => storage.change(path, (edit book) => {
       reports.entered(enter_closure(edit book, :flooded, notice, today), file)

@@ -987,6 +987,20 @@ test "a cleanup says which of that day's entries it counts as later than" with s
   })
 }
 
+test "entering the later cleanup again puts a day's order right" with scenarios {
+  first = "cleanup north 0-1000 12 finished --date 2026-10-03"
+  second = "cleanup north 0-1000 5 unfinished --date 2026-10-03"
+  with_entries(["bank north 1000", first, second], () => {
+    before = litter("status")
+    _ = litter("remove 1")
+    expect litter(first).contains("It counts as later than entry 2: ")
+    expect not litter("status").contains("unfinished")
+    _ = litter("remove 2")
+    expect litter(second).contains("It counts as later than entry 3: ")
+    expect litter("status") == before
+  })
+}
+
 test "removing a mistake undoes all that came of it" with scenarios {
   with_north_bank(() => {
     _ = litter("cleanup north 0-1000 20 finished --date 2026-05-04")

@@ -56,6 +56,10 @@ pub fn entered(entry: Entry, file: Text?) -> Text {
   text
 }
 
+pub fn counts_later_than(earlier: [Cleanup]) -> Text {
+  earlier.map(each => "It counts as later than entry {summary(:cleanup(each))}.\n").join("")
+}
+
 pub fn removed(entry: Entry) -> Text { "Removed entry {summary(entry)}.\n" }
 
 pub fn gate_line(gate: Gate) -> Text { "{gate.name} is at {gate.bank} {gate.metre}.\n" }
