@@ -45,10 +45,37 @@ pub data Portion {
   surplus_weight: F64,  // How much it counts for in a surplus.
 }
 
+// Rounding is only proved harmless for numbers that aren't negative or absurdly large.
+spec fn are_amounts(portions: [Portion]) -> Bool {
+  every each in portions {
+    0.0 <= each.expected <= 1e30 and 1.0 <= each.surplus_weight <= 1e30
+  }
+}
+
+// All of a walk, as one portion.
+fn total(portions: [Portion]) -> Portion {
+  claim if are_amounts(portions) and not portions.is_empty() {
+    result.expected >= 0.0 and result.surplus_weight >= 1.0
+  }
+
+  var whole = Portion { expected: 0.0, weight: 0.0, surplus_weight: 0.0 }
+  for at, each in portions {
+    invariant if are_amounts(portions) {
+      whole.expected >= 0.0 and whole.surplus_weight >= if at == 0 { 0.0 } else { 1.0 }
+    }
+
+    whole.expected += each.expected
+    whole.weight += each.weight
+    whole.surplus_weight += each.surplus_weight
+  }
+
+  whole
+}
+
 // Whether a report has more bags than its whole walk was expected to hold. The billionth keeps a
 // report of just what was expected from going either way, as floats happen to round.
-fn has_surplus(reported: Bags, portions: [Portion]) -> Bool {
-  F64(reported) > portions.sum(each => each.expected) * (1.0 + 1e-9)
+fn has_surplus(reported: Bags, whole: Portion) -> Bool {
+  F64(reported) > whole.expected * (1.0 + 1e-9)
 }
 
 // Returns each part's share of a report, both before and after rounding. A surplus shows that what
@@ -58,14 +85,19 @@ pub fn share_report(reported: Bags, portions: [Portion]) -> (List<F64>, List<Bag
   claim result.0.size == portions.size and result.1.size == portions.size
   claim result.1.sum(each => each.units) == reported.units
 
-  if not has_surplus(reported, portions) {
+  // With a surplus, no part gets less than it was expected to hold.
+  claim if are_amounts(portions) and has_surplus(reported, total(portions)) {
+    every at, each in portions { result.0[at] >= each.expected }
+  }
+
+  whole = total(portions)
+  if not has_surplus(reported, whole) {
     weights = portions.map(each => each.weight)
-    bags_per_weight = F64(reported) / weights.sum()
+    bags_per_weight = F64(reported) / whole.weight
     return (weights.map(weight => weight * bags_per_weight), share(reported, weights_for(weights)))
   }
 
-  surplus = F64(reported) - portions.sum(each => each.expected)
-  surplus_per_weight = surplus / portions.sum(each => each.surplus_weight)
+  surplus_per_weight = (F64(reported) - whole.expected) / whole.surplus_weight
   exact = portions.map(each => each.expected + each.surplus_weight * surplus_per_weight)
   (exact, share(reported, weights_for(exact)))
 }
