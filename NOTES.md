@@ -3,11 +3,6 @@
 ## Open questions about the spec
 - **Which days make up a rate's "7 days in all"?** We take the days that its bags are divided by. So a
   flood counts as 30, and an older measurement for slightly less: 3 days and then 4 come to 6.95.
-- **Should `--fold` fold a scrap that its long row would misdescribe?** The ticket folds every open scrap,
-  but that would show unfinished bank as "cleared" (rule 2) and unvisited bank as visited (rule 3). Those
-  rules win, so such a scrap goes to the long row below if that suits it, and otherwise keeps its row.
-- **May a visited scrap fold into an unknown row?** It doesn't. Its totals would give figures, such as 0.0
-  waiting, to bank that nobody has seen (rule 3), and without them its bags would be missing (rule 1).
 
 ## Rules that must always hold
 1. The bags shared among stretches add up exactly to the bags that we reported.
@@ -104,6 +99,7 @@
 - A volunteer fills 3 bags and a crew covers 1,500 m, unless options say otherwise. Neither is learned.
 - An outing is one unbroken stretch, which ends on the metre that should fill the crew's last bag. Of
   two that promise as many bags, the shorter wins.
+- A walk may miss the best by what's on one metre, whether it's to collect or to check.
 - A heap on one metre is still recommended. The warnings that crews can't take it all name each whole
   outing, and come in crew order, straight under the table and before any other note.
 - The largest crew chooses first, so the total for all the crews may not be the best possible.

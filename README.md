@@ -194,7 +194,7 @@ it, or nobody has for 90 days.
 - That each walk stays on its bank, which crews go on checks, and that the place for anyone who has time
   fits the crew's bags.
 - That each walk is the best that's left, whether it's to collect or to check. It can miss the best by
-  what's on one metre (see REVIEWS.md).
+  what's on one metre.
 - That an outing with unfinished bank says at least "about 1".
 - That a gate in a range stands for its metre, and that a plan prints its gates and what has no way in.
 - That a plan warns of each crew that's expected to find a bag more than it can fill, and of no other.
