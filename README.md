@@ -24,8 +24,8 @@ See what's known, and then plan for crews of 8, 5 and 3 people:
     $ litter status north --date 2026-12-12
     Stretch          State                     Last cleared  Refill  Waiting  Collected  Notes
     north 0-600      cleared                   2026-11-07       3.0     16.7      21.00  1 flood since the last visit
-    north 600-900    unfinished on 2026-11-21  2026-10-17       5.0     13.6      14.16  1 flood since the last visit
-    north 900-1500   unfinished on 2026-11-21  2026-10-17         ?     ~9.4      18.84
+    north 600-900    unfinished on 2026-11-21  2026-10-17       5.0     14.1      13.51  1 flood since the last visit
+    north 900-1500   unfinished on 2026-11-21  2026-10-17         ?    ~12.7      19.49
     north 1500-3000  unknown
 
     Collected up to 2026-12-12: 54 bags.
@@ -34,8 +34,8 @@ See what's known, and then plan for crews of 8, 5 and 3 people:
     $ litter plan 8 5 3 --date 2026-12-12
     Outings for 2026-12-12
     Crew  People  Stretch           Walk  Bags      Why
-       1       8  north 226-900    674 m  about 24  most litter
-       2       5  north 900-1500   600 m  about 9   most litter
+       1       8  north 244-900    656 m  about 24  most litter
+       2       5  north 900-1500   600 m  about 13  most litter
        3       3  north 1500-1951  451 m  unknown   never visited
 
     Stay away from:
@@ -94,8 +94,8 @@ Name the bridges, stiles and other ways on to a bank, and plans send each crew i
     $ litter plan 8 5 3 --date 2026-12-12
     Outings for 2026-12-12
     Crew  People  Stretch           Walk  Bags      Why            Gate
-       1       8  north 226-900    674 m  about 24  most litter    Mill Bridge
-       2       5  north 900-1500   600 m  about 9   most litter    Weir
+       1       8  north 244-900    656 m  about 24  most litter    Mill Bridge
+       2       5  north 900-1500   600 m  about 13  most litter    Weir
        3       3  north 1500-1951  451 m  unknown   never visited  Weir
 
     No way in to:
@@ -117,8 +117,21 @@ has no `-`, and can stand for either end of a range.
 - What unvisited bank holds is only a guess. It's the average of all first visits, along with a made-up
   one that found 20 bags on a kilometre. It sizes walks on unvisited bank, and sways the shares and
   estimates of the first cleanup there.
+- The average rate, which stands in where a part has none of its own, includes a made-up measurement of
+  20 bags on a kilometre in 28 days. Until you've measured a good deal more than that, guesses stay near
+  5 bags a km a week, however clean or dirty the river is.
+- Nobody knows where on a walk its bags were. Any beyond what was expected are spread along it, with each
+  metre counting as 30 plus the days since its last visit, or 395 if it's unvisited. Those figures aren't
+  learned. So a real trap is learned slowly from walks that run past it, and its neighbours get some of
+  its litter. On a simulated river, weirs of 30 bags a km a week showed 21 to 28 after a year. Reporting
+  such a place as a stretch of its own avoids that.
+- A rate that rests on fewer than 7 days has the rest made up at 5 bags a km a week, so a place that
+  really refills in a day looks slower at first. From 7 days on a rate is taken as it is, even from one
+  odd week on a few metres, and it has no `~` either way.
 - A flood is guessed to leave as much litter as 30 ordinary days, whatever its size. That isn't learned,
   and on bank whose rate is 0 it comes to nothing.
+- Floods with no dry day between them count as one, even if the river really rose twice. So a flood that
+  you never end hides the litter of every later one on the same bank, where they overlap.
 - A scrap of bank may get a check. If one metre is all that's overdue, a crew of ten may get just that
   metre while litter waits elsewhere.
 - A lone crew checks on every third day out, counting the days that have any cleanup. If there are
@@ -137,11 +150,17 @@ apart from the two rules under "Printing". No proof says that an estimate of lit
 **The bank** (`Survey.of` in src/survey.stet), counting the cleanups up to the date that's asked for
 - Each metre of each bank is in just one part, and no cleanup has walked only some of a part.
 - The shares of each cleanup add up exactly to its bags, and only go to parts that it walked. The
-  parts' totals add up exactly to all the bags reported. Which part gets how much is only tested.
+  parts' totals add up exactly to all the bags reported. Which part gets how much is only tested,
+  apart from the rule under "Sharing a report".
 - A part's "last cleared" is the latest day on which a crew finished it. After an unfinished cleanup,
   no metre of that is "cleared" until a later crew finishes, even if both came on one day.
 - A part's last visit is the latest day on which a crew was there.
 - A part is unknown exactly when no cleanup has covered any of it.
+
+**Sharing a report** (`share_report` in src/bags.stet)
+- When a report has more bags than its whole walk was expected to hold, by over a billionth, no part gets
+  less than it was expected to hold, before rounding. Working out what's expected, and adding that up, is
+  only tested. The proof supposes that amounts are from 0 to 10^30.
 
 **Plans** (`plan` in src/plans.stet)
 - No recommended stretch has a metre that's closed or flooded on the plan's date.
@@ -191,6 +210,9 @@ it, or nobody has for 90 days.
 - The refill rates, the bags waiting and the size of each share, including that an unfinished stretch
   always has some waiting, and shows at least 0.1 in a status. They're compared with a plain model
   on generated cleanups, floods and closures, and tried on a simulated river, but not yet on a real one.
+- That a few metres can't sway the average rate much, a few days a part's own rate, or a few extra steps
+  the shares, and that reporting a flood again adds no litter.
+- That `cleanup` names each entry that it counts as later than, and no other.
 - That each walk stays on its bank, which crews go on checks, and that the place for anyone who has time
   fits the crew's bags.
 - That each walk is the best that's left, whether it's to collect or to check. It can miss the best by
