@@ -370,11 +370,13 @@ test "a rate that's measured on a few metres says little about the rest of the r
   hundredths: Haul,
 ) {
   var book = samples.generated_book(walks)
-  before = kilometre_gain(book)
   weir = Bank { name: "weir", length }
   book.banks.push(weir)
-  haul = bags.Hundredths.units(hundredths)
   book.cleanups.push(samples.finished(140 - gap, weir.whole(), 0))
+
+  // That first visit sways the shares of later walks, so it's in both books.
+  before = kilometre_gain(book)
+  haul = bags.Hundredths.units(hundredths)
   book.cleanups.push(samples.finished(140, weir.whole(), haul))
 
   // A heap adds no more than itself to a kilometre's four weeks, and a clean spot takes off only
@@ -382,6 +384,22 @@ test "a rate that's measured on a few metres says little about the rest of the r
   after = kilometre_gain(book)
   expect after <= before + F64(haul) + 1e-9
   expect after >= before * F64(28_000 - length * gap) / 28_000.0
+}
+
+test "an empty first visit can raise the average rate, but an empty measurement lowers it" {
+  // After the weir's first visit, the unvisited 100 m get less of the last report, and the rest
+  // more.
+  walks = [
+    samples.finished(0, samples.north(0, 500), 0),
+    samples.finished(7, samples.north(0, 600), 1),
+  ]
+  var book = samples.north_book(1000, walks)
+  without = kilometre_gain(book)
+  weir = samples.north(999, 1000)
+  book.cleanups.push(samples.finished(6, weir, 0))
+  visited = kilometre_gain(book)
+  book.cleanups.push(samples.finished(7, weir, 0))
+  expect visited > without and kilometre_gain(book) < visited
 }
 
 type DayOfWeek = Int where 0 <= it <= 6
