@@ -1,4 +1,4 @@
-import ./samples { Month, Notices, Place, Side, Stiles, day, flood, north, north_book }
+import ./testing/samples { Month, Notices, Place, Side, Stiles, day, flood, north, north_book }
 
 type Steps = Int where 1 <= it <= 9
 

@@ -1,7 +1,7 @@
 // Compares the estimates with a plain model of the rules in NOTES.md. The model never splits the
 // bank: it has a cell for each 100 m, and counts a cell's floods afresh whenever it needs them.
 import ./logbook { Bank, Cleanup, Logbook, Outcome }
-import ./samples { Haul, Mark, Month, Notice, Place, Side, Walk }
+import ./testing/samples { Haul, Mark, Month, Notice, Place, Side, Walk }
 import ./stretches { Stretch }
 import ./survey { Part, Survey }
 import ./bags

@@ -4,7 +4,7 @@ import shlex
 import time
 import server/scenarios { CommandResult, check_all_or_nothing, check_concurrent, move_clock }
 import server/scenarios { read_file, run_command, write_file }
-import ./samples { Haul, Mark, Month, Place, Side, Walk }
+import ./testing/samples { Haul, Mark, Month, Place, Side, Walk }
 import ./stretches { Span }
 
 // Runs a command that has to succeed, and returns what it printed, less the last line break.

@@ -1,5 +1,7 @@
-import ./samples { Crew, Month, Notice, Notices, ShortReach, Side, Sizes, Stiles, Walk, Ways }
-import ./samples { day, finished, flood, north, north_book }
+import ./testing/samples {
+  Crew, Month, Notice, Notices, ShortReach, Side, Sizes, Stiles, Walk, Ways,
+}
+import ./testing/samples { day, finished, flood, north, north_book }
 import ./bags
 import ./logbook { Bank }
 import ./stretches { Span }

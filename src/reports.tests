@@ -3,7 +3,7 @@ import json
 import server/scenarios { read_file, run_command, write_file }
 import ./logbook { Cleanup, Logbook }
 import ./main as program
-import ./samples { Month, Notices, Side, Stiles, Walk, Ways }
+import ./testing/samples { Month, Notices, Side, Stiles, Walk, Ways }
 import ./stretches { Span, Stretch }
 
 data Scene { walks: List<Walk>, notices: Notices, stiles: Stiles, month: Month }

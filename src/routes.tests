@@ -1,4 +1,4 @@
-import ./samples { north }
+import ./testing/samples { north }
 
 fn piece(from: Int, to: Int, bags: F64) -> Piece {
   Piece { stretch: north(from, to), density: bags / F64(to - from), is_visited: true }

@@ -3,7 +3,7 @@ import random
 import ./bags { Bags, Hundredths }
 import ./logbook { Bank, Gate, Logbook }
 import ./plans { Crews }
-import ./samples { day, north }
+import ./testing/samples { day, north }
 import ./stretches { Span }
 import ./survey { Survey }
 

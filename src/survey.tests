@@ -1,4 +1,4 @@
-import ./samples {
+import ./testing/samples {
   Haul, Mark, Month, Notice, Place, Side, Walk, day, finished, flood, north, north_book, unfinished,
 }
 

@@ -1,8 +1,8 @@
 // Small logbooks for the tests, with dates counted in days from the start of 2026.
 import time { Date }
-import ./bags { Bags }
-import ./logbook { Bank, Cause, Cleanup, Closure, Gate, Length, Logbook, Outcome }
-import ./stretches { Metres, Span, Stretch }
+import ../bags { Bags }
+import ../logbook { Bank, Cause, Cleanup, Closure, Gate, Length, Logbook, Outcome }
+import ../stretches { Metres, Span, Stretch }
 
 pub fn day(number: Int) -> Date {
   Date { year: 2026, month: 1, day: 1 }.plus_days(number) else panic("that's a date")
