@@ -1,4 +1,4 @@
-import ./testing/samples { Month, Notices, Place, Side, Stiles, day, flood, north, north_book }
+import ./testing/samples { Period, Notices, Place, Side, Stiles, day, flood, north, north_book }
 
 type Steps = Int where 1 <= it <= 9
 
@@ -22,13 +22,13 @@ test "the longest carry still stops at a flood" {
 test "a stretch's gate is the nearest that serves it" (
   notices: Notices,
   stiles: Stiles,
-  month: Month,
+  period: Period,
   steps: Steps,
   place: Place,
 ) {
-  ways = samples.Ways { notices, stiles, month, carry: steps * samples.step }
+  ways = samples.Ways { notices, stiles, period, carry: steps * samples.step }
   book = samples.generated_book([], notices, stiles)
-  expect Access.of(book, samples.month(month), ways.carry).gate_for(place.stretch())
+  expect Access.of(book, samples.start_of(period), ways.carry).gate_for(place.stretch())
     == ways.gate_for(place.stretch())
 }
 
@@ -36,5 +36,5 @@ test "there's no way in to just the open metres that no gate serves, joined and 
   ways: samples.Ways,
 ) {
   book = samples.generated_book([], ways.notices, ways.stiles)
-  expect Access.of(book, samples.month(ways.month), ways.carry).no_way_in == ways.no_way_in()
+  expect Access.of(book, samples.start_of(ways.period), ways.carry).no_way_in == ways.no_way_in()
 }

@@ -1,7 +1,7 @@
 // Compares the estimates with a plain model of the rules in NOTES.md. The model never splits the
 // bank: it has a cell for each 100 m, and counts a cell's floods afresh whenever it needs them.
 import ./logbook { Bank, Cleanup, Logbook, Outcome }
-import ./testing/samples { Haul, Mark, Month, Notice, Place, Side, Walk }
+import ./testing/samples { Haul, Mark, Period, Notice, Place, Side, Walk }
 import ./stretches { Stretch }
 import ./survey { Part, Survey }
 import ./bags
@@ -12,9 +12,9 @@ const trace_rate = 0.01 / 7.0
 
 data Cell {
   stretch: Stretch,
-  month_days: Int,
-  flood_months: Set<Int>,
-  last_visit: Int? = none,  // As a month.
+  period_days: Int,
+  flood_periods: Set<Int>,
+  last_visit: Int? = none,  // As a period.
   first_cleared: Int? = none,
   measured_bags: F64 = 0.0,
   measured_days: F64 = 0.0,
@@ -27,10 +27,10 @@ data Cell {
 }
 
 // The days' litter that has arrived since the last visit. A flood on that day came after it.
-fn Cell.days(self, month: Int, floods_before: Int) -> F64 {
+fn Cell.days(self, period: Int, floods_before: Int) -> F64 {
   last_visit = @last_visit else return 0.0
-  floods = @flood_months.count(each => last_visit <= each < floods_before)
-  F64(@month_days * (month - last_visit) + 30 * floods)
+  floods = @flood_periods.count(each => last_visit <= each < floods_before)
+  F64(@period_days * (period - last_visit) + 30 * floods)
 }
 
 fn own_rate(found: F64, days: F64) -> F64 {
@@ -49,19 +49,19 @@ data Model {
   first_hauls: List<F64> = [],
 }
 
-fn Model.new(notices: [Notice], month_days: Int) -> Model {
+fn Model.new(notices: [Notice], period_days: Int) -> Model {
   var model = Model {}
   for side in Side.all {
     for mark in 0..8 {
       stretch = Place { side, first: mark, last: mark }.stretch()
       floods = notices.filter(each => each.cause is :flooded and each.stretch().contains(stretch))
       fresh = floods.filter(flood => {
-        day_before = samples.day(flood.first * month_days - 1)
-        not floods.any(each => each.closure(month_days).is_in_force(day_before))
+        day_before = samples.day(flood.first * period_days - 1)
+        not floods.any(each => each.closure(period_days).is_in_force(day_before))
       })
 
-      flood_months = Set.of(fresh.map(each => Int(each.first)))
-      model.cells.push(Cell { stretch, month_days, flood_months })
+      flood_periods = Set.of(fresh.map(each => Int(each.first)))
+      model.cells.push(Cell { stretch, period_days, flood_periods })
     }
   }
 
@@ -78,33 +78,33 @@ fn Model.expected(self, cell: Cell, days: F64) -> F64 {
 }
 
 // An unvisited cell has had as long as any other on the walk.
-fn Cell.days_on_walk(self, walked: [Cell], month: Int) -> F64 {
-  if @last_visit is not none { return @days(month, floods_before: month) }
-  walked.map(each => each.days(month, floods_before: month)).max()
+fn Cell.days_on_walk(self, walked: [Cell], period: Int) -> F64 {
+  if @last_visit is not none { return @days(period, floods_before: period) }
+  walked.map(each => each.days(period, floods_before: period)).max()
     else panic("this cell was walked")
 }
 
-fn Model.weight(self, cell: Cell, walked: [Cell], month: Int) -> F64 {
-  days = cell.days_on_walk(walked, month)
+fn Model.weight(self, cell: Cell, walked: [Cell], period: Int) -> F64 {
+  days = cell.days_on_walk(walked, period)
   @expected(cell, days) + trace_rate * (days + 1.0)
 }
 
-fn Cell.surplus_weight(self, month: Int) -> F64 {
+fn Cell.surplus_weight(self, period: Int) -> F64 {
   last_visit = @last_visit else return 395.0
-  F64(30 + @month_days * (month - last_visit))
+  F64(30 + @period_days * (period - last_visit))
 }
 
 fn Model.share(self, cell: Cell, walked: [Cell], walk: Walk) -> F64 {
-  month = walk.month
+  period = walk.period
   reported = F64(walk.hundredths) / 100.0
-  surplus = reported - walked.sum(each => @expected(each, each.days_on_walk(walked, month)))
+  surplus = reported - walked.sum(each => @expected(each, each.days_on_walk(walked, period)))
   if surplus <= 1e-9 * reported {
-    whole = walked.sum(each => @weight(each, walked, month))
-    return reported * @weight(cell, walked, month) / whole
+    whole = walked.sum(each => @weight(each, walked, period))
+    return reported * @weight(cell, walked, period) / whole
   }
 
-  @expected(cell, cell.days_on_walk(walked, month))
-    + surplus * cell.surplus_weight(month) / walked.sum(each => each.surplus_weight(month))
+  @expected(cell, cell.days_on_walk(walked, period))
+    + surplus * cell.surplus_weight(period) / walked.sum(each => each.surplus_weight(period))
 }
 
 fn Model.record(edit self, walk: Walk) {
@@ -112,14 +112,14 @@ fn Model.record(edit self, walk: Walk) {
   walked = before.cells.filter(cell => walk.place.stretch().contains(cell.stretch))
   for edit cell in @cells {
     if not walk.place.stretch().contains(cell.stretch) { continue }
-    days = cell.days_on_walk(walked, walk.month)
+    days = cell.days_on_walk(walked, walk.period)
     taken = before.share(cell, walked, walk)
     cell.left = max(max(before.expected(cell, days) - taken, taken / 2.0), 1.0 / F64(walked.size))
     if cell.last_visit is none { @first_hauls.push(taken) }
-    cell.last_visit = walk.month
+    cell.last_visit = walk.period
     cell.collected += taken
     cell.visits += 1
-    if cell.first_cleared is some(first) and first < walk.month {
+    if cell.first_cleared is some(first) and first < walk.period {
       cell.bags_since_cleared += taken
       cell.days_since_cleared += days
     }
@@ -141,7 +141,7 @@ fn Model.record(edit self, walk: Walk) {
 
     cell = Cell {
       ..cell,
-      first_cleared: cell.first_cleared else walk.month,
+      first_cleared: cell.first_cleared else walk.period,
       bags_since_cleared: 0.0,
       days_since_cleared: 0.0,
       unfinished_rates: [],
@@ -158,22 +158,22 @@ fn expect_near(actual: F64?, expected: F64?) {
 test "the estimates match a plain model, through floods and closures" (
   walks: List<Walk>,
   notices: List<Notice>,
-  month: Month,
+  period: Period,
 ) {
-  month_days = each(1, 3, 28)
-  var model = Model.new(notices, month_days)
-  for earlier in 0..=month {
+  period_days = each(1, 3, 28)
+  var model = Model.new(notices, period_days)
+  for earlier in 0..=period {
     for walk in walks {
-      if walk.month == earlier { model.record(walk) }
+      if walk.period == earlier { model.record(walk) }
     }
   }
 
-  book = samples.generated_book(walks, notices, month_days: month_days)
-  survey = Survey.of(book, samples.month(month, month_days))
+  book = samples.generated_book(walks, notices, period_days: period_days)
+  survey = Survey.of(book, samples.start_of(period, period_days))
   for cell in model.cells {
     part = part_at(survey, cell.stretch)
     cells = part.metres() / 100.0
-    waiting = model.expected(cell, cell.days(month, floods_before: month + 1)) * cells
+    waiting = model.expected(cell, cell.days(period, floods_before: period + 1)) * cells
     expect_near(survey.waiting(part), if cell.visits > 0 { waiting } else { none })
     rate = cell.rate(model.average_rate()) / 100.0
     expect_near(part.refill.learned_rate(), if cell.measured_days > 0.0 { rate } else { none })
@@ -187,14 +187,14 @@ test "the estimates match a plain model, through floods and closures" (
 test "a new flood never leaves bank looking cleaner" (
   walks: List<Walk>,
   notices: List<Notice>,
-  month: Month,
+  period: Period,
   place: Place,
 ) {
-  notice = Notice { cause: :closed, place, is_whole_bank: false, first: month, months: none }
+  notice = Notice { cause: :closed, place, is_whole_bank: false, first: period, periods: none }
   var book = samples.generated_book(walks, notices + [notice])
-  closed = Survey.of(book, samples.month(month))
+  closed = Survey.of(book, samples.start_of(period))
   book.closures[notices.size].cause = :flooded
-  flooded = Survey.of(book, samples.month(month))
+  flooded = Survey.of(book, samples.start_of(period))
   expect flooded.parts.size == closed.parts.size
   for at, part in flooded.parts {
     dry = closed.parts[at]
@@ -210,12 +210,12 @@ fn part_at(survey: Survey, cell: Stretch) -> Part {
 }
 
 // Another report of a flood, on those of its cells and days that are in these ranges.
-data Echo { first_mark: Mark, last_mark: Mark, first_day: Month, last_day: Month }
+data Echo { first_mark: Mark, last_mark: Mark, first_day: Period, last_day: Period }
 
 fn Echo.of(self, flood: Notice) -> Notice {
   low = min(flood.place.first, flood.place.last)
   high = max(flood.place.first, flood.place.last)
-  end = flood.first + (flood.months else 5)
+  end = flood.first + (flood.periods else 5)
   first = @first_day.clamp(flood.first, end)
   Notice {
     cause: :flooded,
@@ -226,7 +226,7 @@ fn Echo.of(self, flood: Notice) -> Notice {
     },
     is_whole_bank: false,
     first,
-    months: @last_day.clamp(first, end) - first,
+    periods: @last_day.clamp(first, end) - first,
   }
 }
 
@@ -239,11 +239,11 @@ test "reporting a flood again, on bank and days that it already covers, adds no 
   flood = Notice { ..drawn, cause: :flooded }
   reports: List<Notice> = others + [flood]
   repeats = echoes.map(echo => echo.of(flood))
-  month_days = each(1, 28)
-  date = samples.month(5, month_days)
-  once = Survey.of(samples.generated_book(walks, reports, month_days: month_days), date)
+  period_days = each(1, 28)
+  date = samples.start_of(5, period_days)
+  once = Survey.of(samples.generated_book(walks, reports, period_days: period_days), date)
   for notices in [reports + repeats, repeats + reports] {
-    again = Survey.of(samples.generated_book(walks, notices, month_days: month_days), date)
+    again = Survey.of(samples.generated_book(walks, notices, period_days: period_days), date)
     for part in again.parts {
       was = part_at(once, part.stretch)
       expect part.floods == was.floods
@@ -252,11 +252,11 @@ test "reporting a flood again, on bank and days that it already covers, adds no 
   }
 }
 
-// The bags that a metre is thought to gain in a month, once all the generated entries are past.
-fn monthly_gain(book: Logbook, cell: Stretch) -> F64 {
-  survey = Survey.of(book, samples.month(5))
+// The bags that a metre is thought to gain in 28 days, once all the generated entries are past.
+fn four_weeks_gain(book: Logbook, cell: Stretch) -> F64 {
+  survey = Survey.of(book, samples.start_of(5))
   part = part_at(survey, cell)
-  part.density(samples.month(6), survey.averages) - part.density(survey.date, survey.averages)
+  part.density(samples.start_of(6), survey.averages) - part.density(survey.date, survey.averages)
 }
 
 test "a crew that doesn't finish never makes bank seem to refill more slowly" (
@@ -265,12 +265,12 @@ test "a crew that doesn't finish never makes bank seem to refill more slowly" (
   place: Place,
   hundredths: Haul,
 ) {
-  last = Walk { place, month: 5, hundredths, outcome: :unfinished }
+  last = Walk { place, period: 5, hundredths, outcome: :unfinished }
   without = samples.generated_book(walks, notices)
   with_last = samples.generated_book(walks + [last], notices)
   for mark in 0..8 {
     cell = Place { side: place.side, first: mark, last: mark }.stretch()
-    expect monthly_gain(with_last, cell) > monthly_gain(without, cell) - 1e-9
+    expect four_weeks_gain(with_last, cell) > four_weeks_gain(without, cell) - 1e-9
   }
 }
 
@@ -283,16 +283,16 @@ test "no bags up to the day of the first clearing count toward a rate" (
   // The place is kept in one part, since what a crew leaves behind does affect later shares.
   walks = drawn_walks.map(walk => Walk { ..walk, place })
   notices = drawn_notices.map(notice => Notice { ..notice, place })
-  first_cleared = walks.filter(walk => walk.outcome is :finished).map(walk => walk.month).min()
+  first_cleared = walks.filter(walk => walk.outcome is :finished).map(walk => walk.period).min()
   emptied = walks.map(walk => Walk {
     ..walk,
-    hundredths: if walk.month <= (first_cleared else 5) { 0 } else { walk.hundredths },
+    hundredths: if walk.period <= (first_cleared else 5) { 0 } else { walk.hundredths },
   })
 
   cell = Place { ..place, last: place.first }.stretch()
   expect_near(
-    monthly_gain(samples.generated_book(walks, notices), cell),
-    monthly_gain(samples.generated_book(emptied, notices), cell),
+    four_weeks_gain(samples.generated_book(walks, notices), cell),
+    four_weeks_gain(samples.generated_book(emptied, notices), cell),
   )
 }
 
@@ -302,7 +302,7 @@ test "unvisited bank gets no less of a report than bank that was cleared once" (
   notices: List<Notice>,
   last: Walk,
 ) {
-  date = samples.month(last.month)
+  date = samples.start_of(last.period)
   before = Survey.of(samples.generated_book(walks, notices), date)
   empty = Survey.of(samples.generated_book(walks + [Walk { ..last, hundredths: 0 }], notices), date)
   var on_unvisited = List<F64>(), on_cleared = List<F64>()
@@ -326,7 +326,7 @@ type FewMetres = Int where 1 <= it <= 100
 
 // The bags that are expected on a kilometre that nobody has visited.
 fn unvisited_kilometre(book: Logbook) -> F64 {
-  survey = Survey.of(book, samples.month(5))
+  survey = Survey.of(book, samples.start_of(5))
   Part { stretch: samples.north(0, 1000) }.density(survey.date, survey.averages) * 1000.0
 }
 
@@ -342,7 +342,7 @@ test "a short first visit says little about the rest of the river" (
   book.banks.push(weir)
   book.cleanups.push(Cleanup {
     number: 0,
-    date: samples.month(5),
+    date: samples.start_of(5),
     stretch: weir.whole(),
     bags: bags.Hundredths.units(hundredths),
     outcome,
@@ -358,9 +358,9 @@ type Gap = Int where 1 <= it <= 140
 
 // The bags that a kilometre with no rate of its own is expected to gain in 28 days.
 fn kilometre_gain(book: Logbook) -> F64 {
-  survey = Survey.of(book, samples.month(5))
+  survey = Survey.of(book, samples.start_of(5))
   part = Part { stretch: samples.north(0, 1000), condition: :cleared(survey.date) }
-  part.density(samples.month(6), survey.averages) * 1000.0
+  part.density(samples.start_of(6), survey.averages) * 1000.0
 }
 
 test "a rate that's measured on a few metres says little about the rest of the river" (
@@ -417,7 +417,7 @@ test "visits within a week of the first clearing make bank seem neither a heap n
 
   // A week brings no more than those crews found and an ordinary week's 5 bags. Nobody has watched
   // the seventh day, so it brings at least an ordinary day's.
-  weekly = monthly_gain(book, kilometre) * 1000.0 / 4.0
+  weekly = four_weeks_gain(book, kilometre) * 1000.0 / 4.0
   expect weekly < revisits.sum(each => F64(each.hundredths) / 100.0) + 5.0 + 1e-9
   expect weekly > 5.0 / 7.0 - 1e-9
 }

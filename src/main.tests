@@ -4,7 +4,7 @@ import shlex
 import time
 import server/scenarios { CommandResult, check_all_or_nothing, check_concurrent, move_clock }
 import server/scenarios { read_file, run_command, write_file }
-import ./testing/samples { Haul, Mark, Month, Place, Side, Walk }
+import ./testing/samples { Haul, Mark, Period, Place, Side, Walk }
 import ./stretches { Span }
 
 // Runs a command that has to succeed, and returns what it printed, less the last line break.
@@ -1228,7 +1228,7 @@ type Action =
   | bank(Side, Mark)
   | cleanup(Walk)
   | notice(samples.Notice)
-  | end(Mark, Month)
+  | end(Mark, Period)
   | remove(Mark)
   | remove_bank(Side)
   | gate(Side, Mark, Landmark)
@@ -1251,7 +1251,7 @@ fn Action.arguments(self) -> Text {
       if closure.last_day is some(last_day) { text.add(" --until {last_day}") }
       "{text} --date {closure.first_day}"
     }
-    :end(number, month) => "end {number} --until {samples.month(month)}"
+    :end(number, period) => "end {number} --until {samples.start_of(period)}"
     :remove(number) => "remove {number}"
     :remove_bank(side) => "remove-bank {side.name}"
     :gate(side, mark, landmark) => "gate {side.name} {mark * samples.step} {landmark.name}"
@@ -1284,10 +1284,10 @@ fn Action.applied_to(self, take book: Logbook) -> Logbook? {
       book.closures.push(Closure { ..notice.closure(), number: next })
       book.last_number = next
     }
-    :end(number, month) => {
+    :end(number, period) => {
       at = try book.closures.find_where(each => each.number == number)
-      if samples.month(month) < book.closures[at].first_day { return none }
-      book.closures[at].last_day = samples.month(month)
+      if samples.start_of(period) < book.closures[at].first_day { return none }
+      book.closures[at].last_day = samples.start_of(period)
     }
     :remove(number) => if book.cleanups.find_where(each => each.number == number) is some(at) {
       _ = book.cleanups.remove(at)

@@ -1,5 +1,5 @@
 import ./testing/samples {
-  Crew, Month, Notice, Notices, ShortReach, Side, Sizes, Stiles, Walk, Ways,
+  Crew, Period, Notice, Notices, ShortReach, Side, Sizes, Stiles, Walk, Ways,
 }
 import ./testing/samples { day, finished, flood, north, north_book }
 import ./bags
@@ -126,16 +126,16 @@ test "with nothing known, every crew goes somewhere new" {
 test "if any open bank is overdue, a plan includes some" (
   walks: List<Walk>,
   notices: Notices,
-  month: Month,
+  period: Period,
   first: Crew,
-  others: Month,
+  others: Period,
 ) {
   book = samples.generated_book(walks, notices)
-  survey = Survey.of(book, samples.month(month))
+  survey = Survey.of(book, samples.start_of(period))
   overdue = survey.parts.filter(part => {
     is_closed =
-      notices.any(each => each.is_in_force(month) and each.stretch().overlaps(part.stretch))
-    not is_closed and (part.condition.last_visit() else day(-999)) <= day(month * 28 - 90)
+      notices.any(each => each.is_in_force(period) and each.stretch().overlaps(part.stretch))
+    not is_closed and (part.condition.last_visit() else day(-999)) <= day(period * 28 - 90)
   })
 
   planned = plan(book, survey.date, Crews {
@@ -153,12 +153,12 @@ test "if any open bank is overdue, a plan includes some" (
 test "outings are open, apart, on the bank and within reach" (
   walks: List<Walk>,
   notices: List<Notice>,
-  month: Month,
+  period: Period,
   sizes: [Crew; 4],
 ) {
   book = samples.generated_book(walks, notices)
   crews = Crews { sizes: sizes.map(size => size), bags_each: 3.0, reach: 250 }
-  planned = plan(book, samples.month(month), crews)
+  planned = plan(book, samples.start_of(period), crews)
   var walked = Set<(Text, Int)>()
   var recommended = planned.outings.map(outing => outing.route.stretch)
   if planned.spare_check is some(spare) { recommended.push(spare) }
@@ -168,7 +168,7 @@ test "outings are open, apart, on the bank and within reach" (
   }
 
   for notice in notices {
-    if not (notice.first <= month <= notice.first + (notice.months else 99)) { continue }
+    if not (notice.first <= period <= notice.first + (notice.periods else 99)) { continue }
     span = notice.place.stretch().span
     expect not walked.any(((bank, metre)) => {
       bank == notice.place.side.name and (notice.is_whole_bank or span.from <= metre < span.to)
@@ -182,7 +182,7 @@ type Hundredths = Int where 1 <= it <= 500
 data Trial {
   walks: List<Walk>,
   notices: Notices,
-  month: Month,
+  period: Period,
   is_a_year_on: Bool,  // Then some bank has been unseen for more than 365 days, and some for fewer.
   sizes: Sizes,
   hundredths_each: Hundredths,
@@ -195,11 +195,11 @@ fn Trial.without_gates(self) -> Trial { Trial { ..self, stiles: [] } }
 
 fn Trial.book(self) -> Logbook { samples.generated_book(@walks, @notices, @stiles) }
 
-fn Trial.plan_month(self) -> Int {
-  if @is_a_year_on { @month + 12 } else { @month }
+fn Trial.plan_period(self) -> Int {
+  if @is_a_year_on { @period + 12 } else { @period }
 }
 
-fn Trial.survey(self) -> Survey { Survey.of(@book(), samples.month(@plan_month())) }
+fn Trial.survey(self) -> Survey { Survey.of(@book(), samples.start_of(@plan_period())) }
 fn Trial.bags_for(self, size: Int) -> F64 { F64(size * @hundredths_each) / 100.0 }
 
 fn Trial.plan(self) -> Plan {
@@ -210,7 +210,7 @@ fn Trial.plan(self) -> Plan {
     carry: @carry,
   }
 
-  plan(@book(), samples.month(@plan_month()), crews)
+  plan(@book(), samples.start_of(@plan_period()), crews)
 }
 
 data Metre { bags: F64, is_visited: Bool, days_unseen: Int }
@@ -219,7 +219,7 @@ fn Metre.is_overdue(self) -> Bool { @days_unseen >= 90 }
 
 fn Trial.metres_of(self, stretch: Stretch) -> List<Metre> {
   survey = @survey()
-  days_of_records = @walks.map(walk => (@plan_month() - walk.month) * 28).max() else 0
+  days_of_records = @walks.map(walk => (@plan_period() - walk.period) * 28).max() else 0
   var metres = List<Metre>()
   for part in survey.parts {
     if not part.stretch.overlaps(stretch) { continue }
@@ -279,7 +279,7 @@ data FreeBank { ways: Ways, by_side: Map<Text, List<Metre?>> = Map() }
 
 fn Trial.open_bank(self) -> FreeBank {
   var free = FreeBank {
-    ways: Ways { notices: @notices, stiles: @stiles, month: @plan_month(), carry: @carry },
+    ways: Ways { notices: @notices, stiles: @stiles, period: @plan_period(), carry: @carry },
   }
 
   for side in Side.all {
@@ -287,7 +287,7 @@ fn Trial.open_bank(self) -> FreeBank {
   }
 
   for notice in @notices {
-    if notice.is_in_force(@plan_month()) { free.remove(notice.stretch()) }
+    if notice.is_in_force(@plan_period()) { free.remove(notice.stretch()) }
   }
 
   for stretch in free.ways.no_way_in() { free.remove(stretch) }

@@ -3,10 +3,10 @@ import json
 import server/scenarios { read_file, run_command, write_file }
 import ./logbook { Cleanup, Logbook }
 import ./main as program
-import ./testing/samples { Month, Notices, Side, Stiles, Walk, Ways }
+import ./testing/samples { Period, Notices, Side, Stiles, Walk, Ways }
 import ./stretches { Span, Stretch }
 
-data Scene { walks: List<Walk>, notices: Notices, stiles: Stiles, month: Month }
+data Scene { walks: List<Walk>, notices: Notices, stiles: Stiles, period: Period }
 
 // A walk that's shrunk to a metre for each 100, so that it makes a heap, or cuts a very short part.
 data Spot { walk: Walk }
@@ -21,8 +21,8 @@ fn Spot.cleanup(self) -> Cleanup {
 
 fn Scene.book(self, spots: [Spot] = []) -> Logbook {
   var book = samples.generated_book([], [], @stiles)
-  for walk in @walks { _ = book.add_cleanup(walk.cleanup(), samples.month(5)) }
-  for spot in spots { _ = book.add_cleanup(spot.cleanup(), samples.month(5)) }
+  for walk in @walks { _ = book.add_cleanup(walk.cleanup(), samples.start_of(5)) }
+  for spot in spots { _ = book.add_cleanup(spot.cleanup(), samples.start_of(5)) }
   for notice in @notices { _ = book.add_closure(notice.closure()) }
   book
 }
@@ -30,7 +30,7 @@ fn Scene.book(self, spots: [Spot] = []) -> Logbook {
 // What a command prints on the scene's date.
 fn Scene.output(self, command: Str, spots: [Spot] = []) -> Text {
   write_file("litter.json", json.encode(@book(spots)))
-  outcome = run_command("{command} --date {samples.month(@month)}")
+  outcome = run_command("{command} --date {samples.start_of(@period)}")
   expect outcome.stderr == "" and outcome.exit_code == 0
   outcome.stdout
 }
@@ -38,12 +38,12 @@ fn Scene.output(self, command: Str, spots: [Spot] = []) -> Text {
 // The walks so far that touched a stretch, in the order that they count.
 fn Scene.walks_on(self, stretch: Stretch) -> List<Walk> {
   @walks
-    .filter(walk => walk.month <= @month and walk.place.stretch().overlaps(stretch))
-    .sorted_by(walk => walk.month)
+    .filter(walk => walk.period <= @period and walk.place.stretch().overlaps(stretch))
+    .sorted_by(walk => walk.period)
 }
 
 fn Scene.notices_on(self, stretch: Stretch) -> List<samples.Notice> {
-  @notices.filter(notice => notice.is_in_force(@month) and notice.stretch().overlaps(stretch))
+  @notices.filter(notice => notice.is_in_force(@period) and notice.stretch().overlaps(stretch))
 }
 
 // The cells of a table's row, without those that are empty.
@@ -82,16 +82,17 @@ fn Scene.check_status_row(self, cells: [Text]) -> Int {
   state: Text = if last.outcome is :finished {
     "cleared"
   } else {
-    "unfinished on {samples.month(last.month)}"
+    "unfinished on {samples.start_of(last.period)}"
   }
 
-  cleared =
-    walks.last_where(walk => walk.outcome is :finished).map(walk => "{samples.month(walk.month)}")
+  cleared = walks
+    .last_where(walk => walk.outcome is :finished)
+    .map(walk => "{samples.start_of(walk.period)}")
   expect cells[1] == state and cells[2] == (cleared else "never")
 
   // It's a guess until the part has been cleared on two different days.
   is_guess =
-    Set.of(walks.filter(walk => walk.outcome is :finished).map(walk => walk.month)).size < 2
+    Set.of(walks.filter(walk => walk.outcome is :finished).map(walk => walk.period)).size < 2
   expect (cells[3] == "?") == is_guess and cells[4].starts_with("~") == is_guess
   expect 0.0 <= read_figure(cells[4].trim_prefix("~")) < F64.infinity()
 
@@ -132,7 +133,7 @@ test "no unfinished part looks clean, and the rest show their estimates" (
 ) with scenarios {
   scenarios.run(program.main, autostart: false, () => {
     output = scene.output("status", spots)
-    known = Survey.of(scene.book(spots), samples.month(scene.month))
+    known = Survey.of(scene.book(spots), samples.start_of(scene.period))
     for at, part in known.parts {
       waiting = known.waiting(part) else continue
       cells = cells_of(output.lines()[1 + at])
@@ -206,7 +207,7 @@ test "a folded status matches a plain model, and changes nothing else" (scene: S
   scenarios.run(program.main, autostart: false, () => {
     plain = scene.output("status", spots)
     saved = read_file("litter.json")
-    known = Survey.of(scene.book(spots), samples.month(scene.month))
+    known = Survey.of(scene.book(spots), samples.start_of(scene.period))
     for metres in fold_lengths {
       output = scene.output("status --fold {metres}", spots)
       expect status_rows(output) == Folding { rows: status_rows(plain), metres }.folded(known)
@@ -223,7 +224,7 @@ test "folding loses no metre or bag, and hides no unfinished or unvisited bank" 
 ) with scenarios {
   scenarios.run(program.main, autostart: false, () => {
     cleanups = scene.book(spots).cleanups
-      .filter(each => each.date <= samples.month(scene.month))
+      .filter(each => each.date <= samples.start_of(scene.period))
       .sorted_by(each => each.date)
     for metres in fold_lengths {
       var walked = 0, collected = 0
@@ -289,7 +290,7 @@ fn Scene.check_figure(self, stretch: Stretch, cell: Str) {
 
   (figure, rest) = cell.trim_prefix("about ").cut(',')
   if unvisited == 0 { expect rest is none } else { expect rest == " plus {unvisited} m unknown" }
-  waiting = waiting_on_visited(stretch, Survey.of(@book(), samples.month(@month)))
+  waiting = waiting_on_visited(stretch, Survey.of(@book(), samples.start_of(@period)))
   if waiting < 1.0 and @has_unfinished(stretch) {
     expect figure == "1"
   } else {
@@ -304,7 +305,7 @@ test "a printed plan keeps the rules" (
   carry: samples.ShortReach,
 ) with scenarios {
   scene = each(Scene { ..generated, stiles: [] }, generated)
-  ways = Ways { notices: scene.notices, stiles: scene.stiles, month: scene.month, carry }
+  ways = Ways { notices: scene.notices, stiles: scene.stiles, period: scene.period, carry }
   scenarios.run(program.main, autostart: false, () => {
     output =
       scene.output("plan {sizes.map(size => "{size}").join(" ")} --reach {reach} --carry {carry}")
@@ -326,7 +327,7 @@ test "a printed plan keeps the rules" (
     crews = Crews { sizes: sizes.map(size => size), bags_each: 3.0, reach, carry }
     planned = plans.plan(
       samples.generated_book(scene.walks, scene.notices, scene.stiles),
-      samples.month(scene.month),
+      samples.start_of(scene.period),
       crews,
     )
     expect recommended
@@ -352,7 +353,7 @@ test "a printed plan keeps the rules" (
     expect listed.map(line => read_stretch(line.trim())) == ways.no_way_in()
     expect output.contains("that crews can get to")
       == (output.contains("  none\n") and not listed.is_empty())
-    expect output.count("(entry ") == scene.notices.count(each => each.is_in_force(scene.month))
+    expect output.count("(entry ") == scene.notices.count(each => each.is_in_force(scene.period))
   })
 }
 
@@ -368,7 +369,7 @@ test "we're told of each crew that's sent to a bag more than it can fill, and of
     bags_each = F64(quarters_each) / 4.0
     output =
       scene.output("plan {sizes.map(size => "{size}").join(" ")} --bags-each {bags_each}", spots)
-    known = Survey.of(scene.book(spots), samples.month(scene.month))
+    known = Survey.of(scene.book(spots), samples.start_of(scene.period))
     var warnings = List<Text>()
     for crew, size in sizes {
       cell = cells_of(output.lines()[2 + crew])[2]
@@ -398,7 +399,7 @@ test "we're told whenever the order of entry decides what a stretch looks like" 
   walk: Walk,
 ) with scenarios {
   scenarios.run(program.main, autostart: false, () => {
-    new = Walk { ..walk, month: scene.month }.cleanup()
+    new = Walk { ..walk, period: scene.period }.cleanup()
     output = scene.output("cleanup {new.stretch} {new.bags} {new.outcome.name}")
     named = output.lines()[1..].map(line => {
       line.trim_prefix("It counts as later than entry ").cut(':').0.to_int()

@@ -1,5 +1,6 @@
 import ./testing/samples {
-  Haul, Mark, Month, Notice, Place, Side, Walk, day, finished, flood, north, north_book, unfinished,
+  Haul, Mark, Period, Notice, Place, Side, Walk, day, finished, flood, north, north_book,
+  unfinished,
 }
 
 test "each part remembers when it was last cleared" {
@@ -20,35 +21,35 @@ test "each part remembers when it was last cleared" {
 test "the parts' bags add up to those reported" (
   walks: List<Walk>,
   notices: List<Notice>,
-  month: Month,
+  period: Period,
   side: Side,
 ) {
-  survey = Survey.of(samples.generated_book(walks, notices), samples.month(month))
+  survey = Survey.of(samples.generated_book(walks, notices), samples.start_of(period))
   parts = survey.parts.filter(part => part.stretch.bank == side.name)
-  reports = walks.filter(walk => walk.month <= month and walk.place.side == side)
+  reports = walks.filter(walk => walk.period <= period and walk.place.side == side)
   expect parts.sum(part => part.collected.units) == reports.sum(walk => Int(walk.hundredths))
 }
 
 test "a metre's condition matches its own history" (
   walks: List<Walk>,
   notices: List<Notice>,
-  month: Month,
+  period: Period,
   side: Side,
   mark: Mark,
 ) {
   var visited: Date? = none, cleared: Date? = none, is_finished = false
-  for earlier in 0..=month {
+  for earlier in 0..=period {
     for walk in walks {
       ends = [walk.place.first, walk.place.last]
       is_here = ends.any(end => end <= mark) and ends.any(end => end >= mark)
-      if walk.month != earlier or walk.place.side != side or not is_here { continue }
-      visited = samples.month(earlier)
+      if walk.period != earlier or walk.place.side != side or not is_here { continue }
+      visited = samples.start_of(earlier)
       is_finished = walk.outcome is :finished
       if is_finished { cleared = visited }
     }
   }
 
-  survey = Survey.of(samples.generated_book(walks, notices), samples.month(month))
+  survey = Survey.of(samples.generated_book(walks, notices), samples.start_of(period))
   metre = mark * samples.step
   parts = survey.parts.filter(part => {
     part.stretch.bank == side.name and part.stretch.span.from <= metre < part.stretch.span.to

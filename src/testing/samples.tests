@@ -38,11 +38,10 @@ pub fn north_book(length: Length, take cleanups: List<Cleanup>) -> Logbook {
 // Generated entries use two short banks and a few days, so that they often overlap and tie.
 pub type Side = north | south
 pub type Mark = Int where 0 <= it < 8
-pub type Month = Int where 0 <= it <= 5
 pub type Haul = Int where 0 <= it <= 4000
 pub data Place { side: Side, first: Mark, last: Mark }
-pub data Walk { place: Place, month: Month, hundredths: Haul, outcome: Outcome }
-pub data Notice { cause: Cause, place: Place, is_whole_bank: Bool, first: Month, months: Month? }
+pub data Walk { place: Place, period: Period, hundredths: Haul, outcome: Outcome }
+pub data Notice { cause: Cause, place: Place, is_whole_bank: Bool, first: Period, periods: Period? }
 
 // With more than a few, there would seldom be any open bank to plan for.
 pub type Notices = List<Notice> where it.size <= 4
@@ -58,32 +57,35 @@ pub type ShortReach = Int where 1 <= it <= 900
 // The distance between marks. Nothing that's generated changes within one step.
 pub const step = 100
 
-// A test can shorten the months, to bring the entries within days of each other.
-pub fn month(number: Int, month_days: Int = 28) -> Date { day(number * month_days) }
+// Generated entries are dated by the period that they begin. A period is four weeks, unless a test
+// shortens it to bring the entries within days of each other.
+pub type Period = Int where 0 <= it <= 5
+
+pub fn start_of(period: Int, period_days: Int = 28) -> Date { day(period * period_days) }
 
 pub fn Place.stretch(self) -> Stretch {
   span = Span { from: min(@first, @last) * step, to: (max(@first, @last) + 1) * step }
   Stretch { bank: @side.name, span }
 }
 
-pub fn Walk.cleanup(self, month_days: Int = 28) -> Cleanup {
+pub fn Walk.cleanup(self, period_days: Int = 28) -> Cleanup {
   Cleanup {
     number: 0,
-    date: month(@month, month_days),
+    date: start_of(@period, period_days),
     stretch: @place.stretch(),
     bags: bags.Hundredths.units(@hundredths),
     outcome: @outcome,
   }
 }
 
-pub fn Notice.closure(self, month_days: Int = 28) -> Closure {
+pub fn Notice.closure(self, period_days: Int = 28) -> Closure {
   Closure {
     number: 0,
     cause: @cause,
     bank: @place.side.name,
     span: if @is_whole_bank { none } else { @place.stretch().span },
-    first_day: month(@first, month_days),
-    last_day: @months.map(count => month(@first + count, month_days)),
+    first_day: start_of(@first, period_days),
+    last_day: @periods.map(count => start_of(@first + count, period_days)),
   }
 }
 
@@ -95,18 +97,18 @@ pub fn generated_book(
   walks: [Walk],
   notices: [Notice] = [],
   stiles: [Stile] = [],
-  month_days: Int = 28,
+  period_days: Int = 28,
 ) -> Logbook {
   Logbook {
     banks: Side.all.map(side => Bank { name: side.name, length: 8 * step }),
-    cleanups: walks.map(walk => walk.cleanup(month_days)),
-    closures: notices.map(notice => notice.closure(month_days)),
+    cleanups: walks.map(walk => walk.cleanup(period_days)),
+    closures: notices.map(notice => notice.closure(period_days)),
     gates: Set.of(stiles).map(stile => stile.gate()),
   }
 }
 
-pub fn Notice.is_in_force(self, in_month: Int) -> Bool {
-  @first <= in_month <= @first + (@months else 99)
+pub fn Notice.is_in_force(self, in_period: Int) -> Bool {
+  @first <= in_period <= @first + (@periods else 99)
 }
 
 pub fn Notice.stretch(self) -> Stretch {
@@ -115,14 +117,14 @@ pub fn Notice.stretch(self) -> Stretch {
 
 pub fn Side.whole(self) -> Stretch { Place { side: self, first: 0, last: 7 }.stretch() }
 
-pub type PlanMonth = Int where 0 <= it <= 17
+pub type PlanPeriod = Int where 0 <= it <= 17
 
 // A slow model of what the gates serve, which goes by the words in NOTES.md.
-pub data Ways { notices: Notices, stiles: Stiles, month: PlanMonth, carry: ShortReach }
+pub data Ways { notices: Notices, stiles: Stiles, period: PlanPeriod, carry: ShortReach }
 
 fn Ways.is_closed(self, bank: Str, from: Metres, to: Metres) -> Bool {
   stretch = Stretch { bank, span: Span { from, to } }
-  @notices.any(notice => notice.is_in_force(@month) and notice.stretch().overlaps(stretch))
+  @notices.any(notice => notice.is_in_force(@period) and notice.stretch().overlaps(stretch))
 }
 
 fn Ways.serves(self, stile: Stile, stretch: Stretch) -> Bool {
