@@ -1,3 +1,4 @@
+import ./testing/gate_model { Ways }
 import ./testing/samples { Period, Notices, Place, Side, Stiles, day, flood, north, north_book }
 
 type Steps = Int where 1 <= it <= 9
@@ -26,14 +27,14 @@ test "a stretch's gate is the nearest that serves it" (
   steps: Steps,
   place: Place,
 ) {
-  ways = samples.Ways { notices, stiles, period, carry: steps * samples.step }
+  ways = Ways { notices, stiles, period, carry: steps * samples.step }
   book = samples.generated_book([], notices, stiles)
   expect Access.of(book, samples.start_of(period), ways.carry).gate_for(place.stretch())
     == ways.gate_for(place.stretch())
 }
 
 test "there's no way in to just the open metres that no gate serves, joined and in order" (
-  ways: samples.Ways,
+  ways: Ways,
 ) {
   book = samples.generated_book([], ways.notices, ways.stiles)
   expect Access.of(book, samples.start_of(ways.period), ways.carry).no_way_in == ways.no_way_in()

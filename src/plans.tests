@@ -1,6 +1,5 @@
-import ./testing/samples {
-  Crew, Period, Notice, Notices, ShortReach, Side, Sizes, Stiles, Walk, Ways,
-}
+import ./testing/gate_model { Ways }
+import ./testing/samples { Crew, Period, Notice, Notices, ShortReach, Side, Sizes, Stiles, Walk }
 import ./testing/samples { day, finished, flood, north, north_book }
 import ./bags
 import ./logbook { Bank }

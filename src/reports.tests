@@ -3,7 +3,8 @@ import json
 import server/scenarios { read_file, run_command, write_file }
 import ./logbook { Cleanup, Logbook }
 import ./main as program
-import ./testing/samples { Period, Notices, Side, Stiles, Walk, Ways }
+import ./testing/gate_model { Ways }
+import ./testing/samples { Period, Notices, Side, Stiles, Walk }
 import ./stretches { Span, Stretch }
 
 data Scene { walks: List<Walk>, notices: Notices, stiles: Stiles, period: Period }
