@@ -1,46 +1,22 @@
 // These tests run the real main on a simulated machine.
-import json
 import shlex
-import time
-import server/scenarios { CommandResult, check_all_or_nothing, check_concurrent, move_clock }
-import server/scenarios { read_file, run_command, write_file }
+import server/scenarios { check_all_or_nothing, check_concurrent, run_command }
+import ./testing/commands {
+  edit_by_hand, expect_damage, expect_refusal, litter, save_book, save_text, saved_book, saved_text,
+  set_today, with_entries,
+}
 import ./testing/samples { Haul, Mark, Period, Place, Side, Walk }
 import ./stretches { Span }
 
-// Runs a command that has to succeed, and returns what it printed, less the last line break.
-fn litter(arguments: Str) -> Text {
-  outcome = run_command(arguments)
-  expect outcome.stderr == "" and outcome.exit_code == 0
-  outcome.stdout.trim_suffix("\n")
-}
-
-// The command has to fail with this message, and leave the file as it was.
-fn expect_refusal(arguments: Str, message: Str) {
-  before = read_file("litter.json")
-  expect run_command(arguments) == CommandResult { exit_code: 1, stderr: "litter: {message}\n" }
-  expect read_file("litter.json") == before
-}
-
-// Runs a test on 1 June 2026, with one bank of 2 km.
-fn with_north_bank(scene: fn()) {
-  scenarios.run(main, autostart: false, () => {
-    noon = time.parse("2026-06-01T12:00:00Z") else panic("that's a time")
-    move_clock(noon - Clock.now())
+test "a new bank is shown with its length" with scenarios {
+  with_entries([], () => {
     expect litter("bank north 2000") == "north runs from 0 to 2000 m."
-    scene()
-  })
-}
-
-// Runs a test once these commands have made the logbook. The simulated clock is in March 2027.
-fn with_entries(commands: [Str], scene: fn()) {
-  scenarios.run(main, autostart: false, () => {
-    for command in commands { _ = litter(command) }
-    scene()
   })
 }
 
 test "cleanups are numbered, and listed by date" with scenarios {
-  with_north_bank(() => {
+  with_entries(["bank north 2000"], () => {
+    set_today("2026-06-01")
     expect litter("log") == "Nothing has been entered yet."
     _ = litter("cleanup North 900-200 7.5 unfinished")
     _ = litter("cleanup north 0-500 1 finished --date 2026-05-01")
@@ -54,7 +30,8 @@ test "cleanups are numbered, and listed by date" with scenarios {
 }
 
 test "the status splits overlapping cleanups, and shows the rest as unknown" with scenarios {
-  with_north_bank(() => {
+  with_entries(["bank north 2000"], () => {
+    set_today("2026-06-01")
     _ = litter("bank south 300")
     _ = litter("cleanup north 0-600 12 finished --date 2026-04-06")
     _ = litter("cleanup north 0-400 8 finished --date 2026-04-20")
@@ -75,7 +52,8 @@ test "the status splits overlapping cleanups, and shows the rest as unknown" wit
 }
 
 test "floods and closures are shown while they last" with scenarios {
-  with_north_bank(() => {
+  with_entries(["bank north 2000"], () => {
+    set_today("2026-06-01")
     _ = litter("cleanup north 0-2000 9 finished --date 2026-05-25")
     expect litter("flood north --date 2026-05-28") == """
       Entry 2: all of north from 2026-05-28, flooded until further notice.
@@ -107,7 +85,7 @@ test "floods and closures are shown while they last" with scenarios {
 }
 
 test "ending a flood that's already over doesn't bring it back" with scenarios {
-  with_north_bank(() => {
+  with_entries(["bank north 2000"], () => {
     entry = litter("flood north --date 2026-01-01 --until 2026-01-03")
     expect litter("end 1") == entry
     expect not litter("plan 4").contains("flooded")
@@ -115,12 +93,13 @@ test "ending a flood that's already over doesn't bring it back" with scenarios {
 }
 
 test "ending an entry only lifts it from tomorrow on" (notice: samples.Notice) with scenarios {
-  with_north_bank(() => {
+  with_entries(["bank north 2000"], () => {
+    today = Date { year: 2026, month: 6, day: 1 }
+    set_today("{today}")
     _ = litter("bank south 800")
     _ = litter(Action.notice(notice).arguments())
-    today = Date { year: 2026, month: 6, day: 1 }
     _ = litter("end 1")
-    saved = json.decode_saved<Logbook>(read_file("litter.json") else panic("it was saved"))
+    saved = saved_book()
     for number in 0..365 {
       date = samples.day(number)
       expect saved.closures[0].is_in_force(date)
@@ -130,7 +109,8 @@ test "ending an entry only lifts it from tomorrow on" (notice: samples.Notice) w
 }
 
 test "a plan sizes each outing to its crew, and keeps off closed bank" with scenarios {
-  with_north_bank(() => {
+  with_entries(["bank north 2000"], () => {
+    set_today("2026-06-01")
     _ = litter("cleanup north 0-2000 50 finished --date 2026-05-04")
     _ = litter("cleanup north 0-2000 40 finished --date 2026-05-18")
     _ = litter("close north 0-500")
@@ -164,7 +144,8 @@ test "a plan sizes each outing to its crew, and keeps off closed bank" with scen
 }
 
 test "a plan includes unvisited bank, with no figure for its bags" with scenarios {
-  with_north_bank(() => {
+  with_entries(["bank north 2000"], () => {
+    set_today("2026-06-01")
     _ = litter("cleanup north 0-1000 20 finished --date 2026-05-04")
     expect litter("plan 4 2") == """
       Outings for 2026-06-01
@@ -178,7 +159,7 @@ test "a plan includes unvisited bank, with no figure for its bags" with scenario
 }
 
 test "a walk that's partly unvisited only gets a figure for the rest" with scenarios {
-  with_north_bank(() => {
+  with_entries(["bank north 2000"], () => {
     _ = litter("cleanup north 0-1000 20 finished --date 2026-05-04")
     expect litter("plan 50 --reach 2000 --date 2026-08-03") == """
       Outings for 2026-08-03
@@ -473,12 +454,12 @@ test "running the hint ends that closure, and no other" (start: NameStart, cause
   with_entries(["bank north 500", "close north"], () => {
     name = "{start.map(at => name_characters[at]).join("")}wye.json"
     option = shlex.quote("--file={name}")
-    usual = read_file("litter.json")
+    usual = saved_text()
     _ = litter("bank north 500 {option}")
     entered = litter("{if cause is :flooded { "flood" } else { "close" }} north {option}")
     hint = entered.cut_text("run: litter ").1 else panic("it has no last day")
     _ = litter(hint)
-    expect read_file("litter.json") == usual
+    expect saved_text() == usual
     expect not litter("log {option}").contains("further notice")
 
     // A real shell does more to a bare word than this one does.
@@ -560,7 +541,7 @@ const four_gates = `{"banks": [{"name": "south", "length": 1200}, {"name": "nort
 test "gates are moved and removed by name, and listed by bank and metre" with scenarios {
   with_entries([], () => {
     expect litter("gates") == "There are no gates yet."
-    write_file("litter.json", four_gates)
+    save_text(four_gates)
     expect litter("gate NORTH 1200 'mill bridge'") == "Mill Bridge is at north 1200."
     expect litter("gates") == """
       Mill Bridge is at south 1200.
@@ -583,7 +564,7 @@ test "gates are moved and removed by name, and listed by bank and metre" with sc
 
 test "a range may end at a gate, and is kept in metres" with scenarios {
   with_entries([], () => {
-    write_file("litter.json", four_gates)
+    save_text(four_gates)
     _ = litter("gate NORTH 1200 'mill bridge'")
     expect litter("cleanup north 'weir-Mill Bridge' 6 finished --date 2026-12-12")
       == "Entry 1: north 1200-1500 on 2026-12-12, 6 bags, finished."
@@ -602,17 +583,14 @@ test "a range may end at a gate, and is kept in metres" with scenarios {
 
 test "records from before there were gates still open" with scenarios {
   with_entries([], () => {
-    write_file(
-      "litter.json",
-      `{"banks":[{"name":"north","length":9}],"cleanups":[],"closures":[],"last_number":0}`,
-    )
+    save_text(`{"banks":[{"name":"north","length":9}],"cleanups":[],"closures":[],"last_number":0}`)
     expect litter("gates") == "There are no gates yet."
     expect litter("gate north 9 Weir") == "Weir is at north 9."
   })
 }
 
 test "a refusal names the gate, even if an entry is in the way too" with scenarios {
-  with_north_bank(() => {
+  with_entries(["bank north 2000"], () => {
     _ = litter("gate north 1500 Weir")
     if each(false, true) { _ = litter("cleanup north 0-2000 9 finished") }
     expect_refusal("remove-gate north Ford", "there's no gate called Ford on north")
@@ -641,9 +619,9 @@ test "an edit by hand can't leave a gate that would be refused" with scenarios {
   )
 
   with_entries([], () => {
-    write_file("litter.json", four_gates.replace(was, now))
-    outcome = run_command("gates")
-    expect outcome.exit_code == 1 and outcome.stdout == "" and outcome.stderr.contains("is damaged")
+    save_text(four_gates)
+    edit_by_hand(was, now)
+    expect_damage("gates")
   })
 }
 
@@ -961,7 +939,7 @@ test "folding never mixes visited and unvisited bank" with scenarios {
 }
 
 test "--fold needs a whole number, at least 1" with scenarios {
-  with_north_bank(() => {
+  with_entries(["bank north 2000"], () => {
     outcome = run_command("status --fold {each("0", "-5", "2.5", "ten", "''", "")}")
     expect outcome.exit_code == 2 and outcome.stdout == "" and outcome.stderr.contains("--fold")
   })
@@ -1002,7 +980,8 @@ test "entering the later cleanup again puts a day's order right" with scenarios 
 }
 
 test "removing a mistake undoes all that came of it" with scenarios {
-  with_north_bank(() => {
+  with_entries(["bank north 2000"], () => {
+    set_today("2026-06-01")
     _ = litter("cleanup north 0-1000 20 finished --date 2026-05-04")
     before = litter("status")
     _ = litter("bank nroth 900")
@@ -1019,7 +998,8 @@ test "removing a mistake undoes all that came of it" with scenarios {
 }
 
 test "entries that can't be right are refused" with scenarios {
-  with_north_bank(() => {
+  with_entries(["bank north 2000"], () => {
+    set_today("2026-06-01")
     _ = litter("cleanup north 0-2000 9 finished")
     expect_refusal(
       "cleanup south 0-5 1 finished",
@@ -1064,36 +1044,30 @@ test "a mistake in the command line exits with 2" with scenarios {
     "remove-gate north 2nd",
   )
 
-  with_north_bank(() => { expect run_command(arguments).exit_code == 2 })
+  with_entries(["bank north 2000"], () => { expect run_command(arguments).exit_code == 2 })
 }
 
 test "a damaged file is reported, and isn't overwritten" with scenarios {
   contents = each("", "\{", `{"banks":[{"name":"a","length":5},{"name":"A","length":5}]}`)
-  with_north_bank(() => {
-    write_file("litter.json", contents)
-    outcome = run_command(each("log", "bank south 5"))
-    expect outcome.exit_code == 1 and outcome.stderr.contains("is damaged")
-    expect read_file("litter.json") == contents
+  with_entries(["bank north 2000"], () => {
+    save_text(contents)
+    expect_damage(each("log", "bank south 5"))
   })
 }
 
 test "an edit by hand can't give two entries one number" with scenarios {
   (was, now) = each((`"number": 2`, `"number": 1`), (`"last_number": 2`, `"last_number": 1`))
-  with_north_bank(() => {
+  with_entries(["bank north 2000"], () => {
     _ = litter("cleanup north 0-500 4 finished")
     _ = litter("close north")
-    write_file(
-      "litter.json",
-      (read_file("litter.json") else panic("it was saved")).replace(was, now),
-    )
-    outcome = run_command("remove 1")
-    expect outcome.exit_code == 1 and outcome.stderr.contains("is there twice, or is above")
+    edit_by_hand(was, now)
+    expect_damage("remove 1", "is there twice, or is above")
   })
 }
 
 test "a file with no number left for an entry is reported" with scenarios {
-  with_north_bank(() => {
-    write_file("litter.json", `{"banks":[{"name":"a","length":5}],"last_number":72057594037927936}`)
+  with_entries(["bank north 2000"], () => {
+    save_text(`{"banks":[{"name":"a","length":5}],"last_number":72057594037927936}`)
     expect_refusal(
       "close a",
       "litter.json is damaged, and was left as it is: last_number is too large",
@@ -1107,16 +1081,12 @@ test "an edit by hand can't put an entry off its bank" with scenarios {
     (`"bank": "south"`, `"bank": "South"`),
     ("0-500", "0-2001"),
   )
-  with_north_bank(() => {
+  with_entries(["bank north 2000"], () => {
     _ = litter("bank south 300")
     _ = litter("cleanup north 0-500 4 finished")
     _ = litter("close south")
-    write_file(
-      "litter.json",
-      (read_file("litter.json") else panic("it was saved")).replace(was, now),
-    )
-    outcome = run_command(each("status", "plan 4"))
-    expect outcome.exit_code == 1 and outcome.stdout == "" and outcome.stderr.contains("is damaged")
+    edit_by_hand(was, now)
+    expect_damage(each("status", "plan 4"))
   })
 }
 
@@ -1137,7 +1107,7 @@ test "every command answers, however large the numbers in the file" (
   }
 
   book = Logbook { ..samples.north_book(span.to, [cleanup]), last_number }
-  with_north_bank(() => {
+  with_entries(["bank north 2000"], () => {
     for (arguments, new_entries) in [
       ("log", 0),
       ("status --date 9999-12-31", 0),
@@ -1146,7 +1116,7 @@ test "every command answers, however large the numbers in the file" (
       ("cleanup north {span} 0 finished", 1),
       ("flood north", 1),
     ] {
-      write_file("litter.json", json.encode(book))
+      save_book(book)
       has_numbers_left = last_number + new_entries < (1 << 56)
       expect run_command(arguments).exit_code == if has_numbers_left { 0 } else { 1 }
     }
@@ -1183,7 +1153,7 @@ test "two commands at once act as if one ran after the other" (
   second: Concurrent,
 ) with scenarios {
   set_time_limit(120s)
-  with_north_bank(() => {
+  with_entries(["bank north 2000"], () => {
     _ = litter("flood north 0-50")
     check_concurrent(first.arguments, second.arguments)
   })
@@ -1201,7 +1171,7 @@ test "whatever fails, a change is saved whole or not at all" with scenarios {
     "remove-bank south",
   )
 
-  with_north_bank(() => {
+  with_entries(["bank north 2000"], () => {
     _ = litter("bank south 300")
     _ = litter("flood north 0-50")
     check_all_or_nothing(arguments, reads: ["log", "status"])
@@ -1217,9 +1187,7 @@ test "whatever fails, a change to the gates is saved whole or not at all" with s
 }
 
 test "whatever fails, the first save leaves a whole file or none" with scenarios {
-  scenarios.run(main, autostart: false, () => check_all_or_nothing("bank north 9", reads: [
-    "status",
-  ]))
+  with_entries([], () => check_all_or_nothing("bank north 9", reads: ["status"]))
 }
 
 type Landmark = ford | weir
@@ -1328,7 +1296,7 @@ fn Action.applied_to(self, take book: Logbook) -> Logbook? {
 
 test "each command saves its own change, and nothing else" (actions: Actions) with scenarios {
   set_time_limit(120s)
-  with_north_bank(() => {
+  with_entries(["bank north 2000"], () => {
     _ = litter("bank south 800")
     var model = Logbook {
       banks: [Bank { name: "north", length: 2000 }, Bank { name: "south", length: 800 }],
@@ -1338,8 +1306,7 @@ test "each command saves its own change, and nothing else" (actions: Actions) wi
       changed = action.applied_to(model)
       expect run_command(action.arguments()).exit_code == if changed is none { 1 } else { 0 }
       if changed is some(book) { model = book }
-      expect json.decode_saved<Logbook>(read_file("litter.json") else panic("it was saved"))
-        == model
+      expect saved_book() == model
     }
 
     listed = litter("log").lines().filter_map(line => line.trim().cut(' ').0.to_int())
