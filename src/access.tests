@@ -1,5 +1,6 @@
 import ./testing/gate_model { Ways }
-import ./testing/samples { Period, Notices, Place, Side, Stiles, day, flood, north, north_book }
+import ./testing/samples { Period, Place, day, flood, north, north_book, start_of }
+import ./testing/scenes { Scene }
 
 type Steps = Int where 1 <= it <= 9
 
@@ -21,21 +22,19 @@ test "the longest carry still stops at a flood" {
 }
 
 test "a stretch's gate is the nearest that serves it" (
-  notices: Notices,
-  stiles: Stiles,
+  scene: Scene,
   period: Period,
   steps: Steps,
   place: Place,
 ) {
-  ways = Ways { notices, stiles, period, carry: steps * samples.step }
-  book = samples.generated_book([], notices, stiles)
-  expect Access.of(book, samples.start_of(period), ways.carry).gate_for(place.stretch())
+  ways = Ways { scene, period, carry: steps * samples.step }
+  expect Access.of(scene.book(), start_of(period), ways.carry).gate_for(place.stretch())
     == ways.gate_for(place.stretch())
 }
 
 test "there's no way in to just the open metres that no gate serves, joined and in order" (
   ways: Ways,
 ) {
-  book = samples.generated_book([], ways.notices, ways.stiles)
-  expect Access.of(book, samples.start_of(ways.period), ways.carry).no_way_in == ways.no_way_in()
+  book = ways.scene.book()
+  expect Access.of(book, start_of(ways.period), ways.carry).no_way_in == ways.no_way_in()
 }

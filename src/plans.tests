@@ -1,6 +1,7 @@
 import ./testing/gate_model { Ways }
-import ./testing/samples { Crew, Period, Notice, Notices, ShortReach, Side, Sizes, Stiles, Walk }
+import ./testing/samples { Crew, Period, Notice, Notices, ShortReach, Side, Sizes, Walk }
 import ./testing/samples { day, finished, flood, north, north_book }
+import ./testing/scenes { Scene }
 import ./bags
 import ./logbook { Bank }
 import ./stretches { Span }
@@ -179,26 +180,20 @@ type Hundredths = Int where 1 <= it <= 500
 
 // A generated request for a plan.
 data Trial {
-  walks: List<Walk>,
-  notices: Notices,
+  scene: Scene,
   period: Period,
   is_a_year_on: Bool,  // Then some bank has been unseen for more than 365 days, and some for fewer.
   sizes: Sizes,
   hundredths_each: Hundredths,
   reach: ShortReach,
-  stiles: Stiles,
   carry: ShortReach,
 }
-
-fn Trial.without_gates(self) -> Trial { Trial { ..self, stiles: [] } }
-
-fn Trial.book(self) -> Logbook { samples.generated_book(@walks, @notices, @stiles) }
 
 fn Trial.plan_period(self) -> Int {
   if @is_a_year_on { @period + 12 } else { @period }
 }
 
-fn Trial.survey(self) -> Survey { Survey.of(@book(), samples.start_of(@plan_period())) }
+fn Trial.survey(self) -> Survey { @scene.survey(@plan_period()) }
 fn Trial.bags_for(self, size: Int) -> F64 { F64(size * @hundredths_each) / 100.0 }
 
 fn Trial.plan(self) -> Plan {
@@ -209,7 +204,7 @@ fn Trial.plan(self) -> Plan {
     carry: @carry,
   }
 
-  plan(@book(), samples.start_of(@plan_period()), crews)
+  plan(@scene.book(), samples.start_of(@plan_period()), crews)
 }
 
 data Metre { bags: F64, is_visited: Bool, days_unseen: Int }
@@ -218,7 +213,8 @@ fn Metre.is_overdue(self) -> Bool { @days_unseen >= 90 }
 
 fn Trial.metres_of(self, stretch: Stretch) -> List<Metre> {
   survey = @survey()
-  days_of_records = @walks.map(walk => (@plan_period() - walk.period) * 28).max() else 0
+  days_of_records =
+    @scene.cleanups().map(each => time.days_between(each.date, survey.date)).max() else 0
   var metres = List<Metre>()
   for part in survey.parts {
     if not part.stretch.overlaps(stretch) { continue }
@@ -242,7 +238,7 @@ fn expect_to_fit(metres: [Metre], bags: F64) {
 }
 
 test "each outing fits its own crew's bags, and is tallied truly" (generated: Trial) {
-  trial = each(generated.without_gates(), generated)
+  trial = Trial { ..generated, scene: generated.scene.each_form() }
   planned = trial.plan()
   for outing in planned.outings {
     metres = trial.metres_of(outing.route.stretch)
@@ -277,15 +273,13 @@ test "a walk on unvisited bank is sized by what first visits found" {
 data FreeBank { ways: Ways, by_side: Map<Text, List<Metre?>> = Map() }
 
 fn Trial.open_bank(self) -> FreeBank {
-  var free = FreeBank {
-    ways: Ways { notices: @notices, stiles: @stiles, period: @plan_period(), carry: @carry },
-  }
+  var free = FreeBank { ways: Ways { scene: @scene, period: @plan_period(), carry: @carry } }
 
   for side in Side.all {
     free.by_side[side.name] = @metres_of(side.whole()).map(metre => some(metre))
   }
 
-  for notice in @notices {
+  for notice in @scene.notices {
     if notice.is_in_force(@plan_period()) { free.remove(notice.stretch()) }
   }
 
@@ -363,7 +357,7 @@ fn FreeBank.expect_best_check(self, metres: [Metre], capacity: F64, reach: Int) 
 test "each crew in turn gets the best walk that's left, if that's worth its trip" (
   generated: Trial,
 ) {
-  trial = each(generated.without_gates(), generated)
+  trial = Trial { ..generated, scene: generated.scene.each_form() }
   planned = trial.plan()
   var free = trial.open_bank()
   for crew in List.filled_by(trial.sizes.size, at => at).sorted_by(at => -trial.sizes[at]) {
@@ -395,9 +389,11 @@ test "each crew in turn gets the best walk that's left, if that's worth its trip
 }
 
 test "gates that each serve all of their bank change no choice" (generated: Trial) {
-  trial = Trial { ..generated, notices: [], carry: 8 * samples.step }
+  var trial = Trial { ..generated, scene: generated.scene.each_form(), carry: 8 * samples.step }
+  trial.scene.notices = []
   gated = trial.plan()
-  ungated = trial.without_gates().plan()
+  trial.scene.stiles = []
+  ungated = trial.plan()
   expect gated.spare_check == ungated.spare_check
   for crew in 0..trial.sizes.size { expect gated.stretch_for(crew) == ungated.stretch_for(crew) }
 }

@@ -1,51 +1,9 @@
 // Reads the real main's output for generated logbooks, and judges it by the entries alone.
-import json
-import server/scenarios { read_file, run_command, write_file }
-import ./logbook { Cleanup, Logbook }
-import ./main as program
+import server/scenarios
+import ./testing/commands { saved_text, with_entries }
 import ./testing/gate_model { Ways }
-import ./testing/samples { Period, Notices, Side, Stiles, Walk }
-import ./stretches { Span, Stretch }
-
-data Scene { walks: List<Walk>, notices: Notices, stiles: Stiles, period: Period }
-
-// A walk that's shrunk to a metre for each 100, so that it makes a heap, or cuts a very short part.
-data Spot { walk: Walk }
-type Spots = List<Spot> where it.size <= 6
-
-fn Spot.cleanup(self) -> Cleanup {
-  var cleanup = @walk.cleanup()
-  span = cleanup.stretch.span
-  cleanup.stretch.span = Span { from: span.from / samples.step, to: span.to / samples.step }
-  cleanup
-}
-
-fn Scene.book(self, spots: [Spot] = []) -> Logbook {
-  var book = samples.generated_book([], [], @stiles)
-  for walk in @walks { _ = book.add_cleanup(walk.cleanup(), samples.start_of(5)) }
-  for spot in spots { _ = book.add_cleanup(spot.cleanup(), samples.start_of(5)) }
-  for notice in @notices { _ = book.add_closure(notice.closure()) }
-  book
-}
-
-// What a command prints on the scene's date.
-fn Scene.output(self, command: Str, spots: [Spot] = []) -> Text {
-  write_file("litter.json", json.encode(@book(spots)))
-  outcome = run_command("{command} --date {samples.start_of(@period)}")
-  expect outcome.stderr == "" and outcome.exit_code == 0
-  outcome.stdout
-}
-
-// The walks so far that touched a stretch, in the order that they count.
-fn Scene.walks_on(self, stretch: Stretch) -> List<Walk> {
-  @walks
-    .filter(walk => walk.period <= @period and walk.place.stretch().overlaps(stretch))
-    .sorted_by(walk => walk.period)
-}
-
-fn Scene.notices_on(self, stretch: Stretch) -> List<samples.Notice> {
-  @notices.filter(notice => notice.is_in_force(@period) and notice.stretch().overlaps(stretch))
-}
+import ./testing/samples { Period, Side, Walk }
+import ./testing/scenes { Scene }
 
 // The cells of a table's row, without those that are empty.
 fn cells_of(line: Str) -> List<Text> {
@@ -64,64 +22,58 @@ fn read_hundredths(text: Str) -> Int {
 }
 
 // Checks one row of a status, and returns the hundredths of a bag that it shows as collected.
-fn Scene.check_status_row(self, cells: [Text]) -> Int {
+fn check_status_row(cells: [Text], scene: Scene, period: Period) -> Int {
   stretch = read_stretch(cells[0])
   notes = cells[cells.size - 1]
+  notices = scene.notices_on(stretch, period)
   for cause in logbook.Cause.all {
-    expect notes.count("{cause.name} until")
-      == @notices_on(stretch).count(each => each.cause == cause)
+    expect notes.count("{cause.name} until") == notices.count(each => each.cause == cause)
   }
 
-  walks = @walks_on(stretch)
-  last = walks.last() else {
-    expect cells[1] == "unknown"
-      and cells.size == if @notices_on(stretch).is_empty() { 2 } else { 3 }
+  cleanups = scene.cleanups_on(stretch, period)
+  last = cleanups.last() else {
+    expect cells[1] == "unknown" and cells.size == if notices.is_empty() { 2 } else { 3 }
     return 0
   }
 
-  expect walks.all(walk => walk.place.stretch().contains(stretch))
-  state: Text = if last.outcome is :finished {
-    "cleared"
-  } else {
-    "unfinished on {samples.start_of(last.period)}"
-  }
-
-  cleared = walks
-    .last_where(walk => walk.outcome is :finished)
-    .map(walk => "{samples.start_of(walk.period)}")
-  expect cells[1] == state and cells[2] == (cleared else "never")
+  expect cleanups.all(each => each.stretch.contains(stretch))
+  state: Text = if last.outcome is :finished { "cleared" } else { "unfinished on {last.date}" }
+  days_cleared = cleanups.filter(each => each.outcome is :finished).map(each => "{each.date}")
+  expect cells[1] == state and cells[2] == (days_cleared.last() else "never")
 
   // It's a guess until the part has been cleared on two different days.
-  is_guess =
-    Set.of(walks.filter(walk => walk.outcome is :finished).map(walk => walk.period)).size < 2
+  is_guess = Set.of(days_cleared).size < 2
   expect (cells[3] == "?") == is_guess and cells[4].starts_with("~") == is_guess
   expect 0.0 <= read_figure(cells[4].trim_prefix("~")) < F64.infinity()
 
   collected = read_hundredths(cells[5])
-  expect collected <= walks.sum(walk => Int(walk.hundredths))
+  expect collected <= cleanups.sum(each => each.bags.units)
   collected
 }
 
-test "a printed status keeps the rules" (scene: Scene, only: Side?) with scenarios {
-  scenarios.run(program.main, autostart: false, () => {
+test "a printed status keeps the rules" (drawn: Scene, period: Period, only: Side?) with scenarios {
+  scene = drawn.each_form()
+  with_entries([], () => {
     sides = Side.all.filter(side => only is none or only == side)
-    lines = scene.output("status {only?.name else ""}").lines().map(line => "{line}")
+    lines = scene.output("status {only?.name else ""}", period).lines().map(line => "{line}")
     rows = lines[1..lines.size - 3].map(line => cells_of(line))
 
     // Each metre is in one row.
     shown = rows.map(cells => read_stretch(cells[0]))
     expect shown.sum(stretch => stretch.span.length()) == sides.size * 8 * samples.step
     for side in sides {
-      for mark in 0..8 {
-        expect shown.any(
-          stretch => stretch.contains(samples.Place { side, first: mark, last: mark }.stretch())
-        )
-      }
+      spans = shown.filter(stretch => stretch.bank == side.name).map(stretch => stretch.span)
+      for metre in 0..8 * samples.step { expect spans.any(span => span.from <= metre < span.to) }
+    }
+
+    // Only a spot can end a row between two marks.
+    if scene.spots.is_empty() {
+      expect shown.all(stretch => stretch.span.to % samples.step == 0)
     }
 
     reported =
-      sides.flat_map(side => scene.walks_on(side.whole())).sum(walk => Int(walk.hundredths))
-    expect rows.sum(cells => scene.check_status_row(cells)) == reported
+      sides.flat_map(side => scene.cleanups_on(side.whole(), period)).sum(each => each.bags.units)
+    expect rows.sum(cells => check_status_row(cells, scene, period)) == reported
     ["Collected", "up", "to", _, total, _] =
       lines[lines.size - 2].words().list() else panic("that's the total's line")
     expect read_hundredths(total) == reported
@@ -130,11 +82,11 @@ test "a printed status keeps the rules" (scene: Scene, only: Side?) with scenari
 
 test "no unfinished part looks clean, and the rest show their estimates" (
   scene: Scene,
-  spots: Spots,
+  period: Period,
 ) with scenarios {
-  scenarios.run(program.main, autostart: false, () => {
-    output = scene.output("status", spots)
-    known = Survey.of(scene.book(spots), samples.start_of(scene.period))
+  with_entries([], () => {
+    output = scene.output("status", period)
+    known = scene.survey(period)
     for at, part in known.parts {
       waiting = known.waiting(part) else continue
       cells = cells_of(output.lines()[1 + at])
@@ -203,33 +155,35 @@ fn Folding.folded(self, known: Survey) -> List<List<Text>> {
 // Spots cut rows of a few metres, and the rest are about a multiple of 100.
 const fold_lengths = [1, 2, 4, 100, 101, 201, 401, 801]
 
-test "a folded status matches a plain model, and changes nothing else" (scene: Scene, spots: Spots)
-    with scenarios {
-  scenarios.run(program.main, autostart: false, () => {
-    plain = scene.output("status", spots)
-    saved = read_file("litter.json")
-    known = Survey.of(scene.book(spots), samples.start_of(scene.period))
+test "a folded status matches a plain model, and changes nothing else" (
+  scene: Scene,
+  period: Period,
+) with scenarios {
+  with_entries([], () => {
+    plain = scene.output("status", period)
+    saved = saved_text()
+    known = scene.survey(period)
     for metres in fold_lengths {
-      output = scene.output("status --fold {metres}", spots)
+      output = scene.output("status --fold {metres}", period)
       expect status_rows(output) == Folding { rows: status_rows(plain), metres }.folded(known)
       expect cells_of(output.lines()[0]) == cells_of(plain.lines()[0])
       expect output.cut_text("\n\n").1 == plain.cut_text("\n\n").1
-      expect read_file("litter.json") == saved
+      expect saved_text() == saved
     }
   })
 }
 
 test "folding loses no metre or bag, and hides no unfinished or unvisited bank" (
   scene: Scene,
-  spots: Spots,
+  period: Period,
 ) with scenarios {
-  scenarios.run(program.main, autostart: false, () => {
-    cleanups = scene.book(spots).cleanups
-      .filter(each => each.date <= samples.start_of(scene.period))
+  with_entries([], () => {
+    cleanups = scene.cleanups()
+      .filter(each => each.date <= samples.start_of(period))
       .sorted_by(each => each.date)
     for metres in fold_lengths {
       var walked = 0, collected = 0
-      for cells in status_rows(scene.output("status --fold {metres}", spots)) {
+      for cells in status_rows(scene.output("status --fold {metres}", period)) {
         // Each row begins where the last one ended, first on one bank and then on the other.
         stretch = read_stretch(cells[0])
         side = Side.all[walked / (8 * samples.step)]
@@ -254,23 +208,13 @@ test "folding loses no metre or bag, and hides no unfinished or unvisited bank" 
   })
 }
 
-fn Scene.unvisited_metres(self, stretch: Stretch) -> Int {
-  walks = @walks_on(stretch).map(walk => walk.place.stretch().span)
-  var count = 0
-  for metre in stretch.span.from..stretch.span.to {
-    if not walks.any(span => span.from <= metre < span.to) { count += 1 }
-  }
-
-  count
-}
-
-fn Scene.has_unfinished(self, stretch: Stretch) -> Bool {
-  for from in stretch.span.from..stretch.span.to {
-    metre = Stretch { ..stretch, span: Span { from, to: from + 1 } }
-    if @walks_on(metre).last()?.outcome == :unfinished { return true }
-  }
-
-  false
+// How the last crew left each metre of a stretch, or none where there hasn't been one.
+fn last_outcomes(stretch: Stretch, scene: Scene, period: Period) -> List<logbook.Outcome?> {
+  cleanups = scene.cleanups_on(stretch, period)
+  List.filled_by(stretch.span.length(), at => {
+    metre = stretch.span.from + at
+    cleanups.last_where(each => each.stretch.span.from <= metre < each.stretch.span.to)?.outcome
+  })
 }
 
 fn waiting_on_visited(stretch: Stretch, known: Survey) -> F64 {
@@ -282,8 +226,9 @@ fn waiting_on_visited(stretch: Stretch, known: Survey) -> F64 {
 }
 
 // Only the visited metres of an outing count toward its figure.
-fn Scene.check_figure(self, stretch: Stretch, cell: Str) {
-  unvisited = @unvisited_metres(stretch)
+fn check_figure(cell: Str, stretch: Stretch, scene: Scene, period: Period) {
+  outcomes = last_outcomes(stretch, scene, period)
+  unvisited = outcomes.count(outcome => outcome is none)
   if unvisited == stretch.span.length() {
     expect cell == "unknown"
     return
@@ -291,8 +236,8 @@ fn Scene.check_figure(self, stretch: Stretch, cell: Str) {
 
   (figure, rest) = cell.trim_prefix("about ").cut(',')
   if unvisited == 0 { expect rest is none } else { expect rest == " plus {unvisited} m unknown" }
-  waiting = waiting_on_visited(stretch, Survey.of(@book(), samples.start_of(@period)))
-  if waiting < 1.0 and @has_unfinished(stretch) {
+  waiting = waiting_on_visited(stretch, scene.survey(period))
+  if waiting < 1.0 and outcomes.any(outcome => outcome == :unfinished) {
     expect figure == "1"
   } else {
     expect (read_figure(figure) - waiting).abs() < 0.500001
@@ -300,16 +245,19 @@ fn Scene.check_figure(self, stretch: Stretch, cell: Str) {
 }
 
 test "a printed plan keeps the rules" (
-  generated: Scene,
+  drawn: Scene,
+  period: Period,
   sizes: samples.Sizes,
   reach: samples.ShortReach,
   carry: samples.ShortReach,
 ) with scenarios {
-  scene = each(Scene { ..generated, stiles: [] }, generated)
-  ways = Ways { notices: scene.notices, stiles: scene.stiles, period: scene.period, carry }
-  scenarios.run(program.main, autostart: false, () => {
-    output =
-      scene.output("plan {sizes.map(size => "{size}").join(" ")} --reach {reach} --carry {carry}")
+  scene = drawn.each_form()
+  ways = Ways { scene, period, carry }
+  with_entries([], () => {
+    output = scene.output(
+      "plan {sizes.map(size => "{size}").join(" ")} --reach {reach} --carry {carry}",
+      period,
+    )
     expect output.lines()[1].ends_with(if scene.stiles.is_empty() { "Why" } else { "Gate" })
     var recommended = List<Stretch>()
     for crew, size in sizes {
@@ -318,19 +266,15 @@ test "a printed plan keeps the rules" (
       if cells[2] == "none" { continue }
       stretch = read_stretch(cells[2])
       expect cells[3] == "{stretch.span.length()} m"
-      scene.check_figure(stretch, cells[4])
-      expect (cells[5] == "never visited") == scene.walks_on(stretch).is_empty()
+      check_figure(cells[4], stretch, scene, period)
+      expect (cells[5] == "never visited") == scene.cleanups_on(stretch, period).is_empty()
       expect cells[6..].join("") == (ways.gate_for(stretch)?.name else "")
       recommended.push(stretch)
     }
 
     // Each crew is shown the outing that was planned for it.
     crews = Crews { sizes: sizes.map(size => size), bags_each: 3.0, reach, carry }
-    planned = plans.plan(
-      samples.generated_book(scene.walks, scene.notices, scene.stiles),
-      samples.start_of(scene.period),
-      crews,
-    )
+    planned = plans.plan(scene.book(), samples.start_of(period), crews)
     expect recommended
       == planned.outings.sorted_by(each => each.crew).map(each => each.route.stretch)
     expect output.contains("There isn't enough litter") == (recommended.size < sizes.size)
@@ -340,12 +284,12 @@ test "a printed plan keeps the rules" (
     expect spare == planned.spare_check
     if spare is some(stretch) {
       from = ways.gate_for(stretch).map(gate => ", from {gate.name}") else ""
-      expect output.contains("is due for a check{from}.\n")
+      expect output.lines().has("If anyone has time, {stretch} is due for a check{from}.")
       recommended.push(stretch)
     }
 
     for at, stretch in recommended {
-      expect scene.notices_on(stretch).is_empty() and stretch.span.length() <= reach
+      expect scene.notices_on(stretch, period).is_empty() and stretch.span.length() <= reach
       expect ways.can_enter(stretch)
       expect not recommended[..at].any(other => other.overlaps(stretch))
     }
@@ -354,7 +298,7 @@ test "a printed plan keeps the rules" (
     expect listed.map(line => read_stretch(line.trim())) == ways.no_way_in()
     expect output.contains("that crews can get to")
       == (output.contains("  none\n") and not listed.is_empty())
-    expect output.count("(entry ") == scene.notices.count(each => each.is_in_force(scene.period))
+    expect output.count("(entry ") == scene.notices.count(each => each.is_in_force(period))
   })
 }
 
@@ -362,15 +306,15 @@ type Quarters = Int where 1 <= it <= 12
 
 test "we're told of each crew that's sent to a bag more than it can fill, and of no other" (
   scene: Scene,
-  spots: Spots,
+  period: Period,
   sizes: samples.Sizes,
   quarters_each: Quarters,
 ) with scenarios {
-  scenarios.run(program.main, autostart: false, () => {
+  with_entries([], () => {
     bags_each = F64(quarters_each) / 4.0
     output =
-      scene.output("plan {sizes.map(size => "{size}").join(" ")} --bags-each {bags_each}", spots)
-    known = Survey.of(scene.book(spots), samples.start_of(scene.period))
+      scene.output("plan {sizes.map(size => "{size}").join(" ")} --bags-each {bags_each}", period)
+    known = scene.survey(period)
     var warnings = List<Text>()
     for crew, size in sizes {
       cell = cells_of(output.lines()[2 + crew])[2]
@@ -396,12 +340,13 @@ test "we're told of each crew that's sent to a bag more than it can fill, and of
 }
 
 test "we're told whenever the order of entry decides what a stretch looks like" (
-  scene: Scene,
+  drawn: Scene,
   walk: Walk,
 ) with scenarios {
-  scenarios.run(program.main, autostart: false, () => {
-    new = Walk { ..walk, period: scene.period }.cleanup()
-    output = scene.output("cleanup {new.stretch} {new.bags} {new.outcome.name}")
+  scene = drawn.each_form()
+  with_entries([], () => {
+    new = walk.cleanup()
+    output = scene.output("cleanup {new.stretch} {new.bags} {new.outcome.name}", walk.period)
     named = output.lines()[1..].map(line => {
       line.trim_prefix("It counts as later than entry ").cut(':').0.to_int()
         else panic("each further line names an entry")

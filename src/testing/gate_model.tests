@@ -1,15 +1,17 @@
 // A slow model of what the gates serve, which goes by the words in README.md and NOTES.md.
 import ../logbook { Gate }
 import ../stretches { Metres, Span, Stretch }
-import ./samples { Notices, ShortReach, Side, Stile, Stiles, step }
+import ./samples { ShortReach, Side, Stile, step }
+import ./scenes { Scene }
 
+// A plan may be for twelve periods after the last entry.
 pub type PlanPeriod = Int where 0 <= it <= 17
 
-pub data Ways { notices: Notices, stiles: Stiles, period: PlanPeriod, carry: ShortReach }
+pub data Ways { scene: Scene, period: PlanPeriod, carry: ShortReach }
 
 fn Ways.is_closed(self, bank: Str, from: Metres, to: Metres) -> Bool {
   stretch = Stretch { bank, span: Span { from, to } }
-  @notices.any(notice => notice.is_in_force(@period) and notice.stretch().overlaps(stretch))
+  not @scene.notices_on(stretch, @period).is_empty()
 }
 
 fn Ways.serves(self, stile: Stile, stretch: Stretch) -> Bool {
@@ -21,12 +23,12 @@ fn Ways.serves(self, stile: Stile, stretch: Stretch) -> Bool {
 }
 
 pub fn Ways.can_enter(self, stretch: Stretch) -> Bool {
-  @stiles.all(stile => stile.side.name != stretch.bank)
-    or @stiles.any(stile => @serves(stile, stretch))
+  @scene.stiles.all(stile => stile.side.name != stretch.bank)
+    or @scene.stiles.any(stile => @serves(stile, stretch))
 }
 
 pub fn Ways.gate_for(self, stretch: Stretch) -> Gate? {
-  @stiles
+  @scene.stiles
     .filter(stile => @serves(stile, stretch))
     .map(stile => stile.gate())
     .sorted_by(gate => gate.metre)
