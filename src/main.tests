@@ -6,6 +6,7 @@ import ./testing/commands {
   set_today, with_entries,
 }
 import ./testing/samples { Haul, Mark, Period, Place, Side, Walk }
+import ./testing/tables { read_stretch, status_rows }
 import ./stretches { Span }
 
 test "a new bank is shown with its length" with scenarios {
@@ -893,9 +894,8 @@ test "a folded row's waiting is added up before it's rounded" with scenarios {
 
 // The Stretch and State of each row of a status that's folded at 10 m.
 fn folded_states() -> List<Text> {
-  output = litter("status --date 2026-12-12 --fold 10")
-  lines = output.lines()
-  lines[1..lines.size - 3].map(line => line.words().list()[1..3].join(" "))
+  rows = status_rows(litter("status --date 2026-12-12 --fold 10"))
+  rows.map(cells => "{read_stretch(cells[0]).span} {cells[1].cut(' ').0}")
 }
 
 test "folding never makes unfinished bank look clean" with scenarios {

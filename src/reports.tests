@@ -4,22 +4,7 @@ import ./testing/commands { saved_text, with_entries }
 import ./testing/gate_model { Ways }
 import ./testing/samples { Period, Side, Walk }
 import ./testing/scenes { Scene }
-
-// The cells of a table's row, without those that are empty.
-fn cells_of(line: Str) -> List<Text> {
-  line.split_text("  ").filter(cell => not cell.is_blank()).map(cell => "{cell.trim()}")
-}
-
-fn read_stretch(cell: Str) -> Stretch {
-  (bank, some(span)) = cell.cut(' ') else panic("a stretch is a bank and a span")
-  Stretch { bank, span: Span.read(span) else panic("that's a span") }
-}
-
-fn read_figure(text: Str) -> F64 { text.to_float() else panic("that's a number") }
-
-fn read_hundredths(text: Str) -> Int {
-  (read_figure(text) * 100.0).round().to_int() else panic("it's a few bags")
-}
+import ./testing/tables { cells_of, read_figure, read_hundredths, read_stretch, status_rows }
 
 // Checks one row of a status, and returns the hundredths of a bag that it shows as collected.
 fn check_status_row(cells: [Text], scene: Scene, period: Period) -> Int {
@@ -55,8 +40,8 @@ test "a printed status keeps the rules" (drawn: Scene, period: Period, only: Sid
   scene = drawn.each_form()
   with_entries([], () => {
     sides = Side.all.filter(side => only is none or only == side)
-    lines = scene.output("status {only?.name else ""}", period).lines().map(line => "{line}")
-    rows = lines[1..lines.size - 3].map(line => cells_of(line))
+    output = scene.output("status {only?.name else ""}", period)
+    rows = status_rows(output)
 
     // Each metre is in one row.
     shown = rows.map(cells => read_stretch(cells[0]))
@@ -74,6 +59,7 @@ test "a printed status keeps the rules" (drawn: Scene, period: Period, only: Sid
     reported =
       sides.flat_map(side => scene.cleanups_on(side.whole(), period)).sum(each => each.bags.units)
     expect rows.sum(cells => check_status_row(cells, scene, period)) == reported
+    lines = output.lines()
     ["Collected", "up", "to", _, total, _] =
       lines[lines.size - 2].words().list() else panic("that's the total's line")
     expect read_hundredths(total) == reported
@@ -85,11 +71,11 @@ test "no unfinished part looks clean, and the rest show their estimates" (
   period: Period,
 ) with scenarios {
   with_entries([], () => {
-    output = scene.output("status", period)
+    rows = status_rows(scene.output("status", period))
     known = scene.survey(period)
     for at, part in known.parts {
       waiting = known.waiting(part) else continue
-      cells = cells_of(output.lines()[1 + at])
+      cells = rows[at]
       expect cells[4].starts_with("~") == (cells[3] == "?")
       shown = read_figure(cells[4].trim_prefix("~"))
       if cells[1].starts_with("unfinished") and waiting < 0.1 {
@@ -99,12 +85,6 @@ test "no unfinished part looks clean, and the rest show their estimates" (
       }
     }
   })
-}
-
-// The cells of each row of a status.
-fn status_rows(output: Str) -> List<List<Text>> {
-  lines = output.lines()
-  lines[1..lines.size - 3].map(line => cells_of(line))
 }
 
 // A slow model of folding, which goes by the words in NOTES.md and the rows of a plain status.
