@@ -91,14 +91,20 @@ test "a check that can fill its crew on the way does" {
   expect plan_for(book, 107, [4]).stretch_for(0) == north(1620, 3120)
 }
 
-// Adds a long, flooded bank whose one visit offsets the starting guess. Unvisited bank is then
-// expected to hold as much a metre as the book's first cleanup found.
+// Makes unvisited bank be expected to hold just as much a metre as the book's first cleanup found.
+// It adds a bank whose one visit, along with the made-up one that the average begins with, comes to
+// a whole number of copies of that cleanup. A flood keeps the crews off it.
 fn trusting_first_visit(take book: Logbook) -> Logbook {
+  made_up_metres = 1000
+  made_up_hundredths = 2000
+
+  // Even a metre, or a hundredth of a bag, then comes to more than the made-up one.
+  copies = 10_000
+
   first = copy book.cleanups[0]
-  far = Bank { name: "far", length: first.stretch.span.length() * 10_000 - 1000 }
-  book.cleanups.push(
-    finished(0, far.whole(), bags.Hundredths.units(first.bags.units * 10_000 - 2000))
-  )
+  far = Bank { name: "far", length: first.stretch.span.length() * copies - made_up_metres }
+  haul = bags.Hundredths.units(first.bags.units * copies - made_up_hundredths)
+  book.cleanups.push(finished(0, far.whole(), haul))
   book.closures.push(flood(0, 999, far.whole()))
   book.banks.push(far)
   book
@@ -123,12 +129,14 @@ test "with nothing known, every crew goes somewhere new" {
   expect planned.outings.map(outing => outing.route.stretch) == [north(0, 600), north(600, 900)]
 }
 
+type OtherCrews = Int where 0 <= it <= 5
+
 test "if any open bank is overdue, a plan includes some" (
   walks: List<Walk>,
   notices: Notices,
   period: Period,
   first: Crew,
-  others: Period,
+  others: OtherCrews,
 ) {
   book = samples.generated_book(walks, notices)
   survey = Survey.of(book, samples.start_of(period))
@@ -168,7 +176,7 @@ test "outings are open, apart, on the bank and within reach" (
   }
 
   for notice in notices {
-    if not (notice.first <= period <= notice.first + (notice.periods else 99)) { continue }
+    if not notice.is_in_force(period) { continue }
     span = notice.place.stretch().span
     expect not walked.any(((bank, metre)) => {
       bank == notice.place.side.name and (notice.is_whole_bank or span.from <= metre < span.to)
