@@ -1,13 +1,14 @@
 // These tests run the real main on a simulated machine.
 import shlex
-import server/scenarios { check_all_or_nothing, check_concurrent, run_command }
+import server/scenarios { run_command }
+import ./stretches { Span }
 import ./testing/commands {
   edit_by_hand, expect_damage, expect_refusal, litter, save_book, save_text, saved_book, saved_text,
   set_today, with_entries,
 }
-import ./testing/samples { Haul, Mark, Period, Place, Side, Walk }
+import ./testing/logbook_model { Action }
+import ./testing/samples
 import ./testing/tables { read_stretch, status_rows }
-import ./stretches { Span }
 
 test "a new bank is shown with its length" with scenarios {
   with_entries([], () => {
@@ -1047,49 +1048,6 @@ test "a mistake in the command line exits with 2" with scenarios {
   with_entries(["bank north 2000"], () => { expect run_command(arguments).exit_code == 2 })
 }
 
-test "a damaged file is reported, and isn't overwritten" with scenarios {
-  contents = each("", "\{", `{"banks":[{"name":"a","length":5},{"name":"A","length":5}]}`)
-  with_entries(["bank north 2000"], () => {
-    save_text(contents)
-    expect_damage(each("log", "bank south 5"))
-  })
-}
-
-test "an edit by hand can't give two entries one number" with scenarios {
-  (was, now) = each((`"number": 2`, `"number": 1`), (`"last_number": 2`, `"last_number": 1`))
-  with_entries(["bank north 2000"], () => {
-    _ = litter("cleanup north 0-500 4 finished")
-    _ = litter("close north")
-    edit_by_hand(was, now)
-    expect_damage("remove 1", "is there twice, or is above")
-  })
-}
-
-test "a file with no number left for an entry is reported" with scenarios {
-  with_entries(["bank north 2000"], () => {
-    save_text(`{"banks":[{"name":"a","length":5}],"last_number":72057594037927936}`)
-    expect_refusal(
-      "close a",
-      "litter.json is damaged, and was left as it is: last_number is too large",
-    )
-  })
-}
-
-test "an edit by hand can't put an entry off its bank" with scenarios {
-  (was, now) = each(
-    (`"bank": "north"`, `"bank": "North"`),
-    (`"bank": "south"`, `"bank": "South"`),
-    ("0-500", "0-2001"),
-  )
-  with_entries(["bank north 2000"], () => {
-    _ = litter("bank south 300")
-    _ = litter("cleanup north 0-500 4 finished")
-    _ = litter("close south")
-    edit_by_hand(was, now)
-    expect_damage(each("status", "plan 4"))
-  })
-}
-
 test "every command answers, however large the numbers in the file" (
   span: Span,
   bags: Bags,
@@ -1133,184 +1091,5 @@ test "a plan answers, however large a gate's metre and the carry" (
     _ = litter("gate north {span.from} Ford")
     _ = litter("gate north {span.to} Weir")
     expect litter("plan {reach} 1 --reach {reach} --carry {carry}").contains("never visited")
-  })
-}
-
-table Concurrent | arguments: Str {
-  shorten        | "bank north 100"
-  cleanup        | "cleanup north 0-500 4 finished"
-  flood          | "flood north"
-  close          | "close north 0-500"
-  end            | "end 1"
-  remove         | "remove 1"
-  remove_bank    | "remove-bank north"
-  gate           | "gate north 500 Weir"
-  log            | "log"
-}
-
-test "two commands at once act as if one ran after the other" (
-  first: Concurrent,
-  second: Concurrent,
-) with scenarios {
-  set_time_limit(120s)
-  with_entries(["bank north 2000"], () => {
-    _ = litter("flood north 0-50")
-    check_concurrent(first.arguments, second.arguments)
-  })
-}
-
-test "whatever fails, a change is saved whole or not at all" with scenarios {
-  set_time_limit(120s)
-  arguments = each(
-    "cleanup north 0-500 4 finished",
-    "flood north",
-    "close north 0-500",
-    "end 1",
-    "remove 1",
-    "bank north 100",
-    "remove-bank south",
-  )
-
-  with_entries(["bank north 2000"], () => {
-    _ = litter("bank south 300")
-    _ = litter("flood north 0-50")
-    check_all_or_nothing(arguments, reads: ["log", "status"])
-  })
-}
-
-test "whatever fails, a change to the gates is saved whole or not at all" with scenarios {
-  set_time_limit(120s)
-  arguments = each("gate north 0 Ford", "gate north 0 Weir", "remove-gate north Weir")
-  with_entries(["bank north 900", "flood north 0-50", "gate north 50 Weir"], () => {
-    check_all_or_nothing(arguments, reads: ["log", "gates"])
-  })
-}
-
-test "whatever fails, the first save leaves a whole file or none" with scenarios {
-  with_entries([], () => check_all_or_nothing("bank north 9", reads: ["status"]))
-}
-
-type Landmark = ford | weir
-
-type Action =
-  | bank(Side, Mark)
-  | cleanup(Walk)
-  | notice(samples.Notice)
-  | end(Mark, Period)
-  | remove(Mark)
-  | remove_bank(Side)
-  | gate(Side, Mark, Landmark)
-  | remove_gate(Side, Landmark)
-
-type Actions = List<Action> where it.size <= 24
-
-fn Action.arguments(self) -> Text {
-  match self {
-    :bank(side, mark) => "bank {side.name} {(mark + 1) * samples.step}"
-    :cleanup(walk) => {
-      cleanup = walk.cleanup()
-      "cleanup {cleanup.stretch} {cleanup.bags} {cleanup.outcome.name} --date {cleanup.date}"
-    }
-    :notice(notice) => {
-      closure = notice.closure()
-      var text: Text = if closure.cause is :flooded { "flood" } else { "close" }
-      text.add(" {closure.bank}")
-      if closure.span is some(span) { text.add(" {span}") }
-      if closure.last_day is some(last_day) { text.add(" --until {last_day}") }
-      "{text} --date {closure.first_day}"
-    }
-    :end(number, period) => "end {number} --until {samples.start_of(period)}"
-    :remove(number) => "remove {number}"
-    :remove_bank(side) => "remove-bank {side.name}"
-    :gate(side, mark, landmark) => "gate {side.name} {mark * samples.step} {landmark.name}"
-    :remove_gate(side, landmark) => "remove-gate {side.name} {landmark.name}"
-  }
-}
-
-fn Landmark.position(self, side: Side, book: Logbook) -> Int? {
-  book.gates.find_where(gate => gate.bank == side.name and gate.name == @name)
-}
-
-// What the logbook should be after an action, or none if that should be refused. This calls none of
-// Logbook's methods.
-fn Action.applied_to(self, take book: Logbook) -> Logbook? {
-  next = book.last_number + 1
-  match self {
-    :bank(side, mark) => {
-      bank = Bank { name: side.name, length: (mark + 1) * samples.step }
-      if book.banks.find_where(each => each.name == side.name) is some(at) {
-        book.banks[at] = bank
-      } else {
-        book.banks.push(bank)
-      }
-    }
-    :cleanup(walk) => {
-      book.cleanups.push(Cleanup { ..walk.cleanup(), number: next })
-      book.last_number = next
-    }
-    :notice(notice) => {
-      book.closures.push(Closure { ..notice.closure(), number: next })
-      book.last_number = next
-    }
-    :end(number, period) => {
-      at = try book.closures.find_where(each => each.number == number)
-      if samples.start_of(period) < book.closures[at].first_day { return none }
-      book.closures[at].last_day = samples.start_of(period)
-    }
-    :remove(number) => if book.cleanups.find_where(each => each.number == number) is some(at) {
-      _ = book.cleanups.remove(at)
-    } else {
-      _ = book.closures.remove(try book.closures.find_where(each => each.number == number))
-    }
-    :remove_bank(side) =>
-      _ = book.banks.remove(try book.banks.find_where(each => each.name == side.name))
-    :gate(side, mark, landmark) => {
-      gate = Gate { bank: side.name, metre: mark * samples.step, name: landmark.name }
-      if landmark.position(side, book) is some(at) {
-        book.gates[at] = gate
-      } else {
-        book.gates.push(gate)
-      }
-    }
-    :remove_gate(side, landmark) => _ = book.gates.remove(try landmark.position(side, book))
-  }
-
-  lengths = Map.of(book.banks, bank => (Text(bank.name), Int(bank.length)))
-  for cleanup in book.cleanups {
-    if cleanup.stretch.span.to > try lengths.get(cleanup.stretch.bank) { return none }
-  }
-
-  for closure in book.closures {
-    if (closure.span?.to else 0) > try lengths.get(closure.bank) { return none }
-  }
-
-  for gate in book.gates {
-    if gate.metre > try lengths.get(gate.bank) { return none }
-    if book.gates.count(each => each.bank == gate.bank and each.metre == gate.metre) > 1 {
-      return none
-    }
-  }
-
-  book
-}
-
-test "each command saves its own change, and nothing else" (actions: Actions) with scenarios {
-  set_time_limit(120s)
-  with_entries(["bank north 2000"], () => {
-    _ = litter("bank south 800")
-    var model = Logbook {
-      banks: [Bank { name: "north", length: 2000 }, Bank { name: "south", length: 800 }],
-    }
-
-    for action in actions {
-      changed = action.applied_to(model)
-      expect run_command(action.arguments()).exit_code == if changed is none { 1 } else { 0 }
-      if changed is some(book) { model = book }
-      expect saved_book() == model
-    }
-
-    listed = litter("log").lines().filter_map(line => line.trim().cut(' ').0.to_int())
-    entered = model.cleanups.map(each => each.number) + model.closures.map(each => each.number)
-    expect listed.sorted() == entered.sorted()
   })
 }
