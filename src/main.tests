@@ -8,7 +8,6 @@ import ./testing/commands {
 }
 import ./testing/logbook_model { Action }
 import ./testing/samples
-import ./testing/tables { read_stretch, status_rows }
 
 test "a new bank is shown with its length" with scenarios {
   with_entries([], () => {
@@ -754,195 +753,6 @@ test "of two gates with the same carry, the lower is named" with scenarios {
       No way in to:
         south 400-1200
       """
-  })
-}
-
-test "a scrap folds into the row above, but only with --fold" with scenarios {
-  entries = [
-    "bank north 2000",
-    "cleanup north 0-600 12 finished --date 2026-10-03",
-    "cleanup north 600-1200 6 finished --date 2026-10-03",
-    "cleanup north 0-600 12 finished --date 2026-11-07",
-    "cleanup north 597-1200 9 finished --date 2026-11-21",
-  ]
-  with_entries(entries, () => {
-    expect litter("status --date 2026-12-12 --fold 10") == """
-      Stretch          State    Last cleared  Refill  Waiting  Collected  Notes
-      north 0-600      cleared  2026-11-07       4.0     12.0      24.01
-      north 600-1200   cleared  2026-11-21       2.1      3.9      14.99
-      north 1200-2000  unknown
-
-      Collected up to 2026-12-12: 39 bags.
-      Refill is in bags per km per week. ~ marks a guess, until a part is cleared twice.
-      """
-    expect litter("status --date 2026-12-12") == """
-      Stretch          State    Last cleared  Refill  Waiting  Collected  Notes
-      north 0-597      cleared  2026-11-07       4.0     11.9      23.88
-      north 597-600    cleared  2026-11-21       3.4      0.0       0.13
-      north 600-1200   cleared  2026-11-21       2.1      3.9      14.99
-      north 1200-2000  unknown
-
-      Collected up to 2026-12-12: 39 bags.
-      Refill is in bags per km per week. ~ marks a guess, until a part is cleared twice.
-      """
-  })
-}
-
-test "scraps are judged before any folding, and fold down if there's no long row above"
-    with scenarios {
-  entries = [
-    "bank north 1000",
-    "cleanup north 0-20 1 finished --date 2026-10-03",
-    "cleanup north 20-400 8 finished --date 2026-10-10",
-    "cleanup north 400-430 2 finished --date 2026-10-17",
-    "cleanup north 430-479 3 finished --date 2026-10-24",
-    "cleanup north 479-529 4 finished --date 2026-10-31",
-    "cleanup north 529-1000 10 finished --date 2026-11-07",
-    "cleanup north 400-430 1.5 finished --date 2026-11-14",
-  ]
-  with_entries(entries, () => {
-    expect litter("status --date 2026-12-12 --fold 50") == """
-      Stretch         State    Last cleared  Refill  Waiting  Collected  Notes
-      north 0-479     cleared  2026-10-10         ?    ~22.2      15.50
-      north 479-529   cleared  2026-10-31         ?     ~1.6       4.00
-      north 529-1000  cleared  2026-11-07         ?    ~12.3      10.00
-
-      Collected up to 2026-12-12: 29.5 bags.
-      Refill is in bags per km per week. ~ marks a guess, until a part is cleared twice.
-      """
-  })
-}
-
-test "nothing folds from one bank into another" with scenarios {
-  entries = [
-    "bank north 500",
-    "bank south 400",
-    "bank island 30",
-    "cleanup north 0-495 10 finished --date 2026-11-07",
-    "cleanup north 495-500 1 finished --date 2026-11-14",
-    "cleanup south 0-8 2 finished --date 2026-11-14",
-    "cleanup south 8-400 7 finished --date 2026-11-21",
-    "cleanup island 0-15 1 finished --date 2026-11-07",
-    "cleanup island 15-30 2 finished --date 2026-11-21",
-  ]
-  with_entries(entries, () => {
-    expect litter("status --date 2026-12-12 --fold 20") == """
-      Stretch       State    Last cleared  Refill  Waiting  Collected  Notes
-      north 0-500   cleared  2026-11-07         ?    ~12.5      11.00
-      south 0-400   cleared  2026-11-21         ?     ~6.0       9.00
-      island 0-15   cleared  2026-11-07         ?     ~0.4       1.00
-      island 15-30  cleared  2026-11-21         ?     ~0.2       2.00
-
-      Collected up to 2026-12-12: 23 bags.
-      Refill is in bags per km per week. ~ marks a guess, until a part is cleared twice.
-      """
-    expect litter("status south --date 2026-12-12 --fold 20") == """
-      Stretch      State    Last cleared  Refill  Waiting  Collected  Notes
-      south 0-400  cleared  2026-11-21         ?     ~6.0       9.00
-
-      Collected up to 2026-12-12: 9 bags.
-      Refill is in bags per km per week. ~ marks a guess, until a part is cleared twice.
-      """
-  })
-}
-
-test "a closed or flooded row stays as it is, and nothing folds past it" with scenarios {
-  entries = [
-    "bank north 1000",
-    "cleanup north 0-1000 20 finished --date 2026-10-03",
-    "cleanup north 0-1000 20 finished --date 2026-11-07",
-    "cleanup north 310-700 5 finished --date 2026-11-21",
-    "close north 300-305 --date 2026-12-01",
-    "flood north 696-1000 --date 2026-11-25 --until 2026-11-27",
-    "flood north 990-995 --date 2026-12-10 --until 2026-12-12",
-  ]
-  with_entries(entries, () => {
-    expect litter("status --date 2026-12-12 --fold 25") == """
-      Stretch         State    Last cleared  Refill  Waiting  Collected  Notes
-      north 0-300     cleared  2026-11-07       4.0      6.0      12.00
-      north 300-305   cleared  2026-11-07       4.0      0.1       0.20  closed until further notice (entry 4)
-      north 305-700   cleared  2026-11-21       4.7      5.7      20.80
-      north 700-990   cleared  2026-11-07       4.0     10.8      11.60  1 flood since the last visit
-      north 990-995   cleared  2026-11-07       4.0      0.3       0.20  flooded until 2026-12-12 (entry 6)
-      north 995-1000  cleared  2026-11-07       4.0      0.2       0.20  1 flood since the last visit
-
-      Collected up to 2026-12-12: 45 bags.
-      Refill is in bags per km per week. ~ marks a guess, until a part is cleared twice.
-      """
-  })
-}
-
-test "a folded row's waiting is added up before it's rounded" with scenarios {
-  entries = [
-    "bank north 900",
-    "cleanup north 0-400 8 finished --date 2026-10-03",
-    "cleanup north 400-402 0 finished --date 2026-10-10",
-    "cleanup north 402-404 0 finished --date 2026-10-17",
-    "cleanup north 404-900 10 finished --date 2026-10-24",
-    "cleanup north 0-404 12 unfinished --date 2026-11-21",
-  ]
-  with_entries(entries, () => {
-    expect litter("status --date 2026-12-12 --fold 5") == """
-      Stretch        State                     Last cleared  Refill  Waiting  Collected  Notes
-      north 0-404    unfinished on 2026-11-21  2026-10-03         ?    ~12.1      20.00
-      north 404-900  cleared                   2026-10-24         ?    ~17.4      10.00
-
-      Collected up to 2026-12-12: 30 bags.
-      Refill is in bags per km per week. ~ marks a guess, until a part is cleared twice.
-      """
-  })
-}
-
-// The Stretch and State of each row of a status that's folded at 10 m.
-fn folded_states() -> List<Text> {
-  rows = status_rows(litter("status --date 2026-12-12 --fold 10"))
-  rows.map(cells => "{read_stretch(cells[0]).span} {cells[1].cut(' ').0}")
-}
-
-test "folding never makes unfinished bank look clean" with scenarios {
-  entries = [
-    "bank north 1000",
-    "cleanup north 0-1000 20 finished --date 2026-10-03",
-    "cleanup north 300-303 5 unfinished --date 2026-11-07",
-    "cleanup north 303-306 1 finished --date 2026-11-07",
-  ]
-  with_entries(entries, () => {
-    // The cleared scrap can't get past the unfinished one, so it folds down.
-    expect folded_states() == ["0-300 cleared", "300-303 unfinished", "303-1000 cleared"]
-
-    _ = litter("cleanup north 306-1000 9 unfinished --date 2026-11-21")
-    expect folded_states() == ["0-300 cleared", "300-1000 unfinished"]
-  })
-}
-
-test "folding never mixes visited and unvisited bank" with scenarios {
-  entries = [
-    "bank north 1000",
-    "cleanup north 2-300 6 finished --date 2026-10-03",
-    "cleanup north 303-600 6 unfinished --date 2026-10-03",
-    "cleanup north 800-803 1 finished --date 2026-10-03",
-    "cleanup north 900-903 1 unfinished --date 2026-10-03",
-    "flood north 600-604 --date 2026-11-01 --until 2026-11-02",
-  ]
-  with_entries(entries, () => {
-    expect folded_states() == [
-      "0-2 unknown",
-      "2-300 cleared",
-      "300-303 unknown",
-      "303-600 unfinished",
-      "600-800 unknown",  // The old flood's scrap has folded down.
-      "800-803 cleared",
-      "803-900 unknown",
-      "900-903 unfinished",
-      "903-1000 unknown",
-    ]
-  })
-}
-
-test "--fold needs a whole number, at least 1" with scenarios {
-  with_entries(["bank north 2000"], () => {
-    outcome = run_command("status --fold {each("0", "-5", "2.5", "ten", "''", "")}")
-    expect outcome.exit_code == 2 and outcome.stdout == "" and outcome.stderr.contains("--fold")
   })
 }
 

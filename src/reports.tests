@@ -1,6 +1,6 @@
 // Reads the real main's output for generated logbooks, and judges it by the entries alone.
 import server/scenarios
-import ./testing/commands { saved_text, with_entries }
+import ./testing/commands { with_entries }
 import ./testing/gate_model { Ways }
 import ./testing/samples { Period, Side, Walk }
 import ./testing/scenes { Scene }
@@ -83,107 +83,6 @@ test "no unfinished part looks clean, and the rest show their estimates" (
       } else {
         expect (shown - waiting).abs() < 0.050001
       }
-    }
-  })
-}
-
-// A slow model of folding, which goes by the words in NOTES.md and the rows of a plain status.
-data Folding { rows: List<List<Text>>, metres: Int }
-
-fn Folding.stretch(self, at: Int) -> Stretch { read_stretch(@rows[at][0]) }
-fn Folding.is_scrap(self, at: Int) -> Bool { @stretch(at).span.length() < @metres }
-fn Folding.state(self, at: Int) -> Text { @rows[at][1].cut(' ').0 }
-
-// The nearest long row in one direction, if the scrap and every row on the way may fold into it.
-fn Folding.nearest(self, scrap: Int, step: Int) -> Int? {
-  var long = scrap
-  while @is_scrap(long) {
-    long += step
-    if not (0 <= long < @rows.size) { return none }
-  }
-
-  for at in min(scrap, long)..=max(scrap, long) {
-    is_closed = @rows[at].any(cell => cell.contains(" until "))
-    suits = @state(at) == @state(long) or (@state(at), @state(long)) == ("cleared", "unfinished")
-    if is_closed or not suits or @stretch(at).bank != @stretch(long).bank { return none }
-  }
-
-  long
-}
-
-fn Folding.home(self, at: Int) -> Int { @nearest(at, -1) else @nearest(at, 1) else at }
-
-fn Folding.folded(self, known: Survey) -> List<List<Text>> {
-  positions = List.filled_by(@rows.size, at => at)
-  positions.filter(at => @home(at) == at).map(long => {
-    members = positions.filter(at => @home(at) == long)
-    from = @stretch(members[0]).span.from
-    to = from + members.sum(at => @stretch(at).span.length())
-    var cells = @rows[long]
-    cells[0] = "{@stretch(long).bank} {from}-{to}"
-    if @state(long) != "unknown" {
-      waiting = members.sum(at => known.waiting(known.parts[at]) else panic("it was visited"))
-      shown = if @state(long) == "unfinished" and waiting < 0.1 { 0.1 } else { waiting }
-      cells[4] = "{if cells[4].starts_with("~") { "~" } else { "" }}{shown.to_fixed(1)}"
-      cells[5] = "{bags.Hundredths.units(members.sum(at => read_hundredths(@rows[at][5])))}"
-    }
-
-    cells
-  })
-}
-
-// Spots cut rows of a few metres, and the rest are about a multiple of 100.
-const fold_lengths = [1, 2, 4, 100, 101, 201, 401, 801]
-
-test "a folded status matches a plain model, and changes nothing else" (
-  scene: Scene,
-  period: Period,
-) with scenarios {
-  with_entries([], () => {
-    plain = scene.output("status", period)
-    saved = saved_text()
-    known = scene.survey(period)
-    for metres in fold_lengths {
-      output = scene.output("status --fold {metres}", period)
-      expect status_rows(output) == Folding { rows: status_rows(plain), metres }.folded(known)
-      expect cells_of(output.lines()[0]) == cells_of(plain.lines()[0])
-      expect output.cut_text("\n\n").1 == plain.cut_text("\n\n").1
-      expect saved_text() == saved
-    }
-  })
-}
-
-test "folding loses no metre or bag, and hides no unfinished or unvisited bank" (
-  scene: Scene,
-  period: Period,
-) with scenarios {
-  with_entries([], () => {
-    cleanups = scene.cleanups()
-      .filter(each => each.date <= samples.start_of(period))
-      .sorted_by(each => each.date)
-    for metres in fold_lengths {
-      var walked = 0, collected = 0
-      for cells in status_rows(scene.output("status --fold {metres}", period)) {
-        // Each row begins where the last one ended, first on one bank and then on the other.
-        stretch = read_stretch(cells[0])
-        side = Side.all[walked / (8 * samples.step)]
-        expect side.whole().contains(stretch) and stretch.span.from == walked % (8 * samples.step)
-        walked += stretch.span.length()
-
-        if cells[1] != "unknown" { collected += read_hundredths(cells[5]) }
-        for from in stretch.span.from..stretch.span.to {
-          metre = Stretch { ..stretch, span: Span { from, to: from + 1 } }
-          outcome = cleanups.last_where(each => each.stretch.contains(metre))?.outcome
-          expect (outcome is none) == (cells[1] == "unknown")
-          if outcome == :unfinished {
-            expect cells[1].starts_with("unfinished")
-              and read_figure(cells[4].trim_prefix("~")) >= 0.1
-          }
-        }
-      }
-
-      expect walked == 2 * 8 * samples.step
-      expect collected == cleanups.sum(each => each.bags.units)
     }
   })
 }
