@@ -1,10 +1,11 @@
 // Compares the estimates with a plain model of the rules in NOTES.md. The model never splits the
 // bank: it has a cell for each 100 m, and counts a cell's floods afresh whenever it needs them.
+import ./bags
 import ./logbook { Bank, Cleanup, Logbook, Outcome }
-import ./testing/samples { Haul, Mark, Period, Notice, Place, Side, Walk }
 import ./stretches { Stretch }
 import ./survey { Part, Survey }
-import ./bags
+import ./testing/samples { Haul, Notice, Period, Place, Side, Walk }
+import ./testing/surveys { expect_near, kilometre, part_at }
 
 // Amounts are in bags on the whole cell, and rates in bags a day.
 const ordinary_rate = 0.5 / 7.0
@@ -150,11 +151,6 @@ fn Model.record(edit self, walk: Walk) {
   }
 }
 
-fn expect_near(actual: F64?, expected: F64?) {
-  expect (actual is none) == (expected is none)
-  if actual is some(first) and expected is some(second) { expect (first - second).abs() < 1e-6 }
-}
-
 test "the estimates match a plain model, through floods and closures" (
   walks: List<Walk>,
   notices: List<Notice>,
@@ -180,75 +176,6 @@ test "the estimates match a plain model, through floods and closures" (
 
     // Each share is rounded to a hundredth.
     expect (F64(part.collected) - cell.collected * cells).abs() <= 0.010001 * F64(cell.visits)
-  }
-}
-
-// Unlike the model, this doesn't depend on how the estimates are worked out.
-test "a new flood never leaves bank looking cleaner" (
-  walks: List<Walk>,
-  notices: List<Notice>,
-  period: Period,
-  place: Place,
-) {
-  notice = Notice { cause: :closed, place, is_whole_bank: false, first: period, periods: none }
-  var book = samples.generated_book(walks, notices + [notice])
-  closed = Survey.of(book, samples.start_of(period))
-  book.closures[notices.size].cause = :flooded
-  flooded = Survey.of(book, samples.start_of(period))
-  expect flooded.parts.size == closed.parts.size
-  for at, part in flooded.parts {
-    dry = closed.parts[at]
-    expect (part.stretch, part.condition, part.collected)
-      == (dry.stretch, dry.condition, dry.collected)
-    expect (flooded.waiting(part) else 0.0) >= (closed.waiting(dry) else 0.0)
-  }
-}
-
-fn part_at(survey: Survey, cell: Stretch) -> Part {
-  survey.parts.first_where(each => each.stretch.contains(cell))
-    else panic("nothing that's generated ends inside a cell")
-}
-
-// Another report of a flood, on those of its cells and days that are in these ranges.
-data Echo { first_mark: Mark, last_mark: Mark, first_day: Period, last_day: Period }
-
-fn Echo.of(self, flood: Notice) -> Notice {
-  low = min(flood.place.first, flood.place.last)
-  high = max(flood.place.first, flood.place.last)
-  end = flood.first + (flood.periods else 5)
-  first = @first_day.clamp(flood.first, end)
-  Notice {
-    cause: :flooded,
-    place: Place {
-      ..flood.place,
-      first: @first_mark.clamp(low, high),
-      last: @last_mark.clamp(low, high),
-    },
-    is_whole_bank: false,
-    first,
-    periods: @last_day.clamp(first, end) - first,
-  }
-}
-
-test "reporting a flood again, on bank and days that it already covers, adds no litter" (
-  walks: List<Walk>,
-  others: samples.Notices,
-  drawn: Notice,
-  echoes: List<Echo>,
-) {
-  flood = Notice { ..drawn, cause: :flooded }
-  reports: List<Notice> = others + [flood]
-  repeats = echoes.map(echo => echo.of(flood))
-  period_days = each(1, 28)
-  date = samples.start_of(5, period_days)
-  once = Survey.of(samples.generated_book(walks, reports, period_days: period_days), date)
-  for notices in [reports + repeats, repeats + reports] {
-    again = Survey.of(samples.generated_book(walks, notices, period_days: period_days), date)
-    for part in again.parts {
-      was = part_at(once, part.stretch)
-      expect part.floods == was.floods
-      expect_near(part.density(date, again.averages), was.density(date, once.averages))
-    }
   }
 }
 
@@ -327,7 +254,7 @@ type FewMetres = Int where 1 <= it <= 100
 // The bags that are expected on a kilometre that nobody has visited.
 fn unvisited_kilometre(book: Logbook) -> F64 {
   survey = Survey.of(book, samples.start_of(5))
-  Part { stretch: samples.north(0, 1000) }.density(survey.date, survey.averages) * 1000.0
+  Part { stretch: kilometre }.density(survey.date, survey.averages) * 1000.0
 }
 
 test "a short first visit says little about the rest of the river" (
@@ -359,7 +286,7 @@ type Gap = Int where 1 <= it <= 140
 // The bags that a kilometre with no rate of its own is expected to gain in 28 days.
 fn kilometre_gain(book: Logbook) -> F64 {
   survey = Survey.of(book, samples.start_of(5))
-  part = Part { stretch: samples.north(0, 1000), condition: :cleared(survey.date) }
+  part = Part { stretch: kilometre, condition: :cleared(survey.date) }
   part.density(samples.start_of(6), survey.averages) * 1000.0
 }
 
@@ -408,7 +335,6 @@ data Revisit { day: DayOfWeek, hundredths: Haul, outcome: Outcome }
 test "visits within a week of the first clearing make bank seem neither a heap nor spotless" (
   revisits: List<Revisit>,
 ) {
-  kilometre = samples.north(0, 1000)
   var book = samples.north_book(1000, [samples.finished(0, kilometre, 15)])
   for revisit in revisits {
     cleanup = samples.finished(revisit.day, kilometre, bags.Hundredths.units(revisit.hundredths))

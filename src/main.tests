@@ -1,11 +1,7 @@
 // These tests run the real main on a simulated machine.
-import shlex
 import server/scenarios { run_command }
 import ./stretches { Span }
-import ./testing/commands {
-  expect_refusal, litter, save_book, saved_book, saved_text, set_today, with_entries,
-}
-import ./testing/logbook_model { Action }
+import ./testing/commands { expect_refusal, litter, save_book, set_today, with_entries }
 import ./testing/samples
 
 test "a new bank is shown with its length" with scenarios {
@@ -48,63 +44,6 @@ test "the status splits overlapping cleanups, and shows the rest as unknown" wit
       """
     expect litter("status --date 2026-04-05").count("unknown") == 2
     expect litter("status --file other.json").starts_with("There are no banks yet.")
-  })
-}
-
-test "floods and closures are shown while they last" with scenarios {
-  with_entries(["bank north 2000"], () => {
-    set_today("2026-06-01")
-    _ = litter("cleanup north 0-2000 9 finished --date 2026-05-25")
-    expect litter("flood north --date 2026-05-28") == """
-      Entry 2: all of north from 2026-05-28, flooded until further notice.
-      When it's over, run: litter end 2
-      """
-    _ = litter("close north 0-1000 --until 2026-07-31")
-    expect litter("status").count("flooded until further notice (entry 2)") == 2
-    expect litter("end 2") == "Entry 2: all of north from 2026-05-28, flooded until 2026-06-01."
-    expect litter("status --date 2026-06-02").lines()[1..3] == [
-      "north 0-1000     cleared  2026-05-25         ?    ~27.1       4.50  closed until 2026-07-31 (entry 3)",
-      "north 1000-2000  cleared  2026-05-25         ?    ~27.1       4.50  1 flood since the last visit",
-    ]
-    expect litter("log") == """
-      Entry  Date        Stretch       What
-          1  2026-05-25  north 0-2000  9 bags, finished
-          2  2026-05-28  all of north  flooded until 2026-06-01
-          3  2026-06-01  north 0-1000  closed until 2026-07-31
-      """
-    expect_refusal("end 1", "there's no flood or closure with the number 1")
-    expect_refusal(
-      "end 3 --until 2026-05-31",
-      "it begins on 2026-06-01, so its last day can't be 2026-05-31",
-    )
-    expect_refusal(
-      "close north 0-2001",
-      "north 0-2001 would be past the end of the bank, at 2000 m",
-    )
-  })
-}
-
-test "ending a flood that's already over doesn't bring it back" with scenarios {
-  with_entries(["bank north 2000"], () => {
-    entry = litter("flood north --date 2026-01-01 --until 2026-01-03")
-    expect litter("end 1") == entry
-    expect not litter("plan 4").contains("flooded")
-  })
-}
-
-test "ending an entry only lifts it from tomorrow on" (notice: samples.Notice) with scenarios {
-  with_entries(["bank north 2000"], () => {
-    today = Date { year: 2026, month: 6, day: 1 }
-    set_today("{today}")
-    _ = litter("bank south 800")
-    _ = litter(Action.notice(notice).arguments())
-    _ = litter("end 1")
-    saved = saved_book()
-    for number in 0..365 {
-      date = samples.day(number)
-      expect saved.closures[0].is_in_force(date)
-        == (notice.closure().is_in_force(date) and date <= today)
-    }
   })
 }
 
@@ -393,78 +332,6 @@ test "a second visit a day or two later doesn't set a part's rate" with scenario
       Collected up to 2026-12-12: 57 bags.
       Refill is in bags per km per week. ~ marks a guess, until a part is cleared twice.
       """
-  })
-}
-
-test "a flood that's reported on three days counts once, and a closure isn't a flood"
-    with scenarios {
-  entries = [
-    "bank north 1400",
-    "bank south 700",
-    "cleanup north 0-1400 10 finished --date 2026-10-03",
-    "cleanup south 0-700 7 finished --date 2026-10-03",
-    "flood north 0-700 --date 2026-10-10 --until 2026-10-12",
-    "flood north 0-700 --date 2026-10-11 --until 2026-10-12",
-    "flood north --date 2026-10-13 --until 2026-10-13",
-    "close south --date 2026-10-05 --until 2026-10-10",
-    "flood south --date 2026-10-10 --until 2026-10-10",
-    "flood south --date 2026-10-12 --until 2026-10-12",
-  ]
-
-  with_entries(entries, () => {
-    expect litter("status --date 2026-10-24") == """
-      Stretch         State    Last cleared  Refill  Waiting  Collected  Notes
-      north 0-700     cleared  2026-10-03         ?    ~25.5       5.00  1 flood since the last visit
-      north 700-1400  cleared  2026-10-03         ?    ~25.5       5.00  1 flood since the last visit
-      south 0-700     cleared  2026-10-03         ?    ~40.5       7.00  2 floods since the last visit
-
-      Collected up to 2026-10-24: 17 bags.
-      Refill is in bags per km per week. ~ marks a guess, until a part is cleared twice.
-      """
-  })
-}
-
-test "the hint for ending a flood names the file that it's in" with scenarios {
-  entries = [
-    "bank north 500 --file 'river wye.json'",
-    "bank north 500 -f Wye_2-a.json",
-    "bank north 500",
-  ]
-  with_entries(entries, () => {
-    expect litter("flood north --date 2026-12-01 --file 'river wye.json'") == """
-      Entry 1: all of north from 2026-12-01, flooded until further notice.
-      When it's over, run: litter end 1 --file 'river wye.json'
-      """
-    expect litter("close north -f ./Wye_2-a.json").ends_with(" end 1 --file ./Wye_2-a.json")
-    expect litter("close north --file litter.json").ends_with(" end 1 --file litter.json")
-    expect litter("close north").ends_with(" end 2")
-  })
-}
-
-// The first five need no quotes. A shell or the command line might take the rest to mean something.
-const name_characters: [Str] = [
-  "w", "7", ".", "_", "-", "=", " ", "'", "\"", "\\", "$", "*", ";", "#", "~", "@", "é", "\n",
-]
-
-type NameCharacter = Int where 0 <= it < 18
-type NameStart = List<NameCharacter> where it.size <= 4
-
-test "running the hint ends that closure, and no other" (start: NameStart, cause: logbook.Cause)
-    with scenarios {
-  with_entries(["bank north 500", "close north"], () => {
-    name = "{start.map(at => name_characters[at]).join("")}wye.json"
-    option = shlex.quote("--file={name}")
-    usual = saved_text()
-    _ = litter("bank north 500 {option}")
-    entered = litter("{if cause is :flooded { "flood" } else { "close" }} north {option}")
-    hint = entered.cut_text("run: litter ").1 else panic("it has no last day")
-    _ = litter(hint)
-    expect saved_text() == usual
-    expect not litter("log {option}").contains("further notice")
-
-    // A real shell does more to a bare word than this one does.
-    is_plain = start.all(at => at <= 4)
-    expect hint.ends_with(if is_plain { name } else { "wye.json'" })
   })
 }
 

@@ -1,7 +1,8 @@
 import ./testing/samples {
-  Haul, Mark, Period, Notice, Place, Side, Walk, day, finished, flood, north, north_book,
+  Haul, Mark, Notice, Period, Place, Side, Walk, day, finished, flood, north, north_book,
   unfinished,
 }
+import ./testing/surveys { estimates, kilometre, measured_then }
 
 test "each part remembers when it was last cleared" {
   book = north_book(1000, [
@@ -59,24 +60,6 @@ test "a metre's condition matches its own history" (
   expect parts[0].condition.last_visit() == visited
   expect parts[0].condition.last_cleared() == cleared
   expect (parts[0].condition is :cleared(_)) == is_finished
-}
-
-// Each part's learned rate in bags a kilometre a week, and the bags that are waiting there.
-fn estimates(book: Logbook, on: Int) -> List<Text> {
-  survey = Survey.of(book, day(on))
-  survey.parts.map(part => {
-    rate = part.refill.learned_rate().map(daily => (daily * 7000.0).to_fixed(1)) else "?"
-    "{rate} {survey.waiting(part).map(bags => bags.to_fixed(1)) else "unknown"}"
-  })
-}
-
-const kilometre: Stretch = north(0, 1000)
-
-// A kilometre that gained 10 bags a week, and was last cleared on day 14.
-fn measured_then(later: [Cleanup]) -> Logbook {
-  var book = north_book(1000, [finished(0, kilometre, 50), finished(14, kilometre, 20)])
-  book.cleanups.extend(later)
-  book
 }
 
 test "a rate is learned from the second clearing, and not from the backlog" {
@@ -209,22 +192,4 @@ test "every estimate is a number, and unfinished bank is never empty" (
       if part.condition is :unfinished(_, _) { expect count > 0.0 }
     }
   }
-}
-
-test "a flood leaves 30 days' litter, once however often it's reported" {
-  var book = measured_then([])
-  book.closures = [flood(14, 16, north(0, 700)), flood(14, 15, north(350, 700))]
-  expect estimates(book, 21) == ["10.0 18.5", "10.0 18.5", "10.0 3.0"]
-}
-
-test "a flood's litter doesn't raise the ordinary rate, and is gone once it's cleared" {
-  var book = measured_then([finished(19, kilometre, 50)])
-  book.closures = [flood(16, 17, kilometre)]
-  expect estimates(book, 26) == ["10.0 10.0"]
-}
-
-test "a closure leaves no litter of its own" {
-  var book = measured_then([])
-  book.closures = [Closure { ..flood(15, 30, north(0, 400)), cause: :closed }]
-  expect estimates(book, 21) == ["10.0 4.0", "10.0 6.0"]
 }
