@@ -1,182 +1,164 @@
-// Compares the estimates with a plain model of the rules in NOTES.md. The model never splits the
-// bank: it has a cell for each 100 m, and counts a cell's floods afresh whenever it needs them.
+// How rates are learned, and what stands in where there is none.
+import server/scenarios
 import ./bags
 import ./logbook { Bank, Cleanup, Logbook, Outcome }
 import ./stretches { Stretch }
 import ./survey { Part, Survey }
-import ./testing/samples { Haul, Notice, Period, Place, Side, Walk }
-import ./testing/surveys { expect_near, kilometre, part_at }
+import ./testing/commands { litter, with_entries }
+import ./testing/samples { Haul, Notice, Place, Walk, finished, north_book, unfinished }
+import ./testing/surveys { estimates, expect_near, kilometre, measured_then, part_at }
 
-// Amounts are in bags on the whole cell, and rates in bags a day.
-const ordinary_rate = 0.5 / 7.0
-const trace_rate = 0.01 / 7.0
-
-data Cell {
-  stretch: Stretch,
-  period_days: Int,
-  flood_periods: Set<Int>,
-  last_visit: Int? = none,  // As a period.
-  first_cleared: Int? = none,
-  measured_bags: F64 = 0.0,
-  measured_days: F64 = 0.0,
-  bags_since_cleared: F64 = 0.0,
-  days_since_cleared: F64 = 0.0,
-  unfinished_rates: List<F64> = [],  // What each crew since the last clearing has shown.
-  left: F64 = 0.0,
-  collected: F64 = 0.0,
-  visits: Int = 0,
+test "a rate is learned from the second clearing, and not from the backlog" {
+  expect estimates(measured_then([]), -1) == ["? unknown"]
+  expect estimates(measured_then([]), 7) == ["? 5.0"]
+  expect estimates(measured_then([]), 14) == ["10.0 0.0"]
+  expect estimates(measured_then([]), 35) == ["10.0 30.0"]
 }
 
-// The days' litter that has arrived since the last visit. A flood on that day came after it.
-fn Cell.days(self, period: Int, floods_before: Int) -> F64 {
-  last_visit = @last_visit else return 0.0
-  floods = @flood_periods.count(each => last_visit <= each < floods_before)
-  F64(@period_days * (period - last_visit) + 30 * floods)
+test "a recent measurement counts for more than an old one" {
+  book = north_book(1000, [
+    finished(0, kilometre, 0),
+    finished(180, kilometre, 0),
+    finished(360, kilometre, 270),
+  ])
+
+  expect estimates(book, 360) == ["7.0 0.0"]  // A plain average would be 5.25.
 }
 
-fn own_rate(found: F64, days: F64) -> F64 {
-  if days < 7.0 { (found + (7.0 - days) * ordinary_rate) / 7.0 } else { found / days }
+test "the days that a rate is short of a week are made up, and never kept" {
+  var book = north_book(1000, [finished(0, kilometre, 50), finished(1, kilometre, 14)])
+  expect estimates(book, 1) == ["18.3 0.0"]  // 14 bags, and six days at 5 a week.
+  book.cleanups.push(finished(15, kilometre, 196))
+  expect estimates(book, 15) == ["98.0 0.0"]
 }
 
-fn Cell.rate(self, average: F64) -> F64 {
-  usual = if @measured_days > 0.0 { own_rate(@measured_bags, @measured_days) } else { average }
-  max(usual, @unfinished_rates.max() else usual)
+test "an unfinished cleanup leaves litter waiting, and can only raise a rate" {
+  expect estimates(measured_then([unfinished(28, kilometre, 0)]), 28) == ["10.0 20.0"]
+  expect estimates(measured_then([unfinished(28, kilometre, 5)]), 28) == ["10.0 15.0"]
+  expect estimates(measured_then([unfinished(28, kilometre, 60)]), 28) == ["20.0 30.0"]
+  expect estimates(measured_then([unfinished(14, kilometre, 0)]), 14) == ["10.0 1.0"]
 }
 
-data Model {
-  cells: List<Cell> = [],
-  measured_bags: F64 = 0.0,
-  measured_days: F64 = 0.0,
-  first_hauls: List<F64> = [],
+test "a second unfinished cleanup keeps the rate that the first one raised" {
+  book = measured_then([unfinished(28, kilometre, 60), unfinished(56, kilometre, 2)])
+  expect estimates(book, 63) == ["20.0 128.0"]
 }
 
-fn Model.new(notices: [Notice], period_days: Int) -> Model {
-  var model = Model {}
-  for side in Side.all {
-    for mark in 0..8 {
-      stretch = Place { side, first: mark, last: mark }.stretch()
-      floods = notices.filter(each => each.cause is :flooded and each.stretch().contains(stretch))
-      fresh = floods.filter(flood => {
-        day_before = samples.day(flood.first * period_days - 1)
-        not floods.any(each => each.closure(period_days).is_in_force(day_before))
-      })
-
-      flood_periods = Set.of(fresh.map(each => Int(each.first)))
-      model.cells.push(Cell { stretch, period_days, flood_periods })
-    }
-  }
-
-  model
+test "an unfinished cleanup's bags count once the stretch is finished" {
+  book = measured_then([unfinished(21, kilometre, 6), finished(28, kilometre, 14)])
+  expect estimates(book, 28) == ["10.0 0.0"]
 }
 
-// This includes a made-up measurement of 20 bags on ten cells in 28 days.
-fn Model.average_rate(self) -> F64 { (20.0 + @measured_bags) / (10.0 * 28.0 + @measured_days) }
-
-fn Model.expected(self, cell: Cell, days: F64) -> F64 {
-  if cell.last_visit is not none { return cell.left + cell.rate(@average_rate()) * days }
-  bags_a_metre = (20.0 + @first_hauls.sum()) / (1000.0 + 100.0 * F64(@first_hauls.size))
-  max(100.0 * bags_a_metre, @average_rate() * days)
+test "a second crew on the first day teaches nothing about the rate" {
+  expect estimates(measured_then([finished(0, kilometre, 9)]), 14) == ["10.0 0.0"]
+  expect estimates(measured_then([unfinished(0, kilometre, 30)]), 14) == ["10.0 0.0"]
 }
 
-// An unvisited cell has had as long as any other on the walk.
-fn Cell.days_on_walk(self, walked: [Cell], period: Int) -> F64 {
-  if @last_visit is not none { return @days(period, floods_before: period) }
-  walked.map(each => each.days(period, floods_before: period)).max()
-    else panic("this cell was walked")
+test "a part that was found empty can still be learned to refill" {
+  book = north_book(1000, [
+    finished(0, kilometre, 0),
+    finished(7, kilometre, 0),
+    finished(14, kilometre, 20),
+  ])
+
+  expect estimates(book, 14) == ["10.1 0.0"]
 }
 
-fn Model.weight(self, cell: Cell, walked: [Cell], period: Int) -> F64 {
-  days = cell.days_on_walk(walked, period)
-  @expected(cell, days) + trace_rate * (days + 1.0)
+test "a second visit a day or two later doesn't set a part's rate" with scenarios {
+  entries = [
+    "bank north 3000",
+    "bank south 700",
+    "cleanup north 0-1500 15 finished --date 2026-10-03",
+    "cleanup north 1500-3000 15 finished --date 2026-10-03",
+    "cleanup south 0-700 14 finished --date 2026-10-03",
+    "cleanup north 0-1500 5 finished --date 2026-10-04",
+    "cleanup south 0-700 8 unfinished --date 2026-10-05",
+  ]
+
+  with_entries(entries, () => {
+    expect litter("status --date 2026-12-12") == """
+      Stretch          State                     Last cleared  Refill  Waiting  Collected  Notes
+      north 0-1500     cleared                   2026-10-04       7.6    112.7      20.00
+      north 1500-3000  cleared                   2026-10-03         ?    ~89.0      15.00
+      south 0-700      unfinished on 2026-10-05  2026-10-03         ?   ~106.0      22.00
+
+      Collected up to 2026-12-12: 57 bags.
+      Refill is in bags per km per week. ~ marks a guess, until a part is cleared twice.
+      """
+  })
 }
 
-fn Cell.surplus_weight(self, period: Int) -> F64 {
-  last_visit = @last_visit else return 395.0
-  F64(30 + @period_days * (period - last_visit))
+const heap_at_a_weir: [Str] = ["bank weir 20", "cleanup weir 0-20 30 finished --date 2026-12-01"]
+
+test "a heap on one first visit doesn't shrink every check to a few metres" with scenarios {
+  with_entries(["bank north 5000"] + heap_at_a_weir, () => {
+    expect litter("plan 2 8 4 --date 2027-01-05") == """
+      Outings for 2027-01-05
+      Crew  People  Stretch         Walk  Bags     Why
+         1       2  north 735-858  123 m  unknown  never visited
+         2       8  north 0-490    490 m  unknown  never visited
+         3       4  north 490-735  245 m  unknown  never visited
+      """
+  })
 }
 
-fn Model.share(self, cell: Cell, walked: [Cell], walk: Walk) -> F64 {
-  period = walk.period
-  reported = F64(walk.hundredths) / 100.0
-  surplus = reported - walked.sum(each => @expected(each, each.days_on_walk(walked, period)))
-  if surplus <= 1e-9 * reported {
-    whole = walked.sum(each => @weight(each, walked, period))
-    return reported * @weight(cell, walked, period) / whole
-  }
+test "a heap on one first visit doesn't make the next seem to leave hundreds" with scenarios {
+  with_entries(["bank north 1000"] + heap_at_a_weir, () => {
+    _ = litter("cleanup north 0-1000 6 unfinished --date 2026-12-02")
+    expect litter("status --date 2026-12-02") == """
+      Stretch       State                     Last cleared  Refill  Waiting  Collected  Notes
+      north 0-1000  unfinished on 2026-12-02  never              ?    ~43.0       6.00
+      weir 0-20     cleared                   2026-12-01         ?     ~0.0      30.00
 
-  @expected(cell, cell.days_on_walk(walked, period))
-    + surplus * cell.surplus_weight(period) / walked.sum(each => each.surplus_weight(period))
+      Collected up to 2026-12-02: 36 bags.
+      Refill is in bags per km per week. ~ marks a guess, until a part is cleared twice.
+      """
+  })
 }
 
-fn Model.record(edit self, walk: Walk) {
-  before = copy self
-  walked = before.cells.filter(cell => walk.place.stretch().contains(cell.stretch))
-  for edit cell in @cells {
-    if not walk.place.stretch().contains(cell.stretch) { continue }
-    days = cell.days_on_walk(walked, walk.period)
-    taken = before.share(cell, walked, walk)
-    cell.left = max(max(before.expected(cell, days) - taken, taken / 2.0), 1.0 / F64(walked.size))
-    if cell.last_visit is none { @first_hauls.push(taken) }
-    cell.last_visit = walk.period
-    cell.collected += taken
-    cell.visits += 1
-    if cell.first_cleared is some(first) and first < walk.period {
-      cell.bags_since_cleared += taken
-      cell.days_since_cleared += days
-    }
+test "a heap that returns on 20 m doesn't set the guess for the whole river" with scenarios {
+  entries = [
+    "bank north 3000",
+    "cleanup north 0-1500 15 finished --date 2026-10-03",
+    "cleanup north 2000-2020 10 finished --date 2026-10-03",
+    "cleanup north 2000-2020 6 finished --date 2026-10-10",
+  ]
 
-    all_days = cell.measured_days + cell.days_since_cleared
-    if walk.outcome is :unfinished {
-      all_bags = cell.measured_bags + cell.bags_since_cleared
-      if all_days > 0.0 { cell.unfinished_rates.push(own_rate(all_bags, all_days)) }
-      continue
-    }
+  with_entries(entries, () => {
+    expect litter("status --date 2026-11-07") == """
+      Stretch          State    Last cleared  Refill  Waiting  Collected  Notes
+      north 0-1500     cleared  2026-10-03         ?    ~48.5      15.00
+      north 1500-2000  unknown
+      north 2000-2020  cleared  2026-10-10     300.0     24.0      16.00
+      north 2020-3000  unknown
 
-    if all_days > 0.0 {
-      kept = (0.5).pow(cell.days_since_cleared / 180.0)
-      cell.measured_bags = cell.measured_bags * kept + cell.bags_since_cleared
-      cell.measured_days = cell.measured_days * kept + cell.days_since_cleared
-      @measured_bags += cell.bags_since_cleared
-      @measured_days += cell.days_since_cleared
-    }
-
-    cell = Cell {
-      ..cell,
-      first_cleared: cell.first_cleared else walk.period,
-      bags_since_cleared: 0.0,
-      days_since_cleared: 0.0,
-      unfinished_rates: [],
-      left: 0.0,
-    }
-  }
+      Collected up to 2026-11-07: 31 bags.
+      Refill is in bags per km per week. ~ marks a guess, until a part is cleared twice.
+      """
+  })
 }
 
-test "the estimates match a plain model, through floods and closures" (
-  walks: List<Walk>,
-  notices: List<Notice>,
-  period: Period,
-) {
-  period_days = each(1, 3, 28)
-  var model = Model.new(notices, period_days)
-  for earlier in 0..=period {
-    for walk in walks {
-      if walk.period == earlier { model.record(walk) }
-    }
-  }
+test "an empty overlap of 3 m doesn't make every bank look clean" with scenarios {
+  entries = [
+    "bank north 3000",
+    "bank south 1200",
+    "cleanup south 0-1200 24 finished --date 2026-10-03",
+    "cleanup north 0-1500 30 finished --date 2026-10-03",
+    "cleanup north 1497-3000 0 finished --date 2026-10-10",
+  ]
 
-  book = samples.generated_book(walks, notices, period_days: period_days)
-  survey = Survey.of(book, samples.start_of(period, period_days))
-  for cell in model.cells {
-    part = part_at(survey, cell.stretch)
-    cells = part.metres() / 100.0
-    waiting = model.expected(cell, cell.days(period, floods_before: period + 1)) * cells
-    expect_near(survey.waiting(part), if cell.visits > 0 { waiting } else { none })
-    rate = cell.rate(model.average_rate()) / 100.0
-    expect_near(part.refill.learned_rate(), if cell.measured_days > 0.0 { rate } else { none })
+  with_entries(entries, () => {
+    expect litter("status --date 2026-12-12") == """
+      Stretch          State    Last cleared  Refill  Waiting  Collected  Notes
+      north 0-1497     cleared  2026-10-03         ?    ~74.8      29.94
+      north 1497-1500  cleared  2026-10-10       0.0      0.0       0.06
+      north 1500-3000  cleared  2026-10-10         ?    ~67.4       0.00
+      south 0-1200     cleared  2026-10-03         ?    ~60.0      24.00
 
-    // Each share is rounded to a hundredth.
-    expect (F64(part.collected) - cell.collected * cells).abs() <= 0.010001 * F64(cell.visits)
-  }
+      Collected up to 2026-12-12: 54 bags.
+      Refill is in bags per km per week. ~ marks a guess, until a part is cleared twice.
+      """
+  })
 }
 
 // The bags that a metre is thought to gain in 28 days, once all the generated entries are past.

@@ -172,79 +172,6 @@ test "anyone who has time is sent to the open bank that's been unseen longest" w
   })
 }
 
-const heap_at_a_weir: [Str] = ["bank weir 20", "cleanup weir 0-20 30 finished --date 2026-12-01"]
-
-test "a heap on one first visit doesn't shrink every check to a few metres" with scenarios {
-  with_entries(["bank north 5000"] + heap_at_a_weir, () => {
-    expect litter("plan 2 8 4 --date 2027-01-05") == """
-      Outings for 2027-01-05
-      Crew  People  Stretch         Walk  Bags     Why
-         1       2  north 735-858  123 m  unknown  never visited
-         2       8  north 0-490    490 m  unknown  never visited
-         3       4  north 490-735  245 m  unknown  never visited
-      """
-  })
-}
-
-test "a heap on one first visit doesn't make the next seem to leave hundreds" with scenarios {
-  with_entries(["bank north 1000"] + heap_at_a_weir, () => {
-    _ = litter("cleanup north 0-1000 6 unfinished --date 2026-12-02")
-    expect litter("status --date 2026-12-02") == """
-      Stretch       State                     Last cleared  Refill  Waiting  Collected  Notes
-      north 0-1000  unfinished on 2026-12-02  never              ?    ~43.0       6.00
-      weir 0-20     cleared                   2026-12-01         ?     ~0.0      30.00
-
-      Collected up to 2026-12-02: 36 bags.
-      Refill is in bags per km per week. ~ marks a guess, until a part is cleared twice.
-      """
-  })
-}
-
-test "a heap that returns on 20 m doesn't set the guess for the whole river" with scenarios {
-  entries = [
-    "bank north 3000",
-    "cleanup north 0-1500 15 finished --date 2026-10-03",
-    "cleanup north 2000-2020 10 finished --date 2026-10-03",
-    "cleanup north 2000-2020 6 finished --date 2026-10-10",
-  ]
-
-  with_entries(entries, () => {
-    expect litter("status --date 2026-11-07") == """
-      Stretch          State    Last cleared  Refill  Waiting  Collected  Notes
-      north 0-1500     cleared  2026-10-03         ?    ~48.5      15.00
-      north 1500-2000  unknown
-      north 2000-2020  cleared  2026-10-10     300.0     24.0      16.00
-      north 2020-3000  unknown
-
-      Collected up to 2026-11-07: 31 bags.
-      Refill is in bags per km per week. ~ marks a guess, until a part is cleared twice.
-      """
-  })
-}
-
-test "an empty overlap of 3 m doesn't make every bank look clean" with scenarios {
-  entries = [
-    "bank north 3000",
-    "bank south 1200",
-    "cleanup south 0-1200 24 finished --date 2026-10-03",
-    "cleanup north 0-1500 30 finished --date 2026-10-03",
-    "cleanup north 1497-3000 0 finished --date 2026-10-10",
-  ]
-
-  with_entries(entries, () => {
-    expect litter("status --date 2026-12-12") == """
-      Stretch          State    Last cleared  Refill  Waiting  Collected  Notes
-      north 0-1497     cleared  2026-10-03         ?    ~74.8      29.94
-      north 1497-1500  cleared  2026-10-10       0.0      0.0       0.06
-      north 1500-3000  cleared  2026-10-10         ?    ~67.4       0.00
-      south 0-1200     cleared  2026-10-03         ?    ~60.0      24.00
-
-      Collected up to 2026-12-12: 54 bags.
-      Refill is in bags per km per week. ~ marks a guess, until a part is cleared twice.
-      """
-  })
-}
-
 test "a second crew that goes 3 m farther doesn't make a heap there" with scenarios {
   entries = [
     "bank north 1500",
@@ -306,30 +233,6 @@ test "a surplus is shared by calendar days, and most goes to unvisited bank" wit
       north 1200-1500  unknown
 
       Collected up to 2026-11-21: 78 bags.
-      Refill is in bags per km per week. ~ marks a guess, until a part is cleared twice.
-      """
-  })
-}
-
-test "a second visit a day or two later doesn't set a part's rate" with scenarios {
-  entries = [
-    "bank north 3000",
-    "bank south 700",
-    "cleanup north 0-1500 15 finished --date 2026-10-03",
-    "cleanup north 1500-3000 15 finished --date 2026-10-03",
-    "cleanup south 0-700 14 finished --date 2026-10-03",
-    "cleanup north 0-1500 5 finished --date 2026-10-04",
-    "cleanup south 0-700 8 unfinished --date 2026-10-05",
-  ]
-
-  with_entries(entries, () => {
-    expect litter("status --date 2026-12-12") == """
-      Stretch          State                     Last cleared  Refill  Waiting  Collected  Notes
-      north 0-1500     cleared                   2026-10-04       7.6    112.7      20.00
-      north 1500-3000  cleared                   2026-10-03         ?    ~89.0      15.00
-      south 0-700      unfinished on 2026-10-05  2026-10-03         ?   ~106.0      22.00
-
-      Collected up to 2026-12-12: 57 bags.
       Refill is in bags per km per week. ~ marks a guess, until a part is cleared twice.
       """
   })

@@ -2,7 +2,7 @@ import ./testing/samples {
   Haul, Mark, Notice, Period, Place, Side, Walk, day, finished, flood, north, north_book,
   unfinished,
 }
-import ./testing/surveys { estimates, kilometre, measured_then }
+import ./testing/surveys { estimates }
 
 test "each part remembers when it was last cleared" {
   book = north_book(1000, [
@@ -62,52 +62,6 @@ test "a metre's condition matches its own history" (
   expect (parts[0].condition is :cleared(_)) == is_finished
 }
 
-test "a rate is learned from the second clearing, and not from the backlog" {
-  expect estimates(measured_then([]), -1) == ["? unknown"]
-  expect estimates(measured_then([]), 7) == ["? 5.0"]
-  expect estimates(measured_then([]), 14) == ["10.0 0.0"]
-  expect estimates(measured_then([]), 35) == ["10.0 30.0"]
-}
-
-test "a recent measurement counts for more than an old one" {
-  book = north_book(1000, [
-    finished(0, kilometre, 0),
-    finished(180, kilometre, 0),
-    finished(360, kilometre, 270),
-  ])
-
-  expect estimates(book, 360) == ["7.0 0.0"]  // A plain average would be 5.25.
-}
-
-test "the days that a rate is short of a week are made up, and never kept" {
-  var book = north_book(1000, [finished(0, kilometre, 50), finished(1, kilometre, 14)])
-  expect estimates(book, 1) == ["18.3 0.0"]  // 14 bags, and six days at 5 a week.
-  book.cleanups.push(finished(15, kilometre, 196))
-  expect estimates(book, 15) == ["98.0 0.0"]
-}
-
-test "an unfinished cleanup leaves litter waiting, and can only raise a rate" {
-  expect estimates(measured_then([unfinished(28, kilometre, 0)]), 28) == ["10.0 20.0"]
-  expect estimates(measured_then([unfinished(28, kilometre, 5)]), 28) == ["10.0 15.0"]
-  expect estimates(measured_then([unfinished(28, kilometre, 60)]), 28) == ["20.0 30.0"]
-  expect estimates(measured_then([unfinished(14, kilometre, 0)]), 14) == ["10.0 1.0"]
-}
-
-test "a second unfinished cleanup keeps the rate that the first one raised" {
-  book = measured_then([unfinished(28, kilometre, 60), unfinished(56, kilometre, 2)])
-  expect estimates(book, 63) == ["20.0 128.0"]
-}
-
-test "an unfinished cleanup's bags count once the stretch is finished" {
-  book = measured_then([unfinished(21, kilometre, 6), finished(28, kilometre, 14)])
-  expect estimates(book, 28) == ["10.0 0.0"]
-}
-
-test "a second crew on the first day teaches nothing about the rate" {
-  expect estimates(measured_then([finished(0, kilometre, 9)]), 14) == ["10.0 0.0"]
-  expect estimates(measured_then([unfinished(0, kilometre, 30)]), 14) == ["10.0 0.0"]
-}
-
 test "a shared report goes mostly to the part that refills faster" {
   book = north_book(2000, [
     finished(0, north(0, 2000), 0),
@@ -129,16 +83,6 @@ test "after a long empty first visit, unvisited bank still counts as having refi
   book = north_book(10000, [finished(0, north(0, 9000), 0), finished(7, north(0, 10000), 40)])
   expect Survey.of(book, day(7)).parts.map(part => "{part.collected}") == ["36.00", "4.00"]
   expect estimates(book, 14) == ["4.0 36.0", "? 4.3"]
-}
-
-test "a part that was found empty can still be learned to refill" {
-  book = north_book(1000, [
-    finished(0, kilometre, 0),
-    finished(7, kilometre, 0),
-    finished(14, kilometre, 20),
-  ])
-
-  expect estimates(book, 14) == ["10.1 0.0"]
 }
 
 type Steps = Int where 0 <= it <= 30
