@@ -205,32 +205,6 @@ test "no bags up to the day of the first clearing count toward a rate" (
   )
 }
 
-// With no rate known for either, the one that has never been cleaned can't be the cleaner.
-test "unvisited bank gets no less of a report than bank that was cleared once" (
-  walks: List<Walk>,
-  notices: List<Notice>,
-  last: Walk,
-) {
-  date = samples.start_of(last.period)
-  before = Survey.of(samples.generated_book(walks, notices), date)
-  empty = Survey.of(samples.generated_book(walks + [Walk { ..last, hundredths: 0 }], notices), date)
-  var on_unvisited = List<F64>(), on_cleared = List<F64>()
-  for at, part in Survey.of(samples.generated_book(walks + [last], notices), date).parts {
-    if not last.place.stretch().contains(part.stretch) { continue }
-    bags_a_cell = F64(part.collected - empty.parts[at].collected) / (part.metres() / 100.0)
-    was = part_at(before, part.stretch)
-    if was.condition is :unknown { on_unvisited.push(bags_a_cell) }
-    if was.condition is :cleared(_) and was.refill.learned_rate() is none {
-      on_cleared.push(bags_a_cell)
-    }
-  }
-
-  // Each share is rounded to a hundredth.
-  if on_unvisited.min() is some(least) and on_cleared.max() is some(most) {
-    expect least > most - 0.02
-  }
-}
-
 type FewMetres = Int where 1 <= it <= 100
 
 // The bags that are expected on a kilometre that nobody has visited.

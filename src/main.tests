@@ -172,72 +172,6 @@ test "anyone who has time is sent to the open bank that's been unseen longest" w
   })
 }
 
-test "a second crew that goes 3 m farther doesn't make a heap there" with scenarios {
-  entries = [
-    "bank north 1500",
-    "cleanup north 0-1500 36 finished --date 2026-01-03",
-    "cleanup north 0-1000 12 finished --date 2026-01-31",
-    "cleanup north 0-1003 12 finished --date 2026-01-31",
-  ]
-
-  with_entries(entries, () => {
-    expect litter("status --date 2026-02-28") == """
-      Stretch          State    Last cleared  Refill  Waiting  Collected  Notes
-      north 0-1000     cleared  2026-01-31       6.0     23.9      47.88
-      north 1000-1003  cleared  2026-01-31       9.7      0.1       0.19
-      north 1003-1500  cleared  2026-01-03         ?    ~21.8      11.93
-
-      Collected up to 2026-02-28: 60 bags.
-      Refill is in bags per km per week. ~ marks a guess, until a part is cleared twice.
-      """
-  })
-}
-
-test "a walk just past bank that was once found empty doesn't make a heap there" with scenarios {
-  entries = [
-    "bank north 1500",
-    "cleanup north 0-1500 30 finished --date 2026-01-03",
-    "cleanup north 0-1000 0 finished --date 2026-01-10",
-    "cleanup north 1000-1500 12 finished --date 2026-01-10",
-    "cleanup north 0-1020 24 finished --date 2026-02-07",
-  ]
-
-  with_entries(entries, () => {
-    expect litter("status --date 2026-03-07") == """
-      Stretch          State    Last cleared  Refill  Waiting  Collected  Notes
-      north 0-1000     cleared  2026-02-07       4.4     17.7      41.65
-      north 1000-1020  cleared  2026-02-07      28.4      2.3       3.23
-      north 1020-1500  cleared  2026-01-10      24.0     92.2      21.12
-
-      Collected up to 2026-03-07: 66 bags.
-      Refill is in bags per km per week. ~ marks a guess, until a part is cleared twice.
-      """
-  })
-}
-
-test "a surplus is shared by calendar days, and most goes to unvisited bank" with scenarios {
-  entries = [
-    "bank north 1500",
-    "cleanup north 0-400 8 finished --date 2026-09-05",
-    "cleanup north 400-900 10 finished --date 2026-10-31",
-    "cleanup north 0-1200 60 finished --date 2026-11-07",
-    "flood north 0-400 --date 2026-10-01 --until 2026-10-02",
-  ]
-
-  with_entries(entries, () => {
-    expect litter("status --date 2026-11-21") == """
-      Stretch          State    Last cleared  Refill  Waiting  Collected  Notes
-      north 0-400      cleared  2026-11-07       5.4      4.4      36.92
-      north 400-900    cleared  2026-11-07       7.3      7.3      13.67
-      north 900-1200   cleared  2026-11-07         ?     ~3.2      27.41
-      north 1200-1500  unknown
-
-      Collected up to 2026-11-21: 78 bags.
-      Refill is in bags per km per week. ~ marks a guess, until a part is cleared twice.
-      """
-  })
-}
-
 const heaps: [Str] = [
   "bank north 1000",
   "cleanup north 0-1000 2 finished --date 2026-12-01",

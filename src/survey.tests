@@ -2,7 +2,6 @@ import ./testing/samples {
   Haul, Mark, Notice, Period, Place, Side, Walk, day, finished, flood, north, north_book,
   unfinished,
 }
-import ./testing/surveys { estimates }
 
 test "each part remembers when it was last cleared" {
   book = north_book(1000, [
@@ -60,29 +59,6 @@ test "a metre's condition matches its own history" (
   expect parts[0].condition.last_visit() == visited
   expect parts[0].condition.last_cleared() == cleared
   expect (parts[0].condition is :cleared(_)) == is_finished
-}
-
-test "a shared report goes mostly to the part that refills faster" {
-  book = north_book(2000, [
-    finished(0, north(0, 2000), 0),
-    finished(7, north(0, 1000), 30),
-    finished(7, north(1000, 2000), 10),
-    finished(14, north(0, 2000), 40),
-  ])
-
-  expect estimates(book, 21) == ["30.0 30.0", "10.0 10.0"]
-}
-
-test "one empty first visit doesn't make all unvisited bank count as clean" {
-  book = north_book(2000, [finished(0, north(0, 100), 0), finished(7, north(0, 2000), 40)])
-  expect Survey.of(book, day(7)).parts.map(part => "{part.collected}") == ["0.52", "39.48"]
-  expect estimates(book, 14) == ["5.2 0.5", "? 9.5"]
-}
-
-test "after a long empty first visit, unvisited bank still counts as having refilled" {
-  book = north_book(10000, [finished(0, north(0, 9000), 0), finished(7, north(0, 10000), 40)])
-  expect Survey.of(book, day(7)).parts.map(part => "{part.collected}") == ["36.00", "4.00"]
-  expect estimates(book, 14) == ["4.0 36.0", "? 4.3"]
 }
 
 type Steps = Int where 0 <= it <= 30

@@ -1,0 +1,121 @@
+// How a report is shared among the parts that its crew walked.
+import server/scenarios
+import ./survey { Survey }
+import ./testing/commands { litter, with_entries }
+import ./testing/samples { Notice, Walk, day, finished, north, north_book }
+import ./testing/surveys { estimates, part_at }
+
+test "a shared report goes mostly to the part that refills faster" {
+  book = north_book(2000, [
+    finished(0, north(0, 2000), 0),
+    finished(7, north(0, 1000), 30),
+    finished(7, north(1000, 2000), 10),
+    finished(14, north(0, 2000), 40),
+  ])
+
+  expect estimates(book, 21) == ["30.0 30.0", "10.0 10.0"]
+}
+
+test "one empty first visit doesn't make all unvisited bank count as clean" {
+  book = north_book(2000, [finished(0, north(0, 100), 0), finished(7, north(0, 2000), 40)])
+  expect Survey.of(book, day(7)).parts.map(part => "{part.collected}") == ["0.52", "39.48"]
+  expect estimates(book, 14) == ["5.2 0.5", "? 9.5"]
+}
+
+test "after a long empty first visit, unvisited bank still counts as having refilled" {
+  book = north_book(10000, [finished(0, north(0, 9000), 0), finished(7, north(0, 10000), 40)])
+  expect Survey.of(book, day(7)).parts.map(part => "{part.collected}") == ["36.00", "4.00"]
+  expect estimates(book, 14) == ["4.0 36.0", "? 4.3"]
+}
+
+test "a second crew that goes 3 m farther doesn't make a heap there" with scenarios {
+  entries = [
+    "bank north 1500",
+    "cleanup north 0-1500 36 finished --date 2026-01-03",
+    "cleanup north 0-1000 12 finished --date 2026-01-31",
+    "cleanup north 0-1003 12 finished --date 2026-01-31",
+  ]
+
+  with_entries(entries, () => {
+    expect litter("status --date 2026-02-28") == """
+      Stretch          State    Last cleared  Refill  Waiting  Collected  Notes
+      north 0-1000     cleared  2026-01-31       6.0     23.9      47.88
+      north 1000-1003  cleared  2026-01-31       9.7      0.1       0.19
+      north 1003-1500  cleared  2026-01-03         ?    ~21.8      11.93
+
+      Collected up to 2026-02-28: 60 bags.
+      Refill is in bags per km per week. ~ marks a guess, until a part is cleared twice.
+      """
+  })
+}
+
+test "a walk just past bank that was once found empty doesn't make a heap there" with scenarios {
+  entries = [
+    "bank north 1500",
+    "cleanup north 0-1500 30 finished --date 2026-01-03",
+    "cleanup north 0-1000 0 finished --date 2026-01-10",
+    "cleanup north 1000-1500 12 finished --date 2026-01-10",
+    "cleanup north 0-1020 24 finished --date 2026-02-07",
+  ]
+
+  with_entries(entries, () => {
+    expect litter("status --date 2026-03-07") == """
+      Stretch          State    Last cleared  Refill  Waiting  Collected  Notes
+      north 0-1000     cleared  2026-02-07       4.4     17.7      41.65
+      north 1000-1020  cleared  2026-02-07      28.4      2.3       3.23
+      north 1020-1500  cleared  2026-01-10      24.0     92.2      21.12
+
+      Collected up to 2026-03-07: 66 bags.
+      Refill is in bags per km per week. ~ marks a guess, until a part is cleared twice.
+      """
+  })
+}
+
+test "a surplus is shared by calendar days, and most goes to unvisited bank" with scenarios {
+  entries = [
+    "bank north 1500",
+    "cleanup north 0-400 8 finished --date 2026-09-05",
+    "cleanup north 400-900 10 finished --date 2026-10-31",
+    "cleanup north 0-1200 60 finished --date 2026-11-07",
+    "flood north 0-400 --date 2026-10-01 --until 2026-10-02",
+  ]
+
+  with_entries(entries, () => {
+    expect litter("status --date 2026-11-21") == """
+      Stretch          State    Last cleared  Refill  Waiting  Collected  Notes
+      north 0-400      cleared  2026-11-07       5.4      4.4      36.92
+      north 400-900    cleared  2026-11-07       7.3      7.3      13.67
+      north 900-1200   cleared  2026-11-07         ?     ~3.2      27.41
+      north 1200-1500  unknown
+
+      Collected up to 2026-11-21: 78 bags.
+      Refill is in bags per km per week. ~ marks a guess, until a part is cleared twice.
+      """
+  })
+}
+
+// With no rate known for either, the one that has never been cleaned can't be the cleaner.
+test "unvisited bank gets no less of a report than bank that was cleared once" (
+  walks: List<Walk>,
+  notices: List<Notice>,
+  last: Walk,
+) {
+  date = samples.start_of(last.period)
+  before = Survey.of(samples.generated_book(walks, notices), date)
+  empty = Survey.of(samples.generated_book(walks + [Walk { ..last, hundredths: 0 }], notices), date)
+  var on_unvisited = List<F64>(), on_cleared = List<F64>()
+  for at, part in Survey.of(samples.generated_book(walks + [last], notices), date).parts {
+    if not last.place.stretch().contains(part.stretch) { continue }
+    bags_a_cell = F64(part.collected - empty.parts[at].collected) / (part.metres() / 100.0)
+    was = part_at(before, part.stretch)
+    if was.condition is :unknown { on_unvisited.push(bags_a_cell) }
+    if was.condition is :cleared(_) and was.refill.learned_rate() is none {
+      on_cleared.push(bags_a_cell)
+    }
+  }
+
+  // Each share is rounded to a hundredth.
+  if on_unvisited.min() is some(least) and on_cleared.max() is some(most) {
+    expect least > most - 0.02
+  }
+}
