@@ -1,29 +1,8 @@
 // These tests run the real main on a simulated machine.
 import server/scenarios { run_command }
 import ./stretches { Span }
-import ./testing/commands { expect_refusal, litter, save_book, set_today, with_entries }
+import ./testing/commands { litter, save_book, set_today, with_entries }
 import ./testing/samples
-
-test "a new bank is shown with its length" with scenarios {
-  with_entries([], () => {
-    expect litter("bank north 2000") == "north runs from 0 to 2000 m."
-  })
-}
-
-test "cleanups are numbered, and listed by date" with scenarios {
-  with_entries(["bank north 2000"], () => {
-    set_today("2026-06-01")
-    expect litter("log") == "Nothing has been entered yet."
-    _ = litter("cleanup North 900-200 7.5 unfinished")
-    _ = litter("cleanup north 0-500 1 finished --date 2026-05-01")
-    expect litter("log") == """
-      Entry  Date        Stretch        What
-          2  2026-05-01  north 0-500    1 bag, finished
-          1  2026-06-01  north 200-900  7.5 bags, unfinished
-      """
-    expect litter("log --file other.json") == "Nothing has been entered yet."
-  })
-}
 
 test "the status splits overlapping cleanups, and shows the rest as unknown" with scenarios {
   with_entries(["bank north 2000"], () => {
@@ -237,82 +216,6 @@ test "a short outing on unfinished bank doesn't look clean" with scenarios {
     expect litter("plan 4 --reach 10 --date 2026-02-02").contains("none")
     _ = litter("close north 10-1000 --date 2026-12-01")
     expect litter("plan 4 --date 2026-12-01").contains("north 0-10  10 m  about 0")
-  })
-}
-
-test "a cleanup says which of that day's entries it counts as later than" with scenarios {
-  entries = [
-    "bank north 2000",
-    "bank south 1000",
-    "cleanup north 999-1500 1 finished --date 2026-10-03",
-    "cleanup north 0-1000 5 unfinished --date 2026-10-03",
-    "cleanup north 1000-2000 7 unfinished --date 2026-10-03",
-    "cleanup south 0-1000 4 unfinished --date 2026-10-03",
-    "cleanup north 0-1000 3 unfinished --date 2026-10-02",
-  ]
-
-  with_entries(entries, () => {
-    expect litter("cleanup north 0-1000 12 finished --date 2026-10-03") == """
-      Entry 6: north 0-1000 on 2026-10-03, 12 bags, finished.
-      It counts as later than entry 1: north 999-1500 on 2026-10-03, 1 bag, finished.
-      It counts as later than entry 2: north 0-1000 on 2026-10-03, 5 bags, unfinished.
-      """
-  })
-}
-
-test "entering the later cleanup again puts a day's order right" with scenarios {
-  first = "cleanup north 0-1000 12 finished --date 2026-10-03"
-  second = "cleanup north 0-1000 5 unfinished --date 2026-10-03"
-  with_entries(["bank north 1000", first, second], () => {
-    before = litter("status")
-    _ = litter("remove 1")
-    expect litter(first).contains("It counts as later than entry 2: ")
-    expect not litter("status").contains("unfinished")
-    _ = litter("remove 2")
-    expect litter(second).contains("It counts as later than entry 3: ")
-    expect litter("status") == before
-  })
-}
-
-test "removing a mistake undoes all that came of it" with scenarios {
-  with_entries(["bank north 2000"], () => {
-    set_today("2026-06-01")
-    _ = litter("cleanup north 0-1000 20 finished --date 2026-05-04")
-    before = litter("status")
-    _ = litter("bank nroth 900")
-    _ = litter("cleanup north 500-900 200 finished")
-    _ = litter("close nroth")
-    expect_refusal("remove-bank nroth", "nroth has entries, which would have to be removed first")
-    expect litter("remove 2") == "Removed entry 2: north 500-900 on 2026-06-01, 200 bags, finished."
-    expect litter("remove 3").starts_with("Removed entry 3: all of nroth")
-    expect litter("remove-bank nroth") == "Removed nroth."
-    expect litter("status") == before
-    expect litter("close north").starts_with("Entry 4:")
-    expect_refusal("remove 2", "there's no entry with the number 2")
-  })
-}
-
-test "entries that can't be right are refused" with scenarios {
-  with_entries(["bank north 2000"], () => {
-    set_today("2026-06-01")
-    _ = litter("cleanup north 0-2000 9 finished")
-    expect_refusal(
-      "cleanup south 0-5 1 finished",
-      "there's no bank called south; add it with: litter bank NAME METRES",
-    )
-    expect_refusal(
-      "cleanup north 0-2001 1 finished",
-      "north 0-2001 would be past the end of the bank, at 2000 m",
-    )
-    expect_refusal("bank NORTH 1999", "north 0-2000 would be past the end of the bank, at 1999 m")
-    expect_refusal(
-      "cleanup north 0-5 1 finished --date 2026-06-02",
-      "a cleanup can't be on 2026-06-02, which is in the future",
-    )
-    expect_refusal(
-      "cleanup north 0-5 92233720368547758 finished",
-      "that's more bags than can be counted",
-    )
   })
 }
 

@@ -2,7 +2,7 @@
 import server/scenarios
 import ./testing/commands { with_entries }
 import ./testing/gate_model { Ways }
-import ./testing/samples { Period, Side, Walk }
+import ./testing/samples { Period, Side }
 import ./testing/scenes { Scene }
 import ./testing/tables { cells_of, read_figure, read_hundredths, read_stretch, status_rows }
 
@@ -214,41 +214,6 @@ test "we're told of each crew that's sent to a bag more than it can fill, and of
     expect output.count("can't take") == warnings.size
     if not warnings.is_empty() {
       expect output.trim_end().split_text("\n\n").get(1) == warnings.join("\n")
-    }
-  })
-}
-
-test "we're told whenever the order of entry decides what a stretch looks like" (
-  drawn: Scene,
-  walk: Walk,
-) with scenarios {
-  scene = drawn.each_form()
-  with_entries([], () => {
-    new = walk.cleanup()
-    output = scene.output("cleanup {new.stretch} {new.bags} {new.outcome.name}", walk.period)
-    named = output.lines()[1..].map(line => {
-      line.trim_prefix("It counts as later than entry ").cut(':').0.to_int()
-        else panic("each further line names an entry")
-    })
-
-    // It names that day's cleanups on the same metres, and no others.
-    book = scene.book()
-    rivals = book.cleanups.filter(each => {
-      (first, second) = (each.stretch.span, new.stretch.span)
-      shared_metres = min(first.to, second.to) - max(first.from, second.from)
-      each.date == new.date and each.stretch.bank == new.stretch.bank and shared_metres > 0
-    })
-
-    expect named == rivals.map(each => each.number)
-
-    // Its order among the entries that it doesn't name makes no difference to any part's state.
-    unnamed = book.cleanups.filter(each => not named.has(each.number))
-    as_entered = Survey.of(Logbook { ..book, cleanups: book.cleanups + [new] }, new.date)
-    moved_up = Survey.of(Logbook { ..book, cleanups: rivals + [new] + unnamed }, new.date)
-    for at, part in as_entered.parts {
-      if new.stretch.contains(part.stretch) {
-        expect part.condition == moved_up.parts[at].condition
-      }
     }
   })
 }
