@@ -88,6 +88,30 @@ test "a second visit a day or two later doesn't set a part's rate" with scenario
   })
 }
 
+test "a rate's 7 days are those that its bags are divided by" with scenarios {
+  entries = [
+    "bank north 700",
+    "bank south 700",
+    "cleanup north 0-700 10 finished --date 2026-10-03",
+    "cleanup north 0-700 12 finished --date 2026-10-06",
+    "cleanup north 0-700 16 finished --date 2026-10-10",
+    "cleanup south 0-700 10 finished --date 2026-10-03",
+    "cleanup south 0-700 11 finished --date 2026-10-06",
+    "flood south --date 2026-10-04 --until 2026-10-05",
+  ]
+
+  with_entries(entries, () => {
+    expect litter("status --date 2026-11-14") == """
+      Stretch      State    Last cleared  Refill  Waiting  Collected  Notes
+      north 0-700  cleared  2026-10-10      39.8    139.2      38.00
+      south 0-700  cleared  2026-10-06       3.3     13.0      21.00
+
+      Collected up to 2026-11-14: 59 bags.
+      Refill is in bags per km per week. ~ marks a guess, until a part is cleared twice.
+      """
+  })
+}
+
 const heap_at_a_weir: [Str] = ["bank weir 20", "cleanup weir 0-20 30 finished --date 2026-12-01"]
 
 test "a heap on one first visit doesn't shrink every check to a few metres" with scenarios {

@@ -230,6 +230,25 @@ test "of two gates with the same carry, the lower is named" with scenarios {
   })
 }
 
+test "anyone who has time is given no gate on a bank that has none" with scenarios {
+  entries = [
+    "bank north 600",
+    "bank south 250",
+    "cleanup north 0-600 12 finished --date 2026-11-14",
+    "gate north 600 Weir",
+  ]
+
+  with_entries(entries, () => {
+    expect litter("plan 5 --date 2026-12-12") == """
+      Outings for 2026-12-12
+      Crew  People  Stretch       Walk  Bags      Why          Gate
+         1       5  north 0-600  600 m  about 12  most litter  Weir
+
+      If anyone has time, south 0-250 is due for a check.
+      """
+  })
+}
+
 test "a plan answers, however large a gate's metre and the carry" (
   span: Span,
   carry: Carry,

@@ -76,6 +76,27 @@ test "a walk that's partly unvisited only gets a figure for the rest" with scena
   })
 }
 
+test "a crew that's too large for the litter goes on the check, and the rest collect"
+    with scenarios {
+  entries = [
+    "bank north 900",
+    "bank south 300",
+    "cleanup north 0-200 4 finished --date 2026-08-01",
+    "cleanup south 0-300 6 finished --date 2026-11-07",
+    "cleanup south 100-300 8 unfinished --date 2026-11-21",
+  ]
+
+  with_entries(entries, () => {
+    expect litter("plan 20 6 2 --date 2026-12-12") == """
+      Outings for 2026-12-12
+      Crew  People  Stretch        Walk  Bags                          Why
+         1      20  north 0-900   900 m  about 19, plus 700 m unknown  not checked lately
+         2       6  south 20-300  280 m  about 18                      most litter
+         3       2  south 0-20     20 m  about 1                       most litter
+      """
+  })
+}
+
 const clean_north_and_unvisited_south: [Str] = [
   "bank north 6000",
   "bank south 300",

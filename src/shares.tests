@@ -94,6 +94,34 @@ test "a surplus is shared by calendar days, and most goes to unvisited bank" wit
   })
 }
 
+test "a part that was found empty gets a trace of a report with no surplus" with scenarios {
+  entries = [
+    "bank north 2000",
+    "bank south 700",
+    "cleanup north 0-2000 40 finished --date 2026-09-05",
+    "cleanup north 0-1000 0 finished --date 2026-09-12",
+    "cleanup north 1000-2000 2 finished --date 2026-09-12",
+    "cleanup north 0-2000 12 finished --date 2026-11-07",
+    "cleanup south 0-700 7 finished --date 2026-10-03",
+    "flood south 0-300 --date 2026-10-10",
+    "flood south --date 2026-11-10 --until 2026-11-11",
+    "flood south --date 2026-12-01 --until 2026-12-02",
+  ]
+
+  with_entries(entries, () => {
+    expect litter("status --date 2026-12-12") == """
+      Stretch          State    Last cleared  Refill  Waiting  Collected  Notes
+      north 0-1000     cleared  2026-11-07       0.1      0.3      20.55
+      north 1000-2000  cleared  2026-11-07       1.5      7.4      33.45
+      south 0-300      cleared  2026-10-03         ?     ~6.6       3.00  flooded until further notice (entry 6)
+      south 300-700    cleared  2026-10-03         ?    ~11.5       4.00  2 floods since the last visit
+
+      Collected up to 2026-12-12: 61 bags.
+      Refill is in bags per km per week. ~ marks a guess, until a part is cleared twice.
+      """
+  })
+}
+
 // With no rate known for either, the one that has never been cleaned can't be the cleaner.
 test "unvisited bank gets no less of a report than bank that was cleared once" (
   walks: List<Walk>,

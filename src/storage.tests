@@ -123,3 +123,29 @@ test "an edit by hand can't put an entry off its bank" with scenarios {
     expect_damage(each("status", "plan 4"))
   })
 }
+
+const range_written_backward = `{"banks": [{"name": "north", "length": 2000}], "cleanups": [{"number": 1, "date": "2026-11-07", "stretch": {"bank": "north", "span": "900-200"}, "bags": 7.5, "outcome": "unfinished"}, {"number": 2, "date": "2026-10-03", "stretch": {"bank": "north", "span": "0-500"}, "bags": 1, "outcome": "finished"}], "closures": [{"number": 3, "cause": "flooded", "bank": "north", "first_day": "2026-10-10", "last_day": "2026-10-12"}, {"number": 4, "cause": "closed", "bank": "north", "span": "0-400", "first_day": "2026-11-07"}], "last_number": 4, "gates": [{"bank": "north", "metre": 900, "name": "Weir"}]}`
+
+test "a range in the file may be either way round" with scenarios {
+  with_entries([], () => {
+    save_text(range_written_backward)
+    expect litter("log") == """
+      Entry  Date        Stretch        What
+          2  2026-10-03  north 0-500    1 bag, finished
+          3  2026-10-10  all of north   flooded until 2026-10-12
+          1  2026-11-07  north 200-900  7.5 bags, unfinished
+          4  2026-11-07  north 0-400    closed until further notice
+      """
+    expect litter("end 3") == "Entry 3: all of north from 2026-10-10, flooded until 2026-10-12."
+    expect litter("remove 1")
+      == "Removed entry 1: north 200-900 on 2026-11-07, 7.5 bags, unfinished."
+  })
+}
+
+test "a range in the file can't name a gate" with scenarios {
+  with_entries([], () => {
+    save_text(range_written_backward)
+    edit_by_hand("900-200", "200-Weir")
+    expect_damage("log", "must be two different distances in metres")
+  })
+}
