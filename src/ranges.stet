@@ -1,4 +1,5 @@
-// A range as someone types it, where either end may be a gate. Only its metres are kept.
+// A range as someone types it, where either end may be a gate. Only its metres are kept, as a
+// Span, which has a stricter reader of its own for the saved file.
 import ./logbook { GateName, Logbook, Refusal }
 import ./stretches { Metres, Span }
 

@@ -11,10 +11,13 @@ pub Span is Shown {
   fn text(self) -> Text { "{@from}-{@to}" }
 }
 
+// This reads the spans in a saved file, and ranges.stet reads what's typed. A file only has metres,
+// so that moving a gate can't change an entry. A gate's name there is damage.
 pub Span is FromText {
+  // This is the reason that's given when such a file is reported as damaged.
   misfit = "must be two different distances in metres, such as 200-900"
 
-  // A crew may walk either way, so 900-200 is the same span as 200-900.
+  // We save the lower end first, but a file that was edited by hand may have 900-200 for 200-900.
   fn read(text: Str) -> Span? {
     (first, second) = text.cut('-')
     start = try read_metres(first)
