@@ -88,7 +88,7 @@ spec fn passes_none_over(
 
 spec fn meets_longest_unseen(check: Stretch, free: [Piece]) -> Bool {
   every piece in free {
-    if piece.neglect > 365 { routes.meets_at_least(check, free, piece.neglect) }
+    if piece.neglect > 365 { free_bank.meets_at_least(check, free, piece.neglect) }
   }
 }
 
@@ -150,7 +150,7 @@ spec fn is_free(free: [Piece], bank: Text, metre: Int, days_unseen: Int) -> Bool
 // Whether one entrance serves all of each walk that these pieces allow.
 spec fn are_served(pieces: [Piece], ways: Access) -> Bool {
   every walk: Stretch {
-    if routes.is_in_bounds(walk, pieces) {
+    if free_bank.is_in_bounds(walk, pieces) {
       any entrance in ways.entrances { entrance.served.contains(walk) }
     }
   }

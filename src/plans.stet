@@ -3,8 +3,9 @@ part plan_rules
 
 import time { Date }
 import ./access { Access, Carry, is_listed, is_open, is_way_in }
+import ./free_bank { Piece }
 import ./logbook { Closure, Gate, Logbook }
-import ./routes { Capacity, Goal, Piece, Reach, Route, thousandths }
+import ./routes { Capacity, Goal, Reach, Route, thousandths }
 import ./stretches { Stretch }
 import ./survey { Condition, Part, Survey }
 
@@ -113,7 +114,7 @@ pub fn plan(book: Logbook, date: Date, crews: Crews) -> Plan {
   collectors = crews.sizes.size - checks_due(crews.sizes.size, survey.days_out)
   ways = Access.of(book, date, crews.carry)
   var free = served_pieces(survey, ways), outings = List<Outing>()
-  spec is_due = routes.has_neglect(free)
+  spec is_due = free_bank.has_neglect(free)
   prove every part in survey.parts {
     if is_overdue(part, date) and is_open(part.stretch, book, date) {
       is_accounted_for(part.stretch, neglect(part.condition, survey), outings, free, ways.no_way_in)
@@ -123,12 +124,12 @@ pub fn plan(book: Logbook, date: Date, crews: Crews) -> Plan {
   prove if has_overdue(survey, book, ways.no_way_in) { is_due }
 
   for rank, crew in largest_first {
-    invariant every closure in survey.closures { routes.avoids(free, closure.stretch()) }
+    invariant every closure in survey.closures { free_bank.avoids(free, closure.stretch()) }
     invariant every outing in outings {
       stretch = outing.route.stretch
       is_open(stretch, book, date)
         and stretch.span.length() <= crews.reach
-        and routes.avoids(free, stretch)
+        and free_bank.avoids(free, stretch)
     }
 
     invariant are_served(free, ways)
@@ -139,7 +140,7 @@ pub fn plan(book: Logbook, date: Date, crews: Crews) -> Plan {
     invariant every piece in free { is_surveyed(piece, survey) }
     invariant every outing in outings { fits_crew(outing, crews, survey) }
     invariant if is_due {
-      (rank <= collectors and routes.has_neglect(free))
+      (rank <= collectors and free_bank.has_neglect(free))
         or any outing in outings { meets_overdue(outing.route.stretch, survey) }
     }
 
@@ -162,18 +163,18 @@ pub fn plan(book: Logbook, date: Date, crews: Crews) -> Plan {
       }
     }
 
-    invariant if routes.has_neglect(free) {
+    invariant if free_bank.has_neglect(free) {
       every done in largest_first[..rank] { has_outing(outings, done) }
     }
 
     wanted: Goal = if rank < collectors { :collect } else { :check }
     (goal, route) = choose(free, crews.capacity(crew), wanted) else continue
-    prove if routes.meets_neglect(route.stretch, free) { meets_overdue(route.stretch, survey) }
+    prove if free_bank.meets_neglect(route.stretch, free) { meets_overdue(route.stretch, survey) }
     if goal is :check {
       proof longest_passes_none_over(route.stretch, outings, free, survey, book, ways.no_way_in)
     }
 
-    free = routes.without(free, route.stretch)
+    free = free_bank.without(free, route.stretch)
     has_unfinished = survey.parts.any(part => {
       part.condition is :unfinished(_, _) and part.stretch.overlaps(route.stretch)
     })
@@ -181,7 +182,7 @@ pub fn plan(book: Logbook, date: Date, crews: Crews) -> Plan {
     outings.push(Outing { crew, goal, route, gate: ways.gate_for(route.stretch), has_unfinished })
   }
 
-  prove if routes.has_neglect(free) {
+  prove if free_bank.has_neglect(free) {
     every crew in 0..crews.sizes.size { largest_first.has(crew) and has_outing(outings, crew) }
   }
 
@@ -217,14 +218,14 @@ fn checks_due(crews: Size, days_out: Size) -> Int {
 // more.
 fn choose(free: [Piece], capacity: Capacity, wanted: Goal) -> (Goal, Route)? {
   claim if result is some((_, route)) { routes.is_allowed(route, free, capacity) }
-  claim if result is some((_, route)) { routes.is_in_bounds(route.stretch, free) }
+  claim if result is some((_, route)) { free_bank.is_in_bounds(route.stretch, free) }
   claim if result is some((_, route)) { routes.is_sized(route, free, capacity) }
   claim if result is some((_, route)) { routes.admits_unknown(route, free) }
-  claim if routes.has_neglect(free) {
+  claim if free_bank.has_neglect(free) {
     result is some((goal, _)) and (wanted is :collect or goal is :check)
   }
 
-  claim if result is some((:check, route)) { routes.meets_neglect(route.stretch, free) }
+  claim if result is some((:check, route)) { free_bank.meets_neglect(route.stretch, free) }
   claim if result is some((:check, route)) { meets_longest_unseen(route.stretch, free) }
 
   fullest = best_collection(free, capacity) else return (:check, try best_check(free, capacity))
@@ -247,16 +248,16 @@ fn best_collection(free: [Piece], capacity: Capacity) -> Route? {
 // A long walk outweighs a short one, however long that has waited. So once any bank is over a year
 // unseen, a check has to include some of the longest unseen.
 fn best_check(free: [Piece], capacity: Capacity) -> Route? {
-  claim (result is not none) == routes.has_neglect(free)
+  claim (result is not none) == free_bank.has_neglect(free)
   claim if result is some(route) {
     routes.is_allowed(route, free, capacity)
-      and routes.is_in_bounds(route.stretch, free)
+      and free_bank.is_in_bounds(route.stretch, free)
       and routes.is_sized(route, free, capacity)
       and routes.admits_unknown(route, free)
   }
 
   claim if result is some(route) {
-    routes.meets_neglect(route.stretch, free) and meets_longest_unseen(route.stretch, free)
+    free_bank.meets_neglect(route.stretch, free) and meets_longest_unseen(route.stretch, free)
   }
 
   route = try routes.best(free, capacity, :check)
@@ -284,7 +285,7 @@ fn neglect(condition: Condition, survey: Survey) -> Size {
 
 // The open bank that crews can get to.
 fn served_pieces(survey: Survey, ways: Access) -> List<Piece> {
-  claim every closure in survey.closures { routes.avoids(result, closure.stretch()) }
+  claim every closure in survey.closures { free_bank.avoids(result, closure.stretch()) }
   claim every piece in result { is_surveyed(piece, survey) }
   claim are_served(result, ways)
   claim every part in survey.parts {
@@ -298,11 +299,11 @@ fn served_pieces(survey: Survey, ways: Access) -> List<Piece> {
     }
   }
 
-  routes.within(open_pieces(survey), ways.entrances.map(each => each.served))
+  free_bank.within(open_pieces(survey), ways.entrances.map(each => each.served))
 }
 
 fn open_pieces(survey: Survey) -> List<Piece> {
-  claim every closure in survey.closures { routes.avoids(result, closure.stretch()) }
+  claim every closure in survey.closures { free_bank.avoids(result, closure.stretch()) }
   claim every piece in result { is_surveyed(piece, survey) }
   claim every part in survey.parts {
     is_closed = any closure in survey.closures { closure.stretch().overlaps(part.stretch) }

@@ -1,18 +1,8 @@
 // Finds the best unbroken walk for one crew, over the bank that's still free.
+import ./free_bank {
+  Piece, avoids, cut_at_ends, has_at_least, is_in_bounds, meets_at_least, meets_neglect,
+}
 import ./stretches { Span, Stretch }
-
-// Free bank with its litter spread evenly. Lists of these are in order along each bank.
-pub data Piece {
-  stretch: Stretch,
-  density: F64,  // In bags a metre. On unvisited bank it's a guess, which only sizes the walk.
-  is_visited: Bool,
-  neglect: Size = 0,  // How badly each metre needs checking. It's 0 if someone has been lately.
-  bounds: Span = Span { from: 0, to: Int.max_value() },  // For any walk that begins on this piece.
-}
-
-pub spec fn avoids(pieces: [Piece], other: Stretch) -> Bool {
-  every piece in pieces { not piece.stretch.overlaps(other) }
-}
 
 pub type Reach = Int where it >= 1, "must be at least 1 metre"
 
@@ -60,16 +50,6 @@ pub spec fn is_allowed(route: Route, pieces: [Piece], capacity: Capacity) -> Boo
   }
 }
 
-// Whether a walk could begin on this piece, at either end of the walk, and stay in bounds.
-spec fn Piece.allows(self, walk: Stretch) -> Bool {
-  (@stretch.holds(walk.bank, walk.span.from) and walk.span.to <= @bounds.to)
-    or (@stretch.holds(walk.bank, walk.span.to - 1) and @bounds.from <= walk.span.from)
-}
-
-pub spec fn is_in_bounds(walk: Stretch, pieces: [Piece]) -> Bool {
-  any piece in pieces { piece.allows(walk) }
-}
-
 // Rounding is only proved harmless for numbers that aren't negative or absurdly large.
 pub spec fn is_amount(bags: F64) -> Bool { 0.0 <= bags <= 1e30 }
 
@@ -89,22 +69,6 @@ spec fn has_amounts(pieces: [Piece], capacity: Capacity) -> Bool {
   is_amount(capacity.bags) and every piece in pieces { is_amount(piece.density) }
 }
 
-pub spec fn has_neglect(pieces: [Piece]) -> Bool {
-  any piece in pieces { piece.neglect > 0 }
-}
-
-pub spec fn meets_neglect(stretch: Stretch, pieces: [Piece]) -> Bool {
-  any piece in pieces { piece.neglect > 0 and stretch.overlaps(piece.stretch) }
-}
-
-spec fn has_at_least(pieces: [Piece], least: Int) -> Bool {
-  any piece in pieces { piece.neglect > 0 and piece.neglect >= least }
-}
-
-pub spec fn meets_at_least(stretch: Stretch, pieces: [Piece], least: Int) -> Bool {
-  any piece in pieces { piece.neglect >= least and stretch.overlaps(piece.stretch) }
-}
-
 // Whether a route that's all on unvisited bank is tallied as that.
 pub spec fn admits_unknown(route: Route, pieces: [Piece]) -> Bool {
   route.tally.unvisited_metres == route.tally.metres
@@ -114,13 +78,13 @@ pub spec fn admits_unknown(route: Route, pieces: [Piece]) -> Bool {
 type Direction = up | down
 
 // The crew's reach is cut short, so that a walk that enters this piece at one end stays in bounds.
-fn Piece.limit(self, capacity: Capacity, direction: Direction) -> Capacity {
+fn Capacity.starting_on(self, piece: Piece, direction: Direction) -> Capacity {
   room = match direction {
-    :up => @bounds.to - @stretch.span.from
-    :down => @stretch.span.to - @bounds.from
+    :up => piece.bounds.to - piece.stretch.span.from
+    :down => piece.stretch.span.to - piece.bounds.from
   }
 
-  Capacity { ..capacity, metres: min(capacity.metres, room) }
+  Capacity { ..self, metres: min(@metres, room) }
 }
 
 // Returns none if no walk would find anything. Litter is even within a piece, so some best walk
@@ -157,7 +121,8 @@ pub fn best(free: [Piece], capacity: Capacity, goal: Goal, least_neglect: Size =
     }
 
     for direction in Direction.all {
-      tally = best_from(pieces, start, direction, pieces[start].limit(capacity, direction), goal)
+      limit = capacity.starting_on(pieces[start], direction)
+      tally = best_from(pieces, start, direction, limit, goal)
       if tally.worst_neglect < least_neglect { continue }
       if tally.is_better(chosen?.tally else Tally {}, capacity, goal) {
         route = Route { stretch: walked(pieces[start].stretch, direction, tally.metres), tally }
@@ -227,38 +192,6 @@ fn edge_walks(pieces: [Piece], capacity: Capacity, least_neglect: Size) -> List<
   }
 
   walks
-}
-
-// The same bank, with a piece ending wherever one of the others does.
-fn cut_at_ends(pieces: [Piece], others: [Stretch]) -> List<Piece> {
-  claim every piece in result {
-    any whole in pieces { piece.is_cut_from(whole) }
-  }
-
-  claim every whole in pieces {
-    any piece in result { piece.neglect == whole.neglect }
-  }
-
-  claim every piece in result {
-    every other in others { not piece.stretch.straddles(other) }
-  }
-
-  claim every whole in pieces {
-    every metre: Int {
-      if whole.stretch.holds(whole.stretch.bank, metre) {
-        any piece in result {
-          piece.is_cut_from(whole) and piece.stretch.holds(whole.stretch.bank, metre)
-        }
-      }
-    }
-  }
-
-  var cut = List<Piece>()
-  for piece in pieces {
-    cut.append(stretches.split(piece.stretch, others).map(stretch => Piece { ..piece, stretch }))
-  }
-
-  cut
 }
 
 // The stretch that a walk covers, if it enters `first` at one end.
@@ -400,119 +333,4 @@ fn neighbour(pieces: [Piece], at: Int, direction: Direction) -> Int? {
   lower = pieces[min(at, next)].stretch
   upper = pieces[max(at, next)].stretch
   if lower.span.to == upper.span.from and lower.bank == upper.bank { next } else { none }
-}
-
-spec fn Piece.is_cut_from(self, whole: Piece) -> Bool {
-  whole.stretch.contains(@stretch) and identical(self, Piece { ..whole, stretch: @stretch })
-}
-
-// The same, whatever their bounds.
-spec fn Piece.is_some_of(self, whole: Piece) -> Bool {
-  @is_cut_from(Piece { ..whole, bounds: @bounds })
-}
-
-// The bank that's in the zones, with bounds that keep each walk inside one zone. A walk goes one
-// way, so it's in the zone that runs farthest that way from its first piece. So one search covers
-// all the zones, however much they overlap.
-pub fn within(pieces: [Piece], zones: [Stretch]) -> List<Piece> {
-  claim every walk: Stretch {
-    if is_in_bounds(walk, result) {
-      any zone in zones { zone.contains(walk) }
-    }
-  }
-
-  claim every piece in result {
-    any whole in pieces { piece.is_some_of(whole) }
-  }
-
-  // Nothing that's in a zone is given up.
-  claim every whole in pieces {
-    every metre: Int {
-      bank = whole.stretch.bank
-      if whole.stretch.holds(bank, metre) and any zone in zones { zone.holds(bank, metre) } {
-        any piece in result { piece.is_some_of(whole) and piece.stretch.holds(bank, metre) }
-      }
-    }
-  }
-
-  cut = cut_at_ends(pieces, zones)
-  var kept = List<Piece>()
-  for at, piece in cut {
-    invariant every done in cut[..at] {
-      is_outside = every zone in zones { not zone.overlaps(done.stretch) }
-      is_outside or any each in kept { identical(each, Piece { ..done, bounds: each.bounds }) }
-    }
-
-    bounds = bounds_of(piece.stretch, zones) else continue
-    kept.push(Piece { ..piece, bounds })
-  }
-
-  kept
-}
-
-// All that's covered by the zones that contain a stretch, if any do.
-fn bounds_of(stretch: Stretch, zones: [Stretch]) -> Span? {
-  claim (result is not none) == any zone in zones { zone.contains(stretch) }
-  claim if result is some(span) {
-    any zone in zones { zone.contains(stretch) and zone.span.from == span.from }
-  }
-
-  claim if result is some(span) {
-    any zone in zones { zone.contains(stretch) and zone.span.to == span.to }
-  }
-
-  around = zones.filter(zone => zone.contains(stretch))
-  lowest = try around.min_by(zone => zone.span.from)
-  highest = try around.max_by(zone => zone.span.to)
-  Span { from: lowest.span.from, to: highest.span.to }
-}
-
-// What's still free once a crew has been given `taken`.
-pub fn without(pieces: [Piece], taken: Stretch) -> List<Piece> {
-  claim avoids(result, taken)
-  claim every walk: Stretch {
-    if is_in_bounds(walk, result) { is_in_bounds(walk, pieces) }
-  }
-
-  claim every other: Stretch {
-    if avoids(pieces, other) { avoids(result, other) }
-  }
-
-  claim every piece in result {
-    any whole in pieces { piece.is_cut_from(whole) }
-  }
-
-  claim every piece in pieces {
-    piece.stretch.overlaps(taken) or any kept in result { identical(kept, piece) }
-  }
-
-  // Nothing else is given up.
-  claim every piece in pieces {
-    every metre: Int {
-      if piece.stretch.holds(piece.stretch.bank, metre)
-          and not taken.holds(piece.stretch.bank, metre) {
-        any kept in result {
-          kept.is_cut_from(piece) and kept.stretch.holds(piece.stretch.bank, metre)
-        }
-      }
-    }
-  }
-
-  var free = List<Piece>()
-  for piece in pieces {
-    if not piece.stretch.overlaps(taken) {
-      free.push(piece)
-      continue
-    }
-
-    span = piece.stretch.span
-    if span.from < taken.span.from { free.push(piece.cut(span.from, taken.span.from)) }
-    if taken.span.to < span.to { free.push(piece.cut(taken.span.to, span.to)) }
-  }
-
-  free
-}
-
-fn Piece.cut(self, from: Int, to: Int) -> Piece {
-  Piece { ..self, stretch: Stretch { bank: @stretch.bank, span: Span { from, to } } }
 }

@@ -1,3 +1,4 @@
+import ./free_bank { within, without }
 import ./testing/samples { north }
 
 fn piece(from: Int, to: Int, bags: F64) -> Piece {
@@ -48,10 +49,10 @@ test "a check ends once its crew is full, even with clean bank ahead" {
 test "a check that has to reach a heap ends on it, from whichever side" {
   heap = Piece { ..piece(100, 110, 900.0), neglect: 400 }
   beside = Piece { ..piece(0, 100, 0.0), neglect: 100 }
+  beyond = Piece { ..beside, stretch: north(110, 210) }
   capacity = Capacity { bags: 3.0, metres: 50 }
   expect best([beside, heap], capacity, :check, least_neglect: 400)?.stretch == north(51, 101)
-  expect best([heap, beside.cut(110, 210)], capacity, :check, least_neglect: 400)?.stretch
-    == north(109, 159)
+  expect best([heap, beyond], capacity, :check, least_neglect: 400)?.stretch == north(109, 159)
 }
 
 test "what's on each side of a crew's walk stays free" {

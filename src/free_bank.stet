@@ -1,0 +1,151 @@
+// The bank that crews can still be sent to, and how it's cut down as a plan is made.
+part free_bank_rules
+
+import ./stretches { Span, Stretch }
+
+// Free bank with its litter spread evenly. Lists of these are in order along each bank.
+pub data Piece {
+  stretch: Stretch,
+  density: F64,  // In bags a metre. On unvisited bank it's a guess, which only sizes the walk.
+  is_visited: Bool,
+  neglect: Size = 0,  // How badly each metre needs checking. It's 0 if someone has been lately.
+  bounds: Span = Span { from: 0, to: Int.max_value() },  // For any walk that begins on this piece.
+}
+
+fn Piece.cut(self, from: Int, to: Int) -> Piece {
+  Piece { ..self, stretch: Stretch { bank: @stretch.bank, span: Span { from, to } } }
+}
+
+// The same bank, with a piece ending wherever one of the others does.
+pub fn cut_at_ends(pieces: [Piece], others: [Stretch]) -> List<Piece> {
+  claim every piece in result {
+    any whole in pieces { piece.is_cut_from(whole) }
+  }
+
+  claim every whole in pieces {
+    any piece in result { piece.neglect == whole.neglect }
+  }
+
+  claim every piece in result {
+    every other in others { not piece.stretch.straddles(other) }
+  }
+
+  claim every whole in pieces {
+    every metre: Int {
+      if whole.stretch.holds(whole.stretch.bank, metre) {
+        any piece in result {
+          piece.is_cut_from(whole) and piece.stretch.holds(whole.stretch.bank, metre)
+        }
+      }
+    }
+  }
+
+  var cut = List<Piece>()
+  for piece in pieces {
+    cut.append(stretches.split(piece.stretch, others).map(stretch => Piece { ..piece, stretch }))
+  }
+
+  cut
+}
+
+// The bank that's in the zones, with bounds that keep each walk inside one zone. A walk goes one
+// way, so it's in the zone that runs farthest that way from its first piece. So one search covers
+// all the zones, however much they overlap.
+pub fn within(pieces: [Piece], zones: [Stretch]) -> List<Piece> {
+  claim every walk: Stretch {
+    if is_in_bounds(walk, result) {
+      any zone in zones { zone.contains(walk) }
+    }
+  }
+
+  claim every piece in result {
+    any whole in pieces { piece.is_some_of(whole) }
+  }
+
+  // Nothing that's in a zone is given up.
+  claim every whole in pieces {
+    every metre: Int {
+      bank = whole.stretch.bank
+      if whole.stretch.holds(bank, metre) and any zone in zones { zone.holds(bank, metre) } {
+        any piece in result { piece.is_some_of(whole) and piece.stretch.holds(bank, metre) }
+      }
+    }
+  }
+
+  cut = cut_at_ends(pieces, zones)
+  var kept = List<Piece>()
+  for at, piece in cut {
+    invariant every done in cut[..at] {
+      is_outside = every zone in zones { not zone.overlaps(done.stretch) }
+      is_outside or any each in kept { identical(each, Piece { ..done, bounds: each.bounds }) }
+    }
+
+    bounds = bounds_of(piece.stretch, zones) else continue
+    kept.push(Piece { ..piece, bounds })
+  }
+
+  kept
+}
+
+// All that's covered by the zones that contain a stretch, if any do.
+fn bounds_of(stretch: Stretch, zones: [Stretch]) -> Span? {
+  claim (result is not none) == any zone in zones { zone.contains(stretch) }
+  claim if result is some(span) {
+    any zone in zones { zone.contains(stretch) and zone.span.from == span.from }
+  }
+
+  claim if result is some(span) {
+    any zone in zones { zone.contains(stretch) and zone.span.to == span.to }
+  }
+
+  around = zones.filter(zone => zone.contains(stretch))
+  lowest = try around.min_by(zone => zone.span.from)
+  highest = try around.max_by(zone => zone.span.to)
+  Span { from: lowest.span.from, to: highest.span.to }
+}
+
+// What's still free once a crew has been given `taken`.
+pub fn without(pieces: [Piece], taken: Stretch) -> List<Piece> {
+  claim avoids(result, taken)
+  claim every walk: Stretch {
+    if is_in_bounds(walk, result) { is_in_bounds(walk, pieces) }
+  }
+
+  claim every other: Stretch {
+    if avoids(pieces, other) { avoids(result, other) }
+  }
+
+  claim every piece in result {
+    any whole in pieces { piece.is_cut_from(whole) }
+  }
+
+  claim every piece in pieces {
+    piece.stretch.overlaps(taken) or any kept in result { identical(kept, piece) }
+  }
+
+  // Nothing else is given up.
+  claim every piece in pieces {
+    every metre: Int {
+      if piece.stretch.holds(piece.stretch.bank, metre)
+          and not taken.holds(piece.stretch.bank, metre) {
+        any kept in result {
+          kept.is_cut_from(piece) and kept.stretch.holds(piece.stretch.bank, metre)
+        }
+      }
+    }
+  }
+
+  var free = List<Piece>()
+  for piece in pieces {
+    if not piece.stretch.overlaps(taken) {
+      free.push(piece)
+      continue
+    }
+
+    span = piece.stretch.span
+    if span.from < taken.span.from { free.push(piece.cut(span.from, taken.span.from)) }
+    if taken.span.to < span.to { free.push(piece.cut(taken.span.to, span.to)) }
+  }
+
+  free
+}

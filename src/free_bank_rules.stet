@@ -1,0 +1,41 @@
+// The terms that the claims about free bank use. None of this is in the built program.
+part of free_bank
+
+pub spec fn avoids(pieces: [Piece], other: Stretch) -> Bool {
+  every piece in pieces { not piece.stretch.overlaps(other) }
+}
+
+spec fn Piece.is_cut_from(self, whole: Piece) -> Bool {
+  whole.stretch.contains(@stretch) and identical(self, Piece { ..whole, stretch: @stretch })
+}
+
+// The same, whatever their bounds.
+spec fn Piece.is_some_of(self, whole: Piece) -> Bool {
+  @is_cut_from(Piece { ..whole, bounds: @bounds })
+}
+
+// Whether a walk could begin on this piece, at either end of the walk, and stay in bounds.
+spec fn Piece.allows(self, walk: Stretch) -> Bool {
+  (@stretch.holds(walk.bank, walk.span.from) and walk.span.to <= @bounds.to)
+    or (@stretch.holds(walk.bank, walk.span.to - 1) and @bounds.from <= walk.span.from)
+}
+
+pub spec fn is_in_bounds(walk: Stretch, pieces: [Piece]) -> Bool {
+  any piece in pieces { piece.allows(walk) }
+}
+
+pub spec fn has_neglect(pieces: [Piece]) -> Bool {
+  any piece in pieces { piece.neglect > 0 }
+}
+
+pub spec fn meets_neglect(stretch: Stretch, pieces: [Piece]) -> Bool {
+  any piece in pieces { piece.neglect > 0 and stretch.overlaps(piece.stretch) }
+}
+
+pub spec fn has_at_least(pieces: [Piece], least: Int) -> Bool {
+  any piece in pieces { piece.neglect > 0 and piece.neglect >= least }
+}
+
+pub spec fn meets_at_least(stretch: Stretch, pieces: [Piece], least: Int) -> Bool {
+  any piece in pieces { piece.neglect >= least and stretch.overlaps(piece.stretch) }
+}
