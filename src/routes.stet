@@ -1,4 +1,6 @@
 // Finds the best unbroken walk for one crew, over the bank that's still free.
+part route_rules
+
 import ./free_bank {
   Piece, avoids, cut_at_ends, has_at_least, is_in_bounds, meets_at_least, meets_neglect,
 }
@@ -42,38 +44,6 @@ fn Tally.is_better(self, other: Tally, capacity: Capacity, goal: Goal) -> Bool {
 }
 
 pub data Route { stretch: Stretch, tally: Tally }
-
-// Whether a route is within reach, and keeps off whatever the pieces keep off.
-pub spec fn is_allowed(route: Route, pieces: [Piece], capacity: Capacity) -> Bool {
-  route.stretch.span.length() <= capacity.metres and every other: Stretch {
-    if avoids(pieces, other) { not route.stretch.overlaps(other) }
-  }
-}
-
-// Rounding is only proved harmless for numbers that aren't negative or absurdly large.
-pub spec fn is_amount(bags: F64) -> Bool { 0.0 <= bags <= 1e30 }
-
-// Whether a load is over the crew's bags by no more than one metre's litter, and a millionth for
-// rounding.
-pub spec fn fits(load: F64, capacity: Capacity, one_metre: F64) -> Bool {
-  load <= (capacity.bags + one_metre) * 1.000001 + 0.000001
-}
-
-pub spec fn is_sized(route: Route, pieces: [Piece], capacity: Capacity) -> Bool {
-  not has_amounts(pieces, capacity) or any piece in pieces {
-    route.stretch.overlaps(piece.stretch) and fits(route.tally.load, capacity, piece.density)
-  }
-}
-
-spec fn has_amounts(pieces: [Piece], capacity: Capacity) -> Bool {
-  is_amount(capacity.bags) and every piece in pieces { is_amount(piece.density) }
-}
-
-// Whether a route that's all on unvisited bank is tallied as that.
-pub spec fn admits_unknown(route: Route, pieces: [Piece]) -> Bool {
-  route.tally.unvisited_metres == route.tally.metres
-    or any piece in pieces { piece.is_visited and route.stretch.overlaps(piece.stretch) }
-}
 
 type Direction = up | down
 
@@ -202,15 +172,6 @@ fn walked(first: Stretch, direction: Direction, metres: Int) -> Stretch {
   }
 
   Stretch { bank: first.bank, span }
-}
-
-// Whether that walk would set foot on `other`.
-spec fn meets(first: Stretch, direction: Direction, metres: Int, other: Stretch) -> Bool {
-  from = if direction is :up { first.span.from } else { first.span.to - metres }
-  metres > 0
-    and first.bank == other.bank
-    and from < other.span.to
-    and other.span.from < from + metres
 }
 
 // Walks until the crew is full or the free bank ends, and returns the tally at the best place to
