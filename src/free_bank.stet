@@ -9,7 +9,8 @@ pub data Piece {
   density: F64,  // In bags a metre. On unvisited bank it's a guess, which only sizes the walk.
   is_visited: Bool,
   neglect: Size = 0,  // How badly each metre needs checking. It's 0 if someone has been lately.
-  bounds: Span = Span { from: 0, to: Int.max_value() },  // For any walk that begins on this piece.
+  // All that's served by the entrances that serve this piece. A walk that begins here stays in it.
+  served: Span = Span { from: 0, to: Int.max_value() },
 }
 
 fn Piece.cut(self, from: Int, to: Int) -> Piece {
@@ -48,13 +49,13 @@ pub fn cut_at_ends(pieces: [Piece], others: [Stretch]) -> List<Piece> {
   cut
 }
 
-// The bank that's in the zones, with bounds that keep each walk inside one zone. A walk goes one
-// way, so it's in the zone that runs farthest that way from its first piece. So one search covers
-// all the zones, however much they overlap.
-pub fn within(pieces: [Piece], zones: [Stretch]) -> List<Piece> {
+// Keeps just the bank that's served, given the stretch that each entrance serves. A walk goes one
+// way, so of its first piece's entrances, the one that serves farthest that way serves all of it.
+// So one search covers all the entrances, however much their stretches overlap.
+pub fn only_served(pieces: [Piece], served: [Stretch]) -> List<Piece> {
   claim every walk: Stretch {
-    if is_in_bounds(walk, result) {
-      any zone in zones { zone.contains(walk) }
+    if stays_served(walk, result) {
+      any each in served { each.contains(walk) }
     }
   }
 
@@ -62,45 +63,45 @@ pub fn within(pieces: [Piece], zones: [Stretch]) -> List<Piece> {
     any whole in pieces { piece.is_some_of(whole) }
   }
 
-  // Nothing that's in a zone is given up.
+  // Nothing that's in a each is given up.
   claim every whole in pieces {
     every metre: Int {
       bank = whole.stretch.bank
-      if whole.stretch.holds(bank, metre) and any zone in zones { zone.holds(bank, metre) } {
+      if whole.stretch.holds(bank, metre) and any each in served { each.holds(bank, metre) } {
         any piece in result { piece.is_some_of(whole) and piece.stretch.holds(bank, metre) }
       }
     }
   }
 
-  cut = cut_at_ends(pieces, zones)
+  cut = cut_at_ends(pieces, served)
   var kept = List<Piece>()
   for at, piece in cut {
     invariant every done in cut[..at] {
-      is_outside = every zone in zones { not zone.overlaps(done.stretch) }
-      is_outside or any each in kept { identical(each, Piece { ..done, bounds: each.bounds }) }
+      is_outside = every each in served { not each.overlaps(done.stretch) }
+      is_outside or any each in kept { identical(each, Piece { ..done, served: each.served }) }
     }
 
-    bounds = bounds_of(piece.stretch, zones) else continue
-    kept.push(Piece { ..piece, bounds })
+    around = served_around(piece.stretch, served) else continue
+    kept.push(Piece { ..piece, served: around })
   }
 
   kept
 }
 
-// All that's covered by the zones that contain a stretch, if any do.
-fn bounds_of(stretch: Stretch, zones: [Stretch]) -> Span? {
-  claim (result is not none) == any zone in zones { zone.contains(stretch) }
+// All that's covered by the served stretches that contain this one, if any do.
+fn served_around(stretch: Stretch, served: [Stretch]) -> Span? {
+  claim (result is not none) == any each in served { each.contains(stretch) }
   claim if result is some(span) {
-    any zone in zones { zone.contains(stretch) and zone.span.from == span.from }
+    any each in served { each.contains(stretch) and each.span.from == span.from }
   }
 
   claim if result is some(span) {
-    any zone in zones { zone.contains(stretch) and zone.span.to == span.to }
+    any each in served { each.contains(stretch) and each.span.to == span.to }
   }
 
-  around = zones.filter(zone => zone.contains(stretch))
-  lowest = try around.min_by(zone => zone.span.from)
-  highest = try around.max_by(zone => zone.span.to)
+  around = served.filter(each => each.contains(stretch))
+  lowest = try around.min_by(each => each.span.from)
+  highest = try around.max_by(each => each.span.to)
   Span { from: lowest.span.from, to: highest.span.to }
 }
 
@@ -108,7 +109,7 @@ fn bounds_of(stretch: Stretch, zones: [Stretch]) -> Span? {
 pub fn without(pieces: [Piece], taken: Stretch) -> List<Piece> {
   claim avoids(result, taken)
   claim every walk: Stretch {
-    if is_in_bounds(walk, result) { is_in_bounds(walk, pieces) }
+    if stays_served(walk, result) { stays_served(walk, pieces) }
   }
 
   claim every other: Stretch {

@@ -9,18 +9,18 @@ spec fn Piece.is_cut_from(self, whole: Piece) -> Bool {
   whole.stretch.contains(@stretch) and identical(self, Piece { ..whole, stretch: @stretch })
 }
 
-// The same, whatever their bounds.
+// The same, whatever is served around them.
 spec fn Piece.is_some_of(self, whole: Piece) -> Bool {
-  @is_cut_from(Piece { ..whole, bounds: @bounds })
+  @is_cut_from(Piece { ..whole, served: @served })
 }
 
-// Whether a walk could begin on this piece, at either end of the walk, and stay in bounds.
+// Whether a walk could begin on this piece, at either end of the walk, and stay on served bank.
 spec fn Piece.allows(self, walk: Stretch) -> Bool {
-  (@stretch.holds(walk.bank, walk.span.from) and walk.span.to <= @bounds.to)
-    or (@stretch.holds(walk.bank, walk.span.to - 1) and @bounds.from <= walk.span.from)
+  (@stretch.holds(walk.bank, walk.span.from) and walk.span.to <= @served.to)
+    or (@stretch.holds(walk.bank, walk.span.to - 1) and @served.from <= walk.span.from)
 }
 
-pub spec fn is_in_bounds(walk: Stretch, pieces: [Piece]) -> Bool {
+pub spec fn stays_served(walk: Stretch, pieces: [Piece]) -> Bool {
   any piece in pieces { piece.allows(walk) }
 }
 

@@ -150,7 +150,7 @@ spec fn is_free(free: [Piece], bank: Text, metre: Int, days_unseen: Int) -> Bool
 // Whether one entrance serves all of each walk that these pieces allow.
 spec fn are_served(pieces: [Piece], ways: Access) -> Bool {
   every walk: Stretch {
-    if free_bank.is_in_bounds(walk, pieces) {
+    if free_bank.stays_served(walk, pieces) {
       any entrance in ways.entrances { entrance.served.contains(walk) }
     }
   }

@@ -218,7 +218,7 @@ fn checks_due(crews: Size, days_out: Size) -> Int {
 // more.
 fn choose(free: [Piece], capacity: Capacity, wanted: Goal) -> (Goal, Route)? {
   claim if result is some((_, route)) { routes.is_allowed(route, free, capacity) }
-  claim if result is some((_, route)) { free_bank.is_in_bounds(route.stretch, free) }
+  claim if result is some((_, route)) { free_bank.stays_served(route.stretch, free) }
   claim if result is some((_, route)) { routes.is_sized(route, free, capacity) }
   claim if result is some((_, route)) { routes.admits_unknown(route, free) }
   claim if free_bank.has_neglect(free) {
@@ -251,7 +251,7 @@ fn best_check(free: [Piece], capacity: Capacity) -> Route? {
   claim (result is not none) == free_bank.has_neglect(free)
   claim if result is some(route) {
     routes.is_allowed(route, free, capacity)
-      and free_bank.is_in_bounds(route.stretch, free)
+      and free_bank.stays_served(route.stretch, free)
       and routes.is_sized(route, free, capacity)
       and routes.admits_unknown(route, free)
   }
@@ -299,7 +299,7 @@ fn served_pieces(survey: Survey, ways: Access) -> List<Piece> {
     }
   }
 
-  free_bank.within(open_pieces(survey), ways.entrances.map(each => each.served))
+  free_bank.only_served(open_pieces(survey), ways.entrances.map(each => each.served))
 }
 
 fn open_pieces(survey: Survey) -> List<Piece> {

@@ -2,7 +2,7 @@
 part route_rules
 
 import ./free_bank {
-  Piece, avoids, cut_at_ends, has_at_least, is_in_bounds, meets_at_least, meets_neglect,
+  Piece, avoids, cut_at_ends, has_at_least, stays_served, meets_at_least, meets_neglect,
 }
 import ./stretches { Span, Stretch }
 
@@ -47,11 +47,11 @@ pub data Route { stretch: Stretch, tally: Tally }
 
 type Direction = up | down
 
-// The crew's reach is cut short, so that a walk that enters this piece at one end stays in bounds.
+// The reach is cut short, so that a walk that enters the piece at one end stays on served bank.
 fn Capacity.starting_on(self, piece: Piece, direction: Direction) -> Capacity {
   room = match direction {
-    :up => piece.bounds.to - piece.stretch.span.from
-    :down => piece.stretch.span.to - piece.bounds.from
+    :up => piece.served.to - piece.stretch.span.from
+    :down => piece.stretch.span.to - piece.served.from
   }
 
   Capacity { ..self, metres: min(@metres, room) }
@@ -65,7 +65,7 @@ fn Capacity.starting_on(self, piece: Piece, direction: Direction) -> Capacity {
 // walk that only just does.
 pub fn best(free: [Piece], capacity: Capacity, goal: Goal, least_neglect: Size = 0) -> Route? {
   claim if result is some(route) { is_allowed(route, free, capacity) }
-  claim if result is some(route) { is_in_bounds(route.stretch, free) }
+  claim if result is some(route) { stays_served(route.stretch, free) }
   claim if result is some(route) { is_sized(route, free, capacity) }
   claim if result is some(route) { admits_unknown(route, free) }
   claim if goal is :check and has_at_least(free, least_neglect) {

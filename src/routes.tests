@@ -1,4 +1,4 @@
-import ./free_bank { within, without }
+import ./free_bank { only_served, without }
 import ./testing/samples { north }
 
 fn piece(from: Int, to: Int, bags: F64) -> Piece {
@@ -60,37 +60,37 @@ test "what's on each side of a crew's walk stays free" {
   expect free.map(each => each.stretch) == [north(0, 50), north(250, 300)]
 }
 
-test "a walk stays in one zone, even where the next touches or overlaps it" {
+test "a walk stays in one served stretch, even where the next touches or overlaps it" {
   pieces = [piece(0, 1000, 10.0)]
   start = each(200, 300)
-  zoned = within(pieces, [north(0, 300), north(start, 700)])
-  expect best_stretch(zoned, 99.0, 1500) == north(start, 700)
-  expect best_stretch(without(zoned, north(400, 700)), 99.0, 1500) == north(0, 300)
+  free = only_served(pieces, [north(0, 300), north(start, 700)])
+  expect best_stretch(free, 99.0, 1500) == north(start, 700)
+  expect best_stretch(without(free, north(400, 700)), 99.0, 1500) == north(0, 300)
 }
 
 type Small = Int where 1 <= it <= 6
 data Sample { metres: Small, bags_a_metre: Small?, is_free: Bool }
 
 type Start = Int where 0 <= it <= 30
-data Zone { from: Start, half_length: Small }
+data Served { from: Start, half_length: Small }
 
-// With no zones, a walk can go anywhere.
-fn zone_stretches(zones: [Zone]) -> List<Stretch> {
-  if zones.is_empty() { return [north(0, Int.max_value())] }
-  zones.map(zone => north(zone.from, zone.from + zone.half_length * 2))
+// With none, a walk can go anywhere.
+fn served_stretches(drawn: [Served]) -> List<Stretch> {
+  if drawn.is_empty() { return [north(0, Int.max_value())] }
+  drawn.map(each => north(each.from, each.from + each.half_length * 2))
 }
 
-fn is_in_one(zones: [Stretch], from: Int, to: Int) -> Bool {
-  zones.any(zone => zone.contains(north(from, to)))
+fn is_in_one(served: [Stretch], from: Int, to: Int) -> Bool {
+  served.any(each => each.contains(north(from, to)))
 }
 
 test "no walk at all finds more" (
   samples: List<Sample>,
   bags: Small,
   reach: Small,
-  generated: List<Zone>,
+  generated: List<Served>,
 ) {
-  zones = zone_stretches(if each(false, true) { generated } else { [] })
+  served = served_stretches(if each(false, true) { generated } else { [] })
   var pieces = List<Piece>(), by_metre = List<Int?>()
   for sample in samples {
     density: Int = sample.bags_a_metre else 0
@@ -106,19 +106,19 @@ test "no walk at all finds more" (
   for from in 0..by_metre.size {
     var found = 0
     for at, metre in by_metre[from..].first_items(reach * 2) {
-      if not is_in_one(zones, from, from + at + 1) { break }
+      if not is_in_one(served, from, from + at + 1) { break }
       found += metre else break
       most = max(most, min(found, bags * 5))
     }
   }
 
-  span = best_stretch(within(pieces, zones), F64(bags * 5), reach * 2)?.span else {
+  span = best_stretch(only_served(pieces, served), F64(bags * 5), reach * 2)?.span else {
     expect most == 0
     return
   }
 
   walk = by_metre[span.from..span.to].map(metre => metre else panic("the walk is on free bank"))
-  expect walk.size <= reach * 2 and is_in_one(zones, span.from, span.to)
+  expect walk.size <= reach * 2 and is_in_one(served, span.from, span.to)
   expect min(walk.sum(), bags * 5) == most
   expect walk.sum() - max(walk[0], walk[walk.size - 1]) < bags * 5
 }
@@ -137,9 +137,9 @@ test "no walk at all is a better check" (
   bags: Small,
   reach: Small,
   must_have: Small?,
-  generated: List<Zone>,
+  generated: List<Served>,
 ) {
-  zones = zone_stretches(if each(false, true) { generated } else { [] })
+  served = served_stretches(if each(false, true) { generated } else { [] })
   var pieces = List<Piece>(), by_metre = List<Piece?>()
   for at, sample in samples {
     next = Piece {
@@ -156,9 +156,10 @@ test "no walk at all is a better check" (
   capacity = Capacity { bags: F64(bags * 5), metres: reach * 2 }
   least_neglect = must_have else 0
   var chosen = List<Piece>()
-  if best(within(pieces, zones), capacity, :check, least_neglect)?.stretch.span is some(span) {
+  if best(only_served(pieces, served), capacity, :check, least_neglect)?.stretch.span
+      is some(span) {
     chosen = by_metre[span.from..span.to].map(metre => metre else panic("the walk is on free bank"))
-    expect is_in_one(zones, span.from, span.to)
+    expect is_in_one(served, span.from, span.to)
     expect chosen.any(metre => metre.neglect >= least_neglect)
   }
 
@@ -166,7 +167,7 @@ test "no walk at all is a better check" (
     var walk = List<Piece>()
     for metre in by_metre[from..].first_items(capacity.metres) {
       walk.push(metre else break)
-      if not is_in_one(zones, from, from + walk.size) { break }
+      if not is_in_one(served, from, from + walk.size) { break }
       load = walk.sum(each => each.density)
       if load <= capacity.bags and walk.any(each => each.neglect >= least_neglect) {
         expect worth(walk, capacity.bags) <= worth(chosen, capacity.bags)
