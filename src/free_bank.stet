@@ -8,7 +8,7 @@ pub data Piece {
   stretch: Stretch,
   density: F64,  // In bags a metre. On unvisited bank it's a guess, which only sizes the walk.
   is_visited: Bool,
-  neglect: Size = 0,  // How badly each metre needs checking. It's 0 if someone has been lately.
+  days_neglected: Size = 0,  // The days since anyone looked, or 0 if it isn't due for a check.
   // All that's served by the entrances that serve this piece. A walk that begins here stays in it.
   served: Span = Span { from: 0, to: Int.max_value() },
 }
@@ -24,7 +24,7 @@ pub fn cut_at_ends(pieces: [Piece], others: [Stretch]) -> List<Piece> {
   }
 
   claim every whole in pieces {
-    any piece in result { piece.neglect == whole.neglect }
+    any piece in result { piece.days_neglected == whole.days_neglected }
   }
 
   claim every piece in result {

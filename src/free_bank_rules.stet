@@ -25,17 +25,19 @@ pub spec fn stays_served(walk: Stretch, pieces: [Piece]) -> Bool {
 }
 
 pub spec fn has_neglect(pieces: [Piece]) -> Bool {
-  any piece in pieces { piece.neglect > 0 }
+  any piece in pieces { piece.days_neglected > 0 }
 }
 
 pub spec fn meets_neglect(stretch: Stretch, pieces: [Piece]) -> Bool {
-  any piece in pieces { piece.neglect > 0 and stretch.overlaps(piece.stretch) }
+  any piece in pieces { piece.days_neglected > 0 and stretch.overlaps(piece.stretch) }
 }
 
 pub spec fn has_at_least(pieces: [Piece], least: Int) -> Bool {
-  any piece in pieces { piece.neglect > 0 and piece.neglect >= least }
+  any piece in pieces { piece.days_neglected > 0 and piece.days_neglected >= least }
 }
 
 pub spec fn meets_at_least(stretch: Stretch, pieces: [Piece], least: Int) -> Bool {
-  any piece in pieces { piece.neglect >= least and stretch.overlaps(piece.stretch) }
+  any piece in pieces {
+    piece.days_neglected >= least and stretch.overlaps(piece.stretch)
+  }
 }

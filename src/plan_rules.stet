@@ -88,7 +88,7 @@ spec fn passes_none_over(
 
 spec fn meets_longest_unseen(check: Stretch, free: [Piece]) -> Bool {
   every piece in free {
-    if piece.neglect > 365 { free_bank.meets_at_least(check, free, piece.neglect) }
+    if piece.days_neglected > 365 { free_bank.meets_at_least(check, free, piece.days_neglected) }
   }
 }
 
@@ -104,7 +104,13 @@ proof fn longest_passes_none_over(
   require every piece in free { is_surveyed(piece, survey) }
   require every part in survey.parts {
     if is_overdue(part, survey.date) and is_open(part.stretch, book, survey.date) {
-      is_accounted_for(part.stretch, neglect(part.condition, survey), earlier, free, no_way_in)
+      is_accounted_for(
+        part.stretch,
+        days_neglected(part.condition, survey),
+        earlier,
+        free,
+        no_way_in,
+      )
     }
   }
 
@@ -143,7 +149,9 @@ spec fn is_accounted_for(
 
 spec fn is_free(free: [Piece], bank: Text, metre: Int, days_unseen: Int) -> Bool {
   any piece in free {
-    piece.neglect > 0 and piece.neglect == days_unseen and piece.stretch.holds(bank, metre)
+    piece.days_neglected > 0
+      and piece.days_neglected == days_unseen
+      and piece.stretch.holds(bank, metre)
   }
 }
 
@@ -168,6 +176,6 @@ spec fn is_surveyed(piece: Piece, survey: Survey) -> Bool {
     part.stretch.contains(piece.stretch)
       and identical(piece.density, part.density(survey.date, survey.averages))
       and piece.is_visited == (part.condition is not :unknown)
-      and piece.neglect == neglect(part.condition, survey)
+      and piece.days_neglected == days_neglected(part.condition, survey)
   }
 }

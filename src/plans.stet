@@ -117,7 +117,13 @@ pub fn plan(book: Logbook, date: Date, crews: Crews) -> Plan {
   spec is_due = free_bank.has_neglect(free)
   prove every part in survey.parts {
     if is_overdue(part, date) and is_open(part.stretch, book, date) {
-      is_accounted_for(part.stretch, neglect(part.condition, survey), outings, free, ways.no_way_in)
+      is_accounted_for(
+        part.stretch,
+        days_neglected(part.condition, survey),
+        outings,
+        free,
+        ways.no_way_in,
+      )
     }
   }
 
@@ -155,7 +161,7 @@ pub fn plan(book: Logbook, date: Date, crews: Crews) -> Plan {
       if is_overdue(part, date) and is_open(part.stretch, book, date) {
         is_accounted_for(
           part.stretch,
-          neglect(part.condition, survey),
+          days_neglected(part.condition, survey),
           outings,
           free,
           ways.no_way_in,
@@ -262,9 +268,9 @@ fn best_check(free: [Piece], capacity: Capacity) -> Route? {
 
   route = try routes.best(free, capacity, :check)
   if route.tally.neglect <= 0 { return none }
-  longest = try free.map(piece => piece.neglect).max()
-  if longest <= year_days or route.tally.worst_neglect >= longest { return route }
-  routes.best(free, capacity, :check, least_neglect: longest)
+  longest = try free.map(piece => piece.days_neglected).max()
+  if longest <= year_days or route.tally.worst_days >= longest { return route }
+  routes.best(free, capacity, :check, least_days: longest)
 }
 
 const lately_days = 90
@@ -273,7 +279,7 @@ const year_days = 365
 // The days since anyone looked, or 0 if that was lately. Unvisited bank counts as a year, or as old
 // as the records if that's more. If it always came first, nobody on a long river would ever go back
 // to a place that was once found clean.
-fn neglect(condition: Condition, survey: Survey) -> Size {
+fn days_neglected(condition: Condition, survey: Survey) -> Size {
   last_visit = condition.last_visit() else {
     days_of_records = time.days_between(survey.first_day_out else survey.date, survey.date)
     return max(year_days, days_of_records)
@@ -294,7 +300,7 @@ fn served_pieces(survey: Survey, ways: Access) -> List<Piece> {
       is_closed = any closure in survey.closures { closure.stretch().overlaps(part.stretch) }
       is_served = part.stretch.holds(bank, metre) and access.is_entered(ways.entrances, bank, metre)
       if is_overdue(part, survey.date) and is_served and not is_closed {
-        is_free(result, bank, metre, neglect(part.condition, survey))
+        is_free(result, bank, metre, days_neglected(part.condition, survey))
       }
     }
   }
@@ -310,8 +316,8 @@ fn open_pieces(survey: Survey) -> List<Piece> {
     if is_overdue(part, survey.date) and not is_closed {
       any piece in result {
         piece.stretch == part.stretch
-          and piece.neglect > 0
-          and piece.neglect == neglect(part.condition, survey)
+          and piece.days_neglected > 0
+          and piece.days_neglected == days_neglected(part.condition, survey)
       }
     }
   }
@@ -323,7 +329,7 @@ fn open_pieces(survey: Survey) -> List<Piece> {
       stretch: part.stretch,
       density: part.density(survey.date, survey.averages),
       is_visited: part.condition is not :unknown,
-      neglect: neglect(part.condition, survey),
+      days_neglected: days_neglected(part.condition, survey),
     })
   }
 

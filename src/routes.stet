@@ -17,16 +17,16 @@ pub data Tally {
   bags: F64 = 0.0,  // On visited bank alone.
   load: F64 = 0.0,  // The bags, with the guess for unvisited bank.
   unvisited_metres: Int = 0,
-  neglect: i128 = 0,
-  worst_neglect: Size = 0,  // That of any one metre.
+  neglect: i128 = 0,     // The days that each metre has been neglected, added up.
+  worst_days: Size = 0,  // The most days that any one metre has been neglected.
 }
 
 fn Tally.add(edit self, piece: Piece, metres: Int) {
   bags = piece.density * F64(metres)
   @metres += metres
   @load += bags
-  @neglect += i128(piece.neglect) * i128(metres)
-  @worst_neglect = max(@worst_neglect, piece.neglect)
+  @neglect += i128(piece.days_neglected) * i128(metres)
+  @worst_days = max(@worst_days, piece.days_neglected)
   if piece.is_visited { @bags += bags } else { @unvisited_metres += metres }
 }
 
@@ -61,39 +61,38 @@ fn Capacity.starting_on(self, piece: Piece, direction: Direction) -> Capacity {
 // either begins at one end of a piece, or uses up both the crew's reach and its bags. Only a check
 // gains by that, since a crew that's collecting could fill its bags in fewer metres.
 //
-// A check can be made to include a metre with at least `least_neglect`. Then the best may also be a
-// walk that only just does.
-pub fn best(free: [Piece], capacity: Capacity, goal: Goal, least_neglect: Size = 0) -> Route? {
+// A check can be made to include a metre that's been neglected for `least_days`. Then the best may
+// also be a walk that only just does.
+pub fn best(free: [Piece], capacity: Capacity, goal: Goal, least_days: Size = 0) -> Route? {
   claim if result is some(route) { is_allowed(route, free, capacity) }
   claim if result is some(route) { stays_served(route.stretch, free) }
   claim if result is some(route) { is_sized(route, free, capacity) }
   claim if result is some(route) { admits_unknown(route, free) }
-  claim if goal is :check and has_at_least(free, least_neglect) {
+  claim if goal is :check and has_at_least(free, least_days) {
     result is some(route) and route.tally.neglect > 0
   }
 
   claim if result is some(route) and route.tally.neglect > 0 { meets_neglect(route.stretch, free) }
   claim if result is some(route) {
-    route.tally.worst_neglect >= least_neglect
-      and meets_at_least(route.stretch, free, route.tally.worst_neglect)
+    route.tally.worst_days >= least_days
+      and meets_at_least(route.stretch, free, route.tally.worst_days)
   }
 
   pieces = match goal {
     :collect => copy free
-    :check =>
-      cut_at_ends(free, full_walks(free, capacity) + edge_walks(free, capacity, least_neglect))
+    :check => cut_at_ends(free, full_walks(free, capacity) + edge_walks(free, capacity, least_days))
   }
 
   var chosen: Route? = none
   for start in 0..pieces.size {
-    invariant if goal is :check and has_at_least(pieces[..start], least_neglect) {
+    invariant if goal is :check and has_at_least(pieces[..start], least_days) {
       chosen is some(route) and route.tally.neglect > 0
     }
 
     for direction in Direction.all {
       limit = capacity.starting_on(pieces[start], direction)
       tally = best_from(pieces, start, direction, limit, goal)
-      if tally.worst_neglect < least_neglect { continue }
+      if tally.worst_days < least_days { continue }
       if tally.is_better(chosen?.tally else Tally {}, capacity, goal) {
         route = Route { stretch: walked(pieces[start].stretch, direction, tally.metres), tally }
         prove is_sized(route, pieces, capacity)
@@ -141,15 +140,15 @@ fn full_walks(pieces: [Piece], capacity: Capacity) -> List<Stretch> {
   walks
 }
 
-// The checks that have `least_neglect` on just the metre at one end. Each is a walk that leads away
-// from such a metre, moved back on to it.
-fn edge_walks(pieces: [Piece], capacity: Capacity, least_neglect: Size) -> List<Stretch> {
+// The checks that have `least_days` of neglect on just the metre at one end. Each is a walk that
+// leads away from such a metre, moved back on to it.
+fn edge_walks(pieces: [Piece], capacity: Capacity, least_days: Size) -> List<Stretch> {
   var walks = List<Stretch>()
   for at, piece in pieces {
-    if piece.neglect < least_neglect { continue }
+    if piece.days_neglected < least_days { continue }
     for direction in Direction.all {
       next = neighbour(pieces, at, direction) else continue
-      if pieces[next].neglect >= least_neglect { continue }
+      if pieces[next].days_neglected >= least_days { continue }
       metres = best_from(pieces, next, direction, capacity, :check).metres
       if metres == 0 { continue }
       span = walked(pieces[next].stretch, direction, metres).span
@@ -198,20 +197,21 @@ fn best_from(
     }
   }
 
-  claim if goal is :check and pieces[start].neglect > 0 {
-    result.neglect > 0 and result.worst_neglect >= pieces[start].neglect
+  claim if goal is :check and pieces[start].days_neglected > 0 {
+    result.neglect > 0 and result.worst_days >= pieces[start].days_neglected
   }
 
   claim if result.metres > 0 {
     any piece in pieces {
-      piece.neglect >= result.worst_neglect
+      piece.days_neglected >= result.worst_days
         and meets(pieces[start].stretch, direction, result.metres, piece.stretch)
     }
   }
 
   claim if result.neglect > 0 {
     any piece in pieces {
-      piece.neglect > 0 and meets(pieces[start].stretch, direction, result.metres, piece.stretch)
+      piece.days_neglected > 0
+        and meets(pieces[start].stretch, direction, result.metres, piece.stretch)
     }
   }
 
@@ -237,18 +237,22 @@ fn best_from(
     invariant if has_amounts(pieces, capacity) { 0.0 <= tally.load <= capacity.bags }
 
     invariant tally.neglect >= 0
-    invariant if goal is :check and pieces[start].neglect > 0 { at == start or chosen.neglect > 0 }
-    invariant at == start or tally.worst_neglect >= pieces[start].neglect
-    invariant if chosen.neglect > 0 { chosen.worst_neglect >= pieces[start].neglect }
-    invariant if tally.worst_neglect > 0 {
+    invariant if goal is :check and pieces[start].days_neglected > 0 {
+      at == start or chosen.neglect > 0
+    }
+
+    invariant at == start or tally.worst_days >= pieces[start].days_neglected
+    invariant if chosen.neglect > 0 { chosen.worst_days >= pieces[start].days_neglected }
+    invariant if tally.worst_days > 0 {
       any each in pieces {
-        each.neglect >= tally.worst_neglect and meets(first, direction, tally.metres, each.stretch)
+        each.days_neglected >= tally.worst_days
+          and meets(first, direction, tally.metres, each.stretch)
       }
     }
 
     invariant if tally.neglect > 0 {
       any each in pieces {
-        each.neglect > 0 and meets(first, direction, tally.metres, each.stretch)
+        each.days_neglected > 0 and meets(first, direction, tally.metres, each.stretch)
       }
     }
 

@@ -39,20 +39,20 @@ test "a heap that's too big for the crew is still recommended" {
 
 test "a check ends once its crew is full, even with clean bank ahead" {
   pieces = [
-    Piece { ..piece(0, 2, 0.0), neglect: 1 },
+    Piece { ..piece(0, 2, 0.0), days_neglected: 1 },
     piece(2, 6, 20.0),
-    Piece { ..piece(6, 8, 0.0), neglect: 1 },
+    Piece { ..piece(6, 8, 0.0), days_neglected: 1 },
   ]
   expect best(pieces, Capacity { bags: 20.0, metres: 8 }, :check)?.stretch == north(0, 6)
 }
 
 test "a check that has to reach a heap ends on it, from whichever side" {
-  heap = Piece { ..piece(100, 110, 900.0), neglect: 400 }
-  beside = Piece { ..piece(0, 100, 0.0), neglect: 100 }
+  heap = Piece { ..piece(100, 110, 900.0), days_neglected: 400 }
+  beside = Piece { ..piece(0, 100, 0.0), days_neglected: 100 }
   beyond = Piece { ..beside, stretch: north(110, 210) }
   capacity = Capacity { bags: 3.0, metres: 50 }
-  expect best([beside, heap], capacity, :check, least_neglect: 400)?.stretch == north(51, 101)
-  expect best([heap, beyond], capacity, :check, least_neglect: 400)?.stretch == north(109, 159)
+  expect best([beside, heap], capacity, :check, least_days: 400)?.stretch == north(51, 101)
+  expect best([heap, beyond], capacity, :check, least_days: 400)?.stretch == north(109, 159)
 }
 
 test "what's on each side of a crew's walk stays free" {
@@ -126,10 +126,10 @@ test "no walk at all finds more" (
 // What a walk is worth as a check: its neglect, and then the bags that it's known to fill.
 fn worth(metres: [Piece], bags: F64) -> (Int, F64) {
   known = metres.filter(metre => metre.is_visited).sum(metre => metre.density)
-  (metres.sum(metre => Int(metre.neglect)), min(known, bags))
+  (metres.sum(metre => Int(metre.days_neglected)), min(known, bags))
 }
 
-data Overdue { metres: Small, bags_a_metre: Small?, neglect: Small?, is_visited: Bool }
+data Overdue { metres: Small, bags_a_metre: Small?, days_neglected: Small?, is_visited: Bool }
 
 test "no walk at all is a better check" (
   samples: List<Overdue>,
@@ -146,7 +146,7 @@ test "no walk at all is a better check" (
       stretch: north(by_metre.size, by_metre.size + sample.metres * 2),
       density: F64(sample.bags_a_metre else 0),
       is_visited: sample.is_visited,
-      neglect: sample.neglect else 0,
+      days_neglected: sample.days_neglected else 0,
     }
 
     if at != closed { pieces.push(next) }
@@ -154,13 +154,12 @@ test "no walk at all is a better check" (
   }
 
   capacity = Capacity { bags: F64(bags * 5), metres: reach * 2 }
-  least_neglect = must_have else 0
+  least_days = must_have else 0
   var chosen = List<Piece>()
-  if best(only_served(pieces, served), capacity, :check, least_neglect)?.stretch.span
-      is some(span) {
+  if best(only_served(pieces, served), capacity, :check, least_days)?.stretch.span is some(span) {
     chosen = by_metre[span.from..span.to].map(metre => metre else panic("the walk is on free bank"))
     expect is_in_one(served, span.from, span.to)
-    expect chosen.any(metre => metre.neglect >= least_neglect)
+    expect chosen.any(metre => metre.days_neglected >= least_days)
   }
 
   for from in 0..by_metre.size {
@@ -169,7 +168,7 @@ test "no walk at all is a better check" (
       walk.push(metre else break)
       if not is_in_one(served, from, from + walk.size) { break }
       load = walk.sum(each => each.density)
-      if load <= capacity.bags and walk.any(each => each.neglect >= least_neglect) {
+      if load <= capacity.bags and walk.any(each => each.days_neglected >= least_days) {
         expect worth(walk, capacity.bags) <= worth(chosen, capacity.bags)
       }
 
