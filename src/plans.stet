@@ -38,11 +38,16 @@ pub fn Outing.overfills(self, crews: Crews) -> Bool {
   thousandths(@route.tally.bags - crews.capacity(@crew).bags) >= thousandths(1.0)
 }
 
+// A place for anyone who has time.
+pub data SpareCheck {
+  stretch: Stretch,
+  gate: Gate?,  // It's none on a bank with no gates.
+}
+
 pub data Plan {
   date: Date,
   outings: List<Outing>,     // A crew has none if there's nothing left that's worth its trip.
-  spare_check: Stretch?,     // If no crew is sent on a check, a place for anyone who has time.
-  spare_gate: Gate?,         // The way in to that.
+  spare_check: SpareCheck?,  // There's only one if no crew is sent on a check.
   no_way_in: List<Stretch>,  // The open bank that no gate serves.
   closures: List<Closure>,   // Those that it had to keep off.
 }
@@ -52,13 +57,13 @@ pub data Plan {
 pub fn plan(book: Logbook, date: Date, crews: Crews) -> Plan {
   spec known = Survey.of(book, date)
   claim every outing in result.outings { is_open(outing.route.stretch, book, date) }
-  claim if result.spare_check is some(stretch) { is_open(stretch, book, date) }
+  claim if result.spare_check is some(spare) { is_open(spare.stretch, book, date) }
   claim every outing in result.outings { outing.route.stretch.span.length() <= crews.reach }
   claim every outing in result.outings { fits_crew(outing, crews, known) }
   claim are_apart(result.outings)
-  claim if result.spare_check is some(stretch) {
-    stretch.span.length() <= crews.reach
-      and every outing in result.outings { not stretch.overlaps(outing.route.stretch) }
+  claim if result.spare_check is some(spare) {
+    spare.stretch.span.length() <= crews.reach
+      and every outing in result.outings { not spare.stretch.overlaps(outing.route.stretch) }
   }
 
   // On a bank with gates, everyone is given the nearest that serves all of their stretch.
@@ -66,8 +71,8 @@ pub fn plan(book: Logbook, date: Date, crews: Crews) -> Plan {
     is_way_in(outing.gate, outing.route.stretch, book, date, crews.carry)
   }
 
-  claim if result.spare_check is some(stretch) {
-    is_way_in(result.spare_gate, stretch, book, date, crews.carry)
+  claim if result.spare_check is some(spare) {
+    is_way_in(spare.gate, spare.stretch, book, date, crews.carry)
   }
 
   // The claims below leave out the bank that's listed, so this says exactly what that is.
@@ -76,8 +81,9 @@ pub fn plan(book: Logbook, date: Date, crews: Crews) -> Plan {
   // While any open bank is overdue, a crew is sent to some. If a lone crew isn't, some is named for
   // anyone who has time.
   claim if crews.sizes.size > 0 and has_overdue(known, book, result.no_way_in) {
-    is_named =
-      crews.sizes.size == 1 and result.spare_check is some(spare) and meets_overdue(spare, known)
+    is_named = crews.sizes.size == 1
+      and result.spare_check is some(spare)
+      and meets_overdue(spare.stretch, known)
     is_named or any outing in result.outings { meets_overdue(outing.route.stretch, known) }
   }
 
@@ -90,7 +96,7 @@ pub fn plan(book: Logbook, date: Date, crews: Crews) -> Plan {
   }
 
   claim if result.spare_check is some(spare) {
-    passes_none_over(spare, result.outings, known, book, result.no_way_in)
+    passes_none_over(spare.stretch, result.outings, known, book, result.no_way_in)
   }
 
   // No crew stays at home while a metre of open, overdue bank has nobody going to it.
@@ -192,23 +198,15 @@ pub fn plan(book: Logbook, date: Date, crews: Crews) -> Plan {
     every crew in 0..crews.sizes.size { largest_first.has(crew) and has_outing(outings, crew) }
   }
 
-  var spare_check: Stretch? = none, spare_gate: Gate? = none
+  var spare_check: SpareCheck? = none
   if largest_first.last() is some(smallest) and not outings.any(each => each.goal is :check) {
-    spare_check = best_check(free, crews.capacity(smallest))?.stretch
-    if spare_check is some(spare) {
-      spare_gate = ways.gate_for(spare)
-      proof longest_passes_none_over(spare, outings, free, survey, book, ways.no_way_in)
+    if best_check(free, crews.capacity(smallest))?.stretch is some(stretch) {
+      spare_check = SpareCheck { stretch, gate: ways.gate_for(stretch) }
+      proof longest_passes_none_over(stretch, outings, free, survey, book, ways.no_way_in)
     }
   }
 
-  Plan {
-    date,
-    outings,
-    spare_check,
-    spare_gate,
-    no_way_in: ways.no_way_in,
-    closures: survey.closures,
-  }
+  Plan { date, outings, spare_check, no_way_in: ways.no_way_in, closures: survey.closures }
 }
 
 // One crew in three goes on a check, and at least one of two. A lone crew goes every third time.

@@ -63,7 +63,7 @@ test "a lone crew goes on a check every third time" {
   expect plan_for(busy_quiet_and_unvisited(7), 40, [4]).outings[0].goal is :check
   planned = plan_for(busy_quiet_and_unvisited(20), 40, [4])
   expect planned.outings[0].goal is :collect
-  expect planned.spare_check == north(2000, 2600)
+  expect planned.spare_check?.stretch == north(2000, 2600)
 }
 
 test "a place that was found clean is checked again after 90 days" {
@@ -153,7 +153,7 @@ test "if any open bank is overdue, a plan includes some" (
   })
 
   var recommended = planned.outings.map(outing => outing.route.stretch)
-  if others == 0 and planned.spare_check is some(spare) { recommended.push(spare) }
+  if others == 0 and planned.spare_check is some(spare) { recommended.push(spare.stretch) }
   is_included = overdue.any(part => recommended.any(stretch => stretch.overlaps(part.stretch)))
   expect is_included == not overdue.is_empty()
 }
@@ -169,7 +169,7 @@ test "outings are open, apart, on the bank and within reach" (
   planned = plan(book, samples.start_of(period), crews)
   var walked = Set<(Text, Int)>()
   var recommended = planned.outings.map(outing => outing.route.stretch)
-  if planned.spare_check is some(spare) { recommended.push(spare) }
+  if planned.spare_check is some(spare) { recommended.push(spare.stretch) }
   for stretch in recommended {
     expect stretch.span.to <= 8 * samples.step and stretch.span.length() <= 250
     for metre in stretch.span.from..stretch.span.to { expect walked.add((stretch.bank, metre)) }
@@ -260,7 +260,9 @@ test "each outing fits its own crew's bags, and is tallied truly" (generated: Tr
   }
 
   if planned.spare_check is some(spare) {
-    for size in trial.sizes { expect_to_fit(trial.metres_of(spare), trial.bags_for(size)) }
+    for size in trial.sizes {
+      expect_to_fit(trial.metres_of(spare.stretch), trial.bags_for(size))
+    }
   }
 }
 
@@ -268,7 +270,7 @@ test "a crew that's exactly full at the end of a part stops there" {
   book = north_book(800, [samples.unfinished(0, north(0, 100), 0.23)])
   flooded = Logbook { ..book, closures: [flood(0, 0, north(300, 800))] }
   crews = Crews { sizes: [2], bags_each: 0.23, reach: 201 }
-  expect plan(trusting_first_visit(flooded), day(28), crews).spare_check == north(100, 300)
+  expect plan(trusting_first_visit(flooded), day(28), crews).spare_check?.stretch == north(100, 300)
 }
 
 test "a walk on unvisited bank is sized by what first visits found" {
@@ -390,9 +392,9 @@ test "each crew in turn gets the best walk that's left, if that's worth its trip
   }
 
   if planned.spare_check is some(spare) {
-    expect free.ways.can_enter(spare) and planned.spare_gate == free.ways.gate_for(spare)
+    expect free.ways.can_enter(spare.stretch) and spare.gate == free.ways.gate_for(spare.stretch)
     smallest = trial.sizes.min() else panic("there's a crew")
-    free.expect_best_check(trial.metres_of(spare), trial.bags_for(smallest), trial.reach)
+    free.expect_best_check(trial.metres_of(spare.stretch), trial.bags_for(smallest), trial.reach)
   }
 }
 
@@ -402,7 +404,7 @@ test "gates that each serve all of their bank change no choice" (generated: Tria
   gated = trial.plan()
   trial.scene.stiles = []
   ungated = trial.plan()
-  expect gated.spare_check == ungated.spare_check
+  expect gated.spare_check?.stretch == ungated.spare_check?.stretch
   for crew in 0..trial.sizes.size { expect gated.stretch_for(crew) == ungated.stretch_for(crew) }
 }
 

@@ -279,7 +279,7 @@ test "a printed plan keeps the rules" (
 
     spare = output.cut_text("If anyone has time, ").1
       .map(rest => read_stretch(rest.cut_text(" is due").0))
-    expect spare == planned.spare_check
+    expect spare == planned.spare_check?.stretch
     if spare is some(stretch) {
       from = ways.gate_for(stretch).map(gate => ", from {gate.name}") else ""
       expect output.lines().has("If anyone has time, {stretch} is due for a check{from}.")

@@ -219,9 +219,9 @@ pub fn plan(crews: Crews, planned: Plan, has_gates: Bool) -> Text {
     )
   }
 
-  if planned.spare_check is some(stretch) {
-    text.add("\nIf anyone has time, {stretch} is due for a check")
-    if planned.spare_gate is some(gate) { text.add(", from {gate.name}") }
+  if planned.spare_check is some(spare) {
+    text.add("\nIf anyone has time, {spare.stretch} is due for a check")
+    if spare.gate is some(gate) { text.add(", from {gate.name}") }
     text.add(".\n")
   }
 

@@ -141,7 +141,7 @@ test "if we carry out the checks, no bank is passed over, however short it is" (
     book.cleanups.push(samples.unfinished(today, weir, 50))
     planned = plans.plan(book, day(today), crews)
     var checks = planned.outings.filter(each => each.goal is :check).map(each => each.route.stretch)
-    if planned.spare_check is some(spare) { checks.push(spare) }
+    if planned.spare_check is some(spare) { checks.push(spare.stretch) }
     for stretch in checks { book.cleanups.push(samples.finished(today, stretch, 0)) }
   }
 
