@@ -8,7 +8,8 @@ pub data Piece {
   stretch: Stretch,
   density: F64,  // In bags a metre. On unvisited bank it's a guess, which only sizes the walk.
   is_visited: Bool,
-  days_neglected: Size = 0,  // The days since anyone looked, or 0 if it isn't due for a check.
+  is_unfinished: Bool = false,  // Whether the last crew left litter behind.
+  days_neglected: Size = 0,     // The days since anyone looked, or 0 if it isn't due for a check.
   // All that's served by the entrances that serve this piece. A walk that begins here stays in it.
   served: Span = Span { from: 0, to: Int.max_value() },
 }

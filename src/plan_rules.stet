@@ -176,6 +176,7 @@ spec fn is_surveyed(piece: Piece, survey: Survey) -> Bool {
     part.stretch.contains(piece.stretch)
       and identical(piece.density, part.density(survey.date, survey.averages))
       and piece.is_visited == (part.condition is not :unknown)
+      and piece.is_unfinished == (part.condition is :unfinished(_, _))
       and piece.days_neglected == days_neglected(part.condition, survey)
   }
 }

@@ -28,8 +28,7 @@ pub data Outing {
   crew: Int,  // Its position among the crews.
   goal: Goal,
   route: Route,
-  gate: Gate?,           // It's none on a bank with no gates.
-  has_unfinished: Bool,  // Whether the last crew on any of it left litter behind.
+  gate: Gate?,  // It's none on a bank with no gates.
 }
 
 // Whether the crew should find at least a bag more than it can fill, on the bank that's been
@@ -187,11 +186,7 @@ pub fn plan(book: Logbook, date: Date, crews: Crews) -> Plan {
     }
 
     free = free_bank.without(free, route.stretch)
-    has_unfinished = survey.parts.any(part => {
-      part.condition is :unfinished(_, _) and part.stretch.overlaps(route.stretch)
-    })
-
-    outings.push(Outing { crew, goal, route, gate: ways.gate_for(route.stretch), has_unfinished })
+    outings.push(Outing { crew, goal, route, gate: ways.gate_for(route.stretch) })
   }
 
   prove if free_bank.has_neglect(free) {
@@ -327,6 +322,7 @@ fn open_pieces(survey: Survey) -> List<Piece> {
       stretch: part.stretch,
       density: part.density(survey.date, survey.averages),
       is_visited: part.condition is not :unknown,
+      is_unfinished: part.condition is :unfinished(_, _),
       days_neglected: days_neglected(part.condition, survey),
     })
   }

@@ -164,13 +164,13 @@ pub fn status(survey: Survey, only_bank: Text?, fold: Length) -> Text {
 }
 
 // Unvisited bank is never given a figure, even though the plan had to guess one to size the walk.
-fn expected_bags(tally: Tally, has_unfinished: Bool) -> Text {
+fn expected_bags(tally: Tally) -> Text {
   claim (result == "unknown") == (tally.unvisited_metres == tally.metres)
 
   if tally.unvisited_metres == tally.metres { return "unknown" }
 
   // A short walk's share of what a crew left could round to 0, and look clean.
-  figure = if has_unfinished { max(tally.bags, 1.0) } else { tally.bags }
+  figure = if tally.has_unfinished { max(tally.bags, 1.0) } else { tally.bags }
   bags = "about {figure.round().to_fixed(0)}"
   if tally.unvisited_metres == 0 { bags } else { "{bags}, plus {tally.unvisited_metres} m unknown" }
 }
@@ -191,7 +191,7 @@ pub fn plan(crews: Crews, planned: Plan, has_gates: Bool) -> Text {
     var row: List<Text> = ["{crew + 1}", "{size}"]
     if planned.outings.first_where(each => each.crew == crew) is some(outing) {
       tally = outing.route.tally
-      bags = expected_bags(tally, outing.has_unfinished)
+      bags = expected_bags(tally)
       row.append(["{outing.route.stretch}", "{tally.metres} m", bags, reason_for(outing)])
       if outing.gate is some(gate) { row.push(gate.name) }
     } else {

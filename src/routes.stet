@@ -17,8 +17,9 @@ pub data Tally {
   bags: F64 = 0.0,  // On visited bank alone.
   load: F64 = 0.0,  // The bags, with the guess for unvisited bank.
   unvisited_metres: Int = 0,
-  neglect: i128 = 0,     // The days that each metre has been neglected, added up.
-  worst_days: Size = 0,  // The most days that any one metre has been neglected.
+  has_unfinished: Bool = false,  // Whether the last crew on any of it left litter behind.
+  neglect: i128 = 0,             // The days that each metre has been neglected, added up.
+  worst_days: Size = 0,          // The most days that any one metre has been neglected.
 }
 
 fn Tally.add(edit self, piece: Piece, metres: Int) {
@@ -27,6 +28,7 @@ fn Tally.add(edit self, piece: Piece, metres: Int) {
   @load += bags
   @neglect += i128(piece.days_neglected) * i128(metres)
   @worst_days = max(@worst_days, piece.days_neglected)
+  if piece.is_unfinished { @has_unfinished = true }
   if piece.is_visited { @bags += bags } else { @unvisited_metres += metres }
 }
 
