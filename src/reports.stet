@@ -4,7 +4,7 @@ import unicode
 import ./bags { Bags }
 import ./folds
 import ./logbook { Cleanup, Closure, Entry, Gate, Length, Logbook }
-import ./plans { Crews, Outing, Plan }
+import ./plans { Crews, Outing, Plan, SpareCheck }
 import ./routes { Tally }
 import ./stretches { Span, Stretch }
 import ./survey { Part, Survey }
@@ -184,16 +184,25 @@ fn reason_for(outing: Outing) -> Text {
   }
 }
 
-pub fn plan(crews: Crews, planned: Plan, has_gates: Bool) -> Text {
+fn outing_cells(outing: Outing) -> List<Text> {
+  tally = outing.route.tally
+  var cells: List<Text> = [
+    "{outing.route.stretch}",
+    "{tally.metres} m",
+    expected_bags(tally),
+    reason_for(outing),
+  ]
+  if outing.gate is some(gate) { cells.push(gate.name) }
+  cells
+}
+
+fn outings_table(crews: Crews, outings: [Outing], has_gates: Bool) -> Text {
   var rows: List<List<Text>> = [["Crew", "People", "Stretch", "Walk", "Bags", "Why"]]
   if has_gates { rows[0].push("Gate") }
   for crew, size in crews.sizes {
     var row: List<Text> = ["{crew + 1}", "{size}"]
-    if planned.outings.first_where(each => each.crew == crew) is some(outing) {
-      tally = outing.route.tally
-      bags = expected_bags(tally)
-      row.append(["{outing.route.stretch}", "{tally.metres} m", bags, reason_for(outing)])
-      if outing.gate is some(gate) { row.push(gate.name) }
+    if outings.first_where(each => each.crew == crew) is some(outing) {
+      row.append(outing_cells(outing))
     } else {
       row.push("none")
     }
@@ -201,37 +210,57 @@ pub fn plan(crews: Crews, planned: Plan, has_gates: Bool) -> Text {
     rows.push(row)
   }
 
-  var text = "Outings for {planned.date}\n"
-  text.add(unicode.format_table(rows, [:right, :right, :left, :right]))
-  overfull = planned.outings.filter(each => each.overfills(crews)).sorted_by(each => each.crew)
-  if not overfull.is_empty() { text.add("\n") }
-  for outing in overfull {
-    text.add("Crew {outing.crew + 1} can't take all the litter on {outing.route.stretch}.\n")
+  unicode.format_table(rows, [:right, :right, :left, :right])
+}
+
+fn overfull_note(crews: Crews, outings: [Outing]) -> Text {
+  outings
+    .filter(each => each.overfills(crews))
+    .sorted_by(each => each.crew)
+    .map(each => "Crew {each.crew + 1} can't take all the litter on {each.route.stretch}.\n")
+    .join("")
+}
+
+fn idle_crews_note(crews: Crews, planned: Plan) -> Text {
+  if planned.outings.size == crews.sizes.size { return "" }
+  if planned.no_way_in.is_empty() {
+    "There isn't enough litter on open bank for every crew.\n"
+  } else {
+    "There isn't enough litter that crews can get to.\n"
   }
+}
 
-  if planned.outings.size < crews.sizes.size {
-    text.add(
-      if planned.no_way_in.is_empty() {
-        "\nThere isn't enough litter on open bank for every crew.\n"
-      } else {
-        "\nThere isn't enough litter that crews can get to.\n"
-      }
-    )
-  }
+fn spare_check_note(spare_check: SpareCheck?) -> Text {
+  spare = spare_check else return ""
+  way_in = spare.gate.map(gate => ", from {gate.name}") else ""
+  "If anyone has time, {spare.stretch} is due for a check{way_in}.\n"
+}
 
-  if planned.spare_check is some(spare) {
-    text.add("\nIf anyone has time, {spare.stretch} is due for a check")
-    if spare.gate is some(gate) { text.add(", from {gate.name}") }
-    text.add(".\n")
-  }
+fn no_way_in_note(no_way_in: [Stretch]) -> Text {
+  headed_list("No way in to", no_way_in.map(stretch => "{stretch}"))
+}
 
-  if not planned.no_way_in.is_empty() { text.add("\nNo way in to:\n") }
-  for stretch in planned.no_way_in { text.add("  {stretch}\n") }
+fn closures_note(closures: [Closure]) -> Text {
+  items =
+    closures.map(each => "{closure_place(each)}, {closure_details(each)} (entry {each.number})")
+  headed_list("Stay away from", items)
+}
 
-  if not planned.closures.is_empty() { text.add("\nStay away from:\n") }
-  for closure in planned.closures {
-    text.add("  {closure_place(closure)}, {closure_details(closure)} (entry {closure.number})\n")
-  }
+fn headed_list(heading: Str, items: [Text]) -> Text {
+  if items.is_empty() { return "" }
+  "{heading}:\n" + items.map(item => "  {item}\n").join("")
+}
 
-  text
+// Each note is a paragraph under the table, or is empty if it doesn't apply.
+pub fn plan(crews: Crews, planned: Plan, has_gates: Bool) -> Text {
+  paragraphs = [
+    "Outings for {planned.date}\n{outings_table(crews, planned.outings, has_gates)}",
+    overfull_note(crews, planned.outings),
+    idle_crews_note(crews, planned),
+    spare_check_note(planned.spare_check),
+    no_way_in_note(planned.no_way_in),
+    closures_note(planned.closures),
+  ]
+
+  paragraphs.filter(each => not each.is_empty()).join("\n")
 }
