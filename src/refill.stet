@@ -1,9 +1,15 @@
 // How fast a part of the bank refills, and how much litter is waiting there. Amounts are in bags a
 // metre and rates in bags a metre a day, so they don't depend on where the bank is split.
 
+// Before anything is known, we guess that a kilometre holds 20 bags, which took 28 days to arrive.
+// That makes the ordinary rate 5 bags a kilometre a week.
+const guess_bags = 20.0
+const guess_metres = 1000.0
+const guess_days = 28.0
+const ordinary_rate = guess_bags / (guess_days * guess_metres)
+
 // A part's rate rests on at least this many days. Any that are missing count at the ordinary rate.
 const least_days = 7.0
-const ordinary_rate = 5.0 / 1000.0 / 7.0  // 5 bags a kilometre a week
 
 // A measurement counts for half as much once this many more days have been measured.
 const half_life_days = 180.0
@@ -27,12 +33,12 @@ fn Buildup.rate(self) -> F64? {
 }
 
 // Averages over all the banks, which stand in for a part that has no measurements of its own.
-// Each begins with a made-up find of 20 bags on a kilometre, so a few metres can't decide it.
+// Each begins with the guess, as if a crew had found that, so a few metres can't decide it.
 pub type Averages {
-  // Each part counts once for each of its metres. The made-up bags took 28 days to arrive.
-  measured: Buildup = Buildup { bags: 20.0, days: 28.0 * 1000.0 },
-  first_visit_bags: F64 = 20.0,
-  first_visit_metres: F64 = 1000.0,
+  // Each part counts once for each of its metres.
+  measured: Buildup = Buildup { bags: guess_bags, days: guess_days * guess_metres },
+  first_visit_bags: F64 = guess_bags,
+  first_visit_metres: F64 = guess_metres,
 }
 
 pub fn Averages.new() -> Averages { Averages {} }
