@@ -2,8 +2,9 @@
 import server/scenarios
 import ./bags
 import ./logbook { Bank, Cleanup, Logbook, Outcome }
+import ./parts { Part }
 import ./stretches { Stretch }
-import ./survey { Part, Survey }
+import ./survey { Survey }
 import ./testing/commands { litter, with_entries }
 import ./testing/samples { Haul, Notice, Place, Walk, finished, north_book, unfinished }
 import ./testing/surveys { estimates, expect_near, kilometre, measured_then, part_at }

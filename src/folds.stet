@@ -1,6 +1,6 @@
 // Which parts of the bank share a row when a status folds its scraps into their neighbours.
 import ./logbook { Closure, Length }
-import ./survey { Condition, Part }
+import ./parts { Condition, Part }
 
 // The parts at `first..end`, which are described by the one at `lead`. Any others are its scraps.
 pub data Row { first: Size, lead: Size, end: Size }

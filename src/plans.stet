@@ -5,9 +5,10 @@ import time { Date }
 import ./access { Access, Carry, is_listed, is_open, is_way_in }
 import ./free_bank { Piece }
 import ./logbook { Closure, Gate, Logbook }
+import ./parts { Condition, Part }
 import ./routes { Capacity, Goal, Reach, Route, thousandths }
 import ./stretches { Stretch }
-import ./survey { Condition, Part, Survey }
+import ./survey { Survey }
 
 pub type Volunteers = Int where it >= 1, "must be at least 1 volunteer"
 

@@ -4,10 +4,11 @@ import unicode
 import ./bags { Bags }
 import ./folds
 import ./logbook { Cleanup, Closure, Entry, Gate, Length, Logbook }
+import ./parts { Part }
 import ./plans { Crews, Outing, Plan, SpareCheck }
 import ./routes { Tally }
 import ./stretches { Span, Stretch }
-import ./survey { Part, Survey }
+import ./survey { Survey }
 
 fn count_of(count: Bags) -> Text {
   if count == 1 { "1 bag" } else { "{count.text().without_trailing_zeros()} bags" }

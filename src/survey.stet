@@ -2,128 +2,11 @@
 part survey_rules
 
 import time { Date }
-import ./bags { Bags, Portion }
+import ./bags
 import ./logbook { Bank, Cleanup, Closure, Logbook }
-import ./refill { Averages, Refill, Visit }
+import ./parts { Condition, Part }
+import ./refill { Averages, Visit }
 import ./stretches { Stretch }
-
-pub type Condition =
-  | unknown                                // Nobody has been there.
-  | cleared(Date)                          // The last crew finished.
-  | unfinished(Date, last_cleared: Date?)  // The last crew left litter behind.
-
-pub fn Condition.last_cleared(self) -> Date? {
-  match self {
-    :unknown => none
-    :cleared(date) => date
-    :unfinished(_, date) => date
-  }
-}
-
-pub fn Condition.last_visit(self) -> Date? {
-  match self {
-    :unknown => none
-    :cleared(date) | :unfinished(date, _) => date
-  }
-}
-
-fn Condition.after(self, cleanup: Cleanup) -> Condition {
-  claim if cleanup.outcome is :unfinished {
-    result is :unfinished(_, _) and result.last_cleared() == @last_cleared()
-  }
-
-  match cleanup.outcome {
-    :finished => :cleared(cleanup.date)
-    :unfinished => :unfinished(cleanup.date, @last_cleared())
-  }
-}
-
-// A piece of bank whose every metre has the same history.
-pub data Part {
-  stretch: Stretch,
-  condition: Condition = :unknown,
-  collected: Bags = 0,  // Its shares of all the cleanups so far.
-  refill: Refill = Refill.new(),
-  floods: Size = 0,             // How many have begun since the last visit.
-  flooded_until: Date? = none,  // The last day of the floods that have begun so far.
-}
-
-pub fn Part.metres(self) -> F64 { F64(@stretch.span.length()) }
-
-// A flood is taken to leave as much litter as this many ordinary days.
-const flood_days = 30
-
-// How many days' litter has arrived since the last visit.
-fn Part.days_refilling(self, date: Date) -> F64 {
-  last_visit = @condition.last_visit() else return 0.0
-  F64(time.days_between(last_visit, date) + flood_days * @floods)
-}
-
-// The bags a metre that a crew would probably find. For unknown bank, that's a guess from
-// elsewhere.
-pub fn Part.density(self, date: Date, averages: Averages) -> F64 {
-  if @condition is :unknown { return averages.backlog() }
-  @refill.waiting(@days_refilling(date), averages)
-}
-
-// The same, on a walk where some part has had `most_days` to refill. Unknown bank has had at least
-// as long, however little the first visits elsewhere have found.
-fn Part.density_on_walk(self, date: Date, most_days: F64, averages: Averages) -> F64 {
-  if @condition is not :unknown { return @density(date, averages) }
-  max(averages.backlog(), @refill.waiting(most_days, averages))
-}
-
-// Every part is taken to gain at least this many bags a metre a day when a report with no surplus
-// is shared. Otherwise one that was once found empty would get none of it.
-const trace_rate = 0.1 / 1000.0 / 7.0
-
-// How much each metre counts for in a surplus. Floods add nothing, and unvisited bank counts as a
-// year unseen. The 30 days give a share even to bank that was cleared that morning.
-fn Part.surplus_days(self, date: Date) -> F64 {
-  unseen = @condition.last_visit().map(day => time.days_between(day, date)) else 365
-  F64(30 + unseen)
-}
-
-// How much of a report belongs to this part, compared with the others that were walked.
-fn Part.portion(self, date: Date, most_days: F64, averages: Averages) -> Portion {
-  days = if @condition is :unknown { most_days } else { @days_refilling(date) }
-  density = @density_on_walk(date, most_days, averages)
-  Portion {
-    expected: density * @metres(),
-    weight: (density + trace_rate * (days + 1.0)) * @metres(),
-    surplus_weight: @surplus_days(date) * @metres(),
-  }
-}
-
-fn Part.record_cleanup(
-  edit self,
-  cleanup: Cleanup,
-  share: Bags,
-  visit: Visit,
-  edit averages: Averages,
-) {
-  if @condition is :unknown { averages.add_first_visit(visit.taken, visit.metres) }
-  match cleanup.outcome {
-    :finished => @refill.record_finished(visit, edit averages)
-    // At least one bag is left, somewhere along the walk.
-    :unfinished => @refill.record_unfinished(visit, 1.0 / F64(cleanup.stretch.span.length()))
-  }
-
-  @condition = @condition.after(cleanup)
-  @collected += share
-  @floods = 0
-}
-
-// Reports come in order of their first days. One that begins while the part is flooded, or on the
-// next day, is more of the same flood.
-fn Part.record_flood(edit self, first_day: Date, last_day: Date) {
-  if @flooded_until is some(until) and time.days_between(until, first_day) <= 1 {
-    @flooded_until = max(until, last_day)
-  } else {
-    @flooded_until = last_day
-    @floods += 1
-  }
-}
 
 pub data Survey {
   date: Date,
@@ -220,7 +103,7 @@ pub fn Survey.of(book: Logbook, date: Date) -> Survey {
   claim every part in result.parts {
     every cleanup in book.cleanups {
       if cleanup.date <= date and cleanup.stretch.overlaps(part.stretch) {
-        part.condition.is_as_recent_as(cleanup)
+        is_as_recent_as(part.condition, cleanup)
       }
     }
   }

@@ -25,8 +25,8 @@ spec fn leaves_unfinished(cleanup: Cleanup, stretch: Stretch, day: Date) -> Bool
   cleanup.outcome is :unfinished and cleanup.date == day and cleanup.stretch.contains(stretch)
 }
 
-spec fn Condition.is_as_recent_as(self, cleanup: Cleanup) -> Bool {
-  match self {
+spec fn is_as_recent_as(condition: Condition, cleanup: Cleanup) -> Bool {
+  match condition {
     :unknown => false
     :cleared(day) => cleanup.date <= day
     :unfinished(day, last_cleared) => cleanup.date <= day
@@ -110,7 +110,7 @@ spec fn agrees(condition: Condition, stretch: Stretch, cleanups: [Cleanup]) -> B
   }
 
   is_latest = every cleanup in cleanups {
-    if cleanup.stretch.contains(stretch) { condition.is_as_recent_as(cleanup) }
+    if cleanup.stretch.contains(stretch) { is_as_recent_as(condition, cleanup) }
   }
 
   (condition is not :unknown) == is_visited and was_cleared and was_left and is_latest

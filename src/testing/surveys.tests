@@ -1,7 +1,8 @@
 // Reads the estimates in a survey, for the tests of rates, shares and floods.
 import ../logbook { Cleanup, Logbook }
+import ../parts { Part }
 import ../stretches { Stretch }
-import ../survey { Part, Survey }
+import ../survey { Survey }
 import ./samples { day, finished, north, north_book }
 
 pub const kilometre: Stretch = north(0, 1000)
