@@ -1,6 +1,6 @@
 // What's known about one part of the bank, and how a cleanup or a flood changes that.
 import time { Date }
-import ./bags { Bags, Portion }
+import ./bags { Bags }
 import ./logbook { Cleanup }
 import ./refill { Averages, Refill, Visit }
 import ./stretches { Stretch }
@@ -62,35 +62,6 @@ pub fn Part.days_refilling(self, date: Date) -> F64 {
 pub fn Part.density(self, date: Date, averages: Averages) -> F64 {
   if @condition is :unknown { return averages.backlog() }
   @refill.waiting(@days_refilling(date), averages)
-}
-
-// The same, on a walk where some part has had `most_days` to refill. Unknown bank has had at least
-// as long, however little the first visits elsewhere have found.
-pub fn Part.density_on_walk(self, date: Date, most_days: F64, averages: Averages) -> F64 {
-  if @condition is not :unknown { return @density(date, averages) }
-  max(averages.backlog(), @refill.waiting(most_days, averages))
-}
-
-// Every part is taken to gain at least this many bags a metre a day when a report with no surplus
-// is shared. Otherwise one that was once found empty would get none of it.
-const trace_rate = 0.1 / 1000.0 / 7.0
-
-// How much each metre counts for in a surplus. Floods add nothing, and unvisited bank counts as a
-// year unseen. The 30 days give a share even to bank that was cleared that morning.
-fn Part.surplus_days(self, date: Date) -> F64 {
-  unseen = @condition.last_visit().map(day => time.days_between(day, date)) else 365
-  F64(30 + unseen)
-}
-
-// How much of a report belongs to this part, compared with the others that were walked.
-pub fn Part.portion(self, date: Date, most_days: F64, averages: Averages) -> Portion {
-  days = if @condition is :unknown { most_days } else { @days_refilling(date) }
-  density = @density_on_walk(date, most_days, averages)
-  Portion {
-    expected: density * @metres(),
-    weight: (density + trace_rate * (days + 1.0)) * @metres(),
-    surplus_weight: @surplus_days(date) * @metres(),
-  }
 }
 
 pub fn Part.record_cleanup(

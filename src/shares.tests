@@ -1,8 +1,9 @@
 // How a report is shared among the parts that its crew walked.
 import server/scenarios
+import ./logbook { Cleanup, Closure }
 import ./survey { Survey }
 import ./testing/commands { litter, with_entries }
-import ./testing/samples { Notice, Walk, day, finished, north, north_book }
+import ./testing/samples { Haul, Notice, Place, Walk, day, finished, flood, north, north_book }
 import ./testing/surveys { estimates, part_at }
 
 test "a shared report goes mostly to the part that refills faster" {
@@ -146,4 +147,51 @@ test "unvisited bank gets no less of a report than bank that was cleared once" (
   if on_unvisited.min() is some(least) and on_cleared.max() is some(most) {
     expect least > most - 0.02
   }
+}
+
+type Steps = Int where 0 <= it <= 30
+
+test "a report with more bags than were expected shortchanges no part, and makes no heap" (
+  walks: List<Walk>,
+  notices: List<Notice>,
+  place: Place,
+  extra_steps: Steps,
+  extra_hundredths: Haul,
+  outcome: logbook.Outcome,
+) {
+  var walk = place.stretch()
+  walk.span.from = max(walk.span.from - extra_steps, 0)
+
+  // The closure cuts the bank where the walk will, so both surveys have the same parts.
+  var book = samples.generated_book(walks, notices.filter(each => each.first < 5))
+  book.closures.push(Closure { ..flood(140, 140, walk), cause: :closed })
+  before = Survey.of(book, day(140))
+  positions = List.filled_by(before.parts.size, at => at)
+  walked = positions.filter(at => walk.contains(before.parts[at].stretch))
+  portions = portions_of(before.parts, walked, before.date, before.averages)
+  expected = portions.map(portion => portion.expected_bags())
+
+  enough = (expected.sum() * 100.0).ceil().to_int() else panic("it's a few bags")
+  report = bags.Hundredths.units(enough + 1 + extra_hundredths)
+  book.cleanups.push(Cleanup { ..finished(140, walk, report), outcome })
+  after = Survey.of(book, day(140))
+
+  // Within a year of visits, no metre gets 14 times its even share. Each share is rounded.
+  surplus_a_metre = (F64(report) - expected.sum()) / F64(walk.span.length())
+  for index, at in walked {
+    extra = F64(after.parts[at].collected - before.parts[at].collected) - expected[index]
+    expect -0.010001 < extra < 14.0 * surplus_a_metre * before.parts[at].metres() + 0.010001
+  }
+}
+
+test "a report of just what was expected has no surplus, however the floats round" {
+  // As floats, 0.7 + 0.1 is under 0.8. So many days give the second part a trace of 0.6 bags, which
+  // makes the shares equal if there's no surplus.
+  portions = [
+    Portion { metres: 1.0, density: 0.7, days_refilling: 0.0, days_unseen: 0 },
+    Portion { metres: 1.0, density: 0.1, days_refilling: 42_000.0, days_unseen: 0 },
+  ]
+
+  expect share_report(0.8, portions).1 == [0.4, 0.4]
+  expect share_report(0.82, portions).1 == [0.71, 0.11]
 }

@@ -2,10 +2,10 @@
 part survey_rules
 
 import time { Date }
-import ./bags
 import ./logbook { Bank, Cleanup, Closure, Logbook }
 import ./parts { Condition, Part }
-import ./refill { Averages, Visit }
+import ./refill { Averages }
+import ./shares { portions_of, share_report }
 import ./stretches { Stretch }
 
 pub data Survey {
@@ -294,12 +294,9 @@ fn Survey.record_cleanup(edit self, cleanup: Cleanup) {
   walked = positions_within(@parts, cleanup.stretch)
 
   // All the parts are judged by the averages from before this cleanup.
-  averages = copy @averages
-  most_days = walked.map(at => @parts[at].days_refilling(cleanup.date)).max()
-    else panic("each cleanup is on a bank")
-  portions = walked.map(at => @parts[at].portion(cleanup.date, most_days, averages))
-  (exact, shares) = bags.share_report(cleanup.bags, portions)
-  for index, share in shares {
+  portions = portions_of(@parts, walked, cleanup.date, @averages)
+  (exact, rounded) = share_report(cleanup.bags, portions)
+  for index, share in rounded {
     invariant every at, each in @parts {
       was = (old @parts)[at]
       each.stretch == was.stretch
@@ -307,16 +304,9 @@ fn Survey.record_cleanup(edit self, cleanup: Cleanup) {
           == if walked[..index].has(at) { was.condition.after(cleanup) } else { was.condition }
     }
 
-    edit part = @parts[walked[index]]
-    visit = Visit {
-      metres: part.metres(),
-      days: part.days_refilling(cleanup.date),
-      expected: part.density_on_walk(cleanup.date, most_days, averages),
-      // This is the share before it's rounded, since a hundredth of a bag is a lot on a short part.
-      taken: exact[index] / part.metres(),
-    }
-
-    part.record_cleanup(cleanup, share, visit, edit @averages)
+    // Rates go by the exact share, since a hundredth of a bag is a lot on a short part.
+    visit = portions[index].visit(exact[index])
+    @parts[walked[index]].record_cleanup(cleanup, share, visit, edit @averages)
   }
 }
 

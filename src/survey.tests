@@ -1,6 +1,5 @@
 import ./testing/samples {
-  Haul, Mark, Notice, Period, Place, Side, Walk, day, finished, flood, north, north_book,
-  unfinished,
+  Mark, Notice, Period, Side, Walk, day, finished, north, north_book, unfinished,
 }
 
 test "each part remembers when it was last cleared" {
@@ -59,43 +58,6 @@ test "a metre's condition matches its own history" (
   expect parts[0].condition.last_visit() == visited
   expect parts[0].condition.last_cleared() == cleared
   expect (parts[0].condition is :cleared(_)) == is_finished
-}
-
-type Steps = Int where 0 <= it <= 30
-
-test "a report with more bags than were expected shortchanges no part, and makes no heap" (
-  walks: List<Walk>,
-  notices: List<Notice>,
-  place: Place,
-  extra_steps: Steps,
-  extra_hundredths: Haul,
-  outcome: logbook.Outcome,
-) {
-  var walk = place.stretch()
-  walk.span.from = max(walk.span.from - extra_steps, 0)
-
-  // The closure cuts the bank where the walk will, so both surveys have the same parts.
-  var book = samples.generated_book(walks, notices.filter(each => each.first < 5))
-  book.closures.push(Closure { ..flood(140, 140, walk), cause: :closed })
-  before = Survey.of(book, day(140))
-  walked = positions_within(before.parts, walk)
-  most_days = walked.map(at => before.parts[at].days_refilling(before.date)).max() else 0.0
-  expected = walked.map(at => {
-    part = before.parts[at]
-    part.density_on_walk(before.date, most_days, before.averages) * part.metres()
-  })
-
-  enough = (expected.sum() * 100.0).ceil().to_int() else panic("it's a few bags")
-  report = bags.Hundredths.units(enough + 1 + extra_hundredths)
-  book.cleanups.push(Cleanup { ..finished(140, walk, report), outcome })
-  after = Survey.of(book, day(140))
-
-  // Within a year of visits, no metre gets 14 times its even share. Each share is rounded.
-  surplus_a_metre = (F64(report) - expected.sum()) / F64(walk.span.length())
-  for index, at in walked {
-    extra = F64(after.parts[at].collected - before.parts[at].collected) - expected[index]
-    expect -0.010001 < extra < 14.0 * surplus_a_metre * before.parts[at].metres() + 0.010001
-  }
 }
 
 test "every estimate is a number, and unfinished bank is never empty" (
