@@ -40,6 +40,9 @@ fn share(reported: Bags, weights: [Weight]) -> List<Bags> {
 
 // Divides the bags in proportion to positive amounts.
 pub fn divide(reported: Bags, amounts: [F64]) -> List<Bags> {
+  // It panics on anything that isn't a number, so the proofs of its callers can rule that out.
+  claim every amount in amounts { not amount.is_nan() }
+
   share(reported, weights_for(amounts))
 }
 

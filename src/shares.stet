@@ -9,7 +9,7 @@ pub type Portion {
   metres: F64,
   density: F64,         // The bags a metre that it was expected to hold.
   days_refilling: F64,  // How many days' litter had arrived, counting floods.
-  days_unseen: Int,     // By the calendar alone.
+  days_unseen: F64,     // By the calendar alone.
 }
 
 // The parts at the positions that were `walked`, as they stood on the date.
@@ -23,12 +23,12 @@ pub fn portions_of(parts: [Part], walked: [Int], date: Date, averages: Averages)
       metres: part.metres(),
       density: part.density(date, averages),
       days_refilling: part.days_refilling(date),
-      days_unseen: time.days_between(last_visit, date),
+      days_unseen: F64(time.days_between(last_visit, date)),
     }
   })
 }
 
-const unvisited_days_unseen = 365
+const unvisited_days_unseen = 365.0
 
 // Unvisited bank has been refilling for as long as any part of the walk, however little the first
 // visits elsewhere have found.
@@ -52,10 +52,10 @@ fn Portion.bags_with_trace(self) -> F64 {
 }
 
 // These give some of a surplus even to bank that was cleared that morning.
-const head_start_days = 30
+const head_start_days = 30.0
 
 // A surplus is shared in proportion to this.
-fn Portion.metre_days(self) -> F64 { F64(head_start_days + @days_unseen) * @metres }
+fn Portion.metre_days(self) -> F64 { (head_start_days + @days_unseen) * @metres }
 
 // What the crew did here, if it took this many bags.
 pub fn Portion.visit(self, taken: F64) -> Visit {
@@ -71,10 +71,10 @@ spec fn are_amounts(portions: [Portion]) -> Bool {
 
 data Totals { expected_bags: F64 = 0.0, bags_with_trace: F64 = 0.0, metre_days: F64 = 0.0 }
 
+spec fn are_totals(whole: Totals) -> Bool { whole.expected_bags >= 0.0 and whole.metre_days >= 1.0 }
+
 fn total(portions: [Portion]) -> Totals {
-  claim if are_amounts(portions) and not portions.is_empty() {
-    result.expected_bags >= 0.0 and result.metre_days >= 1.0
-  }
+  claim if are_amounts(portions) and not portions.is_empty() { are_totals(result) }
 
   var whole = Totals {}
   for at, each in portions {
@@ -96,6 +96,16 @@ fn has_surplus(reported: Bags, whole: Totals) -> Bool {
   F64(reported) > whole.expected_bags * (1.0 + 1e-9)
 }
 
+fn Portion.bags_with_surplus(self, reported: Bags, whole: Totals) -> F64 {
+  // The prover can't tell that the report is finite, so this allows for a result that's no number.
+  claim if are_amounts([self]) and are_totals(whole) and has_surplus(reported, whole) {
+    result >= @expected_bags() or result.is_nan()
+  }
+
+  surplus = F64(reported) - whole.expected_bags
+  @expected_bags() + @metre_days() * (surplus / whole.metre_days)
+}
+
 // Returns each part's share of a report, both before and after rounding. A surplus shows that what
 // was expected is wrong, so that doesn't decide where the surplus goes.
 pub fn share_report(reported: Bags, portions: [Portion]) -> (List<F64>, List<Bags>) {
@@ -108,15 +118,16 @@ pub fn share_report(reported: Bags, portions: [Portion]) -> (List<F64>, List<Bag
     every at, each in portions { result.0[at] >= each.expected_bags() }
   }
 
-  // The shares are the amounts times the scale. The amounts are positive even in an empty report,
-  // so they're what the rounding goes by.
+  // Rounding needs proportions that are positive, which the exact shares of an empty report aren't.
   whole = total(portions)
-  (amounts, scale) = if has_surplus(reported, whole) {
-    surplus_rate = (F64(reported) - whole.expected_bags) / whole.metre_days
-    (portions.map(each => each.expected_bags() + each.metre_days() * surplus_rate), 1.0)
+  (exact, proportions) = if has_surplus(reported, whole) {
+    with_surplus = portions.map(each => each.bags_with_surplus(reported, whole))
+    (with_surplus, with_surplus)
   } else {
-    (portions.map(each => each.bags_with_trace()), F64(reported) / whole.bags_with_trace)
+    with_trace = portions.map(each => each.bags_with_trace())
+    fraction_found = F64(reported) / whole.bags_with_trace
+    (with_trace.map(amount => amount * fraction_found), with_trace)
   }
 
-  (amounts.map(amount => amount * scale), bags.divide(reported, amounts))
+  (exact, bags.divide(reported, proportions))
 }
