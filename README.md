@@ -1,10 +1,12 @@
 # Where Litter Returns
 
-`litter` learns from successive cleanups how fast each stretch of riverbank refills, and recommends
-where the next volunteer crews will collect the most.
+`litter` is a command for a river charity that has more bank to clean than its volunteers can cover. You
+tell it what each crew collected. It learns how fast each stretch of bank refills, and recommends where
+the next crews will collect the most, along with some places that nobody has checked lately.
 
 Build it with `stet release -o out/litter`, and put out/ on your PATH. It keeps its records in
-litter.json in the current folder, or in the file that `--file` names.
+litter.json in the current folder, or in the file that `--file` names. You can follow the examples on
+this page in order, starting in an empty folder.
 
 ## Using it
 Name each bank and give its length in metres. A stretch is a range of metres along a bank. After an
@@ -45,45 +47,11 @@ If a crew is expected to find a bag or more beyond what it can fill, as at a hea
 table says so.
 
 A plan assumes that a volunteer fills 3 bags and that a crew can cover 1,500 m. `--bags-each` and
-`--reach` change those. A flood or a closure with no range covers the whole bank, and one with no
-`--until` lasts until you end it.
+`--reach` change those, and neither is learned. A flood or a closure with no range covers the whole bank,
+and one with no `--until` lasts until you end it.
 
-    litter log                       # lists the entries, with their numbers
-    litter end 6 --until 2026-12-20  # gives a flood or a closure its last day
-    litter remove 4                  # removes a mistake
-    litter remove-bank south         # refused here, since south has an entry
-
-It exits with 1 if an entry is refused or the file can't be used, 2 for a mistake in the command
-line, and 3 if the output couldn't be written. NOTES.md has the rules behind the estimates and plans.
-
-## Two cleanups on one day
-Cleanups on one day count in the order that you enter them, so the last one says whether the bank was
-left finished. If a new one shares any bank with others on its day, `cleanup` lists them. Here entry 1
-was removed, and is entered again with the right bags:
-
-    $ litter cleanup north 0-1000 12 finished --date 2026-10-03
-    Entry 3: north 0-1000 on 2026-10-03, 12 bags, finished.
-    It counts as later than entry 2: north 0-1000 on 2026-10-03, 5 bags, unfinished.
-
-If entry 2's crew really came later, the stretch now wrongly shows as cleared. To put the order right,
-remove each cleanup that really came later, and enter them again in the order that they happened:
-
-    litter remove 2
-    litter cleanup north 0-1000 5 unfinished --date 2026-10-03
-
-## A shorter status
-Where two walks ended a few steps apart, a status has a row for just those metres. `--fold` folds each
-row that's shorter than you say into the nearest long row above it, or failing that, below it. With
-`litter status --fold 10`, the first two of these become the third:
-
-    north 0-597      cleared  2026-11-07       4.0     11.9      23.88
-    north 597-600    cleared  2026-11-21       3.4      0.0       0.13
-
-    north 0-600      cleared  2026-11-07       4.0     12.0      24.01
-
-Waiting and Collected are totals, and the other columns are the long row's. Some short rows may remain,
-since nothing folds across banks, or into or past a closed or flooded row. Nor is unfinished bank ever
-folded into a cleared row, or visited and unvisited bank into one. Plans and records aren't affected.
+The command exits with 1 if an entry is refused or the file can't be used, 2 for a mistake in the command
+line, and 3 if the output couldn't be written. NOTES.md has the finer rules behind the estimates and plans.
 
 ## Gates
 Name the bridges, stiles and other ways on to a bank, and plans send each crew in by one.
@@ -108,15 +76,81 @@ All of an outing is within 750 m of its gate, with nothing closed or flooded in 
 changes the 750. A bank with no gates can be entered anywhere. A gate's name begins with a letter and
 has no `-`, and can stand for either end of a range.
 
-    litter close north "Mill Bridge-Weir"  # kept as north 400-1500
-    litter gate north 1450 weir            # moves the gate, and no entry
-    litter gates                           # lists them
+    $ litter close north "Mill Bridge-Weir" --date 2026-12-14 --until 2026-12-18
+    Entry 7: north 400-1500 from 2026-12-14, closed until 2026-12-18.
+
+Entries are kept in metres, so moving or removing a gate changes none of them.
+
+    litter gate north 1450 weir    # moves the gate
+    litter gates                   # lists the gates
     litter remove-gate north Weir
+
+## Changing what you've entered
+Each cleanup, flood and closure has a number, which you use to end it or remove it.
+
+    litter log                       # lists the entries, with their numbers
+    litter end 6 --until 2026-12-20  # gives a flood or a closure its last day
+    litter remove 6                  # removes a mistake
+    litter remove-bank south         # only works once the bank has no entries or gates
+
+## Two cleanups on one day
+Cleanups on one day count in the order that you enter them, so the last one says whether the bank was
+left finished. If a new one shares any bank with others on its day, `cleanup` lists them. Here the first
+crew's entry is removed, and entered again with the right bags:
+
+    litter bank east 1000
+    litter cleanup east 0-1000 21 finished --date 2026-10-03   # entry 8
+    litter cleanup east 0-1000 5 unfinished --date 2026-10-03  # entry 9
+    litter remove 8
+
+    $ litter cleanup east 0-1000 12 finished --date 2026-10-03
+    Entry 10: east 0-1000 on 2026-10-03, 12 bags, finished.
+    It counts as later than entry 9: east 0-1000 on 2026-10-03, 5 bags, unfinished.
+
+Entry 9's crew really came later, so the stretch now wrongly shows as cleared. To put the order right,
+remove each cleanup that really came later, and enter them again in the order that they happened:
+
+    litter remove 9
+    litter cleanup east 0-1000 5 unfinished --date 2026-10-03
+
+## A shorter status
+Where two walks ended a few steps apart, a status has a row for just those metres. This example keeps
+its records in a file of its own.
+
+    litter bank west 1200 --file brook.json
+    litter cleanup west 0-600 12 finished --date 2026-10-03 --file brook.json
+    litter cleanup west 600-1200 6 finished --date 2026-10-03 --file brook.json
+    litter cleanup west 0-600 12 finished --date 2026-11-07 --file brook.json
+    litter cleanup west 597-1200 9 finished --date 2026-11-21 --file brook.json
+
+    $ litter status --date 2026-12-12 --file brook.json
+    Stretch        State    Last cleared  Refill  Waiting  Collected  Notes
+    west 0-597     cleared  2026-11-07       4.0     11.9      23.88
+    west 597-600   cleared  2026-11-21       3.4      0.0       0.13
+    west 600-1200  cleared  2026-11-21       2.1      3.9      14.99
+
+    Collected up to 2026-12-12: 39 bags.
+    Refill is in bags per km per week. ~ marks a guess, until a part is cleared twice.
+
+`--fold` folds each row that's shorter than you say into the nearest long row above it, or failing that,
+below it.
+
+    $ litter status --fold 10 --date 2026-12-12 --file brook.json
+    Stretch        State    Last cleared  Refill  Waiting  Collected  Notes
+    west 0-600     cleared  2026-11-07       4.0     12.0      24.01
+    west 600-1200  cleared  2026-11-21       2.1      3.9      14.99
+
+    Collected up to 2026-12-12: 39 bags.
+    Refill is in bags per km per week. ~ marks a guess, until a part is cleared twice.
+
+Waiting and Collected are totals, and the other columns are the long row's. Some short rows may remain,
+since nothing folds across banks, or into or past a closed or flooded row. Nor is unfinished bank ever
+folded into a cleared row, or visited and unvisited bank into one. Plans and records aren't affected.
 
 ## Limits
 - What unvisited bank holds is only a guess. It's the average of all first visits, along with a made-up
   one that found 20 bags on a kilometre. It sizes walks on unvisited bank, and sways the shares and
-  estimates of the first cleanup there.
+  estimates of the first cleanup there, but it's never shown.
 - The average rate, which stands in where a part has none of its own, includes a made-up measurement of
   20 bags on a kilometre in 28 days. Until you've measured a good deal more than that, guesses stay near
   5 bags a km a week, however clean or dirty the river is.
@@ -141,6 +175,8 @@ has no `-`, and can stand for either end of a range.
 - Once a bank has a gate, whatever its gates don't serve gets no crew and no check. Each plan lists it.
 - Records from before there were gates still open. Once they've been saved again, an older `litter`
   can't read them.
+- With 10,000 cleanups on 50 km of bank, a plan for 20 crews takes about 2 seconds, with 100 gates or
+  with none.
 
 ## What's proved
 These hold for any entries and any date, whenever the command gives an answer. They're proved of what
@@ -232,6 +268,3 @@ it, or nobody has for 90 days.
 Each time the file is read or saved, it's checked that the entries and gates fit their banks, that no
 two banks share a name, or entries a number, and that no two gates on a bank share a name or a metre.
 It isn't proved that the command never crashes.
-
-With 10,000 cleanups on 50 km of bank, a plan for 20 crews takes about 2 seconds, with 100 gates
-or with none.
