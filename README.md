@@ -180,23 +180,21 @@ folded into a cleared row, or visited and unvisited bank into one. Plans and rec
 
 ## What's proved
 These hold for any entries and any date, whenever the command gives an answer. They're proved of what
-the program works out. Reading what you type, matching names and printing the answer are only tested,
-apart from the two rules under "Printing". No proof says that an estimate of litter is a good one.
+the program works out, and only the two under "Printing" reach as far as what it prints. Each group has
+one of the same name under "What's only tested", which says where its proofs stop.
 
-**The bank** (`Survey.of` in src/survey.stet), counting the cleanups up to the date that's asked for
+**The bank** (`Survey.of` in src/survey.stet). These count the cleanups up to the date that's asked for.
 - Each metre of each bank is in just one part, and no cleanup has walked only some of a part.
 - The shares of each cleanup add up exactly to its bags, and only go to parts that it walked. The
-  parts' totals add up exactly to all the bags reported. Which part gets how much is only tested,
-  apart from the rule under "Sharing a report".
+  parts' totals add up exactly to all the bags reported.
 - A part's "last cleared" is the latest day on which a crew finished it. After an unfinished cleanup,
   no metre of that is "cleared" until a later crew finishes, even if both came on one day.
 - A part's last visit is the latest day on which a crew was there.
 - A part is unknown exactly when no cleanup has covered any of it.
 
-**Sharing a report** (`share_report` in src/bags.stet)
+**Sharing a report** (`share_report` in src/shares.stet)
 - When a report has more bags than its whole walk was expected to hold, by over a billionth, no part gets
-  less than it was expected to hold, before rounding. Working out what's expected, and adding that up, is
-  only tested. The proof supposes that amounts are from 0 to 10^30.
+  less than it was expected to hold, before rounding. The proof supposes that amounts are from 0 to 10^30.
 
 **Plans** (`plan` in src/plans.stet)
 - No recommended stretch has a metre that's closed or flooded on the plan's date.
@@ -205,66 +203,87 @@ apart from the two rules under "Printing". No proof says that an estimate of lit
   carry, and nothing on the way is closed or flooded. Of those gates, it's the nearest to the farther
   end, and on a tie the one at the lower metre. On a bank with no gates, none is given.
 - A metre of bank is listed as having no way in exactly when it's open, and its bank has gates but none
-  serves it. That the list is joined up, in order and ends where the bank does is only tested.
+  serves it.
 - A plan's own count of the litter on an outing is at most what the crew can fill, plus what's on one
   metre of the walk. That count includes the guess for unvisited bank, so it isn't always the figure
-  under "Bags". That either is added up correctly is only tested. The proof allows a millionth for
-  rounding, and supposes that amounts are from 0 to 10^30 bags.
+  under "Bags". The proof allows a millionth for rounding, and supposes that amounts are from 0 to 10^30.
 
-**Checks** (also `plan`), on bank that's open and has a way in. It's overdue if nobody has ever visited
-it, or nobody has for 90 days.
+**Checks** (also `plan`). These are about bank that's open and has a way in. It's overdue if nobody has
+ever visited it, or nobody has for 90 days.
 - If any bank is overdue, a crew is sent to some of it. With a lone crew, the plan may name some for
   anyone who has time instead.
-- No crew is left without an outing while some overdue bank has nobody going to it. That a crew gets one
-  when there's only litter to go for is only tested.
-- Once bank has gone unseen for over a year, each check includes some of whichever has waited longest,
+- No crew is left without an outing while some overdue bank has nobody going to it.
+- Once bank has gone unseen for over 365 days, each check includes some of whichever has waited longest,
   leaving out what earlier-choosing crews have taken. So does the place for anyone who has time. Unvisited
-  bank has waited a year, or since the earliest cleanup if that's longer. That crews take their turns at
-  checks, and that every metre's turn comes, is only tested.
+  bank has waited 365 days, or since the earliest cleanup on any bank if that's longer.
 
-**Entries** (src/logbook.stet and src/main.stet)
+**Entries** (src/logbook.stet and src/main.stet). The first three are about the records in memory.
 - Adding, ending or removing an entry changes just that entry.
 - Adding, resizing or removing a bank changes no entry and no other bank. A bank that has entries or
   gates can't be removed.
 - Adding, moving or removing a gate changes just that gate, and no entry.
 - `status`, `plan`, `log` and `gates` save nothing. Any other command saves at most once, and only
-  succeeds if that save did. The three rules above are proved of the records in memory. That the file
-  then holds the same is only tested.
+  succeeds if that save did.
 
 **Folding** (`rows` in src/folds.stet)
-- Folding puts each part in just one row, in the same order. That a status prints every row, with the
-  right Stretch and totals, is only tested.
-- A folded row is one long part and scraps from the same bank, none of them closed or flooded. That
-  every scrap that can fold does, and into the right row, is only tested.
+- Folding puts each part in just one row, in the same order.
+- A folded row is one long part and scraps from the same bank, none of them closed or flooded.
 
-**Printing** (src/reports.stet), as far as the words in each cell. Laying out the tables is only tested.
+**Printing** (src/reports.stet). These go as far as the words in each cell.
 - In a status, folded or not, an unknown part's row says "unknown" and has no figures. A row only says
   "cleared" if all its parts are.
 - In a plan, an outing that's all on unknown bank has "unknown" for its bags.
 
 ## What's only tested
-- The refill rates, the bags waiting and the size of each share, including that an unfinished stretch
-  always has some waiting, and shows at least 0.1 in a status. They're compared with a plain model
-  on generated cleanups, floods and closures, and tried on a simulated river, but not yet on a real one.
-- That a few metres can't sway the average rate much, a few days a part's own rate, or a few extra steps
-  the shares, and that reporting a flood again adds no litter.
-- That `cleanup` names each entry that it counts as later than, and no other.
-- That each walk stays on its bank, which crews go on checks, and that the place for anyone who has time
-  fits the crew's bags.
-- That each walk is the best that's left, whether it's to collect or to check. It can miss the best by
-  what's on one metre.
-- That an outing with unfinished bank says at least "about 1".
-- That a gate in a range stands for its metre, and that a plan prints its gates and what has no way in.
-- That a plan warns of each crew that's expected to find a bag more than it can fill, and of no other.
-- That running the hint for a flood or a closure ends that one, in the file that was named.
-- Reading the command line, and the rest of the printing. What `status` and `plan` print for generated
-  logbooks is read back and checked against the entries, so that a partly unvisited walk, say, only
-  has a figure for its visited metres.
-- That each command saves its own change and nothing else, over generated runs of commands.
-- That each kind of change is saved whole or not at all after a crash or a power cut, and that runs at
-  the same time take turns.
+No proof says that an estimate of litter is a good one. The refill rates, the bags waiting and the size
+of each share are compared with a plain model, on generated cleanups, floods and closures. They're also
+tried on a simulated river, but not yet on a real one. The rules below are tested, and aren't proved.
+
+**The bank**
+- An unfinished stretch always has some litter waiting.
+- A few metres can't sway the average rate much, and a few days can't sway a part's own rate much.
+- Reporting a flood again adds no litter.
+
+**Sharing a report**
+- What each part was expected to hold is worked out and added up correctly, and each gets the right share.
+- A walk that goes a few steps farther doesn't make a heap there.
+
+**Plans**
+- Each walk stays on its bank, and is the best that's left, whether it's to collect or to check. It can
+  miss the best by what's on one metre.
+- A crew gets an outing when there's only litter to go for.
+- A plan's count of the litter on an outing, and the figure under "Bags", are added up correctly.
+- The list of what has no way in is joined up, is in order and ends where the bank does.
+
+**Checks**
+- The right crews go on checks, a lone crew takes its turn, and every metre's turn comes.
+- The place for anyone who has time fits the crew's bags.
+
+**Entries**
+- The command line is read correctly, names are matched, and a gate in a range stands for its metre.
+- Each command saves its own change to the file, and nothing else.
+- Each kind of change is saved whole or not at all after a crash or a power cut, and runs at the same
+  time take turns.
+
+**Folding**
+- Every scrap that can fold does, and into the right row.
+- A status prints every row, with the right Stretch and totals.
+
+**Printing**
+- The tables are laid out correctly. What `status` and `plan` print for generated logbooks is read back
+  and checked against the entries. A partly unvisited walk, say, only has a figure for its visited metres.
+- Unfinished bank shows at least 0.1 waiting in a status, and at least "about 1" in a plan.
+- A plan prints its gates, and what has no way in.
+- A plan warns of each crew that's expected to find a bag more than it can fill, and of no other.
+- `cleanup` names each entry that it counts as later than, and no other.
+- Running the hint for a flood or a closure ends that one, in the file that was named.
 
 ## What's checked as it runs
 Each time the file is read or saved, it's checked that the entries and gates fit their banks, that no
 two banks share a name, or entries a number, and that no two gates on a bank share a name or a metre.
 It isn't proved that the command never crashes.
+
+## Working on it
+Run `stet prove` for the proofs, and `stet test --scripts` for the tests. Each subject's tests are in a
+.tests file in src/, and the helpers that they share are in src/testing/. The terms that the proofs of
+the larger modules use are in the files whose names end in _rules.stet.

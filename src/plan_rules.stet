@@ -22,7 +22,7 @@ spec fn fits_crew(outing: Outing, crews: Crews, survey: Survey) -> Bool {
   }
 }
 
-// The 90 is from NOTES.md. This doesn't use lately_days or last_visit, so a slip in those is
+// The 90 is from README.md. This doesn't use lately_days or last_visit, so a slip in those is
 // caught.
 spec fn is_overdue(part: Part, date: Date) -> Bool {
   match part.condition {
