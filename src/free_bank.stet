@@ -64,7 +64,7 @@ pub fn only_served(pieces: [Piece], served: [Stretch]) -> List<Piece> {
     any whole in pieces { piece.is_some_of(whole) }
   }
 
-  // Nothing that's in a each is given up.
+  // Nothing that's served is given up.
   claim every whole in pieces {
     every metre: Int {
       bank = whole.stretch.bank

@@ -2,7 +2,7 @@
 part route_rules
 
 import ./free_bank {
-  Piece, avoids, cut_at_ends, has_at_least, stays_served, meets_at_least, meets_neglect,
+  Piece, avoids, cut_at_ends, has_at_least, meets_at_least, meets_neglect, stays_served,
 }
 import ./stretches { Span, Stretch }
 

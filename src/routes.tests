@@ -74,7 +74,7 @@ data Sample { metres: Small, bags_a_metre: Small?, is_free: Bool }
 type Start = Int where 0 <= it <= 30
 data Served { from: Start, half_length: Small }
 
-// With none, a walk can go anywhere.
+// If no served stretch is drawn, a walk can go anywhere.
 fn served_stretches(drawn: [Served]) -> List<Stretch> {
   if drawn.is_empty() { return [north(0, Int.max_value())] }
   drawn.map(each => north(each.from, each.from + each.half_length * 2))
