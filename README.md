@@ -281,6 +281,7 @@ tried on a simulated river, but not yet on a real one. The rules below are teste
 ## What's checked as it runs
 Each time the file is read or saved, it's checked that the entries and gates fit their banks, that no
 two banks share a name, or entries a number, and that no two gates on a bank share a name or a metre.
+Each share is checked to be a number as it's rounded, and the proof about a surplus relies on that.
 It isn't proved that the command never crashes.
 
 ## Working on it
